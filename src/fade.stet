@@ -1,0 +1,29 @@
+// One channel's move from one level to another.
+
+import ./show { Millis }
+
+pub data Fade { start: Int, duration: Millis, from: u8, to: u8 }
+
+pub fn Fade.end(self) -> Int { @start + @duration }
+
+// Returns how many levels the fade crosses.
+pub fn Fade.height(self) -> Int { (Int(@to) - Int(@from)).abs() }
+
+// Returns the level at `time`, to the nearest whole level. A half goes toward the target.
+pub fn Fade.level(self, time: Int) -> u8 {
+  // A fade never overshoots, and it's on its target once its time is up.
+  claim min(@from, @to) <= result <= max(@from, @to)
+  claim if time >= @start + @duration { result == @to }
+
+  if time >= @end() { return @to }
+  if time <= @start { return @from }
+
+  moved = (2 * @height() * (time - @start) + @duration) / (2 * @duration)
+  u8(if @to > @from { @from + moved } else { @from - moved })
+}
+
+// Returns a channel's level at `time`, given its fades in order. The latest to have begun wins.
+pub fn level_at(opening: u8, fades: [Fade], time: Int) -> u8 {
+  begun = fades.partition_point(fade => fade.start <= time)
+  if begun == 0 { opening } else { fades[begun - 1].level(time) }
+}

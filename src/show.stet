@@ -1,0 +1,25 @@
+// The cues that the library recovers. They're plain data, for the caller to edit and export.
+
+// The latest time, and the longest, in milliseconds. It's about 8,900 years, so any clock will do,
+// and it leaves room to multiply a time by a level.
+export const max_time = 1 << 48
+
+// A time on the recording's clock, or a length of time, in milliseconds.
+pub type Millis = Int where 0 <= it <= max_time
+
+// The level that a channel is sent to. Channels are numbered from 0, by their place in a frame.
+pub data Target { channel: Size, level: u8 }
+
+// The channels of a cue that share their timing. After `delay`, each goes in a straight line from
+// wherever it then is to its target. That takes `rise` if it's going up, and `fall` if it's going
+// down. A time of 0 is a snap.
+pub data Part { delay: Millis, rise: Millis, fall: Millis, targets: List<Target> }
+
+// One press of the Go button. A channel that it doesn't name carries on with what it was doing.
+pub data Cue { time: Millis, parts: List<Part> }
+
+pub data Show {
+  // Each channel's level before the first cue.
+  opening: List<u8>,
+  cues: List<Cue>,
+}
