@@ -1,3 +1,4 @@
 // Turns a recorded stream of stage light levels back into editable cues.
 
 import ./src/player
+import ./src/recording
