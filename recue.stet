@@ -2,3 +2,4 @@
 
 import ./src/player
 import ./src/recording
+import ./src/check

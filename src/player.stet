@@ -48,7 +48,18 @@ fn play(opening: u8, moves: [Move]) -> Playback {
   Playback { opening, fades }
 }
 
+pub fn Player.channel_count(self) -> Size { @channels.size }
+
+pub fn Player.level(self, channel: Size, time: Int) -> u8 {
+  require channel < @channel_count()
+
+  level_at(@channels[channel].opening, @channels[channel].fades, time)
+}
+
 // Returns every channel's level at `time`.
 export fn Player.frame(self, time: Int) -> List<u8> {
-  @channels.map(channel => level_at(channel.opening, channel.fades, time))
+  claim result.size == @channel_count()
+  claim every channel in 0..result.size { result[channel] == @level(channel, time) }
+
+  List.filled_by(@channels.size, channel => @level(channel, time))
 }

@@ -1,0 +1,124 @@
+// Checks a recovered show against the recording, frame by frame. The search for cues is full of
+// estimates, so the library's promises rest on this module, which shares none of its code.
+
+import ./player { Player }
+import ./recording { ChannelKind, Recording }
+import ./settings { Settings }
+import ./show { Millis, Part, Show }
+
+pub spec fn is_steady(times: [Millis], levels: [u8], frame: Int, settle: Millis) -> Bool {
+  every other in 0..levels.size {
+    if (times[other] - times[frame]).abs() <= settle { levels[other] == levels[frame] }
+  }
+}
+
+// Says that the player gives one channel's recorded levels, as closely as was promised.
+pub spec fn replays_channel(
+  player: Player,
+  channel: Size,
+  kind: ChannelKind,
+  times: [Millis],
+  levels: [u8],
+  settings: Settings,
+) -> Bool {
+  channel < player.channel_count() and levels.size == times.size and every frame in 0..times.size {
+    error = (Int(player.level(channel, times[frame])) - Int(levels[frame])).abs()
+    is_exact = kind == :selector or is_steady(times, levels, frame, settings.settle)
+    error <= if is_exact { 0 } else { Int(settings.tolerance) }
+  }
+}
+
+pub spec fn replays(player: Player, recording: Recording, settings: Settings) -> Bool {
+  every channel, kind in recording.kinds {
+    replays_channel(
+      player,
+      channel,
+      kind,
+      recording.times,
+      recording.tracks[channel].pushed(),
+      settings,
+    )
+  }
+}
+
+pub fn check_replay(player: Player, recording: Recording, settings: Settings) -> Bool {
+  claim if result { replays(player, recording, settings) }
+
+  if player.channel_count() != recording.kinds.size { return false }
+  for channel, kind in recording.kinds {
+    levels = recording.tracks[channel].levels()
+    if not check_channel(player, channel, kind, recording.times, levels, settings) { return false }
+  }
+
+  true
+}
+
+fn check_channel(
+  player: Player,
+  channel: Size,
+  kind: ChannelKind,
+  times: [Millis],
+  levels: [u8],
+  settings: Settings,
+) -> Bool {
+  require channel < player.channel_count(), levels.size == times.size
+  claim if result {
+    replays_channel(player, channel, kind, times, levels, settings)
+  }
+
+  // The nearest frames on either side that have another level. They may be just out of range.
+  var before = -1, after = 0
+  for frame, level in levels {
+    if frame == after {
+      before = frame - 1
+      while after < levels.size and levels[after] == level { after += 1 }
+    }
+
+    error = (Int(player.level(channel, times[frame])) - Int(level)).abs()
+    if error == 0 { continue }
+    if error > settings.tolerance or kind == :selector { return false }
+    if not unsettles(times, levels, before, frame, settings.settle)
+        and not unsettles(times, levels, after, frame, settings.settle) {
+      return false
+    }
+  }
+
+  true
+}
+
+// Returns whether the frame `other` shows that `frame` isn't steady.
+fn unsettles(times: [Millis], levels: [u8], other: Int, frame: Size, settle: Millis) -> Bool {
+  require frame < levels.size, levels.size == times.size
+  claim if result { not is_steady(times, levels, frame, settle) }
+
+  0 <= other < levels.size
+    and levels[other] != levels[frame]
+    and (times[other] - times[frame]).abs() <= settle
+}
+
+pub spec fn snaps_selectors(parts: [Part], kinds: [ChannelKind]) -> Bool {
+  every part in parts {
+    every target in part.targets {
+      if kinds.get(target.channel) is some(:selector) { part.rise == 0 and part.fall == 0 }
+    }
+  }
+}
+
+pub spec fn never_fades_a_selector(show: Show, kinds: [ChannelKind]) -> Bool {
+  every cue in show.cues { snaps_selectors(cue.parts, kinds) }
+}
+
+pub fn check_selectors(show: Show, kinds: [ChannelKind]) -> Bool {
+  claim result == never_fades_a_selector(show, kinds)
+
+  show.cues.all(cue => check_parts(cue.parts, kinds))
+}
+
+fn check_parts(parts: [Part], kinds: [ChannelKind]) -> Bool {
+  claim result == snaps_selectors(parts, kinds)
+
+  parts.all(part => {
+    is_snap = part.rise == 0 and part.fall == 0
+    is_snap or part.targets.all(target => kinds.get(target.channel) is not some(:selector))
+  })
+}

@@ -1,0 +1,53 @@
+import ./show { Cue, Target }
+
+const chosen = Settings { tolerance: 2, settle: 100, max_delay: 0 }
+
+// One channel, with a frame every 50 ms. It's at 10 until 450, and at 20 from 500 to 950.
+fn recorded(kind: ChannelKind) -> Recording {
+  var recording = Recording([kind])
+  for time in 0..1000 by 50 {
+    recording.push(time, [if time < 500 { 10 } else { 20 }])
+  }
+
+  recording
+}
+
+fn cue(time: Millis, rise: Millis, fall: Millis, level: u8) -> Cue {
+  Cue { time, parts: [Part { delay: 0, rise, fall, targets: [Target { channel: 0, level }] }] }
+}
+
+// Checks a show that's right except in the frame at `time`.
+fn accepts(kind: ChannelKind, time: Millis, error: Int) -> Bool {
+  right = if time < 500 { 10 } else { 20 }
+  cues = [cue(500, 0, 0, 20), cue(time, 0, 0, u8(right + error)), cue(time + 1, 0, 0, u8(right))]
+  check_replay(Player(Show { opening: [10], cues }), recorded(kind), chosen)
+}
+
+test accepts {
+  // Near the change, the tolerance applies.
+  :fader, 400, 2    => true
+  :fader, 550, -2   => true
+  :fader, 450, 3    => false
+  :fader, 500, -3   => false
+  // Further from it, the level is steady.
+  :fader, 350, 1    => false
+  :fader, 600, -1   => false
+  :fader, 0, 1      => false
+  :fader, 950, 1    => false
+  // A selector is always exact.
+  :selector, 450, 0 => true
+  :selector, 450, 1 => false
+}
+
+test "a show with too few channels or too many is rejected" {
+  opening = each(List<u8>(), [10, 0])
+  cues: List<Cue> = if opening.is_empty() { [] } else { [cue(500, 0, 0, 20)] }
+  expect not check_replay(Player(Show { opening, cues }), recorded(:fader), chosen)
+}
+
+test "only a snap may move a selector" {
+  (rise, fall) = (each(0, 1), each(0, 1))
+  show = Show { opening: [0], cues: [cue(0, rise, fall, 5)] }
+  expect check_selectors(show, [:selector]) == (rise + fall == 0)
+  expect check_selectors(show, [:fader])
+}
