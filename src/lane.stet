@@ -1,0 +1,49 @@
+// One channel's recording, and the fades that replay it.
+
+import ./fade { Fade }
+import ./recording { ChannelKind }
+import ./settings { Settings }
+import ./show { Millis }
+
+// A run of frames with one level, by the times of the first and the last. From `steady_from` to
+// `steady_to` the level is steady, so it has to be replayed exactly. That range is often empty.
+pub data Plateau { level: u8, first: Int, last: Int, steady_from: Int, steady_to: Int }
+
+pub data Lane {
+  kind: ChannelKind,
+  tolerance: u8,
+  // These cover the whole recording, so there's at least one.
+  plateaus: List<Plateau>,
+  // Each starts later than the one before, and from the level that it finds.
+  fades: List<Fade>,
+}
+
+// Returns a lane that has no fades yet.
+pub fn Lane.new(kind: ChannelKind, times: [Millis], levels: [u8], settings: Settings) -> Lane {
+  require levels.size == times.size, not times.is_empty()
+
+  var plateaus = List<Plateau>(), begin = 0
+  while begin < levels.size {
+    var end = begin + 1
+    while end < levels.size and levels[end] == levels[begin] { end += 1 }
+
+    (first, last) = (Int(times[begin]), Int(times[end - 1]))
+    steady_from = if begin > 0 { max(first, times[begin - 1] + settings.settle + 1) } else { first }
+    steady_to = if end < times.size { min(last, times[end] - settings.settle - 1) } else { last }
+    plateaus.push(Plateau { level: levels[begin], first, last, steady_from, steady_to })
+    begin = end
+  }
+
+  tolerance = if kind == :selector { 0 } else { settings.tolerance }
+  Lane { kind, tolerance, plateaus, fades: [] }
+}
+
+pub fn Lane.opening(self) -> u8 { @plateaus[0].level }
+
+// Returns a snap for each change of level.
+pub fn Lane.snaps(self) -> List<Fade> {
+  List.filled_by(@plateaus.size - 1, at => {
+    next = @plateaus[at + 1]
+    Fade { start: next.first, duration: 0, from: @plateaus[at].level, to: next.level }
+  })
+}
