@@ -1,0 +1,140 @@
+// The library for C++17. These classes free what they own, and throw recue::Error when a call fails.
+// Cues are the plain structs in recue.h. Don't use an object on another thread while it's changing.
+#pragma once
+
+#include <cstdint>
+#include <stdexcept>
+#include <string>
+#include <vector>
+
+// Otherwise recue.h gives its types hidden visibility, and GCC warns about any class that holds one.
+#ifndef STET_HIDES_NOTHING
+#define STET_HIDES_NOTHING
+#endif
+#include "recue.h"
+
+namespace recue {
+
+struct Error : std::runtime_error {
+  using std::runtime_error::runtime_error;
+};
+
+inline constexpr recue_ChannelKind fader = recue_ChannelKind_fader;
+inline constexpr recue_ChannelKind selector = recue_ChannelKind_selector;
+inline constexpr recue_Settings usual_settings = {/*tolerance*/ 2, /*settle*/ 250, /*max_delay*/ 1000};
+
+// Lets a `for` loop over one of the library's lists, as in `for (auto &cue : items(show->cues))`.
+template <class Item> struct Items {
+  Item *first, *last;
+  Item *begin() const { return first; }
+  Item *end() const { return last; }
+};
+
+template <class Item> Items<Item> items(Item *data, size_t size) { return {data, data + size}; }
+template <class List> auto items(const List &list) { return items(list.data, list.size); }
+
+namespace detail {
+
+// A call stops if an argument is outside its type's range, or if memory runs out.
+inline void throw_if_stopped(recue_TryStatus status) {
+  if (status != recue_RETURNED) throw Error(recue_stopped());
+}
+
+struct NoCopies {
+  NoCopies() = default;
+  NoCopies(const NoCopies &) = delete;
+  NoCopies &operator=(const NoCopies &) = delete;
+};
+
+}  // namespace detail
+
+class Recording : detail::NoCopies {
+ public:
+  explicit Recording(const std::vector<recue_ChannelKind> &kinds) {
+    detail::throw_if_stopped(recue_try_Recording_new(nullptr, {kinds.data(), kinds.size()}, &handle_));
+  }
+  ~Recording() {
+    if (!is_lost_) recue_drop_Recording(&handle_);
+  }
+
+  // Adds a frame, at a time in milliseconds. A frame that's refused changes nothing.
+  void push(int64_t time, const uint8_t *levels, size_t count) {
+    throw_if_lost();
+    recue_NothingOrBadFrame result;
+    recue_TryStatus status = recue_try_Recording_push(nullptr, &handle_, time, {levels, count}, &result);
+    is_lost_ = status != recue_RETURNED;
+    detail::throw_if_stopped(status);
+    if (result.kind == recue_NothingOrBadFrame_ok) return;
+
+    switch (result.failed) {
+      case recue_BadFrame_wrong_channel_count: throw Error("the frame has the wrong number of channels");
+      case recue_BadFrame_time_out_of_range: throw Error("the frame's time is out of range");
+      case recue_BadFrame_time_not_later: throw Error("the frame isn't later than the one before");
+    }
+  }
+  void push(int64_t time, const std::vector<uint8_t> &levels) { push(time, levels.data(), levels.size()); }
+
+ private:
+  friend class Show;
+
+  void throw_if_lost() const {
+    if (is_lost_) throw Error("the recording was lost when memory ran out");
+  }
+
+  recue_Recording handle_;
+  bool is_lost_ = false;  // A handle can't be used, or even freed, once a call that edits it has stopped.
+};
+
+// The cues recovered from a recording. Their times and levels can be edited in place.
+class Show : detail::NoCopies {
+ public:
+  explicit Show(const Recording &recording, const recue_Settings &settings = usual_settings) {
+    recording.throw_if_lost();
+    recue_ShowOrRecoveryError result;
+    detail::throw_if_stopped(recue_try_recover(nullptr, &recording.handle_, &settings, &result));
+    if (result.kind == recue_ShowOrRecoveryError_failed) {
+      throw Error(result.failed == recue_RecoveryError_no_frames
+                      ? "the recording has no frames"
+                      : "the cues failed their check against the recording, which is a bug in recue");
+    }
+    show_ = result.ok;
+  }
+  ~Show() { recue_drop_Show(&show_); }
+
+  const recue_Show &operator*() const { return show_; }
+  const recue_Show *operator->() const { return &show_; }
+
+ private:
+  recue_Show show_;
+};
+
+// Replays a show, which may be recovered, edited or written by hand.
+class Player : detail::NoCopies {
+ public:
+  explicit Player(const recue_Show &show) {
+    recue_PlayerOrBadShow result;
+    detail::throw_if_stopped(recue_try_Player_new(nullptr, &show, &result));
+    if (result.kind == recue_PlayerOrBadShow_failed) {
+      throw Error("the show has no channel " + std::to_string(result.failed.unknown_channel));
+    }
+    handle_ = result.ok;
+  }
+  ~Player() { recue_drop_Player(&handle_); }
+
+  std::vector<uint8_t> frame(int64_t time) const {
+    struct Levels {
+      recue_U8List list;
+      ~Levels() { recue_drop_U8List(&list); }
+    };
+
+    recue_U8List list;
+    detail::throw_if_stopped(recue_try_Player_frame(nullptr, &handle_, time, &list));
+    Levels owner{list};
+    return {list.data, list.data + list.size};
+  }
+
+ private:
+  recue_Player handle_;
+};
+
+}  // namespace recue

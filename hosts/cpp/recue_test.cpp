@@ -1,0 +1,64 @@
+// Tests the library as a C++ program sees it.
+#include "recue.hpp"
+
+#include "expect.hpp"
+
+namespace {
+
+using Levels = std::vector<uint8_t>;
+
+// Returns the message that `action` throws, or "" if it returns.
+template <class Action> std::string error_of(Action action) {
+  try {
+    action();
+    return "";
+  } catch (const recue::Error &error) {
+    return error.what();
+  }
+}
+
+void a_recovered_cue_can_be_edited_and_replayed() {
+  recue::Recording recording({recue::fader, recue::selector});
+  for (int time = 0; time < 2000; time += 25) recording.push(time, time < 1000 ? Levels{0, 0} : Levels{80, 4});
+
+  recue::Show show(recording);
+  EXPECT(show->cues.size == 1 && show->cues.data[0].time == 1000);
+  EXPECT(recue::Player(*show).frame(1000) == (Levels{80, 4}));
+
+  recue_Part &part = show->cues.data[0].parts.data[0];
+  part.targets.data[0].level = 90;
+  part.delay = 500;
+  recue::Player player(*show);
+  EXPECT(player.frame(1499) == (Levels{0, 0}) && player.frame(1500) == (Levels{90, 4}));
+
+  part.targets.data[0].channel = 2;
+  EXPECT(error_of([&] { recue::Player{*show}; }) == "the show has no channel 2");
+  part.targets.data[0].channel = 0;
+  part.rise = -1;
+  EXPECT(error_of([&] { recue::Player{*show}; }) != "");
+}
+
+void a_recording_outlives_its_errors() {
+  recue::Recording recording({recue::fader});
+  EXPECT(error_of([&] { recue::Show{recording}; }) == "the recording has no frames");
+
+  recording.push(10, {7});
+  EXPECT(error_of([&] { recording.push(20, {1, 2}); }) == "the frame has the wrong number of channels");
+  EXPECT(error_of([&] { recording.push(-1, {1}); }) == "the frame's time is out of range");
+  EXPECT(error_of([&] { recording.push(10, {1}); }) == "the frame isn't later than the one before");
+
+  recue_Settings settings = recue::usual_settings;
+  settings.settle = -1;
+  EXPECT(error_of([&] { recue::Show{recording, settings}; }) != "");
+
+  recording.push(20, {7});
+  recue::Show show(recording);
+  EXPECT(show->opening.data[0] == 7 && show->cues.size == 0);
+}
+
+}  // namespace
+
+int main() {
+  a_recovered_cue_can_be_edited_and_replayed();
+  a_recording_outlives_its_errors();
+}
