@@ -47,3 +47,22 @@ pub fn Lane.snaps(self) -> List<Fade> {
     Fade { start: next.first, duration: 0, from: @plateaus[at].level, to: next.level }
   })
 }
+
+// Returns whether `fade` is close enough to the recording from `since` to `until`, inclusive.
+pub fn Lane.accepts(self, fade: Fade, since: Int, until: Int) -> Bool {
+  for plateau in @plateaus[@plateaus.partition_point(each => each.last < since)..] {
+    if plateau.first > until { break }
+
+    (first, last) = (max(plateau.first, since), min(plateau.last, until))
+    (steady_from, steady_to) = (max(plateau.steady_from, since), min(plateau.steady_to, until))
+    if not stays_near(fade, first, last, plateau.level, @tolerance) { return false }
+    if not stays_near(fade, steady_from, steady_to, plateau.level, 0) { return false }
+  }
+
+  true
+}
+
+// A fade only goes one way, so it's enough to look at the two ends.
+fn stays_near(fade: Fade, first: Int, last: Int, level: u8, tolerance: u8) -> Bool {
+  first > last or [first, last].all(time => (Int(fade.level(time)) - Int(level)).abs() <= tolerance)
+}

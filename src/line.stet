@@ -1,0 +1,135 @@
+// Finds the start and the duration of one straight fade.
+//
+// A frame only says that the fade had reached some level by then, or hadn't yet. Each such fact is
+// a gate that limits the start, by an amount that depends on the duration. The best duration is the
+// one that leaves the most room between the gates. That makes full use of rounded levels, so it can
+// time a fade much more finely than the gap between frames.
+
+import ./fade { Fade }
+import ./lane { Lane, Plateau }
+import ./show { Millis, max_time }
+
+// A time, and a share of the fade from 0 to 1.
+type Gate { time: F64, progress: F64 }
+
+// The fade has to pass each of `passed` by its time, and each of `ahead` after its time. Times are
+// counted from `origin`.
+type Gates { origin: Int, passed: List<Gate>, ahead: List<Gate> }
+
+// Designers choose times like these, so the first that suits the frames is the likeliest.
+const round_steps = [1000, 500, 100, 50, 10]
+
+// Returns a fade that replays `plateaus`, which are some of the lane's. It goes from `from` to the
+// last one's level, and is there by that plateau's first frame. It doesn't start before `earliest`.
+pub fn fit_line(lane: Lane, plateaus: [Plateau], from: u8, earliest: Int) -> Fade? {
+  require plateaus.size >= 2, from != plateaus[plateaus.size - 1].level
+
+  // Taking the levels as exact gives the truest times, so the tolerance is a second resort.
+  exact = find_gates(plateaus, from, 0)
+  if fit_gates(lane, plateaus, exact, from, earliest) is some(fade) { return fade }
+
+  var loose = find_gates(plateaus, from, lane.tolerance)
+  loose.ahead.push(Gate { time: F64(earliest - 1 - loose.origin), progress: 0.0 })
+  fit_gates(lane, plateaus, loose, from, earliest)
+}
+
+fn find_gates(plateaus: [Plateau], from: u8, tolerance: u8) -> Gates {
+  goal = plateaus[plateaus.size - 1]
+  direction = (Int(goal.level) - Int(from)).sign()
+  height = (Int(goal.level) - Int(from)).abs()
+
+  var gates = Gates { origin: plateaus[0].last, passed: [], ahead: [] }
+  gates.add(goal.first, goal.first, height, height, height)
+  for plateau in plateaus[..plateaus.size - 1] {
+    steps = (Int(plateau.level) - Int(from)) * direction
+    gates.add(plateau.first, plateau.last, steps - tolerance, steps + tolerance, height)
+    if plateau.steady_from <= plateau.steady_to {
+      gates.add(plateau.steady_from, plateau.steady_to, steps, steps, height)
+    }
+  }
+
+  gates
+}
+
+// Says that from `first` to `last`, the fade has made from `fewest` to `most` of its steps. Levels
+// are rounded, so a step shows once the fade is halfway through it.
+fn Gates.add(edit self, first: Int, last: Int, fewest: Int, most: Int, height: Int) {
+  if fewest > 0 {
+    @passed.push(Gate { time: F64(first - @origin), progress: (F64(fewest) - 0.5) / F64(height) })
+  }
+
+  if most < height {
+    @ahead.push(Gate { time: F64(last - @origin), progress: (F64(most) + 0.5) / F64(height) })
+  }
+}
+
+fn fit_gates(lane: Lane, plateaus: [Plateau], gates: Gates, from: u8, earliest: Int) -> Fade? {
+  // With no gate ahead, nothing says when the fade began.
+  if gates.ahead.is_empty() { return none }
+
+  goal = plateaus[plateaus.size - 1]
+
+  // The steps that show are spread over at least half of a fade.
+  best = gates.best_duration(min(2 * (goal.first - gates.origin), max_time))
+  for duration in gates.likely_durations(best) {
+    (after, by) = gates.starts(duration)
+
+    // A half goes up, since the start may be at `by` but not at `after`.
+    offset = ((after + by) / 2.0 + 0.5).floor().to_int() else panic("gates are finite")
+    fade = Fade { start: max(gates.origin + offset, earliest), duration, from, to: goal.level }
+    if fade.level(goal.first) == goal.level and lane.accepts(fade, plateaus[0].first, goal.first) {
+      return fade
+    }
+  }
+
+  none
+}
+
+fn Gate.start(self, duration: Int) -> F64 { @time - F64(duration) * @progress }
+
+// Returns the gates that limit the start from below and from above.
+fn Gates.tightest(self, duration: Int) -> (Gate, Gate) {
+  after = @ahead.max_by(gate => gate.start(duration)) else panic("there's a gate ahead")
+  by = @passed.min_by(gate => gate.start(duration)) else panic("the target is a gate")
+  (after, by)
+}
+
+// The start has to be after the first of these, and no later than the second.
+fn Gates.starts(self, duration: Int) -> (F64, F64) {
+  (after, by) = @tightest(duration)
+  (after.start(duration), by.start(duration))
+}
+
+// This is negative if no start passes every gate, as when frames were stamped a little late.
+fn Gates.room(self, duration: Int) -> F64 {
+  (after, by) = @starts(duration)
+  by - after
+}
+
+// The room rises to one peak and then falls, so this bisects on its slope.
+fn Gates.best_duration(self, longest: Int) -> Int {
+  var low = 1, high = longest
+  while low < high {
+    middle = (low + high) / 2
+    (after, by) = @tightest(middle)
+    if after.progress > by.progress { low = middle + 1 } else { high = middle }
+  }
+
+  low
+}
+
+// Returns the round durations that suit the frames about as well as `best`, and then the nearest
+// ones, since `best` may leave no room for a start that's a whole millisecond.
+fn Gates.likely_durations(self, best: Int) -> List<Millis> {
+  least_room = 2.0 * min(@room(best), 0.0) - 0.5
+  rounded = round_steps.map(step => (best + step / 2) / step * step)
+
+  var durations = List<Millis>()
+  for duration in rounded + [best, best - 1, best + 1] {
+    if 1 <= duration <= max_time and not durations.has(duration) and @room(duration) >= least_room {
+      durations.push(duration)
+    }
+  }
+
+  durations
+}
