@@ -74,8 +74,9 @@ fn fit_gates(lane: Lane, plateaus: [Plateau], gates: Gates, from: u8, earliest: 
   for duration in gates.likely_durations(best) {
     (after, by) = gates.starts(duration)
 
-    // A half goes up, since the start may be at `by` but not at `after`.
-    offset = ((after + by) / 2.0 + 0.5).floor().to_int() else panic("gates are finite")
+    // A half goes up, even if a float's error leaves it just short, since the start may be at `by`
+    // but not at `after`.
+    offset = ((after + by) / 2.0 + 0.500_001).floor().to_int() else panic("gates are finite")
     fade = Fade { start: max(gates.origin + offset, earliest), duration, from, to: goal.level }
     if fade.level(goal.first) == goal.level and lane.accepts(fade, plateaus[0].first, goal.first) {
       return fade

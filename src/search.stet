@@ -2,6 +2,7 @@
 
 import ./cues { ChannelFade, build_cues }
 import ./lane { Lane }
+import ./ramps { fit_ramps }
 import ./recording { Recording }
 import ./settings { Settings }
 import ./show { Show }
@@ -12,7 +13,7 @@ pub fn find_show(recording: Recording, settings: Settings) -> Show {
   lanes = List.filled_by(recording.kinds.size, channel => {
     levels = recording.tracks[channel].levels()
     var lane = Lane(recording.kinds[channel], recording.times, levels, settings)
-    lane.fades = lane.snaps()
+    lane.fades = if lane.kind == :selector { lane.snaps() } else { fit_ramps(lane) }
     lane
   })
 

@@ -1,0 +1,103 @@
+// Divides one channel's recording into straight fades.
+//
+// It's first cut wherever it turns around. A leg that one line won't fit is cut at its sharpest
+// corner, again and again if need be. That always ends, since one change of level is a snap.
+
+import ./fade { Fade }
+import ./lane { Lane, Plateau }
+import ./line { fit_line }
+
+// A fade, and the plateau that it leaves. If its two levels are the same, no fade is needed there.
+type Piece { begin: Size, fade: Fade }
+
+// A leg that goes only one way has no more plateaus than this.
+const level_count = 256
+
+pub fn fit_ramps(lane: Lane) -> List<Fade> {
+  var pieces = List<Piece>(), begin = 0
+  for turn in find_turns(lane.plateaus, lane.tolerance) {
+    first_of_leg = pieces.size
+    var ends: List<Int> = [turn]
+    while ends.last() is some(end) {
+      if fit_piece(lane, pieces, begin, end) is some(piece) {
+        pieces.push(piece)
+        join_last_pieces(lane, edit pieces, first_of_leg, end)
+        begin = end
+        ends.pop()
+      } else {
+        ends.push(begin + find_corner(lane.plateaus[begin..=end]))
+      }
+    }
+  }
+
+  pieces.map(piece => piece.fade).filter(fade => fade.from != fade.to)
+}
+
+// Returns the plateaus that end each leg. A wobble within the tolerance isn't a turn.
+fn find_turns(plateaus: [Plateau], tolerance: u8) -> List<Size> {
+  var turns = List<Size>(), extreme = 0, direction = 0
+  for at, plateau in plateaus {
+    change = Int(plateau.level) - Int(plateaus[extreme].level)
+    if change * direction > 0 {
+      extreme = at
+    } else if change.abs() > tolerance {
+      if extreme > 0 { turns.push(extreme) }
+      (extreme, direction) = (at, change.sign())
+    }
+  }
+
+  if extreme > 0 { turns.push(extreme) }
+  if extreme < plateaus.size - 1 { turns.push(plateaus.size - 1) }
+  turns
+}
+
+// Returns one piece to follow `before`, from the plateau `begin` to the plateau `end`.
+fn fit_piece(lane: Lane, before: [Piece], begin: Size, end: Size) -> Piece? {
+  (first, goal) = (lane.plateaus[begin], lane.plateaus[end])
+  from = before.last()?.fade.to else lane.opening()
+  earliest = if before.last() is some(piece) {
+    max(first.first, piece.fade.start + 1)
+  } else {
+    first.first
+  }
+
+  still = Fade { start: first.first, duration: 0, from, to: from }
+  if lane.accepts(still, first.first, goal.last) { return Piece { begin, fade: still } }
+  if from == goal.level { return none }
+
+  if end == begin + 1 {
+    return Piece { begin, fade: Fade { start: goal.first, duration: 0, from, to: goal.level } }
+  }
+
+  Piece { begin, fade: try fit_line(lane, lane.plateaus[begin..=end], from, earliest) }
+}
+
+// A cut may have fallen in the middle of a fade, and this mends it.
+fn join_last_pieces(lane: Lane, edit pieces: List<Piece>, first_of_leg: Size, end: Size) {
+  while pieces.size - first_of_leg >= 2 {
+    kept = pieces.size - 2
+    joined = fit_piece(lane, pieces[..kept], pieces[kept].begin, end) else return
+    pieces.truncate(kept)
+    pieces.push(joined)
+  }
+}
+
+// Returns the inner plateau that's furthest from a straight line between the outer two.
+fn find_corner(plateaus: [Plateau]) -> Size {
+  require plateaus.size >= 3
+
+  (first, goal) = (plateaus[0], plateaus[plateaus.size - 1])
+  (span, height) = (goal.first - first.last, Int(goal.level) - Int(first.level))
+
+  // Cutting a long noisy leg near its ends, a little at a time, would take quadratic time.
+  margin = if plateaus.size > level_count { plateaus.size / 4 } else { 1 }
+  furthest = plateaus[margin..plateaus.size - margin].find_max_by(plateau => {
+    risen = (Int(plateau.level) - Int(first.level)) * span
+    max(
+      (risen - height * (plateau.first - first.last)).abs(),
+      (risen - height * (plateau.last - first.last)).abs(),
+    )
+  })
+
+  margin + (furthest else panic("there's an inner plateau"))
+}

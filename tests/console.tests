@@ -1,0 +1,147 @@
+// A model of a lighting console, to make recordings and to replay cues. It works in floats, steps
+// through time, and calls none of the library's playback.
+
+import random
+import /recue { recover }
+import /src/recording { ChannelKind, Recording }
+import /src/settings { Settings }
+import /src/show { Cue, Millis, Part, Show, Target }
+
+pub const usual = Settings { tolerance: 2, settle: 250, max_delay: 1000 }
+
+// How a console and its recorder differ from the ideal.
+pub data Rig {
+  // The time between frames.
+  gap: Int = 23,
+  // Whether levels are rounded down, and not to the nearest.
+  truncates: Bool = false,
+  // A frame is stamped up to this much late.
+  jitter: Int = 0,
+  // One frame in this many is lost, unless it's 0.
+  loses_one_in: Int = 0,
+}
+
+pub const rigs = [
+  Rig {},
+  Rig { gap: 25 },
+  Rig { truncates: true },
+  Rig { jitter: 2 },
+  Rig { gap: 33, truncates: true, jitter: 1, loses_one_in: 20 },
+]
+
+pub data Frame { time: Int, levels: List<u8> }
+
+pub fn part(delay: Millis, rise: Millis, fall: Millis, targets: [(Size, u8)]) -> Part {
+  Part { delay, rise, fall, targets: targets.map(((channel, level)) => Target { channel, level }) }
+}
+
+pub fn cue(time: Millis, parts: [Part]) -> Cue { Cue { time, parts } }
+
+// Returns a cue that has one time for everything.
+pub fn go(time: Millis, duration: Millis, targets: [(Size, u8)]) -> Cue {
+  cue(time, [part(0, duration, duration, targets)])
+}
+
+pub fn show_of(opening: [u8], cues: [Cue]) -> Show { Show { opening, cues } }
+
+type Motion { start: Int, duration: Int, from: F64, to: F64 }
+
+fn Motion.exact(self, time: Int) -> F64 {
+  if time >= @start + @duration { return @to }
+  @from + (@to - @from) * F64(time - @start) / F64(@duration)
+}
+
+fn Motion.nearest(self, time: Int) -> F64 {
+  if @to > @from { (@exact(time) + 0.5).floor() } else { (@exact(time) - 0.5).ceil() }
+}
+
+// Returns the levels at each of `times`, which have to be in order.
+pub fn play(played: Show, times: [Int], truncates: Bool) -> List<List<u8>> {
+  var waiting = List<(Int, Part)>()
+  for each in played.cues {
+    for due in each.parts { waiting.push((each.time + due.delay, due)) }
+  }
+
+  waiting.sort_by(entry => entry.0)
+
+  var motions =
+    played.opening.map(level => Motion { start: 0, duration: 0, from: F64(level), to: F64(level) })
+  var frames = List<List<u8>>(), next = 0
+  for time in times {
+    while waiting.get(next) is some((start, due)) and start <= time {
+      for target in due.targets {
+        running = motions[target.channel]
+        from = if truncates { running.exact(start) } else { running.nearest(start) }
+        duration = if F64(target.level) > from { due.rise } else { due.fall }
+        motions[target.channel] = Motion { start, duration, from, to: F64(target.level) }
+      }
+
+      next += 1
+    }
+
+    frames.push(motions.map(motion => {
+      level = if truncates { motion.exact(time).floor() } else { motion.nearest(time) }
+      u8(level.to_int() else panic("a level is finite"))
+    }))
+  }
+
+  frames
+}
+
+pub fn capture(played: Show, length: Int, rig: Rig = Rig {}) -> List<Frame> {
+  var rng = random.new(length), times = List<Int>()
+  for time in 0..length by rig.gap {
+    if rig.loses_one_in == 0 or rng.below(rig.loses_one_in) > 0 { times.push(time) }
+  }
+
+  var frames = List<Frame>()
+  for at, levels in play(played, times, rig.truncates) {
+    frames.push(Frame { time: times[at] + rng.below(rig.jitter + 1), levels })
+  }
+
+  frames
+}
+
+// Recovers the cues, and expects the model's replay of them to keep the library's promises.
+pub fn recovered(frames: [Frame], selectors: [Size] = [], chosen: Settings = usual) -> Show {
+  kinds = List.filled_by(frames[0].levels.size, channel => {
+    if selectors.has(channel) { ChannelKind.selector } else { :fader }
+  })
+
+  var recorded = Recording(kinds)
+  for frame in frames { recorded.push(frame.time, frame.levels) }
+
+  found = recover(recorded, chosen)
+  for at, levels in play(found, frames.map(frame => frame.time), false) {
+    for channel, level in levels {
+      error = (Int(level) - Int(frames[at].levels[channel])).abs()
+      if error == 0 { continue }
+      expect error <= chosen.tolerance and not selectors.has(channel)
+      expect frames.any(other => {
+        (other.time - frames[at].time).abs() <= chosen.settle
+          and other.levels[channel] != frames[at].levels[channel]
+      })
+    }
+  }
+
+  for each in found.cues.flat_map(each => each.parts) {
+    if each.targets.any(target => selectors.has(target.channel)) {
+      expect each.rise == 0 and each.fall == 0
+    }
+  }
+
+  found
+}
+
+// Expects the same parts, levels and fade times, and each start to be within `slack` ms.
+pub fn expect_cues(found: [Cue], wanted: [Cue], slack: Int) {
+  expect found.map(each => without_delays(each.parts))
+    == wanted.map(each => without_delays(each.parts))
+  for at, each in wanted {
+    for rank, due in each.parts {
+      expect (found[at].time + found[at].parts[rank].delay - each.time - due.delay).abs() <= slack
+    }
+  }
+}
+
+pub fn without_delays(parts: [Part]) -> List<Part> { parts.map(each => Part { ..each, delay: 0 }) }

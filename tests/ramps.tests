@@ -1,0 +1,50 @@
+import random
+import ./console { Frame, Rig, capture, expect_cues, go, recovered, rigs, show_of, usual }
+import /src/settings { Settings }
+
+test "one channel's fades and snaps come back with their times" {
+  cues = [
+    go(1000, 3000, [(0, 100)]),
+    go(6000, 1500, [(0, 255)]),
+    go(9000, 0, [(0, 40)]),
+    go(11_000, 500, [(0, 0)]),
+  ]
+  rig = each(rigs)
+  expect_cues(recovered(capture(show_of([0], cues), 13_000, rig)).cues, cues, rig.gap)
+}
+
+test "with no tolerance, an ideal console's fades still come back whole" {
+  cues = [go(1003, 3000, [(0, 100)]), go(6010, 1234, [(0, 255)]), go(9000, 7000, [(0, 3)])]
+  found = recovered(capture(show_of([0], cues), 17_000), chosen: Settings { ..usual, tolerance: 0 })
+  expect_cues(found.cues, cues, 1)
+}
+
+test "a sunset is one fade, though each of its steps is held for seconds" {
+  cues = [go(2000, 120_000, [(0, 10)])]
+  expect_cues(recovered(capture(show_of([50], cues), 125_000, Rig { jitter: 2 })).cues, cues, 23)
+}
+
+test "a held change that's smaller than the tolerance isn't lost" {
+  cues = [go(1000, 0, [(0, 101)]), go(3000, 0, [(0, 100)])]
+  expect_cues(recovered(capture(show_of([100], cues), 5000)).cues, cues, 23)
+}
+
+test "flicker within the tolerance makes no cues" {
+  var rng = random.new(1)
+  frames = List.filled_by(500, at => Frame { time: at * 23, levels: [u8(99 + rng.below(3))] })
+  expect recovered(frames).cues.is_empty()
+}
+
+test "a selector that the console faded comes back as snaps" {
+  found = recovered(capture(show_of([0], [go(1000, 2000, [(0, 20)])]), 4000), [0])
+  expect found.cues.size == 20
+}
+
+test "a curved fade is a few straight ones" {
+  frames = List.filled_by(300, at => {
+    progress = (at - 50).clamp(0, 200)
+    Frame { time: at * 25, levels: [u8(255 * progress * progress / 40_000)] }
+  })
+
+  expect 2 <= recovered(frames).cues.size <= 10
+}
