@@ -9,6 +9,10 @@ pub fn Fade.end(self) -> Int { @start + @duration }
 // Returns how many levels the fade crosses.
 pub fn Fade.height(self) -> Int { (Int(@to) - Int(@from)).abs() }
 
+// Returns how long the fade takes to cross one level. Its start and its end are only known to about
+// that much, since the first and last half levels don't show.
+pub fn Fade.level_time(self) -> Int { Int(@duration).ceil_div(max(@height(), 1)) }
+
 // Returns the level at `time`, to the nearest whole level. A half goes toward the target.
 pub fn Fade.level(self, time: Int) -> u8 {
   // A fade never overshoots, and it's on its target once its time is up.

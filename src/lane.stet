@@ -66,3 +66,42 @@ pub fn Lane.accepts(self, fade: Fade, since: Int, until: Int) -> Bool {
 fn stays_near(fade: Fade, first: Int, last: Int, level: u8, tolerance: u8) -> Bool {
   first > last or [first, last].all(time => (Int(fade.level(time)) - Int(level)).abs() <= tolerance)
 }
+
+// A start, a duration and a target for a fade, which takes its first level from the fade before.
+pub data Plan { start: Int, duration: Int, to: u8 }
+
+// Replaces the fades from `at` on, one for each plan, if the lane then still replays its recording.
+// Otherwise it returns false and changes nothing. Each step that tidies the fades goes through
+// here, so it's free to guess.
+pub fn Lane.try_plans(edit self, at: Size, plans: [Plan]) -> Bool {
+  require not plans.is_empty(), at + plans.size <= @fades.size
+
+  replacements = @replan(at, plans) else return false
+  @fades[at..at + replacements.size].copy_from(replacements)
+  true
+}
+
+fn Lane.replan(self, at: Size, plans: [Plan]) -> List<Fade>? {
+  (first_time, last_time) = (@plateaus[0].first, @plateaus[@plateaus.size - 1].last)
+  still = Fade { start: first_time - 1, duration: 0, from: @opening(), to: @opening() }
+
+  var running = @fades.get(at - 1) else still, since = @fades[at].start, replacements = List<Fade>()
+  for index in at..@fades.size {
+    present = @fades[index]
+    plan = plans.get(index - at)
+      else Plan { start: present.start, duration: present.duration, to: present.to }
+    if not running.start < plan.start <= last_time { return none }
+    if @kind == :selector and plan.duration != 0 { return none }
+    if not @accepts(running, since, plan.start - 1) { return none }
+
+    // A later fade only has to change if it now finds the channel at another level.
+    from = running.level(plan.start)
+    if index >= at + plans.size and from == present.from { return replacements }
+
+    running = Fade { start: plan.start, duration: try Millis.of(plan.duration), from, to: plan.to }
+    since = plan.start
+    replacements.push(running)
+  }
+
+  if @accepts(running, since, last_time) { replacements } else { none }
+}

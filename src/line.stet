@@ -68,6 +68,7 @@ fn fit_gates(lane: Lane, plateaus: [Plateau], gates: Gates, from: u8, earliest: 
   if gates.ahead.is_empty() { return none }
 
   goal = plateaus[plateaus.size - 1]
+  height = (Int(goal.level) - Int(from)).abs()
 
   // The steps that show are spread over at least half of a fade.
   best = gates.best_duration(min(2 * (goal.first - gates.origin), max_time))
@@ -77,7 +78,11 @@ fn fit_gates(lane: Lane, plateaus: [Plateau], gates: Gates, from: u8, earliest: 
     // A half goes up, even if a float's error leaves it just short, since the start may be at `by`
     // but not at `after`.
     offset = ((after + by) / 2.0 + 0.500_001).floor().to_int() else panic("gates are finite")
-    fade = Fade { start: max(gates.origin + offset, earliest), duration, from, to: goal.level }
+
+    // The gates may not all be met, but the fade does have to reach its target in time.
+    latest = goal.first - duration + duration / (2 * height)
+    start = max(min(gates.origin + offset, latest), earliest)
+    fade = Fade { start, duration, from, to: goal.level }
     if fade.level(goal.first) == goal.level and lane.accepts(fade, plateaus[0].first, goal.first) {
       return fade
     }
@@ -122,7 +127,8 @@ fn Gates.best_duration(self, longest: Int) -> Int {
 // Returns the round durations that suit the frames about as well as `best`, and then the nearest
 // ones, since `best` may leave no room for a start that's a whole millisecond.
 fn Gates.likely_durations(self, best: Int) -> List<Millis> {
-  least_room = 2.0 * min(@room(best), 0.0) - 0.5
+  // Frames that are stamped unevenly can favor a duration that's a millisecond or two out.
+  least_room = 2.0 * min(@room(best), 0.0) - 1.5
   rounded = round_steps.map(step => (best + step / 2) / step * step)
 
   var durations = List<Millis>()

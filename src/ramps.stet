@@ -1,6 +1,6 @@
 // Divides one channel's recording into straight fades.
 //
-// It's first cut wherever it turns around. A leg that one line won't fit is cut at its sharpest
+// It's first cut wherever it turns around. A leg that one line won't fit is cut at a hold or a
 // corner, again and again if need be. That always ends, since one change of level is a snap.
 
 import ./fade { Fade }
@@ -25,7 +25,7 @@ pub fn fit_ramps(lane: Lane) -> List<Fade> {
         begin = end
         ends.pop()
       } else {
-        ends.push(begin + find_corner(lane.plateaus[begin..=end]))
+        ends.push(begin + find_cut(lane.plateaus[begin..=end]))
       }
     }
   }
@@ -82,22 +82,36 @@ fn join_last_pieces(lane: Lane, edit pieces: List<Piece>, first_of_leg: Size, en
   }
 }
 
-// Returns the inner plateau that's furthest from a straight line between the outer two.
-fn find_corner(plateaus: [Plateau]) -> Size {
+// Returns the inner plateau to cut at. That's the longest hold, if there is one, so that a level
+// that was only held briefly still becomes a target. Otherwise it's the sharpest corner.
+fn find_cut(plateaus: [Plateau]) -> Size {
   require plateaus.size >= 3
-
-  (first, goal) = (plateaus[0], plateaus[plateaus.size - 1])
-  (span, height) = (goal.first - first.last, Int(goal.level) - Int(first.level))
 
   // Cutting a long noisy leg near its ends, a little at a time, would take quadratic time.
   margin = if plateaus.size > level_count { plateaus.size / 4 } else { 1 }
-  furthest = plateaus[margin..plateaus.size - margin].find_max_by(plateau => {
-    risen = (Int(plateau.level) - Int(first.level)) * span
-    max(
-      (risen - height * (plateau.first - first.last)).abs(),
-      (risen - height * (plateau.last - first.last)).abs(),
-    )
-  })
+  inner = List.filled_by(plateaus.size - 2 * margin, at => margin + at)
 
-  margin + (furthest else panic("there's an inner plateau"))
+  holds = inner.filter(at => is_hold(plateaus, at))
+  cut = holds.max_by(at => length(plateaus, at)) else inner.max_by(at => bend(plateaus, at))
+  cut else panic("there's an inner plateau")
+}
+
+fn length(plateaus: [Plateau], at: Size) -> Int { plateaus[at + 1].first - plateaus[at].first }
+
+// One step of a fade can have twice as many frames as the next, but no more.
+fn is_hold(plateaus: [Plateau], at: Size) -> Bool {
+  [at - 1, at + 1].all(side => {
+    not 0 < side < plateaus.size - 1 or length(plateaus, at) > 3 * length(plateaus, side)
+  })
+}
+
+// Measures how far a plateau is from a straight line between the outer two.
+fn bend(plateaus: [Plateau], at: Size) -> Int {
+  (first, plateau, goal) = (plateaus[0], plateaus[at], plateaus[plateaus.size - 1])
+  height = Int(goal.level) - Int(first.level)
+  risen = (Int(plateau.level) - Int(first.level)) * (goal.first - first.last)
+  max(
+    (risen - height * (plateau.first - first.last)).abs(),
+    (risen - height * (plateau.last - first.last)).abs(),
+  )
 }

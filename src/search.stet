@@ -1,21 +1,25 @@
 // Looks for the cues behind a recording.
 
 import ./cues { ChannelFade, build_cues }
+import ./grouping { group_fades }
 import ./lane { Lane }
 import ./ramps { fit_ramps }
 import ./recording { Recording }
 import ./settings { Settings }
-import ./show { Show }
+import ./show { Millis, Show }
 
 pub fn find_show(recording: Recording, settings: Settings) -> Show {
   require not recording.times.is_empty()
 
-  lanes = List.filled_by(recording.kinds.size, channel => {
+  var lanes = List.filled_by(recording.kinds.size, channel => {
     levels = recording.tracks[channel].levels()
     var lane = Lane(recording.kinds[channel], recording.times, levels, settings)
     lane.fades = if lane.kind == :selector { lane.snaps() } else { fit_ramps(lane) }
     lane
   })
+
+  gap = usual_gap(recording.times)
+  group_fades(edit lanes, recording.times, gap)
 
   var fades = List<ChannelFade>()
   for channel, lane in lanes {
@@ -23,4 +27,12 @@ pub fn find_show(recording: Recording, settings: Settings) -> Show {
   }
 
   Show { opening: lanes.map(lane => lane.opening()), cues: build_cues(fades, settings.max_delay) }
+}
+
+// Returns the median time between frames.
+fn usual_gap(times: [Millis]) -> Int {
+  if times.size == 1 { return 0 }
+
+  gaps = List.filled_by(times.size - 1, at => times[at + 1] - times[at]).sorted()
+  gaps[gaps.size / 2]
 }

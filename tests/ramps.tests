@@ -48,3 +48,19 @@ test "a curved fade is a few straight ones" {
 
   expect 2 <= recovered(frames).cues.size <= 10
 }
+
+test "a short hold between two rises keeps its level" {
+  cues = [
+    go(500, 4000, [(0, 51)]),
+    go(4900, 4000, [(0, 153)]),
+    go(9300, 4000, [(0, 204)]),
+    go(13_700, 4000, [(0, 255)]),
+  ]
+  rig = each(rigs)
+  expect_cues(recovered(capture(show_of([0], cues), 19_000, rig)).cues, cues, 2 * rig.gap)
+}
+
+test "a console that rounds down still gives a round time" {
+  cues = [go(788, 500, [(0, 255)])]
+  expect_cues(recovered(capture(show_of([0], cues), 2000, Rig { truncates: true })).cues, cues, 2)
+}

@@ -1,0 +1,144 @@
+// Finds which channels faded together.
+//
+// Each channel was fitted alone, so the fades of one cue have slightly different times. The
+// steepest fade has the truest, so fades are taken from steepest to gentlest, with snaps last. Each
+// adopts the times of an earlier one if its channel still replays with them.
+
+import sorted { SortedSet }
+import ./fade { Fade }
+import ./lane { Lane, Plan }
+import ./show { Millis }
+
+type Timing { start: Int, duration: Int }
+
+// The frames only say that a snap came at some time from `earliest` to `latest`.
+type SnapTime { earliest: Int, latest: Int }
+
+type Groups {
+  gap: Int,
+  snap_times: List<SnapTime>,
+  starts: SortedSet<Int> = SortedSet(),
+  // The timings so far, by middle and duration. A fade of one or two levels shows little of its
+  // ends, but its middle is still sharp.
+  timings: SortedSet<(Int, Int)> = SortedSet(),
+}
+
+// `gap` is the usual time between frames.
+pub fn group_fades(edit lanes: [Lane], times: [Millis], gap: Int) {
+  var order = List<(Size, Size)>()
+  for channel, lane in lanes {
+    for at in 0..lane.fades.size { order.push((channel, at)) }
+  }
+
+  order.sort_by_int(((channel, at)) => vagueness(lanes[channel].fades[at]))
+
+  var groups = Groups { gap, snap_times: find_snap_times(lanes, times) }
+  for (channel, at) in order {
+    edit lane = lanes[channel]
+    for timing in groups.choices(lane.fades[at], lane.tolerance) {
+      if retime(edit lane, at, timing) { break }
+    }
+
+    groups.add(lane.fades[at])
+  }
+}
+
+fn vagueness(fade: Fade) -> Int {
+  if fade.duration == 0 {
+    Int.max_value() - fade.height()
+  } else {
+    fade.duration * 255 / max(fade.height(), 1)
+  }
+}
+
+fn retime(edit lane: Lane, at: Size, timing: Timing) -> Bool {
+  lane.try_plans(at, [
+    Plan { start: timing.start, duration: timing.duration, to: lane.fades[at].to },
+  ])
+}
+
+// Returns the times when anything snapped, in order.
+fn find_snap_times(lanes: [Lane], times: [Millis]) -> List<SnapTime> {
+  var starts = Set<Int>()
+  for lane in lanes {
+    for fade in lane.fades {
+      if fade.duration == 0 { starts.add(fade.start) }
+    }
+  }
+
+  var found = List<SnapTime>()
+  for frame in 1..times.size {
+    if starts.has(times[frame]) {
+      found.push(SnapTime { earliest: times[frame - 1] + 1, latest: times[frame] })
+    }
+  }
+
+  found
+}
+
+fn middle(fade: Fade) -> Int { fade.start + fade.duration / 2 }
+
+fn Groups.add(edit self, fade: Fade) {
+  _ = @starts.add(fade.start)
+  _ = @timings.add((middle(fade), fade.duration))
+}
+
+// Returns the timings that `fade` might really have had, best first.
+fn Groups.choices(self, fade: Fade, tolerance: u8) -> List<Timing> {
+  // A snap shows in the first frame after it, and the frames in between may have been lost.
+  doubt = if @snap_time_after(fade.start) is some(snap) and fade.duration == 0 {
+    max(@gap, snap.latest - snap.earliest)
+  } else {
+    @gap + fade.level_time()
+  }
+
+  var choices = @shared_timings(fade, doubt, tolerance)
+  for start in @shared_starts(fade, doubt) {
+    choices.push(Timing { start, duration: fade.duration })
+    if fade.duration > 0 { choices.push(Timing { start, duration: fade.end() - start }) }
+  }
+
+  choices
+}
+
+fn Groups.shared_timings(self, fade: Fade, doubt: Int, tolerance: u8) -> List<Timing> {
+  // A change of one level looks like a snap, in the middle of a fade of any length.
+  reach = if fade.height() <= 1 { Int.max_value() } else { doubt + tolerance * fade.level_time() }
+
+  near =
+    @timings.iter().at_least((middle(fade) - doubt, 0)).less_than((middle(fade) + doubt + 1, 0))
+  var found = List<Timing>()
+  for (center, duration) in near {
+    start = center - duration / 2
+    if (start - fade.start).abs() <= reach { found.push(Timing { start, duration }) }
+  }
+
+  found.sorted_by(
+    timing => (timing.start - fade.start).abs()
+      + (timing.start + timing.duration - fade.end()).abs()
+  )
+}
+
+fn Groups.shared_starts(self, fade: Fade, doubt: Int) -> List<Int> {
+  var starts =
+    @starts.iter().at_least(fade.start - doubt).at_most(fade.start + doubt).map(start => Int(start))
+  starts.sort_by(start => (start - fade.start).abs())
+
+  // A snap can't leave its gap between frames, so a fade that's first in its cue goes to meet it.
+  after = @snap_times.partition_point(snap => snap.latest < fade.start)
+  near_snaps = [after - 1, after].filter_map(at => {
+    snap = try @snap_times.get(at)
+    fade.start.clamp(snap.earliest, snap.latest)
+  })
+
+  if near_snaps.min_by(start => (start - fade.start).abs()) is some(start)
+      and (start - fade.start).abs() <= doubt {
+    starts.push(start)
+  }
+
+  starts
+}
+
+fn Groups.snap_time_after(self, time: Int) -> SnapTime? {
+  @snap_times.get(@snap_times.partition_point(snap => snap.latest < time))
+}

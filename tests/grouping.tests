@@ -1,0 +1,68 @@
+import random
+import ./console { Rig, capture, cue, expect_cues, go, part, recovered, rigs, show_of, usual }
+import /src/settings { Settings }
+import /src/show { Cue }
+
+test "a crossfade is one cue, with separate rising and falling times" {
+  cues = [cue(1003, [part(0, 3000, 5000, [(0, 255), (1, 60), (2, 0), (3, 140)])])]
+  rig = each(rigs)
+  expect_cues(
+    recovered(capture(show_of([0, 20, 255, 180, 77], cues), 7000, rig)).cues,
+    cues,
+    rig.gap,
+  )
+}
+
+test "a color wheel snaps in the same cue as the fade, wherever the frames fall" {
+  cues = [
+    cue(each(1000, 1008, 1012, 1013, 1023), [
+      part(0, 4000, 4000, [(0, 200)]),
+      part(0, 0, 0, [(1, 32)]),
+    ]),
+  ]
+  rig = each(rigs)
+  found = recovered(capture(show_of([0, 0], cues), 6000, rig), [1]).cues
+  expect_cues(found, cues, 2 * rig.gap)
+  expect found[0].parts.all(each => each.delay == 0)
+}
+
+test "a late fade is a delayed part, or a cue of its own if it's later than the longest delay" {
+  (first, late) = (part(0, 2000, 2000, [(0, 255)]), part(750, 1000, 1000, [(1, 0), (2, 200)]))
+  frames = capture(show_of([0, 255, 0], [cue(1000, [first, late])]), 4000)
+  expect recovered(frames).cues == [cue(1000, [first, late])]
+
+  apart = recovered(frames, chosen: Settings { ..usual, max_delay: 749 })
+  expect apart.cues == [cue(1000, [first]), go(1750, 1000, [(1, 0), (2, 200)])]
+}
+
+test "channels that barely move still belong to their cue" {
+  cues = [go(1000, each(400, 5000), [(0, 255), (1, 101), (2, 102), (3, 97)])]
+  frames = capture(show_of([0, 100, 100, 100], cues), 7000, Rig { jitter: each(0, 2) })
+  expect_cues(recovered(frames).cues, cues, 23)
+}
+
+test "a selector that steps once in the middle of a fade isn't drawn into it" {
+  cues = [go(1000, 4000, [(0, 255)]), go(3000, 0, [(1, 1)])]
+  expect_cues(recovered(capture(show_of([0, 0], cues), 6000), [1]).cues, cues, 23)
+}
+
+test "a whole list of cues comes back as it was written" (seed: u32) {
+  var rng = random.new(seed), cues = List<Cue>(), steps = [0, 5, 0, 0, 0, 0, 0, 0]
+  opening = steps.map(step => u8(51 * step))
+  for number in 0..4 {
+    var targets = List<(Size, u8)>()
+    for channel in 0..steps.size {
+      // The first two always cross, so that both of the cue's times are used.
+      step = if channel < 2 { (number + channel + 1) % 2 * 5 } else { rng.below(6) }
+      if step != steps[channel] { targets.push((channel, u8(51 * step))) }
+      steps[channel] = step
+    }
+
+    (rise, fall) = (500 + 500 * rng.below(8), 500 + 500 * rng.below(8))
+    cues.push(cue(500 + 5000 * number + rng.below(300), [part(0, rise, fall, targets)]))
+  }
+
+  rig = rigs[rng.below(rigs.size)]
+  found = recovered(capture(show_of(opening, cues), 21_000, rig)).cues
+  expect_cues(found, cues, rig.gap)
+}
