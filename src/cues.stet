@@ -34,8 +34,8 @@ pub fn build_cues(take fades: List<ChannelFade>, max_delay: Millis) -> List<Cue>
 // them.
 pub fn build_parts(group: [ChannelFade], delay: Millis) -> List<Part> {
   fading = group.filter(each => each.fade.duration > 0)
-  rises = by_duration(fading.filter(each => each.fade.to > each.fade.from))
-  falls = by_duration(fading.filter(each => each.fade.to <= each.fade.from))
+  rises = by_duration(fading.filter(each => each.fade.is_rising()))
+  falls = by_duration(fading.filter(each => not each.fade.is_rising()))
 
   var parts = List<Part>()
   for rank in 0..max(rises.size, falls.size) {

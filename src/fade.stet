@@ -6,6 +6,8 @@ pub data Fade { start: Int, duration: Millis, from: u8, to: u8 }
 
 pub fn Fade.end(self) -> Int { @start + @duration }
 
+pub fn Fade.is_rising(self) -> Bool { @to > @from }
+
 // Returns how many levels the fade crosses.
 pub fn Fade.height(self) -> Int { (Int(@to) - Int(@from)).abs() }
 

@@ -16,8 +16,11 @@ type Gate { time: F64, progress: F64 }
 // counted from `origin`.
 type Gates { origin: Int, passed: List<Gate>, ahead: List<Gate> }
 
-// Designers choose times like these, so the first that suits the frames is the likeliest.
-const round_steps = [1000, 500, 100, 50, 10]
+// Returns the round times near `duration`, roundest first. Designers choose times like these, so
+// the first that suits the frames is the likeliest.
+pub fn round_times(duration: Int) -> List<Int> {
+  [1000, 500, 100, 50, 10].map(step => (duration + step / 2) / step * step)
+}
 
 // Returns a fade that replays `plateaus`, which are some of the lane's. It goes from `from` to the
 // last one's level, and is there by that plateau's first frame. It doesn't start before `earliest`.
@@ -129,10 +132,9 @@ fn Gates.best_duration(self, longest: Int) -> Int {
 fn Gates.likely_durations(self, best: Int) -> List<Millis> {
   // Frames that are stamped unevenly can favor a duration that's a millisecond or two out.
   least_room = 2.0 * min(@room(best), 0.0) - 1.5
-  rounded = round_steps.map(step => (best + step / 2) / step * step)
 
   var durations = List<Millis>()
-  for duration in rounded + [best, best - 1, best + 1] {
+  for duration in round_times(best) + [best, best - 1, best + 1] {
     if 1 <= duration <= max_time and not durations.has(duration) and @room(duration) >= least_room {
       durations.push(duration)
     }

@@ -2,6 +2,7 @@
 
 import ./cues { ChannelFade, build_cues }
 import ./grouping { group_fades }
+import ./interruptions
 import ./lane { Lane }
 import ./ramps { fit_ramps }
 import ./recording { Recording }
@@ -19,14 +20,22 @@ pub fn find_show(recording: Recording, settings: Settings) -> Show {
   })
 
   gap = usual_gap(recording.times)
+  for edit lane in lanes { interruptions.sharpen_corners(edit lane, gap) }
   group_fades(edit lanes, recording.times, gap)
+  interruptions.extend_cut_fades(edit lanes, gap)
 
   var fades = List<ChannelFade>()
   for channel, lane in lanes {
     for fade in lane.fades { fades.push(ChannelFade { channel, fade }) }
   }
 
-  Show { opening: lanes.map(lane => lane.opening()), cues: build_cues(fades, settings.max_delay) }
+  var found = Show {
+    opening: lanes.map(lane => lane.opening()),
+    cues: build_cues(fades, settings.max_delay),
+  }
+
+  found.interruptions = interruptions.list(lanes, found, gap)
+  found
 }
 
 // Returns the median time between frames.

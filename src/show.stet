@@ -18,8 +18,17 @@ pub data Part { delay: Millis, rise: Millis, fall: Millis, targets: List<Target>
 // One press of the Go button. A channel that it doesn't name carries on with what it was doing.
 pub data Cue { time: Millis, parts: List<Part> }
 
+// A cue, by its place in the show's list.
+pub type Source = cue(Size)
+
+// A moment when some channels were taken over before they had come to rest. The levels that they
+// were heading for never showed, so their targets in `interrupted` are estimates.
+pub data Interruption { time: Millis, interrupted: Source, by: Source, channels: List<Size> }
+
 pub data Show {
   // Each channel's level before the first cue.
   opening: List<u8>,
   cues: List<Cue>,
+  // These describe the cues, and play no part in replaying them.
+  interruptions: List<Interruption> = [],
 }

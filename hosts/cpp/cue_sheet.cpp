@@ -64,6 +64,8 @@ void print_parts(const recue_PartList &parts) {
   }
 }
 
+std::string name(const recue_Source &source) { return "cue " + std::to_string(source.cue + 1); }
+
 void print_show(const recue_Show &show) {
   std::cout << "Opening:";
   for (uint8_t level : items(show.opening)) std::cout << " " << int(level);
@@ -73,6 +75,12 @@ void print_show(const recue_Show &show) {
   for (auto &cue : items(show.cues)) {
     std::cout << "Cue " << ++number << " at " << seconds(cue.time) << "\n";
     print_parts(cue.parts);
+  }
+
+  for (auto &each : items(show.interruptions)) {
+    std::cout << "At " << seconds(each.time) << ", " << name(each.by) << " interrupts " << name(each.interrupted) << " on:";
+    for (int64_t channel : items(each.channels)) std::cout << " " << channel + 1;
+    std::cout << "\n";
   }
 }
 

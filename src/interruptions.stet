@@ -1,0 +1,190 @@
+// Finds where one fade was cut short by another, and what it would have done.
+//
+// In each of these functions, `gap` is the usual time between frames.
+
+import ./fade { Fade }
+import ./lane { Lane, Plan }
+import ./line { round_times }
+import ./show { Interruption, Show, Source }
+
+// Returns how far apart the end of one fade and the start of the next may seem, when they're really
+// the same moment.
+fn blur(fade: Fade, next: Fade, gap: Int) -> Int {
+  2 * gap + (fade.level_time() + next.level_time()) / 2
+}
+
+// Returns whether the channel was never seen to rest between this fade and the next.
+fn is_cut(lane: Lane, at: Size, gap: Int) -> Bool {
+  fade = lane.fades[at]
+  next = lane.fades.get(at + 1) else return false
+  fade.duration > 0 and next.start <= fade.end() + blur(fade, next, gap)
+}
+
+// A fade is fitted between two recorded levels, but one that's interrupted turns between frames.
+// This moves each such corner to where the two lines cross.
+pub fn sharpen_corners(edit lane: Lane, gap: Int) {
+  for at in 0..lane.fades.size {
+    if not is_cut(lane, at, gap) { continue }
+
+    (fade, next) = (lane.fades[at], lane.fades[at + 1])
+    time = crossing_time(fade, next) else continue
+    if (time - next.start).abs() > blur(fade, next, gap) { continue }
+
+    level = projected_level(fade.from, slope(fade), time - fade.start)
+    (before, after) = (time - fade.start, next.end() - time)
+    for (first, second) in [(tidied(before, fade), tidied(after, next)), (before, after)] {
+      plans = [
+        Plan { start: fade.start, duration: first, to: level },
+        Plan { start: time, duration: second, to: next.to },
+      ]
+      if lane.try_plans(at, plans) { break }
+    }
+  }
+}
+
+fn slope(fade: Fade) -> F64 { (F64(fade.to) - F64(fade.from)) / F64(fade.duration) }
+
+// Returns none if either is a snap, or the lines don't cross while the fades are running.
+fn crossing_time(fade: Fade, next: Fade) -> Int? {
+  if fade.duration == 0 or next.duration == 0 { return none }
+
+  elapsed = F64(next.start - fade.start)
+  lead = F64(fade.from) + slope(fade) * elapsed - F64(next.from)
+  offset = (lead / (slope(next) - slope(fade))).round()
+  next.start + (try offset.to_int(fade.start - next.start + 1, next.duration - 1))
+}
+
+// Returns where a line would be after `elapsed`, stopping at the ends of the scale.
+fn projected_level(from: u8, per_milli: F64, elapsed: Int) -> u8 {
+  u8((F64(from) + per_milli * F64(elapsed)).round().to_int_clamped(0, 255))
+}
+
+// Rounds a new duration for `fade`, by no more than it's in doubt.
+fn tidied(duration: Int, fade: Fade) -> Int {
+  doubt = fade.level_time() + 2
+  round_times(duration).first_where(time => time > 0 and (time - duration).abs() <= doubt)
+    else duration
+}
+
+// Returns the fades that ran to their end, by their start.
+fn find_finished(lanes: [Lane], gap: Int) -> Map<Int, List<Fade>> {
+  var finished = Map<Int, List<Fade>>()
+  for lane in lanes {
+    for at, fade in lane.fades {
+      if fade.duration > 0 and not is_cut(lane, at, gap) {
+        finished.get_or_insert(fade.start, []).push(fade)
+      }
+    }
+  }
+
+  finished
+}
+
+// If other channels of its cue ran to their end, a fade that was cut probably had their time. This
+// gives it that time, and the target that it was heading for.
+pub fn extend_cut_fades(edit lanes: [Lane], gap: Int) {
+  finished = find_finished(lanes, gap)
+  for edit lane in lanes {
+    for at in 0..lane.fades.size {
+      if not is_cut(lane, at, gap) { continue }
+
+      fade = lane.fades[at]
+      siblings = finished.get(fade.start) else continue
+      for plan in longer_plans(fade, recorded_slope(lane, at), siblings) {
+        if lane.try_plans(at, [plan]) { break }
+      }
+    }
+  }
+}
+
+// Measures a cut fade's slope by least squares, from the steps that it showed in full. Its own
+// slope may have been bent by as much as the tolerance, and that error would grow with the
+// distance.
+fn recorded_slope(lane: Lane, at: Size) -> F64 {
+  (fade, cut) = (lane.fades[at], lane.fades[at + 1].start)
+  first = lane.plateaus.partition_point(plateau => plateau.first <= fade.start)
+  unfinished = lane.plateaus.partition_point(plateau => plateau.first < cut) - 1
+  if unfinished - first < 2 { return slope(fade) }
+
+  // The line isn't tied to the fade's start, as a console that rounds down would then tilt it.
+  points = lane.plateaus[first..unfinished].map(plateau => {
+    (F64(plateau.first + plateau.last - 2 * fade.start) / 2.0, F64(plateau.level))
+  })
+
+  mean_time = points.sum(point => point.0) / F64(points.size)
+  spread = points.sum(((time, _)) => (time - mean_time).powi(2))
+  points.sum(((time, level)) => (time - mean_time) * level) / spread
+}
+
+// Returns what `fade` may have been meant to do, likeliest first.
+fn longer_plans(fade: Fade, per_milli: F64, siblings: [Fade]) -> List<Plan> {
+  if siblings.any(sibling => sibling.duration == fade.duration) { return [] }
+
+  // Rising and falling times may differ, so a sibling that goes the same way says more.
+  var votes = Map<(Bool, Int), Int>()
+  for sibling in siblings {
+    if sibling.duration > fade.duration {
+      votes.increment((sibling.is_rising() != fade.is_rising(), sibling.duration))
+    }
+  }
+
+  var plans = List<Plan>()
+  for vote in votes.entry_list().sorted_by(vote => (vote.key.0, -vote.value)) {
+    duration = vote.key.1
+    to = projected_level(fade.from, per_milli, duration)
+
+    // An error of one level at the cut grows with the distance. Full and out are the best guesses.
+    limit: u8 = if fade.is_rising() { 255 } else { 0 }
+    if (Int(limit) - Int(to)).abs() * fade.duration <= duration {
+      plans.push(Plan { start: fade.start, duration, to: limit })
+    }
+
+    plans.push(Plan { start: fade.start, duration, to })
+  }
+
+  plans
+}
+
+// Returns the interruptions, in order. `found` has to hold just the fades in `lanes`.
+pub fn list(lanes: [Lane], found: Show, gap: Int) -> List<Interruption> {
+  finished = find_finished(lanes, gap)
+  sources = find_sources(lanes, found)
+
+  var channels = Map<(Int, Source, Source), List<Size>>()
+  for channel, lane in lanes {
+    for at, fade in lane.fades {
+      if not is_cut(lane, at, gap) { continue }
+
+      // If the rest of its part ended at that moment too, the next cue just followed on.
+      next = lane.fades[at + 1]
+      follows_on = next.start >= fade.end() - blur(fade, next, gap)
+        and finished.get(fade.start) is some(siblings)
+        and siblings.any(sibling => sibling.duration == fade.duration)
+      if follows_on { continue }
+
+      key = (next.start, sources[channel][at], sources[channel][at + 1])
+      channels.get_or_insert(key, []).push(channel)
+    }
+  }
+
+  all = channels.map((key, taken) => Interruption {
+    time: key.0,
+    interrupted: key.1,
+    by: key.2,
+    channels: taken,
+  })
+
+  all.sorted_by(interruption => interruption.time)
+}
+
+// Returns the source of each lane's fades.
+fn find_sources(lanes: [Lane], found: Show) -> List<List<Source>> {
+  var sources = List.filled(lanes.size, List<Source>())
+  for number, cue in found.cues {
+    for part in cue.parts {
+      for target in part.targets { sources[target.channel].push(:cue(number)) }
+    }
+  }
+
+  sources
+}

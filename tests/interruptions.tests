@@ -1,0 +1,59 @@
+import ./console { Rig, capture, cue, expect_cues, go, part, recovered, rigs, show_of }
+import /src/show { Show }
+
+// Expects just one interruption, of the first cue by the second.
+fn expect_interruption(found: Show, channels: [Size]) {
+  expect found.interruptions.size == 1
+  only = found.interruptions[0]
+  expect only.interrupted == :cue(0) and only.by == :cue(1) and only.channels == channels
+  expect only.time == found.cues[1].time
+}
+
+test "an interrupted fade keeps its cue's time, and the target that it was heading for" {
+  // The second cue turns it around, hurries it, slows it down or snaps it.
+  (duration, level): (Int, u8) = each((2000, 0), (500, 255), (6000, 160), (0, 10))
+  cues = [
+    go(1000, 5000, [(0, 200), (1, 255)]),
+    go(each(3000, 3011), duration, [(1, level), (2, 255)]),
+  ]
+  rig = each(rigs)
+  found = recovered(capture(show_of([0, 0, 0], cues), 10_000, rig))
+  expect_cues(found.cues, cues, 2 * rig.gap)
+  expect_interruption(found, [1])
+}
+
+test "a falling fade that's interrupted takes the falling time" {
+  cues = [cue(1000, [part(0, 6000, 4000, [(0, 255), (1, 0), (2, 40)])]), go(3000, 1000, [(2, 255)])]
+  found = recovered(capture(show_of([0, 255, 200], cues), 8000))
+  expect_cues(found.cues, cues, 23)
+  expect_interruption(found, [2])
+}
+
+test "if every channel was interrupted, the cue ends at the levels that it had reached" {
+  cues = [go(1000, 5000, [(0, 250), (1, 100)]), go(3000, 1500, [(0, 0), (1, 255)])]
+  found = recovered(capture(show_of([0, 0], cues), 6000))
+  expect_cues(found.cues, [go(1000, 2000, [(0, 100), (1, 40)]), cues[1]], 23)
+  expect_interruption(found, [0, 1])
+}
+
+test "a peak that no frame shows is found between them" {
+  cues = [go(1000, 300, [(0, 240)]), go(1300, 400, [(0, 0)])]
+  frames = capture(show_of([0], cues), 3000)
+  expect frames.all(frame => frame.levels[0] < 237)
+  expect_cues(recovered(frames).cues, cues, 1)
+}
+
+test "a cue that follows on as a fade ends isn't an interruption" {
+  cues = [go(1000, 2000, [(0, 200), (1, 100)]), go(3000, 1000, [(1, 0)])]
+  rig = each(rigs)
+  found = recovered(capture(show_of([0, 0], cues), 5000, rig))
+  expect_cues(found.cues, cues, rig.gap)
+  expect found.interruptions.is_empty()
+}
+
+test "a cue on other channels, or after a rest, isn't an interruption" {
+  cues = [go(1000, 4000, [(0, 200)]), go(3000, 500, [(1, 255)]), go(3700, 500, [(1, 0)])]
+  found = recovered(capture(show_of([0, 0], cues), 6000))
+  expect_cues(found.cues, cues, 23)
+  expect found.interruptions.is_empty()
+}
