@@ -105,13 +105,16 @@ pub spec fn snaps_selectors(parts: [Part], kinds: [ChannelKind]) -> Bool {
 }
 
 pub spec fn never_fades_a_selector(show: Show, kinds: [ChannelKind]) -> Bool {
-  every cue in show.cues { snaps_selectors(cue.parts, kinds) }
+  (every cue in show.cues { snaps_selectors(cue.parts, kinds) }) and every chase in show.chases {
+    every step in chase.steps { snaps_selectors(step.parts, kinds) }
+  }
 }
 
 pub fn check_selectors(show: Show, kinds: [ChannelKind]) -> Bool {
   claim result == never_fades_a_selector(show, kinds)
 
   show.cues.all(cue => check_parts(cue.parts, kinds))
+    and show.chases.all(chase => chase.steps.all(step => check_parts(step.parts, kinds)))
 }
 
 fn check_parts(parts: [Part], kinds: [ChannelKind]) -> Bool {

@@ -1,4 +1,4 @@
-import ./show { Cue, Target }
+import ./show { Chase, Cue, Step, Target }
 
 const chosen = Settings { tolerance: 2, settle: 100, max_delay: 0 }
 
@@ -47,7 +47,10 @@ test "a show with too few channels or too many is rejected" {
 
 test "only a snap may move a selector" {
   (rise, fall) = (each(0, 1), each(0, 1))
-  show = Show { opening: [0], cues: [cue(0, rise, fall, 5)] }
+  moving = cue(0, rise, fall, 5)
+  chase = Chase { steps: [Step { wait: 9, parts: moving.parts }], beats: [0] }
+  show =
+    each(Show { opening: [0], cues: [moving] }, Show { opening: [0], cues: [], chases: [chase] })
   expect check_selectors(show, [:selector]) == (rise + fall == 0)
   expect check_selectors(show, [:fader])
 }

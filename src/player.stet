@@ -4,7 +4,7 @@ import ./fade { Fade, level_at }
 import ./show { Millis, Part, Show }
 
 // Why a show can't be played.
-pub type BadShow = unknown_channel(Size)
+pub type BadShow = unknown_channel(Size) | chase_without_steps
 
 // A show that's ready to give its levels at any time.
 pub type Player { channels: List<Playback> }
@@ -15,10 +15,16 @@ type Playback { opening: u8, fades: List<Fade> }
 type Move { start: Int, rise: Millis, fall: Millis, level: u8 }
 
 // Prepares a show, which may have been edited. Its cues needn't be in order. If two take a channel
-// at the same moment, they act in the order that they're listed.
+// at the same moment, they act in the order that they're listed, and cues act before chases.
 export fn Player.new(show: Show) -> Player fails BadShow {
   var moves = List.filled(show.opening.size, List<Move>())
   for cue in show.cues { add_moves(edit moves, cue.time, cue.parts) }
+  for chase in show.chases {
+    if chase.steps.is_empty() { fail :chase_without_steps }
+    for at, beat in chase.beats {
+      add_moves(edit moves, beat, chase.steps[at % chase.steps.size].parts)
+    }
+  }
 
   Player { channels: List.filled_by(moves.size, at => play(show.opening[at], moves[at])) }
 }

@@ -1,4 +1,4 @@
-import ./show { Cue, Target }
+import ./show { Chase, Cue, Step, Target }
 
 fn cue(time: Millis, delay: Millis, rise: Millis, fall: Millis, targets: [(Size, u8)]) -> Cue {
   part = Part {
@@ -40,6 +40,19 @@ test "a later cue takes a channel from where it is, and leaves the others fading
 test "cues at the same moment act in the order that they're listed" {
   cues = [cue(10, 0, 0, 0, [(0, 200)]), cue(10, 0, 0, 100, [(0, 0)])]
   expect Player(Show { opening: [0], cues }).frame(60) == [100]
+}
+
+test "a chase plays its steps in turn, one on each beat" {
+  steps = [u8(10), 20].map(level => Step { wait: 100, parts: cue(0, 0, 0, 0, [(0, level)]).parts })
+  player =
+    Player(Show { opening: [0], cues: [], chases: [Chase { steps, beats: [100, 205, 298] }] })
+  expect [99, 100, 204, 205, 298, 9999].map(time => player.frame(time)[0])
+    == [0, 10, 10, 20, 10, 10]
+}
+
+test "a chase with no steps is refused" {
+  show = Show { opening: [0], cues: [], chases: [Chase { steps: [], beats: [100] }] }
+  expect Player(show) fails :chase_without_steps
 }
 
 test "a cue for a channel that the show doesn't have is refused" {

@@ -18,8 +18,17 @@ pub data Part { delay: Millis, rise: Millis, fall: Millis, targets: List<Target>
 // One press of the Go button. A channel that it doesn't name carries on with what it was doing.
 pub data Cue { time: Millis, parts: List<Part> }
 
-// A cue, by its place in the show's list.
-pub type Source = cue(Size)
+// One look of a chase. `wait` is the average time until the next step, which is the time to give
+// another console. Replay goes by the chase's beats.
+pub data Step { wait: Millis, parts: List<Part> }
+
+// Looks that repeat in a loop. Each beat is a time when the next step was played, beginning with
+// the first step. They're listed because a real chase runs up to a frame early or late at each
+// step, so no single rate would put every snap in its recorded frame.
+pub data Chase { steps: List<Step>, beats: List<Millis> }
+
+// A cue or a chase, by its place in the show's list.
+pub type Source = cue(Size) | chase(Size)
 
 // A moment when some channels were taken over before they had come to rest. The levels that they
 // were heading for never showed, so their targets in `interrupted` are estimates.
@@ -29,6 +38,7 @@ pub data Show {
   // Each channel's level before the first cue.
   opening: List<u8>,
   cues: List<Cue>,
+  chases: List<Chase> = [],
   // These describe the cues, and play no part in replaying them.
   interruptions: List<Interruption> = [],
 }

@@ -44,6 +44,18 @@ pub fn go(time: Millis, duration: Millis, targets: [(Size, u8)]) -> Cue {
 
 pub fn show_of(opening: [u8], cues: [Cue]) -> Show { Show { opening, cues } }
 
+// Returns the cues, and a cue for each beat of each chase.
+fn unrolled(played: Show) -> List<Cue> {
+  var cues = copy played.cues
+  for chase in played.chases {
+    for at, beat in chase.beats {
+      cues.push(cue(beat, chase.steps[at % chase.steps.size].parts))
+    }
+  }
+
+  cues
+}
+
 type Motion { start: Int, duration: Int, from: F64, to: F64 }
 
 fn Motion.exact(self, time: Int) -> F64 {
@@ -58,7 +70,7 @@ fn Motion.nearest(self, time: Int) -> F64 {
 // Returns the levels at each of `times`, which have to be in order.
 pub fn play(played: Show, times: [Int], truncates: Bool) -> List<List<u8>> {
   var waiting = List<(Int, Part)>()
-  for each in played.cues {
+  for each in unrolled(played) {
     for due in each.parts { waiting.push((each.time + due.delay, due)) }
   }
 
@@ -124,7 +136,7 @@ pub fn recovered(frames: [Frame], selectors: [Size] = [], chosen: Settings = usu
     }
   }
 
-  for each in found.cues.flat_map(each => each.parts) {
+  for each in unrolled(found).flat_map(each => each.parts) {
     if each.targets.any(target => selectors.has(target.channel)) {
       expect each.rise == 0 and each.fall == 0
     }

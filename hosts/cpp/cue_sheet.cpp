@@ -51,9 +51,9 @@ std::string seconds(int64_t millis) {
   return text.str();
 }
 
-void print_parts(const recue_PartList &parts) {
+void print_parts(const recue_PartList &parts, const char *indent) {
   for (auto &part : items(parts)) {
-    std::cout << "  ";
+    std::cout << indent;
     if (part.delay > 0) std::cout << "delay " << seconds(part.delay) << ", ";
     if (part.rise == 0 && part.fall == 0) std::cout << "snap:";
     else if (part.rise == part.fall) std::cout << "fade " << seconds(part.rise) << ":";
@@ -64,7 +64,10 @@ void print_parts(const recue_PartList &parts) {
   }
 }
 
-std::string name(const recue_Source &source) { return "cue " + std::to_string(source.cue + 1); }
+std::string name(const recue_Source &source) {
+  return source.kind == recue_Source_cue ? "cue " + std::to_string(source.cue + 1)
+                                         : "chase " + std::to_string(source.chase + 1);
+}
 
 void print_show(const recue_Show &show) {
   std::cout << "Opening:";
@@ -74,7 +77,16 @@ void print_show(const recue_Show &show) {
   int number = 0;
   for (auto &cue : items(show.cues)) {
     std::cout << "Cue " << ++number << " at " << seconds(cue.time) << "\n";
-    print_parts(cue.parts);
+    print_parts(cue.parts, "  ");
+  }
+
+  number = 0;
+  for (auto &chase : items(show.chases)) {
+    std::cout << "Chase " << ++number << " at " << seconds(chase.beats.data[0]) << ", for " << chase.beats.size << " steps\n";
+    for (auto &step : items(chase.steps)) {
+      std::cout << "  Step of " << seconds(step.wait) << "\n";
+      print_parts(step.parts, "    ");
+    }
   }
 
   for (auto &each : items(show.interruptions)) {

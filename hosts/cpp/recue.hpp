@@ -115,6 +115,7 @@ class Player : detail::NoCopies {
     recue_PlayerOrBadShow result;
     detail::throw_if_stopped(recue_try_Player_new(nullptr, &show, &result));
     if (result.kind == recue_PlayerOrBadShow_failed) {
+      if (result.failed.kind == recue_BadShow_chase_without_steps) throw Error("a chase has no steps");
       throw Error("the show has no channel " + std::to_string(result.failed.unknown_channel));
     }
     handle_ = result.ok;
