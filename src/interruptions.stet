@@ -5,7 +5,7 @@
 import ./fade { Fade }
 import ./lane { Lane, Plan }
 import ./line { round_times }
-import ./show { Interruption, Show, Source }
+import ./show { Interruption, Source }
 
 // Returns how far apart the end of one fade and the start of the next may seem, when they're really
 // the same moment.
@@ -14,7 +14,7 @@ fn blur(fade: Fade, next: Fade, gap: Int) -> Int {
 }
 
 // Returns whether the channel was never seen to rest between this fade and the next.
-fn is_cut(lane: Lane, at: Size, gap: Int) -> Bool {
+pub fn is_cut(lane: Lane, at: Size, gap: Int) -> Bool {
   fade = lane.fades[at]
   next = lane.fades.get(at + 1) else return false
   fade.duration > 0 and next.start <= fade.end() + blur(fade, next, gap)
@@ -30,11 +30,11 @@ pub fn sharpen_corners(edit lane: Lane, gap: Int) {
     time = crossing_time(fade, next) else continue
     if (time - next.start).abs() > blur(fade, next, gap) { continue }
 
-    level = projected_level(fade.from, slope(fade), time - fade.start)
+    per_milli = recorded_slope(lane, at)
     (before, after) = (time - fade.start, next.end() - time)
     for (first, second) in [(tidied(before, fade), tidied(after, next)), (before, after)] {
       plans = [
-        Plan { start: fade.start, duration: first, to: level },
+        Plan { start: fade.start, duration: first, to: projected_level(fade, per_milli, first) },
         Plan { start: time, duration: second, to: next.to },
       ]
       if lane.try_plans(at, plans) { break }
@@ -54,9 +54,18 @@ fn crossing_time(fade: Fade, next: Fade) -> Int? {
   next.start + (try offset.to_int(fade.start - next.start + 1, next.duration - 1))
 }
 
-// Returns where a line would be after `elapsed`, stopping at the ends of the scale.
-fn projected_level(from: u8, per_milli: F64, elapsed: Int) -> u8 {
-  u8((F64(from) + per_milli * F64(elapsed)).round().to_int_clamped(0, 255))
+// Returns where a cut fade would be after `elapsed`, at the given slope.
+fn projected_level(fade: Fade, per_milli: F64, elapsed: Int) -> u8 {
+  level = u8((F64(fade.from) + per_milli * F64(elapsed)).round().to_int_clamped(0, 255))
+
+  // An error of one level at the cut grows with the distance. Within that, full and out are
+  // likeliest.
+  limit: u8 = if fade.is_rising() { 255 } else { 0 }
+  if (Int(limit) - Int(level)).abs() <= (elapsed + fade.duration / 2) / fade.duration {
+    limit
+  } else {
+    level
+  }
 }
 
 // Rounds a new duration for `fade`, by no more than it's in doubt.
@@ -118,7 +127,15 @@ fn recorded_slope(lane: Lane, at: Size) -> F64 {
 
 // Returns what `fade` may have been meant to do, likeliest first.
 fn longer_plans(fade: Fade, per_milli: F64, siblings: [Fade]) -> List<Plan> {
-  if siblings.any(sibling => sibling.duration == fade.duration) { return [] }
+  if siblings.any(sibling => sibling.duration == fade.duration) {
+    return [
+      Plan {
+        start: fade.start,
+        duration: fade.duration,
+        to: projected_level(fade, per_milli, fade.duration),
+      },
+    ]
+  }
 
   // Rising and falling times may differ, so a sibling that goes the same way says more.
   var votes = Map<(Bool, Int), Int>()
@@ -128,27 +145,18 @@ fn longer_plans(fade: Fade, per_milli: F64, siblings: [Fade]) -> List<Plan> {
     }
   }
 
-  var plans = List<Plan>()
-  for vote in votes.entry_list().sorted_by(vote => (vote.key.0, -vote.value)) {
-    duration = vote.key.1
-    to = projected_level(fade.from, per_milli, duration)
-
-    // An error of one level at the cut grows with the distance. Full and out are the best guesses.
-    limit: u8 = if fade.is_rising() { 255 } else { 0 }
-    if (Int(limit) - Int(to)).abs() * fade.duration <= duration {
-      plans.push(Plan { start: fade.start, duration, to: limit })
+  votes.entry_list().sorted_by(vote => (vote.key.0, -vote.value)).map(vote => {
+    Plan {
+      start: fade.start,
+      duration: vote.key.1,
+      to: projected_level(fade, per_milli, vote.key.1),
     }
-
-    plans.push(Plan { start: fade.start, duration, to })
-  }
-
-  plans
+  })
 }
 
-// Returns the interruptions, in order. `found` has to hold just the fades in `lanes`.
-pub fn list(lanes: [Lane], found: Show, gap: Int) -> List<Interruption> {
+// Returns the interruptions, in order. `sources` says where each lane's fades came from.
+pub fn list(lanes: [Lane], sources: [List<Source?>], gap: Int) -> List<Interruption> {
   finished = find_finished(lanes, gap)
-  sources = find_sources(lanes, found)
 
   var channels = Map<(Int, Source, Source), List<Size>>()
   for channel, lane in lanes {
@@ -162,8 +170,12 @@ pub fn list(lanes: [Lane], found: Show, gap: Int) -> List<Interruption> {
         and siblings.any(sibling => sibling.duration == fade.duration)
       if follows_on { continue }
 
-      key = (next.start, sources[channel][at], sources[channel][at + 1])
-      channels.get_or_insert(key, []).push(channel)
+      // A chase's steps often run into each other, and that's just how it goes.
+      [some(interrupted), some(by)] =
+        sources[channel][at..at + 2] else panic("each fade has a source")
+      if interrupted != by {
+        channels.get_or_insert((next.start, interrupted, by), []).push(channel)
+      }
     }
   }
 
@@ -175,16 +187,4 @@ pub fn list(lanes: [Lane], found: Show, gap: Int) -> List<Interruption> {
   })
 
   all.sorted_by(interruption => interruption.time)
-}
-
-// Returns the source of each lane's fades.
-fn find_sources(lanes: [Lane], found: Show) -> List<List<Source>> {
-  var sources = List.filled(lanes.size, List<Source>())
-  for number, cue in found.cues {
-    for part in cue.parts {
-      for target in part.targets { sources[target.channel].push(:cue(number)) }
-    }
-  }
-
-  sources
 }

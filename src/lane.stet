@@ -7,7 +7,14 @@ import ./show { Millis }
 
 // A run of frames with one level, by the times of the first and the last. From `steady_from` to
 // `steady_to` the level is steady, so it has to be replayed exactly. That range is often empty.
-pub data Plateau { level: u8, first: Int, last: Int, steady_from: Int, steady_to: Int }
+pub data Plateau {
+  level: u8,
+  first: Int,
+  last: Int,
+  has_inner_frames: Bool,
+  steady_from: Int,
+  steady_to: Int,
+}
 
 pub data Lane {
   kind: ChannelKind,
@@ -30,7 +37,16 @@ pub fn Lane.new(kind: ChannelKind, times: [Millis], levels: [u8], settings: Sett
     (first, last) = (Int(times[begin]), Int(times[end - 1]))
     steady_from = if begin > 0 { max(first, times[begin - 1] + settings.settle + 1) } else { first }
     steady_to = if end < times.size { min(last, times[end] - settings.settle - 1) } else { last }
-    plateaus.push(Plateau { level: levels[begin], first, last, steady_from, steady_to })
+    has_inner_frames = end - begin > 2
+    plateaus.push(Plateau {
+      level: levels[begin],
+      first,
+      last,
+      has_inner_frames,
+      steady_from,
+      steady_to,
+    })
+
     begin = end
   }
 
@@ -53,7 +69,20 @@ pub fn Lane.accepts(self, fade: Fade, since: Int, until: Int) -> Bool {
   for plateau in @plateaus[@plateaus.partition_point(each => each.last < since)..] {
     if plateau.first > until { break }
 
-    (first, last) = (max(plateau.first, since), min(plateau.last, until))
+    // A sharp peak can fall between two frames that have the same level, and no frame objects to
+    // it.
+    first = if plateau.has_inner_frames or since <= plateau.first {
+      max(plateau.first, since)
+    } else {
+      plateau.last
+    }
+
+    last = if plateau.has_inner_frames or until >= plateau.last {
+      min(plateau.last, until)
+    } else {
+      plateau.first
+    }
+
     (steady_from, steady_to) = (max(plateau.steady_from, since), min(plateau.steady_to, until))
     if not stays_near(fade, first, last, plateau.level, @tolerance) { return false }
     if not stays_near(fade, steady_from, steady_to, plateau.level, 0) { return false }
@@ -104,4 +133,17 @@ fn Lane.replan(self, at: Size, plans: [Plan]) -> List<Fade>? {
   }
 
   if @accepts(running, since, last_time) { replacements } else { none }
+}
+
+// Returns the number of the fade that starts at exactly `time`.
+pub fn Lane.fade_starting(self, time: Int) -> Size? {
+  at = @fades.partition_point(fade => fade.start < time)
+  if @fades.get(at)?.start == time { at } else { none }
+}
+
+// Returns whether the channel is still, and at `level`, so that sending it there would do nothing.
+pub fn Lane.rests_at(self, level: u8, time: Int) -> Bool {
+  begun = @fades.partition_point(fade => fade.start <= time)
+  latest = @fades.get(begun - 1) else return level == @opening()
+  latest.to == level and latest.start < time and latest.end() <= time
 }

@@ -19,7 +19,7 @@ type Gates { origin: Int, passed: List<Gate>, ahead: List<Gate> }
 // Returns the round times near `duration`, roundest first. Designers choose times like these, so
 // the first that suits the frames is the likeliest.
 pub fn round_times(duration: Int) -> List<Int> {
-  [1000, 500, 100, 50, 10].map(step => (duration + step / 2) / step * step)
+  [1000, 500, 100, 50].map(step => (duration + step / 2) / step * step)
 }
 
 // Returns a fade that replays `plateaus`, which are some of the lane's. It goes from `from` to the

@@ -1,3 +1,5 @@
+import ./fade { Fade }
+
 // Returns the first, the end and the loop's size, for each repeat in a channel that snaps to these
 // levels.
 fn repeats_in(snaps: [(Int, u8)]) -> List<(Int, Int, Int)> {

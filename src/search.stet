@@ -1,5 +1,6 @@
 // Looks for the cues behind a recording.
 
+import ./chases { find_chases }
 import ./cues { ChannelFade, build_cues }
 import ./grouping { group_fades }
 import ./interruptions
@@ -7,7 +8,7 @@ import ./lane { Lane }
 import ./ramps { fit_ramps }
 import ./recording { Recording }
 import ./settings { Settings }
-import ./show { Millis, Show }
+import ./show { Millis, Part, Show, Source }
 
 pub fn find_show(recording: Recording, settings: Settings) -> Show {
   require not recording.times.is_empty()
@@ -23,19 +24,33 @@ pub fn find_show(recording: Recording, settings: Settings) -> Show {
   for edit lane in lanes { interruptions.sharpen_corners(edit lane, gap) }
   group_fades(edit lanes, recording.times, gap)
   interruptions.extend_cut_fades(edit lanes, gap)
+  found_chases = find_chases(edit lanes, gap)
 
-  var fades = List<ChannelFade>()
-  for channel, lane in lanes {
-    for fade in lane.fades { fades.push(ChannelFade { channel, fade }) }
+  // Each fade comes from a chase, or else from a cue.
+  var sources = lanes.map(lane => List<Source?>.filled(lane.fades.size, none))
+  for number, chase in found_chases {
+    for at, beat in chase.beats {
+      mark_source(
+        edit sources,
+        lanes,
+        beat,
+        chase.steps[at % chase.steps.size].parts,
+        :chase(number),
+      )
+    }
   }
 
-  var found = Show {
+  found_cues = build_cues(unmarked_fades(lanes, sources), settings.max_delay)
+  for number, cue in found_cues {
+    mark_source(edit sources, lanes, cue.time, cue.parts, :cue(number))
+  }
+
+  Show {
     opening: lanes.map(lane => lane.opening()),
-    cues: build_cues(fades, settings.max_delay),
+    cues: found_cues,
+    chases: found_chases,
+    interruptions: interruptions.list(lanes, sources, gap),
   }
-
-  found.interruptions = interruptions.list(lanes, found, gap)
-  found
 }
 
 // Returns the median time between frames.
@@ -44,4 +59,31 @@ fn usual_gap(times: [Millis]) -> Int {
 
   gaps = List.filled_by(times.size - 1, at => times[at + 1] - times[at]).sorted()
   gaps[gaps.size / 2]
+}
+
+fn mark_source(
+  edit sources: [List<Source?>],
+  lanes: [Lane],
+  time: Millis,
+  parts: [Part],
+  source: Source,
+) {
+  for part in parts {
+    for target in part.targets {
+      // A step has no fade for a channel that's already at its target.
+      at = lanes[target.channel].fade_starting(time + part.delay) else continue
+      sources[target.channel][at] = source
+    }
+  }
+}
+
+fn unmarked_fades(lanes: [Lane], sources: [List<Source?>]) -> List<ChannelFade> {
+  var fades = List<ChannelFade>()
+  for channel, lane in lanes {
+    for at, fade in lane.fades {
+      if sources[channel][at] is none { fades.push(ChannelFade { channel, fade }) }
+    }
+  }
+
+  fades
 }

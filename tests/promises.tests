@@ -1,9 +1,9 @@
 // Any recording at all has to be recovered, and `recovered` checks the promises on the result.
 
 import random
-import ./console { Frame, capture, go, recovered, rigs, show_of }
+import ./console { Frame, capture, go, part, recovered, rigs, show_of }
 import /src/settings { Settings }
-import /src/show { max_time }
+import /src/show { Chase, Show, Step, max_time }
 
 test "any frames are replayed" (steps: List<(u16, u8, u8, u8)>, chosen: Settings) {
   var frames: List<Frame> = [Frame { time: 0, levels: [0, 255, 0] }], time = 0
@@ -50,6 +50,28 @@ test "any overlapping cues are replayed" (seed: u32) {
   })
 
   frames = capture(show_of([0, 0, 255, 0], cues), 5000, rigs[rng.below(rigs.size)])
+  _ = recovered(frames, [3], any_settings(edit rng))
+}
+
+test "any chase is replayed, whatever else is going on" (seed: u32) {
+  var rng = random.new(seed)
+  steps = List.filled_by(2 + rng.below(3), _ => {
+    targets = [0, 1, 2, 3]
+      .filter(_ => rng.chance(0.7))
+      .map(channel => (Size(channel), u8(85 * rng.below(4))))
+    Step { wait: 0, parts: [part(0, 150 * rng.below(4), 150 * rng.below(3), targets)] }
+  })
+
+  wait = [100, 300][rng.below(2)]
+  chase = Chase { steps, beats: List.filled_by(10 + rng.below(12), at => 500 + at * wait) }
+  cues = List.filled_by(rng.below(3), _ => {
+    go(500 + wait * rng.below(20) + rng.below(2) * 70, 300 * rng.below(3), [
+      (rng.below(4), u8(85 * rng.below(4))),
+    ])
+  })
+
+  opening = List.filled_by(4, _ => u8(85 * rng.below(4)))
+  frames = capture(Show { opening, cues, chases: [chase] }, 7500, rigs[rng.below(rigs.size)])
   _ = recovered(frames, [3], any_settings(edit rng))
 }
 

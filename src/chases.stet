@@ -1,0 +1,155 @@
+// Recognizes chases, which are looping sequences of looks.
+//
+// Each pass of a loop was fitted alone, so the passes differ slightly. They're first made alike
+// wherever the channels still replay. Beats that then match their steps exactly can be written as a
+// chase without changing any level.
+
+import ./cues { ChannelFade, build_parts }
+import ./fade { Fade }
+import ./lane { Lane, Plan }
+import ./loops { Loop, Slot, find_loops }
+import ./repeats { Repeat, find_repeats, min_loops }
+import ./show { Chase, Millis, Step }
+
+// A loop, the passes that any of its channels take part in, and a model fade for each slot.
+type Pattern { steps: List<List<Slot>>, shifts: List<Int>, models: List<List<ChannelFade>> }
+
+// Returns the chases, in order. `gap` is the usual time between frames.
+pub fn find_chases(edit lanes: [Lane], gap: Int) -> List<Chase> {
+  var found = List<Repeat>()
+  for channel, lane in lanes { found.append(find_repeats(lane, channel, gap)) }
+
+  patterns = find_loops(lanes, found, gap).map(each => pattern_of(each, lanes))
+  for pattern in patterns {
+    for shift in pattern.shifts {
+      for at, slots in pattern.steps { conform(edit lanes, slots, pattern.models[at], shift) }
+    }
+  }
+
+  // This waits until no fade will change again.
+  patterns.flat_map(pattern => chases_in(pattern, lanes, gap)).sorted_by(chase => chase.beats[0])
+}
+
+fn pattern_of(found: Loop, lanes: [Lane]) -> Pattern {
+  slots = found.steps.flatten()
+  var low = 0, high = 0
+  while slots.any(slot => slot.shifted(low - 1) is not none) { low -= 1 }
+  while slots.any(slot => slot.shifted(high + 1) is not none) { high += 1 }
+
+  shifts = List.filled_by(high - low + 1, at => low + at)
+  Pattern {
+    steps: found.steps,
+    shifts,
+    models: found.steps.map(step => commonest(step, shifts, lanes)),
+  }
+}
+
+// Returns the fades that a step has on one pass. Near the ends of a chase, some may be missing.
+fn fades_of(slots: [Slot], shift: Int, lanes: [Lane]) -> List<ChannelFade> {
+  slots.filter_map(slot => {
+    channel = slot.repeat.channel
+    ChannelFade { channel, fade: lanes[channel].fades[try slot.shifted(shift)] }
+  })
+}
+
+// Returns what a step has to say about a fade.
+fn shape(fade: Fade) -> (Int, u8, Bool) { (fade.duration, fade.to, fade.is_rising()) }
+
+// Returns a step's fades, in the shape that they have most often.
+fn commonest(slots: [Slot], shifts: [Int], lanes: [Lane]) -> List<ChannelFade> {
+  whole =
+    shifts.map(shift => fades_of(slots, shift, lanes)).filter(fades => fades.size == slots.size)
+  alike = whole.group_by(fades => fades.map(each => shape(each.fade))).values()
+  largest =
+    alike.max_by(group => group.size) else panic("the pass that the loop came from is whole")
+  largest[0]
+}
+
+// Tries to give one beat's fades the same start, and their models' times and targets.
+fn conform(edit lanes: [Lane], slots: [Slot], models: [ChannelFade], shift: Int) {
+  var starts = List<Int>()
+  for each in fades_of(slots, shift, lanes) { starts.push_unique(each.fade.start) }
+
+  // A millisecond can be several levels of a fast fade, and these starts suited other durations.
+  for start in [0, -1, 1, -2, 2].flat_map(nudge => starts.map(start => start + nudge)) {
+    var fits = true
+    for at, slot in slots {
+      index = slot.shifted(shift) else continue
+      plan = Plan { start, duration: models[at].fade.duration, to: models[at].fade.to }
+      fits = fits and lanes[slot.repeat.channel].try_plans(index, [plan])
+    }
+
+    if fits { return }
+  }
+}
+
+// Returns when a step was played on one pass, if playing its models then would change no level.
+fn beat_time(slots: [Slot], models: [ChannelFade], shift: Int, lanes: [Lane]) -> Millis? {
+  // A fade that goes the other way from its model would get its part's other time.
+  has_one_time = models
+      .filter(model => model.fade.duration > 0)
+      .chunks_by(model => model.fade.duration).size
+    <= 1
+
+  time = try fades_of(slots, shift, lanes).first()?.fade.start
+  for at, slot in slots {
+    (lane, model) = (lanes[slot.repeat.channel], models[at].fade)
+    matches = match slot.shifted(shift) {
+      some(index) => {
+        fade = lane.fades[index]
+        (fade.start, fade.duration, fade.to) == (time, model.duration, model.to)
+          and (fade.is_rising() == model.is_rising() or fade.duration == 0 or has_one_time)
+      }
+      none => lane.rests_at(model.to, time)
+    }
+
+    if not matches { return none }
+  }
+
+  time
+}
+
+// Returns a chase for each run of matching beats that's long enough.
+fn chases_in(pattern: Pattern, lanes: [Lane], gap: Int) -> List<Chase> {
+  count = pattern.steps.size
+  times = List.filled_by(pattern.shifts.size * count, beat => {
+    step = beat % count
+    beat_time(pattern.steps[step], pattern.models[step], pattern.shifts[beat / count], lanes)
+  })
+
+  var chases = List<Chase>(), first = 0
+  while first < times.size {
+    var beats = List<Millis>()
+    while times.get(first + beats.size) is some(some(time)) and time > (beats.last() else -1) {
+      beats.push(time)
+    }
+
+    if beats.size >= min_loops * count {
+      waits = average_waits(beats, count, gap)
+      steps = List.filled_by(count, at => {
+        Step { wait: waits[at], parts: build_parts(pattern.models[(first + at) % count], 0) }
+      })
+
+      chases.push(Chase { steps, beats })
+    }
+
+    first += max(beats.size, 1)
+  }
+
+  chases
+}
+
+// Returns the average time from each step to the next. If the frames can't tell those apart, the
+// chase had one rate.
+fn average_waits(beats: [Millis], count: Size, gap: Int) -> List<Millis> {
+  waits = List.filled_by(beats.size - 1, at => beats[at + 1] - beats[at])
+
+  var by_step = List.filled(count, List<Int>())
+  for at, wait in waits { by_step[at % count].push(wait) }
+
+  overall = mean(waits)
+  is_even = by_step.all(each => (mean(each) - overall).abs() <= gap)
+  by_step.map(each => if is_even { overall } else { mean(each) })
+}
+
+fn mean(times: [Int]) -> Millis { (times.sum() + times.size / 2) / times.size }
