@@ -25,36 +25,59 @@ type Groups {
 
 // `gap` is the usual time between frames.
 pub fn group_fades(edit lanes: [Lane], times: [Millis], gap: Int) {
+  var groups = Groups { gap, snap_times: find_snap_times(lanes, times) }
+
+  // Any two steps lie on a line, so they're only believed to be a fade if another began with them.
+  var doubtful = List<(Size, Size)>()
+  for (channel, at) in ordered(
+    lanes,
+    fade => fade.duration > 0,
+    fade => fade.duration * 255 / max(fade.height(), 1),
+  ) {
+    groups.retime(edit lanes[channel], at)
+    fade = lanes[channel].fades[at]
+    if fade.height() == 2 and not groups.starts.has(fade.start) {
+      doubtful.push((channel, at))
+    } else {
+      groups.add(fade)
+    }
+  }
+
+  // A split renumbers the fades after it.
+  for (channel, at) in reverse doubtful.sorted() { lanes[channel].try_as_two_snaps(at) }
+
+  groups.snap_times = find_snap_times(lanes, times)
+  for (channel, at) in ordered(lanes, fade => fade.duration == 0, fade => -fade.height()) {
+    groups.retime(edit lanes[channel], at)
+    groups.add(lanes[channel].fades[at])
+  }
+}
+
+// Returns the channel and the number of each fade that's wanted, in order of `rank`.
+fn ordered(
+  lanes: [Lane],
+  is_wanted: fn(Fade) -> Bool,
+  rank: fn(Fade) -> Int,
+) -> List<(Size, Size)> {
   var order = List<(Size, Size)>()
   for channel, lane in lanes {
-    for at in 0..lane.fades.size { order.push((channel, at)) }
-  }
-
-  order.sort_by_int(((channel, at)) => vagueness(lanes[channel].fades[at]))
-
-  var groups = Groups { gap, snap_times: find_snap_times(lanes, times) }
-  for (channel, at) in order {
-    edit lane = lanes[channel]
-    for timing in groups.choices(lane.fades[at], lane.tolerance) {
-      if retime(edit lane, at, timing) { break }
+    for at, fade in lane.fades {
+      if is_wanted(fade) { order.push((channel, at)) }
     }
-
-    groups.add(lane.fades[at])
   }
+
+  order.sort_by_int(((channel, at)) => rank(lanes[channel].fades[at]))
+  order
 }
 
-fn vagueness(fade: Fade) -> Int {
-  if fade.duration == 0 {
-    Int.max_value() - fade.height()
-  } else {
-    fade.duration * 255 / max(fade.height(), 1)
+// Gives a fade the first of its choices that fits, if any does.
+fn Groups.retime(self, edit lane: Lane, at: Size) {
+  fade = lane.fades[at]
+  for timing in @choices(fade, lane.tolerance) {
+    if lane.try_plans(at, [Plan { start: timing.start, duration: timing.duration, to: fade.to }]) {
+      return
+    }
   }
-}
-
-fn retime(edit lane: Lane, at: Size, timing: Timing) -> Bool {
-  lane.try_plans(at, [
-    Plan { start: timing.start, duration: timing.duration, to: lane.fades[at].to },
-  ])
 }
 
 // Returns the times when anything snapped, in order.

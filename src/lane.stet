@@ -135,6 +135,19 @@ fn Lane.replan(self, at: Size, plans: [Plan]) -> List<Fade>? {
   if @accepts(running, since, last_time) { replacements } else { none }
 }
 
+// Replaces a fade with a snap at each of the next two changes of level, if the level between them
+// was steady and the lane then still replays its recording.
+pub fn Lane.try_as_two_snaps(edit self, at: Size) {
+  fade = @fades[at]
+  next = @plateaus.partition_point(plateau => plateau.first <= fade.start)
+  steps = @plateaus.slice(next, next + 2) else return
+  if steps[0].steady_from > steps[0].steady_to { return }
+
+  plans = steps.map(step => Plan { start: step.first, duration: 0, to: step.level })
+  @fades.insert(at, fade)
+  if not @try_plans(at, plans) { @fades.remove(at) }
+}
+
 // Returns the number of the fade that starts at exactly `time`.
 pub fn Lane.fade_starting(self, time: Int) -> Size? {
   at = @fades.partition_point(fade => fade.start < time)

@@ -66,3 +66,9 @@ test "a whole list of cues comes back as it was written" (seed: u32) {
   found = recovered(capture(show_of(opening, cues), 21_000, rig)).cues
   expect_cues(found, cues, rig.gap)
 }
+
+test "two nudges in different cues aren't joined into one long fade" {
+  cues = [go(8000, 2000, [(0, 255), (1, 101)]), go(14_000, 2000, [(0, 0), (1, 102)])]
+  found = recovered(capture(show_of([0, 100], cues), 20_000))
+  expect_cues(found.cues, cues, 23)
+}
