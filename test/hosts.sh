@@ -14,6 +14,9 @@ build() {
 build recue_test
 dist/recue_test
 
+build long_show_test
+dist/long_show_test
+
 build cue_sheet
 
 refuses() {

@@ -1,0 +1,110 @@
+// Runs recordings of a real size through the library, and prints how long they take.
+#include <chrono>
+#include <cmath>
+#include <functional>
+#include <random>
+
+#include "expect.hpp"
+#include "recue.hpp"
+
+namespace {
+
+using Levels = std::vector<uint8_t>;
+using Source = std::function<void(int64_t time, Levels &levels)>;
+
+constexpr int64_t frame_gap = 23, minute = 60'000;
+
+double seconds_now() {
+  return std::chrono::duration<double>(std::chrono::steady_clock::now().time_since_epoch()).count();
+}
+
+// Records `source`, recovers it, and compares a replay with a second copy of the source.
+void run(const char *name, const std::vector<recue_ChannelKind> &kinds, int64_t length, const Source &source,
+         const std::function<void(const recue_Show &)> &inspect = [](auto &) {}) {
+  double began = seconds_now();
+  recue::Recording recording(kinds);
+  Source live = source;
+  Levels levels(kinds.size());
+  for (int64_t time = 0; time < length; time += frame_gap) {
+    live(time, levels);
+    recording.push(time, levels);
+  }
+
+  double recorded = seconds_now();
+  recue::Show show(recording);
+  std::printf("%s: recorded in %.1f s, recovered in %.1f s, as %zu cues and %zu chases\n", name, recorded - began,
+              seconds_now() - recorded, show->cues.size, show->chases.size);
+  std::fflush(stdout);
+  inspect(*show);
+
+  recue::Player player(*show);
+  live = source;
+  levels.assign(kinds.size(), 0);
+  for (int64_t time = 0; time < length; time += frame_gap) {
+    live(time, levels);
+    Levels replayed = player.frame(time);
+    for (size_t channel = 0; channel < kinds.size(); channel++) {
+      int allowed = kinds[channel] == recue::selector ? 0 : recue::usual_settings.tolerance;
+      EXPECT(std::abs(replayed[channel] - levels[channel]) <= allowed);
+    }
+  }
+}
+
+// A full universe for three hours. Every 30 s there's a cue on about half of the channels, of which
+// 32 are selectors. The first 8 channels run a chase throughout.
+void an_evening() {
+  std::vector<recue_ChannelKind> kinds(480, recue::fader);
+  kinds.resize(512, recue::selector);
+
+  auto source = [kinds, random = std::mt19937(1), from = Levels(512), to = Levels(512), cue = int64_t(0)](
+                    int64_t time, Levels &levels) mutable {
+    if (time / 30'000 > cue) {
+      cue++;
+      from = to;
+      for (size_t channel = 8; channel < 512; channel++) {
+        if (random() % 2) to[channel] = uint8_t(random() % 256);
+      }
+    }
+
+    double elapsed = double(time - cue * 30'000);
+    double risen = std::min(elapsed / 3000, 1.0), fallen = std::min(elapsed / 5000, 1.0);
+    for (size_t channel = 8; channel < 512; channel++) {
+      double progress = kinds[channel] == recue::selector ? 1 : to[channel] > from[channel] ? risen : fallen;
+      levels[channel] = uint8_t(from[channel] + (to[channel] - from[channel]) * progress + 0.5);
+    }
+    for (int64_t channel = 0; channel < 8; channel++) levels[channel] = time / 400 % 8 == channel ? 255 : 0;
+  };
+
+  run("An evening", kinds, 180 * minute, source, [](const recue_Show &show) {
+    EXPECT(show.chases.size == 1 && show.chases.data[0].steps.size == 8);
+    EXPECT(show.cues.size == 359 && show.interruptions.size == 0);
+    for (auto &cue : recue::items(show.cues)) {
+      int64_t fall = &cue == show.cues.data ? 3000 : 5000;  // Nothing falls in the first cue.
+      EXPECT(cue.parts.size == 2 && cue.parts.data[0].rise == 3000 && cue.parts.data[0].fall == fall);
+    }
+  });
+}
+
+// These have no cues behind them, and are the slowest input for their size.
+void effects_and_noise() {
+  std::vector<recue_ChannelKind> kinds(16, recue::fader);
+  run("Sine waves", kinds, 10 * minute, [](int64_t time, Levels &levels) {
+    for (size_t channel = 0; channel < levels.size(); channel++) {
+      levels[channel] = uint8_t(128 + 127 * std::sin(time / (500.0 + 37 * channel)));
+    }
+  });
+
+  for (int spread : {4, 256}) {
+    run(spread == 4 ? "Flicker" : "Noise", kinds, 10 * minute,
+        [spread, random = std::mt19937(2)](int64_t, Levels &levels) mutable {
+          for (auto &level : levels) level = uint8_t(random() % spread);
+        });
+  }
+}
+
+}  // namespace
+
+int main() {
+  an_evening();
+  effects_and_noise();
+}
