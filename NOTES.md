@@ -11,3 +11,12 @@
 3. My color wheel is never given a fade, and never shows a slot that it wasn't on.
 4. No frame that the recorder accepted is lost or changed, and a frame that it refuses changes nothing.
 5. Channels that faded together come back in one cue, with the times that I gave them.
+
+## Other rules
+- The first frame is the show's opening look, and no cue comes before it. A fade that the recording's start or end cuts off covers just the part that was recorded.
+- A fade's time is rounded to 1, 0.5, 0.1 or 0.05 s if the frames suit that about as well.
+- A cue names a channel once at most. Fades that begin together but take other times are further parts of it, and its snaps are a part of their own.
+- A fade counts as interrupted if the next one on its channel begins before it's seen to rest, which takes about two frames. It doesn't count if other channels of its part came to rest at that moment, or if both fades are in the same chase.
+- An interrupted fade takes the time of the channels in its cue that did finish, and the target that its slope points to. If none finished, it ends at the level that it had reached. An estimated target that's close to full or out becomes that.
+- Two steps of one level, with a steady level between them, are only one fade if another channel's fade began with it.
+- A chase has at least three whole loops at a steady rate, and at most 128 fades for one channel in a loop. Any other repetition stays as cues, and so does a beat that can't be made to match its step within the tolerance, which splits the chase there.

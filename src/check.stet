@@ -1,5 +1,5 @@
 // Checks a recovered show against the recording, frame by frame. The search for cues is full of
-// estimates, so the library's promises rest on this module, which shares none of its code.
+// estimates, so the library's promises rest on this module and on the player.
 
 import ./player { Player }
 import ./recording { ChannelKind, Recording }

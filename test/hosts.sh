@@ -19,6 +19,11 @@ dist/long_show_test
 
 build cue_sheet
 
+# The README shows the sample's cue sheet.
+sed -n '/^Opening:/,/ interrupts /p' README.md > dist/wanted.txt
+dist/cue_sheet 4 < hosts/cpp/sample.txt > dist/sheet.txt
+diff dist/wanted.txt dist/sheet.txt
+
 refuses() {
   status=0
   printf "$1" | dist/cue_sheet 2 2> dist/error.txt || status=$?
