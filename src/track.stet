@@ -33,11 +33,7 @@ pub fn Track.levels(self) -> List<u8> {
   claim result == @pushed()
 
   var levels = List<u8>()
-  for at, run in @runs {
-    invariant levels == unpacked(@runs[..at])
-
-    levels.grow_by(run.frames, run.level)
-  }
+  for run in @runs { levels.grow_by(run.frames, run.level) }
 
   levels
 }
