@@ -1,0 +1,96 @@
+// A running light that was captured with true times has to come back as it was written.
+
+import ./console { Rig, capture, go, part, recovered }
+import /src/show { Chase, Part, Show, Step }
+
+// A running light, and the time between the frames that capture it.
+data Light { channels: Size, step: Int, fade: Int, gap: Int, beats: Int, first: Int = 1000 }
+
+fn ten_loops(channels: Size, step: Int, fade: Int, gap: Int) -> Light {
+  Light { channels, step, fade, gap, beats: 10 * channels }
+}
+
+fn Light.time_of(self, beat: Int) -> Int { @first + beat * @step }
+
+// Returns the channel that a beat brings up, and the one that it takes out.
+fn Light.channels_of(self, beat: Int) -> (Size, Size) {
+  (beat % @channels, (beat + @channels - 1) % @channels)
+}
+
+// Returns the beats from `begin` up to `end`.
+fn Light.chase(self, begin: Int, end: Int) -> Chase {
+  steps = List.filled_by(@channels, at => {
+    (up, down) = @channels_of(begin + at)
+    targets: List<(Size, u8)> = [(up, 255), (down, 0)]
+    Step { wait: @step, parts: [part(0, @fade, @fade, targets.sorted())] }
+  })
+
+  Chase { steps, beats: List.filled_by(end - begin, at => @time_of(begin + at)) }
+}
+
+fn Light.show(self) -> Show {
+  opening = List.filled_by(@channels, channel => u8(if channel == @channels - 1 { 255 } else { 0 }))
+  Show { opening, cues: [], chases: [@chase(0, @beats)] }
+}
+
+fn Light.recover(self, played: Show, selectors: [Size] = []) -> Show {
+  recovered(capture(played, @time_of(@beats) + 1001, Rig { gap: @gap }), selectors)
+}
+
+// Expects the same cues and chases, with the same channels and levels, and with each time right to
+// within a frame.
+fn Light.expect_alike(self, found: Show, played: Show) {
+  expect found.chases.map(chase => (chase.steps.size, chase.beats.size))
+    == played.chases.map(chase => (chase.steps.size, chase.beats.size))
+  expect found.cues.size == played.cues.size
+  expect parts_of(found).map(parts => parts.map(each => each.targets))
+    == parts_of(played).map(parts => parts.map(each => each.targets))
+
+  wanted = times_of(played)
+  for at, time in times_of(found) { expect wanted[at] - @gap <= time <= wanted[at] + @gap }
+}
+
+fn parts_of(show: Show) -> List<List<Part>> {
+  show.cues.map(cue => cue.parts)
+    + show.chases.flat_map(chase => chase.steps.map(step => step.parts))
+}
+
+fn times_of(show: Show) -> List<Int> {
+  var times = show.cues.map(cue => Int(cue.time))
+  for chase in show.chases {
+    for beat in chase.beats { times.push(beat) }
+    for step in chase.steps { times.push(step.wait) }
+  }
+
+  for each in parts_of(show).flatten() { times.extend([each.delay, each.rise, each.fall]) }
+
+  times
+}
+
+fn Light.expect_one_chase(self) {
+  found = @recover(@show())
+  @expect_alike(found, @show())
+  expect found.interruptions.is_empty()
+}
+
+test "a running light with short fades is one chase" {
+  each(ten_loops(4, 250, 75, 23), ten_loops(4, 500, 75, 33)).expect_one_chase()
+}
+
+test "a running light keeps its color wheel, and a cue that runs under it stays a cue" {
+  light = ten_loops(4, 250, 75, 23)
+  var played = light.show()
+  played.opening.extend([192, 0])
+  played.cues.push(go(3100, 4000, [(5, 200)]))
+  for at, edit step in played.chases[0].steps { step.parts.push(part(0, 0, 0, [(4, u8(64 * at))])) }
+
+  found = light.recover(played, [4])
+  light.expect_alike(found, played)
+  expect found.interruptions.is_empty()
+}
+
+test "a running light that stops short of three loops is cues" {
+  light = Light { ..ten_loops(4, 250, 75, 23), beats: 11 }
+  found = light.recover(light.show())
+  expect found.cues.size == 11 and found.chases.is_empty()
+}
