@@ -1,5 +1,6 @@
 // A running light that was captured with true times has to come back as it was written.
 
+import random
 import ./console { Rig, capture, go, part, recovered }
 import /src/show { Chase, Part, Show, Step }
 
@@ -8,6 +9,36 @@ data Light { channels: Size, step: Int, fade: Int, gap: Int, beats: Int, first: 
 
 fn ten_loops(channels: Size, step: Int, fade: Int, gap: Int) -> Light {
   Light { channels, step, fade, gap, beats: 10 * channels }
+}
+
+fn between(edit rng: random.Rng, low: Int, high: Int) -> Int { low + rng.below(high - low + 1) }
+
+// Returns any running light that README.md says will come back whole, and that rests for at least
+// `rest` frames in each step. It leans to few loops and short times, which leave the least to go
+// on, and to steps that meet the frames at the same place on every pass.
+fn any_light(edit rng: random.Rng, rest: Int) -> Light {
+  (channels, gap) = (between(edit rng, 2, [3, 8][rng.below(2)]), between(edit rng, 23, 33))
+  shortest = max(100, (2 + rest) * gap)
+  step = between(edit rng, shortest, shortest + [40, 40, 300, 1000, 10_000][rng.below(5)])
+    .round_up([1, 1, 50, gap][rng.below(4)])
+
+  longest = step - rest * gap
+  fades = [
+    0,
+    2 * gap,
+    between(edit rng, 2 * gap, min(4 * gap, longest)),
+    between(edit rng, 2 * gap, longest),
+    between(edit rng, max(2 * gap, longest - 2 * gap), longest),
+    longest,
+  ]
+  Light {
+    channels,
+    step,
+    fade: fades[rng.below(fades.size)],
+    gap,
+    beats: 3 * channels + rng.below([1, 7 * channels][rng.below(2)]),
+    first: 1000 + rng.below(gap),
+  }
 }
 
 fn Light.time_of(self, beat: Int) -> Int { @first + beat * @step }
@@ -75,6 +106,13 @@ fn Light.expect_one_chase(self) {
 
 test "a running light with short fades is one chase" {
   each(ten_loops(4, 250, 75, 23), ten_loops(4, 500, 75, 33)).expect_one_chase()
+}
+
+test "any running light that rests in each step is one chase, wherever the frames fall" (
+  seed: u32,
+) {
+  var rng = random.new(seed)
+  for _ in 0..5 { any_light(edit rng, 3).expect_one_chase() }
 }
 
 test "a running light keeps its color wheel, and a cue that runs under it stays a cue" {
