@@ -9,7 +9,13 @@ import ./fade { Fade }
 import ./lane { Lane, Plan }
 import ./loops { Loop, Slot, find_loops }
 import ./repeats { Repeat, find_repeats, min_loops }
-import ./show { Chase, Millis, Step }
+import ./show { Chase, Millis, Step, max_time }
+
+// The most shapes that are tried for a step. In noise, every pass may have its own.
+const max_shapes = 8
+
+// How many milliseconds a fitted time may be out by, likeliest first.
+const nudges = [0, -1, 1, -2, 2]
 
 // A loop, the passes that any of its channels take part in, and a model fade for each slot.
 type Pattern { steps: List<List<Slot>>, shifts: List<Int>, models: List<List<ChannelFade>> }
@@ -40,7 +46,7 @@ fn pattern_of(found: Loop, lanes: [Lane]) -> Pattern {
   Pattern {
     steps: found.steps,
     shifts,
-    models: found.steps.map(step => commonest(step, shifts, lanes)),
+    models: found.steps.map(step => best_models(step, shifts, lanes)),
   }
 }
 
@@ -55,31 +61,72 @@ fn fades_of(slots: [Slot], shift: Int, lanes: [Lane]) -> List<ChannelFade> {
 // Returns what a step has to say about a fade.
 fn shape(fade: Fade) -> (Int, u8, Bool) { (fade.duration, fade.to, fade.is_rising()) }
 
-// Returns a step's fades, in the shape that they have most often.
-fn commonest(slots: [Slot], shifts: [Int], lanes: [Lane]) -> List<ChannelFade> {
+// Returns a step's fades, in the shape that suits the most passes. That's usually the commonest,
+// but a fast fade shows in few frames, and those can favor a time that other passes rule out.
+fn best_models(slots: [Slot], shifts: [Int], lanes: [Lane]) -> List<ChannelFade> {
+  choices = likely_models(slots, shifts, lanes)
+  var best = 0, most = 0
+  for at, models in choices {
+    suited = shifts.count(shift => common_start(slots, models, shift, lanes) is not none)
+    if suited > most { (best, most) = (at, suited) }
+    if suited == shifts.size { break }
+  }
+
+  choices[best]
+}
+
+// Returns a step's fades in the shapes that they have most often, and then in the commonest of
+// those with slightly different times.
+fn likely_models(slots: [Slot], shifts: [Int], lanes: [Lane]) -> List<List<ChannelFade>> {
   whole =
     shifts.map(shift => fades_of(slots, shift, lanes)).filter(fades => fades.size == slots.size)
   alike = whole.group_by(fades => fades.map(each => shape(each.fade))).values()
-  largest =
-    alike.max_by(group => group.size) else panic("the pass that the loop came from is whole")
-  largest[0]
+  seen = alike.sorted_by(group => -group.size).first_items(max_shapes).map(group => group[0])
+  commonest = seen.first() else panic("the pass that the loop came from is whole")
+  seen + nudges[1..].map(nudge => commonest.map(model => lengthened(model, nudge)))
 }
 
-// Tries to give one beat's fades the same start, and their models' times and targets.
-fn conform(edit lanes: [Lane], slots: [Slot], models: [ChannelFade], shift: Int) {
+// A snap stays a snap, and a fade stays a fade.
+fn lengthened(model: ChannelFade, extra: Int) -> ChannelFade {
+  if model.fade.duration == 0 { return model }
+
+  duration = (model.fade.duration + extra).clamp(1, max_time)
+  ChannelFade { ..model, fade: Fade { ..model.fade, duration } }
+}
+
+fn plan_of(model: ChannelFade, start: Int) -> Plan {
+  Plan { start, duration: model.fade.duration, to: model.fade.to }
+}
+
+// Returns a start at which all of one beat's fades could take their models' times and targets.
+fn common_start(slots: [Slot], models: [ChannelFade], shift: Int, lanes: [Lane]) -> Int? {
   var starts = List<Int>()
   for each in fades_of(slots, shift, lanes) { starts.push_unique(each.fade.start) }
 
+  // A fade that shows in just one frame could have had any duration, and only its middle is known.
+  for at, slot in slots {
+    fade = lanes[slot.repeat.channel].fades[slot.shifted(shift) else continue]
+    starts.push_unique(fade.start + (fade.duration - models[at].fade.duration) / 2)
+  }
+
   // A millisecond can be several levels of a fast fade, and these starts suited other durations.
-  for start in [0, -1, 1, -2, 2].flat_map(nudge => starts.map(start => start + nudge)) {
-    var fits = true
+  nudges.flat_map(nudge => starts.map(start => start + nudge)).first_where(start => {
     for at, slot in slots {
       index = slot.shifted(shift) else continue
-      plan = Plan { start, duration: models[at].fade.duration, to: models[at].fade.to }
-      fits = fits and lanes[slot.repeat.channel].try_plans(index, [plan])
+      if not lanes[slot.repeat.channel].allows(index, plan_of(models[at], start)) { return false }
     }
 
-    if fits { return }
+    true
+  })
+}
+
+// Gives one beat's fades the same start, and their models' times and targets, if they can all take
+// them.
+fn conform(edit lanes: [Lane], slots: [Slot], models: [ChannelFade], shift: Int) {
+  start = common_start(slots, models, shift, lanes) else return
+  for at, slot in slots {
+    index = slot.shifted(shift) else continue
+    _ = lanes[slot.repeat.channel].try_plans(index, [plan_of(models[at], start)])
   }
 }
 
@@ -148,7 +195,12 @@ fn average_waits(beats: [Millis], count: Size, gap: Int) -> List<Millis> {
   for at, wait in waits { by_step[at % count].push(wait) }
 
   overall = mean(waits)
-  is_even = by_step.all(each => (mean(each) - overall).abs() <= gap)
+  is_even = by_step.all(each => {
+    // A snap that took its time from a cue in the same frame makes one wait an outlier.
+    sorted = each.sorted()
+    (mean(each) - overall).abs() <= gap + (sorted[each.size - 1] - sorted[0]) / each.size
+  })
+
   by_step.map(each => if is_even { overall } else { mean(each) })
 }
 

@@ -8,6 +8,11 @@ pub fn Fade.end(self) -> Int { @start + @duration }
 
 pub fn Fade.is_rising(self) -> Bool { @to > @from }
 
+// Returns full or out, whichever the fade is heading for.
+pub fn Fade.limit(self) -> u8 {
+  if @is_rising() { 255 } else { 0 }
+}
+
 // Returns how many levels the fade crosses.
 pub fn Fade.height(self) -> Int { (Int(@to) - Int(@from)).abs() }
 

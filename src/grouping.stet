@@ -118,7 +118,11 @@ fn Groups.choices(self, fade: Fade, tolerance: u8) -> List<Timing> {
   var choices = @shared_timings(fade, doubt, tolerance)
   for start in @shared_starts(fade, doubt) {
     choices.push(Timing { start, duration: fade.duration })
-    if fade.duration > 0 { choices.push(Timing { start, duration: fade.end() - start }) }
+    if fade.duration == 0 { continue }
+
+    // It keeps its end, or else its middle, which is all that a fade shows if it's in one frame.
+    choices.push(Timing { start, duration: fade.end() - start })
+    choices.push(Timing { start, duration: fade.duration + 2 * (fade.start - start) })
   }
 
   choices

@@ -26,7 +26,10 @@ pub fn sharpen_corners(edit lane: Lane, gap: Int) {
   for at in 0..lane.fades.size {
     if not is_cut(lane, at, gap) { continue }
 
+    // A fade that was seen at full or out had finished, and its lines would cross beyond that.
     (fade, next) = (lane.fades[at], lane.fades[at + 1])
+    if fade.to == fade.limit() { continue }
+
     time = crossing_time(fade, next) else continue
     if (time - next.start).abs() > blur(fade, next, gap) { continue }
 
@@ -60,7 +63,7 @@ fn projected_level(fade: Fade, per_milli: F64, elapsed: Int) -> u8 {
 
   // An error of one level at the cut grows with the distance. Within that, full and out are
   // likeliest.
-  limit: u8 = if fade.is_rising() { 255 } else { 0 }
+  limit = fade.limit()
   if (Int(limit) - Int(level)).abs() <= (elapsed + fade.duration / 2) / fade.duration {
     limit
   } else {

@@ -76,15 +76,9 @@ fn fit_gates(lane: Lane, plateaus: [Plateau], gates: Gates, from: u8, earliest: 
   // The steps that show are spread over at least half of a fade.
   best = gates.best_duration(min(2 * (goal.first - gates.origin), max_time))
   for duration in gates.likely_durations(best) {
-    (after, by) = gates.starts(duration)
-
-    // A half goes up, even if a float's error leaves it just short, since the start may be at `by`
-    // but not at `after`.
-    offset = ((after + by) / 2.0 + 0.500_001).floor().to_int() else panic("gates are finite")
-
     // The gates may not all be met, but the fade does have to reach its target in time.
     latest = goal.first - duration + duration / (2 * height)
-    start = max(min(gates.origin + offset, latest), earliest)
+    start = max(min(gates.origin + gates.best_start(duration), latest), earliest)
     fade = Fade { start, duration, from, to: goal.level }
     if fade.level(goal.first) == goal.level and lane.accepts(fade, plateaus[0].first, goal.first) {
       return fade
@@ -109,6 +103,21 @@ fn Gates.starts(self, duration: Int) -> (F64, F64) {
   (after.start(duration), by.start(duration))
 }
 
+// Returns the whole millisecond that's nearest to the middle of the starts.
+fn Gates.best_start(self, duration: Int) -> Int {
+  (after, by) = @starts(duration)
+
+  // A half goes up, even if a float's error leaves it just short, since the start may be at `by`
+  // but not at `after`.
+  ((after + by) / 2.0 + 0.500_001).floor().to_int() else panic("gates are finite")
+}
+
+// Returns how far the best start is from passing every gate, which is 0 if it does.
+fn Gates.miss(self, duration: Int) -> F64 {
+  ((after, by), start) = (@starts(duration), F64(@best_start(duration)))
+  max(0.0, max(after - start, start - by))
+}
+
 // This is negative if no start passes every gate, as when frames were stamped a little late.
 fn Gates.room(self, duration: Int) -> F64 {
   (after, by) = @starts(duration)
@@ -128,13 +137,16 @@ fn Gates.best_duration(self, longest: Int) -> Int {
 }
 
 // Returns the round durations that suit the frames about as well as `best`, and then the nearest
-// ones, since `best` may leave no room for a start that's a whole millisecond.
+// ones. `best` may leave no room for a start that's a whole millisecond, so those go by how nearly
+// they do.
 fn Gates.likely_durations(self, best: Int) -> List<Millis> {
   // Frames that are stamped unevenly can favor a duration that's a millisecond or two out.
   least_room = 2.0 * min(@room(best), 0.0) - 1.5
 
+  nearest = [best, best - 1, best + 1, best - 2, best + 2].sorted_by(duration => @miss(duration))
+
   var durations = List<Millis>()
-  for duration in round_times(best) + [best, best - 1, best + 1] {
+  for duration in round_times(best) + nearest {
     if 1 <= duration <= max_time and not durations.has(duration) and @room(duration) >= least_room {
       durations.push(duration)
     }

@@ -20,6 +20,11 @@ test "a steep fade is timed to the millisecond, between frames" {
   expect refit(fade, 23, 0) == fade
 }
 
+test "a fade of three frames is timed to the millisecond, wherever they fall" {
+  fade = Fade { start: each(1000..1023), duration: 75, from: 0, to: 255 }
+  expect refit(fade, 23, 2) == fade
+}
+
 test "no line fits two snaps with a hold between them" {
   times: List<Millis> = List.filled_by(120, frame => frame * 25)
   levels = times.map(time => u8(time / 1000 * 100))

@@ -2,7 +2,7 @@
 
 import random
 import ./console { Rig, capture, go, part, recovered }
-import /src/show { Chase, Part, Show, Step }
+import /src/show { Chase, Part, Show, Step, Target }
 
 // A running light, and the time between the frames that capture it.
 data Light { channels: Size, step: Int, fade: Int, gap: Int, beats: Int, first: Int = 1000 }
@@ -64,8 +64,10 @@ fn Light.show(self) -> Show {
   Show { opening, cues: [], chases: [@chase(0, @beats)] }
 }
 
+// Captures until a second after the last step is over, and any cue too.
 fn Light.recover(self, played: Show, selectors: [Size] = []) -> Show {
-  recovered(capture(played, @time_of(@beats) + 1001, Rig { gap: @gap }), selectors)
+  ends = played.cues.map(cue => cue.time + cue.parts[0].rise) + [@time_of(@beats)]
+  recovered(capture(played, (ends.max() else 0) + 1001, Rig { gap: @gap }), selectors)
 }
 
 // Expects the same cues and chases, with the same channels and levels, and with each time right to
@@ -115,14 +117,35 @@ test "any running light that rests in each step is one chase, wherever the frame
   for _ in 0..5 { any_light(edit rng, 3).expect_one_chase() }
 }
 
-test "a running light keeps its color wheel, and a cue that runs under it stays a cue" {
-  light = ten_loops(4, 250, 75, 23)
-  var played = light.show()
-  played.opening.extend([192, 0])
-  played.cues.push(go(3100, 4000, [(5, 200)]))
-  for at, edit step in played.chases[0].steps { step.parts.push(part(0, 0, 0, [(4, u8(64 * at))])) }
+test "a fade that shows in just one frame still takes its step's time" {
+  Light { channels: 3, step: 219, fade: 66, gap: 33, beats: 9, first: 1002 }.expect_one_chase()
+}
 
-  found = light.recover(played, [4])
+test "a slow fade that rests briefly at full keeps its time" {
+  Light { channels: 6, step: 8600, fade: 8501, gap: 33, beats: 18, first: 1003 }.expect_one_chase()
+}
+
+test "a running light keeps its color wheel, and a cue that runs under it stays a cue" {
+  (light, cue_time) = each(
+    (ten_loops(4, 250, 75, 23), 3100),
+    // Every fade shows in one frame, and every snap of the wheel is on the frame before that.
+    (Light { channels: 3, step: 165, fade: 66, gap: 33, beats: 18, first: 1023 }, 1173),
+    // Each pass of the second step suits 99 or 100 ms too, but no start that the wheel allows.
+    (Light { channels: 4, step: 233, fade: 98, gap: 24, beats: 12 }, 500),
+    // The cue begins in the same frame as a beat.
+    (Light { channels: 3, step: 150, fade: 0, gap: 28, beats: 9, first: 1008 }, 1739),
+  )
+
+  (wheel, dimmer) = (light.channels, light.channels + 1)
+  var played = light.show()
+  played.opening.extend([u8(64 * (light.channels - 1)), 0])
+  played.cues.push(go(cue_time, 4000, [(dimmer, 200)]))
+  for at, edit step in played.chases[0].steps {
+    if light.fade > 0 { step.parts.push(part(0, 0, 0, [])) }
+    step.parts[step.parts.size - 1].targets.push(Target { channel: wheel, level: u8(64 * at) })
+  }
+
+  found = light.recover(played, [wheel])
   light.expect_alike(found, played)
   expect found.interruptions.is_empty()
 }
