@@ -125,6 +125,15 @@ test "a slow fade that rests briefly at full keeps its time" {
   Light { channels: 6, step: 8600, fade: 8501, gap: 33, beats: 18, first: 1003 }.expect_one_chase()
 }
 
+test "a running light that crossfades is one chase, from full to out" {
+  each(ten_loops(2, 250, 250, 23), ten_loops(3, 125, 125, 23), ten_loops(4, 469, 469, 33))
+    .expect_one_chase()
+}
+
+test "a crossfade goes to full though no frame shows it there" {
+  each(ten_loops(2, 100, 100, 33), ten_loops(3, 134, 116, 33)).expect_one_chase()
+}
+
 test "a running light keeps its color wheel, and a cue that runs under it stays a cue" {
   (light, cue_time) = each(
     (ten_loops(4, 250, 75, 23), 3100),
