@@ -13,23 +13,22 @@ fn ten_loops(channels: Size, step: Int, fade: Int, gap: Int) -> Light {
 
 fn between(edit rng: random.Rng, low: Int, high: Int) -> Int { low + rng.below(high - low + 1) }
 
-// Returns any running light that README.md says will come back whole, and that rests for at least
-// `rest` frames in each step. It leans to few loops and short times, which leave the least to go
-// on, and to steps that meet the frames at the same place on every pass.
-fn any_light(edit rng: random.Rng, rest: Int) -> Light {
+// Returns any running light that README.md says will come back whole. It leans to few loops and
+// short times, which leave the least to go on, and to steps that meet the frames at the same place
+// on every pass.
+fn any_light(edit rng: random.Rng) -> Light {
   (channels, gap) = (between(edit rng, 2, [3, 8][rng.below(2)]), between(edit rng, 23, 33))
-  shortest = max(100, (2 + rest) * gap)
-  step = between(edit rng, shortest, shortest + [40, 40, 300, 1000, 10_000][rng.below(5)])
+  step = between(edit rng, 100, [140, 200, 400, 1000, 10_000][rng.below(5)])
     .round_up([1, 1, 50, gap][rng.below(4)])
 
-  longest = step - rest * gap
   fades = [
     0,
     2 * gap,
-    between(edit rng, 2 * gap, min(4 * gap, longest)),
-    between(edit rng, 2 * gap, longest),
-    between(edit rng, max(2 * gap, longest - 2 * gap), longest),
-    longest,
+    between(edit rng, 2 * gap, min(4 * gap, step)),
+    between(edit rng, 2 * gap, step),
+    between(edit rng, max(2 * gap, step - 4 * gap), step),
+    between(edit rng, step - gap, step),
+    step,
   ]
   Light {
     channels,
@@ -110,11 +109,9 @@ test "a running light with short fades is one chase" {
   each(ten_loops(4, 250, 75, 23), ten_loops(4, 500, 75, 33)).expect_one_chase()
 }
 
-test "any running light that rests in each step is one chase, wherever the frames fall" (
-  seed: u32,
-) {
+test "any running light is one chase, wherever the frames fall" (seed: u32) {
   var rng = random.new(seed)
-  for _ in 0..5 { any_light(edit rng, 3).expect_one_chase() }
+  for _ in 0..10 { any_light(edit rng).expect_one_chase() }
 }
 
 test "a fade that shows in just one frame still takes its step's time" {
