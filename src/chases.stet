@@ -25,29 +25,31 @@ pub fn find_chases(edit lanes: [Lane], gap: Int) -> List<Chase> {
   var found = List<Repeat>()
   for channel, lane in lanes { found.append(find_repeats(lane, channel, gap)) }
 
-  patterns = find_loops(lanes, found, gap).map(each => pattern_of(each, lanes))
-  for pattern in patterns {
-    for shift in pattern.shifts {
-      for at, slots in pattern.steps { conform(edit lanes, slots, pattern.models[at], shift) }
-    }
-  }
+  var patterns = List<Pattern>()
+  for each in find_loops(lanes, found, gap) { patterns.push(settle_loop(edit lanes, each)) }
 
   // This waits until no fade will change again.
   patterns.flat_map(pattern => chases_in(pattern, lanes, gap)).sorted_by(chase => chase.beats[0])
 }
 
-fn pattern_of(found: Loop, lanes: [Lane]) -> Pattern {
+// Makes a loop's passes alike, as far as the channels allow.
+fn settle_loop(edit lanes: [Lane], found: Loop) -> Pattern {
   slots = found.steps.flatten()
   var low = 0, high = 0
   while slots.any(slot => slot.shifted(low - 1) is not none) { low -= 1 }
   while slots.any(slot => slot.shifted(high + 1) is not none) { high += 1 }
 
   shifts = List.filled_by(high - low + 1, at => low + at)
-  Pattern {
-    steps: found.steps,
-    shifts,
-    models: found.steps.map(step => best_models(step, shifts, lanes)),
+
+  // What suits a step depends on the fades that it runs into, so each is settled before the next.
+  var models = List<List<ChannelFade>>()
+  for step in found.steps {
+    best = best_models(step, shifts, lanes)
+    for shift in shifts { conform(edit lanes, step, best, shift) }
+    models.push(best)
   }
+
+  Pattern { steps: found.steps, shifts, models }
 }
 
 // Returns the fades that a step has on one pass. Near the ends of a chase, some may be missing.

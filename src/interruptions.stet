@@ -5,6 +5,7 @@
 import ./fade { Fade }
 import ./lane { Lane, Plan }
 import ./line { round_times }
+import ./peaks { try_peak }
 import ./show { Interruption, Source }
 
 // Returns how far apart the end of one fade and the start of the next may seem, when they're really
@@ -26,9 +27,9 @@ pub fn sharpen_corners(edit lane: Lane, gap: Int) {
   for at in 0..lane.fades.size {
     if not is_cut(lane, at, gap) { continue }
 
-    // A fade that was seen at full or out had finished, and its lines would cross beyond that.
+    // A fade that got to full or out had finished, and its lines would cross beyond that.
     (fade, next) = (lane.fades[at], lane.fades[at + 1])
-    if fade.to == fade.limit() { continue }
+    if try_peak(edit lane, at, gap) or fade.to == fade.limit() { continue }
 
     time = crossing_time(fade, next) else continue
     if (time - next.start).abs() > blur(fade, next, gap) { continue }
@@ -100,7 +101,10 @@ pub fn extend_cut_fades(edit lanes: [Lane], gap: Int) {
     for at in 0..lane.fades.size {
       if not is_cut(lane, at, gap) { continue }
 
+      // One that reached full or out had nowhere further to go.
       fade = lane.fades[at]
+      if fade.to == fade.limit() { continue }
+
       siblings = finished.get(fade.start) else continue
       for plan in longer_plans(fade, recorded_slope(lane, at), siblings) {
         if lane.try_plans(at, [plan]) { break }

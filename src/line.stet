@@ -9,6 +9,9 @@ import ./fade { Fade }
 import ./lane { Lane, Plateau }
 import ./show { Millis, max_time }
 
+// More than a float's error in a time, in milliseconds.
+const float_error = 0.000_001
+
 // A time, and a share of the fade from 0 to 1.
 type Gate { time: F64, progress: F64 }
 
@@ -34,6 +37,39 @@ pub fn fit_line(lane: Lane, plateaus: [Plateau], from: u8, earliest: Int) -> Fad
   var loose = find_gates(plateaus, from, lane.tolerance)
   loose.ahead.push(Gate { time: F64(earliest - 1 - loose.origin), progress: 0.0 })
   fit_gates(lane, plateaus, loose, from, earliest)
+}
+
+// Returns a fade from `from` to `to` that gives the levels of the inner plateaus exactly, or to
+// within a millisecond. The outer two may belong to the fades before and after it.
+pub fn fit_between(plateaus: [Plateau], from: u8, to: u8) -> Fade? {
+  gates = try gates_between(plateaus, from, to)
+  (begin, goal) = (plateaus[0], plateaus[plateaus.size - 1])
+  best = gates.best_duration(goal)
+  fades = (gates.round_durations(best) + gates.nearest_durations(best))
+    .filter(duration => gates.miss(duration) <= 1.0)
+    .map(duration => Fade { start: gates.origin + gates.best_start(duration), duration, from, to })
+
+  // Two inner frames can suit two fades exactly, and then the outer ones decide.
+  exact = fades.filter(fade => gates.miss(fade.duration) < float_error)
+  exact.min_by(fade => {
+    Int(fade.level(begin.last) != begin.level) + Int(fade.level(goal.first) != goal.level)
+  }) else fades.first()
+}
+
+// The first plateau only says how far the fade had got at most, and the last how far at least.
+fn gates_between(plateaus: [Plateau], from: u8, to: u8) -> Gates? {
+  (direction, height) = ((Int(to) - Int(from)).sign(), (Int(to) - Int(from)).abs())
+  if plateaus.size < 3 or height == 0 { return none }
+
+  var gates = Gates { origin: plateaus[0].last, passed: [], ahead: [] }
+  for at, plateau in plateaus {
+    steps = (Int(plateau.level) - Int(from)) * direction
+    fewest = if at == 0 { 0 } else { steps }
+    most = if at == plateaus.size - 1 { height } else { steps }
+    gates.add(plateau.first, plateau.last, fewest, most, height)
+  }
+
+  if gates.passed.is_empty() or gates.ahead.is_empty() { none } else { gates }
 }
 
 fn find_gates(plateaus: [Plateau], from: u8, tolerance: u8) -> Gates {
@@ -73,15 +109,21 @@ fn fit_gates(lane: Lane, plateaus: [Plateau], gates: Gates, from: u8, earliest: 
   goal = plateaus[plateaus.size - 1]
   height = (Int(goal.level) - Int(from)).abs()
 
-  // The steps that show are spread over at least half of a fade.
-  best = gates.best_duration(min(2 * (goal.first - gates.origin), max_time))
-  for duration in gates.likely_durations(best) {
-    // The gates may not all be met, but the fade does have to reach its target in time.
-    latest = goal.first - duration + duration / (2 * height)
-    start = max(min(gates.origin + gates.best_start(duration), latest), earliest)
-    fade = Fade { start, duration, from, to: goal.level }
-    if fade.level(goal.first) == goal.level and lane.accepts(fade, plateaus[0].first, goal.first) {
-      return fade
+  best = gates.best_duration(goal)
+  for is_round in [true, false] {
+    for duration in if is_round {
+      gates.round_durations(best)
+    } else {
+      gates.nearest_durations(best)
+    } {
+      // The gates may not all be met, but the fade does have to reach its target in time.
+      latest = goal.first - duration + duration / (2 * height)
+      start = max(min(gates.origin + gates.best_start(duration), latest), earliest)
+      fade = Fade { start, duration, from, to: goal.level }
+      if fade.level(goal.first) == goal.level
+          and lane.accepts(fade, plateaus[0].first, goal.first) {
+        return fade
+      }
     }
   }
 
@@ -109,7 +151,7 @@ fn Gates.best_start(self, duration: Int) -> Int {
 
   // A half goes up, even if a float's error leaves it just short, since the start may be at `by`
   // but not at `after`.
-  ((after + by) / 2.0 + 0.500_001).floor().to_int() else panic("gates are finite")
+  ((after + by) / 2.0 + 0.5 + float_error).floor().to_int() else panic("gates are finite")
 }
 
 // Returns how far the best start is from passing every gate, which is 0 if it does.
@@ -125,8 +167,9 @@ fn Gates.room(self, duration: Int) -> F64 {
 }
 
 // The room rises to one peak and then falls, so this bisects on its slope.
-fn Gates.best_duration(self, longest: Int) -> Int {
-  var low = 1, high = longest
+fn Gates.best_duration(self, goal: Plateau) -> Int {
+  // The steps that show are spread over at least half of a fade.
+  var low = 1, high = min(2 * (goal.first - @origin), max_time)
   while low < high {
     middle = (low + high) / 2
     (after, by) = @tightest(middle)
@@ -136,17 +179,26 @@ fn Gates.best_duration(self, longest: Int) -> Int {
   low
 }
 
-// Returns the round durations that suit the frames about as well as `best`, and then the nearest
-// ones. `best` may leave no room for a start that's a whole millisecond, so those go by how nearly
-// they do.
-fn Gates.likely_durations(self, best: Int) -> List<Millis> {
+// Returns the round durations that suit the frames about as well as `best`.
+fn Gates.round_durations(self, best: Int) -> List<Millis> {
+  @nearly_as_good(round_times(best), best)
+}
+
+// `best` may leave no room for a start that's a whole millisecond, so this returns it with the
+// durations next to it, by how nearly they do.
+fn Gates.nearest_durations(self, best: Int) -> List<Millis> {
+  @nearly_as_good([best, best - 1, best + 1, best - 2, best + 2], best)
+    .map(duration => (@miss(duration), duration))
+    .sorted_by(each => each.0)
+    .map(each => each.1)
+}
+
+fn Gates.nearly_as_good(self, choices: [Int], best: Int) -> List<Millis> {
   // Frames that are stamped unevenly can favor a duration that's a millisecond or two out.
   least_room = 2.0 * min(@room(best), 0.0) - 1.5
 
-  nearest = [best, best - 1, best + 1, best - 2, best + 2].sorted_by(duration => @miss(duration))
-
   var durations = List<Millis>()
-  for duration in round_times(best) + nearest {
+  for duration in choices {
     if 1 <= duration <= max_time and not durations.has(duration) and @room(duration) >= least_room {
       durations.push(duration)
     }

@@ -43,6 +43,13 @@ test "a peak that no frame shows is found between them" {
   expect_cues(recovered(frames).cues, cues, 1)
 }
 
+test "a flash to full that no frame shows is found between them" {
+  cues = [go(1000, 116, [(0, 255)]), go(1134, 116, [(0, 0)])]
+  frames = capture(show_of([0], cues), 3000, Rig { gap: 30 })
+  expect frames.all(frame => frame.levels[0] < 245)
+  expect recovered(frames).cues == cues
+}
+
 test "a cue that follows on as a fade ends isn't an interruption" {
   cues = [go(1000, 2000, [(0, 200), (1, 100)]), go(3000, 1000, [(1, 0)])]
   rig = each(rigs)

@@ -131,6 +131,21 @@ test "a crossfade goes to full though no frame shows it there" {
   each(ten_loops(2, 100, 100, 33), ten_loops(3, 134, 116, 33)).expect_one_chase()
 }
 
+test "a crossfade is one chase though its frames suit other times too" {
+  (channels, step, fade, gap, beats, first) = each(
+    // Only two frames are sure to be in each fade.
+    (2, 103, 102, 33, 8, 1027),
+    // Each frame is nearly a whole number of levels on from the last, which hides small errors.
+    (3, 291, 291, 32, 30, 1010),
+    (3, 928, 909, 32, 9, 1018),
+    (2, 946, 946, 26, 6, 1001),
+    (2, 1056, 1056, 33, 22, 1011),
+    // The fall begins before the only frame at full.
+    (3, 5466, 5466, 24, 9, 1010),
+  )
+  Light { channels, step, fade, gap, beats, first }.expect_one_chase()
+}
+
 test "a running light keeps its color wheel, and a cue that runs under it stays a cue" {
   (light, cue_time) = each(
     (ten_loops(4, 250, 75, 23), 3100),

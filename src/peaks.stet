@@ -1,0 +1,82 @@
+// Finds where a channel reached full or out, and turned back at once.
+//
+// No frame need show it there, so its fades may have been fitted to a level such as 245. Both are
+// fitted again, through the limit. A millisecond can be several levels, so it isn't enough to be
+// within the tolerance: the error would be handed on, and keep the next fade out of its chase.
+//
+// In each of these functions, `gap` is the usual time between frames.
+
+import ./fade { Fade }
+import ./lane { Lane, Plan, Plateau }
+import ./line { fit_between, round_times }
+import ./show { Millis }
+
+// Sends the fade `at` to full or out and starts the next one from there, if that's what the frames
+// show. Otherwise it returns false and changes nothing.
+pub fn try_peak(edit lane: Lane, at: Size, gap: Int) -> Bool {
+  (into, out) = fit_peak(lane, at, gap) else return false
+
+  // Either end may be out by a level, so they can seem to overlap. Then they meet halfway.
+  if into.end() - out.start > into.level_time() + out.level_time() { return false }
+  overlap = if out.start < arrival(into) { into.end() - out.start } else { 0 }
+  (end, turn) = (into.end() - overlap / 2, out.start + overlap - overlap / 2)
+
+  // A round time is likely to be right, so such a fade moves, and any other is shortened.
+  earliest = min(lane.fades.get(at - 1).map(arrival) else 0, lane.fades[at].start)
+  start = max(if is_round(into) { end - into.duration } else { into.start }, earliest)
+  lane.try_plans(at, [
+    Plan { start, duration: if is_round(into) { into.duration } else { end - start }, to: into.to },
+    Plan {
+      start: turn,
+      duration: if is_round(out) { out.duration } else { out.end() - turn },
+      to: out.to,
+    },
+  ])
+}
+
+fn is_round(fade: Fade) -> Bool { round_times(fade.duration).has(fade.duration) }
+
+// Returns the fade into the limit, and the fade out of it.
+fn fit_peak(lane: Lane, at: Size, gap: Int) -> (Fade, Fade)? {
+  if not may_peak(lane, at, gap) { return none }
+
+  (fade, next) = (lane.fades[at], lane.fades[at + 1])
+  begin = lane.plateaus.partition_point(plateau => plateau.first <= fade.start) - 1
+  peak = try find_level(lane.plateaus, begin + 1, fade.to)
+  goal = try find_level(lane.plateaus, peak + 1, next.to)
+  into = try fit_between(lane.plateaus[begin..=peak], fade.from, fade.limit())
+  if not may_peak(lane, at + 1, gap) {
+    return (into, try fit_between(lane.plateaus[peak..=goal], fade.limit(), next.to))
+  }
+
+  // The next fade's times are only whole milliseconds if it's fitted to its own limit. But it has
+  // to stop at its present target until its own peak has been tried.
+  whole = try fit_between(lane.plateaus[peak..=goal], fade.limit(), next.limit())
+  end = min(time_at(whole, next.to), lane.fades[at + 2].start)
+  (into, Fade { ..whole, duration: try Millis.of(end - whole.start), to: next.to })
+}
+
+// Returns whether the channel turns back after this fade, with about enough time to get to the
+// limit and back.
+fn may_peak(lane: Lane, at: Size, gap: Int) -> Bool {
+  fade = lane.fades[at]
+  next = lane.fades.get(at + 1) else return false
+  fade.duration > 0
+    and next.duration > 0
+    and next.limit() != fade.limit()
+    and time_at(next, fade.limit()) - time_at(fade, fade.limit()) >= -gap
+}
+
+// Returns when a fade's line is at `level`, which may be beyond either of its ends.
+fn time_at(fade: Fade, level: u8) -> Int {
+  steps = if fade.is_rising() { Int(level) - Int(fade.from) } else { Int(fade.from) - Int(level) }
+  height = max(fade.height(), 1)
+  fade.start + (2 * steps * fade.duration + height).floor_div(2 * height)
+}
+
+// Returns when a fade first shows its target.
+fn arrival(fade: Fade) -> Int { fade.end() - fade.duration / max(2 * fade.height(), 1) }
+
+fn find_level(plateaus: [Plateau], begin: Size, level: u8) -> Size? {
+  begin + (try plateaus[begin..].find_where(plateau => plateau.level == level))
+}
