@@ -6,7 +6,7 @@
 //
 // In each of these functions, `gap` is the usual time between frames.
 
-import ./fade { Fade }
+import ./fade { Fade, level_at }
 import ./lane { Lane, Plan, Plateau }
 import ./line { fit_between, round_times }
 import ./show { Millis }
@@ -45,15 +45,27 @@ fn fit_peak(lane: Lane, at: Size, gap: Int) -> (Fade, Fade)? {
   peak = try find_level(lane.plateaus, begin + 1, fade.to)
   goal = try find_level(lane.plateaus, peak + 1, next.to)
   into = try fit_between(lane.plateaus[begin..=peak], fade.from, fade.limit())
-  if not may_peak(lane, at + 1, gap) {
-    return (into, try fit_between(lane.plateaus[peak..=goal], fade.limit(), next.to))
-  }
+  out = try fit_out(lane, at + 1, lane.plateaus[peak..=goal], gap)
 
-  // The next fade's times are only whole milliseconds if it's fitted to its own limit. But it has
-  // to stop at its present target until its own peak has been tried.
-  whole = try fit_between(lane.plateaus[peak..=goal], fade.limit(), next.limit())
-  end = min(time_at(whole, next.to), lane.fades[at + 2].start)
-  (into, Fade { ..whole, duration: try Millis.of(end - whole.start), to: next.to })
+  // A frame that's on neither line shows that the channel rested short of the limit.
+  nearest = lane.plateaus[peak]
+  is_explained = [nearest.first, nearest.last].all(time => {
+    (Int(level_at(fade.from, [into, out], time)) - Int(nearest.level)).abs() <= 1
+  })
+
+  if is_explained { (into, out) } else { none }
+}
+
+// Fits the fade `at` to its plateaus, as if it had come from the limit behind it.
+fn fit_out(lane: Lane, at: Size, plateaus: [Plateau], gap: Int) -> Fade? {
+  (from, fade) = (lane.fades[at - 1].limit(), lane.fades[at])
+  if not may_peak(lane, at, gap) { return fit_between(plateaus, from, fade.to) }
+
+  // Its times are only whole milliseconds if it's fitted to its own limit. But it has to stop at
+  // its present target until its own peak has been tried.
+  whole = try fit_between(plateaus, from, fade.limit())
+  end = min(time_at(whole, fade.to), lane.fades[at + 1].start)
+  Fade { ..whole, duration: try Millis.of(end - whole.start), to: fade.to }
 }
 
 // Returns whether the channel turns back after this fade, with about enough time to get to the

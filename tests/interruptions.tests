@@ -50,6 +50,11 @@ test "a flash to full that no frame shows is found between them" {
   expect recovered(frames).cues == cues
 }
 
+test "a fade that's seen to rest just short of full isn't sent there" {
+  cues = [go(1000, 500, [(0, 253)]), go(1530, 500, [(0, 0)])]
+  expect recovered(capture(show_of([0], cues), 3000)).cues == cues
+}
+
 test "a cue that follows on as a fade ends isn't an interruption" {
   cues = [go(1000, 2000, [(0, 200), (1, 100)]), go(3000, 1000, [(1, 0)])]
   rig = each(rigs)
