@@ -1,7 +1,7 @@
 // A running light that was captured with true times has to come back as it was written.
 
 import random
-import ./console { Rig, capture, go, part, recovered }
+import ./console { Rig, capture, cue, go, part, recovered }
 import /src/show { Chase, Part, Show, Step, Target }
 
 // A running light, and the time between the frames that capture it.
@@ -105,6 +105,26 @@ fn Light.expect_one_chase(self) {
   expect found.interruptions.is_empty()
 }
 
+// Returns the show in which the beat `odd` has other parts. It's written as it should come back:
+// the beats on either side are a chase if they make three loops, and the rest are cues.
+fn Light.split_show(self, odd: Int, parts: [Part]) -> Show {
+  var played = Show { ..@show(), chases: [] }
+  for (begin, end) in [(0, odd), (odd + 1, @beats)] {
+    if begin > odd { played.cues.push(cue(@time_of(odd), parts)) }
+
+    side = @chase(begin, end)
+    if end - begin >= 3 * @channels {
+      played.chases.push(side)
+    } else {
+      for at, beat in side.beats {
+        played.cues.push(cue(beat, side.steps[at % @channels].parts))
+      }
+    }
+  }
+
+  played
+}
+
 test "a running light with short fades is one chase" {
   each(ten_loops(4, 250, 75, 23), ten_loops(4, 500, 75, 33)).expect_one_chase()
 }
@@ -175,4 +195,11 @@ test "a running light that stops short of three loops is cues" {
   light = Light { ..ten_loops(4, 250, 75, 23), beats: 11 }
   found = light.recover(light.show())
   expect found.cues.size == 11 and found.chases.is_empty()
+}
+
+test "a beat that goes to another level splits the chase, and is a cue" {
+  light = ten_loops(4, 250, 75, 23)
+  played = light.split_show(20, [part(0, 75, 75, [(0, 200), (3, 0)])])
+  expect played.chases.map(chase => (chase.beats[0], chase.beats.size)) == [(1000, 20), (6250, 19)]
+  light.expect_alike(light.recover(played), played)
 }
