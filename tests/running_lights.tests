@@ -203,3 +203,25 @@ test "a beat that goes to another level splits the chase, and is a cue" {
   expect played.chases.map(chase => (chase.beats[0], chase.beats.size)) == [(1000, 20), (6250, 19)]
   light.expect_alike(light.recover(played), played)
 }
+
+test "any one beat that differs from its step splits the chase just there" (seed: u32) {
+  var rng = random.new(seed)
+  for _ in 0..5 {
+    // The light rests in each step, so that the frames show where the odd beat went.
+    drawn = any_light(edit rng)
+    light = Light { ..drawn, step: drawn.step + 3 * drawn.gap, beats: 10 * drawn.channels }
+
+    odd = rng.below(light.beats)
+    (up, down) = light.channels_of(odd)
+    var (high, low, fade) = (u8(255), u8(0), light.fade)
+    match rng.below(3) {
+      0 => high = u8(between(edit rng, 128, 250))
+      1 => low = u8(between(edit rng, 5, 127))
+      else => fade = if fade == 0 { 100 } else { 0 }
+    }
+
+    targets: List<(Size, u8)> = [(up, high), (down, low)]
+    played = light.split_show(odd, [part(0, fade, fade, targets.sorted())])
+    light.expect_alike(light.recover(played), played)
+  }
+}
