@@ -1,5 +1,6 @@
 // Finds where one channel does the same thing again and again, at a steady rate.
 
+import ./fade { Fade }
 import ./interruptions { is_cut }
 import ./lane { Lane }
 
@@ -27,35 +28,100 @@ pub fn find_repeats(lane: Lane, channel: Size, gap: Int) -> List<Repeat> {
 
       // A chase's first step does nothing to a channel that's already there, so a fade may be
       // missing.
-      if end - first >= min_loops * per_loop - 1 and end > best.end {
-        best = Repeat { channel, first, end, per_loop }
-      }
+      if end - first < min_loops * per_loop - 1 or end <= best.end { continue }
+
+      found = Repeat { channel, first, end, per_loop }
+      if not has_shorter_loop(lane, found, gap) { best = found }
     }
 
     if best.end > first { repeats.push(best) }
     first = max(best.end, first + 1)
   }
 
-  repeats
+  over_odd_fades(lane, repeats, gap)
 }
 
 // Returns where the fades from `first` on stop keeping to a loop of `per_loop`.
 fn repeat_end(lane: Lane, first: Size, per_loop: Size, gap: Int) -> Size {
   period = lane.fades[first + per_loop].start - lane.fades[first].start
   for at in first + per_loop..lane.fades.size {
-    (fade, model) = (lane.fades[at], lane.fades[first + (at - first) % per_loop])
-    slack = beat_slack(gap) + model.level_time()
-    keeps_time = (fade.duration - model.duration).abs() <= slack
-      and (fade.start - lane.fades[at - per_loop].start - period).abs() <= slack
-    if not keeps_time { return at }
-
-    // The target of a fade that was cut is an estimate, which may be out by a frame's travel.
-    excess = (Int(fade.to) - Int(model.to)).abs() - lane.tolerance
-    if excess > 0
-        and not (is_cut(lane, at, gap) and excess * fade.duration <= fade.height() * gap) {
-      return at
-    }
+    model = lane.fades[first + (at - first) % per_loop]
+    taken = lane.fades[at].start - lane.fades[at - per_loop].start
+    if not is_on_time(taken, period, model, gap) or not is_like(lane, at, model, gap) { return at }
   }
 
   lane.fades.size
+}
+
+// Likeness is loose, so a few loops can pass for one long one if there's an odd fade in the first.
+fn has_shorter_loop(lane: Lane, repeat: Repeat, gap: Int) -> Bool {
+  second_loop = repeat.first + repeat.per_loop
+  for shorter in 2..repeat.per_loop {
+    if repeat.per_loop % shorter == 0
+        and repeat_end(lane, second_loop, shorter, gap) >= repeat.end {
+      return true
+    }
+  }
+
+  false
+}
+
+fn is_on_time(taken: Int, usual: Int, model: Fade, gap: Int) -> Bool {
+  (taken - usual).abs() <= beat_slack(gap) + model.level_time()
+}
+
+// Returns whether the fade `at` has about the duration and the target of `model`.
+fn is_like(lane: Lane, at: Size, model: Fade, gap: Int) -> Bool {
+  fade = lane.fades[at]
+  if not is_on_time(fade.duration, model.duration, model, gap) { return false }
+
+  // The target of a fade that was cut is an estimate, which may be out by a frame's travel.
+  excess = (Int(fade.to) - Int(model.to)).abs() - lane.tolerance
+  excess <= 0 or (is_cut(lane, at, gap) and excess * fade.duration <= fade.height() * gap)
+}
+
+// Carries each repeat on past any odd fade, which comes on time but does something else. Otherwise
+// its channel would seem to leave the chase there, while the others went on. The odd fade's beat
+// won't match its step, so the chase is split there for all of them.
+fn over_odd_fades(lane: Lane, repeats: [Repeat], gap: Int) -> List<Repeat> {
+  var longer = List<Repeat>()
+  for at, repeat in repeats {
+    taken = longer.last()?.end else 0
+    if repeat.end <= taken { continue }
+
+    first = max(furthest_fade(lane, repeat, -1, gap), taken)
+    var end = furthest_fade(lane, repeat, 1, gap) + 1
+
+    // A later repeat is taken in whole, or left whole.
+    other =
+      repeats[at + 1..].first_where(each => each.end > end or each.per_loop != repeat.per_loop)
+    if other is some(next) { end = min(end, next.first) }
+    longer.push(Repeat { ..repeat, first, end })
+  }
+
+  longer
+}
+
+// Returns the last fade, in the `direction` 1 or -1, that keeps to the repeat if odd fades are let
+// by. A second one within a loop means that the channel has moved on to something else.
+fn furthest_fade(lane: Lane, repeat: Repeat, direction: Int, gap: Int) -> Size {
+  period = lane.fades[repeat.first + repeat.per_loop].start - lane.fades[repeat.first].start
+  var at = if direction > 0 { repeat.end - 1 } else { Int(repeat.first) }
+  var furthest = at, odd: Int? = none
+  while lane.fades.get(at + direction) is some(fade) {
+    at += direction
+    model = lane.fades[repeat.first + (at - repeat.first).floor_mod(repeat.per_loop)]
+    taken = (fade.start - lane.fades[at - direction * repeat.per_loop].start).abs()
+    if not is_on_time(taken, period, model, gap) { break }
+
+    if is_like(lane, at, model, gap) {
+      furthest = at
+    } else if odd is some(before) and (at - before).abs() <= repeat.per_loop {
+      return before - direction
+    } else {
+      odd = at
+    }
+  }
+
+  furthest
 }

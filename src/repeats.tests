@@ -1,5 +1,3 @@
-import ./fade { Fade }
-
 // Returns the first, the end and the loop's size, for each repeat in a channel that snaps to these
 // levels.
 fn repeats_in(snaps: [(Int, u8)]) -> List<(Int, Int, Int)> {
@@ -24,6 +22,16 @@ test "twice isn't a repeat" { expect repeats_in(evenly([1, 2, 3, 1, 2, 3])).is_e
 
 test "a loop that has a repeat inside it is taken whole" {
   expect repeats_in(evenly([u8(1), 2, 1, 2, 1, 2, 9].repeat(3))) == [(0, 21, 7)]
+}
+
+test "a repeat carries on past one odd fade, wherever it is" {
+  var levels = [u8(1), 2].repeat(8)
+  levels[each(1..15)] = 9
+  expect repeats_in(evenly(levels)) == [(0, 16, 2)]
+}
+
+test "a lasting change of level begins another repeat" {
+  expect repeats_in(evenly([u8(1), 2].repeat(3) + [u8(9), 2].repeat(3))) == [(0, 6, 2), (6, 12, 2)]
 }
 
 test "a change of rate begins another repeat" {

@@ -204,12 +204,20 @@ test "a beat that goes to another level splits the chase, and is a cue" {
   light.expect_alike(light.recover(played), played)
 }
 
+test "an odd beat doesn't make a few loops pass for one long one" {
+  light = Light { channels: 3, step: 146, fade: 0, gap: 23, beats: 30, first: 1006 }
+  played = light.split_show(5, [part(0, 93, 93, [(1, 0), (2, 255)])])
+  light.expect_alike(light.recover(played), played)
+}
+
 test "any one beat that differs from its step splits the chase just there" (seed: u32) {
   var rng = random.new(seed)
   for _ in 0..5 {
-    // The light rests in each step, so that the frames show where the odd beat went.
+    // A target short of full or out is only an estimate unless the channel is seen to rest there.
+    // That takes two frames more than it takes to move by a level.
     drawn = any_light(edit rng)
-    light = Light { ..drawn, step: drawn.step + 3 * drawn.gap, beats: 10 * drawn.channels }
+    rest = 3 * drawn.gap + drawn.fade / 128
+    light = Light { ..drawn, step: drawn.step + rest, beats: 10 * drawn.channels }
 
     odd = rng.below(light.beats)
     (up, down) = light.channels_of(odd)
