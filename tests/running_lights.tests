@@ -142,6 +142,21 @@ test "a slow fade that rests briefly at full keeps its time" {
   Light { channels: 6, step: 8600, fade: 8501, gap: 33, beats: 18, first: 1003 }.expect_one_chase()
 }
 
+test "a slow fade's time is only rounded as far as leaves it right to within a frame" {
+  // Each moves by a level a frame, or nearly, so its frames suit a round time over 30 ms away.
+  (channels, step, fade, gap, beats, first) =
+    each((3, 18_361, 6131, 24, 9, 1021), (3, 6628, 6611, 26, 12, 1024))
+  Light { channels, step, fade, gap, beats, first }.expect_one_chase()
+}
+
+test "any running light that moves by about a level a frame has its times" (seed: u32) {
+  var rng = random.new(seed)
+  gap = between(edit rng, 23, 33)
+  fade = 255 * gap + between(edit rng, -gap, gap)
+  step = (fade + rng.below(2) * rng.below(4 * gap)).round_up([1, gap][rng.below(2)])
+  Light { channels: 2, step, fade, gap, beats: 6, first: 1000 + rng.below(gap) }.expect_one_chase()
+}
+
 test "a running light that crossfades is one chase, from full to out" {
   each(ten_loops(2, 250, 250, 23), ten_loops(3, 125, 125, 23), ten_loops(4, 469, 469, 33))
     .expect_one_chase()
