@@ -6,7 +6,8 @@
 
 import ./cues { ChannelFade, build_parts }
 import ./fade { Fade }
-import ./lane { Lane, Plan }
+import ./lane { Lane, Plan, level_count }
+import ./line { exact_durations }
 import ./loops { Loop, Slot, find_loops }
 import ./repeats { Repeat, find_repeats, min_loops }
 import ./show { Chase, Millis, Step, max_time }
@@ -26,14 +27,14 @@ pub fn find_chases(edit lanes: [Lane], gap: Int) -> List<Chase> {
   for channel, lane in lanes { found.append(find_repeats(lane, channel, gap)) }
 
   var patterns = List<Pattern>()
-  for each in find_loops(lanes, found, gap) { patterns.push(settle_loop(edit lanes, each)) }
+  for each in find_loops(lanes, found, gap) { patterns.push(settle_loop(edit lanes, each, gap)) }
 
   // This waits until no fade will change again.
   patterns.flat_map(pattern => chases_in(pattern, lanes, gap)).sorted_by(chase => chase.beats[0])
 }
 
 // Makes a loop's passes alike, as far as the channels allow.
-fn settle_loop(edit lanes: [Lane], found: Loop) -> Pattern {
+fn settle_loop(edit lanes: [Lane], found: Loop, gap: Int) -> Pattern {
   slots = found.steps.flatten()
   var low = 0, high = 0
   while slots.any(slot => slot.shifted(low - 1) is not none) { low -= 1 }
@@ -44,7 +45,7 @@ fn settle_loop(edit lanes: [Lane], found: Loop) -> Pattern {
   // What suits a step depends on the fades that it runs into, so each is settled before the next.
   var models = List<List<ChannelFade>>()
   for step in found.steps {
-    best = best_models(step, shifts, lanes)
+    best = best_models(step, shifts, lanes, gap)
     for shift in shifts { conform(edit lanes, step, best, shift) }
     models.push(best)
   }
@@ -65,8 +66,12 @@ fn shape(fade: Fade) -> (Int, u8, Bool) { (fade.duration, fade.to, fade.is_risin
 
 // Returns a step's fades, in the shape that suits the most passes. That's usually the commonest,
 // but a fast fade shows in few frames, and those can favor a time that other passes rule out.
-fn best_models(slots: [Slot], shifts: [Int], lanes: [Lane]) -> List<ChannelFade> {
-  choices = likely_models(slots, shifts, lanes)
+fn best_models(slots: [Slot], shifts: [Int], lanes: [Lane], gap: Int) -> List<ChannelFade> {
+  var choices = likely_models(slots, shifts, lanes)
+  if less_rounded(choices[0], slots, shifts, lanes, gap) is some(models) {
+    choices.insert(0, models)
+  }
+
   var best = 0, most = 0
   for at, models in choices {
     suited = shifts.count(shift => common_start(slots, models, shift, lanes) is not none)
@@ -88,6 +93,38 @@ fn likely_models(slots: [Slot], shifts: [Int], lanes: [Lane]) -> List<List<Chann
   seen + nudges[1..].map(nudge => commonest.map(model => lengthened(model, nudge)))
 }
 
+// A fade between full and out that moves by a level every frame, or every few, can suit any time in
+// a range two frames wide. Its start is then only known to within a frame either way.
+fn is_slow_sweep(fade: Fade, gap: Int) -> Bool {
+  fade.to == fade.limit() and fade.height() > level_count / 2 and fade.level_time() >= gap
+}
+
+// If a slow sweep's time was rounded to one edge of what its passes allow, this returns the models
+// with a time that's within a frame of both edges.
+fn less_rounded(
+  models: [ChannelFade],
+  slots: [Slot],
+  shifts: [Int],
+  lanes: [Lane],
+  gap: Int,
+) -> List<ChannelFade>? {
+  at = try models.find_where(model => is_slow_sweep(model.fade, gap))
+  (lane, duration) = (lanes[models[at].channel], Int(models[at].fade.duration))
+  ranges = shifts
+    .filter_map(
+      shift => exact_durations(try lane.full_sweep(lane.fades[try slots[at].shifted(shift)]))
+    )
+    .filter(((shortest, longest)) => shortest - gap <= duration <= longest + gap)
+
+  shortest = try ranges.map(range => range.0).max()
+  longest = try ranges.map(range => range.1).min()
+  safe = min(max(duration, longest - gap), shortest + gap)
+  if safe == duration { return none }
+  models.map(
+    model => lengthened(model, if model.fade.duration == duration { safe - duration } else { 0 })
+  )
+}
+
 // A snap stays a snap, and a fade stays a fade.
 fn lengthened(model: ChannelFade, extra: Int) -> ChannelFade {
   if model.fade.duration == 0 { return model }
@@ -103,13 +140,14 @@ fn plan_of(model: ChannelFade, start: Int) -> Plan {
 // Returns a start at which all of one beat's fades could take their models' times and targets.
 fn common_start(slots: [Slot], models: [ChannelFade], shift: Int, lanes: [Lane]) -> Int? {
   var starts = List<Int>()
-  for each in fades_of(slots, shift, lanes) { starts.push_unique(each.fade.start) }
 
-  // A fade that shows in just one frame could have had any duration, and only its middle is known.
+  // The frames fix a fade's middle better than its ends. If it's in just one, that's all they fix.
   for at, slot in slots {
     fade = lanes[slot.repeat.channel].fades[slot.shifted(shift) else continue]
     starts.push_unique(fade.start + (fade.duration - models[at].fade.duration) / 2)
   }
+
+  for each in fades_of(slots, shift, lanes) { starts.push_unique(each.fade.start) }
 
   // A millisecond can be several levels of a fast fade, and these starts suited other durations.
   nudges.flat_map(nudge => starts.map(start => start + nudge)).first_where(start => {
@@ -166,6 +204,9 @@ fn chases_in(pattern: Pattern, lanes: [Lane], gap: Int) -> List<Chase> {
     beat_time(pattern.steps[step], pattern.models[step], pattern.shifts[beat / count], lanes)
   })
 
+  is_slow = pattern.models.any(models => models.all(model => is_slow_sweep(model.fade, gap)))
+  doubt = if is_slow { 2 * gap } else { gap }
+
   var chases = List<Chase>(), first = 0
   while first < times.size {
     var beats = List<Millis>()
@@ -174,7 +215,7 @@ fn chases_in(pattern: Pattern, lanes: [Lane], gap: Int) -> List<Chase> {
     }
 
     if beats.size >= min_loops * count {
-      waits = average_waits(beats, count, gap)
+      waits = average_waits(beats, count, doubt)
       steps = List.filled_by(count, at => {
         Step { wait: waits[at], parts: build_parts(pattern.models[(first + at) % count], 0) }
       })
@@ -189,8 +230,8 @@ fn chases_in(pattern: Pattern, lanes: [Lane], gap: Int) -> List<Chase> {
 }
 
 // Returns the average time from each step to the next. If the frames can't tell those apart, the
-// chase had one rate.
-fn average_waits(beats: [Millis], count: Size, gap: Int) -> List<Millis> {
+// chase had one rate. A wait may be out by `doubt`.
+fn average_waits(beats: [Millis], count: Size, doubt: Int) -> List<Millis> {
   waits = List.filled_by(beats.size - 1, at => beats[at + 1] - beats[at])
 
   var by_step = List.filled(count, List<Int>())
@@ -200,7 +241,7 @@ fn average_waits(beats: [Millis], count: Size, gap: Int) -> List<Millis> {
   is_even = by_step.all(each => {
     // A snap that took its time from a cue in the same frame makes one wait an outlier.
     sorted = each.sorted()
-    (mean(each) - overall).abs() <= gap + (sorted[each.size - 1] - sorted[0]) / each.size
+    (mean(each) - overall).abs() <= doubt + (sorted[each.size - 1] - sorted[0]) / each.size
   })
 
   by_step.map(each => if is_even { overall } else { mean(each) })

@@ -5,6 +5,9 @@ import ./recording { ChannelKind }
 import ./settings { Settings }
 import ./show { Millis }
 
+// A leg that goes only one way has no more plateaus than this.
+pub const level_count = 256
+
 // A run of frames with one level, by the times of the first and the last. From `steady_from` to
 // `steady_to` the level is steady, so it has to be replayed exactly. That range is often empty.
 pub data Plateau {
@@ -149,6 +152,16 @@ pub fn Lane.try_as_two_snaps(edit self, at: Size) {
   plans = steps.map(step => Plan { start: step.first, duration: 0, to: step.level })
   @fades.insert(at, fade)
   if not @try_plans(at, plans) { @fades.remove(at) }
+}
+
+// Returns the plateaus of a fade between full and out, if the frames show both of its ends.
+pub fn Lane.full_sweep(self, fade: Fade) -> [Plateau]? {
+  middle = @plateaus.partition_point(plateau => plateau.first <= fade.start + fade.duration / 2)
+  nearby = @plateaus[max(middle - level_count, 0)..].first_items(2 * level_count)
+  before = min(middle, level_count)
+  begin = try nearby[..before].find_last_where(plateau => plateau.level == 255 - fade.limit())
+  end = try nearby[begin..].find_where(plateau => plateau.level == fade.limit())
+  nearby[begin..=begin + end]
 }
 
 // Returns the number of the fade that starts at exactly `time`.

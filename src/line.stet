@@ -56,6 +56,18 @@ pub fn fit_between(plateaus: [Plateau], from: u8, to: u8) -> Fade? {
   }) else fades.first()
 }
 
+// Returns the shortest and the longest time in which a fade from the first plateau to the last
+// would give exactly their levels.
+pub fn exact_durations(plateaus: [Plateau]) -> (Int, Int)? {
+  goal = plateaus[plateaus.size - 1]
+  gates = try gates_between(plateaus, plateaus[0].level, goal.level)
+
+  // The room can fall steeply, and be gone by the first whole millisecond after its peak.
+  past_peak = gates.best_duration(goal)
+  best = try [past_peak, past_peak - 1].first_where(duration => gates.room(duration) > 0.0)
+  (gates.last_with_room(best, 0), gates.last_with_room(best, 2 * best))
+}
+
 // The first plateau only says how far the fade had got at most, and the last how far at least.
 fn gates_between(plateaus: [Plateau], from: u8, to: u8) -> Gates? {
   (direction, height) = ((Int(to) - Int(from)).sign(), (Int(to) - Int(from)).abs())
@@ -177,6 +189,17 @@ fn Gates.best_duration(self, goal: Plateau) -> Int {
   }
 
   low
+}
+
+// Returns the last duration that leaves room, on the way from `best` to `limit`.
+fn Gates.last_with_room(self, best: Int, limit: Int) -> Int {
+  var inside = best, outside = limit
+  while (outside - inside).abs() > 1 {
+    middle = (inside + outside) / 2
+    if @room(middle) > 0.0 { inside = middle } else { outside = middle }
+  }
+
+  inside
 }
 
 // Returns the round durations that suit the frames about as well as `best`.

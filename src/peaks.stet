@@ -21,16 +21,19 @@ pub fn try_peak(edit lane: Lane, at: Size, gap: Int) -> Bool {
   overlap = if out.start < arrival(into) { into.end() - out.start } else { 0 }
   (end, turn) = (into.end() - overlap / 2, out.start + overlap - overlap / 2)
 
-  // A round time is likely to be right, so such a fade moves, and any other is shortened.
+  // A console that rounds down makes both fades seem nearer to the peak, so one with a round time
+  // is moved, and not shortened. But a slow fade's round time may be far out, and it's only kept
+  // if the frames miss a peak that any other console would show.
+  is_hidden = into.level_time() > gap + 1 and lane.fades[at].to != into.to
+  may_move = into.level_time() < gap or is_hidden
+  time_in = if may_move and is_round(into) { Int(into.duration) } else { end - into.start }
+  time_out = if may_move and is_round(out) { Int(out.duration) } else { out.end() - turn }
+
   earliest = min(lane.fades.get(at - 1).map(arrival) else 0, lane.fades[at].start)
-  start = max(if is_round(into) { end - into.duration } else { into.start }, earliest)
+  start = max(end - time_in, earliest)
   lane.try_plans(at, [
-    Plan { start, duration: if is_round(into) { into.duration } else { end - start }, to: into.to },
-    Plan {
-      start: turn,
-      duration: if is_round(out) { out.duration } else { out.end() - turn },
-      to: out.to,
-    },
+    Plan { start, duration: if is_round(into) { time_in } else { end - start }, to: into.to },
+    Plan { start: turn, duration: time_out, to: out.to },
   ])
 }
 

@@ -4,14 +4,11 @@
 // corner, again and again if need be. That always ends, since one change of level is a snap.
 
 import ./fade { Fade }
-import ./lane { Lane, Plateau }
+import ./lane { Lane, Plateau, level_count }
 import ./line { fit_line }
 
 // A fade, and the plateau that it leaves. If its two levels are the same, no fade is needed there.
 type Piece { begin: Size, fade: Fade }
-
-// A leg that goes only one way has no more plateaus than this.
-const level_count = 256
 
 pub fn fit_ramps(lane: Lane) -> List<Fade> {
   var pieces = List<Piece>(), begin = 0

@@ -143,9 +143,14 @@ test "a slow fade that rests briefly at full keeps its time" {
 }
 
 test "a slow fade's time is only rounded as far as leaves it right to within a frame" {
-  // Each moves by a level a frame, or nearly, so its frames suit a round time over 30 ms away.
-  (channels, step, fade, gap, beats, first) =
-    each((3, 18_361, 6131, 24, 9, 1021), (3, 6628, 6611, 26, 12, 1024))
+  // Each moves by a level a frame, or nearly, so its frames suit times that are far from its own.
+  (channels, step, fade, gap, beats, first) = each(
+    (3, 18_361, 6131, 24, 9, 1021),
+    (3, 6628, 6611, 26, 12, 1024),
+    (2, 7224, 7158, 28, 6, 1012),
+    (2, 6609, 6609, 26, 6, 1022),
+    (3, 5873, 5873, 23, 9, 1000),
+  )
   Light { channels, step, fade, gap, beats, first }.expect_one_chase()
 }
 
