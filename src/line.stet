@@ -118,24 +118,28 @@ fn fit_gates(lane: Lane, plateaus: [Plateau], gates: Gates, from: u8, earliest: 
   // With no gate ahead, nothing says when the fade began.
   if gates.ahead.is_empty() { return none }
 
+  best = gates.best_duration(plateaus[plateaus.size - 1])
+  first_fit(lane, plateaus, gates, from, earliest, gates.round_durations(best))
+    else first_fit(lane, plateaus, gates, from, earliest, gates.nearest_durations(best))
+}
+
+fn first_fit(
+  lane: Lane,
+  plateaus: [Plateau],
+  gates: Gates,
+  from: u8,
+  earliest: Int,
+  durations: [Millis],
+) -> Fade? {
   goal = plateaus[plateaus.size - 1]
   height = (Int(goal.level) - Int(from)).abs()
-
-  best = gates.best_duration(goal)
-  for is_round in [true, false] {
-    for duration in if is_round {
-      gates.round_durations(best)
-    } else {
-      gates.nearest_durations(best)
-    } {
-      // The gates may not all be met, but the fade does have to reach its target in time.
-      latest = goal.first - duration + duration / (2 * height)
-      start = max(min(gates.origin + gates.best_start(duration), latest), earliest)
-      fade = Fade { start, duration, from, to: goal.level }
-      if fade.level(goal.first) == goal.level
-          and lane.accepts(fade, plateaus[0].first, goal.first) {
-        return fade
-      }
+  for duration in durations {
+    // The gates may not all be met, but the fade does have to reach its target in time.
+    latest = goal.first - duration + duration / (2 * height)
+    start = max(min(gates.origin + gates.best_start(duration), latest), earliest)
+    fade = Fade { start, duration, from, to: goal.level }
+    if fade.level(goal.first) == goal.level and lane.accepts(fade, plateaus[0].first, goal.first) {
+      return fade
     }
   }
 
