@@ -1,4 +1,5 @@
 // Runs recordings of a real size through the library, and prints how long they take.
+#include <algorithm>
 #include <chrono>
 #include <cmath>
 #include <functional>
@@ -85,6 +86,24 @@ void an_evening() {
   });
 }
 
+// A running light whose steps of 125 ms crossfade, for three hours. No beat may drop out of it.
+void a_running_light() {
+  static constexpr int64_t first = 1000, step = 125, count = 4, beats = 180 * minute / step;
+  auto source = [](int64_t time, Levels &levels) {
+    int64_t beat = std::clamp<int64_t>((time - first) / step, 0, beats - 1);
+    int64_t elapsed = std::clamp<int64_t>(time - first - beat * step, 0, step);
+    levels.assign(count, 0);
+    levels[beat % count] = uint8_t((255 * elapsed + step / 2) / step);
+    levels[(beat + count - 1) % count] = uint8_t(255 - levels[beat % count]);
+  };
+
+  std::vector<recue_ChannelKind> kinds(count, recue::fader);
+  run("A running light", kinds, first + beats * step + 1000, source, [](const recue_Show &show) {
+    EXPECT(show.chases.size == 1 && show.cues.size == 0 && show.interruptions.size == 0);
+    EXPECT(show.chases.data[0].steps.size == count && show.chases.data[0].beats.size == beats);
+  });
+}
+
 // These have no cues behind them, and are the slowest input for their size.
 void effects_and_noise() {
   std::vector<recue_ChannelKind> kinds(16, recue::fader);
@@ -106,5 +125,6 @@ void effects_and_noise() {
 
 int main() {
   an_evening();
+  a_running_light();
   effects_and_noise();
 }
