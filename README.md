@@ -58,6 +58,19 @@ A show is plain data, and [src/show.stet](src/show.stet) describes each field. A
 
 Fades are straight, so a curved fade or a sine effect comes back as many short cues. Three hours of 512 channels, with 359 cues and a chase, takes about 5 s and 350 MB to recover. A sine effect on all 512 is far slower, at about 1.5 s for each recorded minute.
 
+## Chases
+A *running light* takes each channel to full in turn, as it takes out the one before. At the usual settings, one that you ran steadily comes back as one chase, with the channels and levels that you wrote. Each beat, step time and fade time is right to within a frame, wherever the frames fall. That holds within these limits:
+
+| Limit | Beyond it | What you can do |
+|-|-|-|
+| Three whole loops | It stays as cues. | Let it run longer while you record. |
+| Every beat matches its step, within the tolerance | The odd beat is a cue, and splits the chase. In a crossfade, the beat next to it may be a cue too. | Delete the cue and join the two chases, or raise `tolerance` above the difference. |
+| Frames have their true times | Fast fades come back in pieces, or as cues. A millisecond can be enough. | Stamp each frame with the time that the console sent it, such as its number times the frame period. Failing that, a `tolerance` of 10 mends most chases whose frames are a millisecond or two late. |
+| Steps snap, or fade for anything from two frames to the whole step | A shorter fade looks like a snap on some passes, so beats drop out. A higher tolerance doesn't help. | On the console, make the steps snap or lengthen their fades while you record, or have it send frames faster. |
+| Steps of 100 ms or more, and a frame every 23 to 33 ms | It often works, but isn't promised. | Slow the chase down while you record. |
+
+Other chases are found in the same way. But if a channel turns around short of full or out, and isn't seen to rest there, that level is an estimate, and the chase may come back in pieces.
+
 ## What's proved, checked and tested
 **Checked on every call.** Before any cues are returned, they're replayed against each recorded frame. It's proved that only cues that pass are returned, and that passing means:
 - Every level is within the tolerance.
@@ -68,4 +81,4 @@ If the check ever failed, you'd get an error and keep your recording. That it al
 
 **Proved.** The recording holds exactly the frames that it accepted. It refuses a frame only for its size or its time, and that changes nothing. In a replay, a single fade never overshoots, and is on its target when its time is up.
 
-**Only tested.** The rest of the player, which the check relies on, is tested by examples, and recovered cues are also replayed on a separately written model console. That the cues are the ones the designer wrote, with the right groups, times, interruptions and chases, is tested on that model, with two kinds of rounding and with late and lost frames. It hasn't been tried on a capture from a real console. The C++ code is tested by test/hosts.sh.
+**Only tested.** The rest of the player, which the check relies on, is tested by examples, and recovered cues are also replayed on a separately written model console. That the cues are the ones the designer wrote, with the right groups, times, interruptions and chases, is tested on that model, with two kinds of rounding and with late and lost frames. What's said of running lights above is tested on that model too, on generated lights with and without an odd beat, and isn't proved. The library hasn't been tried on a capture from a real console. The C++ code is tested by test/hosts.sh.
