@@ -20,11 +20,23 @@ pub fn Fade.height(self) -> Int { (Int(@to) - Int(@from)).abs() }
 // that much, since the first and last half levels don't show.
 pub fn Fade.level_time(self) -> Int { Int(@duration).ceil_div(max(@height(), 1)) }
 
+// Says that `whole` is the nearest whole number to a fraction, or the greater of two that tie.
+spec fn is_nearest(whole: Int, numerator: Int, denominator: Int) -> Bool {
+  -denominator < 2 * (whole * denominator - numerator) <= denominator
+}
+
 // Returns the level at `time`, to the nearest whole level. A half goes toward the target.
 pub fn Fade.level(self, time: Int) -> u8 {
   // A fade never overshoots, and it's on its target once its time is up.
   claim min(@from, @to) <= result <= max(@from, @to)
   claim if time >= @start + @duration { result == @to }
+
+  // It hasn't moved before its start, and from there to its end it keeps to a straight line.
+  claim if time < @start { result == @from }
+  claim if @start <= time < @start + @duration {
+    (moved, height) = ((Int(result) - Int(@from)).abs(), (Int(@to) - Int(@from)).abs())
+    is_nearest(moved, height * (time - @start), @duration)
+  }
 
   if time >= @end() { return @to }
   if time <= @start { return @from }
