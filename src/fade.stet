@@ -1,5 +1,6 @@
 // One channel's move from one level to another.
 
+import ./meaning
 import ./show { Millis }
 
 pub data Fade { start: Int, duration: Millis, from: u8, to: u8 }
@@ -36,6 +37,10 @@ pub fn Fade.level(self, time: Int) -> u8 {
   claim if @start <= time < @start + @duration {
     (moved, height) = ((Int(result) - Int(@from)).abs(), (Int(@to) - Int(@from)).abs())
     is_nearest(moved, height * (time - @start), @duration)
+  }
+
+  claim if time >= @start {
+    result == meaning.on_line(@from, @to, @duration, time - @start)
   }
 
   if time >= @end() { return @to }

@@ -1,52 +1,55 @@
-// Plays a show, as a console would. This is what "replaying the cues" means.
+// Plays a show, as a console would. It's proved to give the levels that meaning.stet describes.
 
 import ./fade { Fade, level_at }
-import ./show { Millis, Part, Show }
-
-// Why a show can't be played.
-pub type BadShow = unknown_channel(Size) | chase_without_steps
+import ./meaning
+import ./moves { BadShow, Move, Start, moves_by_channel, sorted_by_start }
+import ./show { Show }
 
 // A show that's ready to give its levels at any time.
 pub type Player { channels: List<Playback> }
 
 type Playback { opening: u8, fades: List<Fade> }
-
-// An order to one channel. Whether it's a rise or a fall depends on the orders before it.
-type Move { start: Int, rise: Millis, fall: Millis, level: u8 }
+  claim every fade in @fades { Start.of(fade.start) is not none }
 
 // Prepares a show, which may have been edited. Its cues needn't be in order. If two take a channel
 // at the same moment, they act in the order that they're listed, and cues act before chases.
 export fn Player.new(show: Show) -> Player fails BadShow {
-  var moves = List.filled(show.opening.size, List<Move>())
-  for cue in show.cues { add_moves(edit moves, cue.time, cue.parts) }
-  for chase in show.chases {
-    if chase.steps.is_empty() { fail :chase_without_steps }
-    for at, beat in chase.beats {
-      add_moves(edit moves, beat, chase.steps[at % chase.steps.size].parts)
-    }
-  }
+  claim never panics
+  claim succeeds == meaning.is_playable(show)
+  claim if succeeds { result.plays(show) }
 
+  moves = moves_by_channel(show)
   Player { channels: List.filled_by(moves.size, at => play(show.opening[at], moves[at])) }
 }
 
-fn add_moves(edit moves: [List<Move>], time: Millis, parts: [Part]) fails BadShow {
-  for part in parts {
-    for target in part.targets {
-      edit channel = moves.get(target.channel) else fail :unknown_channel(target.channel)
-      channel.push(Move {
-        start: time + part.delay,
-        rise: part.rise,
-        fall: part.fall,
-        level: target.level,
-      })
-    }
+// Says that the player has the show's channels, and has a fade for each of their moves.
+pub spec fn Player.plays(self, show: Show) -> Bool {
+  @channels.size == show.opening.size and every channel, playback in @channels {
+    moves = meaning.in_time_order(meaning.moves(show, channel))
+    playback.opening == show.opening[channel] and follow(playback.fades, playback.opening, moves)
+  }
+}
+
+spec fn follow(fades: [Fade], opening: u8, moves: [Move]) -> Bool {
+  fades.size == moves.size and every at, fade in fades {
+    move = moves[at]
+    fade.start == move.start
+      and fade.from == meaning.level_after(opening, moves[..at], move.start)
+      and fade.to == move.level
+      and fade.duration == if fade.to > fade.from { move.rise } else { move.fall }
   }
 }
 
 fn play(opening: u8, moves: [Move]) -> Playback {
+  claim result.opening == opening and follow(result.fades, opening, meaning.in_time_order(moves))
+
+  ordered = sorted_by_start(moves)
   var fades = List<Fade>()
-  for move in moves.sorted_by(move => move.start) {
+  for at, move in ordered {
+    invariant follow(fades, opening, ordered[..at])
+
     from = if fades.last() is some(running) { running.level(move.start) } else { opening }
+    prove from == meaning.level_after(opening, ordered[..at], move.start)
     duration = if move.level > from { move.rise } else { move.fall }
     fades.push(Fade { start: move.start, duration, from, to: move.level })
   }
@@ -58,14 +61,58 @@ pub fn Player.channel_count(self) -> Size { @channels.size }
 
 pub fn Player.level(self, channel: Size, time: Int) -> u8 {
   require channel < @channel_count()
+  claim never panics
+  claim every show: Show {
+    if @plays(show) { result == meaning.level(show, channel, time) }
+  } by {
+    fades_give_the_level(
+      @channels[channel].fades,
+      show.opening[channel],
+      meaning.in_time_order(meaning.moves(show, channel)),
+      time,
+    )
+  }
 
   level_at(@channels[channel].opening, @channels[channel].fades, time)
 }
 
+proof fn fades_give_the_level(fades: [Fade], opening: u8, moves: [Move], time: Int) {
+  require follow(fades, opening, moves), moves.sorted((a, b) => a.start < b.start)
+  claim every begun in 0..=fades.size {
+    if (begun == 0 or fades[begun - 1].start <= time)
+        and (begun == fades.size or time < fades[begun].start) {
+      meaning.level_after(opening, moves, time)
+        == if begun == 0 {
+          Int(opening)
+        } else {
+          fade = fades[begun - 1]
+          meaning.on_line(fade.from, fade.to, fade.duration, time - fade.start)
+        }
+    }
+  } by {
+    later_moves_wait(opening, moves, begun, time)
+  }
+}
+
+proof fn later_moves_wait(opening: u8, moves: [Move], begun: Int, time: Int) {
+  require 0 <= begun <= moves.size, every at in begun..moves.size { time < moves[at].start }
+  claim meaning.level_after(opening, moves, time)
+    == meaning.level_after(opening, moves[..begun], time)
+}
+
 // Returns every channel's level at `time`.
 export fn Player.frame(self, time: Int) -> List<u8> {
+  claim never panics
   claim result.size == @channel_count()
   claim every channel in 0..result.size { result[channel] == @level(channel, time) }
 
   List.filled_by(@channels.size, channel => @level(channel, time))
+}
+
+// Any show that's accepted is played as it's written, on every channel and at every moment.
+pub proof fn plays_what_is_written(show: Show, time: Int) {
+  claim if Player(show) returns player and player.frame(time) returns levels {
+    levels.size == show.opening.size
+      and every channel, level in levels { level == meaning.level(show, channel, time) }
+  }
 }

@@ -1,4 +1,4 @@
-import ./show { Chase, Cue, Step, Target }
+import ./show { Chase, Cue, Millis, Part, Step, Target }
 
 fn cue(time: Millis, delay: Millis, rise: Millis, fall: Millis, targets: [(Size, u8)]) -> Cue {
   part = Part {

@@ -59,7 +59,7 @@ fn unrolled(played: Show) -> List<Cue> {
 type Motion { start: Int, duration: Int, from: F64, to: F64 }
 
 fn Motion.exact(self, time: Int) -> F64 {
-  if time >= @start + @duration { return @to }
+  if @duration == 0 or time >= @start + @duration { return @to }
   @from + (@to - @from) * F64(time - @start) / F64(@duration)
 }
 

@@ -1,0 +1,100 @@
+// What a show means: the level that it gives each channel at any time.
+//
+// The library's promises are stated in these terms. They're written to be read, and are never run.
+// They call none of the player's code, so that a slip in the player can't change them.
+
+import ./moves { Move }
+import ./show { Chase, Cue, Millis, Part, Show }
+
+// Returns a channel's level at `time`.
+pub spec fn level(show: Show, channel: Int, time: Int) -> Int {
+  require 0 <= channel < show.opening.size
+
+  level_after(show.opening[channel], in_time_order(moves(show, channel)), time)
+}
+
+// The latest move to have begun takes the channel from wherever the earlier ones had brought it.
+pub spec fn level_after(opening: u8, moves: [Move], time: Int) -> Int {
+  claim 0 <= result <= 255
+
+  latest = moves.last() else return opening
+  earlier = moves[..moves.size - 1]
+  if time < latest.start { return level_after(opening, earlier, time) }
+
+  from = level_after(opening, earlier, latest.start)
+  duration = if latest.level > from { latest.rise } else { latest.fall }
+  on_line(from, latest.level, duration, time - latest.start)
+}
+
+// Returns the nearest whole level on a straight line. A half goes toward the target.
+pub spec fn on_line(from: Int, to: Int, duration: Int, elapsed: Int) -> Int {
+  require elapsed >= 0
+  claim min(from, to) <= result <= max(from, to)
+
+  if elapsed >= duration { return to }
+
+  moved = (2 * (to - from).abs() * elapsed + duration) / (2 * duration)
+  if to > from { from + moved } else { from - moved }
+}
+
+// Moves that begin at the same moment stay in the order that they were listed.
+pub spec fn in_time_order(moves: [Move]) -> [Move] {
+  claim result.sorted((a, b) => a.start < b.start) and is_permutation(result, moves)
+
+  last = moves.last() else return []
+  others = in_time_order(moves[..moves.size - 1])
+  at = first_after(others, last.start)
+  others[..at] + [last] + others[at..]
+}
+
+pub spec fn first_after(moves: [Move], time: Int) -> Int {
+  moves.find_where(move => move.start > time) else moves.size
+}
+
+// Returns all that a show tells one channel to do: first the cues, and then the chases.
+pub spec fn moves(show: Show, channel: Int) -> [Move] {
+  cue_moves(show.cues, channel) + chase_moves(show.chases, channel)
+}
+
+pub spec fn cue_moves(cues: [Cue], channel: Int) -> [Move] {
+  cues.flat_map(cue => go(cue.parts, cue.time, channel))
+}
+
+pub spec fn chase_moves(chases: [Chase], channel: Int) -> [Move] {
+  chases.flat_map(chase => beat_moves(chase, chase.beats.size, channel))
+}
+
+// Returns the moves of a chase's first `count` beats, which play its steps in turn.
+pub spec fn beat_moves(chase: Chase, count: Int, channel: Int) -> [Move] {
+  if chase.steps.is_empty() or not 0 < count <= chase.beats.size { return [] }
+
+  step = chase.steps[(count - 1) % chase.steps.size]
+  beat_moves(chase, count - 1, channel) + go(step.parts, chase.beats[count - 1], channel)
+}
+
+// Returns the moves of a cue or a step that's played at `time`.
+pub spec fn go(parts: [Part], time: Millis, channel: Int) -> [Move] {
+  parts.flat_map(part => {
+    part.targets.filter(target => target.channel == channel).map(target => {
+      Move { start: time + part.delay, rise: part.rise, fall: part.fall, level: target.level }
+    })
+  })
+}
+
+// Says that each chase has a step, and that whatever is played names only the show's channels.
+pub spec fn is_playable(show: Show) -> Bool {
+  (every cue in show.cues { names_channels_below(cue.parts, show.opening.size) })
+    and every chase in show.chases { is_playable_chase(chase, show.opening.size) }
+}
+
+pub spec fn is_playable_chase(chase: Chase, count: Int) -> Bool {
+  not chase.steps.is_empty() and every beat in 0..chase.beats.size {
+    names_channels_below(chase.steps[beat % chase.steps.size].parts, count)
+  }
+}
+
+pub spec fn names_channels_below(parts: [Part], count: Int) -> Bool {
+  every part in parts {
+    every target in part.targets { target.channel < count }
+  }
+}
