@@ -1,10 +1,23 @@
 // Checks a recovered show against the recording, frame by frame. The search for cues is full of
-// estimates, so the library's promises rest on this module and on the player.
+// estimates, so the library's promises rest on this module. Each check is proved to pass exactly
+// the shows that keep its promise.
 
+import ./meaning
 import ./player { Player }
-import ./recording { ChannelKind, Recording }
+import ./recording { ChannelKind, Recording, are_in_order }
 import ./settings { Settings }
 import ./show { Millis, Part, Show }
+
+// Says that a show keeps every promise that's checked.
+pub spec fn keeps_promises(show: Show, recording: Recording, settings: Settings) -> Bool {
+  replays(show, recording, settings) and never_fades_a_selector(show, recording.kinds)
+}
+
+pub fn passes(show: Show, recording: Recording, settings: Settings) -> Bool {
+  claim result == keeps_promises(show, recording, settings)
+
+  check_replay(show, recording, settings) and check_selectors(show, recording.kinds)
+}
 
 pub spec fn is_steady(times: [Millis], levels: [u8], frame: Int, settle: Millis) -> Bool {
   every other in 0..levels.size {
@@ -12,42 +25,55 @@ pub spec fn is_steady(times: [Millis], levels: [u8], frame: Int, settle: Millis)
   }
 }
 
-// Says that the player gives one channel's recorded levels, as closely as was promised.
+// Says that the show gives one channel's recorded levels, as closely as was promised.
 pub spec fn replays_channel(
-  player: Player,
+  show: Show,
   channel: Size,
   kind: ChannelKind,
   times: [Millis],
   levels: [u8],
   settings: Settings,
 ) -> Bool {
-  channel < player.channel_count() and levels.size == times.size and every frame in 0..times.size {
-    error = (Int(player.level(channel, times[frame])) - Int(levels[frame])).abs()
+  channel < show.opening.size and levels.size == times.size and every frame in 0..times.size {
+    error = (meaning.level(show, channel, times[frame]) - levels[frame]).abs()
     is_exact = kind == :selector or is_steady(times, levels, frame, settings.settle)
     error <= if is_exact { 0 } else { Int(settings.tolerance) }
   }
 }
 
-pub spec fn replays(player: Player, recording: Recording, settings: Settings) -> Bool {
-  every channel, kind in recording.kinds {
-    replays_channel(
-      player,
-      channel,
-      kind,
-      recording.times,
-      recording.tracks[channel].pushed(),
-      settings,
-    )
-  }
+pub spec fn replays(show: Show, recording: Recording, settings: Settings) -> Bool {
+  meaning.is_playable(show)
+    and show.opening.size == recording.kinds.size
+    and every channel, kind in recording.kinds {
+      replays_channel(
+        show,
+        channel,
+        kind,
+        recording.times,
+        recording.tracks[channel].pushed(),
+        settings,
+      )
+    }
 }
 
-pub fn check_replay(player: Player, recording: Recording, settings: Settings) -> Bool {
-  claim if result { replays(player, recording, settings) }
+pub fn check_replay(show: Show, recording: Recording, settings: Settings) -> Bool {
+  claim result == replays(show, recording, settings)
 
+  player = Player(show) catch _ { return false }
   if player.channel_count() != recording.kinds.size { return false }
   for channel, kind in recording.kinds {
     levels = recording.tracks[channel].levels()
-    if not check_channel(player, channel, kind, recording.times, levels, settings) { return false }
+    if not check_channel(
+      player,
+      proof_only(show),
+      channel,
+      kind,
+      recording.times,
+      levels,
+      settings,
+    ) {
+      return false
+    }
   }
 
   true
@@ -55,6 +81,7 @@ pub fn check_replay(player: Player, recording: Recording, settings: Settings) ->
 
 fn check_channel(
   player: Player,
+  show: ProofOnly<Show>,
   channel: Size,
   kind: ChannelKind,
   times: [Millis],
@@ -62,13 +89,16 @@ fn check_channel(
   settings: Settings,
 ) -> Bool {
   require channel < player.channel_count(), levels.size == times.size
-  claim if result {
-    replays_channel(player, channel, kind, times, levels, settings)
-  }
+  proved require player.plays(show), are_in_order(times)
+  claim result == replays_channel(show, channel, kind, times, levels, settings)
 
   // The nearest frames on either side that have another level. They may be just out of range.
   var before = -1, after = 0
   for frame, level in levels {
+    invariant -1 <= before < frame <= after <= levels.size
+    invariant if frame < after { is_run(levels, before, after) }
+    invariant if frame == after and 0 < frame < levels.size { levels[frame - 1] != levels[frame] }
+
     if frame == after {
       before = frame - 1
       while after < levels.size and levels[after] == level { after += 1 }
@@ -79,11 +109,21 @@ fn check_channel(
     if error > settings.tolerance or kind == :selector { return false }
     if not unsettles(times, levels, before, frame, settings.settle)
         and not unsettles(times, levels, after, frame, settings.settle) {
+      prove is_steady(times, levels, frame, settings.settle)
       return false
     }
   }
 
   true
+}
+
+// Says that the frames between these two have one level, and that neither of them has it.
+spec fn is_run(levels: [u8], before: Int, after: Int) -> Bool {
+  -1 <= before
+    and before + 1 < after <= levels.size
+    and (every at in before + 1..after { levels[at] == levels[before + 1] })
+    and (before == -1 or levels[before] != levels[before + 1])
+    and (after == levels.size or levels[after] != levels[before + 1])
 }
 
 // Returns whether the frame `other` shows that `frame` isn't steady.

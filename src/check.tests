@@ -20,7 +20,7 @@ fn cue(time: Millis, rise: Millis, fall: Millis, level: u8) -> Cue {
 fn accepts(kind: ChannelKind, time: Millis, error: Int) -> Bool {
   right = if time < 500 { 10 } else { 20 }
   cues = [cue(500, 0, 0, 20), cue(time, 0, 0, u8(right + error)), cue(time + 1, 0, 0, u8(right))]
-  check_replay(Player(Show { opening: [10], cues }), recorded(kind), chosen)
+  check_replay(Show { opening: [10], cues }, recorded(kind), chosen)
 }
 
 test accepts {
@@ -42,7 +42,7 @@ test accepts {
 test "a show with too few channels or too many is rejected" {
   opening = each(List<u8>(), [10, 0])
   cues: List<Cue> = if opening.is_empty() { [] } else { [cue(500, 0, 0, 20)] }
-  expect not check_replay(Player(Show { opening, cues }), recorded(:fader), chosen)
+  expect not check_replay(Show { opening, cues }, recorded(:fader), chosen)
 }
 
 test "only a snap may move a selector" {
@@ -53,4 +53,11 @@ test "only a snap may move a selector" {
     each(Show { opening: [0], cues: [moving] }, Show { opening: [0], cues: [], chases: [chase] })
   expect check_selectors(show, [:selector]) == (rise + fall == 0)
   expect check_selectors(show, [:fader])
+}
+
+test "a show that can't be played is rejected" {
+  stepless = Chase { steps: [], beats: [] }
+  show = Show { opening: [10], cues: [cue(500, 0, 0, 20)] }
+  expect passes(show, recorded(:fader), chosen)
+  expect not passes(Show { ..show, chases: [stepless] }, recorded(:fader), chosen)
 }

@@ -18,6 +18,13 @@ pub type Recording {
 }
   claim @tracks.size == @kinds.size
   claim every track in @tracks { track.pushed().size == @times.size }
+  claim are_in_order(@times)
+
+pub spec fn are_in_order(times: [Millis]) -> Bool {
+  every later in 0..times.size {
+    every earlier in 0..later { times[earlier] < times[later] }
+  }
+}
 
 // Begins a recording with one channel for each item of `kinds`.
 export fn Recording.new(kinds: [ChannelKind]) -> Recording {
