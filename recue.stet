@@ -1,13 +1,14 @@
 // Turns a recorded stream of stage light levels back into editable cues.
 
 import ./src/check
+import ./src/form
 import ./src/recording { Recording }
 import ./src/search { find_show }
 import ./src/settings { Settings }
 import ./src/show { Show }
 
-// Why there are no cues. `failed_check` means a bug in this library: it found cues that don't
-// replay the recording, and won't hand them over.
+// Why there are no cues. `failed_check` means a bug in this library: it found cues that break
+// one of its promises, and won't hand them over.
 pub type RecoveryError = no_frames | failed_check
 
 // Returns the cues for the frames so far. The recording is left as it is, so it can be recovered
@@ -15,6 +16,7 @@ pub type RecoveryError = no_frames | failed_check
 export fn recover(recording: Recording, settings: Settings) -> Show fails RecoveryError {
   claim if succeeds { check.replays(result, recording, settings) }
   claim if succeeds { check.never_fades_a_selector(result, recording.kinds) }
+  claim if succeeds { form.is_well_formed(result, recording) }
 
   // Cues are only withheld if there are no frames, or the search found some that break a promise.
   // tests/promises.tests looks for a recording on which it does.

@@ -2,6 +2,7 @@
 // estimates, so the library's promises rest on this module. Each check is proved to pass exactly
 // the shows that keep its promise.
 
+import ./form
 import ./meaning
 import ./player { Player }
 import ./recording { ChannelKind, Recording, are_in_order }
@@ -10,13 +11,17 @@ import ./show { Millis, Part, Show }
 
 // Says that a show keeps every promise that's checked.
 pub spec fn keeps_promises(show: Show, recording: Recording, settings: Settings) -> Bool {
-  replays(show, recording, settings) and never_fades_a_selector(show, recording.kinds)
+  replays(show, recording, settings)
+    and never_fades_a_selector(show, recording.kinds)
+    and form.is_well_formed(show, recording)
 }
 
 pub fn passes(show: Show, recording: Recording, settings: Settings) -> Bool {
   claim result == keeps_promises(show, recording, settings)
 
-  check_replay(show, recording, settings) and check_selectors(show, recording.kinds)
+  check_replay(show, recording, settings)
+    and check_selectors(show, recording.kinds)
+    and form.check_form(show, recording)
 }
 
 pub spec fn is_steady(times: [Millis], levels: [u8], frame: Int, settle: Millis) -> Bool {

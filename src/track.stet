@@ -37,3 +37,9 @@ pub fn Track.levels(self) -> List<u8> {
 
   levels
 }
+
+pub fn Track.first_level(self) -> u8? {
+  claim result == @pushed().first()
+
+  @runs.first_where(run => run.frames > 0)?.level
+}
