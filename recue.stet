@@ -6,6 +6,7 @@ import ./src/recording { Recording }
 import ./src/search { find_show }
 import ./src/settings { Settings }
 import ./src/show { Show }
+import ./src/slots
 
 // Why there are no cues. `failed_check` means a bug in this library: it found cues that break
 // one of its promises, and won't hand them over.
@@ -16,6 +17,8 @@ pub type RecoveryError = no_frames | failed_check
 export fn recover(recording: Recording, settings: Settings) -> Show fails RecoveryError {
   claim if succeeds { check.replays(result, recording, settings) }
   claim if succeeds { check.never_fades_a_selector(result, recording.kinds) }
+  claim if succeeds { slots.snaps_to_true_slots(result, recording) }
+  claim if succeeds { slots.shows_true_slots(result, recording) }
   claim if succeeds { form.is_well_formed(result, recording) }
 
   // Cues are only withheld if there are no frames, or the search found some that break a promise.
@@ -29,5 +32,6 @@ export fn recover(recording: Recording, settings: Settings) -> Show fails Recove
 
   found = find_show(recording, settings)
   if not check.passes(found, recording, settings) { fail :failed_check }
+  proof check.selectors_stay_true(found, recording, settings)
   found
 }

@@ -8,11 +8,13 @@ import ./player { Player }
 import ./recording { ChannelKind, Recording, are_in_order }
 import ./settings { Settings }
 import ./show { Millis, Part, Show }
+import ./slots
 
 // Says that a show keeps every promise that's checked.
 pub spec fn keeps_promises(show: Show, recording: Recording, settings: Settings) -> Bool {
   replays(show, recording, settings)
     and never_fades_a_selector(show, recording.kinds)
+    and slots.snaps_to_true_slots(show, recording)
     and form.is_well_formed(show, recording)
 }
 
@@ -21,7 +23,22 @@ pub fn passes(show: Show, recording: Recording, settings: Settings) -> Bool {
 
   check_replay(show, recording, settings)
     and check_selectors(show, recording.kinds)
+    and slots.check_slots(show, recording)
     and form.check_form(show, recording)
+}
+
+// The promises about a selector's moves and frames cover the moments between them too.
+pub proof fn selectors_stay_true(show: Show, recording: Recording, settings: Settings) {
+  require keeps_promises(show, recording, settings)
+  claim slots.shows_true_slots(show, recording)
+
+  prove every channel, kind in recording.kinds {
+    if kind == :selector {
+      slots.stays_true(show, channel, recording.times, recording.tracks[channel].pushed())
+    }
+  } by {
+    slots.true_between_frames(show, channel, recording.times, recording.tracks[channel].pushed())
+  }
 }
 
 pub spec fn is_steady(times: [Millis], levels: [u8], frame: Int, settle: Millis) -> Bool {

@@ -61,3 +61,31 @@ test "a show that can't be played is rejected" {
   expect passes(show, recorded(:fader), chosen)
   expect not passes(Show { ..show, chases: [stepless] }, recorded(:fader), chosen)
 }
+
+// Checks a show that's right in every frame, but sends the channel to `slot` and back at `time`.
+fn accepts_flick(kind: ChannelKind, time: Millis, length: Millis, slot: u8) -> Bool {
+  right = if time + length < 500 { u8(10) } else { 20 }
+  cues = [cue(500, 0, 0, 20), cue(time, 0, 0, slot), cue(time + length, 0, 0, right)]
+  show = Show { opening: [10], cues }
+  expect check_replay(show, recorded(kind), chosen)
+  passes(show, recorded(kind), chosen)
+}
+
+test accepts_flick {
+  // The selector was never on this slot.
+  :selector, 210, 10, 15 => false
+  :selector, 460, 10, 15 => false
+  :selector, 999, 10, 15 => false
+  // It was on this one, but not then.
+  :selector, 410, 10, 20 => false
+  :selector, 510, 10, 10 => false
+  // No level shows a move that's overridden at once.
+  :selector, 210, 0, 15  => false
+  :selector, 450, 0, 20  => false
+  :selector, 500, 0, 10  => false
+  // Between the frames at 450 and 500, it may have been on either slot.
+  :selector, 451, 48, 20 => true
+  :selector, 499, 0, 10  => true
+  // A fader may peak between frames.
+  :fader, 210, 10, 15    => true
+}
