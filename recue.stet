@@ -1,6 +1,8 @@
 // Turns a recorded stream of stage light levels back into editable cues.
 
+import ./src/chases { has_three_loops }
 import ./src/check
+import ./src/cues { are_apart }
 import ./src/form
 import ./src/recording { Recording }
 import ./src/search { find_show }
@@ -20,6 +22,12 @@ export fn recover(recording: Recording, settings: Settings) -> Show fails Recove
   claim if succeeds { slots.snaps_to_true_slots(result, recording) }
   claim if succeeds { slots.shows_true_slots(result, recording) }
   claim if succeeds { form.is_well_formed(result, recording) }
+
+  // These are proved of the search itself, so they need no check.
+  claim if succeeds { are_apart(result.cues, settings.max_delay) }
+  claim if succeeds {
+    every chase in result.chases { has_three_loops(chase) }
+  }
 
   // Cues are only withheld if there are no frames, or the search found some that break a promise.
   // tests/promises.tests looks for a recording on which it does.

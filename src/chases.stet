@@ -21,8 +21,16 @@ const nudges = [0, -1, 1, -2, 2]
 // A loop, the passes that any of its channels take part in, and a model fade for each slot.
 type Pattern { steps: List<List<Slot>>, shifts: List<Int>, models: List<List<ChannelFade>> }
 
+// Says that a chase goes around three times or more, and that each beat is later than the last.
+pub spec fn has_three_loops(chase: Chase) -> Bool {
+  chase.beats.size >= 3 * chase.steps.size
+    and every at in 1..chase.beats.size { chase.beats[at - 1] < chase.beats[at] }
+}
+
 // Returns the chases, in order. `gap` is the usual time between frames.
 pub fn find_chases(edit lanes: [Lane], gap: Int) -> List<Chase> {
+  claim every chase in result { has_three_loops(chase) }
+
   var found = List<Repeat>()
   for channel, lane in lanes { found.append(find_repeats(lane, channel, gap)) }
 
@@ -198,6 +206,8 @@ fn beat_time(slots: [Slot], models: [ChannelFade], shift: Int, lanes: [Lane]) ->
 
 // Returns a chase for each run of matching beats that's long enough.
 fn chases_in(pattern: Pattern, lanes: [Lane], gap: Int) -> List<Chase> {
+  claim every chase in result { has_three_loops(chase) }
+
   count = pattern.steps.size
   times = List.filled_by(pattern.shifts.size * count, beat => {
     step = beat % count

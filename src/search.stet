@@ -1,7 +1,7 @@
 // Looks for the cues behind a recording.
 
-import ./chases { find_chases }
-import ./cues { ChannelFade, build_cues }
+import ./chases { find_chases, has_three_loops }
+import ./cues { ChannelFade, are_apart, build_cues }
 import ./grouping { group_fades }
 import ./interruptions
 import ./lane { Lane }
@@ -12,6 +12,8 @@ import ./show { Millis, Part, Show, Source }
 
 pub fn find_show(recording: Recording, settings: Settings) -> Show {
   require not recording.times.is_empty()
+  claim are_apart(result.cues, settings.max_delay)
+  claim every chase in result.chases { has_three_loops(chase) }
 
   var lanes = List.filled_by(recording.kinds.size, channel => {
     levels = recording.tracks[channel].levels()
