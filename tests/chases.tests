@@ -1,4 +1,4 @@
-import ./console { capture, expect_cues, go, part, recovered, rigs, show_of }
+import ./console { capture, cue, expect_cues, go, part, recovered, rigs, show_of }
 import /src/show { Chase, Cue, Millis, Show, Step }
 
 // Returns a chase that brings up each of `channels` in turn, and takes out the one before.
@@ -89,4 +89,40 @@ test "looks that repeat at no steady rate are cues" {
   found = recovered(capture(show_of([0], cues), 18_000))
   expect found.chases.is_empty()
   expect_cues(found.cues, cues, 23)
+}
+
+test "a loop of 128 fades on one channel is a chase, and a longer one is cues" {
+  count = each(128, 129)
+  steps = List.filled_by(count, at => Step { wait: 100, parts: [part(0, 0, 0, [(0, u8(at + 1))])] })
+  chase = Chase { steps, beats: List.filled_by(3 * count, at => 1000 + 100 * at) }
+  found = recovered(capture(Show { opening: [0], cues: [], chases: [chase] }, 41_000), [0])
+  expect_chases(found.chases, if count == 128 { [chase] } else { [] }, 23)
+}
+
+test "looks whose rate wanders by several frames are cues" {
+  cues =
+    List.filled_by(12, at => go(1000 + 500 * at + 15 * at * at, 0, [(0, u8((at + 1) % 2 * 255))]))
+  found = recovered(capture(show_of([0], cues), 10_000))
+  expect found.chases.is_empty()
+  expect_cues(found.cues, cues, 23)
+}
+
+test "a channel that skips a beat, or differs twice in a loop, leaves the chase to the others" {
+  chase = marquee([0, 1, 2], 1000, 400, 100, 30)
+  var cues = List.filled_by(30, at => cue(chase.beats[at], chase.steps[at % 3].parts))
+  if each(true, false) {
+    cues[15].parts[0].targets.remove(0)
+  } else {
+    cues[15].parts[0].targets[0].level = 200
+    cues[16].parts[0].targets[0].level = 50
+  }
+
+  found = recovered(capture(dark_show(cues, []), 14_000))
+  others = found.chases.filter(each => channels_of(each) != [0])
+  expect others.map(each => (channels_of(each), each.beats.size)) == [([1, 2], 29)]
+}
+
+fn channels_of(chase: Chase) -> List<Size> {
+  targets = chase.steps.flat_map(step => step.parts.flat_map(each => each.targets))
+  Set.of(targets.map(target => target.channel)).keys().sorted()
 }

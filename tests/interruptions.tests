@@ -69,3 +69,38 @@ test "a cue on other channels, or after a rest, isn't an interruption" {
   expect_cues(found.cues, cues, 23)
   expect found.interruptions.is_empty()
 }
+
+test "an estimated target that's close to full or out becomes that" {
+  (from, to): (u8, u8) = each((0, 255), (255, 0))
+  cues = [go(1000, 5000, [(0, 200), (1, to)]), go(each(1400, 1500, 1600, 1700), 0, [(1, 128)])]
+  rig = each(rigs)
+  found = recovered(capture(show_of([0, from], cues), 7000, rig))
+  expect found.cues[0].parts == cues[0].parts
+}
+
+test "an interrupted fade takes the time that most of its cue had" {
+  parts = [part(0, 5000, 5000, [(0, 200), (1, 255), (2, 100)]), part(0, 4000, 4000, [(3, 255)])]
+  cues = [cue(1000, parts), go(3000, 1000, [(2, 0)])]
+  found = recovered(capture(show_of([0, 0, 0, 0], cues), 7000))
+  expect_cues(found.cues, cues, 23)
+  expect_interruption(found, [2])
+}
+
+test "a fade is interrupted though another part of its cue had finished" {
+  parts = [part(0, 500, 500, [(0, 255)]), part(0, 5000, 5000, [(1, 250)])]
+  cues = [cue(1000, parts), go(3000, 1500, [(1, 0)])]
+  expect_interruption(recovered(capture(show_of([0, 0], cues), 6000)), [1])
+}
+
+test "interruptions are listed in order, each with its own cues" {
+  cues = [
+    go(1000, 9000, [(0, 255), (1, 255), (2, 255)]),
+    go(3000, 4000, [(1, 0)]),
+    go(5000, 1000, [(1, 200)]),
+    go(8000, 1000, [(0, 0)]),
+  ]
+  found = recovered(capture(show_of([0, 0, 0], cues), 11_000))
+  expect found.interruptions.map(each => (each.interrupted, each.by, each.channels))
+    == [(:cue(0), :cue(1), [1]), (:cue(1), :cue(2), [1]), (:cue(0), :cue(3), [0])]
+  expect found.interruptions.map(each => each.time) == found.cues[1..].map(each => each.time)
+}

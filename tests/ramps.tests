@@ -64,3 +64,32 @@ test "a console that rounds down still gives a round time" {
   cues = [go(788, 500, [(0, 255)])]
   expect_cues(recovered(capture(show_of([0], cues), 2000, Rig { truncates: true })).cues, cues, 2)
 }
+
+test "a fade's time is the roundest that suits its frames" {
+  // A move of three levels only fixes its time to within a frame or two.
+  (gap, written, wanted) =
+    each((400, 3300, 4000), (120, 2400, 2500), (33, 2330, 2300), (12, 2260, 2250))
+  found = recovered(capture(show_of([100], [go(1000, written, [(0, 103)])]), 6000, Rig { gap }))
+  expect found.cues.map(cue => cue.parts[0].rise) == [wanted]
+}
+
+test "a time isn't rounded if the frames rule that out" {
+  cues = [go(1000, each(3020, 2520, 2320, 2260), [(0, 255)])]
+  expect recovered(capture(show_of([0], cues), 6000)).cues == cues
+}
+
+test "a fade that the recording cuts off covers just the part that was recorded" {
+  whole = capture(show_of([0], [go(1000, 5000, [(0, 250)])]), 7000, Rig { gap: 20 })
+  (first, last) = each((2000, 7000), (0, 4000), (2000, 4000))
+  found = recovered(whole.filter(frame => first <= frame.time <= last))
+  (start, end) = (max(first, 1000), min(last, 6000))
+  expect found.opening == [u8((start - 1000) / 20)]
+  expect found.cues == [go(start, end - start, [(0, u8((end - 1000) / 20))])]
+}
+
+test "two steps of one level are one fade, unless the level between them was steady" {
+  rest = each(400, 600)
+  cues = [go(1000, 0, [(0, 101)]), go(1000 + rest, 0, [(0, 102)])]
+  found = recovered(capture(show_of([100], cues), 3000, Rig { gap: 20 })).cues
+  expect_cues(found, if rest == 400 { [go(800, 800, [(0, 102)])] } else { cues }, 20)
+}
