@@ -2,11 +2,12 @@
 //
 // Each channel was fitted alone, so the fades of one cue have slightly different times. The
 // steepest fade has the truest, so fades are taken from steepest to gentlest, with snaps last. Each
-// adopts the times of an earlier one if its channel still replays with them.
+// adopts the times of an earlier one if its frames suit them, and its channel still replays.
 
 import sorted { SortedSet }
 import ./fade { Fade }
 import ./lane { Lane, Plan }
+import ./line { rules_out }
 import ./show { Millis }
 
 type Timing { start: Int, duration: Int }
@@ -74,10 +75,19 @@ fn ordered(
 fn Groups.retime(self, edit lane: Lane, at: Size) {
   fade = lane.fades[at]
   for timing in @choices(fade, lane.tolerance) {
+    if @is_far_out(lane, fade, timing.duration) { continue }
     if lane.try_plans(at, [Plan { start: timing.start, duration: timing.duration, to: fade.to }]) {
       return
     }
   }
+}
+
+// Returns whether a fade's frames show that `duration` is more than a frame out. The tolerance may
+// still allow it, since a gentle fade can be a long way behind and only a level or two off.
+fn Groups.is_far_out(self, lane: Lane, fade: Fade, duration: Int) -> Bool {
+  (duration - fade.duration).abs() > @gap
+    and lane.plateaus_of(fade) is some(plateaus)
+    and rules_out(plateaus, duration, @gap)
 }
 
 // Returns the times when anything snapped, in order.

@@ -164,6 +164,18 @@ pub fn Lane.full_sweep(self, fade: Fade) -> [Plateau]? {
   nearby[begin..=begin + end]
 }
 
+// Returns the plateaus from a fade's start to its end, if the frames show it at both of its levels.
+pub fn Lane.plateaus_of(self, fade: Fade) -> [Plateau]? {
+  begin = @plateaus.partition_point(plateau => plateau.first <= fade.start) - 1
+  end = @plateaus.partition_point(plateau => plateau.last < fade.end())
+  crossed = try @plateaus.slice(begin, end + 1)
+  if crossed.first()?.level == fade.from and crossed.last()?.level == fade.to {
+    crossed
+  } else {
+    none
+  }
+}
+
 // Returns the number of the fade that starts at exactly `time`.
 pub fn Lane.fade_starting(self, time: Int) -> Size? {
   at = @fades.partition_point(fade => fade.start < time)

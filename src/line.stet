@@ -68,6 +68,16 @@ pub fn exact_durations(plateaus: [Plateau]) -> (Int, Int)? {
   (gates.last_with_room(best, 0), gates.last_with_room(best, 2 * best))
 }
 
+// Returns whether a fade from the first plateau to the last would miss their levels by more than
+// `slack` ms if it took `duration`, wherever it began.
+pub fn rules_out(plateaus: [Plateau], duration: Int, slack: Int) -> Bool {
+  goal = plateaus[plateaus.size - 1]
+  gates = gates_between(plateaus, plateaus[0].level, goal.level) else return false
+
+  // If the frames were stamped unevenly, even the best duration misses some.
+  gates.room(duration) < 2.0 * min(gates.room(gates.best_duration(goal)), 0.0) - F64(slack)
+}
+
 // The first plateau only says how far the fade had got at most, and the last how far at least.
 fn gates_between(plateaus: [Plateau], from: u8, to: u8) -> Gates? {
   (direction, height) = ((Int(to) - Int(from)).sign(), (Int(to) - Int(from)).abs())

@@ -72,3 +72,14 @@ test "two nudges in different cues aren't joined into one long fade" {
   found = recovered(capture(show_of([0, 100], cues), 20_000))
   expect_cues(found.cues, cues, 23)
 }
+
+test "a gentle fade keeps its own time, though another's would be within the tolerance" {
+  cues = [cue(1000, [part(0, 5700, each(5500, 5600, 5800), [(0, 255), (1, 60)])])]
+  rig = each(rigs)
+  expect_cues(recovered(capture(show_of([0, 100], cues), 8000, rig)).cues, cues, rig.gap)
+}
+
+test "a gentle fade isn't drawn into a shorter one that has the same middle" {
+  cues = [cue(1000, [part(0, 5600, 5600, [(0, 250)]), part(400, 4800, 4800, [(1, 17)])])]
+  expect_cues(recovered(capture(show_of([222, 183], cues), 8000)).cues, cues, 23)
+}
