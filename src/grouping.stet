@@ -165,6 +165,12 @@ fn Groups.shared_starts(self, fade: Fade, doubt: Int) -> List<Int> {
   after = @snap_times.partition_point(snap => snap.latest < fade.start)
   near_snaps = [after - 1, after].filter_map(at => {
     snap = try @snap_times.get(at)
+
+    // If a fade already starts there, a second start would only draw the snap away from it.
+    if @starts.iter().at_least(snap.earliest).at_most(snap.latest).first() is not none {
+      return none
+    }
+
     fade.start.clamp(snap.earliest, snap.latest)
   })
 

@@ -83,3 +83,13 @@ test "a gentle fade isn't drawn into a shorter one that has the same middle" {
   cues = [cue(1000, [part(0, 5600, 5600, [(0, 250)]), part(400, 4800, 4800, [(1, 17)])])]
   expect_cues(recovered(capture(show_of([222, 183], cues), 8000)).cues, cues, 23)
 }
+
+test "a color wheel stays with its cue, though a delayed fade begins just after its frame" {
+  parts = [
+    part(0, 2000, 2000, [(0, 255)]),
+    part(0, 0, 0, [(1, 32)]),
+    part(100, 5900, 5900, [(2, 127)]),
+  ]
+  cues = [cue(1025, parts)]
+  expect recovered(capture(show_of([0, 0, 0], cues), 8000, Rig { gap: 32 }), [1]).cues == cues
+}
