@@ -12,6 +12,10 @@ import ./show { Millis, max_time }
 // More than a float's error in a time, in milliseconds.
 const float_error = 0.000_001
 
+// How far a duration is looked for on either side of the best, in milliseconds. The range that the
+// frames allow is about two frames wide.
+const sliver_reach = 70
+
 // A time, and a share of the fade from 0 to 1.
 type Gate { time: F64, progress: F64 }
 
@@ -131,6 +135,7 @@ fn fit_gates(lane: Lane, plateaus: [Plateau], gates: Gates, from: u8, earliest: 
   best = gates.best_duration(plateaus[plateaus.size - 1])
   first_fit(lane, plateaus, gates, from, earliest, gates.round_durations(best))
     else first_fit(lane, plateaus, gates, from, earliest, gates.nearest_durations(best))
+    else first_fit(lane, plateaus, gates, from, earliest, gates.sliver_durations(best))
 }
 
 fn first_fit(
@@ -228,6 +233,17 @@ fn Gates.nearest_durations(self, best: Int) -> List<Millis> {
     .map(duration => (@miss(duration), duration))
     .sorted_by(each => each.0)
     .map(each => each.1)
+}
+
+// A fade that moves by almost exactly a level a frame can leave less than a millisecond of room,
+// over a wide range of durations. This returns those that have a whole millisecond in it.
+fn Gates.sliver_durations(self, best: Int) -> List<Millis> {
+  if not 0.0 < @room(best) < 1.0 { return [] }
+
+  List
+    .filled_by(2 * sliver_reach + 1, at => best - sliver_reach + at)
+    .filter_map(duration => Millis.of(duration))
+    .filter(duration => duration > 0 and @miss(duration) < float_error)
 }
 
 fn Gates.nearly_as_good(self, choices: [Int], best: Int) -> List<Millis> {

@@ -31,3 +31,9 @@ test "no line fits two snaps with a hold between them" {
   lane = Lane(:fader, times, levels, Settings { tolerance: 2, settle: 250, max_delay: 0 })
   expect fit_line(lane, lane.plateaus, 0, 0) is none
 }
+
+test "a fade of almost exactly a level a frame is one line, even with no tolerance" {
+  fade = Fade { start: 1927, duration: 3900, from: 55, to: 173 }
+  found = refit(fade, 33, 0) else panic("a line fits")
+  expect (found.start - 1927).abs() <= 33 and (found.duration - 3900).abs() <= 66
+}
