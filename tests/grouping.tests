@@ -93,3 +93,62 @@ test "a color wheel stays with its cue, though a delayed fade begins just after 
   cues = [cue(1025, parts)]
   expect recovered(capture(show_of([0, 0, 0], cues), 8000, Rig { gap: 32 }), [1]).cues == cues
 }
+
+data ChannelMove { channel: Size, start: Int, duration: Int, to: u8 }
+
+// Returns what a cue does to each of its channels, in their order.
+fn moves_in(played: Cue, opening: [u8]) -> List<ChannelMove> {
+  var moves = List<ChannelMove>()
+  for due in played.parts {
+    for target in due.targets {
+      (channel, to) = (target.channel, target.level)
+      duration = if to > opening[channel] { due.rise } else { due.fall }
+      moves.push(ChannelMove { channel, start: played.time + due.delay, duration, to })
+    }
+  }
+
+  moves.sorted_by(move => move.channel)
+}
+
+test "any cue comes back whole, with its delayed part and its color wheel" (seed: u32) {
+  var rng = random.new(seed)
+  (gap, delay) = (23 + rng.below(11), 100 + 100 * rng.below(9))
+  opening = List.filled_by(7, _ => u8(rng.below(256)))
+  times = List.filled_by(3, _ => 100 + 100 * rng.below(60))
+
+  // Each channel moves by 20 levels or more, either way.
+  targets = List.filled_by(7, channel => {
+    (Size(channel), u8.wrap(Int(opening[channel]) + 20 + rng.below(217)))
+  })
+
+  written = cue(1000 + rng.below(gap), [
+    part(0, times[0], times[1], targets[..4]),
+    part(0, 0, 0, targets[4..5]),
+    part(delay, times[2], times[2], targets[5..]),
+  ])
+  frames = capture(show_of(opening, [written]), 9000, Rig { gap })
+  wanted = moves_in(written, opening)
+
+  // A delay that's less than a frame and one level's time looks like a console's rounding.
+  level_time = wanted
+      .map(move => move.duration / (Int(move.to) - Int(opening[move.channel])).abs())
+      .max()
+    else 0
+  for tolerance in [u8(0), 2] {
+    found = recovered(frames, [4], Settings { ..usual, tolerance }).cues
+    expect found.size == 1
+
+    moves = moves_in(found[0], opening)
+    expect moves.map(move => (move.channel, move.to)) == wanted.map(move => (move.channel, move.to))
+
+    is_clear = tolerance == 0 or delay > 2 * gap + level_time
+    for at, move in moves {
+      // A fade that moves by about a level a frame suits any time in a range two frames wide.
+      expect (move.duration - wanted[at].duration).abs() <= 2 * gap
+      expect (move.start - wanted[at].start).abs() <= if is_clear { gap } else { delay + gap }
+      if is_clear and tolerance > 0 {
+        expect move.start == moves[if at < 5 { 0 } else { 5 }].start
+      }
+    }
+  }
+}
