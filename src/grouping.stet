@@ -22,6 +22,8 @@ type Groups {
   // The timings so far, by middle and duration. A fade of one or two levels shows little of its
   // ends, but its middle is still sharp.
   timings: SortedSet<(Int, Int)> = SortedSet(),
+  // The channel and the number of each fade so far, by its start. Snaps aren't listed.
+  members: Map<Int, List<(Size, Size)>> = Map(),
 }
 
 // `gap` is the usual time between frames.
@@ -40,7 +42,9 @@ pub fn group_fades(edit lanes: [Lane], times: [Millis], gap: Int) {
     if fade.height() == 2 and not groups.starts.has(fade.start) {
       doubtful.push((channel, at))
     } else {
+      if not groups.starts.has(fade.start) { groups.draw_in(edit lanes, fade) }
       groups.add(fade)
+      groups.members.get_or_insert(fade.start, []).push((channel, at))
     }
   }
 
@@ -80,6 +84,29 @@ fn Groups.retime(self, edit lane: Lane, at: Size) {
       return
     }
   }
+}
+
+// A fast fade shows in few frames, so a group may have taken a round time that a later fade rules
+// out. If the group's frames suit that fade's timing just as well, this moves it there.
+fn Groups.draw_in(edit self, edit lanes: [Lane], fade: Fade) {
+  near = @shared_timings(fade, @gap, 0).first() else return
+  members = @members.get(near.start) else return
+  can_move = members.all(((channel, at)) => {
+    (lane, member) = (lanes[channel], lanes[channel].fades[at])
+    member.duration == near.duration
+      and lane.fits_exactly(at, Plan { start: fade.start, duration: fade.duration, to: member.to })
+  })
+
+  if not can_move { return }
+
+  for (channel, at) in @members.swap_remove(near.start) else [] {
+    plan = Plan { start: fade.start, duration: fade.duration, to: lanes[channel].fades[at].to }
+    _ = lanes[channel].try_plans(at, [plan])
+    @members.get_or_insert(fade.start, []).push((channel, at))
+  }
+
+  _ = @starts.remove(near.start)
+  _ = @timings.remove((near.start + near.duration / 2, near.duration))
 }
 
 // Returns whether a fade's frames show that `duration` is more than a frame out. The tolerance may

@@ -253,3 +253,9 @@ test "any one beat that differs from its step splits the chase just there" (seed
     light.expect_alike(light.recover(played), played)
   }
 }
+
+test "an odd beat's fades stay together, though one of them suits a rounder time" {
+  light = Light { channels: 8, step: 296, fade: 103, gap: 32, beats: 80, first: 1024 }
+  played = light.split_show(56, [part(0, 103, 103, [(0, 247), (7, 0)])])
+  light.expect_alike(light.recover(played), played)
+}
