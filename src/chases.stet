@@ -171,11 +171,23 @@ fn common_start(slots: [Slot], models: [ChannelFade], shift: Int, lanes: [Lane])
 // Gives one beat's fades the same start, and their models' times and targets, if they can all take
 // them.
 fn conform(edit lanes: [Lane], slots: [Slot], models: [ChannelFade], shift: Int) {
+  if has_odd_fade(slots, shift, lanes) { return }
+
   start = common_start(slots, models, shift, lanes) else return
   for at, slot in slots {
     index = slot.shifted(shift) else continue
     _ = lanes[slot.repeat.channel].try_plans(index, [plan_of(models[at], start)])
   }
+}
+
+// Returns whether a channel that isn't repeating on this pass has a fade of its own on the beat.
+// That beat will be a cue, and retiming the rest of it would part them from that fade.
+fn has_odd_fade(slots: [Slot], shift: Int, lanes: [Lane]) -> Bool {
+  slots.any(slot => {
+    slot.shifted(shift) is none and fades_of(slots, shift, lanes).any(each => {
+      lanes[slot.repeat.channel].fade_starting(each.fade.start) is not none
+    })
+  })
 }
 
 // Returns when a step was played on one pass, if playing its models then would change no level.

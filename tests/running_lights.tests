@@ -259,3 +259,9 @@ test "an odd beat's fades stay together, though one of them suits a rounder time
   played = light.split_show(56, [part(0, 103, 103, [(0, 247), (7, 0)])])
   light.expect_alike(light.recover(played), played)
 }
+
+test "an odd first beat's fades stay together, though one of them is like its step" {
+  light = Light { channels: 2, step: 225, fade: 152, gap: 23, beats: 20, first: 1008 }
+  played = light.split_show(0, [part(0, 152, 152, [(0, 255), (1, 97)])])
+  light.expect_alike(light.recover(played), played)
+}
