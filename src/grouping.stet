@@ -87,14 +87,16 @@ fn Groups.retime(self, edit lane: Lane, at: Size) {
 }
 
 // A fast fade shows in few frames, so a group may have taken a round time that a later fade rules
-// out. If the group's frames suit that fade's timing just as well, this moves it there.
+// out. If the group's frames suit that fade's time to within a millisecond, this moves it there.
 fn Groups.draw_in(edit self, edit lanes: [Lane], fade: Fade) {
   near = @shared_timings(fade, @gap, 0).first() else return
   members = @members.get(near.start) else return
   can_move = members.all(((channel, at)) => {
     (lane, member) = (lanes[channel], lanes[channel].fades[at])
     member.duration == near.duration
-      and lane.fits_exactly(at, Plan { start: fade.start, duration: fade.duration, to: member.to })
+      and lane.allows(at, Plan { start: fade.start, duration: fade.duration, to: member.to })
+      and lane.plateaus_of(member) is some(plateaus)
+      and not rules_out(plateaus, fade.duration, 1)
   })
 
   if not can_move { return }

@@ -116,15 +116,6 @@ pub fn Lane.try_plans(edit self, at: Size, plans: [Plan]) -> Bool {
 // Returns whether `try_plans` would take this plan for the fade `at`.
 pub fn Lane.allows(self, at: Size, plan: Plan) -> Bool { @replan(at, [plan]) is not none }
 
-// Returns whether this plan is allowed, and gives each level that the fade `at` crossed exactly.
-pub fn Lane.fits_exactly(self, at: Size, plan: Plan) -> Bool {
-  crossed = @plateaus_of(@fades[at]) else return false
-  planned = @replan(at, [plan]) else return false
-  crossed.size >= 3 and crossed[1..crossed.size - 1].all(plateau => {
-    stays_near(planned[0], plateau.first, plateau.last, plateau.level, 0)
-  })
-}
-
 fn Lane.replan(self, at: Size, plans: [Plan]) -> List<Fade>? {
   (first_time, last_time) = (@plateaus[0].first, @plateaus[@plateaus.size - 1].last)
   still = Fade { start: first_time - 1, duration: 0, from: @opening(), to: @opening() }

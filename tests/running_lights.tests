@@ -265,3 +265,9 @@ test "an odd first beat's fades stay together, though one of them is like its st
   played = light.split_show(0, [part(0, 152, 152, [(0, 255), (1, 97)])])
   light.expect_alike(light.recover(played), played)
 }
+
+test "an odd beat's fades stay together, though each suits a round time from another start" {
+  light = Light { channels: 2, step: 189, fade: 99, gap: 28, beats: 20, first: 1000 }
+  played = light.split_show(19, [part(0, 99, 99, [(0, 25), (1, 255)])])
+  light.expect_alike(light.recover(played), played)
+}
