@@ -126,3 +126,28 @@ fn channels_of(chase: Chase) -> List<Size> {
   targets = chase.steps.flat_map(step => step.parts.flat_map(each => each.targets))
   Set.of(targets.map(target => target.channel)).keys().sorted()
 }
+
+test "two odd beats that are loops apart each split the chase on all of its channels" {
+  chase = marquee([0, 1, 2], 1000, 400, 100, 36)
+  var cues = List.filled_by(36, at => cue(chase.beats[at], chase.steps[at % 3].parts))
+  for odd in [12, 24] { cues[odd].parts[0].targets[0].level = 200 }
+
+  found = recovered(capture(show_of([0, 0, 255], cues), 17_000))
+  expect found.chases.map(each => (channels_of(each), each.beats.size))
+    == [([0, 1, 2], 12), ([0, 1, 2], 11), ([0, 1, 2], 11)]
+  expect_cues(found.cues, [cues[12], cues[24]], 23)
+}
+
+test "a fade that goes the other way from its step, and would get the wrong time, stays a cue" {
+  steps = [
+    Step { wait: 500, parts: [part(0, 100, 300, [(0, 0), (1, 255)])] },
+    Step { wait: 500, parts: [part(0, 100, 300, [(0, 128), (1, 0)])] },
+  ]
+  chase = Chase { steps, beats: List.filled_by(10, at => 1500 + 500 * at) }
+
+  // This is like the second step, but channel 0 falls to its level in the rising time.
+  first = cue(1000, [part(0, 100, 100, [(0, 128)]), part(0, 300, 300, [(1, 0)])])
+  found = recovered(capture(Show { opening: [255, 255], cues: [first], chases: [chase] }, 7000))
+  expect_cues(found.cues, [first], 23)
+  expect_chases(found.chases, [chase], 23)
+}

@@ -38,6 +38,34 @@ void a_recovered_cue_can_be_edited_and_replayed() {
   EXPECT(error_of([&] { recue::Player{*show}; }) != "");
 }
 
+void a_show_written_by_hand_is_played_or_refused() {
+  uint8_t opening[] = {200};
+  recue_Target target = {/*channel*/ 0, /*level*/ 100};
+  recue_Part part = {};
+  part.fall = 100;
+  part.targets.data = &target;
+  part.targets.size = 1;
+  recue_Step step = {};
+  step.parts.data = &part;
+  step.parts.size = 1;
+  int64_t beats[] = {1000};
+  recue_Chase chase = {};
+  chase.beats.data = beats;
+  chase.beats.size = 1;
+  recue_Show show = {};
+  show.opening.data = opening;
+  show.opening.size = 1;
+  show.chases.data = &chase;
+  show.chases.size = 1;
+  EXPECT(error_of([&] { recue::Player{show}; }) == "a chase has no steps");
+
+  chase.steps.data = &step;
+  chase.steps.size = 1;
+  recue::Player player(show);
+  EXPECT(player.frame(INT64_MIN) == Levels{200} && player.frame(1050) == Levels{150});
+  EXPECT(player.frame(INT64_MAX) == Levels{100});
+}
+
 void a_recording_outlives_its_errors() {
   recue::Recording recording({recue::fader});
   EXPECT(error_of([&] { recue::Show{recording}; }) == "the recording has no frames");
@@ -60,5 +88,6 @@ void a_recording_outlives_its_errors() {
 
 int main() {
   a_recovered_cue_can_be_edited_and_replayed();
+  a_show_written_by_hand_is_played_or_refused();
   a_recording_outlives_its_errors();
 }
