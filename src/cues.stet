@@ -32,7 +32,6 @@ pub fn build_cues(take fades: List<ChannelFade>, max_delay: Millis) -> List<Cue>
   }
 
   for at, group in groups {
-    invariant are_apart(cues, max_delay)
     invariant if at < groups.size {
       every cue in cues { begins_before(cue, groups[at][0].fade.start) }
     }

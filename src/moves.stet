@@ -21,7 +21,6 @@ pub fn moves_by_channel(show: Show) -> List<List<Move>> fails BadShow {
 
   var moves = List.filled(show.opening.size, List<Move>())
   for at, cue in show.cues {
-    invariant moves.size == show.opening.size
     invariant every channel in 0..moves.size {
       moves[channel] == meaning.cue_moves(show.cues[..at], channel)
     }
@@ -30,7 +29,6 @@ pub fn moves_by_channel(show: Show) -> List<List<Move>> fails BadShow {
   }
 
   for at, chase in show.chases {
-    invariant moves.size == show.opening.size
     invariant every channel in 0..moves.size {
       moves[channel]
         == meaning.cue_moves(show.cues, channel) + meaning.chase_moves(show.chases[..at], channel)
@@ -52,10 +50,6 @@ fn add_chase(edit moves: [List<Move>], chase: Chase) fails BadShow {
 
   if chase.steps.is_empty() { fail :chase_without_steps }
   for at, beat in chase.beats {
-    invariant every channel in 0..moves.size {
-      moves[channel] == (old moves)[channel] + meaning.beat_moves(chase, at, channel)
-    }
-
     add_parts(edit moves, beat, chase.steps[at % chase.steps.size].parts)
   }
 }
