@@ -5,6 +5,8 @@
 - **How wide is a level?** One byte, as in DMX. The fine byte of a 16-bit pair is just another channel, and is best marked as a selector.
 - **Do frames come at a fixed rate?** That isn't assumed. Each has its own time in milliseconds, so dropped and late frames don't bend a fade.
 - **Is "every 23 to 33 ms" one rate, or may it vary?** Either is allowed, if each frame has its true time. A frame is then the longest gap.
+- **How exact are "the times that I gave them" in rule 5?** Frames only fix a time to a frame or two, and a short delay on a gentle fade looks just like a console that rounds differently. Such a delay is dropped, to keep the cue together. README.md gives the limits.
+- **Which slot was a selector on between two frames?** Either frame's. Before the first frame it's on the first one's, and after the last on the last one's.
 
 ## Rules that must always hold
 1. Replaying the cues gives every level that I recorded, within the tolerance that I chose.
@@ -17,8 +19,10 @@
 ## Other rules
 - The first frame is the show's opening look, and no cue comes before it. A fade that the recording's start or end cuts off covers just the part that was recorded.
 - A fade's time is rounded to 1, 0.5, 0.1 or 0.05 s if the frames suit that about as well. A step of a chase takes the time that suits the most passes, and a slow one between full and out is only rounded as far as keeps it within a frame of any time that they allow.
-- A cue names a channel once at most. Fades that begin together but take other times are further parts of it, and its snaps are a part of their own.
+- A fade takes the time of a steeper one near it if the tolerance allows that, unless its own frames show that time to be more than about a frame out.
+- A cue or a step names a channel once at most. Fades that begin together but take other times are further parts of it, and its snaps are a part of their own.
 - A fade counts as interrupted if the next one on its channel begins before it's seen to rest, which takes about two frames. It doesn't count if other channels of its part came to rest at that moment, or if both fades are in the same chase.
+- An interruption is between two different cues or chases of the show, and both hold each of its channels.
 - An interrupted fade takes the time of the channels in its cue that did finish, and the target that its slope points to. If none finished, it ends at the level that it had reached. An estimated target that's close to full or out becomes that.
 - A channel that turns around between two frames is taken to have reached full or out, if the frames suit that.
 - Two steps of one level, with a steady level between them, are only one fade if another channel's fade began with it.

@@ -58,6 +58,16 @@ A show is plain data, and [src/show.stet](src/show.stet) describes each field. A
 
 Fades are straight, so a curved fade or a sine effect comes back as many short cues. Three hours of 512 channels, with 359 cues and a chase, takes about 5 s and 350 MB to recover. A sine effect on all 512 is far slower, at about 1.5 s for each recorded minute.
 
+## Cues
+Channels that faded together come back in one cue. If the console rounds to the nearest level and the frames have their true times, a fade that runs to its end has its start right to within a frame, and its time to within two. A time in tenths of a second is nearly always exact. That holds within these limits:
+
+| Limit | Beyond it | What you can do |
+|-|-|-|
+| A delay is longer than two frames, plus the time that the cue's gentlest fade takes to move by one level | The delay looks like a console's rounding, and may be dropped. | Use a `tolerance` of 0, if your frames have their true times. |
+| Each channel moves by 20 levels or more | Its time is less sure. If the console rounds down, a slow move of a few levels often gets a start of its own, or leaves its cue. | Raise `settle` above the time that it takes to move by one level, which mends most. |
+
+Rarely, fast fades that began together come back as two parts of their cue, a millisecond or two apart.
+
 ## Chases
 A *running light* takes each channel to full in turn, as it takes out the one before. At the usual settings, one that you ran steadily comes back as one chase, with the channels and levels that you wrote. Each beat, step time and fade time is right to within a frame, wherever the frames fall. That holds within these limits:
 
@@ -72,13 +82,23 @@ A *running light* takes each channel to full in turn, as it takes out the one be
 Other chases are found in the same way. But if a channel turns around short of full or out, and isn't seen to rest there, that level is an estimate, and the chase may come back in pieces.
 
 ## What's proved, checked and tested
-**Checked on every call.** Before any cues are returned, they're replayed against each recorded frame. It's proved that only cues that pass are returned, and that passing means:
-- Every level is within the tolerance.
+[src/meaning.stet](src/meaning.stet) says what level a show gives each channel at any time. The claims below are stated in its terms, and it shares no code with the player.
+
+**Proved.**
+- The recording holds exactly the frames that it accepted. It refuses a frame only for its size or its time, and that changes nothing.
+- A `Player` gives exactly those levels, for any show and any time. Each fade is a straight line to the nearest level, from wherever the channel then is. It refuses a show only if a chase has no steps, or something that's played names a channel that isn't there, and it never panics.
+- Recovered cues are in order. No part is delayed by more than `max_delay`, and parts that begin together are never in two cues.
+- A recovered chase has at least three whole loops, and its beats are in order.
+- You're told that there are no frames just when there are none.
+
+**Checked on every call.** The cues are checked before they're returned. It's proved that they're returned if all of this is true of them, and only then:
+- Every recorded level is replayed within the tolerance.
 - Every steady level is exact, and so is every level of a selector.
-- No cue and no chase gives a selector a fade time.
+- No cue and no chase gives a selector a fade time, or sends it to any slot but the one in the frame on either side of that moment. So it never shows another slot, even between frames.
+- The opening look is the first frame, and no cue or beat comes before it.
+- No cue and no step names a channel twice.
+- Each interruption is between two different cues or chases of the show, which both hold all of its channels.
 
-If the check ever failed, you'd get an error and keep your recording. That it always passes is only tested, on generated recordings.
+If the check ever failed, you'd get an error and keep your recording.
 
-**Proved.** The recording holds exactly the frames that it accepted. It refuses a frame only for its size or its time, and that changes nothing. In a replay, a single fade never overshoots, and is on its target when its time is up.
-
-**Only tested.** The rest of the player, which the check relies on, is tested by examples, and recovered cues are also replayed on a separately written model console. That the cues are the ones the designer wrote, with the right groups, times, interruptions and chases, is tested on that model, with two kinds of rounding and with late and lost frames. What's said of running lights above is tested on that model too, on generated lights with and without an odd beat, and isn't proved. The library hasn't been tried on a capture from a real console. The C++ code is tested by test/hosts.sh.
+**Only tested.** The proofs stop at the search for cues. That it always finishes, without a panic and with cues that pass the check, is tested on generated recordings. That the cues are the ones the designer wrote, with the right groups, times, interruptions and chases, is tested on a separately written model console, with two kinds of rounding and with late and lost frames. That includes when an interruption happened, and a step's average `wait`. What's said of cues and running lights above is tested on that model too, on generated ones, and isn't proved. The player is compared with the model on edited shows, in case meaning.stet itself is wrong. The library hasn't been tried on a capture from a real console. The C++ code is tested by test/hosts.sh.
