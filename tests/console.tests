@@ -67,8 +67,15 @@ fn Motion.nearest(self, time: Int) -> F64 {
   if @to > @from { (@exact(time) + 0.5).floor() } else { (@exact(time) - 0.5).ceil() }
 }
 
-// Returns the levels at each of `times`, which have to be in order.
-pub fn play(played: Show, times: [Int], truncates: Bool) -> List<List<u8>> {
+// Returns the levels at each of `times`, which have to be in order. If the console keeps fractions,
+// a fade that takes over sets out from the exact level, and not from the one that was shown. Such a
+// console rounds a half up, whichever way it's going.
+pub fn play(
+  played: Show,
+  times: [Int],
+  truncates: Bool,
+  keeps_fractions: Bool = false,
+) -> List<List<u8>> {
   var waiting = List<(Int, Part)>()
   for each in unrolled(played) {
     for due in each.parts { waiting.push((each.time + due.delay, due)) }
@@ -83,7 +90,12 @@ pub fn play(played: Show, times: [Int], truncates: Bool) -> List<List<u8>> {
     while waiting.get(next) is some((start, due)) and start <= time {
       for target in due.targets {
         running = motions[target.channel]
-        from = if truncates { running.exact(start) } else { running.nearest(start) }
+        from = if truncates or keeps_fractions {
+          running.exact(start)
+        } else {
+          running.nearest(start)
+        }
+
         duration = if F64(target.level) > from { due.rise } else { due.fall }
         motions[target.channel] = Motion { start, duration, from, to: F64(target.level) }
       }
@@ -92,7 +104,14 @@ pub fn play(played: Show, times: [Int], truncates: Bool) -> List<List<u8>> {
     }
 
     frames.push(motions.map(motion => {
-      level = if truncates { motion.exact(time).floor() } else { motion.nearest(time) }
+      level = if truncates {
+        motion.exact(time).floor()
+      } else if keeps_fractions {
+        (motion.exact(time) + 0.5).floor()
+      } else {
+        motion.nearest(time)
+      }
+
       u8(level.to_int() else panic("a level is finite"))
     }))
   }

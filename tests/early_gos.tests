@@ -1,0 +1,77 @@
+// A cue that takes over a running fade has to come back as it was written, and so has the cue that
+// it cut. README.md gives the limits.
+
+import ./console { Frame, go, play, recovered, show_of }
+import /src/show { Cue, Show }
+
+// A cue that has one time for two channels.
+data Go { time: Int, duration: Int, levels: [u8; 2] }
+
+// The first cue moves channels 0 and 1, and the second moves channels 1 and 2. The frames are
+// `gaps` apart, in turn.
+data Pair { opening: [u8; 3], first: Go, second: Go, gaps: List<Int>, keeps_fractions: Bool }
+
+// Each cue is its time, its duration and its two levels.
+fn pair(
+  opening: [u8; 3],
+  first: (Int, Int, u8, u8),
+  second: (Int, Int, u8, u8),
+  gap: Int,
+  keeps_fractions: Bool,
+) -> Pair {
+  Pair {
+    opening,
+    first: Go { time: first.0, duration: first.1, levels: [first.2, first.3] },
+    second: Go { time: second.0, duration: second.1, levels: [second.2, second.3] },
+    gaps: [gap],
+    keeps_fractions,
+  }
+}
+
+fn Pair.show(self) -> Show {
+  show_of(@opening, [
+    go(@first.time, @first.duration, [(0, @first.levels[0]), (1, @first.levels[1])]),
+    go(@second.time, @second.duration, [(1, @second.levels[0]), (2, @second.levels[1])]),
+  ])
+}
+
+fn Pair.gap(self) -> Int { @gaps.max() else panic("there's a gap") }
+
+// Captures until a second after both cues are over.
+fn Pair.frames(self) -> List<Frame> {
+  length = max(@first.time + @first.duration, @second.time + @second.duration) + 1000
+  var times = List<Int>(), time = 0
+  while time < length {
+    times.push(time)
+    time += @gaps[times.size % @gaps.size]
+  }
+
+  levels = play(@show(), times, false, @keeps_fractions)
+  List.filled_by(times.size, at => Frame { time: times[at], levels: levels[at] })
+}
+
+// Expects a cue of one part on these channels, with its start right to within a frame and its time
+// to within two. A snap has no time at all.
+fn expect_timing(found: Cue, written: Go, channels: [Size], gap: Int) {
+  expect found.parts.size == 1
+  only = found.parts[0]
+  expect only.delay == 0 and only.targets.map(target => target.channel) == channels
+  expect (found.time - written.time).abs() <= gap
+
+  slack = if written.duration == 0 { 0 } else { 2 * gap }
+  for duration in [only.rise, only.fall] { expect (duration - written.duration).abs() <= slack }
+}
+
+fn levels_of(found: Cue) -> List<u8> { found.parts[0].targets.map(target => target.level) }
+
+fn Pair.expect_second_cue(self, found: Show) {
+  expect found.cues.size == 2
+  expect_timing(found.cues[1], @second, [1, 2], @gap())
+  expect levels_of(found.cues[1]) == @second.levels
+}
+
+test "a snap during a fade is a snap, and so are the rest of its cue" {
+  (duration, time) = each((10_000, 8010), (5000, 3510))
+  written = pair([255, 100, 0], (1000, duration, 0, 0), (time, 0, 0, 255), 25, each(true, false))
+  written.expect_second_cue(recovered(written.frames()))
+}
