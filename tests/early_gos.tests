@@ -1,7 +1,8 @@
 // A cue that takes over a running fade has to come back as it was written, and so has the cue that
 // it cut. README.md gives the limits.
 
-import ./console { Frame, go, play, recovered, show_of }
+import random
+import ./console { Frame, go, play, recovered, show_of, usual }
 import /src/show { Cue, Show }
 
 // A cue that has one time for two channels.
@@ -70,8 +71,87 @@ fn Pair.expect_second_cue(self, found: Show) {
   expect levels_of(found.cues[1]) == @second.levels
 }
 
+fn between(edit rng: random.Rng, low: Int, high: Int) -> Int { low + rng.below(high - low + 1) }
+
+// Designers favor full and out.
+fn any_level(edit rng: random.Rng) -> u8 {
+  u8([0, 255, rng.below(256), rng.below(256)][rng.below(4)])
+}
+
+// Returns a time in tenths of a second, from `least` to 20 s. It leans to short ones and whole
+// seconds.
+fn any_duration(edit rng: random.Rng, least: Int) -> Int {
+  between(edit rng, least, [3000, 20_000][rng.below(2)]).round_up([100, 1000][rng.below(2)])
+}
+
+// Returns any two cues within the limits, of which the second takes `duration`.
+fn any_pair(edit rng: random.Rng, duration: Int) -> Pair {
+  loop {
+    first = Go {
+      time: between(edit rng, 1000, 1033),
+      duration: any_duration(edit rng, 1000),
+      levels: [any_level(edit rng), any_level(edit rng)],
+    }
+
+    drawn = Pair {
+      opening: [any_level(edit rng), any_level(edit rng), any_level(edit rng)],
+      first,
+      second: Go {
+        time: first.time + rng.below(first.duration),
+        duration,
+        levels: [any_level(edit rng), any_level(edit rng)],
+      },
+      gaps: List.filled_by([1, 1, 7][rng.below(3)], _ => between(edit rng, 23, 33)),
+      keeps_fractions: rng.chance(0.5),
+    }
+
+    if drawn.moves_enough() and drawn.replays_as_written() { return drawn }
+  }
+}
+
+fn Pair.moves_enough(self) -> Bool {
+  (from, target) = (F64(@opening[1]), F64(@first.levels[1]))
+  speed = (target - from) / F64(@first.duration)
+  reached = from + speed * F64(@second.time - @first.time)
+  onward = F64(@second.levels[0]) - reached
+  finisher = F64(@first.levels[0]) - F64(@opening[0])
+  starter = F64(@second.levels[1]) - F64(@opening[2])
+
+  [reached - from, onward, finisher, starter].all(move => move.abs() >= 20.0)
+    and (target - reached).abs() >= 5.0
+    and finisher * speed > 0.0
+    and (@second.duration == 0 or not 0.5 < onward / F64(@second.duration) / speed < 2.0)
+}
+
+// A replay takes over from a whole level, so it may miss a steady one if the console kept
+// fractions.
+fn Pair.replays_as_written(self) -> Bool {
+  frames = @frames()
+  for at, levels in play(@show(), frames.map(frame => frame.time), false) {
+    if levels == frames[at].levels { continue }
+
+    Frame { time, levels: recorded } = frames[at]
+    first = frames.partition_point(frame => frame.time < time - usual.settle)
+    near = frames[first..frames.partition_point(frame => frame.time <= time + usual.settle)]
+    for channel, level in recorded {
+      is_steady = near.all(frame => frame.levels[channel] == level)
+      if is_steady and levels[channel] != level { return false }
+    }
+  }
+
+  true
+}
+
 test "a snap during a fade is a snap, and so are the rest of its cue" {
   (duration, time) = each((10_000, 8010), (5000, 3510))
   written = pair([255, 100, 0], (1000, duration, 0, 0), (time, 0, 0, 255), 25, each(true, false))
   written.expect_second_cue(recovered(written.frames()))
+}
+
+test "any snap during a fade is a snap" (seed: u32) {
+  var rng = random.new(seed)
+  for _ in 0..5 {
+    written = any_pair(edit rng, 0)
+    written.expect_second_cue(recovered(written.frames()))
+  }
 }
