@@ -16,6 +16,9 @@ const float_error = 0.000_001
 // frames allow is about two frames wide.
 const sliver_reach = 70
 
+// A fade that crosses this many levels shows its line clearly. A few steps suit many lines.
+pub const clear_height = 10
+
 // A time, and a share of the fade from 0 to 1.
 type Gate { time: F64, progress: F64 }
 

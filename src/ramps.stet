@@ -5,7 +5,7 @@
 
 import ./fade { Fade }
 import ./lane { Lane, Plateau, level_count }
-import ./line { fit_line }
+import ./line { clear_height, fit_line }
 
 // A fade, and the plateau that it leaves. If its two levels are the same, no fade is needed there.
 type Piece { begin: Size, fade: Fade }
@@ -66,8 +66,26 @@ fn fit_piece(lane: Lane, before: [Piece], begin: Size, end: Size) -> Piece? {
     return Piece { begin, fade: Fade { start: goal.first, duration: 0, from, to: goal.level } }
   }
 
+  if ends_in_snap(lane.plateaus, before, begin, end) { return none }
   Piece { begin, fade: try fit_line(lane, lane.plateaus[begin..=end], from, earliest) }
 }
+
+// Returns whether these plateaus are the last few steps of a running fade, and then a jump between
+// two frames. The tolerance would let them pass for one very short fade.
+fn ends_in_snap(plateaus: [Plateau], before: [Piece], begin: Size, end: Size) -> Bool {
+  (first, last_step, goal) = (plateaus[begin], plateaus[end - 1], plateaus[end])
+  jump = distance(last_step, goal)
+  if jump < clear_height or jump <= 4 * distance(first, last_step) { return false }
+
+  // Just one frame on the way may be the start of a short fade, unless the channel was under way.
+  plateaus[begin + 1].first < last_step.last
+    or (before.last() is some(piece)
+      and piece.fade.duration > 0
+      and piece.fade.is_rising() == (goal.level > first.level)
+      and not is_hold(plateaus, begin))
+}
+
+fn distance(a: Plateau, b: Plateau) -> Int { (Int(a.level) - Int(b.level)).abs() }
 
 // A cut may have fallen in the middle of a fade, and this mends it.
 fn join_last_pieces(lane: Lane, edit pieces: List<Piece>, first_of_leg: Size, end: Size) {
