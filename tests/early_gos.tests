@@ -2,8 +2,10 @@
 // it cut. README.md gives the limits.
 
 import random
-import ./console { Frame, go, play, recovered, show_of, usual }
-import /src/show { Cue, Show }
+import ./console {
+  Frame, Rig, capture, cue, expect_cues, go, part, play, recovered, show_of, usual,
+}
+import /src/show { Cue, Interruption, Show }
 
 // A cue that has one time for two channels.
 data Go { time: Int, duration: Int, levels: [u8; 2] }
@@ -69,6 +71,21 @@ fn Pair.expect_second_cue(self, found: Show) {
   expect found.cues.size == 2
   expect_timing(found.cues[1], @second, [1, 2], @gap())
   expect levels_of(found.cues[1]) == @second.levels
+}
+
+fn Pair.expect_first_cue(self, found: Show) {
+  expect found.cues.size == 2
+  expect_timing(found.cues[0], @first, [0, 1], @gap())
+  levels = levels_of(found.cues[0])
+  expect levels[0] == @first.levels[0] and (Int(levels[1]) - Int(@first.levels[1])).abs() <= 3
+}
+
+fn Pair.expect_as_written(self) {
+  found = recovered(@frames())
+  @expect_first_cue(found)
+  @expect_second_cue(found)
+  expect found.interruptions
+    == [Interruption { time: found.cues[1].time, interrupted: :cue(0), by: :cue(1), channels: [1] }]
 }
 
 fn between(edit rng: random.Rng, low: Int, high: Int) -> Int { low + rng.below(high - low + 1) }
@@ -144,8 +161,8 @@ fn Pair.replays_as_written(self) -> Bool {
 
 test "a snap during a fade is a snap, and so are the rest of its cue" {
   (duration, time) = each((10_000, 8010), (5000, 3510))
-  written = pair([255, 100, 0], (1000, duration, 0, 0), (time, 0, 0, 255), 25, each(true, false))
-  written.expect_second_cue(recovered(written.frames()))
+  pair([255, 100, 0], (1000, duration, 0, 0), (time, 0, 0, 255), 25, each(true, false))
+    .expect_as_written()
 }
 
 test "any snap during a fade is a snap" (seed: u32) {
@@ -154,4 +171,20 @@ test "any snap during a fade is a snap" (seed: u32) {
     written = any_pair(edit rng, 0)
     written.expect_second_cue(recovered(written.frames()))
   }
+}
+
+test "a slow fade that's taken over keeps its cue's time and its target" {
+  keeps_fractions = each(true, false)
+  each(
+    pair([0, 217, 0], (1000, 15_000, 255, 255), (9340, 5000, 0, 255), 25, keeps_fractions),
+    pair([255, 255, 0], (1000, 15_000, 0, 204), (13_270, 3000, 0, 255), 25, keeps_fractions),
+  ).expect_as_written()
+}
+
+test "a fade that ended and rested keeps its own time, and isn't interrupted" {
+  parts = [part(0, 15_000, 15_000, [(0, 255)]), part(0, 5000, 5000, [(1, 237)])]
+  cues = [cue(1000, parts), go(9340, 5000, [(1, 0), (2, 255)])]
+  found = recovered(capture(show_of([0, 217, 0], cues), 26_001, Rig { gap: 25 }))
+  expect_cues(found.cues, cues, 25)
+  expect found.cues[0].parts.all(each => each.delay == 0) and found.interruptions.is_empty()
 }
