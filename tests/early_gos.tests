@@ -188,3 +188,14 @@ test "a fade that ended and rested keeps its own time, and isn't interrupted" {
   expect_cues(found.cues, cues, 25)
   expect found.cues[0].parts.all(each => each.delay == 0) and found.interruptions.is_empty()
 }
+
+test "a slow fade that takes over has its cue's time, and no delay" {
+  (time, gap) = each((4510, 25), (3510, 23))
+  pair([255, 100, 0], (1000, 5000, 0, 0), (time, 15_000, 0, 255), gap, each(true, false))
+    .expect_as_written()
+}
+
+test "a short fade that takes over isn't a snap" {
+  pair([255, 100, 0], (1000, 5000, 0, 0), (3510, 100, 0, 255), 25, each(true, false))
+    .expect_as_written()
+}
