@@ -77,7 +77,20 @@ fn Pair.expect_first_cue(self, found: Show) {
   expect found.cues.size == 2
   expect_timing(found.cues[0], @first, [0, 1], @gap())
   levels = levels_of(found.cues[0])
-  expect levels[0] == @first.levels[0] and (Int(levels[1]) - Int(@first.levels[1])).abs() <= 3
+  expect levels[0] == @first.levels[0]
+  expect (Int(levels[1]) - Int(@first.levels[1])).abs() <= 3 or @looks_alike(levels[1])
+}
+
+// Returns whether the first cue could have had this other target, and given the very same frames
+// until it was cut. Nothing could then tell the two apart.
+fn Pair.looks_alike(self, target: u8) -> Bool {
+  seen = @frames().filter(frame => frame.time < @second.time)
+  for time in @first.time - @gap()..=@first.time + @gap() {
+    other = Pair { ..self, first: Go { ..@first, time, levels: [@first.levels[0], target] } }
+    if other.frames().first_items(seen.size) == seen { return true }
+  }
+
+  false
 }
 
 fn Pair.expect_as_written(self) {
@@ -198,4 +211,55 @@ test "a slow fade that takes over has its cue's time, and no delay" {
 test "a short fade that takes over isn't a snap" {
   pair([255, 100, 0], (1000, 5000, 0, 0), (3510, 100, 0, 255), 25, each(true, false))
     .expect_as_written()
+}
+
+// A snap only shows in the next frame. If the fade would have arrived by then, it looks just as if
+// the snap had followed on.
+fn Pair.hides_its_cut(self) -> Bool {
+  shown = @frames().first_where(frame => frame.time >= @second.time) else panic("frames go on")
+  level_time = @first.duration / (Int(@first.levels[1]) - Int(@opening[1])).abs()
+  @second.duration == 0 and shown.time + level_time >= @first.time + @first.duration
+}
+
+test "any cue that takes over a running fade comes back as written, with its interruption" (
+  seed: u32,
+) {
+  var rng = random.new(seed)
+  for duration in [0, 100, any_duration(edit rng, 100), any_duration(edit rng, 100), 15_000] {
+    written = any_pair(edit rng, duration)
+    if not written.hides_its_cut() { written.expect_as_written() }
+  }
+}
+
+test "any run of early GOs comes back as written, though one channel never rests" (seed: u32) {
+  // Each cue turns channel 0 around, and moves a channel of its own the same way.
+  var rng = random.new(seed), cues = List<Cue>(), time = 1000
+  for number in 0..6 {
+    (duration, level) = (between(edit rng, 3, 8) * 1000, u8([255, 0][number % 2]))
+    cues.push(go(time, duration, [(0, level), (number + 1, level)]))
+    time += between(edit rng, duration / 2, duration * 9 / 10)
+  }
+
+  rig = Rig { gap: between(edit rng, 23, 33) }
+  opening = [u8(0)] + List.filled_by(6, _ => u8(between(edit rng, 20, 235)))
+  found = recovered(capture(show_of(opening, cues), time + 9000, rig))
+  expect found.cues.size == cues.size
+  for number, each in found.cues {
+    level = levels_of(cues[number])[0]
+    written = Go {
+      time: cues[number].time,
+      duration: cues[number].parts[0].rise,
+      levels: [level, level],
+    }
+
+    expect_timing(each, written, [0, number + 1], rig.gap)
+    expect (Int(levels_of(each)[0]) - Int(level)).abs() <= 3 and levels_of(each)[1] == level
+  }
+
+  expect found.interruptions == List.filled_by(5, at => Interruption {
+    time: found.cues[at + 1].time,
+    interrupted: :cue(at),
+    by: :cue(at + 1),
+    channels: [0],
+  })
 }
