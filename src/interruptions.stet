@@ -6,7 +6,7 @@ import ./fade { Fade }
 import ./lane { Lane, Plan }
 import ./line { round_times }
 import ./peaks { try_peak }
-import ./show { Interruption, Source }
+import ./show { Interruption, Millis, Source }
 
 // Returns how far apart the end of one fade and the start of the next may seem, when they're really
 // the same moment.
@@ -101,12 +101,8 @@ pub fn extend_cut_fades(edit lanes: [Lane], gap: Int) {
     for at in 0..lane.fades.size {
       if not is_cut(lane, at, gap) { continue }
 
-      // One that reached full or out had nowhere further to go.
-      fade = lane.fades[at]
-      if fade.to == fade.limit() { continue }
-
-      siblings = finished.get(fade.start) else continue
-      for plan in longer_plans(fade, recorded_slope(lane, at), siblings) {
+      siblings = finished.get(lane.fades[at].start) else continue
+      for plan in longer_plans(lane, at, siblings, gap) {
         if lane.try_plans(at, [plan]) { break }
       }
     }
@@ -132,33 +128,42 @@ fn recorded_slope(lane: Lane, at: Size) -> F64 {
   points.sum(((time, level)) => (time - mean_time) * level) / spread
 }
 
-// Returns what `fade` may have been meant to do, likeliest first.
-fn longer_plans(fade: Fade, per_milli: F64, siblings: [Fade]) -> List<Plan> {
-  if siblings.any(sibling => sibling.duration == fade.duration) {
-    return [
-      Plan {
-        start: fade.start,
-        duration: fade.duration,
-        to: projected_level(fade, per_milli, fade.duration),
-      },
-    ]
+// Returns what the fade `at` may have been meant to do, likeliest first.
+fn longer_plans(lane: Lane, at: Size, siblings: [Fade], gap: Int) -> List<Plan> {
+  (fade, next) = (lane.fades[at], lane.fades[at + 1])
+  times = longer_times(fade, next, siblings, gap)
+
+  // One that reached full or out had nowhere further to go.
+  if fade.to == fade.limit() {
+    return times
+      .filter(duration => 0 < (duration - fade.duration).abs() <= blur(fade, next, gap))
+      .map(duration => Plan { start: fade.start, duration, to: fade.to })
   }
 
-  // Rising and falling times may differ, so a sibling that goes the same way says more.
-  var votes = Map<(Bool, Int), Int>()
-  for sibling in siblings {
-    if sibling.duration > fade.duration {
-      votes.increment((sibling.is_rising() != fade.is_rising(), sibling.duration))
-    }
-  }
-
-  votes.entry_list().sorted_by(vote => (vote.key.0, -vote.value)).map(vote => {
-    Plan {
-      start: fade.start,
-      duration: vote.key.1,
-      to: projected_level(fade, per_milli, vote.key.1),
-    }
+  per_milli = recorded_slope(lane, at)
+  times.map(duration => Plan {
+    start: fade.start,
+    duration,
+    to: projected_level(fade, per_milli, duration),
   })
+}
+
+// Returns how long `fade` may have been meant to take before `next` cut it, likeliest first.
+fn longer_times(fade: Fade, next: Fade, siblings: [Fade], gap: Int) -> List<Millis> {
+  if siblings.any(sibling => sibling.duration == fade.duration) { return [fade.duration] }
+
+  // Rising and falling times may differ, so a sibling that goes the same way says more. One that
+  // ended a little before the cut is a last resort, in case the next cue just followed on.
+  var votes = Map<(Bool, Bool, Millis), Int>()
+  for sibling in siblings {
+    lead = min(fade.end(), next.start) - sibling.end()
+    if lead <= blur(fade, next, gap) {
+      votes.increment((lead > gap, sibling.is_rising() != fade.is_rising(), sibling.duration))
+    }
+  }
+
+  ranked = votes.entry_list().sorted_by(vote => (vote.key.0, vote.key.1, -vote.value))
+  ranked.map(vote => vote.key.2)
 }
 
 // Returns the interruptions, in order. `sources` says where each lane's fades came from.

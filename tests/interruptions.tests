@@ -104,3 +104,10 @@ test "interruptions are listed in order, each with its own cues" {
     == [(:cue(0), :cue(1), [1]), (:cue(1), :cue(2), [1]), (:cue(0), :cue(3), [0])]
   expect found.interruptions.map(each => each.time) == found.cues[1..].map(each => each.time)
 }
+
+test "a slow fade that the next cue follows on from ends with the rest of its part" {
+  cues = [go(1033, 5900, [(0, 0), (1, 101)]), go(6933, 23_000, [(1, 0), (2, 0)])]
+  found = recovered(capture(show_of([63, 198, 255], cues), 31_000, Rig { gap: 33 }))
+  expect_cues(found.cues, cues, 33)
+  expect found.interruptions.is_empty()
+}
