@@ -21,6 +21,12 @@ pub fn is_cut(lane: Lane, at: Size, gap: Int) -> Bool {
   fade.duration > 0 and next.start <= fade.end() + blur(fade, next, gap)
 }
 
+// Returns whether there's a fade `at`, and it was cut with somewhere further to go. One that
+// reached full or out had finished.
+fn is_taken_over(lane: Lane, at: Int, gap: Int) -> Bool {
+  lane.fades.get(at) is some(fade) and fade.to != fade.limit() and is_cut(lane, at, gap)
+}
+
 // A fade is fitted between two recorded levels, but one that's interrupted turns between frames.
 // This moves each such corner to where the two lines cross.
 pub fn sharpen_corners(edit lane: Lane, gap: Int) {
@@ -34,27 +40,40 @@ pub fn sharpen_corners(edit lane: Lane, gap: Int) {
     time = crossing_time(fade, next) else continue
     if (time - next.start).abs() > blur(fade, next, gap) { continue }
 
-    per_milli = recorded_slope(lane, at)
-    (before, after) = (time - fade.start, next.end() - time)
-    for (first, second) in [(tidied(before, fade), tidied(after, next)), (before, after)] {
-      plans = [
-        Plan { start: fade.start, duration: first, to: projected_level(fade, per_milli, first) },
-        Plan { start: time, duration: second, to: next.to },
-      ]
-      if lane.try_plans(at, plans) { break }
+    // If the next fade was cut too, no designer chose its length.
+    after = next.end() - time
+    likeliest = if is_taken_over(lane, at + 1, gap) { after } else { tidied(after, next) }
+    for duration in [likeliest, after] {
+      if try_corner(edit lane, at, time, duration) { break }
     }
   }
 }
 
-fn slope(fade: Fade) -> F64 { (F64(fade.to) - F64(fade.from)) / F64(fade.duration) }
+// Ends the fade `at` at `time` and starts the next one there, to last for `duration`, if the lane
+// then still replays. Neither may be a snap.
+fn try_corner(edit lane: Lane, at: Size, time: Int, duration: Int) -> Bool {
+  (fade, next) = (lane.fades[at], lane.fades[at + 1])
+
+  // An error in the time makes the least difference to the gentler line.
+  gentler = if fade.slope().abs() <= next.slope().abs() { fade } else { next }
+  level = F64(gentler.from) + gentler.slope() * F64(time - gentler.start)
+  lane.try_plans(at, [
+    Plan {
+      start: fade.start,
+      duration: time - fade.start,
+      to: u8(level.round().to_int_clamped(0, 255)),
+    },
+    Plan { start: time, duration, to: next.to },
+  ])
+}
 
 // Returns none if either is a snap, or the lines don't cross while the fades are running.
 fn crossing_time(fade: Fade, next: Fade) -> Int? {
   if fade.duration == 0 or next.duration == 0 { return none }
 
   elapsed = F64(next.start - fade.start)
-  lead = F64(fade.from) + slope(fade) * elapsed - F64(next.from)
-  offset = (lead / (slope(next) - slope(fade))).round()
+  lead = F64(fade.from) + fade.slope() * elapsed - F64(next.from)
+  offset = (lead / (next.slope() - fade.slope())).round()
   next.start + (try offset.to_int(fade.start - next.start + 1, next.duration - 1))
 }
 
@@ -116,7 +135,7 @@ fn recorded_slope(lane: Lane, at: Size) -> F64 {
   (fade, cut) = (lane.fades[at], lane.fades[at + 1].start)
   first = lane.plateaus.partition_point(plateau => plateau.first <= fade.start)
   unfinished = lane.plateaus.partition_point(plateau => plateau.first < cut) - 1
-  if unfinished - first < 2 { return slope(fade) }
+  if unfinished - first < 2 { return fade.slope() }
 
   // The line isn't tied to the fade's start, as a console that rounds down would then tilt it.
   points = lane.plateaus[first..unfinished].map(plateau => {
