@@ -6,8 +6,9 @@
 
 import sorted { SortedSet }
 import ./fade { Fade }
+import ./interruptions { is_taken_over }
 import ./lane { Lane, Plan }
-import ./line { rules_out }
+import ./line { clear_height, rules_out }
 import ./show { Millis }
 
 type Timing { start: Int, duration: Int }
@@ -22,6 +23,8 @@ type Groups {
   // The timings so far, by middle and duration. A fade of one or two levels shows little of its
   // ends, but its middle is still sharp.
   timings: SortedSet<(Int, Int)> = SortedSet(),
+  // The timings that came from a fade which was taken over. They end at a cut, and not at a target.
+  cut_timings: Set<Timing> = Set(),
   // The channel and the number of each fade so far, by its start. Snaps aren't listed.
   members: Map<Int, List<(Size, Size)>> = Map(),
 }
@@ -43,6 +46,7 @@ pub fn group_fades(edit lanes: [Lane], times: [Millis], gap: Int) {
       doubtful.push((channel, at))
     } else {
       if not groups.starts.has(fade.start) { groups.draw_in(edit lanes, fade) }
+      if is_taken_over(lanes[channel], at, gap) { groups.note_cut(fade) }
       groups.add(fade)
       groups.members.get_or_insert(fade.start, []).push((channel, at))
     }
@@ -79,7 +83,7 @@ fn ordered(
 fn Groups.retime(self, edit lane: Lane, at: Size) {
   fade = lane.fades[at]
   for timing in @choices(fade, lane.tolerance) {
-    if @is_far_out(lane, fade, timing.duration) { continue }
+    if @is_far_out(lane, fade, timing.duration) or @cuts_short(lane, at, timing) { continue }
     if lane.try_plans(at, [Plan { start: timing.start, duration: timing.duration, to: fade.to }]) {
       return
     }
@@ -117,6 +121,23 @@ fn Groups.is_far_out(self, lane: Lane, fade: Fade, duration: Int) -> Bool {
   (duration - fade.duration).abs() > @gap
     and lane.plateaus_of(fade) is some(plateaus)
     and rules_out(plateaus, duration, @gap)
+}
+
+// A timing that a finished fade had first is its cue's, even if a cut fade takes it too.
+fn Groups.note_cut(edit self, fade: Fade) {
+  if not @timings.has((middle(fade), fade.duration)) {
+    @cut_timings.add(Timing { start: fade.start, duration: fade.duration })
+  }
+}
+
+// Returns whether `timing` would make a fade that finished end early, when another was cut. Its
+// cue's time would then be lost, and so would the interruption.
+fn Groups.cuts_short(self, lane: Lane, at: Size, timing: Timing) -> Bool {
+  fade = lane.fades[at]
+  timing.duration < fade.duration
+    and fade.height() >= clear_height
+    and @cut_timings.has(timing)
+    and not is_taken_over(lane, at, @gap)
 }
 
 // Returns the times when anything snapped, in order.

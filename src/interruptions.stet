@@ -23,7 +23,7 @@ pub fn is_cut(lane: Lane, at: Size, gap: Int) -> Bool {
 
 // Returns whether there's a fade `at`, and it was cut with somewhere further to go. One that
 // reached full or out had finished.
-fn is_taken_over(lane: Lane, at: Int, gap: Int) -> Bool {
+pub fn is_taken_over(lane: Lane, at: Int, gap: Int) -> Bool {
   lane.fades.get(at) is some(fade) and fade.to != fade.limit() and is_cut(lane, at, gap)
 }
 

@@ -263,3 +263,8 @@ test "any run of early GOs comes back as written, though one channel never rests
     channels: [0],
   })
 }
+
+test "a fade that finishes doesn't take the length of one that was cut just before its end" {
+  written = pair([149, 0, 0], (1030, 1000, 249, 255), (2007, 1000, 178, 255), 30, true)
+  expect recovered(written.frames()).cues[0].parts == written.show().cues[0].parts
+}
