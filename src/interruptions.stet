@@ -2,11 +2,13 @@
 //
 // In each of these functions, `gap` is the usual time between frames.
 
+import ./cues { ChannelFade }
 import ./fade { Fade }
 import ./lane { Lane, Plan }
-import ./line { round_times }
+import ./line { Starts, exact_starts, round_times }
 import ./peaks { try_peak }
 import ./show { Interruption, Millis, Source }
+import ./targets { likely_target }
 
 // Returns how far apart the end of one fade and the start of the next may seem, when they're really
 // the same moment.
@@ -77,20 +79,6 @@ fn crossing_time(fade: Fade, next: Fade) -> Int? {
   next.start + (try offset.to_int(fade.start - next.start + 1, next.duration - 1))
 }
 
-// Returns where a cut fade would be after `elapsed`, at the given slope.
-fn projected_level(fade: Fade, per_milli: F64, elapsed: Int) -> u8 {
-  level = u8((F64(fade.from) + per_milli * F64(elapsed)).round().to_int_clamped(0, 255))
-
-  // An error of one level at the cut grows with the distance. Within that, full and out are
-  // likeliest.
-  limit = fade.limit()
-  if (Int(limit) - Int(level)).abs() <= (elapsed + fade.duration / 2) / fade.duration {
-    limit
-  } else {
-    level
-  }
-}
-
 // Rounds a new duration for `fade`, by no more than it's in doubt.
 fn tidied(duration: Int, fade: Fade) -> Int {
   doubt = fade.level_time() + 2
@@ -99,12 +87,12 @@ fn tidied(duration: Int, fade: Fade) -> Int {
 }
 
 // Returns the fades that ran to their end, by their start.
-fn find_finished(lanes: [Lane], gap: Int) -> Map<Int, List<Fade>> {
-  var finished = Map<Int, List<Fade>>()
-  for lane in lanes {
+fn find_finished(lanes: [Lane], gap: Int) -> Map<Int, List<ChannelFade>> {
+  var finished = Map<Int, List<ChannelFade>>()
+  for channel, lane in lanes {
     for at, fade in lane.fades {
       if fade.duration > 0 and not is_cut(lane, at, gap) {
-        finished.get_or_insert(fade.start, []).push(fade)
+        finished.get_or_insert(fade.start, []).push(ChannelFade { channel, fade })
       }
     }
   }
@@ -116,41 +104,29 @@ fn find_finished(lanes: [Lane], gap: Int) -> Map<Int, List<Fade>> {
 // gives it that time, and the target that it was heading for.
 pub fn extend_cut_fades(edit lanes: [Lane], gap: Int) {
   finished = find_finished(lanes, gap)
-  for edit lane in lanes {
-    for at in 0..lane.fades.size {
-      if not is_cut(lane, at, gap) { continue }
+  for channel in 0..lanes.size {
+    for at in 0..lanes[channel].fades.size {
+      if not is_cut(lanes[channel], at, gap) { continue }
 
-      siblings = finished.get(lane.fades[at].start) else continue
-      for plan in longer_plans(lane, at, siblings, gap) {
-        if lane.try_plans(at, [plan]) { break }
+      siblings = finished.get(lanes[channel].fades[at].start) else continue
+      for plan in longer_plans(lanes, channel, at, siblings, gap) {
+        if lanes[channel].try_plans(at, [plan]) { break }
       }
     }
   }
 }
 
-// Measures a cut fade's slope by least squares, from the steps that it showed in full. Its own
-// slope may have been bent by as much as the tolerance, and that error would grow with the
-// distance.
-fn recorded_slope(lane: Lane, at: Size) -> F64 {
-  (fade, cut) = (lane.fades[at], lane.fades[at + 1].start)
-  first = lane.plateaus.partition_point(plateau => plateau.first <= fade.start)
-  unfinished = lane.plateaus.partition_point(plateau => plateau.first < cut) - 1
-  if unfinished - first < 2 { return fade.slope() }
-
-  // The line isn't tied to the fade's start, as a console that rounds down would then tilt it.
-  points = lane.plateaus[first..unfinished].map(plateau => {
-    (F64(plateau.first + plateau.last - 2 * fade.start) / 2.0, F64(plateau.level))
-  })
-
-  mean_time = points.sum(point => point.0) / F64(points.size)
-  spread = points.sum(((time, _)) => (time - mean_time).powi(2))
-  points.sum(((time, level)) => (time - mean_time) * level) / spread
-}
-
 // Returns what the fade `at` may have been meant to do, likeliest first.
-fn longer_plans(lane: Lane, at: Size, siblings: [Fade], gap: Int) -> List<Plan> {
+fn longer_plans(
+  lanes: [Lane],
+  channel: Size,
+  at: Size,
+  siblings: [ChannelFade],
+  gap: Int,
+) -> List<Plan> {
+  lane = lanes[channel]
   (fade, next) = (lane.fades[at], lane.fades[at + 1])
-  times = longer_times(fade, next, siblings, gap)
+  times = longer_times(fade, next, siblings.map(each => each.fade), gap)
 
   // One that reached full or out had nowhere further to go.
   if fade.to == fade.limit() {
@@ -159,12 +135,22 @@ fn longer_plans(lane: Lane, at: Size, siblings: [Fade], gap: Int) -> List<Plan> 
       .map(duration => Plan { start: fade.start, duration, to: fade.to })
   }
 
-  per_milli = recorded_slope(lane, at)
+  starts = if is_taken_over(lane, at - 1, gap) { none } else { cue_starts(lanes, siblings, gap) }
   times.map(duration => Plan {
     start: fade.start,
     duration,
-    to: projected_level(fade, per_milli, duration),
+    to: likely_target(lane, at, duration, starts),
   })
+}
+
+// Returns when a cue may have begun, going by the steepest of its fades that finished.
+fn cue_starts(lanes: [Lane], siblings: [ChannelFade], gap: Int) -> Starts? {
+  steepest = try siblings.min_by(each => each.fade.level_time())
+  (lane, fade) = (lanes[steepest.channel], steepest.fade)
+
+  // One that took over may have set out from between two levels.
+  if is_taken_over(lane, (try lane.fade_starting(fade.start)) - 1, gap) { return none }
+  exact_starts(lane, fade, fade.end())
 }
 
 // Returns how long `fade` may have been meant to take before `next` cut it, likeliest first.
@@ -198,7 +184,7 @@ pub fn list(lanes: [Lane], sources: [List<Source?>], gap: Int) -> List<Interrupt
       next = lane.fades[at + 1]
       follows_on = next.start >= fade.end() - blur(fade, next, gap)
         and finished.get(fade.start) is some(siblings)
-        and siblings.any(sibling => sibling.duration == fade.duration)
+        and siblings.any(sibling => sibling.fade.duration == fade.duration)
       if follows_on { continue }
 
       // A chase's steps often run into each other, and that's just how it goes.

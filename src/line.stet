@@ -63,6 +63,36 @@ pub fn fit_between(plateaus: [Plateau], from: u8, to: u8) -> Fade? {
   }) else fades.first()
 }
 
+// A fade has to start after one time, and no later than another.
+pub data Starts { after: F64, by: F64 }
+
+// Returns whether some whole millisecond is among both.
+pub fn Starts.overlaps(self, other: Starts) -> Bool {
+  min(@by, other.by).floor() > max(@after, other.after)
+}
+
+// Returns the starts from which `fade` would give exactly the levels of its frames before `until`.
+pub fn exact_starts(lane: Lane, fade: Fade, until: Int) -> Starts? {
+  (direction, height) = (if fade.is_rising() { 1 } else { -1 }, fade.height())
+  var gates = Gates { origin: fade.start, passed: [], ahead: [] }
+  for plateau in lane.plateaus[lane.plateaus.partition_point(each => each.last < fade.start)..] {
+    if plateau.first >= until { break }
+
+    // The first and the last plateau may be shared with the fades before and after this one.
+    steps = (Int(plateau.level) - Int(fade.from)) * direction
+    fewest = if plateau.first > fade.start { steps } else { 0 }
+    most = if plateau.last < until { steps } else { height }
+    if fewest > height { return none }
+    gates.add(plateau.first, plateau.last, fewest, most, height)
+  }
+
+  if gates.passed.is_empty() or gates.ahead.is_empty() { return none }
+
+  (after, by) = gates.starts(fade.duration)
+  if after > by + float_error { return none }
+  Starts { after: F64(fade.start) + after - float_error, by: F64(fade.start) + by + float_error }
+}
+
 // Returns the shortest and the longest time in which a fade from the first plateau to the last
 // would give exactly their levels.
 pub fn exact_durations(plateaus: [Plateau]) -> (Int, Int)? {

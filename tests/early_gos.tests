@@ -268,3 +268,11 @@ test "a fade that finishes doesn't take the length of one that was cut just befo
   written = pair([149, 0, 0], (1030, 1000, 249, 255), (2007, 1000, 178, 255), 30, true)
   expect recovered(written.frames()).cues[0].parts == written.show().cues[0].parts
 }
+
+test "a target is the one that the frames show, even if it's near full or the fade was cut early" {
+  each(
+    pair([216, 30, 200], (1006, 10_000, 255, 249), (2354, 2000, 0, 0), 32, true),
+    pair([29, 255, 124], (1039, 15_000, 0, 4), (3026, 100, 0, 4), 31, false),
+    pair([0, 0, 112], (1005, 1000, 22, 255), (1128, 0, 0, 187), 33, false),
+  ).expect_as_written()
+}
