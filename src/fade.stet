@@ -24,6 +24,9 @@ pub fn Fade.level_time(self) -> Int { Int(@duration).ceil_div(max(@height(), 1))
 // Returns the change in level in each millisecond. The fade can't be a snap.
 pub fn Fade.slope(self) -> F64 { (F64(@to) - F64(@from)) / F64(@duration) }
 
+// Returns when the fade first shows its target.
+pub fn Fade.arrival(self) -> Int { @end() - @duration / max(2 * @height(), 1) }
+
 // Says that `whole` is the nearest whole number to a fraction, or the greater of two that tie.
 spec fn is_nearest(whole: Int, numerator: Int, denominator: Int) -> Bool {
   -denominator < 2 * (whole * denominator - numerator) <= denominator

@@ -171,6 +171,19 @@ fn longer_times(fade: Fade, next: Fade, siblings: [Fade], gap: Int) -> List<Mill
   ranked.map(vote => vote.key.2)
 }
 
+// Returns whether the fade `at`, which was cut, had as good as ended.
+fn had_ended(lane: Lane, at: Size, gap: Int) -> Bool {
+  (fade, next) = (lane.fades[at], lane.fades[at + 1])
+
+  // A snap that shows before the fade's end may have come just after the frame before.
+  is_early_snap = next.duration == 0 and next.start < fade.arrival()
+  reached = if is_early_snap { fade.level(next.start - gap) } else { next.from }
+
+  // The level at the cut may be out by the tolerance, and the estimated target by one more.
+  next.start >= fade.end() - blur(fade, next, gap)
+    and (Int(fade.to) - Int(reached)).abs() <= max(Int(lane.tolerance), 2) + 1
+}
+
 // Returns the interruptions, in order. `sources` says where each lane's fades came from.
 pub fn list(lanes: [Lane], sources: [List<Source?>], gap: Int) -> List<Interruption> {
   finished = find_finished(lanes, gap)
@@ -182,7 +195,7 @@ pub fn list(lanes: [Lane], sources: [List<Source?>], gap: Int) -> List<Interrupt
 
       // If the rest of its part ended at that moment too, the next cue just followed on.
       next = lane.fades[at + 1]
-      follows_on = next.start >= fade.end() - blur(fade, next, gap)
+      follows_on = had_ended(lane, at, gap)
         and finished.get(fade.start) is some(siblings)
         and siblings.any(sibling => sibling.fade.duration == fade.duration)
       if follows_on { continue }

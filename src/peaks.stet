@@ -18,7 +18,7 @@ pub fn try_peak(edit lane: Lane, at: Size, gap: Int) -> Bool {
 
   // Either end may be out by a level, so they can seem to overlap. Then they meet halfway.
   if into.end() - out.start > into.level_time() + out.level_time() { return false }
-  overlap = if out.start < arrival(into) { into.end() - out.start } else { 0 }
+  overlap = if out.start < into.arrival() { into.end() - out.start } else { 0 }
   (end, turn) = (into.end() - overlap / 2, out.start + overlap - overlap / 2)
 
   // A console that rounds down makes both fades seem nearer to the peak, so one with a round time
@@ -29,7 +29,7 @@ pub fn try_peak(edit lane: Lane, at: Size, gap: Int) -> Bool {
   time_in = if may_move and is_round(into) { Int(into.duration) } else { end - into.start }
   time_out = if may_move and is_round(out) { Int(out.duration) } else { out.end() - turn }
 
-  earliest = min(lane.fades.get(at - 1).map(arrival) else 0, lane.fades[at].start)
+  earliest = min(lane.fades.get(at - 1)?.arrival() else 0, lane.fades[at].start)
   start = max(end - time_in, earliest)
   lane.try_plans(at, [
     Plan { start, duration: if is_round(into) { time_in } else { end - start }, to: into.to },
@@ -88,9 +88,6 @@ fn time_at(fade: Fade, level: u8) -> Int {
   height = max(fade.height(), 1)
   fade.start + (2 * steps * fade.duration + height).floor_div(2 * height)
 }
-
-// Returns when a fade first shows its target.
-fn arrival(fade: Fade) -> Int { fade.end() - fade.duration / max(2 * fade.height(), 1) }
 
 fn find_level(plateaus: [Plateau], begin: Size, level: u8) -> Size? {
   begin + (try plateaus[begin..].find_where(plateau => plateau.level == level))

@@ -276,3 +276,19 @@ test "a target is the one that the frames show, even if it's near full or the fa
     pair([0, 0, 112], (1005, 1000, 22, 255), (1128, 0, 0, 187), 33, false),
   ).expect_as_written()
 }
+
+test "a fast fade that's cut a frame or two before its end is interrupted" {
+  each(
+    pair([122, 0, 69], (1009, 1000, 255, 214), (1978, 1000, 0, 12), 29, true),
+    pair([32, 35, 255], (1036, 1000, 101, 164), (1997, 0, 0, 0), 30, true),
+  ).expect_as_written()
+}
+
+test "a snap that follows on as a fast fade ends isn't an interruption, wherever the frames fall" {
+  time = each(1000..1033)
+  written = pair([0, 0, 0], (time, 1000, 200, 255), (time + 1000, 0, 0, 255), 33, true)
+  found = recovered(written.frames())
+  written.expect_first_cue(found)
+  written.expect_second_cue(found)
+  expect found.interruptions.is_empty()
+}
