@@ -63,6 +63,16 @@ pub fn fit_between(plateaus: [Plateau], from: u8, to: u8) -> Fade? {
   }) else fades.first()
 }
 
+// Returns whether some fade from the first plateau to the last would give exactly their levels, or
+// miss them by less than a millisecond.
+pub fn is_straight(plateaus: [Plateau]) -> Bool {
+  if plateaus.size < 3 { return true }
+
+  goal = plateaus[plateaus.size - 1]
+  gates = gates_between(plateaus, plateaus[0].level, goal.level) else return false
+  gates.room(gates.best_duration(goal)) > -1.0
+}
+
 // A fade has to start after one time, and no later than another.
 pub data Starts { after: F64, by: F64 }
 

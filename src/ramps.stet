@@ -5,13 +5,16 @@
 
 import ./fade { Fade }
 import ./lane { Lane, Plateau, level_count }
-import ./line { clear_height, fit_line }
+import ./line { clear_height, fit_line, is_straight }
+
+// How many plateaus past a corner a cut may fall, if the corner is a gentle one.
+const corner_reach = 10
 
 // A fade, and the plateau that it leaves. If its two levels are the same, no fade is needed there.
 type Piece { begin: Size, fade: Fade }
 
 pub fn fit_ramps(lane: Lane) -> List<Fade> {
-  var pieces = List<Piece>(), begin = 0
+  var pieces = List<Piece>(), begin = 0, furthest = 0
   for turn in find_turns(lane.plateaus, lane.tolerance) {
     first_of_leg = pieces.size
     var ends: List<Int> = [turn]
@@ -19,8 +22,16 @@ pub fn fit_ramps(lane: Lane) -> List<Fade> {
       if fit_piece(lane, pieces, begin, end) is some(piece) {
         pieces.push(piece)
         join_last_pieces(lane, edit pieces, first_of_leg, end)
-        begin = end
-        ends.pop()
+
+        // A cut is only moved once, or the next piece could join this one and move it back forever.
+        begin = if furthest < end < turn {
+          end_at_corner(lane, edit pieces, end, turn)
+        } else {
+          end
+        }
+
+        furthest = max(furthest, end)
+        while ends.last() is some(next) and next <= max(begin, end) { ends.pop() }
       } else {
         ends.push(begin + find_cut(lane.plateaus[begin..=end]))
       }
@@ -86,6 +97,41 @@ fn ends_in_snap(plateaus: [Plateau], before: [Piece], begin: Size, end: Size) ->
 }
 
 fn distance(a: Plateau, b: Plateau) -> Int { (Int(a.level) - Int(b.level)).abs() }
+
+// The tolerance lets a piece end a few levels from a corner, which bends both it and the next. This
+// ends the last piece where the frames leave its line, and returns the plateau that it reaches.
+fn end_at_corner(lane: Lane, edit pieces: List<Piece>, end: Size, turn: Size) -> Size {
+  kept = pieces.size - 1
+  Piece { begin, fade } = pieces[kept]
+  if fade.duration == 0 or fade.height() < clear_height { return end }
+  if not changes_speed(fade, lane.plateaus[end..=turn]) { return end }
+
+  corner = begin + (find_corner(lane.plateaus[begin..=turn], end - begin) else return end)
+  if corner != end {
+    pieces[kept] = fit_piece(lane, pieces[..kept], begin, corner) else return end
+  }
+
+  corner
+}
+
+// Returns whether the channel goes on from `fade` much faster or slower.
+fn changes_speed(fade: Fade, onward: [Plateau]) -> Bool {
+  (first, last) = (onward[0], onward[min(2 * corner_reach, onward.size - 1)])
+  ratio = F64(distance(first, last)) / F64(last.first - first.first) / fade.slope().abs()
+  not 0.7 < ratio < 1.4
+}
+
+// Returns the inner plateau near `cut` at which one straight line gives way to another. A curve has
+// none.
+fn find_corner(plateaus: [Plateau], cut: Int) -> Size? {
+  var corner = if is_straight(plateaus[..=cut]) { cut } else { max(cut - corner_reach, 1) }
+  if corner < cut and not is_straight(plateaus[..=corner]) { return none }
+  while corner + 2 < plateaus.size and is_straight(plateaus[..=corner + 1]) { corner += 1 }
+
+  is_clear = distance(plateaus[0], plateaus[corner]) >= clear_height
+    and is_straight(plateaus[corner + 1..].first_items(2 * corner_reach))
+  if is_clear { corner } else { none }
+}
 
 // A cut may have fallen in the middle of a fade, and this mends it.
 fn join_last_pieces(lane: Lane, edit pieces: List<Piece>, first_of_leg: Size, end: Size) {

@@ -292,3 +292,10 @@ test "a snap that follows on as a fast fade ends isn't an interruption, wherever
   written.expect_second_cue(found)
   expect found.interruptions.is_empty()
 }
+
+test "a fade that's hurried or slowed is cut at its corner, and not where the tolerance runs out" {
+  each(
+    pair([255, 255, 0], (1015, 10_000, 55, 0), (2002, 15_000, 46, 233), 25, false),
+    pair([187, 188, 147], (1034, 2000, 0, 122), (2806, 2000, 97, 255), 28, false),
+  ).expect_as_written()
+}
