@@ -141,11 +141,11 @@ fn Lane.replan(self, at: Size, plans: [Plan]) -> List<Fade>? {
   if @accepts(running, since, last_time) { replacements } else { none }
 }
 
-// Replaces a fade with a snap at each of the next two changes of level, if the level between them
-// was steady and the lane then still replays its recording.
+// Replaces a fade of two levels with a snap at each of its steps, if the level between them was
+// steady and the lane then still replays its recording.
 pub fn Lane.try_as_two_snaps(edit self, at: Size) {
   fade = @fades[at]
-  next = @plateaus.partition_point(plateau => plateau.first <= fade.start)
+  next = @plateaus.partition_point(plateau => plateau.first <= fade.start + fade.duration / 2) - 1
   steps = @plateaus.slice(next, next + 2) else return
   if steps[0].steady_from > steps[0].steady_to { return }
 

@@ -175,10 +175,19 @@ fn fit_gates(lane: Lane, plateaus: [Plateau], gates: Gates, from: u8, earliest: 
   // With no gate ahead, nothing says when the fade began.
   if gates.ahead.is_empty() { return none }
 
-  best = gates.best_duration(plateaus[plateaus.size - 1])
+  goal = plateaus[plateaus.size - 1]
+  (best, height) = (gates.best_duration(goal), (Int(goal.level) - Int(from)).abs())
   first_fit(lane, plateaus, gates, from, earliest, gates.round_durations(best))
     else first_fit(lane, plateaus, gates, from, earliest, gates.nearest_durations(best))
     else first_fit(lane, plateaus, gates, from, earliest, gates.sliver_durations(best))
+    else first_fit(
+      lane,
+      plateaus,
+      gates,
+      from,
+      earliest,
+      gates.late_durations(best, height, earliest),
+    )
 }
 
 fn first_fit(
@@ -287,6 +296,18 @@ fn Gates.sliver_durations(self, best: Int) -> List<Millis> {
     .filled_by(2 * sliver_reach + 1, at => best - sliver_reach + at)
     .filter_map(duration => Millis.of(duration))
     .filter(duration => duration > 0 and @miss(duration) < float_error)
+}
+
+// A fade that takes over may set out from between two levels, and its line then passes the nearer
+// one before `earliest`. This returns the duration that starts there and still arrives in time.
+fn Gates.late_durations(self, best: Int, height: Int, earliest: Int) -> List<Millis> {
+  if height < clear_height or @room(best) <= -1.0 { return [] }
+
+  // A fade shows its target half a level before its end.
+  start = @origin + @best_start(best)
+  arrival = start + best - best / (2 * height) - 1
+  if not start < earliest < arrival { return [] }
+  [(arrival - earliest) * 2 * height / (2 * height - 1)].filter_map(duration => Millis.of(duration))
 }
 
 fn Gates.nearly_as_good(self, choices: [Int], best: Int) -> List<Millis> {

@@ -63,8 +63,11 @@ fn find_turns(plateaus: [Plateau], tolerance: u8) -> List<Size> {
 fn fit_piece(lane: Lane, before: [Piece], begin: Size, end: Size) -> Piece? {
   (first, goal) = (lane.plateaus[begin], lane.plateaus[end])
   from = before.last()?.fade.to else lane.opening()
+
+  // The piece before may have arrived between two frames, and this one may set out at once.
   earliest = if before.last() is some(piece) {
-    max(first.first, piece.fade.start + 1)
+    arrival = piece.fade.arrival().clamp(lane.plateaus[begin - 1].last + 1, first.first)
+    max(arrival, piece.fade.start + 1)
   } else {
     first.first
   }

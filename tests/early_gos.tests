@@ -299,3 +299,10 @@ test "a fade that's hurried or slowed is cut at its corner, and not where the to
     pair([187, 188, 147], (1034, 2000, 0, 122), (2806, 2000, 97, 255), 28, false),
   ).expect_as_written()
 }
+
+test "a slow fade that sets out between two frames of a fast one keeps its end" {
+  each(
+    pair([0, 59, 0], (1033, 3000, 255, 255), (1687, 15_000, 210, 70), 28, false),
+    pair([227, 0, 177], (1018, 1000, 255, 255), (1265, 15_000, 255, 111), 27, true),
+  ).expect_as_written()
+}
