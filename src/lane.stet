@@ -38,8 +38,11 @@ pub fn Lane.new(kind: ChannelKind, times: [Millis], levels: [u8], settings: Sett
     while end < levels.size and levels[end] == levels[begin] { end += 1 }
 
     (first, last) = (Int(times[begin]), Int(times[end - 1]))
-    steady_from = if begin > 0 { max(first, times[begin - 1] + settings.settle + 1) } else { first }
-    steady_to = if end < times.size { min(last, times[end] - settings.settle - 1) } else { last }
+    (steady_from, steady_to) = frames_within(
+      times[begin..end],
+      if begin > 0 { times[begin - 1] + settings.settle + 1 } else { first },
+      if end < times.size { times[end] - settings.settle - 1 } else { last },
+    )
     has_inner_frames = end - begin > 2
     plateaus.push(Plateau {
       level: levels[begin],
@@ -55,6 +58,15 @@ pub fn Lane.new(kind: ChannelKind, times: [Millis], levels: [u8], settings: Sett
 
   tolerance = if kind == :selector { 0 } else { settings.tolerance }
   Lane { kind, tolerance, plateaus, fades: [] }
+}
+
+// Returns the first and the last of `times` from `since` to `until`, or else an empty range.
+fn frames_within(times: [Millis], since: Int, until: Int) -> (Int, Int) {
+  if since > until { return (since, until) }
+
+  first = times.get(times.partition_point(time => time < since)) else return (since, since - 1)
+  last = times.get(times.partition_point(time => time <= until) - 1) else return (until + 1, until)
+  (first, last)
 }
 
 pub fn Lane.opening(self) -> u8 { @plateaus[0].level }

@@ -306,3 +306,7 @@ test "a slow fade that sets out between two frames of a fast one keeps its end" 
     pair([227, 0, 177], (1018, 1000, 255, 255), (1265, 15_000, 255, 111), 27, true),
   ).expect_as_written()
 }
+
+test "a slow fade from between two levels is only held to the frames that are steady" {
+  pair([64, 0, 149], (1031, 10_000, 255, 255), (7917, 15_000, 201, 9), 25, true).expect_as_written()
+}
