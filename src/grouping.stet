@@ -29,9 +29,11 @@ type Groups {
   members: Map<Int, List<(Size, Size)>> = Map(),
 }
 
-// `gap` is the usual time between frames.
-pub fn group_fades(edit lanes: [Lane], times: [Millis], gap: Int) {
+// `known_starts` are times when some cue is known to have begun, and `gap` is the usual time
+// between frames.
+pub fn group_fades(edit lanes: [Lane], times: [Millis], known_starts: [Int], gap: Int) {
   var groups = Groups { gap, snap_times: find_snap_times(lanes, times) }
+  for start in known_starts { _ = groups.starts.add(start) }
 
   // Any two steps lie on a line, so they're only believed to be a fade if another began with them.
   var doubtful = List<(Size, Size)>()

@@ -10,6 +10,10 @@ import ./peaks { try_peak }
 import ./show { Interruption, Millis, Source }
 import ./targets { likely_target }
 
+// How far from a cue's likeliest start another is looked for, in milliseconds. Each is tried in
+// turn, and this is more than a frame on any usual console.
+const max_shift = 40
+
 // Returns how far apart the end of one fade and the start of the next may seem, when they're really
 // the same moment.
 fn blur(fade: Fade, next: Fade, gap: Int) -> Int {
@@ -53,7 +57,7 @@ pub fn sharpen_corners(edit lane: Lane, gap: Int) {
 
 // Ends the fade `at` at `time` and starts the next one there, to last for `duration`, if the lane
 // then still replays. Neither may be a snap.
-fn try_corner(edit lane: Lane, at: Size, time: Int, duration: Int) -> Bool {
+pub fn try_corner(edit lane: Lane, at: Size, time: Int, duration: Int) -> Bool {
   (fade, next) = (lane.fades[at], lane.fades[at + 1])
 
   // An error in the time makes the least difference to the gentler line.
@@ -70,7 +74,7 @@ fn try_corner(edit lane: Lane, at: Size, time: Int, duration: Int) -> Bool {
 }
 
 // Returns none if either is a snap, or the lines don't cross while the fades are running.
-fn crossing_time(fade: Fade, next: Fade) -> Int? {
+pub fn crossing_time(fade: Fade, next: Fade) -> Int? {
   if fade.duration == 0 or next.duration == 0 { return none }
 
   elapsed = F64(next.start - fade.start)
@@ -80,10 +84,19 @@ fn crossing_time(fade: Fade, next: Fade) -> Int? {
 }
 
 // Rounds a new duration for `fade`, by no more than it's in doubt.
-fn tidied(duration: Int, fade: Fade) -> Int {
+pub fn tidied(duration: Int, fade: Fade) -> Int {
   doubt = fade.level_time() + 2
   round_times(duration).first_where(time => time > 0 and (time - duration).abs() <= doubt)
     else duration
+}
+
+// Returns the starts that a cue may really have had, if it seems to begin at `start`, likeliest
+// first.
+pub fn possible_starts(start: Int, doubt: Int) -> List<Int> { nearby(start, min(doubt, max_shift)) }
+
+// Returns `middle` and the numbers within `reach` of it, nearest first.
+fn nearby(middle: Int, reach: Int) -> List<Int> {
+  List.filled_by(2 * reach + 1, at => middle + if at % 2 == 0 { at / 2 } else { -at / 2 - 1 })
 }
 
 // Returns the fades that ran to their end, by their start.

@@ -9,6 +9,7 @@ import ./ramps { fit_ramps }
 import ./recording { Recording }
 import ./settings { Settings }
 import ./show { Millis, Part, Show, Source }
+import ./takeovers { align_takeovers }
 
 pub fn find_show(recording: Recording, settings: Settings) -> Show {
   require not recording.times.is_empty()
@@ -24,7 +25,8 @@ pub fn find_show(recording: Recording, settings: Settings) -> Show {
 
   gap = usual_gap(recording.times)
   for edit lane in lanes { interruptions.sharpen_corners(edit lane, gap) }
-  group_fades(edit lanes, recording.times, gap)
+  known_starts = align_takeovers(edit lanes, gap)
+  group_fades(edit lanes, recording.times, known_starts, gap)
   interruptions.extend_cut_fades(edit lanes, gap)
   found_chases = find_chases(edit lanes, gap)
 

@@ -310,3 +310,14 @@ test "a slow fade that sets out between two frames of a fast one keeps its end" 
 test "a slow fade from between two levels is only held to the frames that are steady" {
   pair([64, 0, 149], (1031, 10_000, 255, 255), (7917, 15_000, 201, 9), 25, true).expect_as_written()
 }
+
+test "a gentle takeover begins with the channel of its cue that began from rest" {
+  each(
+    pair([0, 107, 66], (1009, 15_000, 120, 255), (3700, 3000, 202, 24), 23, false),
+    pair([0, 43, 0], (1036, 15_000, 56, 152), (4950, 10_000, 42, 28), 25, false),
+    // Channel 2 is so gentle that it could pass for part of the first cue.
+    pair([255, 255, 236], (1022, 1000, 7, 85), (1255, 10_000, 255, 194), 33, true),
+    // Channel 2 seems to begin a millisecond late, which would miss a steady level of channel 1.
+    pair([92, 255, 255], (1010, 3000, 69, 31), (1995, 19_200, 217, 155), 29, true),
+  ).expect_as_written()
+}
