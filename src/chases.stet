@@ -161,7 +161,7 @@ fn common_start(slots: [Slot], models: [ChannelFade], shift: Int, lanes: [Lane])
   nudges.flat_map(nudge => starts.map(start => start + nudge)).first_where(start => {
     for at, slot in slots {
       index = slot.shifted(shift) else continue
-      if not lanes[slot.repeat.channel].allows(index, plan_of(models[at], start)) { return false }
+      if not lanes[slot.repeat.channel].allows(index, [plan_of(models[at], start)]) { return false }
     }
 
     true

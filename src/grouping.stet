@@ -100,7 +100,7 @@ fn Groups.draw_in(edit self, edit lanes: [Lane], fade: Fade) {
   can_move = members.all(((channel, at)) => {
     (lane, member) = (lanes[channel], lanes[channel].fades[at])
     member.duration == near.duration
-      and lane.allows(at, Plan { start: fade.start, duration: fade.duration, to: member.to })
+      and lane.allows(at, [Plan { start: fade.start, duration: fade.duration, to: member.to }])
       and lane.plateaus_of(member) is some(plateaus)
       and not rules_out(plateaus, fade.duration, 1)
   })

@@ -116,17 +116,30 @@ fn find_finished(lanes: [Lane], gap: Int) -> Map<Int, List<ChannelFade>> {
 // If other channels of its cue ran to their end, a fade that was cut probably had their time. This
 // gives it that time, and the target that it was heading for.
 pub fn extend_cut_fades(edit lanes: [Lane], gap: Int) {
-  finished = find_finished(lanes, gap)
+  var finished = find_finished(lanes, gap)
   for channel in 0..lanes.size {
     for at in 0..lanes[channel].fades.size {
       if not is_cut(lanes[channel], at, gap) { continue }
 
       siblings = finished.get(lanes[channel].fades[at].start) else continue
-      for plan in longer_plans(lanes, channel, at, siblings, gap) {
-        if lanes[channel].try_plans(at, [plan]) { break }
+      plans = longer_plans(lanes, channel, at, siblings, gap)
+      if plans.is_empty() or try_any(edit lanes[channel], at, plans) { continue }
+
+      (before, start) = try_moving_a_cue(edit lanes, channel, at, plans[0], gap) else continue
+      for each in finished.swap_remove(before) else [] {
+        finished.get_or_insert(start, [])
+          .push(ChannelFade { ..each, fade: Fade { ..each.fade, start } })
       }
     }
   }
+}
+
+fn try_any(edit lane: Lane, at: Size, plans: [Plan]) -> Bool {
+  for plan in plans {
+    if lane.try_plans(at, [plan]) { return true }
+  }
+
+  false
 }
 
 // Returns what the fade `at` may have been meant to do, likeliest first.
@@ -149,10 +162,11 @@ fn longer_plans(
   }
 
   starts = if is_taken_over(lane, at - 1, gap) { none } else { cue_starts(lanes, siblings, gap) }
-  times.map(duration => Plan {
-    start: fade.start,
-    duration,
-    to: likely_target(lane, at, duration, starts),
+  times.flat_map(duration => {
+    // The next fade may have to set out from one exact level, and the target decides that.
+    target = Int(likely_target(lane, at, duration, starts))
+    levels = nearby(target, 2).filter_map(level => u8.of(level))
+    levels.map(to => Plan { start: fade.start, duration, to })
   })
 }
 
@@ -183,6 +197,55 @@ fn longer_times(fade: Fade, next: Fade, siblings: [Fade], gap: Int) -> List<Mill
   ranked = votes.entry_list().sorted_by(vote => (vote.key.0, vote.key.1, -vote.value))
   ranked.map(vote => vote.key.2)
 }
+
+// A cue's start is only known to within a frame, so `plan` may leave the channel at the wrong level
+// for the next fade. This gives the plan to the fade `at` by moving one of their two cues, and
+// returns that cue's start before and after. If no move suits all of its channels, it changes
+// nothing.
+fn try_moving_a_cue(
+  edit lanes: [Lane],
+  channel: Size,
+  at: Size,
+  plan: Plan,
+  gap: Int,
+) -> (Int, Int)? {
+  next = lanes[channel].fades[at + 1]
+  for before in [next.start, plan.start] {
+    for start in possible_starts(before, gap) {
+      plans = if before == next.start {
+        [plan, moved(next, start)]
+      } else {
+        [Plan { ..plan, start }, moved(next, next.start)]
+      }
+
+      if not lanes[channel].allows(at, plans) { continue }
+      if not others_can_move(lanes, channel, before, start) { continue }
+
+      _ = lanes[channel].try_plans(at, plans)
+      for edit lane in lanes {
+        index = lane.fade_starting(before) else continue
+        _ = lane.try_plans(index, [moved(lane.fades[index], start)])
+      }
+
+      return (before, start)
+    }
+  }
+
+  none
+}
+
+fn others_can_move(lanes: [Lane], channel: Size, before: Int, start: Int) -> Bool {
+  for other, lane in lanes {
+    index = lane.fade_starting(before) else continue
+    if other != channel and not lane.allows(index, [moved(lane.fades[index], start)]) {
+      return false
+    }
+  }
+
+  true
+}
+
+fn moved(fade: Fade, start: Int) -> Plan { Plan { start, duration: fade.duration, to: fade.to } }
 
 // Returns whether the fade `at`, which was cut, had as good as ended.
 fn had_ended(lane: Lane, at: Size, gap: Int) -> Bool {

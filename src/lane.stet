@@ -125,8 +125,8 @@ pub fn Lane.try_plans(edit self, at: Size, plans: [Plan]) -> Bool {
   true
 }
 
-// Returns whether `try_plans` would take this plan for the fade `at`.
-pub fn Lane.allows(self, at: Size, plan: Plan) -> Bool { @replan(at, [plan]) is not none }
+// Returns whether `try_plans` would take these plans.
+pub fn Lane.allows(self, at: Size, plans: [Plan]) -> Bool { @replan(at, plans) is not none }
 
 fn Lane.replan(self, at: Size, plans: [Plan]) -> List<Fade>? {
   (first_time, last_time) = (@plateaus[0].first, @plateaus[@plateaus.size - 1].last)

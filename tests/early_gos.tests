@@ -321,3 +321,13 @@ test "a gentle takeover begins with the channel of its cue that began from rest"
     pair([92, 255, 255], (1010, 3000, 69, 31), (1995, 19_200, 217, 155), 29, true),
   ).expect_as_written()
 }
+
+test "a cue is moved a little, if the fade that's cut would otherwise hand on the wrong level" {
+  uneven = pair([255, 255, 215], (1026, 2000, 129, 0), (1234, 15_000, 255, 255), 33, true)
+  each(
+    pair([108, 81, 0], (1008, 2000, 0, 6), (2369, 15_000, 0, 116), 27, false),
+    pair([255, 212, 90], (1012, 2000, 95, 4), (2815, 100, 220, 0), 30, true),
+    // The second cue's steady levels fix its start, so it's the first that has to move.
+    Pair { ..uneven, gaps: [25, 33, 30, 31, 33, 24, 31] },
+  ).expect_as_written()
+}
