@@ -24,7 +24,15 @@ fn blur(fade: Fade, next: Fade, gap: Int) -> Int {
 pub fn is_cut(lane: Lane, at: Size, gap: Int) -> Bool {
   fade = lane.fades[at]
   next = lane.fades.get(at + 1) else return false
-  fade.duration > 0 and next.start <= fade.end() + blur(fade, next, gap)
+  (rest, doubt) = (next.start - fade.end(), blur(fade, next, gap))
+  if fade.duration == 0 or rest > 2 * doubt { return false }
+  if rest <= doubt { return true }
+
+  // Rounding may have made the fade end early, but its last step is then no longer than the others.
+  last = lane.plateaus.partition_point(plateau => plateau.first < next.start) - 1
+  lane.plateaus.get(last) is some(step)
+    and step.level == fade.to
+    and next.start - step.first <= fade.level_time() + gap
 }
 
 // Returns whether there's a fade `at`, and it was cut with somewhere further to go. One that

@@ -331,3 +331,11 @@ test "a cue is moved a little, if the fade that's cut would otherwise hand on th
     Pair { ..uneven, gaps: [25, 33, 30, 31, 33, 24, 31] },
   ).expect_as_written()
 }
+
+test "a fade that stops for no longer than one of its steps is interrupted" {
+  // Each moves by about a level a frame, so it suits a round time that ends well before the snap.
+  each(
+    pair([224, 150, 0], (1016, 2000, 0, 93), (2010, 0, 167, 255), 33, false),
+    pair([0, 178, 255], (1024, 2000, 113, 255), (2085, 0, 255, 143), 25, true),
+  ).expect_as_written()
+}
