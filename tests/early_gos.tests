@@ -78,15 +78,17 @@ fn Pair.expect_first_cue(self, found: Show) {
   expect_timing(found.cues[0], @first, [0, 1], @gap())
   levels = levels_of(found.cues[0])
   expect levels[0] == @first.levels[0]
-  expect (Int(levels[1]) - Int(@first.levels[1])).abs() <= 3 or @looks_alike(levels[1])
+  expect (Int(levels[1]) - Int(@first.levels[1])).abs() <= 3
+    or @looks_alike(levels[1], found.cues[1].time)
 }
 
 // Returns whether the first cue could have had this other target, and given the very same frames
-// until it was cut. Nothing could then tell the two apart.
-fn Pair.looks_alike(self, target: u8) -> Bool {
+// until it was taken over, if the second came at `cut`. Nothing could then tell the two apart.
+fn Pair.looks_alike(self, target: u8, cut: Int) -> Bool {
   seen = @frames().filter(frame => frame.time < @second.time)
   for time in @first.time - @gap()..=@first.time + @gap() {
-    other = Pair { ..self, first: Go { ..@first, time, levels: [@first.levels[0], target] } }
+    first = Go { ..@first, time, levels: [@first.levels[0], target] }
+    other = Pair { ..self, first, second: Go { ..@second, time: cut } }
     if other.frames().first_items(seen.size) == seen { return true }
   }
 
@@ -338,4 +340,9 @@ test "a fade that stops for no longer than one of its steps is interrupted" {
     pair([224, 150, 0], (1016, 2000, 0, 93), (2010, 0, 167, 255), 33, false),
     pair([0, 178, 255], (1024, 2000, 113, 255), (2085, 0, 255, 143), 25, true),
   ).expect_as_written()
+}
+
+test "a target that the frames can't settle is one that would have given them" {
+  // Six frames show the fade. They're the same if it goes out, and the second cue is 6 ms sooner.
+  pair([51, 255, 201], (1025, 1700, 0, 10), (1179, 15_000, 255, 153), 28, true).expect_as_written()
 }
