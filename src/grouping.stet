@@ -14,7 +14,7 @@ import ./show { Millis }
 type Timing { start: Int, duration: Int }
 
 // The frames only say that a snap came at some time from `earliest` to `latest`.
-type SnapTime { earliest: Int, latest: Int }
+pub data SnapTime { earliest: Int, latest: Int }
 
 type Groups {
   gap: Int,
@@ -143,7 +143,7 @@ fn Groups.cuts_short(self, lane: Lane, at: Size, timing: Timing) -> Bool {
 }
 
 // Returns the times when anything snapped, in order.
-fn find_snap_times(lanes: [Lane], times: [Millis]) -> List<SnapTime> {
+pub fn find_snap_times(lanes: [Lane], times: [Millis]) -> List<SnapTime> {
   var starts = Set<Int>()
   for lane in lanes {
     for fade in lane.fades {

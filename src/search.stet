@@ -25,7 +25,7 @@ pub fn find_show(recording: Recording, settings: Settings) -> Show {
 
   gap = usual_gap(recording.times)
   for edit lane in lanes { interruptions.sharpen_corners(edit lane, gap) }
-  known_starts = align_takeovers(edit lanes, gap)
+  known_starts = align_takeovers(edit lanes, recording.times, gap)
   group_fades(edit lanes, recording.times, known_starts, gap)
   interruptions.extend_cut_fades(edit lanes, gap)
   found_chases = find_chases(edit lanes, gap)

@@ -8,8 +8,10 @@
 
 import sorted { SortedSet }
 import ./fade { Fade }
+import ./grouping { SnapTime, find_snap_times }
 import ./interruptions { crossing_time, is_taken_over, possible_starts, tidied, try_corner }
 import ./lane { Lane, Plan }
+import ./show { Millis }
 
 // Any two steps lie on a line, so it takes more to show when a fade began.
 const least_guide_height = 3
@@ -18,7 +20,7 @@ const least_guide_height = 3
 type Guide { fade: Fade, finishes: Bool }
 
 // Moves each takeover to its cue's start, if the lane still replays, and returns those starts.
-pub fn align_takeovers(edit lanes: [Lane], gap: Int) -> List<Int> {
+pub fn align_takeovers(edit lanes: [Lane], times: [Millis], gap: Int) -> List<Int> {
   var guides = List<Guide>(), takeovers = List<(Size, Size)>()
   for channel, lane in lanes {
     for at, fade in lane.fades {
@@ -34,9 +36,12 @@ pub fn align_takeovers(edit lanes: [Lane], gap: Int) -> List<Int> {
 
   guides.sort_by_int(guide => guide.fade.start)
 
+  snaps = find_snap_times(lanes, times)
   var known = SortedSet<Int>()
   for (channel, at) in takeovers {
-    if align(edit lanes[channel], at, guides, known, gap) is some(start) { _ = known.add(start) }
+    if align(edit lanes[channel], at, guides, snaps, known, gap) is some(start) {
+      _ = known.add(start)
+    }
   }
 
   known.iter().map(start => Int(start))
@@ -44,7 +49,14 @@ pub fn align_takeovers(edit lanes: [Lane], gap: Int) -> List<Int> {
 
 // Starts the fade `at` with a guide, and returns that start. If they end together too, it takes the
 // guide's time. `known` has the starts that other takeovers were given.
-fn align(edit lane: Lane, at: Size, guides: [Guide], known: SortedSet<Int>, gap: Int) -> Int? {
+fn align(
+  edit lane: Lane,
+  at: Size,
+  guides: [Guide],
+  snaps: [SnapTime],
+  known: SortedSet<Int>,
+  gap: Int,
+) -> Int? {
   (cut, fade) = (lane.fades[at - 1], lane.fades[at])
   corner = crossing_time(cut, fade) else fade.start
 
@@ -56,11 +68,16 @@ fn align(edit lane: Lane, at: Size, guides: [Guide], known: SortedSet<Int>, gap:
     .filter(each => each.fade.start > cut.start + gap)
     .min_by(each => (not each.ends_with(fade, gap), each.fade.level_time()))
 
-  // A start that's already known comes first, to keep the cue together.
-  guided = guide.fade.start
-  taken = known.iter().at_least(guided - gap).at_most(guided + gap).map(start => Int(start))
-  for start in taken
-      + possible_starts(guided.clamp(corner - doubt, corner + doubt), min(gap, doubt)) {
+  // To keep the cue together, a start that's already known comes first, and then one that meets a
+  // snap.
+  guided = guide.fade.start.clamp(corner - doubt, corner + doubt)
+  var starts = known.iter()
+    .at_least(guide.fade.start - gap)
+    .at_most(guide.fade.start + gap)
+    .map(start => Int(start))
+  if meeting_a_snap(snaps, guided, gap) is some(start) { starts.push(start) }
+
+  for start in starts + possible_starts(guided, min(gap, doubt)) {
     if start >= fade.end() { continue }
 
     duration = if is_taken_over(lane, at, gap) {
@@ -86,6 +103,16 @@ fn align(edit lane: Lane, at: Size, guides: [Guide], known: SortedSet<Int>, gap:
 fn starting_near(guides: [Guide], time: Int, reach: Int) -> [Guide] {
   first = guides.partition_point(guide => guide.fade.start < time - reach)
   guides[first..guides.partition_point(guide => guide.fade.start <= time + reach)]
+}
+
+// Returns the nearest time to `start` at which something may have snapped, if that's within a
+// frame.
+fn meeting_a_snap(snaps: [SnapTime], start: Int, gap: Int) -> Int? {
+  after = snaps.partition_point(snap => snap.latest < start)
+  near = [after - 1, after].filter_map(
+    at => snaps.get(at).map(snap => start.clamp(snap.earliest, snap.latest))
+  )
+  near.filter(time => (time - start).abs() <= gap).min_by(time => (time - start).abs())
 }
 
 fn Guide.ends_with(self, fade: Fade, gap: Int) -> Bool {

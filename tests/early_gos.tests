@@ -346,3 +346,27 @@ test "a target that the frames can't settle is one that would have given them" {
   // Six frames show the fade. They're the same if it goes out, and the second cue is 6 ms sooner.
   pair([51, 255, 201], (1025, 1700, 0, 10), (1179, 15_000, 255, 153), 28, true).expect_as_written()
 }
+
+test "a color wheel snaps with a cue that takes over, and not a frame before or after it" {
+  (gap, opening, first, second) = each(
+    (
+      26,
+      [u8(223), 255, 3, 0],
+      go(1027, 10_000, [(0, 0), (1, 165)]),
+      go(5696, 500, [(1, 255), (2, 80)]),
+    ),
+    (
+      25,
+      [u8(120), 169, 255, 0],
+      go(1016, 10_000, [(0, 2), (1, 101)]),
+      go(5925, 5000, [(1, 0), (2, 165)]),
+    ),
+  )
+  cues = [first, cue(second.time, second.parts + [part(0, 0, 0, [(3, 64)])])]
+  times = List.filled_by(12_000 / gap, at => at * gap)
+  levels = play(show_of(opening, cues), times, false, true)
+  found =
+    recovered(List.filled_by(times.size, at => Frame { time: times[at], levels: levels[at] }), [3])
+  expect_cues(found.cues, cues, gap)
+  expect found.cues[1].parts.all(each => each.delay == 0)
+}
