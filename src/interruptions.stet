@@ -2,7 +2,6 @@
 //
 // In each of these functions, `gap` is the usual time between frames.
 
-import ./cues { ChannelFade }
 import ./fade { Fade }
 import ./lane { Lane, Plan }
 import ./line { Starts, exact_starts, round_times }
@@ -107,14 +106,18 @@ fn nearby(middle: Int, reach: Int) -> List<Int> {
   List.filled_by(2 * reach + 1, at => middle + if at % 2 == 0 { at / 2 } else { -at / 2 - 1 })
 }
 
+// A fade that ran to its end. It may not have rested there, if that was full or out.
+type Finished { channel: Size, fade: Fade, rests: Bool }
+
 // Returns the fades that ran to their end, by their start.
-fn find_finished(lanes: [Lane], gap: Int) -> Map<Int, List<ChannelFade>> {
-  var finished = Map<Int, List<ChannelFade>>()
+fn find_finished(lanes: [Lane], gap: Int) -> Map<Int, List<Finished>> {
+  var finished = Map<Int, List<Finished>>()
   for channel, lane in lanes {
     for at, fade in lane.fades {
-      if fade.duration > 0 and not is_cut(lane, at, gap) {
-        finished.get_or_insert(fade.start, []).push(ChannelFade { channel, fade })
-      }
+      if fade.duration == 0 or is_taken_over(lane, at, gap) { continue }
+
+      rests = not is_cut(lane, at, gap)
+      finished.get_or_insert(fade.start, []).push(Finished { channel, fade, rests })
     }
   }
 
@@ -136,7 +139,7 @@ pub fn extend_cut_fades(edit lanes: [Lane], gap: Int) {
       (before, start) = try_moving_a_cue(edit lanes, channel, at, plans[0], gap) else continue
       for each in finished.swap_remove(before) else [] {
         finished.get_or_insert(start, [])
-          .push(ChannelFade { ..each, fade: Fade { ..each.fade, start } })
+          .push(Finished { ..each, fade: Fade { ..each.fade, start } })
       }
     }
   }
@@ -155,12 +158,12 @@ fn longer_plans(
   lanes: [Lane],
   channel: Size,
   at: Size,
-  siblings: [ChannelFade],
+  siblings: [Finished],
   gap: Int,
 ) -> List<Plan> {
   lane = lanes[channel]
   (fade, next) = (lane.fades[at], lane.fades[at + 1])
-  times = longer_times(fade, next, siblings.map(each => each.fade), gap)
+  var times = longer_times(fade, next, siblings.filter(each => each.rests), gap)
 
   // One that reached full or out had nowhere further to go.
   if fade.to == fade.limit() {
@@ -168,6 +171,9 @@ fn longer_plans(
       .filter(duration => 0 < (duration - fade.duration).abs() <= blur(fade, next, gap))
       .map(duration => Plan { start: fade.start, duration, to: fade.to })
   }
+
+  // A sibling that didn't rest has a less certain time, so it's a second resort.
+  if times.is_empty() { times = longer_times(fade, next, siblings, gap) }
 
   starts = if is_taken_over(lane, at - 1, gap) { none } else { cue_starts(lanes, siblings, gap) }
   times.flat_map(duration => {
@@ -179,7 +185,7 @@ fn longer_plans(
 }
 
 // Returns when a cue may have begun, going by the steepest of its fades that finished.
-fn cue_starts(lanes: [Lane], siblings: [ChannelFade], gap: Int) -> Starts? {
+fn cue_starts(lanes: [Lane], siblings: [Finished], gap: Int) -> Starts? {
   steepest = try siblings.min_by(each => each.fade.level_time())
   (lane, fade) = (lanes[steepest.channel], steepest.fade)
 
@@ -189,7 +195,8 @@ fn cue_starts(lanes: [Lane], siblings: [ChannelFade], gap: Int) -> Starts? {
 }
 
 // Returns how long `fade` may have been meant to take before `next` cut it, likeliest first.
-fn longer_times(fade: Fade, next: Fade, siblings: [Fade], gap: Int) -> List<Millis> {
+fn longer_times(fade: Fade, next: Fade, finished: [Finished], gap: Int) -> List<Millis> {
+  siblings = finished.map(each => each.fade)
   if siblings.any(sibling => sibling.duration == fade.duration) { return [fade.duration] }
 
   // Rising and falling times may differ, so a sibling that goes the same way says more. One that
@@ -281,7 +288,7 @@ pub fn list(lanes: [Lane], sources: [List<Source?>], gap: Int) -> List<Interrupt
       next = lane.fades[at + 1]
       follows_on = had_ended(lane, at, gap)
         and finished.get(fade.start) is some(siblings)
-        and siblings.any(sibling => sibling.fade.duration == fade.duration)
+        and siblings.any(sibling => sibling.rests and sibling.fade.duration == fade.duration)
       if follows_on { continue }
 
       // A chase's steps often run into each other, and that's just how it goes.

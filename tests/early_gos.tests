@@ -370,3 +370,14 @@ test "a color wheel snaps with a cue that takes over, and not a frame before or 
   expect_cues(found.cues, cues, gap)
   expect found.cues[1].parts.all(each => each.delay == 0)
 }
+
+test "a fade that's cut takes its time from one that reached full, though a cue followed on there" {
+  cues = [
+    go(1000, 5000, [(0, 255), (1, 200)]),
+    go(3000, 1000, [(1, 0), (2, 255)]),
+    go(6000, 1000, [(0, 0)]),
+  ]
+  found = recovered(capture(show_of([0, 0, 0], cues), 8000))
+  expect_cues(found.cues, cues, 23)
+  expect found.interruptions.filter(each => each.by == :cue(1)).map(each => each.channels) == [[1]]
+}
