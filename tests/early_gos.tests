@@ -381,3 +381,10 @@ test "a fade that's cut takes its time from one that reached full, though a cue 
   expect_cues(found.cues, cues, 23)
   expect found.interruptions.filter(each => each.by == :cue(1)).map(each => each.channels) == [[1]]
 }
+
+test "a jump from a running fade that's wholly between two frames is a snap" {
+  snap = pair([255, 100, 0], (1000, 5000, 0, 0), (3505, 0, 0, 255), 25, each(true, false))
+  snap.expect_second_cue(
+    recovered(Pair { ..snap, second: Go { ..snap.second, duration: 15 } }.frames())
+  )
+}

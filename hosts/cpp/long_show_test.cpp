@@ -86,6 +86,42 @@ void an_evening() {
   });
 }
 
+// A full universe for an hour, with 120 early GOs. A cue fades two thirds of the channels in 8 s.
+// A few seconds in, the next takes half of those back out, and moves the last third from rest.
+void an_hour_of_early_gos() {
+  struct Fade {
+    int64_t start, duration;
+    double from, to;
+    double at(int64_t time) const { return from + (to - from) * std::min(double(time - start) / duration, 1.0); }
+  };
+
+  auto source = [random = std::mt19937(3), fades = std::vector<Fade>(512, {0, 1, 0, 0}), cue = 0,
+                 due = int64_t(1000)](int64_t time, Levels &levels) mutable {
+    if (cue < 240 && time >= due) {
+      bool is_early = cue++ % 2;
+      for (size_t channel = 0; channel < 512; channel++) {
+        if (channel % 3 == (is_early ? 0 : 2)) continue;
+
+        Fade &fade = fades[channel];
+        double to = is_early && channel % 3 == 1 ? 0 : random() % 64 + (fade.to < 128 ? 192 : 0);
+        fade = {due, is_early ? 5000 : 8000, fade.at(due), to};
+      }
+      due += is_early ? 15'000 + random() % 8000 : 2000 + random() % 5000;
+    }
+    for (size_t channel = 0; channel < 512; channel++) levels[channel] = uint8_t(fades[channel].at(time) + 0.5);
+  };
+
+  std::vector<recue_ChannelKind> kinds(512, recue::fader);
+  run("An hour of early GOs", kinds, 60 * minute, source, [](const recue_Show &show) {
+    EXPECT(show.cues.size == 240 && show.interruptions.size == 120);
+    for (size_t at = 0; at < show.cues.size; at++) {
+      auto &parts = show.cues.data[at].parts;
+      EXPECT(parts.size == 1 && parts.data[0].rise == (at % 2 ? 5000 : 8000));
+    }
+    for (auto &interruption : recue::items(show.interruptions)) EXPECT(interruption.channels.size == 171);
+  });
+}
+
 // A running light whose steps of 125 ms crossfade, for three hours. No beat may drop out of it.
 void a_running_light() {
   static constexpr int64_t first = 1000, step = 125, count = 4, beats = 180 * minute / step;
@@ -125,6 +161,7 @@ void effects_and_noise() {
 
 int main() {
   an_evening();
+  an_hour_of_early_gos();
   a_running_light();
   effects_and_noise();
 }
