@@ -68,6 +68,29 @@ Channels that faded together come back in one cue. If the console rounds to the 
 
 Rarely, fast fades that began together come back as two parts of their cue, a millisecond or two apart.
 
+## Interruptions
+When a cue takes a channel over from one that's still fading, both come back as you wrote them:
+- The channel stays in the earlier cue, with that cue's time, no delay, and the target that it was heading for, to within 3 levels.
+- It's in the later cue too, with that cue's time and no delay. A snap has a time of 0.
+- One interruption names the channel, at the later cue's time.
+
+Starts are right to within a frame, and times to within two. A fade that stops too briefly to tell from its own steps counts as interrupted, and a jump to a held level that's wholly between two frames is a snap. A fade that ended and rested isn't interrupted, and nor is one whose next cue just follows on. At the usual settings, that holds within these limits:
+
+| Limit | Beyond it |
+|-|-|
+| The console rounds to the nearest level, and frames have their true times and come every 23 to 33 ms | Starts and targets are less sure, and the channel may be a part of its own. |
+| The cues as written keep your tolerance and your steady levels | Some consoles take over from between two levels, which a replay doesn't. A fade of over half a second a level may then come back delayed, or in pieces. |
+| Another channel of the earlier cue goes the same way in the same time, by 20 levels or more, and finishes | If none finishes, the fade ends at the level that it had reached. |
+| Another channel of the later cue starts from rest in that cue's time, and moves by 20 levels or more | The later cue's start is where the two lines cross, which on slow fades can be many frames out. |
+| The channel had moved 20 levels or more, had 5 or more to go, and then moves 20 or more | The takeover may be missed, or put at the wrong time. |
+| It snaps, turns around, or at least doubles or halves its speed | The two fades may come back as one that's a little early or late, and that can shift the rest of its cue. |
+
+The frames can't settle everything, even within those limits:
+- If a fade is cut in its first ten frames or so, targets that are more than 3 levels apart can give the very same frames. You get full or out if that suits them. If it shows in fewer than three frames, or the next fade does, the cues may be wrong in other ways too.
+- A snap that first shows in the frame where the fade would have arrived looks as if it followed on, and isn't reported.
+
+Of drawn pairs of cues whose first took a second or more, about 3 in 10,000 came back wrong, nearly all for those two reasons. If the later fade takes over half a second a level, it's about 6 in 10,000, and the channel may then be a part of its own.
+
 ## Chases
 A *running light* takes each channel to full in turn, as it takes out the one before. At the usual settings, one that you ran steadily comes back as one chase, with the channels and levels that you wrote. Each beat, step time and fade time is right to within a frame, wherever the frames fall. That holds within these limits:
 
@@ -101,4 +124,4 @@ Other chases are found in the same way. But if a channel turns around short of f
 
 If the check ever failed, you'd get an error and keep your recording.
 
-**Only tested.** The proofs stop at the search for cues. That it always finishes, without a panic and with cues that pass the check, is tested on generated recordings. That the cues are the ones the designer wrote, with the right groups, times, interruptions and chases, is tested on a separately written model console, with two kinds of rounding and with late and lost frames. That includes when an interruption happened, and a step's average `wait`. What's said of cues and running lights above is tested on that model too, on generated ones, and isn't proved. The player is compared with the model on edited shows, in case meaning.stet itself is wrong. The library hasn't been tried on a capture from a real console. The C++ code is tested by test/hosts.sh.
+**Only tested.** The proofs stop at the search for cues. That it always finishes, without a panic and with cues that pass the check, is tested on generated recordings. That the cues are the ones the designer wrote, with the right groups, times, interruptions and chases, is tested on a separately written model console, with two kinds of rounding, with takeovers from whole and exact levels, and with late and lost frames. That includes when an interruption happened, and a step's average `wait`. What's said of cues, interruptions and running lights above is tested on that model too, on generated ones, and isn't proved. The player is compared with the model on edited shows, in case meaning.stet itself is wrong. The library hasn't been tried on a capture from a real console. The C++ code is tested by test/hosts.sh.
