@@ -69,13 +69,13 @@ pub fn try_corner(edit lane: Lane, at: Size, time: Int, duration: Int) -> Bool {
 
   // An error in the time makes the least difference to the gentler line.
   gentler = if fade.slope().abs() <= next.slope().abs() { fade } else { next }
-  level = F64(gentler.from) + gentler.slope() * F64(time - gentler.start)
+  exact = F64(gentler.from) + gentler.slope() * F64(time - gentler.start)
+  level = exact.round().to_int_clamped(0, 255)
+
+  // That may be a level out, and within that, full and out are likeliest.
+  to = if (Int(fade.limit()) - level).abs() <= 1 { fade.limit() } else { u8(level) }
   lane.try_plans(at, [
-    Plan {
-      start: fade.start,
-      duration: time - fade.start,
-      to: u8(level.round().to_int_clamped(0, 255)),
-    },
+    Plan { start: fade.start, duration: time - fade.start, to },
     Plan { start: time, duration, to: next.to },
   ])
 }

@@ -150,6 +150,7 @@ test "a slow fade's time is only rounded as far as leaves it right to within a f
     (2, 7224, 7158, 28, 6, 1012),
     (2, 6609, 6609, 26, 6, 1022),
     (3, 5873, 5873, 23, 9, 1000),
+    (2, 7112, 7112, 28, 6, 1022),
   )
   Light { channels, step, fade, gap, beats, first }.expect_one_chase()
 }
