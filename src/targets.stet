@@ -28,8 +28,9 @@ pub fn likely_target(lane: Lane, at: Size, duration: Millis, cue_starts: Starts?
   if suited.is_empty() { return u8(guess) }
   if suited.has(fade.limit()) { return fade.limit() }
 
-  twice_middle = Int(suited[0]) + Int(suited[suited.size - 1])
-  u8(guess.clamp(twice_middle / 2, (twice_middle + 1) / 2))
+  // It's the middle one, or whichever of the middle two is nearer to the guess.
+  (low, high) = (suited[(suited.size - 1) / 2], suited[suited.size / 2])
+  if (guess - low).abs() <= (guess - high).abs() { low } else { high }
 }
 
 // Returns where a cut fade would be after `elapsed`, at the given slope.

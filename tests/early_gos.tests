@@ -345,6 +345,9 @@ test "a fade that stops for no longer than one of its steps is interrupted" {
 test "a target that the frames can't settle is one that would have given them" {
   // Six frames show the fade. They're the same if it goes out, and the second cue is 6 ms sooner.
   pair([51, 255, 201], (1025, 1700, 0, 10), (1179, 15_000, 255, 153), 28, true).expect_as_written()
+
+  // Here one stray target suits the frames too, far from the others.
+  pair([0, 5, 0], (1005, 2000, 200, 215), (1306, 3000, 135, 255), 30, true).expect_as_written()
 }
 
 test "a color wheel snaps with a cue that takes over, and not a frame before or after it" {
