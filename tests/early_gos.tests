@@ -382,7 +382,7 @@ test "a fade that's cut takes its time from one that reached full, though a cue 
   ]
   found = recovered(capture(show_of([0, 0, 0], cues), 8000))
   expect_cues(found.cues, cues, 23)
-  expect found.interruptions.filter(each => each.by == :cue(1)).map(each => each.channels) == [[1]]
+  expect found.interruptions.map(each => (each.by, each.channels)) == [(:cue(1), [1])]
 }
 
 test "a jump from a running fade that's wholly between two frames is a snap" {

@@ -111,3 +111,13 @@ test "a slow fade that the next cue follows on from ends with the rest of its pa
   expect_cues(found.cues, cues, 33)
   expect found.interruptions.is_empty()
 }
+
+test "a cue that follows on from full or out isn't an interruption, though it takes every channel" {
+  cues = [
+    go(1000, 2000, [(0, 255), (1, each(0, 55))]),
+    go(each(3000, 3050), 2000, [(0, 0), (1, 255)]),
+  ]
+  found = recovered(capture(show_of([0, 255], cues), 7000, Rig { gap: 25 }))
+  expect_cues(found.cues, cues, 25)
+  expect found.interruptions.is_empty()
+}
