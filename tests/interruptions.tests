@@ -1,5 +1,6 @@
+import random
 import ./console { Rig, capture, cue, expect_cues, go, part, recovered, rigs, show_of }
-import /src/show { Show }
+import /src/show { Cue, Show }
 
 // Expects just one interruption, of the first cue by the second.
 fn expect_interruption(found: Show, channels: [Size]) {
@@ -120,4 +121,23 @@ test "a cue that follows on from full or out isn't an interruption, though it ta
   found = recovered(capture(show_of([0, 255], cues), 7000, Rig { gap: 25 }))
   expect_cues(found.cues, cues, 25)
   expect found.interruptions.is_empty()
+}
+
+test "no cue is interrupted if each runs to full or out before the next begins" (seed: u32) {
+  var rng = random.new(seed), cues = List<Cue>(), levels = [u8(0), 255, 0], time = 1000
+  for _ in 0..5 {
+    var targets = List<(Size, u8)>()
+    for channel in 0..levels.size {
+      if channel > 0 and rng.chance(0.3) { continue }
+      levels[channel] = 255 - levels[channel]
+      targets.push((channel, levels[channel]))
+    }
+
+    duration = 500 + 100 * rng.below(50)
+    cues.push(go(time, duration, targets))
+    time += duration + rng.below(2) * rng.below(200)
+  }
+
+  rig = Rig { gap: 23 + rng.below(11) }
+  expect recovered(capture(show_of([0, 255, 0], cues), time + 1000, rig)).interruptions == []
 }
