@@ -24,7 +24,7 @@
 - A fade's time is rounded to 1, 0.5, 0.1 or 0.05 s if the frames suit that about as well. A step of a chase takes the time that suits the most passes, and a slow one between full and out is only rounded as far as keeps it within a frame of any time that they allow.
 - A fade takes the time of a steeper one near it if the tolerance allows that, unless its own frames show that time to be more than about a frame out. One that finished isn't shortened to the length of one that was cut.
 - A cue or a step names a channel once at most. Fades that begin together but take other times are further parts of it, and its snaps are a part of their own.
-- A fade counts as interrupted if the next one on its channel begins before it's seen to rest, which takes about two frames more than one of its own steps. It doesn't count if both fades are in the same chase, or if other channels of its part came to rest at that moment and it had 3 levels or fewer to go. A tolerance above 2 allows one more than itself.
+- A fade counts as interrupted if the next one on its channel begins before it's seen to rest, which takes about two frames more than the two fades take, on average, to move by one level. It doesn't count if both fades are in the same chase, or if it had 3 levels or fewer to go and some channel of its part came to rest or reached full or out at that moment. A tolerance above 2 allows one more than itself.
 - A jump of 10 levels or more from a running fade to a held level, wholly between two frames, is a snap.
 - An interruption is between two different cues or chases of the show, and both hold each of its channels.
 - An interrupted fade takes the time of the channels in its cue that did finish, and a target that gives its frames exactly. If none does, it takes the target that its slope points to, or full or out if that's close. If no channel finished, it ends at the level that it had reached.

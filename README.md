@@ -80,7 +80,7 @@ Starts are right to within a frame, and times to within two. A fade that stops t
 |-|-|
 | The console rounds to the nearest level, and frames have their true times and come every 23 to 33 ms | Starts and targets are less sure, and the channel may be a part of its own. |
 | The cues as written keep your tolerance and your steady levels | Some consoles take over from between two levels, which a replay doesn't. A fade of over half a second a level may then come back delayed, or in pieces. |
-| Another channel of the earlier cue goes the same way in the same time, by 20 levels or more, and finishes | If none finishes, the fade ends at the level that it had reached. |
+| Another channel of the earlier cue goes the same way in the same time, by 20 levels or more, and finishes | If none finishes, the fade ends at the level that it had reached. A cue that follows on looks the same, and counts as an interruption, if no channel rests or reaches full or out. |
 | Another channel of the later cue starts from rest in that cue's time, and moves by 20 levels or more | The later cue's start is where the two lines cross, which on slow fades can be many frames out. |
 | The channel had moved 20 levels or more, had 5 or more to go, and then moves 20 or more | The takeover may be missed, or put at the wrong time. |
 | It snaps, turns around, or at least doubles or halves its speed | The two fades may come back as one that's a little early or late, and that can shift the rest of its cue. |

@@ -284,11 +284,12 @@ pub fn list(lanes: [Lane], sources: [List<Source?>], gap: Int) -> List<Interrupt
     for at, fade in lane.fades {
       if not is_cut(lane, at, gap) { continue }
 
-      // If the rest of its part ended at that moment too, the next cue just followed on.
+      // If its part ran to its end at that moment, on this channel or another, the next cue just
+      // followed on.
       next = lane.fades[at + 1]
       follows_on = had_ended(lane, at, gap)
         and finished.get(fade.start) is some(siblings)
-        and siblings.any(sibling => sibling.rests and sibling.fade.duration == fade.duration)
+        and siblings.any(sibling => sibling.fade.duration == fade.duration)
       if follows_on { continue }
 
       // A chase's steps often run into each other, and that's just how it goes.
