@@ -133,6 +133,19 @@ pub fn capture(played: Show, length: Int, rig: Rig = Rig {}) -> List<Frame> {
   frames
 }
 
+// Returns the frames of a console that only sends one a second while nothing is changing, as those
+// that use sACN or Art-Net do.
+pub fn idling(frames: [Frame]) -> List<Frame> {
+  var sent = List<Frame>()
+  for frame in frames {
+    is_repeat =
+      sent.last() is some(last) and last.levels == frame.levels and frame.time - last.time < 1000
+    if not is_repeat { sent.push(frame) }
+  }
+
+  sent
+}
+
 // Recovers the cues, and expects the model's replay of them to keep the library's promises.
 pub fn recovered(frames: [Frame], selectors: [Size] = [], chosen: Settings = usual) -> Show {
   kinds = List.filled_by(frames[0].levels.size, channel => {

@@ -1,5 +1,5 @@
 import random
-import ./console { Frame, Rig, capture, expect_cues, go, recovered, rigs, show_of, usual }
+import ./console { Frame, Rig, capture, expect_cues, go, idling, recovered, rigs, show_of, usual }
 import /src/settings { Settings }
 
 test "one channel's fades and snaps come back with their times" {
@@ -92,4 +92,11 @@ test "two steps of one level are one fade, unless the level between them was ste
   cues = [go(1000, 0, [(0, 101)]), go(1000 + rest, 0, [(0, 102)])]
   found = recovered(capture(show_of([100], cues), 3000, Rig { gap: 20 })).cues
   expect_cues(found, if rest == 400 { [go(800, 800, [(0, 102)])] } else { cues }, 20)
+}
+
+test "a short hold keeps its level, though the console sends few frames while it's idle" {
+  cues = [go(60_000, 500, [(0, 200)]), go(61_000, 500, [(0, 0)])]
+  found = recovered(idling(capture(show_of([0], cues), 120_000, Rig { gap: 25 })))
+  expect_cues(found.cues, cues, 25)
+  expect found.interruptions.is_empty()
 }
