@@ -1,6 +1,7 @@
 import random
 import ./console { Frame, Rig, capture, expect_cues, go, idling, recovered, rigs, show_of, usual }
 import /src/settings { Settings }
+import /src/show { Cue }
 
 test "one channel's fades and snaps come back with their times" {
   cues = [
@@ -99,4 +100,26 @@ test "a short hold keeps its level, though the console sends few frames while it
   found = recovered(idling(capture(show_of([0], cues), 120_000, Rig { gap: 25 })))
   expect_cues(found.cues, cues, 25)
   expect found.interruptions.is_empty()
+}
+
+test "any cues come back as written, however long the console is idle" (seed: u32) {
+  var rng = random.new(seed), cues = List<Cue>(), time = 1000 + rng.below(30_000)
+  for number in 0..4 {
+    // Each moves by a level a frame or more, so the console sends every frame of it.
+    (duration, level) =
+      (500 + 500 * rng.below(6), rng.below(70) + if number % 2 == 0 { 170 } else { 0 })
+    cues.push(go(time, duration, [(0, u8(level))]))
+    time += duration + 200 + rng.below(3000)
+  }
+
+  rig = Rig { gap: 23 + rng.below(8) }
+  length = time + rng.below([1000, 600_000][rng.below(2)])
+  found = recovered(idling(capture(show_of([0], cues), length, rig)))
+  expect found.cues.size == cues.size and found.interruptions.is_empty()
+  for at, written in cues {
+    [only] = found.cues[at].parts else panic("one channel is one part")
+    expect only.targets == written.parts[0].targets
+    expect (found.cues[at].time - written.time).abs() <= rig.gap
+    expect (only.rise - written.parts[0].rise).abs() <= 2 * rig.gap
+  }
 }
