@@ -17,7 +17,7 @@
 ## Other rules
 - A frame's level is held steady if the channel shows no other level within the caller's `settle` time, before or after it. The very edges of a hold only have to be within the tolerance.
 - A level is one byte, as in DMX. The fine byte of a 16-bit pair is just another channel, and is best marked as a selector.
-- Frames needn't come at a fixed rate, if each has its true time. In the limits, "a frame" is then the longest gap.
+- Frames needn't come at a fixed rate, if each has its true time. In the limits, "a frame" is then the longest gap. Rests and beats are judged by the usual gap while levels are changing, so idle time makes no difference.
 - Frames only fix a time to a frame or two. A short delay on a gentle fade looks just like a console that rounds differently, and is dropped to keep the cue together.
 - Between two frames, a selector was on either frame's slot. Before the first frame it's on the first one's, and after the last on the last one's.
 - The first frame is the show's opening look, and no cue comes before it. A fade that the recording's start or end cuts off covers just the part that was recorded.

@@ -56,6 +56,8 @@ A show is plain data, and [src/show.stet](src/show.stet) describes each field. A
 | `settle` | 250 ms | A level is *steady* if the channel shows no other within this time, before or after. Raise it if a channel that moves only a few levels drops out of its cue. |
 | `max_delay` | 1000 ms | A fade that begins this soon after a cue is a delayed part of it. |
 
+Some consoles send few frames while nothing is changing. A level isn't taken to have lasted until the next frame, so a slow fade may then seem to start up to half a level early. To avoid that, push the latest levels at the console's full rate.
+
 Fades are straight, so a curved fade or a sine effect comes back as many short cues. Three hours of 512 channels, with 359 cues and a chase, takes about 5 s and 350 MB to recover. A sine effect on all 512 is far slower, at about 1.5 s for each recorded minute.
 
 ## Cues

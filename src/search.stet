@@ -23,7 +23,7 @@ pub fn find_show(recording: Recording, settings: Settings) -> Show {
     lane
   })
 
-  gap = usual_gap(recording.times)
+  gap = usual_gap(recording)
   for edit lane in lanes { interruptions.sharpen_corners(edit lane, gap) }
   known_starts = align_takeovers(edit lanes, recording.times, gap)
   group_fades(edit lanes, recording.times, known_starts, gap)
@@ -57,12 +57,20 @@ pub fn find_show(recording: Recording, settings: Settings) -> Show {
   }
 }
 
-// Returns the median time between frames.
-fn usual_gap(times: [Millis]) -> Int {
-  if times.size == 1 { return 0 }
+// Returns the median time between frames while something is changing. Many consoles send far fewer
+// when nothing is, and those say nothing of how well a fade can be timed.
+fn usual_gap(recording: Recording) -> Int {
+  var changes = List.filled(recording.times.size, false)
+  for track in recording.tracks { track.mark_changes(edit changes) }
 
-  gaps = List.filled_by(times.size - 1, at => times[at + 1] - times[at]).sorted()
-  gaps[gaps.size / 2]
+  var gaps = List<Int>()
+  for frame in 1..changes.size {
+    if changes[frame] {
+      gaps.push(recording.times[frame] - recording.times[frame - 1])
+    }
+  }
+
+  if gaps.is_empty() { 0 } else { gaps.sorted()[gaps.size / 2] }
 }
 
 fn mark_source(

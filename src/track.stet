@@ -43,3 +43,12 @@ pub fn Track.first_level(self) -> u8? {
 
   @runs.first_where(run => run.frames > 0)?.level
 }
+
+// Marks the first frame of each run of one level.
+pub fn Track.mark_changes(self, edit frames: [Bool]) {
+  var frame = 0
+  for run in @runs {
+    frames[frame] = true
+    frame += run.frames
+  }
+}
