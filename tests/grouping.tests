@@ -152,3 +152,10 @@ test "any cue comes back whole, with its delayed part and its color wheel" (seed
     }
   }
 }
+
+test "a channel that pauses between two cues is in both, though it goes on at the same speed" {
+  cues = [go(1000, 5000, [(0, 50), (1, 255)]), go(6400, 5000, [(0, 100), (2, 255)])]
+  found = recovered(capture(show_of([0, 0, 0], cues), 13_000))
+  expect_cues(found.cues, cues, 23)
+  expect found.interruptions.is_empty()
+}
