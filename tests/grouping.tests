@@ -159,3 +159,29 @@ test "a channel that pauses between two cues is in both, though it goes on at th
   expect_cues(found.cues, cues, 23)
   expect found.interruptions.is_empty()
 }
+
+test "any cues come back as written, if their channels rest between them" (seed: u32) {
+  // Channel 0 builds up in three cues, and each of those moves a channel of its own too.
+  var rng = random.new(seed), cues = List<Cue>(), level = 0, time = 1000, step_before = 0
+  (gap, usual_step) = (23 + rng.below(11), 30 + rng.below(200))
+  for number in 0..3 {
+    height = 20 + rng.below(66)
+    duration = (height * [usual_step, 10 + rng.below(300)][rng.below(2)]).round_up(100)
+
+    // The rest is within README.md's limit, which goes by the time to move by one level.
+    step = duration.ceil_div(height)
+    time += 3 * gap + max(step_before, step) + 1 + rng.below(300)
+    level += height
+    cues.push(go(time, duration, [(0, u8(level)), (number + 1, 255)]))
+    (time, step_before) = (time + duration, step)
+  }
+
+  found = recovered(capture(show_of([0, 0, 0, 0], cues), time + 1000, Rig { gap }))
+  expect found.cues.size == cues.size and found.interruptions.is_empty()
+  for at, written in cues {
+    expect found.cues[at].parts.map(each => each.targets) == [written.parts[0].targets]
+    only = found.cues[at].parts[0]
+    expect (found.cues[at].time + only.delay - written.time).abs() <= gap
+    expect (only.rise - written.parts[0].rise).abs() <= 2 * gap
+  }
+}
