@@ -67,8 +67,9 @@ Channels that faded together come back in one cue. If the console rounds to the 
 |-|-|-|
 | A delay is longer than two frames, plus the time that the cue's gentlest fade takes to move by one level | The delay looks like a console's rounding, and may be dropped. | Use a `tolerance` of 0, if your frames have their true times. |
 | Each channel moves by 20 levels or more | Its time is less sure. If the console rounds down, a slow move of a few levels often gets a start of its own, or leaves its cue. | Raise `settle` above the time that it takes to move by one level, which mends most. |
+| Between two fades, a channel rests for over three frames plus the time that the gentler one takes to move by one level | It's like a takeover, below. The level between them may be a little out, and if they go the same way at about the same speed, they may come back as one fade. | Leave a longer pause while you record. |
 
-Rarely, fast fades that began together come back as two parts of their cue, a millisecond or two apart.
+Rarely, fades that began together come back as two parts of their cue, with slightly different times.
 
 ## Interruptions
 When a cue takes a channel over from one that's still fading, both come back as you wrote them:

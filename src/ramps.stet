@@ -1,7 +1,7 @@
 // Divides one channel's recording into straight fades.
 //
-// It's first cut wherever it turns around. A leg that one line won't fit is cut at a hold or a
-// corner, again and again if need be. That always ends, since one change of level is a snap.
+// It's first cut wherever it turns around or rests. A leg that one line won't fit is cut at a hold
+// or a corner, again and again if need be. That always ends, since one change of level is a snap.
 
 import ./fade { Fade }
 import ./lane { Lane, Plateau, level_count }
@@ -15,17 +15,17 @@ type Piece { begin: Size, fade: Fade }
 
 pub fn fit_ramps(lane: Lane) -> List<Fade> {
   var pieces = List<Piece>(), begin = 0, furthest = 0
-  for turn in find_turns(lane.plateaus, lane.tolerance) {
+  for leg_end in find_legs(lane) {
     first_of_leg = pieces.size
-    var ends: List<Int> = [turn]
+    var ends: List<Int> = [leg_end]
     while ends.last() is some(end) {
       if fit_piece(lane, pieces, begin, end) is some(piece) {
         pieces.push(piece)
         join_last_pieces(lane, edit pieces, first_of_leg, end)
 
         // A cut is only moved once, or the next piece could join this one and move it back forever.
-        begin = if furthest < end < turn {
-          end_at_corner(lane, edit pieces, end, turn)
+        begin = if furthest < end < leg_end {
+          end_at_corner(lane, edit pieces, end, leg_end)
         } else {
           end
         }
@@ -41,7 +41,39 @@ pub fn fit_ramps(lane: Lane) -> List<Fade> {
   pieces.map(piece => piece.fade).filter(fade => fade.from != fade.to)
 }
 
-// Returns the plateaus that end each leg. A wobble within the tolerance isn't a turn.
+// Returns the plateaus that end each leg, which are the turns and the rests between them.
+fn find_legs(lane: Lane) -> List<Size> {
+  var ends = List<Size>(), begin = 0
+  for turn in find_turns(lane.plateaus, lane.tolerance) {
+    for at in begin + 1..turn {
+      if is_rest(lane.plateaus[begin..=turn], at - begin) { ends.push(at) }
+    }
+
+    ends.push(turn)
+    begin = turn
+  }
+
+  ends
+}
+
+// Returns whether one straight fade ends at this inner plateau, and another sets out after a pause.
+// If they have about the same speed, the tolerance would let one line pass through both.
+fn is_rest(plateaus: [Plateau], at: Size) -> Bool {
+  (first, last) = (max(at - corner_reach, 0), min(at + corner_reach, plateaus.size - 1))
+  rest = plateaus[at]
+
+  // The steps of one fade differ by a frame at most, and the margin allows for late frames.
+  [at - 1, at + 1].all(side => {
+    not first < side < last or 4 * (rest.last - rest.first) > 5 * length(plateaus, side)
+  })
+    and [first, last].all(far => distance(plateaus[far], rest) >= clear_height)
+    and is_straight(plateaus[first..=at])
+    and is_straight(plateaus[at..=last])
+    and not is_straight(plateaus[first..=last])
+}
+
+// Returns the plateaus where the channel turns around, and its last. A wobble within the tolerance
+// isn't a turn.
 fn find_turns(plateaus: [Plateau], tolerance: u8) -> List<Size> {
   var turns = List<Size>(), extreme = 0, direction = 0
   for at, plateau in plateaus {
@@ -103,13 +135,13 @@ fn distance(a: Plateau, b: Plateau) -> Int { (Int(a.level) - Int(b.level)).abs()
 
 // The tolerance lets a piece end a few levels from a corner, which bends both it and the next. This
 // ends the last piece where the frames leave its line, and returns the plateau that it reaches.
-fn end_at_corner(lane: Lane, edit pieces: List<Piece>, end: Size, turn: Size) -> Size {
+fn end_at_corner(lane: Lane, edit pieces: List<Piece>, end: Size, leg_end: Size) -> Size {
   kept = pieces.size - 1
   Piece { begin, fade } = pieces[kept]
   if fade.duration == 0 or fade.height() < clear_height { return end }
-  if not changes_speed(fade, lane.plateaus[end..=turn]) { return end }
+  if not changes_speed(fade, lane.plateaus[end..=leg_end]) { return end }
 
-  corner = begin + (find_corner(lane.plateaus[begin..=turn], end - begin) else return end)
+  corner = begin + (find_corner(lane.plateaus[begin..=leg_end], end - begin) else return end)
   if corner != end {
     pieces[kept] = fit_piece(lane, pieces[..kept], begin, corner) else return end
   }

@@ -179,9 +179,12 @@ test "any cues come back as written, if their channels rest between them" (seed:
   found = recovered(capture(show_of([0, 0, 0, 0], cues), time + 1000, Rig { gap }))
   expect found.cues.size == cues.size and found.interruptions.is_empty()
   for at, written in cues {
-    expect found.cues[at].parts.map(each => each.targets) == [written.parts[0].targets]
-    only = found.cues[at].parts[0]
-    expect (found.cues[at].time + only.delay - written.time).abs() <= gap
-    expect (only.rise - written.parts[0].rise).abs() <= 2 * gap
+    moves = moves_in(found.cues[at], [0, 0, 0, 0])
+    expect moves.map(move => (move.channel, move.to))
+      == written.parts[0].targets.map(target => (target.channel, target.level))
+    for move in moves {
+      expect move.start == found.cues[at].time and (move.start - written.time).abs() <= gap
+      expect (move.duration - written.parts[0].rise).abs() <= 2 * gap
+    }
   }
 }
