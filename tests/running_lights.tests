@@ -272,3 +272,36 @@ test "an odd beat's fades stay together, though each suits a round time from ano
   played = light.split_show(19, [part(0, 99, 99, [(0, 25), (1, 255)])])
   light.expect_alike(light.recover(played), played)
 }
+
+// Returns a show in which two running lights run at once, each on its own channels.
+fn Light.beside(self, other: Light) -> Show {
+  var chase = other.chase(0, other.beats)
+  for edit step in chase.steps {
+    for edit target in step.parts[0].targets { target.channel += @channels }
+  }
+
+  opening = @show().opening + other.show().opening
+  Show { opening, cues: [], chases: [@chase(0, @beats), chase] }
+}
+
+fn Light.expect_two_chases(self, other: Light) {
+  played = @beside(other)
+  length = max(@time_of(@beats), other.time_of(other.beats)) + 1000
+  var found = recovered(capture(played, length, Rig { gap: @gap }))
+  found.chases.sort_by(chase => chase.steps[0].parts[0].targets[0].channel)
+  @expect_alike(found, played)
+}
+
+test "two running lights that run at once are two chases, though their loops nearly keep in step" {
+  (light, other) = each(
+    (
+      Light { channels: 3, step: 500, fade: 100, gap: 25, beats: 12 },
+      Light { channels: 3, step: 505, fade: 100, gap: 25, beats: 12 },
+    ),
+    (
+      Light { channels: 4, step: 450, fade: 150, gap: 25, beats: 22 },
+      Light { channels: 3, step: 200, fade: 100, gap: 25, beats: 40, first: 2734 },
+    ),
+  )
+  light.expect_two_chases(other)
+}
