@@ -305,3 +305,39 @@ test "two running lights that run at once are two chases, though their loops nea
   )
   light.expect_two_chases(other)
 }
+
+// Returns a running light with a step time that a designer might choose, and four loops or more.
+fn any_plain_light(edit rng: random.Rng, gap: Int) -> Light {
+  (channels, step) = (between(edit rng, 2, 5), 50 * between(edit rng, 2, 12))
+  fade = [0, between(edit rng, 2 * gap, step), step][rng.below(3)]
+  beats = between(edit rng, 4 * channels, 8 * channels)
+  Light { channels, step, fade, gap, beats, first: 1000 + rng.below(gap) }
+}
+
+fn Light.loop_time(self) -> Int { @channels * @step }
+
+// Returns whether the two are within README.md's limit for lights that run at once.
+fn Light.can_be_told_from(self, other: Light) -> Bool {
+  if (@loop_time() - other.loop_time()).abs() > 5 * @gap { return true }
+
+  for beat in 0..@beats {
+    for other_beat in 0..other.beats {
+      if (@time_of(beat) - other.time_of(other_beat)).abs() <= 2 * @gap { return false }
+    }
+  }
+
+  true
+}
+
+test "any two running lights that run at once are two chases" (seed: u32) {
+  var rng = random.new(seed)
+  light = any_plain_light(edit rng, between(edit rng, 23, 33))
+  for _ in 0..5 {
+    // They begin and end at about the same time, as two in one scene do.
+    drawn = [light, any_plain_light(edit rng, light.gap)][rng.below(2)]
+    first = light.first + rng.below(2) * rng.below(light.loop_time())
+    beats = max((light.time_of(light.beats) - first) / drawn.step, 4 * drawn.channels)
+    other = Light { ..drawn, first, beats }
+    if light.can_be_told_from(other) { light.expect_two_chases(other) }
+  }
+}
