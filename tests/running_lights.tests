@@ -341,3 +341,50 @@ test "any two running lights that run at once are two chases" (seed: u32) {
     if light.can_be_told_from(other) { light.expect_two_chases(other) }
   }
 }
+
+// Expects the light to be one chase, though a cue at `time` then sends its channels to `levels`. If
+// that cuts its last fades, their beats may be cues.
+fn Light.expect_chase_before(self, time: Int, duration: Int, levels: [u8]) {
+  targets = List.filled_by(@channels, channel => (Size(channel), levels[channel]))
+  var found = @recover(Show { ..@show(), cues: [go(time, duration, targets)] })
+  expect found.chases.size == 1
+
+  // A cue that does just what the next step would have done may be taken for it.
+  (up, down) = @channels_of(@beats)
+  if (levels[up], levels[down]) == (255, 0) and found.chases[0].beats.size == @beats + 1 {
+    found.chases[0].beats.pop()
+  }
+
+  count = min(found.chases[0].beats.size, @beats)
+  expect count >= if time > @time_of(@beats) + 4 * @gap { @beats } else { @beats - 2 }
+  @expect_alike(Show { ..found, cues: [] }, Light { ..self, beats: count }.show())
+}
+
+test "a running light is one chase, though the next cue is nearly one more beat for a channel" {
+  Light { channels: 3, step: 600, fade: 600, gap: 30, beats: 20, first: 3010 }.expect_chase_before(
+    15_731,
+    500,
+    [255, 19, 58],
+  )
+}
+
+test "a running light keeps its number of steps, though the next cue is nearly on the beat" {
+  Light { channels: 3, step: 815, fade: 510, gap: 33, beats: 31, first: 3033 }.expect_chase_before(
+    29_249,
+    500,
+    [29, 113, 255],
+  )
+}
+
+test "a running light keeps its levels, though a blackout comes just as a channel reaches full" {
+  Light { channels: 2, step: 700, fade: 700, gap: 25, beats: 25, first: 3023 }.expect_chase_before(
+    19_932,
+    500,
+    [0, 0],
+  )
+  Light { channels: 4, step: 499, fade: 499, gap: 30, beats: 38, first: 3005 }.expect_chase_before(
+    21_479,
+    1000,
+    [0, 0, 0, 0],
+  )
+}
