@@ -388,3 +388,16 @@ test "a running light keeps its levels, though a blackout comes just as a channe
     [0, 0, 0, 0],
   )
 }
+
+test "any running light is one chase, whatever cue ends it and whenever that comes" (seed: u32) {
+  var rng = random.new(seed)
+  for _ in 0..10 {
+    light = any_plain_light(edit rng, between(edit rng, 23, 33))
+
+    // The hardest cues are those that are nearly a beat, in their time, their fade and some levels.
+    beat = light.time_of(light.beats - 1 + rng.below(light.channels))
+    time = beat + 1 + rng.below([5 * light.gap, light.step][rng.below(2)])
+    levels = List.filled_by(light.channels, _ => u8([0, 255, rng.below(256)][rng.below(3)]))
+    light.expect_chase_before(time, [0, light.fade, 1000][rng.below(3)], levels)
+  }
+}
