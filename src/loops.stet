@@ -2,15 +2,13 @@
 
 import ./lane { Lane }
 import ./repeats { Repeat, beat_slack }
+import ./teams { Team, find_teams }
 
 // One fade of a loop. In the loop that it was taken from, it's the channel's fade number `index`.
 pub data Slot { repeat: Repeat, index: Int }
 
 // Each step has the slots that begin together.
 pub data Loop { steps: List<List<Slot>> }
-
-// A repeat, with the starts of its first and last fades, and the average time for one loop.
-type TimedRepeat { repeat: Repeat, begin: Int, end: Int, period: F64 }
 
 // Returns the slot's fade number, `shift` loops later. That's none if the channel isn't repeating
 // then.
@@ -19,27 +17,37 @@ pub fn Slot.shifted(self, shift: Int) -> Size? {
   if @repeat.first <= index < @repeat.end { index } else { none }
 }
 
-// Each repeat is in one loop at most. The slowest leads, since a channel may go around several
+// Each repeat is in one loop at most. The slowest team leads, since a channel may go around several
 // times in one loop of its chase.
 pub fn find_loops(lanes: [Lane], repeats: [Repeat], gap: Int) -> List<Loop> {
-  all = repeats.map(repeat => timed(repeat, lanes[repeat.channel])).sorted_by(each => each.begin)
+  teams = find_teams(lanes, repeats, gap)
   slack = beat_slack(gap)
 
-  var loops = List<Loop>(), is_taken = List.filled(all.size, false)
-  for leader_at in all.sorted_indexes((a, b) => a.period > b.period) {
+  var loops = List<Loop>(), is_taken = List.filled(teams.size, false)
+  for leader_at in teams.sorted_indexes((a, b) => a.period > b.period) {
     if is_taken[leader_at] { continue }
 
-    leader = all[leader_at]
+    leader = teams[leader_at]
     reach = leader.period + F64(slack)
-    var members: List<Repeat> = [leader.repeat]
+    var members = copy leader.members, has_light = leader.is_running_light, has_faster = false
     is_taken[leader_at] = true
-    for at in all.partition_point(each => F64(leader.begin - each.begin) > reach)..all.size {
-      other = all[at]
+    for at in teams.partition_point(each => F64(leader.begin - each.begin) > reach)..teams.size {
+      other = teams[at]
       if F64(other.begin - leader.begin) > reach { break }
       if is_taken[at] or F64(other.end - leader.end).abs() > reach { continue }
 
       turns = turns_per_loop(other, leader, slack) else continue
-      members.push(Repeat { ..other.repeat, per_loop: other.repeat.per_loop * turns })
+
+      // A running light is a chase by itself, so it's never joined to another, or to channels that
+      // go around at another rate.
+      (with_light, with_faster) = (has_light or other.is_running_light, has_faster or turns > 1)
+      if (has_light and other.is_running_light) or (with_light and with_faster) { continue }
+
+      (has_light, has_faster) = (with_light, with_faster)
+      for each in other.members {
+        members.push(Repeat { ..each, per_loop: each.per_loop * turns })
+      }
+
       is_taken[at] = true
     }
 
@@ -49,20 +57,13 @@ pub fn find_loops(lanes: [Lane], repeats: [Repeat], gap: Int) -> List<Loop> {
   loops
 }
 
-fn timed(repeat: Repeat, lane: Lane) -> TimedRepeat {
-  fades = lane.fades[repeat.first..repeat.end]
-  whole_loops = (fades.size - 1) / repeat.per_loop
-  period = F64(fades[whole_loops * repeat.per_loop].start - fades[0].start) / F64(whole_loops)
-  TimedRepeat { repeat, begin: fades[0].start, end: fades[fades.size - 1].start, period }
-}
-
 // Returns how many times `other` goes around in each of the leader's loops, if the two stay in
 // step.
-fn turns_per_loop(other: TimedRepeat, leader: TimedRepeat, slack: Int) -> Int? {
+fn turns_per_loop(other: Team, leader: Team, slack: Int) -> Int? {
   turns = (leader.period / other.period).round()
   drift = (turns * other.period / leader.period - 1.0) * F64(leader.end - leader.begin)
   if drift.abs() <= F64(slack) {
-    turns.to_int(1, other.repeat.end - other.repeat.first)
+    turns.to_int(1, other.members[0].end - other.members[0].first)
   } else {
     none
   }

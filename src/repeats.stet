@@ -14,6 +14,15 @@ const max_fades_per_loop = 128
 // A channel's fades from `first` up to `end`, of which each `per_loop` in a row make one loop.
 pub data Repeat { channel: Size, first: Size, end: Size, per_loop: Size }
 
+pub fn Repeat.fades(self, lanes: [Lane]) -> [Fade] { lanes[@channel].fades[@first..@end] }
+
+// Returns the average time for one loop.
+pub fn Repeat.period(self, lanes: [Lane]) -> F64 {
+  fades = @fades(lanes)
+  whole_loops = (fades.size - 1) / @per_loop
+  F64(fades[whole_loops * @per_loop].start - fades[0].start) / F64(whole_loops)
+}
+
 // Returns how much two passes of a loop may differ in length, given the usual time between frames.
 // A snap can show two frames late if one is lost, which lengthens one pass and shortens the next.
 pub fn beat_slack(gap: Int) -> Int { 4 * gap }
