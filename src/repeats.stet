@@ -63,11 +63,12 @@ fn repeat_end(lane: Lane, first: Size, per_loop: Size, gap: Int) -> Size {
 }
 
 // Likeness is loose, so a few loops can pass for one long one if there's an odd fade in the first.
+// A longer loop may also take in a cue that comes nearly on the beat, so the last loop is let off.
 fn has_shorter_loop(lane: Lane, repeat: Repeat, gap: Int) -> Bool {
   second_loop = repeat.first + repeat.per_loop
   for shorter in 2..repeat.per_loop {
     if repeat.per_loop % shorter == 0
-        and repeat_end(lane, second_loop, shorter, gap) >= repeat.end {
+        and repeat_end(lane, second_loop, shorter, gap) >= repeat.end - shorter {
       return true
     }
   }
