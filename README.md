@@ -106,6 +106,8 @@ A *running light* takes each channel to full in turn, as it takes out the one be
 | Steps of 100 ms or more, and a frame every 23 to 33 ms | It often works, but isn't promised. | Slow the chase down while you record. |
 | Any other light that repeats at the same time has a loop that's over five frames longer or shorter. For another running light, it's enough that its beats stay over two frames clear | The two may come back as one chase. If they begin or end apart, or drift apart, some or all of their beats are cues. | Record them one at a time. |
 
+If a cue ends a running light during a fade, that beat may come back as a cue, and in a crossfade so may the one before.
+
 Other chases are found in the same way. But if a channel turns around short of full or out, and isn't seen to rest there, that level is an estimate, and the chase may come back in pieces.
 
 ## What's proved, checked and tested

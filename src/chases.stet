@@ -93,13 +93,20 @@ fn best_models(slots: [Slot], shifts: [Int], lanes: [Lane], gap: Int) -> List<Ch
 // Returns a step's fades in the shapes that they have most often, and then in the commonest of
 // those with slightly different times.
 fn likely_models(slots: [Slot], shifts: [Int], lanes: [Lane]) -> List<List<ChannelFade>> {
-  whole =
+  var whole =
     shifts.map(shift => fades_of(slots, shift, lanes)).filter(fades => fades.size == slots.size)
+
+  // Whatever stopped the chase may have cut the last pass short. Its levels could be within the
+  // tolerance of every other pass, but they aren't the step's.
+  if whole.last_items(2) is [before, last] and levels_of(before) != levels_of(last) { whole.pop() }
+
   alike = whole.group_by(fades => fades.map(each => shape(each.fade))).values()
   seen = alike.sorted_by(group => -group.size).first_items(max_shapes).map(group => group[0])
   commonest = seen.first() else panic("the pass that the loop came from is whole")
   seen + nudges[1..].map(nudge => commonest.map(model => lengthened(model, nudge)))
 }
+
+fn levels_of(fades: [ChannelFade]) -> List<u8> { fades.map(each => each.fade.to) }
 
 // A fade between full and out that moves by a level every frame, or every few, can suit any time in
 // a range two frames wide. Its start is then only known to within a frame either way.
