@@ -401,3 +401,9 @@ test "any running light is one chase, whatever cue ends it and whenever that com
     light.expect_chase_before(time, [0, light.fade, 1000][rng.below(3)], levels)
   }
 }
+
+test "a light that snaps keeps its step time, though some of its beats meet another's" {
+  Light { channels: 3, step: 150, fade: 150, gap: 24, beats: 22, first: 1004 }.expect_two_chases(
+    Light { channels: 3, step: 400, fade: 0, gap: 24, beats: 12, first: 1371 }
+  )
+}
