@@ -244,7 +244,12 @@ fn chases_in(pattern: Pattern, lanes: [Lane], gap: Int) -> List<Chase> {
     }
 
     if beats.size >= min_loops * count {
-      waits = average_waits(beats, count, doubt)
+      shown = List.filled_by(beats.size, at => {
+        time = shown_at(pattern.models[(first + at) % count], beats[at], lanes, gap)
+        min(time, beats.get(at + 1) else time)
+      })
+
+      waits = average_waits(shown, count, doubt)
       steps = List.filled_by(count, at => {
         Step { wait: waits[at], parts: build_parts(pattern.models[(first + at) % count], 0) }
       })
@@ -258,9 +263,18 @@ fn chases_in(pattern: Pattern, lanes: [Lane], gap: Int) -> List<Chase> {
   chases
 }
 
+// A snap may have taken its start from a fade of something else, which can be a frame early. This
+// returns the frame in which a beat of snaps first shows, and any other beat's own time.
+fn shown_at(models: [ChannelFade], beat: Millis, lanes: [Lane], gap: Int) -> Int {
+  if models.any(model => model.fade.duration > 0) { return beat }
+
+  changes = models.filter_map(model => lanes[model.channel].next_change(beat))
+  changes.filter(time => time - beat <= gap).min() else beat
+}
+
 // Returns the average time from each step to the next. If the frames can't tell those apart, the
 // chase had one rate. A wait may be out by `doubt`.
-fn average_waits(beats: [Millis], count: Size, doubt: Int) -> List<Millis> {
+fn average_waits(beats: [Int], count: Size, doubt: Int) -> List<Millis> {
   waits = List.filled_by(beats.size - 1, at => beats[at + 1] - beats[at])
 
   var by_step = List.filled(count, List<Int>())
@@ -268,7 +282,7 @@ fn average_waits(beats: [Millis], count: Size, doubt: Int) -> List<Millis> {
 
   overall = mean(waits)
   is_even = by_step.all(each => {
-    // A snap that took its time from a cue in the same frame makes one wait an outlier.
+    // A beat that took its time from a cue, or whose frame was lost, makes one wait an outlier.
     sorted = each.sorted()
     (mean(each) - overall).abs() <= doubt + (sorted[each.size - 1] - sorted[0]) / each.size
   })

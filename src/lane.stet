@@ -188,6 +188,11 @@ pub fn Lane.plateaus_of(self, fade: Fade) -> [Plateau]? {
   }
 }
 
+// Returns the time of the first frame at or after `time` that shows a new level.
+pub fn Lane.next_change(self, time: Int) -> Int? {
+  @plateaus.get(@plateaus.partition_point(plateau => plateau.first < time))?.first
+}
+
 // Returns the number of the fade that starts at exactly `time`.
 pub fn Lane.fade_starting(self, time: Int) -> Size? {
   at = @fades.partition_point(fade => fade.start < time)
