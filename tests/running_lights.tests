@@ -407,3 +407,26 @@ test "a light that snaps keeps its step time, though some of its beats meet anot
     Light { channels: 3, step: 400, fade: 0, gap: 24, beats: 12, first: 1371 }
   )
 }
+
+// Expects a chase for each speed, if the light goes on with a step of `step`, and fades that are in
+// proportion. The beats within a loop of the change may be in either chase, or be cues.
+fn Light.expect_two_speeds(self, step: Int) {
+  fade = if @fade == 0 { 0 } else { max(@fade * step / @step, 2 * @gap) }
+  later = Light { ..self, step, fade, first: @time_of(@beats) }
+  chases = [@chase(0, @beats), later.chase(0, @beats)]
+  found = later.recover(Show { ..@show(), chases }).chases
+  expect found.size == 2
+  for at, light in [self, later] {
+    expect found[at].steps.size == @channels
+    expect (found[at].beats.size - @beats).abs() <= @channels + 1
+    for each in found[at].steps {
+      expect (each.wait - light.step).abs() <= @gap
+      expect each.parts.map(due => due.targets.map(target => target.level).sorted()) == [[0, 255]]
+      expect (each.parts[0].rise - light.fade).abs() <= 2 * @gap
+    }
+  }
+}
+
+test "a running light that's sped up a little is a chase at each speed" {
+  Light { channels: 2, step: 250, fade: each(0, 250), gap: 33, beats: 24 }.expect_two_speeds(200)
+}
