@@ -430,3 +430,19 @@ fn Light.expect_two_speeds(self, step: Int) {
 test "a running light that's sped up a little is a chase at each speed" {
   Light { channels: 2, step: 250, fade: each(0, 250), gap: 33, beats: 24 }.expect_two_speeds(200)
 }
+
+test "any running light whose speed is changed is a chase at each speed" (seed: u32) {
+  var rng = random.new(seed)
+  for _ in 0..5 {
+    drawn = any_plain_light(edit rng, between(edit rng, 23, 33))
+    light = Light { ..drawn, beats: drawn.channels * between(edit rng, 8, 12) }
+
+    // README.md leaves out a change of about four frames a loop, which only some channels may show.
+    change = [
+      between(edit rng, 2 * light.gap, 5 * light.gap / 2),
+      between(edit rng, 6 * light.gap, 1000),
+    ][rng.below(2)]
+    step = light.step + change.ceil_div(light.channels) * [1, -1][rng.below(2)]
+    if step >= 100 and 40 * (step - light.step).abs() > light.step { light.expect_two_speeds(step) }
+  }
+}
