@@ -34,3 +34,4 @@
 - A chase has at least three whole loops at a steady rate, and at most 128 fades for one channel in a loop. Any other repetition stays as cues, and so does a beat that can't be made to match its step within the tolerance, which splits the chase there.
 - An odd beat splits the chase on all of its channels if its fades came on time, and its channels have three whole loops on one side of it. Otherwise, as when a channel skips a beat or differs twice within a loop, that channel leaves the chase and the others go on without it.
 - Channels that repeat in step, and begin and end within about a loop of each other, are one chase. But a running light is never joined to channels that go around at another rate, or to another running light unless they share a beat.
+- A chase is split where its speed changes, if each side has three loops and their loop times differ by more than a frame and more than 2%. The change also has to put some beat over four frames from where the average speed would.

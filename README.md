@@ -108,6 +108,8 @@ A *running light* takes each channel to full in turn, as it takes out the one be
 
 If a cue ends a running light during a fade, that beat may come back as a cue, and in a crossfade so may the one before.
 
+If you change its speed, you get a chase for each speed, though about a loop at the change may be in the wrong one, or be cues. That's sure if each speed runs for eight loops, and a loop changes by six frames or more. A smaller change is usually found too. If it isn't, you may get one chase at the average speed, cues for one of the speeds, or channels in separate chases.
+
 Other chases are found in the same way. But if a channel turns around short of full or out, and isn't seen to rest there, that level is an estimate, and the chase may come back in pieces.
 
 ## What's proved, checked and tested

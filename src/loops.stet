@@ -2,6 +2,7 @@
 
 import ./lane { Lane }
 import ./repeats { Repeat, beat_slack }
+import ./speeds { steady_stretches }
 import ./teams { Team, find_teams }
 
 // One fade of a loop. In the loop that it was taken from, it's the channel's fade number `index`.
@@ -51,7 +52,9 @@ pub fn find_loops(lanes: [Lane], repeats: [Repeat], gap: Int) -> List<Loop> {
       is_taken[at] = true
     }
 
-    if tidiest_loop(lanes, members) is some(found) { loops.push(found) }
+    for stretch in steady_stretches(members, lanes, gap) {
+      if tidiest_loop(lanes, stretch) is some(found) { loops.push(found) }
+    }
   }
 
   loops

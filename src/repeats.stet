@@ -23,6 +23,9 @@ pub fn Repeat.period(self, lanes: [Lane]) -> F64 {
   F64(fades[whole_loops * @per_loop].start - fades[0].start) / F64(whole_loops)
 }
 
+// A chase's first step does nothing to a channel that's already there, so a fade may be missing.
+pub fn Repeat.has_enough_loops(self) -> Bool { @end - @first >= min_loops * @per_loop - 1 }
+
 // Returns how much two passes of a loop may differ in length, given the usual time between frames.
 // A snap can show two frames late if one is lost, which lengthens one pass and shortens the next.
 pub fn beat_slack(gap: Int) -> Int { 4 * gap }
@@ -33,13 +36,8 @@ pub fn find_repeats(lane: Lane, channel: Size, gap: Int) -> List<Repeat> {
   while first < lane.fades.size {
     var best = Repeat { channel, first, end: first, per_loop: 0 }
     for per_loop in 2..=min(max_fades_per_loop, (lane.fades.size - first + 1) / min_loops) {
-      end = repeat_end(lane, first, per_loop, gap)
-
-      // A chase's first step does nothing to a channel that's already there, so a fade may be
-      // missing.
-      if end - first < min_loops * per_loop - 1 or end <= best.end { continue }
-
-      found = Repeat { channel, first, end, per_loop }
+      found = Repeat { channel, first, end: repeat_end(lane, first, per_loop, gap), per_loop }
+      if not found.has_enough_loops() or found.end <= best.end { continue }
       if not has_shorter_loop(lane, found, gap) { best = found }
     }
 
