@@ -1,6 +1,10 @@
 # Notes
 
 ## Open questions
+- **Will your recorder stamp frames as they arrive?** It's assumed that they have the console's own times. If they're up to 2 ms late, about one running light in five comes back in pieces. A `tolerance` of 10 mends that, so the alternative is to make it the usual one, and have looser fades.
+- **How short a hold is "held steady"?** At the usual `settle`, it's anything over half a second. So a snap to 100 that's nudged to 102 after 0.4 s comes back as one move to 102. A shorter `settle` would keep the 100, but makes slow fades likelier to come back in pieces.
+- **Are two running lights one chase if they share a loop time and a beat?** The frames are the same either way, and they're taken as one. If one runs a little longer, its extra beats are cues.
+- **Is it an interruption if a cue takes every channel just as they arrive, and none is at full or out?** The frames are the same whether it came early or followed on. It's reported.
 - **Which target is given if the frames suit several that are more than 3 levels apart?** Full or out if that's among them, and otherwise the middle one. It can happen if a fade is cut in its first few frames, and the answer may then miss rule 7.
 - **Is a snap an interruption if it first shows in the frame where the fade would have arrived?** The frames are the same whether it came a few levels early or followed on. It's taken to have followed on.
 - **How far do the other channels in rule 7's limits have to move?** The ticket didn't say. It's taken as 20 levels, as for any cue. Three or more nearly always do, but one or two can't show a time.

@@ -100,15 +100,17 @@ A *running light* takes each channel to full in turn, as it takes out the one be
 | Limit | Beyond it | What you can do |
 |-|-|-|
 | Three whole loops | It stays as cues. | Let it run longer while you record. |
-| Every beat matches its step, within the tolerance | The odd beat is a cue, and splits the chase. In a crossfade, the beat next to it may be a cue too. | Delete the cue and join the two chases, or raise `tolerance` above the difference. |
+| Every beat matches its step, within the tolerance | The odd beat is a cue, and splits the chase. In a crossfade, the beat next to it may be a cue too. A channel that skips a beat leaves the chase. | Delete the cue and join the two chases, or raise `tolerance` above the difference. |
 | Frames have their true times | Fast fades come back in pieces, or as cues. A millisecond can be enough. | Stamp each frame with the time that the console sent it, such as its number times the frame period. Failing that, a `tolerance` of 10 mends most chases whose frames are a millisecond or two late. |
 | Steps snap, or fade for anything from two frames to the whole step | A shorter fade looks like a snap on some passes, so beats drop out. A higher tolerance doesn't help. | On the console, make the steps snap or lengthen their fades while you record, or have it send frames faster. |
 | Steps of 100 ms or more, and a frame every 23 to 33 ms | It often works, but isn't promised. | Slow the chase down while you record. |
 | Any other light that repeats at the same time has a loop that's over five frames longer or shorter. For another running light, it's enough that its beats stay over two frames clear | The two may come back as one chase. If they begin or end apart, or drift apart, some or all of their beats are cues. | Record them one at a time. |
 
+Even within those limits, about 1 in 20,000 drawn lights that ran beside another, or between two cues, was split or lost some beats to cues.
+
 If a cue ends a running light during a fade, that beat may come back as a cue, and in a crossfade so may the one before.
 
-If you change its speed, you get a chase for each speed, though about a loop at the change may be in the wrong one, or be cues. That's sure if each speed runs for eight loops, and a loop changes by six frames or more. A smaller change is usually found too. If it isn't, you may get one chase at the average speed, cues for one of the speeds, or channels in separate chases.
+If you change its speed, you get a chase for each speed, though about a loop at the change may be in the wrong one, or be cues. That holds if each speed runs for eight loops, and a loop changes by six frames or more. A smaller change is usually found too. If it isn't, you may get one chase at the average speed, cues for one of the speeds, or channels in separate chases.
 
 Other chases are found in the same way. But if a channel turns around short of full or out, and isn't seen to rest there, that level is an estimate, and the chase may come back in pieces.
 
@@ -124,7 +126,7 @@ Other chases are found in the same way. But if a channel turns around short of f
 
 **Checked on every call.** The cues are checked before they're returned. It's proved that they're returned if all of this is true of them, and only then:
 - Every recorded level is replayed within the tolerance.
-- Every steady level is exact, and so is every level of a selector.
+- Every steady level is exact, and so is every level of a selector. At the usual `settle`, that leaves out the first and last quarter second of a hold.
 - No cue and no chase gives a selector a fade time, or sends it to any slot but the one in the frame on either side of that moment. So it never shows another slot, even between frames.
 - The opening look is the first frame, and no cue or beat comes before it.
 - No cue and no step names a channel twice.
@@ -132,4 +134,4 @@ Other chases are found in the same way. But if a channel turns around short of f
 
 If the check ever failed, you'd get an error and keep your recording.
 
-**Only tested.** The proofs stop at the search for cues. That it always finishes, without a panic and with cues that pass the check, is tested on generated recordings. That the cues are the ones the designer wrote, with the right groups, times, interruptions and chases, is tested on a separately written model console, with two kinds of rounding, with takeovers from whole and exact levels, and with late and lost frames. That includes when an interruption happened, and a step's average `wait`. What's said of cues, interruptions and running lights above is tested on that model too, on generated ones, and isn't proved. The player is compared with the model on edited shows, in case meaning.stet itself is wrong. The library hasn't been tried on a capture from a real console. The C++ code is tested by test/hosts.sh.
+**Only tested.** The proofs stop at the search for cues. That it always finishes, without a panic and with cues that pass the check, is tested on generated recordings. That the cues are the ones the designer wrote, with the right groups, times, interruptions and chases, is tested on a separately written model console, with two kinds of rounding, with takeovers from whole and exact levels, and with late, lost and idle frames. That includes when an interruption happened, and a step's average `wait`. What's said of cues, interruptions and running lights above is tested on that model too, on generated ones, and isn't proved. The player is compared with the model on edited shows, in case meaning.stet itself is wrong. The library hasn't been tried on a capture from a real console. The C++ code is tested by test/hosts.sh.

@@ -69,7 +69,6 @@ fn check_once(parts: [Part]) -> Bool {
 
 // Says that an interruption is between two of the show's cues or chases, which both hold each of
 // its channels.
-// its channels.
 pub spec fn is_within(show: Show, interruption: Interruption) -> Bool {
   interruption.interrupted != interruption.by
     and not interruption.channels.is_empty()
