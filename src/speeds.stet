@@ -3,7 +3,6 @@
 // A loop may be a few frames longer than the one before, and still be part of one repeat. So a
 // small change of speed only shows over several loops, as a bend in the line of their times.
 
-import ./fade { Fade }
 import ./lane { Lane }
 import ./repeats { Repeat, beat_slack }
 
