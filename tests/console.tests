@@ -189,3 +189,35 @@ pub fn expect_cues(found: [Cue], wanted: [Cue], slack: Int) {
 }
 
 pub fn without_delays(parts: [Part]) -> List<Part> { parts.map(each => Part { ..each, delay: 0 }) }
+
+// Expects the same cues and chases, with the same channels and levels, and with each time right to
+// within a frame.
+pub fn expect_same_show(found: Show, played: Show, gap: Int) {
+  expect found.chases.map(chase => (chase.steps.size, chase.beats.size))
+    == played.chases.map(chase => (chase.steps.size, chase.beats.size))
+  expect found.cues.size == played.cues.size
+  expect parts_of(found).map(parts => parts.map(each => each.targets))
+    == parts_of(played).map(parts => parts.map(each => each.targets))
+
+  wanted = times_of(played)
+  for at, time in times_of(found) { expect wanted[at] - gap <= time <= wanted[at] + gap }
+}
+
+fn parts_of(show: Show) -> List<List<Part>> {
+  show.cues.map(cue => cue.parts)
+    + show.chases.flat_map(chase => chase.steps.map(step => step.parts))
+}
+
+fn times_of(show: Show) -> List<Int> {
+  var times = show.cues.map(cue => Int(cue.time))
+  for chase in show.chases {
+    for beat in chase.beats { times.push(beat) }
+    for step in chase.steps { times.push(step.wait) }
+  }
+
+  for each in parts_of(show).flatten() { times.extend([each.delay, each.rise, each.fall]) }
+
+  times
+}
+
+pub fn between(edit rng: random.Rng, low: Int, high: Int) -> Int { low + rng.below(high - low + 1) }

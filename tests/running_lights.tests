@@ -1,7 +1,7 @@
 // A running light that was captured with true times has to come back as it was written.
 
 import random
-import ./console { Rig, capture, cue, go, part, recovered }
+import ./console { Rig, between, capture, cue, expect_same_show, go, part, recovered }
 import /src/show { Chase, Part, Show, Step, Target }
 
 // A running light, and the time between the frames that capture it.
@@ -10,8 +10,6 @@ data Light { channels: Size, step: Int, fade: Int, gap: Int, beats: Int, first: 
 fn ten_loops(channels: Size, step: Int, fade: Int, gap: Int) -> Light {
   Light { channels, step, fade, gap, beats: 10 * channels }
 }
-
-fn between(edit rng: random.Rng, low: Int, high: Int) -> Int { low + rng.below(high - low + 1) }
 
 // Returns any running light that README.md says will come back whole. It leans to few loops and
 // short times, which leave the least to go on, and to steps that meet the frames at the same place
@@ -69,35 +67,7 @@ fn Light.recover(self, played: Show, selectors: [Size] = []) -> Show {
   recovered(capture(played, (ends.max() else 0) + 1001, Rig { gap: @gap }), selectors)
 }
 
-// Expects the same cues and chases, with the same channels and levels, and with each time right to
-// within a frame.
-fn Light.expect_alike(self, found: Show, played: Show) {
-  expect found.chases.map(chase => (chase.steps.size, chase.beats.size))
-    == played.chases.map(chase => (chase.steps.size, chase.beats.size))
-  expect found.cues.size == played.cues.size
-  expect parts_of(found).map(parts => parts.map(each => each.targets))
-    == parts_of(played).map(parts => parts.map(each => each.targets))
-
-  wanted = times_of(played)
-  for at, time in times_of(found) { expect wanted[at] - @gap <= time <= wanted[at] + @gap }
-}
-
-fn parts_of(show: Show) -> List<List<Part>> {
-  show.cues.map(cue => cue.parts)
-    + show.chases.flat_map(chase => chase.steps.map(step => step.parts))
-}
-
-fn times_of(show: Show) -> List<Int> {
-  var times = show.cues.map(cue => Int(cue.time))
-  for chase in show.chases {
-    for beat in chase.beats { times.push(beat) }
-    for step in chase.steps { times.push(step.wait) }
-  }
-
-  for each in parts_of(show).flatten() { times.extend([each.delay, each.rise, each.fall]) }
-
-  times
-}
+fn Light.expect_alike(self, found: Show, played: Show) { expect_same_show(found, played, @gap) }
 
 fn Light.expect_one_chase(self) {
   found = @recover(@show())
