@@ -1,6 +1,7 @@
 // A chase of any pattern that was captured with true times has to come back as it was written.
 
-import ./console { Rig, capture, expect_same_show, part, recovered }
+import random
+import ./console { Rig, between, capture, expect_same_show, part, recovered }
 import /src/show { Chase, Millis, Show, Step }
 
 // A chase as the designer wrote it, and the time between the frames that capture it. Its steps take
@@ -119,4 +120,154 @@ test "two running lights that fall unevenly between each other are two chases" {
 test "two running lights that begin together and drift apart are two chases" {
   light = Written { looks: band(3, 1), waits: [500], fades: [100], beats: 12 }
   light.expect_two_chases(Written { ..light, waits: [505] })
+}
+
+// Returns the levels of one channel, which goes around once or more in a loop of `steps`.
+fn any_track(edit rng: random.Rng, steps: Size, levels: [u8]) -> List<u8> {
+  var size = between(edit rng, 2, steps)
+  while steps % size > 0 { size += 1 }
+
+  // A channel that changes just twice in its loop has the fewest beats to share.
+  (a, b) = (levels[rng.below(levels.size)], levels[rng.below(levels.size)])
+  (begin, width, is_plain) = (rng.below(size), between(edit rng, 1, size - 1), rng.chance(0.5))
+  track = List.filled_by(size, at => {
+    if not is_plain { return levels[rng.below(levels.size)] }
+    if (begin + at) % size < width { a } else { b }
+  })
+
+  track.repeat(steps / size)
+}
+
+// Returns a band, colors that move from lamp to lamp, or channels that each go their own way.
+fn any_looks(edit rng: random.Rng, levels: [u8]) -> List<List<u8>> {
+  steps = between(edit rng, 2, [4, 8, 12][rng.below(3)])
+  kind = rng.below(4)
+  if kind == 0 { return band(steps, between(edit rng, 1, steps - 1)) }
+
+  count = if kind == 1 { 3 } else { between(edit rng, 1, 8) }
+  tracks = List.filled_by(count, _ => any_track(edit rng, steps, levels))
+  lamps = if kind == 1 { steps } else { 1 }
+  List.filled_by(steps, at => List.filled_by(lamps * count, channel => {
+    tracks[channel % count][(at + channel / count) % steps]
+  }))
+}
+
+// Returns the steps at which a channel changes.
+fn Written.changes(self, channel: Size) -> List<Int> {
+  List.filled_by(@looks.size, at => at).filter(at => @look(at)[channel] != @look(at - 1)[channel])
+}
+
+// Returns a channel that takes the whole loop to repeat.
+fn Written.slowest(self) -> Int? {
+  steps = List.filled_by(@looks.size, at => at)
+  List.filled_by(@looks[0].size, channel => channel).first_where(channel => {
+    steps[1..].all(shift => steps.any(at => @look(at)[channel] != @look(at + shift)[channel]))
+  })
+}
+
+// Returns any chase with even steps that README.md says will come back whole. It leans to few loops
+// and short times, which leave the least to go on.
+fn any_chase(edit rng: random.Rng) -> Written {
+  loop {
+    gap = between(edit rng, 23, 33)
+    wait =
+      between(edit rng, 200, [220, 400, 1500][rng.below(3)]).round_up([1, 50, gap][rng.below(3)])
+    fade = [0, 0, 2 * gap, between(edit rng, 2 * gap, wait), wait][rng.below(5)]
+
+    var levels: List<u8> = [0, 255]
+    if fade == 0 {
+      levels.extend(List.filled_by(rng.below(4), _ => u8(20 * rng.below(13))))
+    }
+
+    looks = any_looks(edit rng, levels)
+    beats = 3 * looks.size + rng.below([1, 4 * looks.size][rng.below(2)])
+    drawn = Written {
+      looks,
+      waits: [wait],
+      fades: [fade],
+      beats,
+      first: 1000 + rng.below(gap),
+      gap,
+    }
+
+    each_step_shows =
+      List.filled_by(looks.size, at => at).all(at => looks[at] != drawn.look(at - 1))
+    if each_step_shows and drawn.slowest() is not none { return drawn }
+  }
+}
+
+test "any chase with even steps is one chase, whatever its pattern" (seed: u32) {
+  var rng = random.new(seed)
+  for _ in 0..5 { any_chase(edit rng).expect_one_chase() }
+}
+
+// Returns whether shared beats lead from the slowest channel to every step.
+fn Written.is_linked(self) -> Bool {
+  var steps = Set.of(@changes(@slowest() else panic("a drawn chase has one")))
+  for _ in @looks {
+    for channel in 0..@looks[0].size {
+      if @changes(channel).any(at => steps.has(at)) { steps.extend(@changes(channel)) }
+    }
+  }
+
+  steps.size == @looks.size
+}
+
+test "any chase with uneven steps is one chase, if its channels share beats" (seed: u32) {
+  var rng = random.new(seed)
+  for _ in 0..5 {
+    drawn = any_chase(edit rng)
+    waits = List.filled_by(between(edit rng, 2, 4), _ => drawn.waits[0] + 200 * rng.below(3))
+    if drawn.is_linked() { Written { ..drawn, waits }.expect_one_chase() }
+  }
+}
+
+test "bumps on each channel in turn are one chase, though they're uneven and share no beat" {
+  looks = lit(3, [[0], [], [1], [], [2], []])
+  Written { looks, waits: [each(100, 200), 500], beats: 24 }.expect_one_chase()
+}
+
+// Returns both as one chase, with a step for each beat of either. They have to run for the same
+// `loops` of `length` ms, and `other` can't begin first.
+fn Written.merged(self, other: Written, length: Int, loops: Int) -> Written {
+  (own, others) = (@show().chases[0].beats, other.show().chases[0].beats)
+  times = Set.of(own + others).keys().sorted().filter(time => time <= @first + length)
+  looks = times[..times.size - 1].map(time => {
+    @look(own.count(beat => beat <= time) - 1) + other.look(others.count(beat => beat <= time) - 1)
+  })
+
+  waits = List.filled_by(looks.size, at => times[at + 1] - times[at])
+  Written { ..self, looks, waits, beats: loops * looks.size }
+}
+
+test "any two lights in step are one chase just if their beats meet or are even" (seed: u32) {
+  var rng = random.new(seed)
+  (gap, unit, loops) = (between(edit rng, 23, 33), between(edit rng, 200, 300), 3 + rng.below(3))
+
+  // The loop is 12 units long, and the second light may go around in it more than once.
+  (size, wait) = [(2, 6), (3, 4), (4, 3), (6, 2)][rng.below(4)]
+  (other_size, other_wait) = [(size, wait), (2, 2), (2, 3), (3, 2), (3, 4), (4, 3)][rng.below(6)]
+  offset = rng.below(other_wait)
+  light = Written {
+    looks: band(size, 1),
+    waits: [wait * unit],
+    fades: [[0, between(edit rng, 2 * gap, unit)][rng.below(2)]],
+    beats: loops * size,
+    gap,
+  }
+
+  other = Written {
+    ..light,
+    looks: band(other_size, 1),
+    waits: [other_wait * unit],
+    beats: loops * 12 / other_wait,
+    first: light.first + offset * unit,
+  }
+
+  both = light.merged(other, 12 * unit, loops)
+  if both.beats < light.beats + other.beats or both.waits.min() == both.waits.max() {
+    both.expect_one_chase()
+  } else {
+    light.expect_two_chases(other)
+  }
 }
