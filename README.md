@@ -104,7 +104,7 @@ A *running light* takes each channel to full in turn, as it takes out the one be
 | Frames have their true times | Fast fades come back in pieces, or as cues. A millisecond can be enough. | Stamp each frame with the time that the console sent it, such as its number times the frame period. Failing that, a `tolerance` of 10 mends most chases whose frames are a millisecond or two late. |
 | Steps snap, or fade for anything from two frames to the whole step | A shorter fade looks like a snap on some passes, so beats drop out. A higher tolerance doesn't help. | On the console, make the steps snap or lengthen their fades while you record, or have it send frames faster. |
 | Steps of 100 ms or more, and a frame every 23 to 33 ms | It often works, but isn't promised. | Slow the chase down while you record. |
-| Any other light that repeats at the same time has a loop that's over five frames longer or shorter. For another running light, it's enough that its beats stay over two frames clear | The two may come back as one chase. If they begin or end apart, or drift apart, some or all of their beats are cues. | Record them one at a time. |
+| Any other light that repeats at the same time has a loop that's over five frames longer or shorter. For another running light, it's enough that its beats stay over two frames clear. Either way, the rule below doesn't make them one | The two may come back as one chase. If they begin or end apart, or drift apart, some or all of their beats are cues. | Record them one at a time. |
 
 Even within those limits, about 1 in 20,000 drawn lights that ran beside another, or between two cues, was split or lost some beats to cues.
 
@@ -112,7 +112,21 @@ If a cue ends a running light during a fade, that beat may come back as a cue, a
 
 If you change its speed, you get a chase for each speed, though about a loop at the change may be in the wrong one, or be cues. That holds if each speed runs for eight loops, and a loop changes by six frames or more. A smaller change is usually found too. If it isn't, you may get one chase at the average speed, cues for one of the speeds, or channels in separate chases.
 
-Other chases are found in the same way. But if a channel turns around short of full or out, and isn't seen to rest there, that level is an estimate, and the chase may come back in pieces.
+### Which channels are one chase
+The frames can't tell one chase from two that keep in step, so there's one rule. Take channels that go around in step, as they do if one's loop is the other's or fits into it a whole number of times, and that begin and end within about a loop of each other. **They're one chase if they share a beat on every loop, or if all of their beats together are evenly spaced,** to within about a frame. That's so even if some of them would make a running light by themselves. If one runs a little longer, its extra beats are cues.
+
+Two running lights that drift apart, or that share no beat and fall unevenly between each other, are two chases. Other channels that keep in step may be taken for one chase with uneven steps, even if the rule doesn't join them.
+
+### Any pattern
+So a band of lamps, a color chase or any other pattern comes back as one chase too, with the steps, channels and levels that you wrote. Each beat, step time and fade time is right to within a frame. That holds within the limits for a running light, and these:
+
+| Limit | Beyond it |
+|-|-|
+| Steps last 200 ms or more, and each changes some channel | Faster ones often work, but aren't promised. A step that changes nothing is added to the one before. |
+| Some channel takes the whole loop to repeat | You may get a shorter loop, or a chase for each rate. |
+| Every level is full or out, or else the steps snap | If a channel turns around short of full or out, and isn't seen to rest there, that level is an estimate, and the chase may come back in pieces. |
+| The steps are all of one length | Only the rule above is promised. A band with uneven steps shares no beats, so it comes back as several running lights. |
+| The stage was on the last look beforehand | Some of the first beat may be a cue. |
 
 ## What's proved, checked and tested
 [src/meaning.stet](src/meaning.stet) says what level a show gives each channel at any time. The claims below are stated in its terms, and it shares no code with the player.

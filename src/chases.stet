@@ -5,12 +5,14 @@
 // chase without changing any level.
 
 import ./cues { ChannelFade, build_parts }
+import ./ensembles { Ensemble, find_ensembles }
 import ./fade { Fade }
 import ./lane { Lane, Plan, level_count }
 import ./line { exact_durations }
 import ./loops { Loop, Slot, find_loops }
 import ./repeats { Repeat, find_repeats, min_loops }
 import ./show { Chase, Millis, Step, max_time }
+import ./teams { find_teams }
 
 // The most shapes that are tried for a step. In noise, every pass may have its own.
 const max_shapes = 8
@@ -35,10 +37,31 @@ pub fn find_chases(edit lanes: [Lane], gap: Int) -> List<Chase> {
   for channel, lane in lanes { found.append(find_repeats(lane, channel, gap)) }
 
   var patterns = List<Pattern>()
-  for each in find_loops(lanes, found, gap) { patterns.push(settle_loop(edit lanes, each, gap)) }
+  for ensemble in find_ensembles(find_teams(lanes, found, gap), lanes, gap) {
+    together = settle_loops(edit lanes, ensemble, gap)
+
+    // Two lights may each have three loops, but not three together.
+    if ensemble.teams.size > 1
+        and together.all(pattern => chases_in(pattern, lanes, gap).is_empty()) {
+      for each in ensemble.parts(lanes, gap) {
+        patterns.append(settle_loops(edit lanes, each, gap))
+      }
+    } else {
+      patterns.append(together)
+    }
+  }
 
   // This waits until no fade will change again.
   patterns.flat_map(pattern => chases_in(pattern, lanes, gap)).sorted_by(chase => chase.beats[0])
+}
+
+fn settle_loops(edit lanes: [Lane], ensemble: Ensemble, gap: Int) -> List<Pattern> {
+  var patterns = List<Pattern>()
+  for each in find_loops(lanes, ensemble.members(), gap) {
+    patterns.push(settle_loop(edit lanes, each, gap))
+  }
+
+  patterns
 }
 
 // Makes a loop's passes alike, as far as the channels allow.

@@ -1,9 +1,8 @@
-// Gathers the channels that repeat together into a loop of steps.
+// Lays out the fades of channels that repeat together as a loop of steps.
 
 import ./lane { Lane }
-import ./repeats { Repeat, beat_slack }
+import ./repeats { Repeat }
 import ./speeds { steady_stretches }
-import ./teams { Team, find_teams }
 
 // One fade of a loop. In the loop that it was taken from, it's the channel's fade number `index`.
 pub data Slot { repeat: Repeat, index: Int }
@@ -18,58 +17,10 @@ pub fn Slot.shifted(self, shift: Int) -> Size? {
   if @repeat.first <= index < @repeat.end { index } else { none }
 }
 
-// Each repeat is in one loop at most. The slowest team leads, since a channel may go around several
-// times in one loop of its chase.
-pub fn find_loops(lanes: [Lane], repeats: [Repeat], gap: Int) -> List<Loop> {
-  teams = find_teams(lanes, repeats, gap)
-  slack = beat_slack(gap)
-
-  var loops = List<Loop>(), is_taken = List.filled(teams.size, false)
-  for leader_at in teams.sorted_indexes((a, b) => a.period > b.period) {
-    if is_taken[leader_at] { continue }
-
-    leader = teams[leader_at]
-    reach = leader.period + F64(slack)
-    var members = copy leader.members, has_light = leader.is_running_light, has_faster = false
-    is_taken[leader_at] = true
-    for at in teams.partition_point(each => F64(leader.begin - each.begin) > reach)..teams.size {
-      other = teams[at]
-      if F64(other.begin - leader.begin) > reach { break }
-      if is_taken[at] or F64(other.end - leader.end).abs() > reach { continue }
-
-      turns = turns_per_loop(other, leader, slack) else continue
-
-      // A running light is a chase by itself, so it's never joined to another, or to channels that
-      // go around at another rate.
-      (with_light, with_faster) = (has_light or other.is_running_light, has_faster or turns > 1)
-      if (has_light and other.is_running_light) or (with_light and with_faster) { continue }
-
-      (has_light, has_faster) = (with_light, with_faster)
-      for each in other.members {
-        members.push(Repeat { ..each, per_loop: each.per_loop * turns })
-      }
-
-      is_taken[at] = true
-    }
-
-    for stretch in steady_stretches(members, lanes, gap) {
-      if tidiest_loop(lanes, stretch) is some(found) { loops.push(found) }
-    }
-  }
-
-  loops
-}
-
-// Returns how many times `other` goes around in each of the leader's loops, if the two stay in
-// step.
-fn turns_per_loop(other: Team, leader: Team, slack: Int) -> Int? {
-  turns = (leader.period / other.period).round()
-  drift = (turns * other.period / leader.period - 1.0) * F64(leader.end - leader.begin)
-  if drift.abs() <= F64(slack) {
-    turns.to_int(1, other.members[0].end - other.members[0].first)
-  } else {
-    none
-  }
+// Returns a loop for each speed that the repeats keep to. They have to take the same time for a
+// loop.
+pub fn find_loops(lanes: [Lane], members: [Repeat], gap: Int) -> List<Loop> {
+  steady_stretches(members, lanes, gap).filter_map(stretch => tidiest_loop(lanes, stretch))
 }
 
 // Returns the pass that has the fewest steps, since in another a step's fades may have come apart.

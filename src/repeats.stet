@@ -16,6 +16,8 @@ pub data Repeat { channel: Size, first: Size, end: Size, per_loop: Size }
 
 pub fn Repeat.fades(self, lanes: [Lane]) -> [Fade] { lanes[@channel].fades[@first..@end] }
 
+pub fn Repeat.starts(self, lanes: [Lane]) -> List<Int> { @fades(lanes).map(fade => fade.start) }
+
 // Returns the average time for one loop.
 pub fn Repeat.period(self, lanes: [Lane]) -> F64 {
   fades = @fades(lanes)

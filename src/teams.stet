@@ -50,7 +50,7 @@ fn gather(
   lanes: [Lane],
   slack: Int,
 ) -> List<Repeat> {
-  var members = copy first.members, beats = Set.of(starts(members[0], lanes))
+  var members = copy first.members, beats = Set.of(members[0].starts(lanes))
 
   // A cue may look like one more beat on one channel, so a repeat only has to begin and end within
   // a loop of some member, and not of all.
@@ -66,7 +66,7 @@ fn gather(
 
       is_taken[at] = true
       members.push(other.members[0])
-      beats.extend(starts(other.members[0], lanes))
+      beats.extend(other.members[0].starts(lanes))
       last_begin = max(last_begin, other.begin)
       (first_end, last_end) = (min(first_end, other.end), max(last_end, other.end))
     }
@@ -75,15 +75,11 @@ fn gather(
   }
 }
 
-fn starts(repeat: Repeat, lanes: [Lane]) -> List<Int> {
-  repeat.fades(lanes).map(fade => fade.start)
-}
-
 // On a few passes, a step's fades may have come apart or been joined by another chase's.
-fn is_most(count: Int, total: Int) -> Bool { 3 * count >= 2 * total }
+pub fn is_most(count: Int, total: Int) -> Bool { 3 * count >= 2 * total }
 
 // Returns whether some fade of the repeat's loop starts on one of `beats`, on most passes.
-fn shares_a_beat(repeat: Repeat, beats: Set<Int>, lanes: [Lane]) -> Bool {
+pub fn shares_a_beat(repeat: Repeat, beats: Set<Int>, lanes: [Lane]) -> Bool {
   fades = repeat.fades(lanes)
   stride = fades.size.ceil_div(sampled_passes * repeat.per_loop) * repeat.per_loop
   for slot in 0..repeat.per_loop {

@@ -1,7 +1,7 @@
 // A chase of any pattern that was captured with true times has to come back as it was written.
 
 import random
-import ./console { Rig, between, capture, expect_same_show, part, recovered }
+import ./console { Rig, between, capture, expect_same_show, go, part, recovered }
 import /src/show { Chase, Millis, Show, Step }
 
 // A chase as the designer wrote it, and the time between the frames that capture it. Its steps take
@@ -269,5 +269,82 @@ test "any two lights in step are one chase just if their beats meet or are even"
     both.expect_one_chase()
   } else {
     light.expect_two_chases(other)
+  }
+}
+
+test "a band is one chase beside another light, if that's uneven or goes at its own rate" {
+  wide = Written { looks: band(6, 3), waits: [421], beats: 30, first: 1014, gap: 29 }
+  wide.expect_two_chases(
+    each(
+      Written { looks: band(6, 1), waits: [421], beats: 30, first: 1150 },
+      // The band's snaps take their starts from these fades, whenever they're in the same frame.
+      Written { looks: band(2, 1), waits: [300], fades: [300], beats: 42, first: 1014 },
+    )
+  )
+}
+
+test "a light that would make very short steps in a chase is another chase" {
+  chase = Written { looks: lit(2, [[0], [0, 1], [1], []]), waits: [500], beats: 20 }
+  chase.expect_two_chases(
+    each(
+      Written { looks: band(4, 1), waits: [500], beats: 20, first: 1150 },
+      Written { looks: lit(1, [[0], []]), waits: [500], beats: 20, first: 1150 },
+    )
+  )
+}
+
+test "two running lights that snap in the same frame on only some loops are two chases" {
+  Written { looks: band(2, 1), waits: [402], beats: 20 }.expect_two_chases(Written {
+    looks: band(2, 1),
+    waits: [201],
+    beats: 40,
+    first: 1003,
+  })
+}
+
+test "two running lights that are evenly spaced at first, but drift apart, are two chases" {
+  light = Written { looks: band(3, 1), waits: [500], fades: [each(0, 100)], beats: 15 }
+  light.expect_two_chases(Written { ..light, waits: [505], first: 1250 })
+}
+
+test "two running lights that don't have three loops together are two chases" {
+  light = Written { looks: band(4, 1), waits: [500], beats: 12 }
+  light.expect_two_chases(Written { ..light, first: 1750 })
+}
+
+test "a band is one chase, though some of its steps snap and others fade" {
+  Written {
+    looks: band(8, 2),
+    waits: [237],
+    fades: [200, 83, 0],
+    beats: 24,
+    first: 1010,
+  }.expect_one_chase()
+}
+
+test "any chase is one chase, whatever cue comes after it" (seed: u32) {
+  var rng = random.new(seed)
+  for _ in 0..5 {
+    // The hardest cues are those that are nearly a beat, in their time, their fade and some levels.
+    drawn = any_chase(edit rng)
+    time = drawn.time_of(drawn.beats + rng.below(drawn.looks.size)) + rng.below(5 * drawn.gap)
+    targets =
+      List.filled_by(drawn.looks[0].size, channel => (Size(channel), u8(255 * rng.below(2))))
+    played = Show {
+      ..drawn.show(),
+      cues: [go(time + 4 * drawn.gap * rng.below(2), drawn.fades[0], targets)],
+    }
+
+    var found = recovered(capture(played, time + 2000, Rig { gap: drawn.gap }))
+    expect found.chases.size == 1
+
+    // A cue that does what the next step would have done may be taken for it, and if it's late then
+    // so is the average.
+    if found.chases[0].beats.size == drawn.beats + 1 {
+      found.chases[0].beats.pop()
+      for edit step in found.chases[0].steps { step.wait = drawn.waits[0] }
+    }
+
+    expect_same_show(Show { ..found, cues: [] }, drawn.show(), drawn.gap)
   }
 }

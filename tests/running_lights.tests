@@ -286,8 +286,23 @@ fn any_plain_light(edit rng: random.Rng, gap: Int) -> Light {
 
 fn Light.loop_time(self) -> Int { @channels * @step }
 
+// Returns whether one's loop fits into the other's, and their beats meet or are evenly spaced, as
+// far as the frames can tell.
+fn Light.may_be_one_with(self, other: Light) -> Bool {
+  (long, short) = (max(@loop_time(), other.loop_time()), min(@loop_time(), other.loop_time()))
+  if long % short > 0 { return false }
+
+  times = [self, other]
+    .flat_map(light => List.filled_by(light.beats, beat => light.time_of(beat)))
+    .filter(time => other.first <= time <= other.first + long)
+    .sorted()
+  waits = List.filled_by(times.size - 1, at => times[at + 1] - times[at]).sorted()
+  waits[0] < @gap or waits[waits.size - 1] - waits[0] < 3 * @gap
+}
+
 // Returns whether the two are within README.md's limit for lights that run at once.
 fn Light.can_be_told_from(self, other: Light) -> Bool {
+  if @may_be_one_with(other) { return false }
   if (@loop_time() - other.loop_time()).abs() > 5 * @gap { return true }
 
   for beat in 0..@beats {
