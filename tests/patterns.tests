@@ -1,7 +1,7 @@
 // A chase of any pattern that was captured with true times has to come back as it was written.
 
 import random
-import ./console { Rig, between, capture, expect_same_show, go, part, recovered }
+import ./console { Rig, between, capture, cue, expect_same_show, go, part, recovered }
 import /src/show { Chase, Millis, Show, Step }
 
 // A chase as the designer wrote it, and the time between the frames that capture it. Its steps take
@@ -347,4 +347,30 @@ test "any chase is one chase, whatever cue comes after it" (seed: u32) {
 
     expect_same_show(Show { ..found, cues: [] }, drawn.show(), drawn.gap)
   }
+}
+
+// Expects one chase, though the stage was on `opening` beforehand. Some of the first beat may be a
+// cue. If that's all there is to see of it, the chase may begin with its second step.
+fn Written.expect_one_chase_from(self, opening: [u8]) {
+  (written, first_step) = (@show().chases[0], @step(0, opening))
+  later = Chase { steps: written.steps[1..] + written.steps[..1], beats: written.beats[1..].list() }
+
+  found = @recover(Show { opening, cues: [cue(@first, first_step.parts)], chases: [later] })
+  expect found.cues.all(
+    each => (each.time - @first).abs() <= @gap and each.parts.all(due => due.delay == 0)
+  )
+
+  shows = written.steps[0].parts[0].targets.any(target => opening[target.channel] != target.level)
+  chase = if shows or @beats == 3 * @looks.size { written } else { later }
+  expect_same_show(Show { ..found, cues: [] }, Show { opening, cues: [], chases: [chase] }, @gap)
+}
+
+test "a channel stays in its chase, though it seems to blink when it comes up from dark" {
+  looks = lit(2, [[0], [1], [0], [1], [0], [1], [0], [0, 1]])
+  Written { looks, waits: [250], beats: each(24, 50) }.expect_one_chase_from([0, 0])
+}
+
+test "three loops are a chase, though the stage already had what its first step does" {
+  looks = lit(3, [[0], [0, 1], [0, 1, 2], [0, 2]])
+  Written { looks, waits: [400], fades: [100], beats: 12 }.expect_one_chase_from([0, 0, 0])
 }
