@@ -374,3 +374,14 @@ test "three loops are a chase, though the stage already had what its first step 
   looks = lit(3, [[0], [0, 1], [0, 1, 2], [0, 2]])
   Written { looks, waits: [400], fades: [100], beats: 12 }.expect_one_chase_from([0, 0, 0])
 }
+
+test "any chase is one chase, whatever the stage was on beforehand" (seed: u32) {
+  var rng = random.new(seed)
+  for _ in 0..5 {
+    (drawn, choices) = (any_chase(edit rng), 1 + rng.below(3))
+    opening = drawn.looks[0].map(_ => u8([0, 255, 130][rng.below(choices)]))
+
+    // Otherwise the frames are those of a chase that has one beat fewer.
+    if opening != drawn.looks[0] { drawn.expect_one_chase_from(opening) }
+  }
+}
