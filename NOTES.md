@@ -31,6 +31,7 @@
 - A channel that turns around between two frames is taken to have reached full or out, if the frames suit that.
 - Two steps of one level, with a steady level between them, are only one fade if another channel's fade began with it.
 - A chase has at least three whole loops at a steady rate, and at most 128 fades for one channel in a loop. Any other repetition stays as cues, and so does a beat that can't be made to match its step within the tolerance, which splits the chase there.
+- If a chase is one beat short of three loops, a cue at the time of the beat before counts as that beat, so long as the stage already had all that its step does.
 - An odd beat splits the chase on all of its channels if its fades came on time, and its channels have three whole loops on one side of it. Otherwise, as when a channel skips a beat or differs twice within a loop, that channel leaves the chase and the others go on without it.
 - README.md's rule doesn't join lights that wouldn't have three whole loops together, or that go around at different rates and have a beat that meets the other's on only some loops.
 - Channels that keep in step, and begin and end within about a loop of each other, are one chase with uneven steps even if that rule doesn't join them. But a running light isn't joined like that to another, or to channels that go around at another rate. Nor is a running light or a faster channel joined like that if it would make a step of under 200 ms.

@@ -266,24 +266,54 @@ fn chases_in(pattern: Pattern, lanes: [Lane], gap: Int) -> List<Chase> {
       beats.push(time)
     }
 
+    end = first + beats.size
+    if beats.size == min_loops * count - 1
+        and idle_beat(pattern, (first + count - 1) % count, beats, lanes, gap) is some(time) {
+      beats.insert(0, time)
+    }
+
     if beats.size >= min_loops * count {
+      begin = end - beats.size + count
       shown = List.filled_by(beats.size, at => {
-        time = shown_at(pattern.models[(first + at) % count], beats[at], lanes, gap)
+        time = shown_at(pattern.models[(begin + at) % count], beats[at], lanes, gap)
         min(time, beats.get(at + 1) else time)
       })
 
       waits = average_waits(shown, count, doubt)
       steps = List.filled_by(count, at => {
-        Step { wait: waits[at], parts: build_parts(pattern.models[(first + at) % count], 0) }
+        Step { wait: waits[at], parts: build_parts(pattern.models[(begin + at) % count], 0) }
       })
 
       chases.push(Chase { steps, beats })
     }
 
-    first += max(beats.size, 1)
+    first = max(end, first + 1)
   }
 
   chases
+}
+
+// The stage may already have had all that a chase's first step does, so that its first beat only
+// shows in the rest of that look. This returns that beat, which plays `step` and comes before
+// `beats`.
+fn idle_beat(pattern: Pattern, step: Size, beats: [Millis], lanes: [Lane], gap: Int) -> Millis? {
+  count = pattern.steps.size
+  due = 2 * beats[count - 1] - beats[2 * count - 1]
+  for channel, lane in lanes {
+    at = lane.fades.partition_point(fade => fade.start < due - 2 * gap)
+    time = lane.fades.get(at)?.start else continue
+    if time > due + 2 * gap or time >= beats[0] { continue }
+
+    // A channel of that look is one of the chase's, or else stays where it's put.
+    stays = lane.fades[at + 1..].first_items(1).all(next => next.start > beats[beats.size - 1])
+    is_in_look = stays or pattern.models.any(models => models.any(each => each.channel == channel))
+    if is_in_look
+        and pattern.models[step].all(each => lanes[each.channel].rests_at(each.fade.to, time)) {
+      return Millis.of(time)
+    }
+  }
+
+  none
 }
 
 // A snap may have taken its start from a fade of something else, which can be a frame early. This

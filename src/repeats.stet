@@ -11,6 +11,9 @@ pub const min_loops = 3
 // and a longer loop just stays as cues.
 const max_fades_per_loop = 128
 
+// How many fades may lead into a loop: one from the cue before, and one from the first beat.
+const max_lead_in = 2
+
 // A channel's fades from `first` up to `end`, of which each `per_loop` in a row make one loop.
 pub data Repeat { channel: Size, first: Size, end: Size, per_loop: Size }
 
@@ -36,11 +39,16 @@ pub fn beat_slack(gap: Int) -> Int { 4 * gap }
 pub fn find_repeats(lane: Lane, channel: Size, gap: Int) -> List<Repeat> {
   var repeats = List<Repeat>(), first = 0
   while first < lane.fades.size {
-    var best = Repeat { channel, first, end: first, per_loop: 0 }
-    for per_loop in 2..=min(max_fades_per_loop, (lane.fades.size - first + 1) / min_loops) {
-      found = Repeat { channel, first, end: repeat_end(lane, first, per_loop, gap), per_loop }
-      if not found.has_enough_loops() or found.end <= best.end { continue }
-      if not has_shorter_loop(lane, found, gap) { best = found }
+    var best = longest_repeat(lane, channel, first, gap)
+
+    // The fades that bring a channel into its chase may make a short repeat with the start of the
+    // real loop, or give it the wrong time.
+    if first < best.end <= first + max_fades_per_loop + max_lead_in {
+      for later in first + 1..=first + max_lead_in {
+        rival = longest_repeat(lane, channel, later, gap)
+        is_whole = rival.end - rival.first >= min_loops * rival.per_loop
+        if is_whole and rival.per_loop >= best.per_loop and rival.end > best.end { best = rival }
+      }
     }
 
     if best.end > first { repeats.push(best) }
@@ -48,6 +56,18 @@ pub fn find_repeats(lane: Lane, channel: Size, gap: Int) -> List<Repeat> {
   }
 
   over_odd_fades(lane, repeats, gap)
+}
+
+// The repeat is empty if none begins at `first`.
+fn longest_repeat(lane: Lane, channel: Size, first: Size, gap: Int) -> Repeat {
+  var best = Repeat { channel, first, end: first, per_loop: 0 }
+  for per_loop in 2..=min(max_fades_per_loop, (lane.fades.size - first + 1) / min_loops) {
+    found = Repeat { channel, first, end: repeat_end(lane, first, per_loop, gap), per_loop }
+    if not found.has_enough_loops() or found.end <= best.end { continue }
+    if not has_shorter_loop(lane, found, gap) { best = found }
+  }
+
+  best
 }
 
 // Returns where the fades from `first` on stop keeping to a loop of `per_loop`.

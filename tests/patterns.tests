@@ -385,3 +385,18 @@ test "any chase is one chase, whatever the stage was on beforehand" (seed: u32) 
     if opening != drawn.looks[0] { drawn.expect_one_chase_from(opening) }
   }
 }
+
+test "a chase keeps its last beats, though the cue before it is nearly on the beat" {
+  chase = Written { looks: band(2, 1), waits: [270], beats: 12, first: 1550, gap: 32 }
+  before = go(1145, 0, [(0, 0), (1, 255)])
+  played = Show { ..chase.show(), opening: [255, 0], cues: [before] }
+  found = chase.recover(played)
+  expect found.chases.size == 1 and found.chases[0].beats.size >= 12
+  expect found.cues.all(each => each.time < chase.first)
+}
+
+test "another chase's beat doesn't make up the last of three loops" {
+  short = Written { looks: band(4, 1), waits: [500], beats: 11, first: 2000 }
+  found = short.recover(short.beside(Written { looks: band(3, 1), waits: [250], beats: 40 }))
+  expect found.chases.map(chase => chase.steps.size) == [3]
+}
