@@ -400,3 +400,17 @@ test "another chase's beat doesn't make up the last of three loops" {
   found = short.recover(short.beside(Written { looks: band(3, 1), waits: [250], beats: 40 }))
   expect found.chases.map(chase => chase.steps.size) == [3]
 }
+
+test "a step that fades to the last moment reaches full or out, though the next one snaps" {
+  each(
+    Written {
+      looks: lit(1, [[0], []]),
+      waits: [200],
+      fades: [0, 200],
+      beats: 6,
+      first: 1006,
+      gap: 24,
+    },
+    Written { looks: band(2, 1), waits: [210], fades: [210, 0], beats: 9, first: 1030, gap: 30 },
+  ).expect_one_chase()
+}
