@@ -414,3 +414,18 @@ test "a step that fades to the last moment reaches full or out, though the next 
     Written { looks: band(2, 1), waits: [210], fades: [210, 0], beats: 9, first: 1030, gap: 30 },
   ).expect_one_chase()
 }
+
+test "any chase is one chase, though each step has a fade time of its own" (seed: u32) {
+  var rng = random.new(seed)
+  for _ in 0..5 {
+    drawn = any_chase(edit rng)
+    (shortest, wait) = (2 * drawn.gap, drawn.waits[0])
+    fades = drawn.looks.map(_ => {
+      [0, shortest, between(edit rng, shortest, wait), wait - rng.below(drawn.gap)][rng.below(4)]
+    })
+
+    if drawn.looks.flatten().all(level => level is 0 | 255) {
+      Written { ..drawn, fades }.expect_one_chase()
+    }
+  }
+}
