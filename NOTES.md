@@ -28,7 +28,7 @@
 - An interruption is between two different cues or chases of the show, and both hold each of its channels.
 - An interrupted fade takes the time of the channels in its cue that did finish, and a target that gives its frames exactly. If several do, that's full or out if it's among them, and otherwise the middle one. If none does, it takes the target that its slope points to, or full or out if that's close. If no channel finished, it ends at the level that it had reached.
 - A fade that takes over begins with the channels of its cue that began from rest. Either cue may be moved by up to a frame, if a steady level calls for that.
-- A channel that turns around between two frames is taken to have reached full or out, if the frames suit that.
+- A channel that turns around between two frames is taken to have reached full or out, if the frames suit that. In a chase, so is one that's then snapped.
 - Two steps of one level, with a steady level between them, are only one fade if another channel's fade began with it.
 - A chase has at least three whole loops at a steady rate, and at most 128 fades for one channel in a loop. Any other repetition stays as cues, and so does a beat that can't be made to match its step within the tolerance, which splits the chase there.
 - If a chase is one beat short of three loops, a cue at the time of the beat before counts as that beat, so long as the stage already had all that its step does.

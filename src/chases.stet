@@ -10,6 +10,7 @@ import ./fade { Fade }
 import ./lane { Lane, Plan, level_count }
 import ./line { exact_durations }
 import ./loops { Loop, Slot, find_loops }
+import ./peaks { try_peak_before_snap }
 import ./repeats { Repeat, find_repeats, min_loops }
 import ./show { Chase, Millis, Step, max_time }
 import ./teams { find_teams }
@@ -35,6 +36,10 @@ pub fn find_chases(edit lanes: [Lane], gap: Int) -> List<Chase> {
 
   var found = List<Repeat>()
   for channel, lane in lanes { found.append(find_repeats(lane, channel, gap)) }
+
+  for repeat in found {
+    for at in repeat.first..repeat.end { try_peak_before_snap(edit lanes[repeat.channel], at, gap) }
+  }
 
   var patterns = List<Pattern>()
   for ensemble in find_ensembles(find_teams(lanes, found, gap), lanes, gap) {
@@ -99,6 +104,8 @@ fn shape(fade: Fade) -> (Int, u8, Bool) { (fade.duration, fade.to, fade.is_risin
 // but a fast fade shows in few frames, and those can favor a time that other passes rule out.
 fn best_models(slots: [Slot], shifts: [Int], lanes: [Lane], gap: Int) -> List<ChannelFade> {
   var choices = likely_models(slots, shifts, lanes)
+  tidier = with_shared_times(choices[0], gap)
+  if tidier != choices[0] { choices.insert(0, tidier) }
   if less_rounded(choices[0], slots, shifts, lanes, gap) is some(models) {
     choices.insert(0, models)
   }
@@ -127,6 +134,15 @@ fn likely_models(slots: [Slot], shifts: [Int], lanes: [Lane]) -> List<List<Chann
   seen = alike.sorted_by(group => -group.size).first_items(max_shapes).map(group => group[0])
   commonest = seen.first() else panic("the pass that the loop came from is whole")
   seen + nudges[1..].map(nudge => commonest.map(model => lengthened(model, nudge)))
+}
+
+// A fade whose end didn't show may have been fitted a little apart from the rest of its step.
+fn with_shared_times(models: [ChannelFade], gap: Int) -> List<ChannelFade> {
+  durations = Set.of(models.map(model => Int(model.fade.duration)).filter(time => time > 0)).keys()
+  models.map(model => {
+    extras = durations.map(duration => duration - model.fade.duration)
+    lengthened(model, extras.first_where(extra => extra.abs() <= gap / 4) else 0)
+  })
 }
 
 fn levels_of(fades: [ChannelFade]) -> List<u8> { fades.map(each => each.fade.to) }
@@ -274,12 +290,13 @@ fn chases_in(pattern: Pattern, lanes: [Lane], gap: Int) -> List<Chase> {
 
     if beats.size >= min_loops * count {
       begin = end - beats.size + count
-      shown = List.filled_by(beats.size, at => {
-        time = shown_at(pattern.models[(begin + at) % count], beats[at], lanes, gap)
-        min(time, beats.get(at + 1) else time)
-      })
+      var played = List<Int>()
+      for at, beat in beats {
+        time = played_at(pattern.models[(begin + at) % count], beat, lanes, gap)
+        played.push(max(time, played.last() else time))
+      }
 
-      waits = average_waits(shown, count, doubt)
+      waits = average_waits(played, count, doubt)
       steps = List.filled_by(count, at => {
         Step { wait: waits[at], parts: build_parts(pattern.models[(begin + at) % count], 0) }
       })
@@ -317,12 +334,12 @@ fn idle_beat(pattern: Pattern, step: Size, beats: [Millis], lanes: [Lane], gap: 
 }
 
 // A snap may have taken its start from a fade of something else, which can be a frame early. This
-// returns the frame in which a beat of snaps first shows, and any other beat's own time.
-fn shown_at(models: [ChannelFade], beat: Millis, lanes: [Lane], gap: Int) -> Int {
+// returns the middle of the gap in which a beat of snaps came, and any other beat's own time.
+fn played_at(models: [ChannelFade], beat: Millis, lanes: [Lane], gap: Int) -> Int {
   if models.any(model => model.fade.duration > 0) { return beat }
 
   changes = models.filter_map(model => lanes[model.channel].next_change(beat))
-  changes.filter(time => time - beat <= gap).min() else beat
+  (changes.filter(time => time - beat <= gap).min() else beat) - gap / 2
 }
 
 // Returns the average time from each step to the next. If the frames can't tell those apart, the

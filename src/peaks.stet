@@ -37,6 +37,25 @@ pub fn try_peak(edit lane: Lane, at: Size, gap: Int) -> Bool {
   ])
 }
 
+// Sends the fade `at` to full or out, if a snap follows it and the frames suit its getting there
+// first. They also suit a snap that came a little early, so this is only for the steps of a chase.
+pub fn try_peak_before_snap(edit lane: Lane, at: Size, gap: Int) {
+  fade = lane.fades[at]
+  snap = lane.fades.get(at + 1) else return
+  if fade.duration == 0 or snap.duration > 0 or fade.to == fade.limit() { return }
+  if time_at(fade, fade.limit()) > snap.start + gap { return }
+
+  begin = lane.plateaus.partition_point(plateau => plateau.first <= fade.start) - 1
+  peak = lane.plateaus.partition_point(plateau => plateau.first < snap.start) - 1
+  into = fit_between(lane.plateaus[begin..=peak], fade.from, fade.limit()) else return
+  (nearest, shown) = (lane.plateaus[peak], lane.next_change(snap.start) else snap.start)
+  if into.arrival() > shown or into.level(nearest.last) != nearest.level { return }
+
+  _ = lane.try_plans(at, [
+    Plan { start: fade.start, duration: into.end() - fade.start, to: into.to },
+  ])
+}
+
 fn is_round(fade: Fade) -> Bool { round_times(fade.duration).has(fade.duration) }
 
 // Returns the fade into the limit, and the fade out of it.

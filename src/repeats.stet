@@ -74,9 +74,11 @@ fn longest_repeat(lane: Lane, channel: Size, first: Size, gap: Int) -> Repeat {
 fn repeat_end(lane: Lane, first: Size, per_loop: Size, gap: Int) -> Size {
   period = lane.fades[first + per_loop].start - lane.fades[first].start
   for at in first + per_loop..lane.fades.size {
-    model = lane.fades[first + (at - first) % per_loop]
+    model = first + (at - first) % per_loop
     taken = lane.fades[at].start - lane.fades[at - per_loop].start
-    if not is_on_time(taken, period, model, gap) or not is_like(lane, at, model, gap) { return at }
+    if not is_on_time(taken, period, lane.fades[model], gap) or not is_like(lane, at, model, gap) {
+      return at
+    }
   }
 
   lane.fades.size
@@ -100,14 +102,17 @@ fn is_on_time(taken: Int, usual: Int, model: Fade, gap: Int) -> Bool {
   (taken - usual).abs() <= beat_slack(gap) + model.level_time()
 }
 
-// Returns whether the fade `at` has about the duration and the target of `model`.
-fn is_like(lane: Lane, at: Size, model: Fade, gap: Int) -> Bool {
-  fade = lane.fades[at]
+// Returns whether the fade `at` has about the duration and the target of the fade `model_at`.
+fn is_like(lane: Lane, at: Size, model_at: Size, gap: Int) -> Bool {
+  (fade, model) = (lane.fades[at], lane.fades[model_at])
   if not is_on_time(fade.duration, model.duration, model, gap) { return false }
 
   // The target of a fade that was cut is an estimate, which may be out by a frame's travel.
   excess = (Int(fade.to) - Int(model.to)).abs() - lane.tolerance
-  excess <= 0 or (is_cut(lane, at, gap) and excess * fade.duration <= fade.height() * gap)
+  if excess <= 0 { return true }
+
+  (is_cut(lane, at, gap) or is_cut(lane, model_at, gap))
+    and excess * fade.duration <= fade.height() * gap
 }
 
 // Carries each repeat on past any odd fade, which comes on time but does something else. Otherwise
@@ -140,9 +145,9 @@ fn furthest_fade(lane: Lane, repeat: Repeat, direction: Int, gap: Int) -> Size {
   var furthest = at, odd: Int? = none
   while lane.fades.get(at + direction) is some(fade) {
     at += direction
-    model = lane.fades[repeat.first + (at - repeat.first).floor_mod(repeat.per_loop)]
+    model = repeat.first + (at - repeat.first).floor_mod(repeat.per_loop)
     taken = (fade.start - lane.fades[at - direction * repeat.per_loop].start).abs()
-    if not is_on_time(taken, period, model, gap) { break }
+    if not is_on_time(taken, period, lane.fades[model], gap) { break }
 
     if is_like(lane, at, model, gap) {
       furthest = at
