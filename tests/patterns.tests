@@ -429,3 +429,14 @@ test "any chase is one chase, though each step has a fade time of its own" (seed
     }
   }
 }
+
+test "a step that fades to the last moment reaches full or out, though the next takes two frames" {
+  Written {
+    looks: band(2, 1),
+    waits: [495],
+    fades: [495, 62],
+    beats: 6,
+    first: 1026,
+    gap: 31,
+  }.expect_one_chase()
+}
