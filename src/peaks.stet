@@ -16,10 +16,12 @@ import ./show { Millis }
 pub fn try_peak(edit lane: Lane, at: Size, gap: Int) -> Bool {
   (into, out) = fit_peak(lane, at, gap) else return false
 
-  // Either end may be out by a level, so they can seem to overlap. Then they meet halfway.
+  // Either end may be out by a level, so they can seem to overlap. Then they meet halfway, unless
+  // the fade out is much steeper, and can't bear to be moved.
   if into.end() - out.start > into.level_time() + out.level_time() { return false }
   overlap = if out.start < into.arrival() { into.end() - out.start } else { 0 }
-  (end, turn) = (into.end() - overlap / 2, out.start + overlap - overlap / 2)
+  early = if 2 * out.duration < into.duration { overlap } else { overlap / 2 }
+  (end, turn) = (into.end() - early, out.start + overlap - early)
 
   // A console that rounds down makes both fades seem nearer to the peak, so one with a round time
   // is moved, and not shortened. But a slow fade's round time may be far out, and it's only kept
@@ -67,15 +69,21 @@ fn fit_peak(lane: Lane, at: Size, gap: Int) -> (Fade, Fade)? {
   peak = try find_level(lane.plateaus, begin + 1, fade.to)
   goal = try find_level(lane.plateaus, peak + 1, next.to)
   into = try fit_between(lane.plateaus[begin..=peak], fade.from, fade.limit())
-  out = try fit_out(lane, at + 1, lane.plateaus[peak..=goal], gap)
 
-  // A frame that's on neither line shows that the channel rested short of the limit.
+  // One frame doesn't fix the time of the fade out, so then the nearest is tried as its second.
   nearest = lane.plateaus[peak]
-  is_explained = [nearest.first, nearest.last].all(time => {
-    (Int(level_at(fade.from, [into, out], time)) - Int(nearest.level)).abs() <= 1
-  })
+  for first in reverse peak - Int(goal == peak + 2)..=peak {
+    out = try fit_out(lane, at + 1, lane.plateaus[first..=goal], gap)
 
-  if is_explained { (into, out) } else { none }
+    // A frame that's on neither line shows that the channel rested short of the limit.
+    is_explained = [nearest.first, nearest.last].all(time => {
+      (Int(level_at(fade.from, [into, out], time)) - Int(nearest.level)).abs() <= 1
+    })
+
+    if is_explained { return (into, out) }
+  }
+
+  none
 }
 
 // Fits the fade `at` to its plateaus, as if it had come from the limit behind it.
