@@ -440,3 +440,13 @@ test "a step that fades to the last moment reaches full or out, though the next 
     gap: 31,
   }.expect_one_chase()
 }
+
+test "a chase that snaps keeps its looks, though some of its levels are very close" {
+  looks: List<List<u8>> = each(
+    [[35, 0], [101, 255], [34, 255]],
+    [[145, 0], [148, 255], [151, 0], [177, 0]],
+    [[100], [0], [102], [0]],
+    [[29, 27], [27, 29]],
+  )
+  Written { looks, waits: [250], beats: 16 }.expect_one_chase()
+}
