@@ -450,3 +450,33 @@ test "a chase that snaps keeps its looks, though some of its levels are very clo
   )
   Written { looks, waits: [250], beats: 16 }.expect_one_chase()
 }
+
+// Returns whether a channel moves by one level and then by one more, as it does in a slow fade.
+fn Written.creeps(self) -> Bool {
+  for channel in 0..@looks[0].size {
+    levels = @changes(channel).map(at => Int(@look(at)[channel])).repeat(2)
+    for at in 2..levels.size {
+      (first, second) = (levels[at - 1] - levels[at - 2], levels[at] - levels[at - 1])
+      if first == second and first.abs() == 1 { return true }
+    }
+  }
+
+  false
+}
+
+test "any chase that snaps is one chase, whatever its levels" (seed: u32) {
+  var rng = random.new(seed)
+  for _ in 0..5 {
+    // Each of the drawn levels is replaced by another, and most of those are close together.
+    (drawn, lowest) = (any_chase(edit rng), rng.below(246))
+    var levels = List.filled_by(10, at => u8(lowest + at))
+    levels.push_unique(0)
+    rng.shuffle(edit levels)
+
+    used = Set.of(drawn.looks.flatten()).keys()
+    looks =
+      drawn.looks.map(look => look.map(level => levels[used.find(level) else panic("it's used")]))
+    close = Written { ..drawn, looks, fades: [0] }
+    if not close.creeps() { close.expect_one_chase() }
+  }
+}
