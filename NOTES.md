@@ -2,6 +2,7 @@
 
 ## Open questions
 - **Is a chase that isn't a running light one chase with another light that keeps in step, but falls unevenly between its beats?** The frames are those of one chase with uneven steps, which has to stay one, so they're joined as they were before. They're two if joining them would make a step of under 200 ms.
+- **Does a channel snap or fade if it goes up by one level at one step, and by one more at the next?** A slow fade gives the same frames, and it's taken as one, as it was before. That chase may then have the wrong looks.
 
 ## Rules that must always hold
 1. Replaying the cues gives every level that I recorded, within the tolerance that I chose.
@@ -30,6 +31,7 @@
 - A fade that takes over begins with the channels of its cue that began from rest. Either cue may be moved by up to a frame, if a steady level calls for that.
 - A channel that turns around between two frames is taken to have reached full or out, if the frames suit that. In a chase, so is one that's then snapped.
 - Two steps of one level, with a steady level between them, are only one fade if another channel's fade began with it.
+- A channel that snaps from level to level in a loop, with 200 ms or more on each, keeps every one of those levels, even if they're within the tolerance of each other.
 - A chase has at least three whole loops at a steady rate, and at most 128 fades for one channel in a loop. Any other repetition stays as cues, and so does a beat that can't be made to match its step within the tolerance, which splits the chase there.
 - If a chase is one beat short of three loops, a cue at the time of the beat before counts as that beat, so long as the stage already had all that its step does.
 - An odd beat splits the chase on all of its channels if its fades came on time, and its channels have three whole loops on one side of it. Otherwise, as when a channel skips a beat or differs twice within a loop, that channel leaves the chase and the others go on without it.

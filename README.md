@@ -125,6 +125,7 @@ So a band of lamps, a color chase or any other pattern comes back as one chase t
 | Steps last 200 ms or more, and each changes some channel | Faster ones often work, but aren't promised. A step that changes nothing is added to the one before. |
 | Some channel takes the whole loop to repeat | You may get a shorter loop, or a chase for each rate. |
 | Every level is full or out, or else the steps snap | If a channel turns around short of full or out, and isn't seen to rest there, that level is an estimate, and the chase may come back in pieces. |
+| No channel moves by just one level, and next by one more the same way | A slow fade gives the same frames, so those steps may be merged, or the channel may leave the chase. |
 | The steps are all of one length | Only the rule above is promised. A band with uneven steps shares no beats, so it comes back as several running lights. |
 | The stage was on the last look beforehand | Some of the first beat may be a cue. If it changes none of the first step's channels, the chase may begin with its second step. If it changes nothing, or only nudges one of them, it may not count toward the three loops. |
 

@@ -3,11 +3,8 @@
 // In each of these functions, `gap` is the usual time between frames.
 
 import ./lane { Lane }
-import ./repeats { Repeat }
+import ./repeats { Repeat, least_step }
 import ./teams { is_most }
-
-// The shortest step, in milliseconds, with which a chase of any pattern has to come back whole.
-pub const least_step = 200
 
 // Some fades that have one `start`. They were really played at `time`, give or take `doubt`.
 pub data Beat { start: Int, time: Int, doubt: Int }

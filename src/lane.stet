@@ -72,11 +72,12 @@ fn frames_within(times: [Millis], since: Int, until: Int) -> (Int, Int) {
 pub fn Lane.opening(self) -> u8 { @plateaus[0].level }
 
 // Returns a snap for each change of level.
-pub fn Lane.snaps(self) -> List<Fade> {
-  List.filled_by(@plateaus.size - 1, at => {
-    next = @plateaus[at + 1]
-    Fade { start: next.first, duration: 0, from: @plateaus[at].level, to: next.level }
-  })
+pub fn Lane.snaps(self) -> List<Fade> { List.filled_by(@plateaus.size - 1, at => @snap_to(at + 1)) }
+
+// Returns the snap to the plateau `at`, from the one before.
+pub fn Lane.snap_to(self, at: Size) -> Fade {
+  next = @plateaus[at]
+  Fade { start: next.first, duration: 0, from: @plateaus[at - 1].level, to: next.level }
 }
 
 // Returns whether `fade` is close enough to the recording from `since` to `until`, inclusive.

@@ -13,9 +13,22 @@ const corner_reach = 10
 // A fade, and the plateau that it leaves. If its two levels are the same, no fade is needed there.
 type Piece { begin: Size, fade: Fade }
 
-pub fn fit_ramps(lane: Lane) -> List<Fade> {
+// Each of the plateaus `holds` is reached by a snap, however small.
+pub fn fit_ramps(lane: Lane, holds: Set<Int>) -> List<Fade> {
+  var leg_ends = find_legs(lane).map(end => Int(end))
+  for hold in holds { leg_ends.extend([hold - 1, hold]) }
+
   var pieces = List<Piece>(), begin = 0, furthest = 0
-  for leg_end in find_legs(lane) {
+  for leg_end in leg_ends.sorted() {
+    if leg_end == begin { continue }
+
+    if holds.has(leg_end) {
+      from = pieces.last()?.fade.to else lane.opening()
+      pieces.push(Piece { begin, fade: Fade { ..lane.snap_to(leg_end), from } })
+      begin = leg_end
+      continue
+    }
+
     first_of_leg = pieces.size
     var ends: List<Int> = [leg_end]
     while ends.last() is some(end) {

@@ -7,6 +7,9 @@ import ./lane { Lane }
 // Anything can happen twice, so it takes this many loops to make a chase.
 pub const min_loops = 3
 
+// The shortest step, in milliseconds, with which a chase of any pattern has to come back whole.
+pub const least_step = 200
+
 // The most fades that one channel can have in a loop. The search takes time in proportion to it,
 // and a longer loop just stays as cues.
 const max_fades_per_loop = 128
@@ -35,19 +38,25 @@ pub fn Repeat.has_enough_loops(self) -> Bool { @end - @first >= min_loops * @per
 // A snap can show two frames late if one is lost, which lengthens one pass and shortens the next.
 pub fn beat_slack(gap: Int) -> Int { 4 * gap }
 
+// Returns how long a level has to show for, to be taken for a look. If frames are far apart, each
+// one of a fade lasts as long as a step.
+pub fn least_hold(gap: Int) -> Int { max(least_step - gap, 5 * gap) }
+
 // Returns the lane's repeats, in order. They don't overlap.
 pub fn find_repeats(lane: Lane, channel: Size, gap: Int) -> List<Repeat> {
+  strict = Lane { kind: lane.kind, tolerance: 0, plateaus: [], fades: lane.fades }
+
   var repeats = List<Repeat>(), first = 0
   while first < lane.fades.size {
-    var best = longest_repeat(lane, channel, first, gap)
+    var best = next_repeat(lane, channel, first, gap)
 
-    // The fades that bring a channel into its chase may make a short repeat with the start of the
-    // real loop, or give it the wrong time.
-    if first < best.end <= first + max_fades_per_loop + max_lead_in {
-      for later in first + 1..=first + max_lead_in {
-        rival = longest_repeat(lane, channel, later, gap)
-        is_whole = rival.end - rival.first >= min_loops * rival.per_loop
-        if is_whole and rival.per_loop >= best.per_loop and rival.end > best.end { best = rival }
+    // A snap's level is exact, so two looks may differ by less than the tolerance. A cue that
+    // follows may have passed for one more fade.
+    if lane.tolerance > 0 and is_held_snap(lane.fades[first..], gap) {
+      exact = next_repeat(strict, channel, first, gap)
+      is_better = exact.per_loop > best.per_loop and exact.end >= best.end - 1
+      if is_better and lane.fades[exact.first..exact.end].all(fade => fade.duration == 0) {
+        best = exact
       }
     }
 
@@ -56,6 +65,26 @@ pub fn find_repeats(lane: Lane, channel: Size, gap: Int) -> List<Repeat> {
   }
 
   over_odd_fades(lane, repeats, gap)
+}
+
+fn is_held_snap(fades: [Fade], gap: Int) -> Bool {
+  fades is [fade, next, ..] and fade.duration == 0 and next.start - fade.start >= least_hold(gap)
+}
+
+// Returns the longest repeat from `first`, or a better one from just after it. The fades that bring
+// a channel into its chase may make a short repeat with the start of the real loop, or give that
+// the wrong time.
+fn next_repeat(lane: Lane, channel: Size, first: Size, gap: Int) -> Repeat {
+  var best = longest_repeat(lane, channel, first, gap)
+  if not first < best.end <= first + max_fades_per_loop + max_lead_in { return best }
+
+  for later in first + 1..=first + max_lead_in {
+    rival = longest_repeat(lane, channel, later, gap)
+    is_whole = rival.end - rival.first >= min_loops * rival.per_loop
+    if is_whole and rival.per_loop >= best.per_loop and rival.end > best.end { best = rival }
+  }
+
+  best
 }
 
 // The repeat is empty if none begins at `first`.

@@ -3,6 +3,7 @@
 import ./chases { find_chases, has_three_loops }
 import ./cues { ChannelFade, are_apart, build_cues }
 import ./grouping { group_fades }
+import ./holds { looped_holds }
 import ./interruptions
 import ./lane { Lane }
 import ./ramps { fit_ramps }
@@ -16,14 +17,19 @@ pub fn find_show(recording: Recording, settings: Settings) -> Show {
   claim are_apart(result.cues, settings.max_delay)
   claim every chase in result.chases { has_three_loops(chase) }
 
+  gap = usual_gap(recording)
   var lanes = List.filled_by(recording.kinds.size, channel => {
     levels = recording.tracks[channel].levels()
     var lane = Lane(recording.kinds[channel], recording.times, levels, settings)
-    lane.fades = if lane.kind == :selector { lane.snaps() } else { fit_ramps(lane) }
+    lane.fades = if lane.kind == :selector {
+      lane.snaps()
+    } else {
+      fit_ramps(lane, looped_holds(lane, gap))
+    }
+
     lane
   })
 
-  gap = usual_gap(recording)
   for edit lane in lanes { interruptions.sharpen_corners(edit lane, gap) }
   known_starts = align_takeovers(edit lanes, recording.times, gap)
   group_fades(edit lanes, recording.times, known_starts, gap)

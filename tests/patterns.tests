@@ -480,3 +480,10 @@ test "any chase that snaps is one chase, whatever its levels" (seed: u32) {
     if not close.creeps() { close.expect_one_chase() }
   }
 }
+
+test "a chase's fades stay fades, though its frames are far apart or its levels are close" {
+  each(
+    Written { looks: band(2, 1), waits: [2000], fades: [1000], beats: 8, gap: 200 },
+    Written { looks: [[100], [110]], waits: [4000], fades: [3000], beats: 8 },
+  ).expect_one_chase()
+}
