@@ -16,9 +16,11 @@ pub fn beats_of(repeat: Repeat, lanes: [Lane], gap: Int) -> List<Beat> {
       return Beat { start, time: start, doubt: gap / 4 + fade.level_time() / 2 }
     }
 
-    // A snap came in the frame before it shows. It may have taken its start from something else.
-    shown = lanes[repeat.channel].next_change(start) else start
-    Beat { start, time: shown - gap / 2, doubt: gap / 2 }
+    // A snap came between two frames, and may have taken its start from something else. The frame
+    // before may have been lost, but a console that's idle sends a change as soon as it can.
+    (before, shown) = lanes[repeat.channel].frames_around_change(start) else (start - gap, start)
+    doubt = min(shown - before, 2 * gap) / 2
+    Beat { start, time: shown - doubt, doubt }
   })
 }
 
@@ -39,9 +41,10 @@ pub fn between(beats: [Beat], first: Int, last: Int) -> [Beat] {
 // `steps`. A pass runs from a beat to the same beat in the next loop.
 pub fn fit_steps(beats: [Beat], pass: [Beat], steps: Int, gap: Int) -> Bool {
   wait = F64(pass[pass.size - 1].time - pass[0].time) / F64(steps)
+  ends_doubt = max(pass[0].doubt, pass[pass.size - 1].doubt)
   beats.all(beat => {
     place = F64(beat.time - pass[0].time) / wait
-    (place - place.round()).abs() * wait <= F64(gap)
+    (place - place.round()).abs() * wait <= F64(max(gap, beat.doubt + ends_doubt))
   })
 }
 

@@ -46,11 +46,11 @@ pub fn find_chases(edit lanes: [Lane], gap: Int) -> List<Chase> {
     together = settle_loops(edit lanes, ensemble, gap)
 
     // Two lights may each have three loops, but not three together.
-    if ensemble.teams.size > 1
-        and together.all(pattern => chases_in(pattern, lanes, gap).is_empty()) {
-      for each in ensemble.parts(lanes, gap) {
-        patterns.append(settle_loops(edit lanes, each, gap))
-      }
+    is_lost =
+      ensemble.teams.size > 1 and together.all(pattern => chases_in(pattern, lanes, gap).is_empty())
+    parts = if is_lost { ensemble.parts(lanes, gap) } else { [] }
+    if parts.size > 1 {
+      for each in parts { patterns.append(settle_loops(edit lanes, each, gap)) }
     } else {
       patterns.append(together)
     }

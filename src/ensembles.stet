@@ -199,6 +199,9 @@ fn Ensemble.evenly_spaced(
     fitting = others.filter(each => fit_steps(each.1, pass, steps, gap))
     if own + fitting.sum(each => each.1.size) < steps { continue }
 
+    // A step's fades may have come apart in this pass, but not those of most steps.
+    if 2 * merged([pass[..own].list()] + fitting.map(each => each.1)).size > 3 * steps { continue }
+
     chosen = fitting.map(each => each.0)
     if are_even(@beats_with(all, chosen), steps)
         and not chosen.any(at => @slips(all[at], @beats, lanes, gap)) {

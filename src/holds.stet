@@ -16,8 +16,12 @@ pub fn looped_holds(lane: Lane, gap: Int) -> Set<Int> {
       run.fades.push(lane.snap_to(at))
     } else if not run.fades.is_empty() {
       begin = at - run.fades.size
-      for repeat in find_repeats(run, 0, gap) {
-        for index in repeat.first..repeat.end { holds.add(begin + index) }
+
+      // No line can pass for larger jumps than these, so most chases needn't be searched twice.
+      if run.fades.any(snap => snap.height() <= 3 * Int(lane.tolerance) + 1) {
+        for repeat in find_repeats(run, 0, gap) {
+          for index in repeat.first..repeat.end { holds.add(begin + index) }
+        }
       }
 
       run.fades.clear()

@@ -194,6 +194,12 @@ pub fn Lane.next_change(self, time: Int) -> Int? {
   @plateaus.get(@plateaus.partition_point(plateau => plateau.first < time))?.first
 }
 
+// Returns the times of that frame, and of the one before it.
+pub fn Lane.frames_around_change(self, time: Int) -> (Int, Int)? {
+  at = @plateaus.partition_point(plateau => plateau.first < time)
+  (try @plateaus.get(at - 1)?.last, try @plateaus.get(at)?.first)
+}
+
 // Returns the number of the fade that starts at exactly `time`.
 pub fn Lane.fade_starting(self, time: Int) -> Size? {
   at = @fades.partition_point(fade => fade.start < time)

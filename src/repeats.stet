@@ -44,6 +44,8 @@ pub fn least_hold(gap: Int) -> Int { max(least_step - gap, 5 * gap) }
 
 // Returns the lane's repeats, in order. They don't overlap.
 pub fn find_repeats(lane: Lane, channel: Size, gap: Int) -> List<Repeat> {
+  levels = Set.of(lane.fades.filter(fade => fade.duration == 0).map(fade => Int(fade.to))).keys()
+  has_close_snaps = levels.any(a => levels.any(b => 0 < b - a <= lane.tolerance))
   strict = Lane { kind: lane.kind, tolerance: 0, plateaus: [], fades: lane.fades }
 
   var repeats = List<Repeat>(), first = 0
@@ -52,7 +54,7 @@ pub fn find_repeats(lane: Lane, channel: Size, gap: Int) -> List<Repeat> {
 
     // A snap's level is exact, so two looks may differ by less than the tolerance. A cue that
     // follows may have passed for one more fade.
-    if lane.tolerance > 0 and is_held_snap(lane.fades[first..], gap) {
+    if has_close_snaps and is_held_snap(lane.fades[first..], gap) {
       exact = next_repeat(strict, channel, first, gap)
       is_better = exact.per_loop > best.per_loop and exact.end >= best.end - 1
       if is_better and lane.fades[exact.first..exact.end].all(fade => fade.duration == 0) {
@@ -136,12 +138,13 @@ fn is_like(lane: Lane, at: Size, model_at: Size, gap: Int) -> Bool {
   (fade, model) = (lane.fades[at], lane.fades[model_at])
   if not is_on_time(fade.duration, model.duration, model, gap) { return false }
 
-  // The target of a fade that was cut is an estimate, which may be out by a frame's travel.
+  // The target of a fade that was cut is an estimate, which may be out by a frame's travel. If only
+  // the model was cut, this pass may show that it was heading for full or out.
   excess = (Int(fade.to) - Int(model.to)).abs() - lane.tolerance
-  if excess <= 0 { return true }
-
-  (is_cut(lane, at, gap) or is_cut(lane, model_at, gap))
-    and excess * fade.duration <= fade.height() * gap
+  excess <= 0
+    or (excess * fade.duration <= fade.height() * gap
+      and (is_cut(lane, at, gap)
+        or (fade.duration > 0 and fade.to == fade.limit() and is_cut(lane, model_at, gap))))
 }
 
 // Carries each repeat on past any odd fade, which comes on time but does something else. Otherwise

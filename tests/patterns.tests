@@ -1,7 +1,7 @@
 // A chase of any pattern that was captured with true times has to come back as it was written.
 
 import random
-import ./console { Rig, between, capture, cue, expect_same_show, go, part, recovered }
+import ./console { Rig, between, capture, cue, expect_same_show, go, part, recovered, rigs }
 import /src/show { Chase, Millis, Show, Step }
 
 // A chase as the designer wrote it, and the time between the frames that capture it. Its steps take
@@ -486,4 +486,10 @@ test "a chase's fades stay fades, though its frames are far apart or its levels 
     Written { looks: band(2, 1), waits: [2000], fades: [1000], beats: 8, gap: 200 },
     Written { looks: [[100], [110]], waits: [4000], fades: [3000], beats: 8 },
   ).expect_one_chase()
+}
+
+test "a band is one chase, whatever the console and though frames are lost" {
+  wide = Written { looks: band(6, 2), waits: [500], fades: [each(0, 200)], beats: 30 }
+  rig = each(rigs)
+  expect_same_show(recovered(capture(wide.show(), 17_000, rig)), wide.show(), 2 * rig.gap)
 }
