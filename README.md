@@ -129,6 +129,8 @@ So a band of lamps, a color chase or any other pattern comes back as one chase t
 | The steps are all of one length | Only the rule above is promised. A band with uneven steps shares no beats, so it comes back as several running lights. |
 | The stage was on the last look beforehand | Some of the first beat may be a cue. If it changes none of the first step's channels, the chase may begin with its second step. If it changes nothing, or only nudges one of them, it may not count toward the three loops. |
 
+A step may snap or fade, whatever the others do. Even within those limits, about 1 in 40,000 drawn chases whose steps had fade times of their own came back wrong. If a step's rising and falling times differ, it's about 1 in 500, nearly all with a fade of exactly two frames, which may show in only one. A cue that comes just before a chase, nearly on its beat, spoils about 1 in 2,000. What's said above of a change of speed is only promised for a running light, and about 1 other chase in 100 is then split by channel.
+
 ## What's proved, checked and tested
 [src/meaning.stet](src/meaning.stet) says what level a show gives each channel at any time. The claims below are stated in its terms, and it shares no code with the player.
 
@@ -149,4 +151,4 @@ So a band of lamps, a color chase or any other pattern comes back as one chase t
 
 If the check ever failed, you'd get an error and keep your recording.
 
-**Only tested.** The proofs stop at the search for cues. That it always finishes, without a panic and with cues that pass the check, is tested on generated recordings. That the cues are the ones the designer wrote, with the right groups, times, interruptions and chases, is tested on a separately written model console, with two kinds of rounding, with takeovers from whole and exact levels, and with late, lost and idle frames. That includes when an interruption happened, and a step's average `wait`. What's said of cues, interruptions and running lights above is tested on that model too, on generated ones, and isn't proved. The player is compared with the model on edited shows, in case meaning.stet itself is wrong. The library hasn't been tried on a capture from a real console. The C++ code is tested by test/hosts.sh.
+**Only tested.** The proofs stop at the search for cues. That it always finishes, without a panic and with cues that pass the check, is tested on generated recordings. That the cues are the ones the designer wrote, with the right groups, times, interruptions and chases, is tested on a separately written model console, with two kinds of rounding, with takeovers from whole and exact levels, and with late, lost and idle frames. That includes when an interruption happened, and a step's average `wait`. What's said of cues, interruptions and chases above is tested on that model too, on generated ones, and isn't proved. The player is compared with the model on edited shows, in case meaning.stet itself is wrong. The library hasn't been tried on a capture from a real console. The C++ code is tested by test/hosts.sh.

@@ -140,6 +140,22 @@ void a_running_light() {
   });
 }
 
+// A band that's half as wide as a full universe, for an hour. Its 256 pairs of channels share no beat.
+void a_wide_band() {
+  static constexpr int64_t step = 200, count = 512;
+  auto source = [](int64_t time, Levels &levels) {
+    for (int64_t channel = 0; channel < count; channel++) {
+      levels[channel] = (time / step + channel) % count < count / 2 ? 255 : 0;
+    }
+  };
+
+  std::vector<recue_ChannelKind> kinds(count, recue::fader);
+  run("A wide band", kinds, 60 * minute, source, [](const recue_Show &show) {
+    EXPECT(show.chases.size == 1 && show.cues.size == 0 && show.interruptions.size == 0);
+    EXPECT(show.chases.data[0].steps.size == count && show.chases.data[0].beats.size == 60 * minute / step - 1);
+  });
+}
+
 // These have no cues behind them, and are the slowest input for their size.
 void effects_and_noise() {
   std::vector<recue_ChannelKind> kinds(16, recue::fader);
@@ -163,5 +179,6 @@ int main() {
   an_evening();
   an_hour_of_early_gos();
   a_running_light();
+  a_wide_band();
   effects_and_noise();
 }
