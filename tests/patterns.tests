@@ -493,3 +493,14 @@ test "a band is one chase, whatever the console and though frames are lost" {
   rig = each(rigs)
   expect_same_show(recovered(capture(wide.show(), 17_000, rig)), wide.show(), 2 * rig.gap)
 }
+
+test "a step reaches full or out before a snap, though its last frame is just a level short" {
+  Written {
+    looks: band(2, 1),
+    waits: [798],
+    fades: [796, 0],
+    beats: 9,
+    first: 1027,
+    gap: 28,
+  }.expect_one_chase()
+}
