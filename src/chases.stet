@@ -7,6 +7,7 @@
 import ./cues { ChannelFade, build_parts }
 import ./ensembles { Ensemble, find_ensembles }
 import ./fade { Fade }
+import ./interruptions { is_cut }
 import ./lane { Lane, Plan, level_count }
 import ./line { exact_durations }
 import ./loops { Loop, Slot, find_loops }
@@ -38,7 +39,10 @@ pub fn find_chases(edit lanes: [Lane], gap: Int) -> List<Chase> {
   for channel, lane in lanes { found.append(find_repeats(lane, channel, gap)) }
 
   for repeat in found {
-    for at in repeat.first..repeat.end { try_peak_before_snap(edit lanes[repeat.channel], at, gap) }
+    edit lane = lanes[repeat.channel]
+    for at in repeat.first..repeat.end {
+      if is_cut(lane, at, gap) { try_peak_before_snap(edit lane, at, gap) }
+    }
   }
 
   var patterns = List<Pattern>()

@@ -39,8 +39,9 @@ pub fn try_peak(edit lane: Lane, at: Size, gap: Int) -> Bool {
   ])
 }
 
-// Sends the fade `at` to full or out, if a snap follows it and the frames suit its getting there
-// first. They also suit a snap that came a little early, so this is only for the steps of a chase.
+// Sends the fade `at`, which was cut, to full or out, if a snap follows it and the frames suit its
+// getting there first. They also suit a snap that came a little early, so this is only for the
+// steps of a chase.
 pub fn try_peak_before_snap(edit lane: Lane, at: Size, gap: Int) {
   fade = lane.fades[at]
   snap = lane.fades.get(at + 1) else return
@@ -51,7 +52,9 @@ pub fn try_peak_before_snap(edit lane: Lane, at: Size, gap: Int) {
   peak = lane.plateaus.partition_point(plateau => plateau.first < snap.start) - 1
   into = fit_between(lane.plateaus[begin..=peak], fade.from, fade.limit()) else return
   (nearest, shown) = (lane.plateaus[peak], lane.next_change(snap.start) else snap.start)
-  if into.arrival() > shown or into.level(nearest.last) != nearest.level { return }
+  if into.arrival() > shown or (Int(into.level(nearest.last)) - Int(nearest.level)).abs() > 1 {
+    return
+  }
 
   _ = lane.try_plans(at, [
     Plan { start: fade.start, duration: into.end() - fade.start, to: into.to },
