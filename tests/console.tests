@@ -133,17 +133,25 @@ pub fn capture(played: Show, length: Int, rig: Rig = Rig {}) -> List<Frame> {
   frames
 }
 
-// Returns the frames of a console that only sends one a second while nothing is changing, as those
-// that use sACN or Art-Net do.
-pub fn idling(frames: [Frame]) -> List<Frame> {
-  var sent = List<Frame>()
-  for frame in frames {
-    is_repeat =
-      sent.last() is some(last) and last.levels == frame.levels and frame.time - last.time < 1000
-    if not is_repeat { sent.push(frame) }
+// A console that goes quiet while nothing is changing, as those that use sACN or Art-Net do. It
+// sends a change at once, then `repeats` more frames, and then one after each `pause`.
+pub data Quiet { repeats: Int = 2, pause: Int = 1000, sends_last: Bool = true }
+
+// Returns those of `frames` that the console sends.
+pub fn Quiet.sends(self, frames: [Frame]) -> List<Frame> {
+  var sent = frames[..1].list(), due = 0
+  for at in 1..frames.size {
+    due = if frames[at].levels != frames[at - 1].levels { @repeats + 1 } else { due - 1 }
+    has_paused = frames[at].time - sent[sent.size - 1].time >= @pause
+    if due > 0 or has_paused or (@sends_last and at == frames.size - 1) { sent.push(frames[at]) }
   }
 
   sent
+}
+
+// Returns the frames of a quiet console that never repeats a change.
+pub fn idling(frames: [Frame]) -> List<Frame> {
+  Quiet { repeats: 0, sends_last: false }.sends(frames)
 }
 
 // Recovers the cues, and expects the model's replay of them to keep the library's promises.

@@ -1,7 +1,9 @@
 // A chase of any pattern that was captured with true times has to come back as it was written.
 
 import random
-import ./console { Rig, between, capture, cue, expect_same_show, go, part, recovered, rigs }
+import ./console {
+  Frame, Quiet, Rig, between, capture, cue, expect_same_show, go, part, recovered, rigs,
+}
 import /src/show { Chase, Millis, Show, Step }
 
 // A chase as the designer wrote it, and the time between the frames that capture it. Its steps take
@@ -53,10 +55,12 @@ fn Written.show(self) -> Show {
 }
 
 // Captures until 2 s after the last beat, or until its step is over if that's later.
-fn Written.recover(self, played: Show) -> Show {
+fn Written.frames(self, played: Show) -> List<Frame> {
   last_beat = played.chases.flat_map(chase => chase.beats).max() else panic("a chase is played")
-  recovered(capture(played, last_beat + max(2001, @wait(@beats - 1) + 500), Rig { gap: @gap }))
+  capture(played, last_beat + max(2001, @wait(@beats - 1) + 500), Rig { gap: @gap })
 }
+
+fn Written.recover(self, played: Show) -> Show { recovered(@frames(played)) }
 
 fn Written.expect_one_chase(self) {
   found = @recover(@show())
@@ -90,14 +94,17 @@ test "a band of lamps that runs along a bar is one chase" {
   ).expect_one_chase()
 }
 
-test "a color chase keeps its greens" {
+// Four lamps, each of which takes the color that the next one had.
+fn color_chase() -> Written {
   colors: [[u8; 3]; 4] = [[255, 0, 0], [0, 255, 0], [0, 0, 255], [255, 255, 0]]
   looks = List.filled_by(4, at => List.filled_by(12, channel => {
     colors[(at + channel / 3) % 4][channel % 3]
   }))
 
-  Written { looks, waits: [500], beats: 40 }.expect_one_chase()
+  Written { looks, waits: [500], beats: 40 }
 }
+
+test "a color chase keeps its greens" { color_chase().expect_one_chase() }
 
 test "a running light keeps a channel that goes around twice on its beats" {
   looks = lit(5, [[0], [1, 4], [2], [3, 4]])
@@ -503,4 +510,53 @@ test "a step reaches full or out before a snap, though its last frame is just a 
     first: 1027,
     gap: 28,
   }.expect_one_chase()
+}
+
+fn Written.expect_when_quiet(self, played: Show, quiet: Quiet = Quiet {}, selectors: [Size] = []) {
+  found = recovered(quiet.sends(@frames(played)), selectors)
+  expect_same_show(found, played, @gap)
+  expect found.interruptions.is_empty()
+}
+
+test "a quiet console sends a change three times, and otherwise a frame a second" {
+  chase = color_chase()
+  times = Quiet {}.sends(chase.frames(chase.show())).map(frame => frame.time)
+  expect times.first_items(8) == [0, 1000, 1025, 1050, 1500, 1525, 1550, 2000]
+  expect times.last_items(5) == [20_500, 20_525, 20_550, 21_550, 22_500]
+}
+
+test "a chase that snaps is one chase, though the console is quiet between its steps" {
+  chase = each(color_chase(), Written {
+    looks: lit(4, [[0], [1], [2], [3], [2], [1]]),
+    waits: [300],
+    beats: 60,
+  })
+
+  chase.expect_when_quiet(chase.show())
+}
+
+test "a running light keeps its color wheel, though the console is quiet between its steps" {
+  looks: List<List<u8>> = [
+    [255, 0, 0, 0, 32],
+    [0, 255, 0, 0, 64],
+    [0, 0, 255, 0, 32],
+    [0, 0, 0, 255, 64],
+  ]
+  chase = Written { looks, waits: [469], beats: 40, gap: 23 }
+  chase.expect_when_quiet(chase.show(), Quiet { repeats: 3, pause: 800 }, [4])
+}
+
+test "a band is one chase, though the console is quiet between its steps" {
+  chase = Written { looks: band(6, 2), waits: [400], fades: [each(0, 200)], beats: 60 }
+  chase.expect_when_quiet(chase.show())
+}
+
+test "uneven steps keep their times, though the console is quiet between them" {
+  chase = Written { looks: band(3, 1), waits: [600, 300, 300], beats: 30 }
+  chase.expect_when_quiet(chase.show())
+}
+
+test "two running lights stay two chases, though the console is quiet between their steps" {
+  light = Written { looks: band(4, 1), waits: [500], beats: 40 }
+  light.expect_when_quiet(light.beside(Written { ..light, first: 1150 }))
 }
