@@ -1,8 +1,9 @@
-// A chase of any pattern that was captured with true times has to come back as it was written.
+// A chase of any pattern that was captured with true times has to come back as it was written, even
+// if the console is quiet between its steps.
 
 import random
 import ./console {
-  Frame, Quiet, Rig, between, capture, cue, expect_same_show, go, part, recovered, rigs,
+  Frame, Quiet, Rig, between, capture, cue, expect_same_show, go, part, recovered, recoveries, rigs,
 }
 import /src/show { Chase, Millis, Show, Step }
 
@@ -60,12 +61,13 @@ fn Written.frames(self, played: Show) -> List<Frame> {
   capture(played, last_beat + max(2001, @wait(@beats - 1) + 500), Rig { gap: @gap })
 }
 
-fn Written.recover(self, played: Show) -> Show { recovered(@frames(played)) }
+fn Written.recover(self, played: Show) -> List<Show> { recoveries(@frames(played)) }
 
 fn Written.expect_one_chase(self) {
-  found = @recover(@show())
-  expect_same_show(found, @show(), @gap)
-  expect found.interruptions.is_empty()
+  for found in @recover(@show()) {
+    expect_same_show(found, @show(), @gap)
+    expect found.interruptions.is_empty()
+  }
 }
 
 // Returns a show in which both run at once, each on its own channels.
@@ -81,10 +83,12 @@ fn Written.beside(self, other: Written) -> Show {
 }
 
 fn Written.expect_two_chases(self, other: Written) {
-  var found = @recover(@beside(other))
-  found.chases.sort_by(chase => chase.steps[0].parts[0].targets[0].channel)
-  expect_same_show(found, @beside(other), @gap)
-  expect found.interruptions.is_empty()
+  var shows = @recover(@beside(other))
+  for edit found in shows {
+    found.chases.sort_by(chase => chase.steps[0].parts[0].targets[0].channel)
+    expect_same_show(found, @beside(other), @gap)
+    expect found.interruptions.is_empty()
+  }
 }
 
 test "a band of lamps that runs along a bar is one chase" {
@@ -342,17 +346,19 @@ test "any chase is one chase, whatever cue comes after it" (seed: u32) {
       cues: [go(time + 4 * drawn.gap * rng.below(2), drawn.fades[0], targets)],
     }
 
-    var found = recovered(capture(played, time + 2000, Rig { gap: drawn.gap }))
-    expect found.chases.size == 1
+    var shows = recoveries(capture(played, time + 2000, Rig { gap: drawn.gap }))
+    for edit found in shows {
+      expect found.chases.size == 1
 
-    // A cue that does what the next step would have done may be taken for it, and if it's late then
-    // so is the average.
-    if found.chases[0].beats.size == drawn.beats + 1 {
-      found.chases[0].beats.pop()
-      for edit step in found.chases[0].steps { step.wait = drawn.waits[0] }
+      // A cue that does what the next step would have done may be taken for it, and if it's late
+      // then so is the average.
+      if found.chases[0].beats.size == drawn.beats + 1 {
+        found.chases[0].beats.pop()
+        for edit step in found.chases[0].steps { step.wait = drawn.waits[0] }
+      }
+
+      expect_same_show(Show { ..found, cues: [] }, drawn.show(), drawn.gap)
     }
-
-    expect_same_show(Show { ..found, cues: [] }, drawn.show(), drawn.gap)
   }
 }
 
@@ -362,14 +368,14 @@ fn Written.expect_one_chase_from(self, opening: [u8]) {
   (written, first_step) = (@show().chases[0], @step(0, opening))
   later = Chase { steps: written.steps[1..] + written.steps[..1], beats: written.beats[1..].list() }
 
-  found = @recover(Show { opening, cues: [cue(@first, first_step.parts)], chases: [later] })
-  expect found.cues.all(
-    each => (each.time - @first).abs() <= @gap and each.parts.all(due => due.delay == 0)
-  )
-
   shows = written.steps[0].parts[0].targets.any(target => opening[target.channel] != target.level)
   chase = if shows or @beats == 3 * @looks.size { written } else { later }
-  expect_same_show(Show { ..found, cues: [] }, Show { opening, cues: [], chases: [chase] }, @gap)
+  for found in @recover(Show { opening, cues: [cue(@first, first_step.parts)], chases: [later] }) {
+    expect found.cues.all(
+      each => (each.time - @first).abs() <= @gap and each.parts.all(due => due.delay == 0)
+    )
+    expect_same_show(Show { ..found, cues: [] }, Show { opening, cues: [], chases: [chase] }, @gap)
+  }
 }
 
 test "a channel stays in its chase, though it seems to blink when it comes up from dark" {
@@ -397,15 +403,16 @@ test "a chase keeps its last beats, though the cue before it is nearly on the be
   chase = Written { looks: band(2, 1), waits: [270], beats: 12, first: 1550, gap: 32 }
   before = go(1145, 0, [(0, 0), (1, 255)])
   played = Show { ..chase.show(), opening: [255, 0], cues: [before] }
-  found = chase.recover(played)
-  expect found.chases.size == 1 and found.chases[0].beats.size >= 12
-  expect found.cues.all(each => each.time < chase.first)
+  for found in chase.recover(played) {
+    expect found.chases.size == 1 and found.chases[0].beats.size >= 12
+    expect found.cues.all(each => each.time < chase.first)
+  }
 }
 
 test "another chase's beat doesn't make up the last of three loops" {
   short = Written { looks: band(4, 1), waits: [500], beats: 11, first: 2000 }
-  found = short.recover(short.beside(Written { looks: band(3, 1), waits: [250], beats: 40 }))
-  expect found.chases.map(chase => chase.steps.size) == [3]
+  played = short.beside(Written { looks: band(3, 1), waits: [250], beats: 40 })
+  for found in short.recover(played) { expect found.chases.map(chase => chase.steps.size) == [3] }
 }
 
 test "a step that fades to the last moment reaches full or out, though the next one snaps" {

@@ -1,7 +1,8 @@
-// A running light that was captured with true times has to come back as it was written.
+// A running light that was captured with true times has to come back as it was written, even if
+// the console is quiet between its steps.
 
 import random
-import ./console { Rig, between, capture, cue, expect_same_show, go, part, recovered }
+import ./console { Rig, between, capture, cue, expect_same_show, go, part, recoveries }
 import /src/show { Chase, Part, Show, Step, Target }
 
 // A running light, and the time between the frames that capture it.
@@ -62,17 +63,22 @@ fn Light.show(self) -> Show {
 }
 
 // Captures until a second after the last step is over, and any cue too.
-fn Light.recover(self, played: Show, selectors: [Size] = []) -> Show {
+fn Light.recover(self, played: Show, selectors: [Size] = []) -> List<Show> {
   ends = played.cues.map(cue => cue.time + cue.parts[0].rise) + [@time_of(@beats)]
-  recovered(capture(played, (ends.max() else 0) + 1001, Rig { gap: @gap }), selectors)
+  recoveries(capture(played, (ends.max() else 0) + 1001, Rig { gap: @gap }), selectors)
 }
 
 fn Light.expect_alike(self, found: Show, played: Show) { expect_same_show(found, played, @gap) }
 
+fn Light.expect_recovered(self, played: Show) {
+  for found in @recover(played) { @expect_alike(found, played) }
+}
+
 fn Light.expect_one_chase(self) {
-  found = @recover(@show())
-  @expect_alike(found, @show())
-  expect found.interruptions.is_empty()
+  for found in @recover(@show()) {
+    @expect_alike(found, @show())
+    expect found.interruptions.is_empty()
+  }
 }
 
 // Returns the show in which the beat `odd` has other parts. It's written as it should come back:
@@ -177,28 +183,30 @@ test "a running light keeps its color wheel, and a cue that runs under it stays 
     step.parts[step.parts.size - 1].targets.push(Target { channel: wheel, level: u8(64 * at) })
   }
 
-  found = light.recover(played, [wheel])
-  light.expect_alike(found, played)
-  expect found.interruptions.is_empty()
+  for found in light.recover(played, [wheel]) {
+    light.expect_alike(found, played)
+    expect found.interruptions.is_empty()
+  }
 }
 
 test "a running light that stops short of three loops is cues" {
   light = Light { ..ten_loops(4, 250, 75, 23), beats: 11 }
-  found = light.recover(light.show())
-  expect found.cues.size == 11 and found.chases.is_empty()
+  for found in light.recover(light.show()) {
+    expect found.cues.size == 11 and found.chases.is_empty()
+  }
 }
 
 test "a beat that goes to another level splits the chase, and is a cue" {
   light = ten_loops(4, 250, 75, 23)
   played = light.split_show(20, [part(0, 75, 75, [(0, 200), (3, 0)])])
   expect played.chases.map(chase => (chase.beats[0], chase.beats.size)) == [(1000, 20), (6250, 19)]
-  light.expect_alike(light.recover(played), played)
+  light.expect_recovered(played)
 }
 
 test "an odd beat doesn't make a few loops pass for one long one" {
   light = Light { channels: 3, step: 146, fade: 0, gap: 23, beats: 30, first: 1006 }
   played = light.split_show(5, [part(0, 93, 93, [(1, 0), (2, 255)])])
-  light.expect_alike(light.recover(played), played)
+  light.expect_recovered(played)
 }
 
 test "any one beat that differs from its step splits the chase just there" (seed: u32) {
@@ -221,26 +229,26 @@ test "any one beat that differs from its step splits the chase just there" (seed
 
     targets: List<(Size, u8)> = [(up, high), (down, low)]
     played = light.split_show(odd, [part(0, fade, fade, targets.sorted())])
-    light.expect_alike(light.recover(played), played)
+    light.expect_recovered(played)
   }
 }
 
 test "an odd beat's fades stay together, though one of them suits a rounder time" {
   light = Light { channels: 8, step: 296, fade: 103, gap: 32, beats: 80, first: 1024 }
   played = light.split_show(56, [part(0, 103, 103, [(0, 247), (7, 0)])])
-  light.expect_alike(light.recover(played), played)
+  light.expect_recovered(played)
 }
 
 test "an odd first beat's fades stay together, though one of them is like its step" {
   light = Light { channels: 2, step: 225, fade: 152, gap: 23, beats: 20, first: 1008 }
   played = light.split_show(0, [part(0, 152, 152, [(0, 255), (1, 97)])])
-  light.expect_alike(light.recover(played), played)
+  light.expect_recovered(played)
 }
 
 test "an odd beat's fades stay together, though each suits a round time from another start" {
   light = Light { channels: 2, step: 189, fade: 99, gap: 28, beats: 20, first: 1000 }
   played = light.split_show(19, [part(0, 99, 99, [(0, 25), (1, 255)])])
-  light.expect_alike(light.recover(played), played)
+  light.expect_recovered(played)
 }
 
 // Returns a show in which two running lights run at once, each on its own channels.
@@ -257,9 +265,11 @@ fn Light.beside(self, other: Light) -> Show {
 fn Light.expect_two_chases(self, other: Light) {
   played = @beside(other)
   length = max(@time_of(@beats), other.time_of(other.beats)) + 1000
-  var found = recovered(capture(played, length, Rig { gap: @gap }))
-  found.chases.sort_by(chase => chase.steps[0].parts[0].targets[0].channel)
-  @expect_alike(found, played)
+  var shows = recoveries(capture(played, length, Rig { gap: @gap }))
+  for edit found in shows {
+    found.chases.sort_by(chase => chase.steps[0].parts[0].targets[0].channel)
+    @expect_alike(found, played)
+  }
 }
 
 test "two running lights that run at once are two chases, though their loops nearly keep in step" {
@@ -331,18 +341,20 @@ test "any two running lights that run at once are two chases" (seed: u32) {
 // that cuts its last fades, their beats may be cues.
 fn Light.expect_chase_before(self, time: Int, duration: Int, levels: [u8]) {
   targets = List.filled_by(@channels, channel => (Size(channel), levels[channel]))
-  var found = @recover(Show { ..@show(), cues: [go(time, duration, targets)] })
-  expect found.chases.size == 1
+  var shows = @recover(Show { ..@show(), cues: [go(time, duration, targets)] })
+  for edit found in shows {
+    expect found.chases.size == 1
 
-  // A cue that does just what the next step would have done may be taken for it.
-  (up, down) = @channels_of(@beats)
-  if (levels[up], levels[down]) == (255, 0) and found.chases[0].beats.size == @beats + 1 {
-    found.chases[0].beats.pop()
+    // A cue that does just what the next step would have done may be taken for it.
+    (up, down) = @channels_of(@beats)
+    if (levels[up], levels[down]) == (255, 0) and found.chases[0].beats.size == @beats + 1 {
+      found.chases[0].beats.pop()
+    }
+
+    count = min(found.chases[0].beats.size, @beats)
+    expect count >= if time > @time_of(@beats) + 4 * @gap { @beats } else { @beats - 2 }
+    @expect_alike(Show { ..found, cues: [] }, Light { ..self, beats: count }.show())
   }
-
-  count = min(found.chases[0].beats.size, @beats)
-  expect count >= if time > @time_of(@beats) + 4 * @gap { @beats } else { @beats - 2 }
-  @expect_alike(Show { ..found, cues: [] }, Light { ..self, beats: count }.show())
 }
 
 test "a running light is one chase, though the next cue is nearly one more beat for a channel" {
@@ -399,15 +411,16 @@ fn Light.expect_two_speeds(self, step: Int) {
   fade = if @fade == 0 { 0 } else { max(@fade * step / @step, 2 * @gap) }
   later = Light { ..self, step, fade, first: @time_of(@beats) }
   chases = [@chase(0, @beats), later.chase(0, @beats)]
-  found = later.recover(Show { ..@show(), chases }).chases
-  expect found.size == 2
-  for at, light in [self, later] {
-    expect found[at].steps.size == @channels
-    expect (found[at].beats.size - @beats).abs() <= @channels + 1
-    for each in found[at].steps {
-      expect (each.wait - light.step).abs() <= @gap
-      expect each.parts.map(due => due.targets.map(target => target.level).sorted()) == [[0, 255]]
-      expect (each.parts[0].rise - light.fade).abs() <= 2 * @gap
+  for found in later.recover(Show { ..@show(), chases }).map(show => show.chases) {
+    expect found.size == 2
+    for at, light in [self, later] {
+      expect found[at].steps.size == @channels
+      expect (found[at].beats.size - @beats).abs() <= @channels + 1
+      for each in found[at].steps {
+        expect (each.wait - light.step).abs() <= @gap
+        expect each.parts.map(due => due.targets.map(target => target.level).sorted()) == [[0, 255]]
+        expect (each.parts[0].rise - light.fade).abs() <= 2 * @gap
+      }
     }
   }
 }
