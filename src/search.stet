@@ -63,15 +63,15 @@ pub fn find_show(recording: Recording, settings: Settings) -> Show {
   }
 }
 
-// Returns the median time between frames while something is changing. Many consoles send far fewer
-// when nothing is, and those say nothing of how well a fade can be timed.
+// Returns the median time from a change to the next frame. Many consoles send far fewer frames when
+// nothing is changing, so the time before a change may be a whole step of a chase.
 fn usual_gap(recording: Recording) -> Int {
   var changes = List.filled(recording.times.size, false)
   for track in recording.tracks { track.mark_changes(edit changes) }
 
   var gaps = List<Int>()
-  for frame in 1..changes.size {
-    if changes[frame] {
+  for frame in 2..changes.size {
+    if changes[frame - 1] {
       gaps.push(recording.times[frame] - recording.times[frame - 1])
     }
   }
