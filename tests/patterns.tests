@@ -567,3 +567,13 @@ test "two running lights stay two chases, though the console is quiet between th
   light = Written { looks: band(4, 1), waits: [500], beats: 40 }
   light.expect_when_quiet(light.beside(Written { ..light, first: 1150 }))
 }
+
+test "a slow fade keeps its start, though the console is quiet between its levels" {
+  chase = Written { looks: band(2, 1), waits: [61_000], fades: [60_000], beats: 6 }
+  chase.expect_when_quiet(chase.show())
+}
+
+test "two running lights that are nearly even stay two chases, though the console is quiet" {
+  light = Written { looks: band(3, 1), waits: [912], beats: 9, first: 1016, gap: 26 }
+  light.expect_when_quiet(light.beside(Written { ..light, first: 1519 }))
+}
