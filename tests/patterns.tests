@@ -577,3 +577,35 @@ test "two running lights that are nearly even stay two chases, though the consol
   light = Written { looks: band(3, 1), waits: [912], beats: 9, first: 1016, gap: 26 }
   light.expect_when_quiet(light.beside(Written { ..light, first: 1519 }))
 }
+
+test "any running light has its times, though each level of a fade lasts for frames" (seed: u32) {
+  var rng = random.new(seed)
+  (gap, fade) = (between(edit rng, 23, 33), between(edit rng, 10_000, 60_000))
+  Written {
+    looks: band(2, 1),
+    waits: [fade + rng.below(2) * rng.below(3000)],
+    fades: [fade],
+    beats: 6,
+    first: 1000 + rng.below(gap),
+    gap,
+  }.expect_one_chase()
+}
+
+test "any two running lights are two chases, though they're close to even spacing" (seed: u32) {
+  var rng = random.new(seed)
+  for _ in 0..5 {
+    (gap, size) = (between(edit rng, 23, 33), between(edit rng, 2, 4))
+    light = Written {
+      looks: band(size, 1),
+      waits: [between(edit rng, 400, 1200)],
+      fades: [[0, 0, between(edit rng, 2 * gap, 200)][rng.below(3)]],
+      beats: size * between(edit rng, 3, 8),
+      first: 1000 + rng.below(gap),
+      gap,
+    }
+
+    // The rule joins them if they're within about a frame of it.
+    off = between(edit rng, 3 * gap / 2, 5 * gap / 2) * [1, -1][rng.below(2)]
+    light.expect_two_chases(Written { ..light, first: light.first + light.waits[0] / 2 + off })
+  }
+}
