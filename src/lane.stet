@@ -8,8 +8,9 @@ import ./show { Millis }
 // A leg that goes only one way has no more plateaus than this.
 pub const level_count = 256
 
-// A run of frames with one level, by the times of the first and the last. From `steady_from` to
-// `steady_to` the level is steady, so it has to be replayed exactly. That range is often empty.
+// A run of frames with one level, by the times of the first and the last, which a quiet console may
+// not have sent. From `steady_from` to `steady_to` the level is steady, so it has to be replayed
+// exactly. That range is often empty.
 pub data Plateau {
   level: u8,
   first: Int,
@@ -28,8 +29,15 @@ pub data Lane {
   fades: List<Fade>,
 }
 
-// Returns a lane that has no fades yet.
-pub fn Lane.new(kind: ChannelKind, times: [Millis], levels: [u8], settings: Settings) -> Lane {
+// Returns a lane that has no fades yet. At the times `unsent`, which are in order, a quiet console
+// still had the levels of the frame before.
+pub fn Lane.new(
+  kind: ChannelKind,
+  times: [Millis],
+  levels: [u8],
+  settings: Settings,
+  unsent: [Millis] = [],
+) -> Lane {
   require levels.size == times.size, not times.is_empty()
 
   var plateaus = List<Plateau>(), begin = 0
@@ -37,13 +45,24 @@ pub fn Lane.new(kind: ChannelKind, times: [Millis], levels: [u8], settings: Sett
     var end = begin + 1
     while end < levels.size and levels[end] == levels[begin] { end += 1 }
 
-    (first, last) = (Int(times[begin]), Int(times[end - 1]))
-    (steady_from, steady_to) = frames_within(
-      times[begin..end],
-      if begin > 0 { times[begin - 1] + settings.settle + 1 } else { first },
-      if end < times.size { times[end] - settings.settle - 1 } else { last },
-    )
-    has_inner_frames = end - begin > 2
+    (first, sent) = (Int(times[begin]), Int(times[end - 1]))
+    last = if end < times.size {
+      max(sent, last_before(unsent, times[end]) else sent)
+    } else {
+      sent
+    }
+
+    since = if begin > 0 { times[begin - 1] + settings.settle + 1 } else { first }
+    until = if end < times.size { times[end] - settings.settle - 1 } else { last }
+
+    // A silence has no frames to go by, but the level held at every moment of it.
+    (steady_from, steady_to) = if last > sent {
+      (max(since, first), min(until, last))
+    } else {
+      frames_within(times[begin..end], since, until)
+    }
+
+    has_inner_frames = end - begin > 2 or last > sent
     plateaus.push(Plateau {
       level: levels[begin],
       first,
@@ -58,6 +77,10 @@ pub fn Lane.new(kind: ChannelKind, times: [Millis], levels: [u8], settings: Sett
 
   tolerance = if kind == :selector { 0 } else { settings.tolerance }
   Lane { kind, tolerance, plateaus, fades: [] }
+}
+
+fn last_before(times: [Millis], limit: Int) -> Int? {
+  try times.get(times.partition_point(time => time < limit) - 1)
 }
 
 // Returns the first and the last of `times` from `since` to `until`, or else an empty range.

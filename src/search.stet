@@ -6,6 +6,7 @@ import ./grouping { group_fades }
 import ./holds { looped_holds }
 import ./interruptions
 import ./lane { Lane }
+import ./pace { Pace, find_pace }
 import ./ramps { fit_ramps }
 import ./recording { Recording }
 import ./settings { Settings }
@@ -17,10 +18,10 @@ pub fn find_show(recording: Recording, settings: Settings) -> Show {
   claim are_apart(result.cues, settings.max_delay)
   claim every chase in result.chases { has_three_loops(chase) }
 
-  gap = usual_gap(recording)
+  Pace { gap, unsent } = find_pace(recording)
   var lanes = List.filled_by(recording.kinds.size, channel => {
     levels = recording.tracks[channel].levels()
-    var lane = Lane(recording.kinds[channel], recording.times, levels, settings)
+    var lane = Lane(recording.kinds[channel], recording.times, levels, settings, unsent)
     lane.fades = if lane.kind == :selector {
       lane.snaps()
     } else {
@@ -31,8 +32,9 @@ pub fn find_show(recording: Recording, settings: Settings) -> Show {
   })
 
   for edit lane in lanes { interruptions.sharpen_corners(edit lane, gap) }
-  known_starts = align_takeovers(edit lanes, recording.times, gap)
-  group_fades(edit lanes, recording.times, known_starts, gap)
+  times = (recording.times + unsent).sorted()
+  known_starts = align_takeovers(edit lanes, times, gap)
+  group_fades(edit lanes, times, known_starts, gap)
   interruptions.extend_cut_fades(edit lanes, gap)
   found_chases = find_chases(edit lanes, gap)
 
@@ -61,22 +63,6 @@ pub fn find_show(recording: Recording, settings: Settings) -> Show {
     chases: found_chases,
     interruptions: interruptions.list(lanes, sources, gap),
   }
-}
-
-// Returns the median time from a change to the next frame. Many consoles send far fewer frames when
-// nothing is changing, so the time before a change may be a whole step of a chase.
-fn usual_gap(recording: Recording) -> Int {
-  var changes = List.filled(recording.times.size, false)
-  for track in recording.tracks { track.mark_changes(edit changes) }
-
-  var gaps = List<Int>()
-  for frame in 2..changes.size {
-    if changes[frame - 1] {
-      gaps.push(recording.times[frame] - recording.times[frame - 1])
-    }
-  }
-
-  if gaps.is_empty() { 0 } else { gaps.sorted()[gaps.size / 2] }
 }
 
 fn mark_source(

@@ -185,17 +185,21 @@ pub fn recovered(frames: [Frame], selectors: [Size] = [], chosen: Settings = usu
   found
 }
 
-// Recovers the cues from all of `frames`, and again from those that some quiet console sends.
-// That's any console that README.md allows, and the frames are the seed that it's drawn from.
-pub fn recoveries(frames: [Frame], selectors: [Size] = []) -> List<Show> {
-  var rng = random.new(frames.sum(frame => frame.time * frame.levels.sum(level => Int(level))))
-  quiet = Quiet {
+// Returns any quiet console that README.md allows.
+pub fn any_quiet(edit rng: random.Rng) -> Quiet {
+  Quiet {
     repeats: [2, 2, 3, between(edit rng, 2, 12)][rng.below(4)],
     pause: [800, 1000, between(edit rng, 100, 4000), max_time][rng.below(4)],
     sends_last: rng.chance(0.5),
   }
+}
 
-  [recovered(frames, selectors), recovered(quiet.sends(frames), selectors)]
+// Recovers the cues from all of `frames`, and again from those that a quiet console sends. The
+// frames are the seed that it's drawn from.
+pub fn recoveries(frames: [Frame], selectors: [Size] = [], chosen: Settings = usual) -> List<Show> {
+  var rng = random.new(frames.sum(frame => frame.time * frame.levels.sum(level => Int(level))))
+  sent = any_quiet(edit rng).sends(frames)
+  [recovered(frames, selectors, chosen), recovered(sent, selectors, chosen)]
 }
 
 // Expects the same parts, levels and fade times, and each start to be within `slack` ms.

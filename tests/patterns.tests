@@ -609,3 +609,16 @@ test "any two running lights are two chases, though they're close to even spacin
     light.expect_two_chases(Written { ..light, first: light.first + light.waits[0] / 2 + off })
   }
 }
+
+test "frames that are lost as each fade begins aren't taken for a quiet console's silences" {
+  chase = Written { looks: band(3, 1), waits: [500], fades: [200], beats: 60 }
+  (lost, is_quiet) = each((1, false), (3, false), (1, true))
+  var frames = chase.frames(chase.show())
+  if is_quiet {
+    // This console is quiet too, but a gap in one fade shows that it loses frames.
+    frames = Quiet {}.sends(frames).filter(frame => frame.time != 1100)
+  }
+
+  frames.retain(frame => not 0 < frame.time % 500 <= lost * chase.gap)
+  expect_same_show(recovered(frames), chase.show(), chase.gap)
+}

@@ -1,7 +1,9 @@
 // Any recording at all has to be recovered, and `recovered` checks the promises on the result.
 
 import random
-import ./console { Frame, capture, go, part, recovered, rigs, show_of }
+import ./console {
+  Frame, any_quiet, between, capture, go, part, recovered, recoveries, rigs, show_of,
+}
 import /src/settings { Settings }
 import /src/show { Chase, Show, Step, max_time }
 
@@ -38,7 +40,24 @@ test "a hand on a fader is replayed" (seed: u32) {
     frames.push(Frame { time, levels: levels.map(level => u8(level)) })
   }
 
-  _ = recovered(frames, [2], any_settings(edit rng))
+  _ = recoveries(frames, [2], any_settings(edit rng))
+}
+
+test "any levels are replayed, however a quiet console's silences fall" (seed: u32) {
+  var rng = random.new(seed), frames = List<Frame>(), levels = [128, 0, 255]
+  (gap, hold, reach) =
+    (between(edit rng, 1, 40), between(edit rng, 2, 30), [1, 4, 99][rng.below(3)])
+  for at in 0..300 {
+    for edit level in levels {
+      if rng.below(hold) == 0 {
+        level = (level + between(edit rng, -reach, reach)).clamp(0, 255)
+      }
+    }
+
+    frames.push(Frame { time: at * gap, levels: levels.map(level => u8(level)) })
+  }
+
+  _ = recovered(any_quiet(edit rng).sends(frames), [2], any_settings(edit rng))
 }
 
 test "any overlapping cues are replayed" (seed: u32) {
@@ -50,7 +69,7 @@ test "any overlapping cues are replayed" (seed: u32) {
   })
 
   frames = capture(show_of([0, 0, 255, 0], cues), 5000, rigs[rng.below(rigs.size)])
-  _ = recovered(frames, [3], any_settings(edit rng))
+  _ = recoveries(frames, [3], any_settings(edit rng))
 }
 
 test "any chase is replayed, whatever else is going on" (seed: u32) {
@@ -72,7 +91,7 @@ test "any chase is replayed, whatever else is going on" (seed: u32) {
 
   opening = List.filled_by(4, _ => u8(85 * rng.below(4)))
   frames = capture(Show { opening, cues, chases: [chase] }, 7500, rigs[rng.below(rigs.size)])
-  _ = recovered(frames, [3], any_settings(edit rng))
+  _ = recoveries(frames, [3], any_settings(edit rng))
 }
 
 test "frames may be as far apart, and as late, as the clock allows" {

@@ -123,3 +123,9 @@ test "any cues come back as written, however long the console is idle" (seed: u3
     expect (only.rise - written.parts[0].rise).abs() <= 2 * rig.gap
   }
 }
+
+test "a fade keeps its start, though the recorder dropped out at the end of a long hold" {
+  cues = [go(3000, 1000, [(0, 200)])]
+  frames = capture(show_of([0], cues), 5000, Rig { gap: 25 })
+  expect recovered(frames.filter(frame => not 2500 < frame.time < 3200)).cues == cues
+}
