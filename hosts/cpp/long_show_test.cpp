@@ -19,16 +19,25 @@ double seconds_now() {
   return std::chrono::duration<double>(std::chrono::steady_clock::now().time_since_epoch()).count();
 }
 
+// A quiet console sends a change three times, and otherwise a frame a second.
+enum class Console { full_rate, quiet };
+
 // Records `source`, recovers it, and compares a replay with a second copy of the source.
 void run(const char *name, const std::vector<recue_ChannelKind> &kinds, int64_t length, const Source &source,
-         const std::function<void(const recue_Show &)> &inspect = [](auto &) {}) {
+         const std::function<void(const recue_Show &)> &inspect = [](auto &) {}, Console console = Console::full_rate) {
   double began = seconds_now();
   recue::Recording recording(kinds);
   Source live = source;
-  Levels levels(kinds.size());
+  Levels levels(kinds.size()), before;
+  int64_t changed = 0, sent = 0;
   for (int64_t time = 0; time < length; time += frame_gap) {
     live(time, levels);
+    if (levels != before) changed = time;
+    before = levels;
+    if (console == Console::quiet && time - changed > 2 * frame_gap && time - sent < 1000) continue;
+
     recording.push(time, levels);
+    sent = time;
   }
 
   double recorded = seconds_now();
@@ -53,7 +62,7 @@ void run(const char *name, const std::vector<recue_ChannelKind> &kinds, int64_t 
 
 // A full universe for three hours. Every 30 s there's a cue on about half of the channels, of which
 // 32 are selectors. The first 8 channels run a chase throughout.
-void an_evening() {
+void an_evening(const char *name, Console console) {
   std::vector<recue_ChannelKind> kinds(480, recue::fader);
   kinds.resize(512, recue::selector);
 
@@ -76,14 +85,14 @@ void an_evening() {
     for (int64_t channel = 0; channel < 8; channel++) levels[channel] = time / 400 % 8 == channel ? 255 : 0;
   };
 
-  run("An evening", kinds, 180 * minute, source, [](const recue_Show &show) {
+  run(name, kinds, 180 * minute, source, [](const recue_Show &show) {
     EXPECT(show.chases.size == 1 && show.chases.data[0].steps.size == 8);
     EXPECT(show.cues.size == 359 && show.interruptions.size == 0);
     for (auto &cue : recue::items(show.cues)) {
       int64_t fall = &cue == show.cues.data ? 3000 : 5000;  // Nothing falls in the first cue.
       EXPECT(cue.parts.size == 2 && cue.parts.data[0].rise == 3000 && cue.parts.data[0].fall == fall);
     }
-  });
+  }, console);
 }
 
 // A full universe for an hour, with 120 early GOs. A cue fades two thirds of the channels in 8 s.
@@ -141,7 +150,7 @@ void a_running_light() {
 }
 
 // A band that's half as wide as a full universe, for an hour. Its 256 pairs of channels share no beat.
-void a_wide_band() {
+void a_wide_band(const char *name, Console console) {
   static constexpr int64_t step = 200, count = 512;
   auto source = [](int64_t time, Levels &levels) {
     for (int64_t channel = 0; channel < count; channel++) {
@@ -150,10 +159,10 @@ void a_wide_band() {
   };
 
   std::vector<recue_ChannelKind> kinds(count, recue::fader);
-  run("A wide band", kinds, 60 * minute, source, [](const recue_Show &show) {
+  run(name, kinds, 60 * minute, source, [](const recue_Show &show) {
     EXPECT(show.chases.size == 1 && show.cues.size == 0 && show.interruptions.size == 0);
     EXPECT(show.chases.data[0].steps.size == count && show.chases.data[0].beats.size == 60 * minute / step - 1);
-  });
+  }, console);
 }
 
 // These have no cues behind them, and are the slowest input for their size.
@@ -176,9 +185,11 @@ void effects_and_noise() {
 }  // namespace
 
 int main() {
-  an_evening();
+  an_evening("An evening", Console::full_rate);
+  an_evening("An evening on a quiet console", Console::quiet);
   an_hour_of_early_gos();
   a_running_light();
-  a_wide_band();
+  a_wide_band("A wide band", Console::full_rate);
+  a_wide_band("A wide band on a quiet console", Console::quiet);
   effects_and_noise();
 }
