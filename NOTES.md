@@ -1,8 +1,7 @@
 # Notes
 
 ## Open questions
-- **Is a chase that isn't a running light one chase with another light that keeps in step, but falls unevenly between its beats?** The frames are those of one chase with uneven steps, which has to stay one, so they're joined as they were before. They're two if joining them would make a step of under 200 ms.
-- **Does a channel snap or fade if it goes up by one level at one step, and by one more at the next?** A slow fade gives the same frames, and it's taken as one, as it was before. That chase may then have the wrong looks.
+- **Should step times that differ by only a frame or two be kept apart?** A step whose time is within about a frame of the average is taken to have it, if all of them are. In a short chase, that can leave a step a little over a frame out. It's the same at the full rate and on a quiet console, and README.md promises no times for uneven steps.
 
 ## Rules that must always hold
 1. Replaying the cues gives every level that I recorded, within the tolerance that I chose.
@@ -10,13 +9,14 @@
 3. My color wheel is never given a fade, and never shows a slot that it wasn't on.
 4. No frame that the recorder accepted is lost or changed, and a frame that it refuses changes nothing.
 5. Channels that faded together come back in one cue, with the times that I gave them.
-6. A chase that I ran steadily, within the limits in README.md, comes back as one chase with the looks that I wrote, whatever its pattern and wherever the frames happen to fall.
+6. A chase that I ran steadily, within the limits in README.md, comes back as one chase with the looks that I wrote, whatever its pattern, wherever the frames happen to fall, and even if the console goes quiet between its steps.
 7. When a cue takes over a running fade, within the limits in README.md, I get both cues as I wrote them, and I'm told of the interruption.
 
 ## Other rules
 - A frame's level is held steady if the channel shows no other level within the caller's `settle` time, before or after it. At the usual settings, that takes a hold of over half a second. The very edges of a hold only have to be within the tolerance.
 - A level is one byte, as in DMX. The fine byte of a 16-bit pair is just another channel, and is best marked as a selector.
-- Frames have the console's own times. They needn't come at a fixed rate. In the limits, "a frame" is then the longest gap. Rests and beats are judged by the usual gap while levels are changing, so idle time makes no difference.
+- Frames have the console's own times. They needn't come at a fixed rate. In the limits, "a frame" is then the longest gap, leaving out a quiet console's silences. Rests and beats are judged by the usual time from a change to the next frame.
+- On a quiet console, levels are taken to have lasted until a frame before the next change. That frame is the longest gap seen among a change and its first two repeats, so one lost repeat widens it for the whole recording. Long gaps are lost frames, and not silences, if unchanged levels mostly keep coming at the full rate.
 - Frames only fix a time to a frame or two. A short delay on a gentle fade looks just like a console that rounds differently, and is dropped to keep the cue together.
 - Between two frames, a selector was on either frame's slot. Before the first frame it's on the first one's, and after the last on the last one's.
 - The first frame is the show's opening look, and no cue comes before it. A fade that the recording's start or end cuts off covers just the part that was recorded.

@@ -56,7 +56,7 @@ A show is plain data, and [src/show.stet](src/show.stet) describes each field. A
 | `settle` | 250 ms | A level is *steady* if the channel shows no other within this time, before or after. Raise it if a channel that moves only a few levels drops out of its cue. |
 | `max_delay` | 1000 ms | A fade that begins this soon after a cue is a delayed part of it. |
 
-Some consoles send few frames while nothing is changing. A level isn't taken to have lasted until the next frame, so a slow fade may then seem to start up to half a level early. To avoid that, push the latest levels at the console's full rate.
+A console on a network usually sends a change at once, repeats it, and then goes quiet until the next. Just push the frames that you get. The limits are [below](#a-console-that-goes-quiet).
 
 Fades are straight, so a curved fade or a sine effect comes back as many short cues. Three hours of 512 channels, with 359 cues and a chase, takes about 5 s and 350 MB to recover. A sine effect on all 512 is far slower, at about 1.5 s for each recorded minute.
 
@@ -131,6 +131,16 @@ So a band of lamps, a color chase or any other pattern comes back as one chase t
 
 A step may snap or fade, whatever the others do. Even within those limits, about 1 in 40,000 drawn chases whose steps had fade times of their own came back wrong. If a step's rising and falling times differ, it's about 1 in 500, nearly all with a fade of exactly two frames, which may show in only one. A cue that comes just before a chase, nearly on its beat, spoils about 1 in 2,000. What's said above of a change of speed is only promised for a running light, and about 1 other chase in 100 is then split by channel.
 
+### A console that goes quiet
+All that's said of chases holds however long the console is quiet between changes. "A frame" is then the time between frames at its full rate. That has these limits:
+
+| Limit | Beyond it | What you can do |
+|-|-|-|
+| The console sends each change at once, and repeats it at least twice at its full rate | The frames may not show its rate. A chase that snaps may come back as cues, as several chases, or with its step times evened out. | Have the console send all the time, or repeat more. Or have your recorder push the latest levels again, at the console's full rate, whenever no frame comes. |
+| No frames are lost as well | A silence can't be told from a loss. A slow fade may seem to start up to half a level early, and a fast one that lost its first frame may come back in pieces. | Have the console send all the time. |
+
+It takes three silences to show that a console goes quiet. In a capture with fewer, a slow fade may also seem to start early. Even within those limits, about 1 in 2,500 drawn running lights with fades of 10 to 200 s had a time that was a few frames out. Each of those had fades of over 100 s.
+
 ## What's proved, checked and tested
 [src/meaning.stet](src/meaning.stet) says what level a show gives each channel at any time. The claims below are stated in its terms, and it shares no code with the player.
 
@@ -151,4 +161,4 @@ A step may snap or fade, whatever the others do. Even within those limits, about
 
 If the check ever failed, you'd get an error and keep your recording.
 
-**Only tested.** The proofs stop at the search for cues. That it always finishes, without a panic and with cues that pass the check, is tested on generated recordings. That the cues are the ones the designer wrote, with the right groups, times, interruptions and chases, is tested on a separately written model console, with two kinds of rounding, with takeovers from whole and exact levels, and with late, lost and idle frames. That includes when an interruption happened, and a step's average `wait`. What's said of cues, interruptions and chases above is tested on that model too, on generated ones, and isn't proved. The player is compared with the model on edited shows, in case meaning.stet itself is wrong. The library hasn't been tried on a capture from a real console. The C++ code is tested by test/hosts.sh.
+**Only tested.** The proofs stop at the search for cues. That it always finishes, without a panic and with cues that pass the check, is tested on generated recordings. That the cues are the ones the designer wrote, with the right groups, times, interruptions and chases, is tested on a separately written model console, with two kinds of rounding, with takeovers from whole and exact levels, with late and lost frames, and going quiet between changes. That includes when an interruption happened, and a step's average `wait`. What's said of cues, interruptions and chases above is tested on that model too, on generated ones, and isn't proved. The player is compared with the model on edited shows, in case meaning.stet itself is wrong. The library hasn't been tried on a capture from a real console. The C++ code is tested by test/hosts.sh.
