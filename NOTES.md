@@ -1,20 +1,23 @@
 # Notes
 
 ## Open questions
-- **Should step times that differ by only a frame or two be kept apart?** A step whose time is within about a frame of the average is taken to have it, if all of them are. In a short chase, that can leave a step a little over a frame out. It's the same at the full rate and on a quiet console, and README.md promises no times for uneven steps.
+None.
 
 ## Rules that must always hold
 1. Replaying the cues gives every level that I recorded, within the tolerance that I chose.
-2. A level that was held steady comes back exactly.
+2. A level that was held steady comes back exactly, and a position in all 16 bits.
 3. My color wheel is never given a fade, and never shows a slot that it wasn't on.
 4. No frame that the recorder accepted is lost or changed, and a frame that it refuses changes nothing.
 5. Channels that faded together come back in one cue, with the times that I gave them.
 6. A chase that I ran steadily, within the limits in README.md, comes back as one chase with the looks that I wrote, whatever its pattern, wherever the frames happen to fall, and even if the console goes quiet between its steps.
 7. When a cue takes over a running fade, within the limits in README.md, I get both cues as I wrote them, and I'm told of the interruption.
+8. A pair of channels that I marked fades as one value, so no replay jumps when its fine byte rolls over. All of these rules hold for it, with 256 of its values to a level.
+9. A pair's move of 20 values or more, from rest to rest, is one fade with the start and time that I gave it.
 
 ## Other rules
 - A frame's level is held steady if the channel shows no other level within the caller's `settle` time, before or after it. At the usual settings, that takes a hold of over half a second. The very edges of a hold only have to be within the tolerance.
-- A level is one byte, as in DMX. The fine byte of a 16-bit pair is just another channel, and is best marked as a selector.
+- A frame has one byte for each channel, as in DMX. Two channels are only one value if they were marked as a pair, which is steady while neither byte changes.
+- The player refuses a fine channel wherever a show names it, even in an interruption or in a step that no beat plays. It refuses a level that's too high for its channel in such a step too.
 - Frames have the console's own times. They needn't come at a fixed rate. In the limits, "a frame" is then the longest gap, leaving out a quiet console's silences. Rests and beats are judged by the usual time from a change to the next frame.
 - On a quiet console, levels are taken to have lasted until a frame before the next change. That frame is the longest gap seen among a change and its first two repeats, so one lost repeat widens it for the whole recording. Long gaps are lost frames, and not silences, if unchanged levels mostly keep coming at the full rate.
 - Frames only fix a time to a frame or two. A short delay on a gentle fade looks just like a console that rounds differently, and is dropped to keep the cue together.
@@ -32,6 +35,7 @@
 - A channel that turns around between two frames is taken to have reached full or out, if the frames suit that. In a chase, so is one that's then snapped.
 - Two steps of one level, with a steady level between them, are only one fade if another channel's fade began with it.
 - A channel that snaps from level to level in a loop, with 200 ms or more on each, keeps every one of those levels, even if they're within the tolerance of each other.
+- Step times that are all within about a frame of their average may be evened out. In a short chase, that can leave a step a little over a frame out.
 - A chase has at least three whole loops at a steady rate, and at most 128 fades for one channel in a loop. Any other repetition stays as cues, and so does a beat that can't be made to match its step within the tolerance, which splits the chase there.
 - If a chase is one beat short of three loops, a cue at the time of the beat before counts as that beat, so long as the stage already had all that its step does.
 - An odd beat splits the chase on all of its channels if its fades came on time, and its channels have three whole loops on one side of it. Otherwise, as when a channel skips a beat or differs twice within a loop, that channel leaves the chase and the others go on without it.
