@@ -102,7 +102,7 @@ fn fades_of(slots: [Slot], shift: Int, lanes: [Lane]) -> List<ChannelFade> {
 }
 
 // Returns what a step has to say about a fade.
-fn shape(fade: Fade) -> (Int, u8, Bool) { (fade.duration, fade.to, fade.is_rising()) }
+fn shape(fade: Fade) -> (Int, u16, Bool) { (fade.duration, fade.to, fade.is_rising()) }
 
 // Returns a step's fades, in the shape that suits the most passes. That's usually the commonest,
 // but a fast fade shows in few frames, and those can favor a time that other passes rule out.
@@ -149,7 +149,7 @@ fn with_shared_times(models: [ChannelFade], gap: Int) -> List<ChannelFade> {
   })
 }
 
-fn levels_of(fades: [ChannelFade]) -> List<u8> { fades.map(each => each.fade.to) }
+fn levels_of(fades: [ChannelFade]) -> List<u16> { fades.map(each => each.fade.to) }
 
 // A fade between full and out that moves by a level every frame, or every few, can suit any time in
 // a range two frames wide. Its start is then only known to within a frame either way.

@@ -3,14 +3,14 @@
 import ./meaning
 import ./show { Millis }
 
-pub data Fade { start: Int, duration: Millis, from: u8, to: u8 }
+pub data Fade { start: Int, duration: Millis, from: u16, to: u16 }
 
 pub fn Fade.end(self) -> Int { @start + @duration }
 
 pub fn Fade.is_rising(self) -> Bool { @to > @from }
 
 // Returns full or out, whichever the fade is heading for.
-pub fn Fade.limit(self) -> u8 {
+pub fn Fade.limit(self) -> u16 {
   if @is_rising() { 255 } else { 0 }
 }
 
@@ -33,7 +33,7 @@ spec fn is_nearest(whole: Int, numerator: Int, denominator: Int) -> Bool {
 }
 
 // Returns the level at `time`, to the nearest whole level. A half goes toward the target.
-pub fn Fade.level(self, time: Int) -> u8 {
+pub fn Fade.level(self, time: Int) -> u16 {
   // A fade never overshoots, and it's on its target once its time is up.
   claim min(@from, @to) <= result <= max(@from, @to)
   claim if time >= @start + @duration { result == @to }
@@ -52,12 +52,12 @@ pub fn Fade.level(self, time: Int) -> u8 {
   if time >= @end() { return @to }
   if time <= @start { return @from }
 
-  moved = (2 * @height() * (time - @start) + @duration) / (2 * @duration)
-  u8(if @to > @from { @from + moved } else { @from - moved })
+  moved = Int((u64(@height()) * u64(time - @start) + u64(@duration / 2)) / u64(@duration))
+  u16(if @to > @from { @from + moved } else { @from - moved })
 }
 
 // Returns a channel's level at `time`, given its fades in order. The latest to have begun wins.
-pub fn level_at(opening: u8, fades: [Fade], time: Int) -> u8 {
+pub fn level_at(opening: u16, fades: [Fade], time: Int) -> u16 {
   begun = fades.partition_point(fade => fade.start <= time)
   if begun == 0 { opening } else { fades[begun - 1].level(time) }
 }

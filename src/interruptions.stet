@@ -73,7 +73,7 @@ pub fn try_corner(edit lane: Lane, at: Size, time: Int, duration: Int) -> Bool {
   level = exact.round().to_int_clamped(0, 255)
 
   // That may be a level out, and within that, full and out are likeliest.
-  to = if (Int(fade.limit()) - level).abs() <= 1 { fade.limit() } else { u8(level) }
+  to = if (Int(fade.limit()) - level).abs() <= 1 { fade.limit() } else { u16(level) }
   lane.try_plans(at, [
     Plan { start: fade.start, duration: time - fade.start, to },
     Plan { start: time, duration, to: next.to },

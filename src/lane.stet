@@ -12,7 +12,7 @@ pub const level_count = 256
 // not have sent. From `steady_from` to `steady_to` the level is steady, so it has to be replayed
 // exactly. That range is often empty.
 pub data Plateau {
-  level: u8,
+  level: u16,
   first: Int,
   last: Int,
   has_inner_frames: Bool,
@@ -34,7 +34,7 @@ pub data Lane {
 pub fn Lane.new(
   kind: ChannelKind,
   times: [Millis],
-  levels: [u8],
+  levels: [u16],
   settings: Settings,
   unsent: [Millis] = [],
 ) -> Lane {
@@ -92,7 +92,7 @@ fn frames_within(times: [Millis], since: Int, until: Int) -> (Int, Int) {
   (first, last)
 }
 
-pub fn Lane.opening(self) -> u8 { @plateaus[0].level }
+pub fn Lane.opening(self) -> u16 { @plateaus[0].level }
 
 // Returns a snap for each change of level.
 pub fn Lane.snaps(self) -> List<Fade> { List.filled_by(@plateaus.size - 1, at => @snap_to(at + 1)) }
@@ -131,12 +131,12 @@ pub fn Lane.accepts(self, fade: Fade, since: Int, until: Int) -> Bool {
 }
 
 // A fade only goes one way, so it's enough to look at the two ends.
-fn stays_near(fade: Fade, first: Int, last: Int, level: u8, tolerance: u8) -> Bool {
+fn stays_near(fade: Fade, first: Int, last: Int, level: u16, tolerance: u8) -> Bool {
   first > last or [first, last].all(time => (Int(fade.level(time)) - Int(level)).abs() <= tolerance)
 }
 
 // A start, a duration and a target for a fade, which takes its first level from the fade before.
-pub data Plan { start: Int, duration: Int, to: u8 }
+pub data Plan { start: Int, duration: Int, to: u16 }
 
 // Replaces the fades from `at` on, one for each plan, if the lane then still replays its recording.
 // Otherwise it returns false and changes nothing. Each step that tidies the fades goes through
@@ -230,7 +230,7 @@ pub fn Lane.fade_starting(self, time: Int) -> Size? {
 }
 
 // Returns whether the channel is still, and at `level`, so that sending it there would do nothing.
-pub fn Lane.rests_at(self, level: u8, time: Int) -> Bool {
+pub fn Lane.rests_at(self, level: u16, time: Int) -> Bool {
   begun = @fades.partition_point(fade => fade.start <= time)
   latest = @fades.get(begun - 1) else return level == @opening()
   latest.to == level and latest.start < time and latest.end() <= time

@@ -34,7 +34,7 @@ pub fn round_times(duration: Int) -> List<Int> {
 
 // Returns a fade that replays `plateaus`, which are some of the lane's. It goes from `from` to the
 // last one's level, and is there by that plateau's first frame. It doesn't start before `earliest`.
-pub fn fit_line(lane: Lane, plateaus: [Plateau], from: u8, earliest: Int) -> Fade? {
+pub fn fit_line(lane: Lane, plateaus: [Plateau], from: u16, earliest: Int) -> Fade? {
   require plateaus.size >= 2, from != plateaus[plateaus.size - 1].level
 
   // Taking the levels as exact gives the truest times, so the tolerance is a second resort.
@@ -48,7 +48,7 @@ pub fn fit_line(lane: Lane, plateaus: [Plateau], from: u8, earliest: Int) -> Fad
 
 // Returns a fade from `from` to `to` that gives the levels of the inner plateaus exactly, or to
 // within a millisecond. The outer two may belong to the fades before and after it.
-pub fn fit_between(plateaus: [Plateau], from: u8, to: u8) -> Fade? {
+pub fn fit_between(plateaus: [Plateau], from: u16, to: u16) -> Fade? {
   gates = try gates_between(plateaus, from, to)
   (begin, goal) = (plateaus[0], plateaus[plateaus.size - 1])
   best = gates.best_duration(goal)
@@ -126,7 +126,7 @@ pub fn rules_out(plateaus: [Plateau], duration: Int, slack: Int) -> Bool {
 }
 
 // The first plateau only says how far the fade had got at most, and the last how far at least.
-fn gates_between(plateaus: [Plateau], from: u8, to: u8) -> Gates? {
+fn gates_between(plateaus: [Plateau], from: u16, to: u16) -> Gates? {
   (direction, height) = ((Int(to) - Int(from)).sign(), (Int(to) - Int(from)).abs())
   if plateaus.size < 3 or height == 0 { return none }
 
@@ -141,7 +141,7 @@ fn gates_between(plateaus: [Plateau], from: u8, to: u8) -> Gates? {
   if gates.passed.is_empty() or gates.ahead.is_empty() { none } else { gates }
 }
 
-fn find_gates(plateaus: [Plateau], from: u8, tolerance: u8) -> Gates {
+fn find_gates(plateaus: [Plateau], from: u16, tolerance: u8) -> Gates {
   goal = plateaus[plateaus.size - 1]
   direction = (Int(goal.level) - Int(from)).sign()
   height = (Int(goal.level) - Int(from)).abs()
@@ -171,7 +171,7 @@ fn Gates.add(edit self, first: Int, last: Int, fewest: Int, most: Int, height: I
   }
 }
 
-fn fit_gates(lane: Lane, plateaus: [Plateau], gates: Gates, from: u8, earliest: Int) -> Fade? {
+fn fit_gates(lane: Lane, plateaus: [Plateau], gates: Gates, from: u16, earliest: Int) -> Fade? {
   // With no gate ahead, nothing says when the fade began.
   if gates.ahead.is_empty() { return none }
 
@@ -194,7 +194,7 @@ fn first_fit(
   lane: Lane,
   plateaus: [Plateau],
   gates: Gates,
-  from: u8,
+  from: u16,
   earliest: Int,
   durations: [Millis],
 ) -> Fade? {

@@ -27,7 +27,7 @@ test "a fade of three frames is timed to the millisecond, wherever they fall" {
 
 test "no line fits two snaps with a hold between them" {
   times: List<Millis> = List.filled_by(120, frame => frame * 25)
-  levels = times.map(time => u8(time / 1000 * 100))
+  levels = times.map(time => u16(time / 1000 * 100))
   lane = Lane(:fader, times, levels, Settings { tolerance: 2, settle: 250, max_delay: 0 })
   expect fit_line(lane, lane.plateaus, 0, 0) is none
 }

@@ -4,18 +4,46 @@
 // They call none of the player's code, so that a slip in the player can't change them.
 
 import ./moves { Move }
-import ./show { Chase, Cue, Millis, Part, Show }
+import ./pairs { Role }
+import ./show { ChannelPair, Chase, Cue, Millis, Part, Show }
 
-// Returns a channel's level at `time`.
+// Says that `frame` is the show's bytes at `time`. A pair's two bytes make up its one value.
+pub spec fn is_frame(show: Show, time: Int, frame: [u8]) -> Bool {
+  frame.size == show.opening.size and every channel in 0..frame.size {
+    role(show.pairs, channel) is :fine(_)
+      or level_in(frame, show.pairs, channel) == level(show, channel, time)
+  }
+}
+
+// Returns a channel's level in a frame. For a coarse channel, that's its pair's value.
+pub spec fn level_in(frame: [u8], pairs: [ChannelPair], channel: Int) -> u16 {
+  require 0 <= channel < frame.size
+
+  if role(pairs, channel) is :coarse(fine) and fine < frame.size {
+    256 * u16(frame[channel]) + frame[fine]
+  } else {
+    frame[channel]
+  }
+}
+
+pub spec fn role(pairs: [ChannelPair], channel: Int) -> Role {
+  pair = pairs.last() else return :single
+  if channel == pair.coarse and Size.of(pair.fine) is some(fine) { return :coarse(fine) }
+  if channel == pair.fine and Size.of(pair.coarse) is some(coarse) { return :fine(coarse) }
+  role(pairs[..pairs.size - 1], channel)
+}
+
+// Returns a channel's level at `time`. For a coarse channel, that's its pair's value.
 pub spec fn level(show: Show, channel: Int, time: Int) -> Int {
   require 0 <= channel < show.opening.size
 
-  level_after(show.opening[channel], in_time_order(moves(show, channel)), time)
+  opening = level_in(show.opening, show.pairs, channel)
+  level_after(opening, in_time_order(moves(show, channel)), time)
 }
 
 // The latest move to have begun takes the channel from wherever the earlier ones had brought it.
-pub spec fn level_after(opening: u8, moves: [Move], time: Int) -> Int {
-  claim 0 <= result <= 255
+pub spec fn level_after(opening: u16, moves: [Move], time: Int) -> Int {
+  claim 0 <= result <= 65_535
 
   latest = moves.last() else return opening
   earlier = moves[..moves.size - 1]
@@ -81,8 +109,51 @@ pub spec fn go(parts: [Part], time: Millis, channel: Int) -> [Move] {
   })
 }
 
-// Says that each chase has a step, and that whatever is played names only the show's channels.
 pub spec fn is_playable(show: Show) -> Bool {
+  are_sound(show.pairs, show.opening.size) and respects_pairs(show) and has_moves(show)
+}
+
+// Says that each channel of each pair is one of the `count` in a frame, and is only used once.
+pub spec fn are_sound(pairs: [ChannelPair], count: Int) -> Bool {
+  every at, pair in pairs {
+    0 <= pair.coarse < count
+      and 0 <= pair.fine < count
+      and pair.coarse != pair.fine
+      and every earlier in 0..at {
+        not uses(pairs[earlier], pair.coarse) and not uses(pairs[earlier], pair.fine)
+      }
+  }
+}
+
+pub spec fn uses(pair: ChannelPair, channel: Int) -> Bool {
+  pair.coarse == channel or pair.fine == channel
+}
+
+// Says that nothing names a fine channel, and that only a pair is sent above 255.
+pub spec fn respects_pairs(show: Show) -> Bool {
+  (every cue in show.cues { suit_pairs(cue.parts, show.pairs) })
+    and (every chase in show.chases {
+      every step in chase.steps { suit_pairs(step.parts, show.pairs) }
+    })
+    and every interruption in show.interruptions {
+      every channel in interruption.channels { role(show.pairs, channel) is not :fine(_) }
+    }
+}
+
+pub spec fn suit_pairs(parts: [Part], pairs: [ChannelPair]) -> Bool {
+  every part in parts {
+    every target in part.targets {
+      match role(pairs, target.channel) {
+        :single => target.level <= 255
+        :coarse(_) => true
+        :fine(_) => false
+      }
+    }
+  }
+}
+
+// Says that each chase has a step, and that whatever is played names only the show's channels.
+pub spec fn has_moves(show: Show) -> Bool {
   (every cue in show.cues { names_channels_below(cue.parts, show.opening.size) })
     and every chase in show.chases { is_playable_chase(chase, show.opening.size) }
 }

@@ -4,16 +4,21 @@ import ./meaning
 import ./show { Chase, Millis, Part, Show, max_time }
 
 // Why a show can't be played.
-pub type BadShow = unknown_channel(Size) | chase_without_steps
+pub type BadShow =
+  | unknown_channel(Int)
+  | chase_without_steps
+  | paired_twice(Size)
+  | fine_channel(Size)
+  | level_too_high(Size)
 
 // A cue's time, and a delay after it.
 pub type Start = Int where 0 <= it <= 2 * max_time
 
 // An order to one channel. Whether it's a rise or a fall depends on the orders before it.
-pub data Move { start: Start, rise: Millis, fall: Millis, level: u8 }
+pub data Move { start: Start, rise: Millis, fall: Millis, level: u16 }
 
 pub fn moves_by_channel(show: Show) -> List<List<Move>> fails BadShow {
-  claim succeeds == meaning.is_playable(show)
+  claim succeeds == meaning.has_moves(show)
   claim if succeeds {
     result.size == show.opening.size
       and every channel, moves in result { moves == meaning.moves(show, channel) }

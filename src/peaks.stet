@@ -113,12 +113,12 @@ fn may_peak(lane: Lane, at: Size, gap: Int) -> Bool {
 }
 
 // Returns when a fade's line is at `level`, which may be beyond either of its ends.
-fn time_at(fade: Fade, level: u8) -> Int {
+fn time_at(fade: Fade, level: u16) -> Int {
   steps = if fade.is_rising() { Int(level) - Int(fade.from) } else { Int(fade.from) - Int(level) }
   height = max(fade.height(), 1)
   fade.start + (2 * steps * fade.duration + height).floor_div(2 * height)
 }
 
-fn find_level(plateaus: [Plateau], begin: Size, level: u8) -> Size? {
+fn find_level(plateaus: [Plateau], begin: Size, level: u16) -> Size? {
   begin + (try plateaus[begin..].find_where(plateau => plateau.level == level))
 }

@@ -3,12 +3,13 @@
 import ./fade { Fade, level_at }
 import ./meaning
 import ./moves { BadShow, Move, Start, moves_by_channel, sorted_by_start }
-import ./show { Show }
+import ./pairs { Role, find_roles }
+import ./show { Part, Show }
 
 // A show that's ready to give its levels at any time.
-pub type Player { channels: List<Playback> }
+pub type Player { roles: List<Role>, channels: List<Playback> }
 
-type Playback { opening: u8, fades: List<Fade> }
+type Playback { opening: u16, fades: List<Fade> }
   claim every fade in @fades { Start.of(fade.start) is not none }
 
 // Prepares a show, which may have been edited. Its cues needn't be in order. If two take a channel
@@ -18,19 +19,60 @@ export fn Player.new(show: Show) -> Player fails BadShow {
   claim succeeds == meaning.is_playable(show)
   claim if succeeds { result.plays(show) }
 
+  roles = find_roles(show.pairs, show.opening.size) catch bad {
+    match bad {
+      :unknown_channel(channel) => fail BadShow.unknown_channel(channel)
+      :used_twice(channel) => fail BadShow.paired_twice(channel)
+    }
+  }
+
   moves = moves_by_channel(show)
-  Player { channels: List.filled_by(moves.size, at => play(show.opening[at], moves[at])) }
+  check_roles(show, roles)
+  channels = List.filled_by(moves.size, at => {
+    byte = u16(show.opening[at])
+    opening = if roles[at] is :coarse(fine) { 256 * byte + show.opening[fine] } else { byte }
+    play(opening, moves[at])
+  })
+
+  Player { roles, channels }
+}
+
+fn check_roles(show: Show, roles: [Role]) fails BadShow {
+  for cue in show.cues { check_targets(cue.parts, roles) }
+  for chase in show.chases {
+    for step in chase.steps { check_targets(step.parts, roles) }
+  }
+
+  for interruption in show.interruptions {
+    for channel in interruption.channels {
+      if roles.get(channel) is some(:fine(_)) { fail :fine_channel(channel) }
+    }
+  }
+}
+
+fn check_targets(parts: [Part], roles: [Role]) fails BadShow {
+  for part in parts {
+    for target in part.targets {
+      match roles.get(target.channel) {
+        some(:coarse(_)) => {}
+        some(:fine(_)) => fail :fine_channel(target.channel)
+        else => if target.level > 255 { fail :level_too_high(target.channel) }
+      }
+    }
+  }
 }
 
 // Says that the player has the show's channels, and has a fade for each of their moves.
 pub spec fn Player.plays(self, show: Show) -> Bool {
   @channels.size == show.opening.size and every channel, playback in @channels {
     moves = meaning.in_time_order(meaning.moves(show, channel))
-    playback.opening == show.opening[channel] and follow(playback.fades, playback.opening, moves)
+    @roles[channel] == meaning.role(show.pairs, channel)
+      and playback.opening == meaning.level_in(show.opening, show.pairs, channel)
+      and follow(playback.fades, playback.opening, moves)
   }
 }
 
-spec fn follow(fades: [Fade], opening: u8, moves: [Move]) -> Bool {
+spec fn follow(fades: [Fade], opening: u16, moves: [Move]) -> Bool {
   fades.size == moves.size and every at, fade in fades {
     move = moves[at]
     fade.start == move.start
@@ -40,7 +82,7 @@ spec fn follow(fades: [Fade], opening: u8, moves: [Move]) -> Bool {
   }
 }
 
-fn play(opening: u8, moves: [Move]) -> Playback {
+fn play(opening: u16, moves: [Move]) -> Playback {
   claim result.opening == opening and follow(result.fades, opening, meaning.in_time_order(moves))
 
   ordered = sorted_by_start(moves)
@@ -59,7 +101,8 @@ fn play(opening: u8, moves: [Move]) -> Playback {
 
 pub fn Player.channel_count(self) -> Size { @channels.size }
 
-pub fn Player.level(self, channel: Size, time: Int) -> u8 {
+// For a coarse channel, this returns its pair's value.
+pub fn Player.level(self, channel: Size, time: Int) -> u16 {
   require channel < @channel_count()
   claim never panics
   claim every show: Show {
@@ -67,7 +110,7 @@ pub fn Player.level(self, channel: Size, time: Int) -> u8 {
   } by {
     fades_give_the_level(
       @channels[channel].fades,
-      show.opening[channel],
+      @channels[channel].opening,
       meaning.in_time_order(meaning.moves(show, channel)),
       time,
     )
@@ -76,7 +119,7 @@ pub fn Player.level(self, channel: Size, time: Int) -> u8 {
   level_at(@channels[channel].opening, @channels[channel].fades, time)
 }
 
-proof fn fades_give_the_level(fades: [Fade], opening: u8, moves: [Move], time: Int) {
+proof fn fades_give_the_level(fades: [Fade], opening: u16, moves: [Move], time: Int) {
   require follow(fades, opening, moves), moves.sorted((a, b) => a.start < b.start)
   claim every begun in 0..=fades.size {
     if (begun == 0 or fades[begun - 1].start <= time)
@@ -94,25 +137,30 @@ proof fn fades_give_the_level(fades: [Fade], opening: u8, moves: [Move], time: I
   }
 }
 
-proof fn later_moves_wait(opening: u8, moves: [Move], begun: Int, time: Int) {
+proof fn later_moves_wait(opening: u16, moves: [Move], begun: Int, time: Int) {
   require 0 <= begun <= moves.size, every at in begun..moves.size { time < moves[at].start }
   claim meaning.level_after(opening, moves, time)
     == meaning.level_after(opening, moves[..begun], time)
 }
 
-// Returns every channel's level at `time`.
+// Returns every channel's byte at `time`.
 export fn Player.frame(self, time: Int) -> List<u8> {
   claim never panics
   claim result.size == @channel_count()
-  claim every channel in 0..result.size { result[channel] == @level(channel, time) }
+  claim every show: Show {
+    if @plays(show) { meaning.is_frame(show, time, result) }
+  }
 
-  List.filled_by(@channels.size, channel => @level(channel, time))
+  List.filled_by(@channels.size, channel => match @roles[channel] {
+    :single => u8(@level(channel, time))
+    :coarse(_) => u8(@level(channel, time) / 256)
+    :fine(coarse) => u8(@level(coarse, time) % 256)
+  })
 }
 
 // Any show that's accepted is played as it's written, on every channel and at every moment.
 pub proof fn plays_what_is_written(show: Show, time: Int) {
-  claim if Player(show) returns player and player.frame(time) returns levels {
-    levels.size == show.opening.size
-      and every channel, level in levels { level == meaning.level(show, channel, time) }
+  claim if Player(show) returns player and player.frame(time) returns frame {
+    meaning.is_frame(show, time, frame)
   }
 }

@@ -20,7 +20,7 @@ pub fn find_show(recording: Recording, settings: Settings) -> Show {
 
   Pace { gap, unsent } = find_pace(recording)
   var lanes = List.filled_by(recording.kinds.size, channel => {
-    levels = recording.tracks[channel].levels()
+    levels = recording.tracks[channel].levels().map(level => u16(level))
     var lane = Lane(recording.kinds[channel], recording.times, levels, settings, unsent)
     lane.fades = if lane.kind == :selector {
       lane.snaps()
@@ -58,7 +58,7 @@ pub fn find_show(recording: Recording, settings: Settings) -> Show {
   }
 
   Show {
-    opening: lanes.map(lane => lane.opening()),
+    opening: recording.tracks.map(track => track.first_level() else panic("there's a frame")),
     cues: found_cues,
     chases: found_chases,
     interruptions: interruptions.list(lanes, sources, gap),

@@ -1,14 +1,19 @@
 // The cues that the library recovers. They're plain data, for the caller to edit and export.
 
-// The latest time, and the longest, in milliseconds. It's about 8,900 years, so any clock will do,
-// and it leaves room to multiply a time by a level.
+// The latest time, and the longest, in milliseconds. It's about 8,900 years, so any clock will do.
+// A time multiplied by a pair's value fits in a u64, but not in an Int.
 export const max_time = 1 << 48
 
 // A time on the recording's clock, or a length of time, in milliseconds.
 pub type Millis = Int where 0 <= it <= max_time
 
-// The level that a channel is sent to. Channels are numbered from 0, by their place in a frame.
-pub data Target { channel: Size, level: u8 }
+// Two channels that carry one value, such as a moving light's pan. It's 256 times the coarse byte,
+// plus the fine byte. Channels are numbered from 0, by their place in a frame.
+pub data ChannelPair { coarse: Int, fine: Int }
+
+// The level that a channel is sent to, from 0 to 255. A pair goes by its coarse channel, and is
+// sent to a value from 0 to 65,535.
+pub data Target { channel: Size, level: u16 }
 
 // The channels of a cue that share their timing. After `delay`, each goes in a straight line from
 // wherever it then is to its target. That takes `rise` if it's going up, and `fall` if it's going
@@ -35,10 +40,12 @@ pub type Source = cue(Size) | chase(Size)
 pub data Interruption { time: Millis, interrupted: Source, by: Source, channels: List<Size> }
 
 pub data Show {
-  // Each channel's level before the first cue.
+  // Each channel's byte before the first cue.
   opening: List<u8>,
   cues: List<Cue>,
   chases: List<Chase> = [],
   // These describe the cues, and play no part in replaying them.
   interruptions: List<Interruption> = [],
+  // Nothing else in the show names a pair's fine channel.
+  pairs: List<ChannelPair> = [],
 }

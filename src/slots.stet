@@ -55,7 +55,7 @@ pub spec fn are_true_snaps(moves: [Move], times: [Millis], levels: [u8]) -> Bool
 
 pub fn check_slots(show: Show, recording: Recording) -> Bool {
   require show.opening.size == recording.kinds.size
-  claim result == (meaning.is_playable(show) and snaps_to_true_slots(show, recording))
+  claim result == (meaning.has_moves(show) and snaps_to_true_slots(show, recording))
 
   moves = moves_by_channel(show) catch _ { return false }
   for channel, kind in recording.kinds {
@@ -79,7 +79,7 @@ fn check_snaps(moves: [Move], times: [Millis], levels: [u8]) -> Bool {
   )
 }
 
-fn check_was_on(times: [Millis], levels: [u8], time: Int, slot: u8) -> Bool {
+fn check_was_on(times: [Millis], levels: [u8], time: Int, slot: u16) -> Bool {
   proved require levels.size == times.size, are_in_order(times)
   claim result == was_on(times, levels, time, slot)
 
@@ -109,7 +109,7 @@ pub proof fn true_between_frames(show: Show, channel: Size, times: [Millis], lev
   }
 }
 
-proof fn only_snaps_change_it(opening: u8, moves: [Move], since: Int, time: Int) {
+proof fn only_snaps_change_it(opening: u16, moves: [Move], since: Int, time: Int) {
   require every move in moves { move.rise == 0 and move.fall == 0 }
 
   spec level = meaning.level_after(opening, moves, time)

@@ -7,15 +7,15 @@ import ./show { Millis }
 
 // Returns where the fade `at` would have ended if it had run for `duration`. `cue_starts` says when
 // its cue may have begun, if other channels show that.
-pub fn likely_target(lane: Lane, at: Size, duration: Millis, cue_starts: Starts?) -> u8 {
+pub fn likely_target(lane: Lane, at: Size, duration: Millis, cue_starts: Starts?) -> u16 {
   (fade, cut) = (lane.fades[at], lane.fades[at + 1].start)
   guess = Int(projected_level(fade, recorded_slope(lane, at), duration))
 
   // The guess may be a few levels out at the cut, and that grows with the distance.
   reach = 4 * duration / fade.duration + 1
-  var exact = List<u8>(), on_cue = List<u8>()
+  var exact = List<u16>(), on_cue = List<u16>()
   for level in max(guess - reach, 0)..=min(guess + reach, 255) {
-    whole = Fade { ..fade, duration, to: u8(level) }
+    whole = Fade { ..fade, duration, to: u16(level) }
     if whole.height() == 0 or whole.is_rising() != fade.is_rising() { continue }
 
     starts = exact_starts(lane, whole, cut) else continue
@@ -25,7 +25,7 @@ pub fn likely_target(lane: Lane, at: Size, duration: Millis, cue_starts: Starts?
 
   // If the frames were stamped unevenly, no target gives them exactly.
   suited = if on_cue.is_empty() { exact } else { on_cue }
-  if suited.is_empty() { return u8(guess) }
+  if suited.is_empty() { return u16(guess) }
   if suited.has(fade.limit()) { return fade.limit() }
 
   // It's the middle one, or whichever of the middle two is nearer to the guess.
@@ -34,8 +34,8 @@ pub fn likely_target(lane: Lane, at: Size, duration: Millis, cue_starts: Starts?
 }
 
 // Returns where a cut fade would be after `elapsed`, at the given slope.
-fn projected_level(fade: Fade, per_milli: F64, elapsed: Int) -> u8 {
-  level = u8((F64(fade.from) + per_milli * F64(elapsed)).round().to_int_clamped(0, 255))
+fn projected_level(fade: Fade, per_milli: F64, elapsed: Int) -> u16 {
+  level = u16((F64(fade.from) + per_milli * F64(elapsed)).round().to_int_clamped(0, 255))
 
   // An error of one level at the cut grows with the distance. Within that, full and out are
   // likeliest.

@@ -5,7 +5,7 @@ import random
 import /recue { recover }
 import /src/recording { ChannelKind, Recording }
 import /src/settings { Settings }
-import /src/show { Cue, Millis, Part, Show, Target, max_time }
+import /src/show { ChannelPair, Cue, Millis, Part, Show, Target, max_time }
 
 pub const usual = Settings { tolerance: 2, settle: 250, max_delay: 1000 }
 
@@ -42,7 +42,37 @@ pub fn go(time: Millis, duration: Millis, targets: [(Size, u8)]) -> Cue {
   cue(time, [part(0, duration, duration, targets)])
 }
 
+// Returns a cue that has one time for everything, and may send a pair to any of its values.
+pub fn aim(time: Millis, duration: Millis, values: [(Size, u16)]) -> Cue {
+  targets = values.map(((channel, level)) => Target { channel, level })
+  cue(time, [Part { delay: 0, rise: duration, fall: duration, targets }])
+}
+
 pub fn show_of(opening: [u8], cues: [Cue]) -> Show { Show { opening, cues } }
+
+pub fn pairs_of(channels: [(Int, Int)]) -> List<ChannelPair> {
+  channels.map(((coarse, fine)) => ChannelPair { coarse, fine })
+}
+
+// Returns a frame's levels, with each pair's value on its coarse channel and 0 on its fine one.
+pub fn values_in(bytes: [u8], pairs: [ChannelPair]) -> List<Int> {
+  var values = bytes.map(byte => Int(byte))
+  for pair in pairs {
+    values[pair.coarse] = 256 * values[pair.coarse] + values[pair.fine]
+    values[pair.fine] = 0
+  }
+
+  values
+}
+
+pub fn bytes_of(take values: List<Int>, pairs: [ChannelPair]) -> List<u8> {
+  for pair in pairs {
+    values[pair.fine] = values[pair.coarse] % 256
+    values[pair.coarse] /= 256
+  }
+
+  values.map(value => u8(value))
+}
 
 // Returns the cues, and a cue for each beat of each chase.
 fn unrolled(played: Show) -> List<Cue> {
@@ -83,8 +113,8 @@ pub fn play(
 
   waiting.sort_by(entry => entry.0)
 
-  var motions =
-    played.opening.map(level => Motion { start: 0, duration: 0, from: F64(level), to: F64(level) })
+  var motions = values_in(played.opening, played.pairs)
+    .map(level => Motion { start: 0, duration: 0, from: F64(level), to: F64(level) })
   var frames = List<List<u8>>(), next = 0
   for time in times {
     while waiting.get(next) is some((start, due)) and start <= time {
@@ -103,7 +133,7 @@ pub fn play(
       next += 1
     }
 
-    frames.push(motions.map(motion => {
+    values = motions.map(motion => {
       level = if truncates {
         motion.exact(time).floor()
       } else if keeps_fractions {
@@ -112,8 +142,10 @@ pub fn play(
         motion.nearest(time)
       }
 
-      u8(level.to_int() else panic("a level is finite"))
-    }))
+      level.to_int() else panic("a level is finite")
+    })
+
+    frames.push(bytes_of(values, played.pairs))
   }
 
   frames

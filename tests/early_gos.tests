@@ -65,7 +65,7 @@ fn expect_timing(found: Cue, written: Go, channels: [Size], gap: Int) {
   for duration in [only.rise, only.fall] { expect (duration - written.duration).abs() <= slack }
 }
 
-fn levels_of(found: Cue) -> List<u8> { found.parts[0].targets.map(target => target.level) }
+fn levels_of(found: Cue) -> List<u8> { found.parts[0].targets.map(target => u8(target.level)) }
 
 fn Pair.expect_second_cue(self, found: Show) {
   expect found.cues.size == 2

@@ -94,7 +94,7 @@ test "a color wheel stays with its cue, though a delayed fade begins just after 
   expect recovered(capture(show_of([0, 0, 0], cues), 8000, Rig { gap: 32 }), [1]).cues == cues
 }
 
-data ChannelMove { channel: Size, start: Int, duration: Int, to: u8 }
+data ChannelMove { channel: Size, start: Int, duration: Int, to: u16 }
 
 // Returns what a cue does to each of its channels, in their order.
 fn moves_in(played: Cue, opening: [u8]) -> List<ChannelMove> {

@@ -40,6 +40,8 @@ inline void throw_if_stopped(recue_TryStatus status) {
   if (status != recue_RETURNED) throw Error(recue_stopped());
 }
 
+inline std::string channel(int64_t number) { return "channel " + std::to_string(number); }
+
 struct NoCopies {
   NoCopies() = default;
   NoCopies(const NoCopies &) = delete;
@@ -115,8 +117,14 @@ class Player : detail::NoCopies {
     recue_PlayerOrBadShow result;
     detail::throw_if_stopped(recue_try_Player_new(nullptr, &show, &result));
     if (result.kind == recue_PlayerOrBadShow_failed) {
-      if (result.failed.kind == recue_BadShow_chase_without_steps) throw Error("a chase has no steps");
-      throw Error("the show has no channel " + std::to_string(result.failed.unknown_channel));
+      const recue_BadShow &bad = result.failed;
+      switch (bad.kind) {
+        case recue_BadShow_unknown_channel: throw Error("the show has no " + detail::channel(bad.unknown_channel));
+        case recue_BadShow_chase_without_steps: throw Error("a chase has no steps");
+        case recue_BadShow_paired_twice: throw Error(detail::channel(bad.paired_twice) + " is paired twice");
+        case recue_BadShow_fine_channel: throw Error(detail::channel(bad.fine_channel) + " is a pair's fine channel");
+        case recue_BadShow_level_too_high: throw Error(detail::channel(bad.level_too_high) + " is sent above 255");
+      }
     }
     handle_ = result.ok;
   }

@@ -66,6 +66,33 @@ void a_show_written_by_hand_is_played_or_refused() {
   EXPECT(player.frame(INT64_MAX) == Levels{100});
 }
 
+void a_pair_written_by_hand_is_played_or_refused() {
+  uint8_t opening[] = {0, 250, 0};
+  recue_ChannelPair pair = {/*coarse*/ 0, /*fine*/ 1};
+  recue_Target targets[] = {{/*channel*/ 0, /*level*/ 262}, {/*channel*/ 1, /*level*/ 5}};
+  recue_Part part = {/*delay*/ 0, /*rise*/ 1200, /*fall*/ 5000, {targets, 1, 0}};
+  recue_Cue cue = {/*time*/ 0, {&part, 1, 0}};
+  recue_Show show = {};
+  show.opening = {opening, 3, 0};
+  show.cues = {&cue, 1, 0};
+  show.pairs = {&pair, 1, 0};
+
+  recue::Player player(show);
+  EXPECT(player.frame(500) == (Levels{0, 255, 0}) && player.frame(600) == (Levels{1, 0, 0}));
+  EXPECT(player.frame(1200) == (Levels{1, 6, 0}));
+
+  auto refusal = [&] { return error_of([&] { recue::Player{show}; }); };
+  part.targets.size = 2;
+  EXPECT(refusal() == "channel 1 is a pair's fine channel");
+  targets[1] = {2, 256};
+  EXPECT(refusal() == "channel 2 is sent above 255");
+  part.targets.size = 1;
+  pair = {0, 3};
+  EXPECT(refusal() == "the show has no channel 3");
+  pair = {0, 0};
+  EXPECT(refusal() == "channel 0 is paired twice");
+}
+
 void a_recording_outlives_its_errors() {
   recue::Recording recording({recue::fader});
   EXPECT(error_of([&] { recue::Show{recording}; }) == "the recording has no frames");
@@ -89,5 +116,6 @@ void a_recording_outlives_its_errors() {
 int main() {
   a_recovered_cue_can_be_edited_and_replayed();
   a_show_written_by_hand_is_played_or_refused();
+  a_pair_written_by_hand_is_played_or_refused();
   a_recording_outlives_its_errors();
 }
