@@ -8,7 +8,7 @@ import ./cues { ChannelFade, build_parts }
 import ./ensembles { Ensemble, find_ensembles }
 import ./fade { Fade }
 import ./interruptions { is_cut }
-import ./lane { Lane, Plan, level_count }
+import ./lane { Lane, Plan }
 import ./line { exact_durations }
 import ./loops { Loop, Slot, find_loops }
 import ./peaks { try_peak_before_snap }
@@ -153,8 +153,9 @@ fn levels_of(fades: [ChannelFade]) -> List<u16> { fades.map(each => each.fade.to
 
 // A fade between full and out that moves by a level every frame, or every few, can suit any time in
 // a range two frames wide. Its start is then only known to within a frame either way.
-fn is_slow_sweep(fade: Fade, gap: Int) -> Bool {
-  fade.to == fade.limit() and fade.height() > level_count / 2 and fade.level_time() >= gap
+fn is_slow_sweep(model: ChannelFade, lanes: [Lane], gap: Int) -> Bool {
+  (lane, fade) = (lanes[model.channel], model.fade)
+  fade.to == lane.limit(fade) and fade.height() > 128 * lane.level_size and fade.level_time() >= gap
 }
 
 // If a slow sweep's time was rounded to one edge of what its passes allow, this returns the models
@@ -166,7 +167,7 @@ fn less_rounded(
   lanes: [Lane],
   gap: Int,
 ) -> List<ChannelFade>? {
-  at = try models.find_where(model => is_slow_sweep(model.fade, gap))
+  at = try models.find_where(model => is_slow_sweep(model, lanes, gap))
   (lane, duration) = (lanes[models[at].channel], Int(models[at].fade.duration))
   ranges = shifts
     .filter_map(
@@ -276,7 +277,7 @@ fn chases_in(pattern: Pattern, lanes: [Lane], gap: Int) -> List<Chase> {
     beat_time(pattern.steps[step], pattern.models[step], pattern.shifts[beat / count], lanes)
   })
 
-  is_slow = pattern.models.any(models => models.all(model => is_slow_sweep(model.fade, gap)))
+  is_slow = pattern.models.any(models => models.all(model => is_slow_sweep(model, lanes, gap)))
   doubt = if is_slow { 2 * gap } else { gap }
 
   var chases = List<Chase>(), first = 0

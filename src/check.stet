@@ -4,6 +4,7 @@
 
 import ./form
 import ./meaning
+import ./pairs { Role }
 import ./player { Player }
 import ./recording { ChannelKind, Recording, are_in_order }
 import ./settings { Settings }
@@ -41,40 +42,44 @@ pub proof fn selectors_stay_true(show: Show, recording: Recording, settings: Set
   }
 }
 
-pub spec fn is_steady(times: [Millis], levels: [u8], frame: Int, settle: Millis) -> Bool {
+pub spec fn is_steady(times: [Millis], levels: [u16], frame: Int, settle: Millis) -> Bool {
   every other in 0..levels.size {
     if (times[other] - times[frame]).abs() <= settle { levels[other] == levels[frame] }
   }
 }
 
-// Says that the show gives one channel's recorded levels, as closely as was promised.
+// Says that the show gives one channel's recorded levels, as closely as was promised. A pair's
+// are its values, of which there are 256 to a level of the tolerance.
 pub spec fn replays_channel(
   show: Show,
   channel: Size,
   kind: ChannelKind,
   times: [Millis],
-  levels: [u8],
+  levels: [u16],
   settings: Settings,
 ) -> Bool {
+  scale = if meaning.role(show.pairs, channel) is :coarse(_) { 256 } else { 1 }
   channel < show.opening.size and levels.size == times.size and every frame in 0..times.size {
     error = (meaning.level(show, channel, times[frame]) - levels[frame]).abs()
     is_exact = kind == :selector or is_steady(times, levels, frame, settings.settle)
-    error <= if is_exact { 0 } else { Int(settings.tolerance) }
+    error <= if is_exact { 0 } else { scale * Int(settings.tolerance) }
   }
 }
 
 pub spec fn replays(show: Show, recording: Recording, settings: Settings) -> Bool {
   meaning.is_playable(show)
     and show.opening.size == recording.kinds.size
+    and show.pairs == recording.pairs
     and every channel, kind in recording.kinds {
-      replays_channel(
-        show,
-        channel,
-        kind,
-        recording.times,
-        recording.tracks[channel].pushed(),
-        settings,
-      )
+      meaning.role(show.pairs, channel) is :fine(_)
+        or replays_channel(
+          show,
+          channel,
+          kind,
+          recording.times,
+          recording.recorded(channel),
+          settings,
+        )
     }
 }
 
@@ -82,14 +87,21 @@ pub fn check_replay(show: Show, recording: Recording, settings: Settings) -> Boo
   claim result == replays(show, recording, settings)
 
   player = Player(show) catch _ { return false }
-  if player.channel_count() != recording.kinds.size { return false }
+  if player.channel_count() != recording.kinds.size or show.pairs != recording.pairs {
+    return false
+  }
+
   for channel, kind in recording.kinds {
-    levels = recording.tracks[channel].levels()
+    role = recording.roles[channel]
+    if role is :fine(_) { continue }
+
+    levels = recording.levels(channel)
     if not check_channel(
       player,
       proof_only(show),
       channel,
       kind,
+      role,
       recording.times,
       levels,
       settings,
@@ -106,13 +118,16 @@ fn check_channel(
   show: ProofOnly<Show>,
   channel: Size,
   kind: ChannelKind,
+  role: Role,
   times: [Millis],
-  levels: [u8],
+  levels: [u16],
   settings: Settings,
 ) -> Bool {
   require channel < player.channel_count(), levels.size == times.size
-  proved require player.plays(show), are_in_order(times)
+  proved require player.plays(show), are_in_order(times), role == meaning.role(show.pairs, channel)
   claim result == replays_channel(show, channel, kind, times, levels, settings)
+
+  tolerance = role.level_size() * settings.tolerance
 
   // The nearest frames on either side that have another level. They may be just out of range.
   var before = -1, after = 0
@@ -128,7 +143,7 @@ fn check_channel(
 
     error = (Int(player.level(channel, times[frame])) - Int(level)).abs()
     if error == 0 { continue }
-    if error > settings.tolerance or kind == :selector { return false }
+    if error > tolerance or kind == :selector { return false }
     if not unsettles(times, levels, before, frame, settings.settle)
         and not unsettles(times, levels, after, frame, settings.settle) {
       prove is_steady(times, levels, frame, settings.settle)
@@ -140,7 +155,7 @@ fn check_channel(
 }
 
 // Says that the frames between these two have one level, and that neither of them has it.
-spec fn is_run(levels: [u8], before: Int, after: Int) -> Bool {
+spec fn is_run(levels: [u16], before: Int, after: Int) -> Bool {
   -1 <= before
     and before + 1 < after <= levels.size
     and (every at in before + 1..after { levels[at] == levels[before + 1] })
@@ -149,7 +164,7 @@ spec fn is_run(levels: [u8], before: Int, after: Int) -> Bool {
 }
 
 // Returns whether the frame `other` shows that `frame` isn't steady.
-fn unsettles(times: [Millis], levels: [u8], other: Int, frame: Size, settle: Millis) -> Bool {
+fn unsettles(times: [Millis], levels: [u16], other: Int, frame: Size, settle: Millis) -> Bool {
   require frame < levels.size, levels.size == times.size
   claim if result { not is_steady(times, levels, frame, settle) }
 

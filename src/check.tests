@@ -1,4 +1,4 @@
-import ./show { Chase, Cue, Step, Target }
+import ./show { ChannelPair, Chase, Cue, Step, Target }
 
 const chosen = Settings { tolerance: 2, settle: 100, max_delay: 0 }
 
@@ -12,7 +12,7 @@ fn recorded(kind: ChannelKind) -> Recording {
   recording
 }
 
-fn cue(time: Millis, rise: Millis, fall: Millis, level: u8) -> Cue {
+fn cue(time: Millis, rise: Millis, fall: Millis, level: u16) -> Cue {
   Cue { time, parts: [Part { delay: 0, rise, fall, targets: [Target { channel: 0, level }] }] }
 }
 
@@ -88,4 +88,40 @@ test accepts_flick {
   :selector, 499, 0, 10  => true
   // A fader may peak between frames.
   :fader, 210, 10, 15    => true
+}
+
+// Checks a show for a pair that goes from 1000 to 1001 at 500, with the frame at `time` wrong.
+fn accepts_pair(time: Millis, error: Int) -> Bool {
+  pairs: List<ChannelPair> = [ChannelPair { coarse: 0, fine: 1 }]
+  var recording = Recording.with_pairs([:fader, :fader], pairs)
+  for each in 0..1000 by 50 {
+    recording.push(each, [3, if each < 500 { 232 } else { 233 }])
+  }
+
+  right = if time < 500 { 1000 } else { 1001 }
+  cues = [
+    cue(500, 0, 0, 1001),
+    cue(time, 0, 0, u16(right + error)),
+    cue(time + 1, 0, 0, u16(right)),
+  ]
+  passes(Show { opening: [3, 232], cues, pairs }, recording, chosen)
+}
+
+test accepts_pair {
+  // The fine byte's change is enough to unsettle it, and then each level is 256 values.
+  400, 512  => true
+  550, -512 => true
+  450, 513  => false
+  500, -513 => false
+  // A steady value is exact in both bytes.
+  350, 1    => false
+  600, 256  => false
+  600, 0    => true
+}
+
+test "a show that doesn't list the recording's pairs is rejected" {
+  var recording = Recording.with_pairs([:fader, :fader], [ChannelPair { coarse: 0, fine: 1 }])
+  recording.push(0, [0, 0])
+  pairs: List<ChannelPair> = each([], [ChannelPair { coarse: 1, fine: 0 }])
+  expect not passes(Show { opening: [0, 0], cues: [], pairs }, recording, chosen)
 }

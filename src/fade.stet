@@ -1,4 +1,4 @@
-// One channel's move from one level to another.
+// One channel's move from one level to another. A pair's levels here are its 16-bit values.
 
 import ./meaning
 import ./show { Millis }
@@ -8,11 +8,6 @@ pub data Fade { start: Int, duration: Millis, from: u16, to: u16 }
 pub fn Fade.end(self) -> Int { @start + @duration }
 
 pub fn Fade.is_rising(self) -> Bool { @to > @from }
-
-// Returns full or out, whichever the fade is heading for.
-pub fn Fade.limit(self) -> u16 {
-  if @is_rising() { 255 } else { 0 }
-}
 
 // Returns how many levels the fade crosses.
 pub fn Fade.height(self) -> Int { (Int(@to) - Int(@from)).abs() }

@@ -18,7 +18,7 @@ pub fn looped_holds(lane: Lane, gap: Int) -> Set<Int> {
       begin = at - run.fades.size
 
       // No line can pass for larger jumps than these, so most chases needn't be searched twice.
-      if run.fades.any(snap => snap.height() <= 3 * Int(lane.tolerance) + 1) {
+      if run.fades.any(snap => snap.height() <= 3 * lane.leeway() + 1) {
         for repeat in find_repeats(run, 0, gap) {
           for index in repeat.first..repeat.end { holds.add(begin + index) }
         }
@@ -39,6 +39,6 @@ fn is_lone_snap(lane: Lane, at: Size, gap: Int) -> Bool {
 
     (snap, other) = (lane.snap_to(at), lane.snap_to(side))
     (other.start - snap.start).abs() >= least_hold(gap)
-      and not (snap.height() == 1 and other.height() == 1 and snap.limit() == other.limit())
+      and not (snap.height() == 1 and other.height() == 1 and snap.is_rising() == other.is_rising())
   })
 }

@@ -37,7 +37,7 @@ pub fn is_cut(lane: Lane, at: Size, gap: Int) -> Bool {
 // Returns whether there's a fade `at`, and it was cut with somewhere further to go. One that
 // reached full or out had finished.
 pub fn is_taken_over(lane: Lane, at: Int, gap: Int) -> Bool {
-  lane.fades.get(at) is some(fade) and fade.to != fade.limit() and is_cut(lane, at, gap)
+  lane.fades.get(at) is some(fade) and fade.to != lane.limit(fade) and is_cut(lane, at, gap)
 }
 
 // A fade is fitted between two recorded levels, but one that's interrupted turns between frames.
@@ -48,7 +48,7 @@ pub fn sharpen_corners(edit lane: Lane, gap: Int) {
 
     // A fade that got to full or out had finished, and its lines would cross beyond that.
     (fade, next) = (lane.fades[at], lane.fades[at + 1])
-    if try_peak(edit lane, at, gap) or fade.to == fade.limit() { continue }
+    if try_peak(edit lane, at, gap) or fade.to == lane.limit(fade) { continue }
 
     time = crossing_time(fade, next) else continue
     if (time - next.start).abs() > blur(fade, next, gap) { continue }
@@ -70,10 +70,11 @@ pub fn try_corner(edit lane: Lane, at: Size, time: Int, duration: Int) -> Bool {
   // An error in the time makes the least difference to the gentler line.
   gentler = if fade.slope().abs() <= next.slope().abs() { fade } else { next }
   exact = F64(gentler.from) + gentler.slope() * F64(time - gentler.start)
-  level = exact.round().to_int_clamped(0, 255)
+  level = exact.round().to_int_clamped(0, lane.full())
 
   // That may be a level out, and within that, full and out are likeliest.
-  to = if (Int(fade.limit()) - level).abs() <= 1 { fade.limit() } else { u16(level) }
+  limit = lane.limit(fade)
+  to = if (Int(limit) - level).abs() <= lane.level_size { limit } else { u16(level) }
   lane.try_plans(at, [
     Plan { start: fade.start, duration: time - fade.start, to },
     Plan { start: time, duration, to: next.to },
@@ -166,7 +167,7 @@ fn longer_plans(
   var times = longer_times(fade, next, siblings.filter(each => each.rests), gap)
 
   // One that reached full or out had nowhere further to go.
-  if fade.to == fade.limit() {
+  if fade.to == lane.limit(fade) {
     return times
       .filter(duration => 0 < (duration - fade.duration).abs() <= blur(fade, next, gap))
       .map(duration => Plan { start: fade.start, duration, to: fade.to })
@@ -179,8 +180,8 @@ fn longer_plans(
   times.flat_map(duration => {
     // The next fade may have to set out from one exact level, and the target decides that.
     target = Int(likely_target(lane, at, duration, starts))
-    levels = nearby(target, 2).filter_map(level => u8.of(level))
-    levels.map(to => Plan { start: fade.start, duration, to })
+    levels = nearby(target, 2).filter(level => 0 <= level <= lane.full())
+    levels.map(to => Plan { start: fade.start, duration, to: u16(to) })
   })
 }
 
@@ -272,7 +273,7 @@ fn had_ended(lane: Lane, at: Size, gap: Int) -> Bool {
 
   // The level at the cut may be out by the tolerance, and the estimated target by one more.
   next.start >= fade.end() - blur(fade, next, gap)
-    and (Int(fade.to) - Int(reached)).abs() <= max(Int(lane.tolerance), 2) + 1
+    and (Int(fade.to) - Int(reached)).abs() <= (max(Int(lane.tolerance), 2) + 1) * lane.level_size
 }
 
 // Returns the interruptions, in order. `sources` says where each lane's fades came from.

@@ -1,12 +1,13 @@
 // One channel's recording, and the fades that replay it.
+//
+// A pair has one lane, whose levels are its 16-bit values. What the frames can show, such as when a
+// fade began, goes by those. What the designer would notice, such as the tolerance, is counted in
+// whole levels, and multiplied by `level_size`.
 
 import ./fade { Fade }
 import ./recording { ChannelKind }
 import ./settings { Settings }
 import ./show { Millis }
-
-// A leg that goes only one way has no more plateaus than this.
-pub const level_count = 256
 
 // A run of frames with one level, by the times of the first and the last, which a quiet console may
 // not have sent. From `steady_from` to `steady_to` the level is steady, so it has to be replayed
@@ -22,7 +23,9 @@ pub data Plateau {
 
 pub data Lane {
   kind: ChannelKind,
+  // In whole levels.
   tolerance: u8,
+  level_size: Int = 1,
   // These cover the whole recording, so there's at least one.
   plateaus: List<Plateau>,
   // Each starts later than the one before, and from the level that it finds.
@@ -37,6 +40,7 @@ pub fn Lane.new(
   levels: [u16],
   settings: Settings,
   unsent: [Millis] = [],
+  level_size: Int = 1,
 ) -> Lane {
   require levels.size == times.size, not times.is_empty()
 
@@ -76,7 +80,7 @@ pub fn Lane.new(
   }
 
   tolerance = if kind == :selector { 0 } else { settings.tolerance }
-  Lane { kind, tolerance, plateaus, fades: [] }
+  Lane { kind, tolerance, level_size, plateaus, fades: [] }
 }
 
 fn last_before(times: [Millis], limit: Int) -> Int? {
@@ -93,6 +97,16 @@ fn frames_within(times: [Millis], since: Int, until: Int) -> (Int, Int) {
 }
 
 pub fn Lane.opening(self) -> u16 { @plateaus[0].level }
+
+pub fn Lane.full(self) -> u16 { u16(256 * @level_size - 1) }
+
+// Returns full or out, whichever `fade` is heading for.
+pub fn Lane.limit(self, fade: Fade) -> u16 {
+  if fade.is_rising() { @full() } else { 0 }
+}
+
+// Returns the tolerance in the lane's own values.
+pub fn Lane.leeway(self) -> Int { @tolerance * @level_size }
 
 // Returns a snap for each change of level.
 pub fn Lane.snaps(self) -> List<Fade> { List.filled_by(@plateaus.size - 1, at => @snap_to(at + 1)) }
@@ -123,7 +137,7 @@ pub fn Lane.accepts(self, fade: Fade, since: Int, until: Int) -> Bool {
     }
 
     (steady_from, steady_to) = (max(plateau.steady_from, since), min(plateau.steady_to, until))
-    if not stays_near(fade, first, last, plateau.level, @tolerance) { return false }
+    if not stays_near(fade, first, last, plateau.level, @leeway()) { return false }
     if not stays_near(fade, steady_from, steady_to, plateau.level, 0) { return false }
   }
 
@@ -131,7 +145,7 @@ pub fn Lane.accepts(self, fade: Fade, since: Int, until: Int) -> Bool {
 }
 
 // A fade only goes one way, so it's enough to look at the two ends.
-fn stays_near(fade: Fade, first: Int, last: Int, level: u16, tolerance: u8) -> Bool {
+fn stays_near(fade: Fade, first: Int, last: Int, level: u16, tolerance: Int) -> Bool {
   first > last or [first, last].all(time => (Int(fade.level(time)) - Int(level)).abs() <= tolerance)
 }
 
@@ -193,10 +207,13 @@ pub fn Lane.try_as_two_snaps(edit self, at: Size) {
 // Returns the plateaus of a fade between full and out, if the frames show both of its ends.
 pub fn Lane.full_sweep(self, fade: Fade) -> [Plateau]? {
   middle = @plateaus.partition_point(plateau => plateau.first <= fade.start + fade.duration / 2)
-  nearby = @plateaus[max(middle - level_count, 0)..].first_items(2 * level_count)
-  before = min(middle, level_count)
-  begin = try nearby[..before].find_last_where(plateau => plateau.level == 255 - fade.limit())
-  end = try nearby[begin..].find_where(plateau => plateau.level == fade.limit())
+
+  // A fade has no more plateaus than there are levels.
+  (reach, limit) = (Int(@full()) + 1, @limit(fade))
+  nearby = @plateaus[max(middle - reach, 0)..].first_items(2 * reach)
+  before = min(middle, reach)
+  begin = try nearby[..before].find_last_where(plateau => plateau.level == @full() - limit)
+  end = try nearby[begin..].find_where(plateau => plateau.level == limit)
   nearby[begin..=begin + end]
 }
 

@@ -41,7 +41,7 @@ pub fn fit_line(lane: Lane, plateaus: [Plateau], from: u16, earliest: Int) -> Fa
   exact = find_gates(plateaus, from, 0)
   if fit_gates(lane, plateaus, exact, from, earliest) is some(fade) { return fade }
 
-  var loose = find_gates(plateaus, from, lane.tolerance)
+  var loose = find_gates(plateaus, from, lane.leeway())
   loose.ahead.push(Gate { time: F64(earliest - 1 - loose.origin), progress: 0.0 })
   fit_gates(lane, plateaus, loose, from, earliest)
 }
@@ -141,7 +141,7 @@ fn gates_between(plateaus: [Plateau], from: u16, to: u16) -> Gates? {
   if gates.passed.is_empty() or gates.ahead.is_empty() { none } else { gates }
 }
 
-fn find_gates(plateaus: [Plateau], from: u16, tolerance: u8) -> Gates {
+fn find_gates(plateaus: [Plateau], from: u16, tolerance: Int) -> Gates {
   goal = plateaus[plateaus.size - 1]
   direction = (Int(goal.level) - Int(from)).sign()
   height = (Int(goal.level) - Int(from)).abs()

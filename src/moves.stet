@@ -1,13 +1,14 @@
 // Turns a show's cues and chases into a list of moves for each channel.
 
 import ./meaning
+import ./pairs { BadPair }
 import ./show { Chase, Millis, Part, Show, max_time }
 
 // Why a show can't be played.
 pub type BadShow =
-  | unknown_channel(Int)
+  | unknown_channel(Size)
   | chase_without_steps
-  | paired_twice(Size)
+  | bad_pair(BadPair)
   | fine_channel(Size)
   | level_too_high(Size)
 

@@ -6,8 +6,13 @@ import ./show { ChannelPair }
 // What a channel's byte is. Each half of a pair holds the other half's channel.
 pub type Role = single | coarse(Size) | fine(Size)
 
+// Returns how many of the channel's values make a level, in the tolerance and in other limits.
+pub fn Role.level_size(self) -> Int {
+  if self is :coarse(_) { 256 } else { 1 }
+}
+
 // Why a pair was refused, and for which of its channels.
-pub type BadPair = unknown_channel(Int) | used_twice(Size)
+pub type BadPair = unknown_channel(Int) | used_twice(Size) | selector(Size)
 
 // Returns the role of each of `count` channels.
 pub fn find_roles(pairs: [ChannelPair], count: Size) -> List<Role> fails BadPair {

@@ -45,12 +45,12 @@ pub fn try_peak(edit lane: Lane, at: Size, gap: Int) -> Bool {
 pub fn try_peak_before_snap(edit lane: Lane, at: Size, gap: Int) {
   fade = lane.fades[at]
   snap = lane.fades.get(at + 1) else return
-  if fade.duration == 0 or snap.duration > 0 or fade.to == fade.limit() { return }
-  if time_at(fade, fade.limit()) > snap.start + gap { return }
+  if fade.duration == 0 or snap.duration > 0 or fade.to == lane.limit(fade) { return }
+  if time_at(fade, lane.limit(fade)) > snap.start + gap { return }
 
   begin = lane.plateaus.partition_point(plateau => plateau.first <= fade.start) - 1
   peak = lane.plateaus.partition_point(plateau => plateau.first < snap.start) - 1
-  into = fit_between(lane.plateaus[begin..=peak], fade.from, fade.limit()) else return
+  into = fit_between(lane.plateaus[begin..=peak], fade.from, lane.limit(fade)) else return
   (nearest, shown) = (lane.plateaus[peak], lane.next_change(snap.start) else snap.start)
   if into.arrival() > shown or (Int(into.level(nearest.last)) - Int(nearest.level)).abs() > 1 {
     return
@@ -71,7 +71,7 @@ fn fit_peak(lane: Lane, at: Size, gap: Int) -> (Fade, Fade)? {
   begin = lane.plateaus.partition_point(plateau => plateau.first <= fade.start) - 1
   peak = try find_level(lane.plateaus, begin + 1, fade.to)
   goal = try find_level(lane.plateaus, peak + 1, next.to)
-  into = try fit_between(lane.plateaus[begin..=peak], fade.from, fade.limit())
+  into = try fit_between(lane.plateaus[begin..=peak], fade.from, lane.limit(fade))
 
   // One frame doesn't fix the time of the fade out, so then the nearest is tried as its second.
   nearest = lane.plateaus[peak]
@@ -91,12 +91,12 @@ fn fit_peak(lane: Lane, at: Size, gap: Int) -> (Fade, Fade)? {
 
 // Fits the fade `at` to its plateaus, as if it had come from the limit behind it.
 fn fit_out(lane: Lane, at: Size, plateaus: [Plateau], gap: Int) -> Fade? {
-  (from, fade) = (lane.fades[at - 1].limit(), lane.fades[at])
+  (from, fade) = (lane.limit(lane.fades[at - 1]), lane.fades[at])
   if not may_peak(lane, at, gap) { return fit_between(plateaus, from, fade.to) }
 
   // Its times are only whole milliseconds if it's fitted to its own limit. But it has to stop at
   // its present target until its own peak has been tried.
-  whole = try fit_between(plateaus, from, fade.limit())
+  whole = try fit_between(plateaus, from, lane.limit(fade))
   end = min(time_at(whole, fade.to), lane.fades[at + 1].start)
   Fade { ..whole, duration: try Millis.of(end - whole.start), to: fade.to }
 }
@@ -108,15 +108,15 @@ fn may_peak(lane: Lane, at: Size, gap: Int) -> Bool {
   next = lane.fades.get(at + 1) else return false
   fade.duration > 0
     and next.duration > 0
-    and next.limit() != fade.limit()
-    and time_at(next, fade.limit()) - time_at(fade, fade.limit()) >= -gap
+    and next.is_rising() != fade.is_rising()
+    and time_at(next, lane.limit(fade)) - time_at(fade, lane.limit(fade)) >= -gap
 }
 
 // Returns when a fade's line is at `level`, which may be beyond either of its ends.
-fn time_at(fade: Fade, level: u16) -> Int {
+fn time_at(fade: Fade, level: u16) -> i128 {
   steps = if fade.is_rising() { Int(level) - Int(fade.from) } else { Int(fade.from) - Int(level) }
   height = max(fade.height(), 1)
-  fade.start + (2 * steps * fade.duration + height).floor_div(2 * height)
+  fade.start + (2 * i128(steps) * fade.duration + height).floor_div(2 * height)
 }
 
 fn find_level(plateaus: [Plateau], begin: Size, level: u16) -> Size? {

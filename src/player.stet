@@ -19,13 +19,7 @@ export fn Player.new(show: Show) -> Player fails BadShow {
   claim succeeds == meaning.is_playable(show)
   claim if succeeds { result.plays(show) }
 
-  roles = find_roles(show.pairs, show.opening.size) catch bad {
-    match bad {
-      :unknown_channel(channel) => fail BadShow.unknown_channel(channel)
-      :used_twice(channel) => fail BadShow.paired_twice(channel)
-    }
-  }
-
+  roles = find_roles(show.pairs, show.opening.size) catch bad { fail :bad_pair(bad) }
   moves = moves_by_channel(show)
   check_roles(show, roles)
   channels = List.filled_by(moves.size, at => {

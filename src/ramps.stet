@@ -4,11 +4,14 @@
 // or a corner, again and again if need be. That always ends, since one change of level is a snap.
 
 import ./fade { Fade }
-import ./lane { Lane, Plateau, level_count }
+import ./lane { Lane, Plateau }
 import ./line { clear_height, fit_line, is_straight }
 
 // How many plateaus past a corner a cut may fall, if the corner is a gentle one.
 const corner_reach = 10
+
+// A fader's leg that goes only one way has no more plateaus than this.
+const level_count = 256
 
 // A fade, and the plateau that it leaves. If its two levels are the same, no fade is needed there.
 type Piece { begin: Size, fade: Fade }
@@ -57,7 +60,7 @@ pub fn fit_ramps(lane: Lane, holds: Set<Int>) -> List<Fade> {
 // Returns the plateaus that end each leg, which are the turns and the rests between them.
 fn find_legs(lane: Lane) -> List<Size> {
   var ends = List<Size>(), begin = 0
-  for turn in find_turns(lane.plateaus, lane.tolerance) {
+  for turn in find_turns(lane.plateaus, lane.leeway()) {
     for at in begin + 1..turn {
       if is_rest(lane.plateaus[begin..=turn], at - begin) { ends.push(at) }
     }
@@ -87,7 +90,7 @@ fn is_rest(plateaus: [Plateau], at: Size) -> Bool {
 
 // Returns the plateaus where the channel turns around, and its last. A wobble within the tolerance
 // isn't a turn.
-fn find_turns(plateaus: [Plateau], tolerance: u8) -> List<Size> {
+fn find_turns(plateaus: [Plateau], tolerance: Int) -> List<Size> {
   var turns = List<Size>(), extreme = 0, direction = 0
   for at, plateau in plateaus {
     change = Int(plateau.level) - Int(plateaus[extreme].level)
@@ -215,10 +218,10 @@ fn is_hold(plateaus: [Plateau], at: Size) -> Bool {
 }
 
 // Measures how far a plateau is from a straight line between the outer two.
-fn bend(plateaus: [Plateau], at: Size) -> Int {
+fn bend(plateaus: [Plateau], at: Size) -> i128 {
   (first, plateau, goal) = (plateaus[0], plateaus[at], plateaus[plateaus.size - 1])
-  height = Int(goal.level) - Int(first.level)
-  risen = (Int(plateau.level) - Int(first.level)) * (goal.first - first.last)
+  height = i128(goal.level) - i128(first.level)
+  risen = (i128(plateau.level) - i128(first.level)) * (goal.first - first.last)
   max(
     (risen - height * (plateau.first - first.last)).abs(),
     (risen - height * (plateau.last - first.last)).abs(),

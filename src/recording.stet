@@ -1,6 +1,8 @@
 // Collects the frames that the caller captures.
 
-import ./show { Millis }
+import ./meaning
+import ./pairs { BadPair, Role, find_roles }
+import ./show { ChannelPair, Millis }
 import ./track { Track }
 
 // What a channel controls. A `fader` is anything that can fade, such as a dimmer. A `selector`
@@ -13,12 +15,23 @@ pub type BadFrame = wrong_channel_count | time_out_of_range | time_not_later
 // The frames so far. Its memory grows with the changes in level, and by 8 bytes for each frame.
 pub type Recording {
   pub readonly kinds: List<ChannelKind>,
+  pub readonly pairs: List<ChannelPair>,
+  pub readonly roles: List<Role>,
   pub readonly times: List<Millis>,
   pub readonly tracks: List<Track>,
 }
   claim @tracks.size == @kinds.size
   claim every track in @tracks { track.pushed().size == @times.size }
   claim are_in_order(@times)
+  claim can_pair(@kinds, @pairs)
+  claim @roles.size == @kinds.size
+  claim every channel, role in @roles { role == meaning.role(@pairs, channel) }
+
+// Says that each channel of each pair is in the frame, is only used once, and isn't a selector.
+pub spec fn can_pair(kinds: [ChannelKind], pairs: [ChannelPair]) -> Bool {
+  meaning.are_sound(pairs, kinds.size)
+    and every pair in pairs { kinds[pair.coarse] == :fader and kinds[pair.fine] == :fader }
+}
 
 pub spec fn are_in_order(times: [Millis]) -> Bool {
   every later in 0..times.size {
@@ -28,12 +41,31 @@ pub spec fn are_in_order(times: [Millis]) -> Bool {
 
 // Begins a recording with one channel for each item of `kinds`.
 export fn Recording.new(kinds: [ChannelKind]) -> Recording {
-  claim result.kinds == kinds and result.times == []
+  claim result.kinds == kinds and result.pairs == [] and result.times == []
 
-  Recording { kinds, times: [], tracks: List.filled(kinds.size, Track()) }
+  roles = List.filled(kinds.size, Role.single)
+  Recording { kinds, pairs: [], roles, times: [], tracks: List.filled(kinds.size, Track()) }
 }
 
-// Adds a frame, which has a level for each channel. `time` is in milliseconds, from 0 to
+// Begins a recording in which each of `pairs` fades as one 16-bit value. Their channels have to be
+// faders in `kinds`.
+export fn Recording.with_pairs(kinds: [ChannelKind], pairs: [ChannelPair]) -> Recording
+    fails BadPair {
+  claim succeeds == can_pair(kinds, pairs)
+  claim if succeeds {
+    result.kinds == kinds and result.pairs == pairs and result.times == []
+  }
+
+  roles = find_roles(pairs, kinds.size)
+  for pair in pairs {
+    if kinds[pair.coarse] == :selector { fail :selector(pair.coarse) }
+    if kinds[pair.fine] == :selector { fail :selector(pair.fine) }
+  }
+
+  Recording { ..Recording(kinds), pairs, roles }
+}
+
+// Adds a frame, which has a byte for each channel. `time` is in milliseconds, from 0 to
 // `max_time`, and has to be later than the frame before.
 export fn Recording.push(edit self, time: Int, levels: [u8]) fails BadFrame {
   claim succeeds
@@ -42,9 +74,12 @@ export fn Recording.push(edit self, time: Int, levels: [u8]) fails BadFrame {
       and (old @times.is_empty() or old @times[@times.size - 1] < time))
   claim if fails { identical(self, old self) }
   claim if succeeds {
-    @kinds == old @kinds and @times == old @times + [time] and every channel in 0..@tracks.size {
-      @tracks[channel].pushed() == (old @tracks)[channel].pushed() + [levels[channel]]
-    }
+    @kinds == old @kinds
+      and @pairs == old @pairs
+      and @times == old @times + [time]
+      and every channel in 0..@tracks.size {
+        @tracks[channel].pushed() == (old @tracks)[channel].pushed() + [levels[channel]]
+      }
   }
 
   if levels.size != @kinds.size { fail :wrong_channel_count }
@@ -62,4 +97,26 @@ fn push_each(edit tracks: [Track], levels: [u8]) {
   }
 
   for channel, level in levels { tracks[channel].push(level) }
+}
+
+// Returns a channel's level in each frame. For a coarse channel, that's its pair's value.
+pub spec fn Recording.recorded(self, channel: Size) -> [u16] {
+  require channel < @kinds.size
+
+  bytes = @tracks[channel].pushed()
+  if meaning.role(@pairs, channel) is :coarse(fine) {
+    range_list(0, @times.size).map(at => 256 * u16(bytes[at]) + @tracks[fine].pushed()[at])
+  } else {
+    bytes.map(byte => u16(byte))
+  }
+}
+
+pub fn Recording.levels(self, channel: Size) -> List<u16> {
+  require channel < @kinds.size
+  claim result == @recorded(channel)
+
+  bytes = @tracks[channel].levels()
+  :coarse(fine) = @roles[channel] else return bytes.map(byte => u16(byte))
+  fine_bytes = @tracks[fine].levels()
+  List.filled_by(bytes.size, at => 256 * u16(bytes[at]) + fine_bytes[at])
 }

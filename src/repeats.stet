@@ -45,8 +45,14 @@ pub fn least_hold(gap: Int) -> Int { max(least_step - gap, 5 * gap) }
 // Returns the lane's repeats, in order. They don't overlap.
 pub fn find_repeats(lane: Lane, channel: Size, gap: Int) -> List<Repeat> {
   levels = Set.of(lane.fades.filter(fade => fade.duration == 0).map(fade => Int(fade.to))).keys()
-  has_close_snaps = levels.any(a => levels.any(b => 0 < b - a <= lane.tolerance))
-  strict = Lane { kind: lane.kind, tolerance: 0, plateaus: [], fades: lane.fades }
+  has_close_snaps = levels.any(a => levels.any(b => 0 < b - a <= lane.leeway()))
+  strict = Lane {
+    kind: lane.kind,
+    tolerance: 0,
+    level_size: lane.level_size,
+    plateaus: [],
+    fades: lane.fades,
+  }
 
   var repeats = List<Repeat>(), first = 0
   while first < lane.fades.size {
@@ -140,11 +146,11 @@ fn is_like(lane: Lane, at: Size, model_at: Size, gap: Int) -> Bool {
 
   // The target of a fade that was cut is an estimate, which may be out by a frame's travel. If only
   // the model was cut, this pass may show that it was heading for full or out.
-  excess = (Int(fade.to) - Int(model.to)).abs() - lane.tolerance
+  excess = (Int(fade.to) - Int(model.to)).abs() - lane.leeway()
   excess <= 0
-    or (excess * fade.duration <= fade.height() * gap
+    or (i128(excess) * fade.duration <= i128(fade.height()) * gap
       and (is_cut(lane, at, gap)
-        or (fade.duration > 0 and fade.to == fade.limit() and is_cut(lane, model_at, gap))))
+        or (fade.duration > 0 and fade.to == lane.limit(fade) and is_cut(lane, model_at, gap))))
 }
 
 // Carries each repeat on past any odd fade, which comes on time but does something else. Otherwise

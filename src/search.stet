@@ -20,8 +20,13 @@ pub fn find_show(recording: Recording, settings: Settings) -> Show {
 
   Pace { gap, unsent } = find_pace(recording)
   var lanes = List.filled_by(recording.kinds.size, channel => {
-    levels = recording.tracks[channel].levels().map(level => u16(level))
-    var lane = Lane(recording.kinds[channel], recording.times, levels, settings, unsent)
+    (kind, role) = (recording.kinds[channel], recording.roles[channel])
+
+    // A pair is all in its coarse channel's lane, so the other has nothing to show.
+    if role is :fine(_) { return Lane(kind, recording.times[..1], [0], settings) }
+
+    levels = recording.levels(channel)
+    var lane = Lane(kind, recording.times, levels, settings, unsent, role.level_size())
     lane.fades = if lane.kind == :selector {
       lane.snaps()
     } else {
@@ -62,6 +67,7 @@ pub fn find_show(recording: Recording, settings: Settings) -> Show {
     cues: found_cues,
     chases: found_chases,
     interruptions: interruptions.list(lanes, sources, gap),
+    pairs: recording.pairs,
   }
 }
 

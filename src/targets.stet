@@ -9,12 +9,12 @@ import ./show { Millis }
 // its cue may have begun, if other channels show that.
 pub fn likely_target(lane: Lane, at: Size, duration: Millis, cue_starts: Starts?) -> u16 {
   (fade, cut) = (lane.fades[at], lane.fades[at + 1].start)
-  guess = Int(projected_level(fade, recorded_slope(lane, at), duration))
+  guess = Int(projected_level(lane, fade, recorded_slope(lane, at), duration))
 
   // The guess may be a few levels out at the cut, and that grows with the distance.
   reach = 4 * duration / fade.duration + 1
   var exact = List<u16>(), on_cue = List<u16>()
-  for level in max(guess - reach, 0)..=min(guess + reach, 255) {
+  for level in max(guess - reach, 0)..=min(guess + reach, lane.full()) {
     whole = Fade { ..fade, duration, to: u16(level) }
     if whole.height() == 0 or whole.is_rising() != fade.is_rising() { continue }
 
@@ -26,7 +26,7 @@ pub fn likely_target(lane: Lane, at: Size, duration: Millis, cue_starts: Starts?
   // If the frames were stamped unevenly, no target gives them exactly.
   suited = if on_cue.is_empty() { exact } else { on_cue }
   if suited.is_empty() { return u16(guess) }
-  if suited.has(fade.limit()) { return fade.limit() }
+  if suited.has(lane.limit(fade)) { return lane.limit(fade) }
 
   // It's the middle one, or whichever of the middle two is nearer to the guess.
   (low, high) = (suited[(suited.size - 1) / 2], suited[suited.size / 2])
@@ -34,12 +34,12 @@ pub fn likely_target(lane: Lane, at: Size, duration: Millis, cue_starts: Starts?
 }
 
 // Returns where a cut fade would be after `elapsed`, at the given slope.
-fn projected_level(fade: Fade, per_milli: F64, elapsed: Int) -> u16 {
-  level = u16((F64(fade.from) + per_milli * F64(elapsed)).round().to_int_clamped(0, 255))
+fn projected_level(lane: Lane, fade: Fade, per_milli: F64, elapsed: Int) -> u16 {
+  level = u16((F64(fade.from) + per_milli * F64(elapsed)).round().to_int_clamped(0, lane.full()))
 
   // An error of one level at the cut grows with the distance. Within that, full and out are
   // likeliest.
-  limit = fade.limit()
+  limit = lane.limit(fade)
   if (Int(limit) - Int(level)).abs() <= (elapsed + fade.duration / 2) / fade.duration {
     limit
   } else {

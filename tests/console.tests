@@ -187,24 +187,35 @@ pub fn idling(frames: [Frame]) -> List<Frame> {
 }
 
 // Recovers the cues, and expects the model's replay of them to keep the library's promises.
-pub fn recovered(frames: [Frame], selectors: [Size] = [], chosen: Settings = usual) -> Show {
+pub fn recovered(
+  frames: [Frame],
+  selectors: [Size] = [],
+  chosen: Settings = usual,
+  pairs: [ChannelPair] = [],
+) -> Show {
   kinds = List.filled_by(frames[0].levels.size, channel => {
     if selectors.has(channel) { ChannelKind.selector } else { :fader }
   })
 
-  var recorded = Recording(kinds)
+  var recorded = Recording.with_pairs(kinds, pairs)
   for frame in frames { recorded.push(frame.time, frame.levels) }
 
   found = recover(recorded, chosen)
-  for at, levels in play(found, frames.map(frame => frame.time), false) {
-    for channel, level in levels {
-      error = (Int(level) - Int(frames[at].levels[channel])).abs()
+  expect found.pairs == pairs
+
+  values = frames.map(frame => values_in(frame.levels, pairs))
+  for at, bytes in play(found, frames.map(frame => frame.time), false) {
+    if bytes == frames[at].levels { continue }
+
+    first = frames.partition_point(other => other.time < frames[at].time - chosen.settle)
+    end = frames.partition_point(other => other.time <= frames[at].time + chosen.settle)
+    for channel, value in values_in(bytes, pairs) {
+      error = (value - values[at][channel]).abs()
       if error == 0 { continue }
-      expect error <= chosen.tolerance and not selectors.has(channel)
-      expect frames.any(other => {
-        (other.time - frames[at].time).abs() <= chosen.settle
-          and other.levels[channel] != frames[at].levels[channel]
-      })
+
+      scale = if pairs.any(pair => pair.coarse == channel) { 256 } else { 1 }
+      expect error <= scale * chosen.tolerance and not selectors.has(channel)
+      expect values[first..end].any(other => other[channel] != values[at][channel])
     }
   }
 
@@ -228,10 +239,15 @@ pub fn any_quiet(edit rng: random.Rng) -> Quiet {
 
 // Recovers the cues from all of `frames`, and again from those that a quiet console sends. The
 // frames are the seed that it's drawn from.
-pub fn recoveries(frames: [Frame], selectors: [Size] = [], chosen: Settings = usual) -> List<Show> {
+pub fn recoveries(
+  frames: [Frame],
+  selectors: [Size] = [],
+  chosen: Settings = usual,
+  pairs: [ChannelPair] = [],
+) -> List<Show> {
   var rng = random.new(frames.sum(frame => frame.time * frame.levels.sum(level => Int(level))))
   sent = any_quiet(edit rng).sends(frames)
-  [recovered(frames, selectors, chosen), recovered(sent, selectors, chosen)]
+  [recovered(frames, selectors, chosen, pairs), recovered(sent, selectors, chosen, pairs)]
 }
 
 // Expects the same parts, levels and fade times, and each start to be within `slack` ms.

@@ -98,8 +98,14 @@ test "a show that sends a one-byte channel above 255 is refused" {
 }
 
 test "a show is refused if a pair's channel is missing or used twice" {
-  expect Player(Show { ..rollover(), pairs: pairs_of([(0, 3)]) }) fails :unknown_channel(3)
-  expect Player(Show { ..rollover(), pairs: pairs_of([(-1, 1)]) }) fails :unknown_channel(-1)
-  expect Player(Show { ..rollover(), pairs: pairs_of([(0, 0)]) }) fails :paired_twice(0)
-  expect Player(Show { ..rollover(), pairs: pairs_of([(0, 1), (1, 2)]) }) fails :paired_twice(1)
+  expect Player(Show { ..rollover(), pairs: pairs_of([(0, 3)]) }) fails :bad_pair(
+    :unknown_channel(3)
+  )
+  expect Player(Show { ..rollover(), pairs: pairs_of([(-1, 1)]) }) fails :bad_pair(
+    :unknown_channel(-1)
+  )
+  expect Player(Show { ..rollover(), pairs: pairs_of([(0, 0)]) }) fails :bad_pair(:used_twice(0))
+  expect Player(Show { ..rollover(), pairs: pairs_of([(0, 1), (1, 2)]) }) fails :bad_pair(
+    :used_twice(1)
+  )
 }

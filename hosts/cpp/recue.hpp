@@ -19,6 +19,15 @@ struct Error : std::runtime_error {
   using std::runtime_error::runtime_error;
 };
 
+// A pair was refused. A program that counts channels from 1 can word the message itself.
+struct BadPair : Error {
+  BadPair(int64_t channel, const char *reason)
+      : Error("channel " + std::to_string(channel) + " " + reason), channel(channel), reason(reason) {}
+
+  int64_t channel;
+  const char *reason;
+};
+
 inline constexpr recue_ChannelKind fader = recue_ChannelKind_fader;
 inline constexpr recue_ChannelKind selector = recue_ChannelKind_selector;
 inline constexpr recue_Settings usual_settings = {/*tolerance*/ 2, /*settle*/ 250, /*max_delay*/ 1000};
@@ -42,6 +51,12 @@ inline void throw_if_stopped(recue_TryStatus status) {
 
 inline std::string channel(int64_t number) { return "channel " + std::to_string(number); }
 
+[[noreturn]] inline void refuse(const recue_BadPair &bad) {
+  if (bad.kind == recue_BadPair_used_twice) throw BadPair(bad.used_twice, "is paired twice");
+  if (bad.kind == recue_BadPair_selector) throw BadPair(bad.selector, "is a selector, and can't be paired");
+  throw BadPair(bad.unknown_channel, "is paired, but isn't in the frame");
+}
+
 struct NoCopies {
   NoCopies() = default;
   NoCopies(const NoCopies &) = delete;
@@ -52,8 +67,13 @@ struct NoCopies {
 
 class Recording : detail::NoCopies {
  public:
-  explicit Recording(const std::vector<recue_ChannelKind> &kinds) {
-    detail::throw_if_stopped(recue_try_Recording_new(nullptr, {kinds.data(), kinds.size()}, &handle_));
+  // Each of `pairs` is a coarse and a fine channel that fade as one value. Both are faders in `kinds`.
+  explicit Recording(const std::vector<recue_ChannelKind> &kinds, const std::vector<recue_ChannelPair> &pairs = {}) {
+    recue_RecordingOrBadPair result;
+    detail::throw_if_stopped(
+        recue_try_Recording_with_pairs(nullptr, {kinds.data(), kinds.size()}, {pairs.data(), pairs.size()}, &result));
+    if (result.kind == recue_RecordingOrBadPair_failed) detail::refuse(result.failed);
+    handle_ = result.ok;
   }
   ~Recording() {
     if (!is_lost_) recue_drop_Recording(&handle_);
@@ -121,7 +141,7 @@ class Player : detail::NoCopies {
       switch (bad.kind) {
         case recue_BadShow_unknown_channel: throw Error("the show has no " + detail::channel(bad.unknown_channel));
         case recue_BadShow_chase_without_steps: throw Error("a chase has no steps");
-        case recue_BadShow_paired_twice: throw Error(detail::channel(bad.paired_twice) + " is paired twice");
+        case recue_BadShow_bad_pair: detail::refuse(bad.bad_pair);
         case recue_BadShow_fine_channel: throw Error(detail::channel(bad.fine_channel) + " is a pair's fine channel");
         case recue_BadShow_level_too_high: throw Error(detail::channel(bad.level_too_high) + " is sent above 255");
       }

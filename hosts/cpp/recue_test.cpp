@@ -88,9 +88,22 @@ void a_pair_written_by_hand_is_played_or_refused() {
   EXPECT(refusal() == "channel 2 is sent above 255");
   part.targets.size = 1;
   pair = {0, 3};
-  EXPECT(refusal() == "the show has no channel 3");
+  EXPECT(refusal() == "channel 3 is paired, but isn't in the frame");
   pair = {0, 0};
   EXPECT(refusal() == "channel 0 is paired twice");
+}
+
+void a_bad_pair_is_refused_for_its_channel() {
+  auto refusal = [](const std::vector<recue_ChannelPair> &pairs) {
+    return error_of([&] { recue::Recording({recue::fader, recue::fader, recue::fader, recue::selector}, pairs); });
+  };
+
+  EXPECT(refusal({{0, 4}}) == "channel 4 is paired, but isn't in the frame");
+  EXPECT(refusal({{-1, 0}}) == "channel -1 is paired, but isn't in the frame");
+  EXPECT(refusal({{2, 3}}) == "channel 3 is a selector, and can't be paired");
+  EXPECT(refusal({{1, 1}}) == "channel 1 is paired twice");
+  EXPECT(refusal({{0, 1}, {2, 1}}) == "channel 1 is paired twice");
+  EXPECT(refusal({{2, 0}}) == "");
 }
 
 void a_recording_outlives_its_errors() {
@@ -117,5 +130,6 @@ int main() {
   a_recovered_cue_can_be_edited_and_replayed();
   a_show_written_by_hand_is_played_or_refused();
   a_pair_written_by_hand_is_played_or_refused();
+  a_bad_pair_is_refused_for_its_channel();
   a_recording_outlives_its_errors();
 }
