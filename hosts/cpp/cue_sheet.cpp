@@ -1,9 +1,10 @@
 // Reads a capture from standard input, and prints its cue sheet.
 //
-//     cue_sheet [SELECTOR_CHANNEL...] < capture.txt
+//     cue_sheet [SELECTOR | COARSE+FINE]... < capture.txt
 //
 // Each line is a frame: a time in milliseconds, and then each channel's level from 0 to 255.
-// Channels are numbered from 1 here, as they are on a console.
+// Channels are numbered from 1 here, as they are on a console. `4` marks channel 4 as a selector,
+// and `5+6` marks channels 5 and 6 as the coarse and fine bytes of a pair.
 #include <charconv>
 #include <iomanip>
 #include <iostream>
@@ -26,9 +27,26 @@ int64_t parse_number(const std::string &word, int64_t low, int64_t high) {
   return number;
 }
 
+void begin_recording(std::optional<recue::Recording> &recording, size_t count, const std::vector<std::string> &marks) {
+  auto channel = [count](const std::string &word) { return parse_number(word, 1, count) - 1; };
+  std::vector<recue_ChannelKind> kinds(count, recue::fader);
+  std::vector<recue_ChannelPair> pairs;
+  for (auto &mark : marks) {
+    size_t plus = mark.find('+');
+    if (plus == std::string::npos) kinds[channel(mark)] = recue::selector;
+    else pairs.push_back({channel(mark.substr(0, plus)), channel(mark.substr(plus + 1))});
+  }
+
+  try {
+    recording.emplace(kinds, pairs);
+  } catch (const recue::BadPair &bad) {
+    throw recue::BadPair(bad.channel + 1, bad.reason);
+  }
+}
+
 // The first frame says how many channels there are, so this begins the recording too.
 void push_line(std::optional<recue::Recording> &recording, const std::string &line,
-               const std::vector<std::string> &selectors) {
+               const std::vector<std::string> &marks) {
   std::istringstream words(line);
   std::string word;
   if (!(words >> word)) return;
@@ -37,11 +55,7 @@ void push_line(std::optional<recue::Recording> &recording, const std::string &li
   std::vector<uint8_t> levels;
   while (words >> word) levels.push_back(uint8_t(parse_number(word, 0, 255)));
 
-  if (!recording) {
-    std::vector<recue_ChannelKind> kinds(levels.size(), recue::fader);
-    for (auto &channel : selectors) kinds[parse_number(channel, 1, levels.size()) - 1] = recue::selector;
-    recording.emplace(kinds);
-  }
+  if (!recording) begin_recording(recording, levels.size(), marks);
   recording->push(time, levels);
 }
 
@@ -51,7 +65,15 @@ std::string seconds(int64_t millis) {
   return text.str();
 }
 
-void print_parts(const recue_PartList &parts, const char *indent) {
+// Returns what the sheet calls each channel. A pair's coarse channel goes by both of its numbers.
+std::vector<std::string> channel_names(const recue_Show &show) {
+  std::vector<std::string> names;
+  for (size_t channel = 0; channel < show.opening.size; channel++) names.push_back(std::to_string(channel + 1));
+  for (auto &pair : items(show.pairs)) names[pair.coarse] += "+" + names[pair.fine];
+  return names;
+}
+
+void print_parts(const recue_PartList &parts, const std::vector<std::string> &channels, const char *indent) {
   for (auto &part : items(parts)) {
     std::cout << indent;
     if (part.delay > 0) std::cout << "delay " << seconds(part.delay) << ", ";
@@ -59,7 +81,7 @@ void print_parts(const recue_PartList &parts, const char *indent) {
     else if (part.rise == part.fall) std::cout << "fade " << seconds(part.rise) << ":";
     else std::cout << "up " << seconds(part.rise) << ", down " << seconds(part.fall) << ":";
 
-    for (auto &target : items(part.targets)) std::cout << " " << target.channel + 1 << "@" << int(target.level);
+    for (auto &target : items(part.targets)) std::cout << " " << channels[target.channel] << "@" << target.level;
     std::cout << "\n";
   }
 }
@@ -74,10 +96,11 @@ void print_show(const recue_Show &show) {
   for (uint8_t level : items(show.opening)) std::cout << " " << int(level);
   std::cout << "\n";
 
+  std::vector<std::string> channels = channel_names(show);
   int number = 0;
   for (auto &cue : items(show.cues)) {
     std::cout << "Cue " << ++number << " at " << seconds(cue.time) << "\n";
-    print_parts(cue.parts, "  ");
+    print_parts(cue.parts, channels, "  ");
   }
 
   number = 0;
@@ -85,13 +108,13 @@ void print_show(const recue_Show &show) {
     std::cout << "Chase " << ++number << " at " << seconds(chase.beats.data[0]) << ", for " << chase.beats.size << " steps\n";
     for (auto &step : items(chase.steps)) {
       std::cout << "  Step of " << seconds(step.wait) << "\n";
-      print_parts(step.parts, "    ");
+      print_parts(step.parts, channels, "    ");
     }
   }
 
   for (auto &each : items(show.interruptions)) {
     std::cout << "At " << seconds(each.time) << ", " << name(each.by) << " interrupts " << name(each.interrupted) << " on:";
-    for (int64_t channel : items(each.channels)) std::cout << " " << channel + 1;
+    for (int64_t channel : items(each.channels)) std::cout << " " << channels[channel];
     std::cout << "\n";
   }
 }
@@ -100,14 +123,14 @@ void print_show(const recue_Show &show) {
 
 int main(int argc, char **argv) {
   std::ios::sync_with_stdio(false);
-  std::vector<std::string> selectors(argv + 1, argv + argc);
+  std::vector<std::string> marks(argv + 1, argv + argc);
   std::optional<recue::Recording> recording;
   std::string place;
   try {
     size_t line_number = 0;
     for (std::string line; std::getline(std::cin, line);) {
       place = "line " + std::to_string(++line_number) + ": ";
-      push_line(recording, line, selectors);
+      push_line(recording, line, marks);
     }
 
     place.clear();
