@@ -98,6 +98,8 @@ fn frames_within(times: [Millis], since: Int, until: Int) -> (Int, Int) {
 
 pub fn Lane.opening(self) -> u16 { @plateaus[0].level }
 
+pub fn Lane.is_pair(self) -> Bool { @level_size > 1 }
+
 pub fn Lane.full(self) -> u16 { u16(256 * @level_size - 1) }
 
 // Returns full or out, whichever `fade` is heading for.

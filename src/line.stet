@@ -19,12 +19,16 @@ const sliver_reach = 70
 // A fade that crosses this many levels shows its line clearly. A few steps suit many lines.
 pub const clear_height = 10
 
+// If a pair moves by more values than this in a millisecond, its frames show its time to a fraction
+// of one. A round time then has to suit them nearly as well as any other.
+const sharp_speed = 10
+
 // A time, and a share of the fade from 0 to 1.
 type Gate { time: F64, progress: F64 }
 
 // The fade has to pass each of `passed` by its time, and each of `ahead` after its time. Times are
 // counted from `origin`.
-type Gates { origin: Int, passed: List<Gate>, ahead: List<Gate> }
+type Gates { origin: Int, height: Int, passed: List<Gate>, ahead: List<Gate> }
 
 // Returns the round times near `duration`, roundest first. Designers choose times like these, so
 // the first that suits the frames is the likeliest.
@@ -84,7 +88,7 @@ pub fn Starts.overlaps(self, other: Starts) -> Bool {
 // Returns the starts from which `fade` would give exactly the levels of its frames before `until`.
 pub fn exact_starts(lane: Lane, fade: Fade, until: Int) -> Starts? {
   (direction, height) = (if fade.is_rising() { 1 } else { -1 }, fade.height())
-  var gates = Gates { origin: fade.start, passed: [], ahead: [] }
+  var gates = Gates { origin: fade.start, height, passed: [], ahead: [] }
   for plateau in lane.plateaus[lane.plateaus.partition_point(each => each.last < fade.start)..] {
     if plateau.first >= until { break }
 
@@ -93,7 +97,7 @@ pub fn exact_starts(lane: Lane, fade: Fade, until: Int) -> Starts? {
     fewest = if plateau.first > fade.start { steps } else { 0 }
     most = if plateau.last < until { steps } else { height }
     if fewest > height { return none }
-    gates.add(plateau.first, plateau.last, fewest, most, height)
+    gates.add(plateau.first, plateau.last, fewest, most)
   }
 
   if gates.passed.is_empty() or gates.ahead.is_empty() { return none }
@@ -130,12 +134,12 @@ fn gates_between(plateaus: [Plateau], from: u16, to: u16) -> Gates? {
   (direction, height) = ((Int(to) - Int(from)).sign(), (Int(to) - Int(from)).abs())
   if plateaus.size < 3 or height == 0 { return none }
 
-  var gates = Gates { origin: plateaus[0].last, passed: [], ahead: [] }
+  var gates = Gates { origin: plateaus[0].last, height, passed: [], ahead: [] }
   for at, plateau in plateaus {
     steps = (Int(plateau.level) - Int(from)) * direction
     fewest = if at == 0 { 0 } else { steps }
     most = if at == plateaus.size - 1 { height } else { steps }
-    gates.add(plateau.first, plateau.last, fewest, most, height)
+    gates.add(plateau.first, plateau.last, fewest, most)
   }
 
   if gates.passed.is_empty() or gates.ahead.is_empty() { none } else { gates }
@@ -146,13 +150,13 @@ fn find_gates(plateaus: [Plateau], from: u16, tolerance: Int) -> Gates {
   direction = (Int(goal.level) - Int(from)).sign()
   height = (Int(goal.level) - Int(from)).abs()
 
-  var gates = Gates { origin: plateaus[0].last, passed: [], ahead: [] }
-  gates.add(goal.first, goal.first, height, height, height)
+  var gates = Gates { origin: plateaus[0].last, height, passed: [], ahead: [] }
+  gates.add(goal.first, goal.first, height, height)
   for plateau in plateaus[..plateaus.size - 1] {
     steps = (Int(plateau.level) - Int(from)) * direction
-    gates.add(plateau.first, plateau.last, steps - tolerance, steps + tolerance, height)
+    gates.add(plateau.first, plateau.last, steps - tolerance, steps + tolerance)
     if plateau.steady_from <= plateau.steady_to {
-      gates.add(plateau.steady_from, plateau.steady_to, steps, steps, height)
+      gates.add(plateau.steady_from, plateau.steady_to, steps, steps)
     }
   }
 
@@ -161,13 +165,13 @@ fn find_gates(plateaus: [Plateau], from: u16, tolerance: Int) -> Gates {
 
 // Says that from `first` to `last`, the fade has made from `fewest` to `most` of its steps. Levels
 // are rounded, so a step shows once the fade is halfway through it.
-fn Gates.add(edit self, first: Int, last: Int, fewest: Int, most: Int, height: Int) {
+fn Gates.add(edit self, first: Int, last: Int, fewest: Int, most: Int) {
   if fewest > 0 {
-    @passed.push(Gate { time: F64(first - @origin), progress: (F64(fewest) - 0.5) / F64(height) })
+    @passed.push(Gate { time: F64(first - @origin), progress: (F64(fewest) - 0.5) / F64(@height) })
   }
 
-  if most < height {
-    @ahead.push(Gate { time: F64(last - @origin), progress: (F64(most) + 0.5) / F64(height) })
+  if most < @height {
+    @ahead.push(Gate { time: F64(last - @origin), progress: (F64(most) + 0.5) / F64(@height) })
   }
 }
 
@@ -275,7 +279,11 @@ fn Gates.last_with_room(self, best: Int, limit: Int) -> Int {
 
 // Returns the round durations that suit the frames about as well as `best`.
 fn Gates.round_durations(self, best: Int) -> List<Millis> {
-  @nearly_as_good(round_times(best), best)
+  durations = @nearly_as_good(round_times(best), best)
+  if @height <= max(255, sharp_speed * best) { return durations }
+
+  nearest = @nearest_durations(best).first() else return durations
+  durations.filter(duration => @miss(duration) <= 2.0 * @miss(nearest) + float_error)
 }
 
 // `best` may leave no room for a start that's a whole millisecond, so this returns it with the

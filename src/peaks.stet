@@ -52,7 +52,8 @@ pub fn try_peak_before_snap(edit lane: Lane, at: Size, gap: Int) {
   peak = lane.plateaus.partition_point(plateau => plateau.first < snap.start) - 1
   into = fit_between(lane.plateaus[begin..=peak], fade.from, lane.limit(fade)) else return
   (nearest, shown) = (lane.plateaus[peak], lane.next_change(snap.start) else snap.start)
-  if into.arrival() > shown or (Int(into.level(nearest.last)) - Int(nearest.level)).abs() > 1 {
+  if into.arrival() > shown
+      or (Int(into.level(nearest.last)) - Int(nearest.level)).abs() > lane.level_size {
     return
   }
 
@@ -69,8 +70,14 @@ fn fit_peak(lane: Lane, at: Size, gap: Int) -> (Fade, Fade)? {
 
   (fade, next) = (lane.fades[at], lane.fades[at + 1])
   begin = lane.plateaus.partition_point(plateau => plateau.first <= fade.start) - 1
-  peak = try find_level(lane.plateaus, begin + 1, fade.to)
-  goal = try find_level(lane.plateaus, peak + 1, next.to)
+
+  // No frame shows the target of a pair's fade that already goes to a peak.
+  until = lane.fades.get(at + 2)?.end() else Int.max_value()
+  shown = lane.plateaus[..lane.plateaus.partition_point(plateau => plateau.first <= until)]
+  peak = try find_level(shown, begin + 1, fade.to)
+  last_frame = shown.partition_point(plateau => plateau.first <= next.end()) - 1
+  goal = find_level(shown, peak + 1, next.to)
+    else if lane.is_pair() and last_frame > peak { last_frame } else { return none }
   into = try fit_between(lane.plateaus[begin..=peak], fade.from, lane.limit(fade))
 
   // One frame doesn't fix the time of the fade out, so then the nearest is tried as its second.
@@ -80,7 +87,7 @@ fn fit_peak(lane: Lane, at: Size, gap: Int) -> (Fade, Fade)? {
 
     // A frame that's on neither line shows that the channel rested short of the limit.
     is_explained = [nearest.first, nearest.last].all(time => {
-      (Int(level_at(fade.from, [into, out], time)) - Int(nearest.level)).abs() <= 1
+      (Int(level_at(fade.from, [into, out], time)) - Int(nearest.level)).abs() <= lane.level_size
     })
 
     if is_explained { return (into, out) }

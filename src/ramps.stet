@@ -5,7 +5,8 @@
 
 import ./fade { Fade }
 import ./lane { Lane, Plateau }
-import ./line { clear_height, fit_line, is_straight }
+import ./line { clear_height, fit_between, fit_line, is_straight }
+import ./show { Millis }
 
 // How many plateaus past a corner a cut may fall, if the corner is a gentle one.
 const corner_reach = 10
@@ -48,6 +49,11 @@ pub fn fit_ramps(lane: Lane, holds: Set<Int>) -> List<Fade> {
 
         furthest = max(furthest, end)
         while ends.last() is some(next) and next <= max(begin, end) { ends.pop() }
+      } else if end == leg_end
+          and pieces.size == first_of_leg
+          and try_from_peak(lane, edit pieces, begin, end) {
+        begin = end
+        break
       } else {
         ends.push(begin + find_cut(lane.plateaus[begin..=end]))
       }
@@ -130,6 +136,30 @@ fn fit_piece(lane: Lane, before: [Piece], begin: Size, end: Size) -> Piece? {
 
   if ends_in_snap(lane.plateaus, before, begin, end) { return none }
   Piece { begin, fade: try fit_line(lane, lane.plateaus[begin..=end], from, earliest) }
+}
+
+// A pair's steep fade may turn back from full or out between two frames. From the nearest level
+// that a frame shows, no whole number of milliseconds need suit it. This sends the last piece on to
+// its limit and adds one from there, if the two replay their plateaus.
+fn try_from_peak(lane: Lane, edit pieces: List<Piece>, begin: Size, end: Size) -> Bool {
+  last = pieces.last() else return false
+  (limit, goal) = (lane.limit(last.fade), lane.plateaus[end])
+  if not lane.is_pair() or last.fade.duration == 0 or last.fade.to == limit { return false }
+
+  whole = fit_between(lane.plateaus[last.begin..=begin], last.fade.from, limit) else return false
+  out = fit_between(lane.plateaus[begin..=end], limit, goal.level) else return false
+  duration = Millis.of(min(whole.end(), out.start) - last.fade.start) else return false
+  into = Fade { ..last.fade, duration, to: limit }
+  replays = duration > 0
+    and lane.accepts(into, into.start, out.start - 1)
+    and lane.accepts(out, out.start, goal.first)
+    and out.level(goal.first) == goal.level
+  if replays {
+    pieces[pieces.size - 1].fade = into
+    pieces.push(Piece { begin, fade: out })
+  }
+
+  replays
 }
 
 // Returns whether these plateaus are the last few steps of a running fade, and then a jump between

@@ -250,6 +250,56 @@ pub fn recoveries(
   [recovered(frames, selectors, chosen, pairs), recovered(sent, selectors, chosen, pairs)]
 }
 
+// Returns the show with a pair in place of each of `channels`, at 257 values to a level so that
+// full stays full. Their fine channels are added to the end of the frame.
+pub fn widened(take show: Show, channels: [Size]) -> Show {
+  for channel in channels {
+    show.pairs.push(ChannelPair { coarse: channel, fine: show.opening.size })
+    show.opening.push(show.opening[channel])
+  }
+
+  rescaled(show, value => 257 * value)
+}
+
+// Undoes `widened`. A value that's between two levels is left as it is, so it won't pass for
+// either.
+pub fn narrowed(show: Show) -> Show {
+  levels = rescaled(show, value => if value % 257 == 0 { value / 257 } else { value })
+  Show { ..levels, opening: show.opening[..show.opening.size - show.pairs.size], pairs: [] }
+}
+
+fn rescaled(take show: Show, scale: fn(u16) -> u16) -> Show {
+  coarse = show.pairs.map(pair => pair.coarse)
+  for edit each in show.cues { rescale(edit each.parts, coarse, scale) }
+  for edit chase in show.chases {
+    for edit step in chase.steps { rescale(edit step.parts, coarse, scale) }
+  }
+
+  show
+}
+
+fn rescale(edit parts: [Part], channels: [Int], scale: fn(u16) -> u16) {
+  for edit each in parts {
+    for edit target in each.targets {
+      if channels.has(target.channel) { target.level = scale(target.level) }
+    }
+  }
+}
+
+// Captures a show of faders and selectors, and returns its `recoveries`. It then does so again with
+// pairs in place of some or all of the faders.
+pub fn recoveries_of(played: Show, length: Int, rig: Rig, selectors: [Size] = []) -> List<Show> {
+  var rng = random.new(length * rig.gap)
+  share = [0.5, 1.0][rng.below(2)]
+  channels = List
+    .filled_by(played.opening.size, channel => Size(channel))
+    .filter(channel => not selectors.has(channel) and rng.chance(share))
+
+  wide = widened(played, channels)
+  recoveries(capture(played, length, rig), selectors)
+    + recoveries(capture(wide, length, rig), selectors, usual, wide.pairs).map(narrowed)
+}
+
 // Expects the same parts, levels and fade times, and each start to be within `slack` ms.
 pub fn expect_cues(found: [Cue], wanted: [Cue], slack: Int) {
   expect found.map(each => without_delays(each.parts))

@@ -53,3 +53,22 @@ test "a chase of positions is one chase, with its exact targets" {
   played = moving_light([10_000, 0, 45_000, 0], [(0, 1), (2, 3)], [])
   expect_as_written(Show { ..played, chases: [chase] }, 34_000)
 }
+
+test "a pair's chase goes from full to out, though it turns between frames" {
+  (fades, wait, gap, first, beats): (List<Int>, Int, Int, Int, Int) = each(
+    // No whole number of milliseconds suits the steep fade, from the nearest value that shows.
+    ([46, 245], 250, 23, 1003, 7),
+    ([48, 209, 201, 48], 217, 24, 1015, 12),
+    // A round time is a millisecond or two out, and that's hundreds of values.
+    ([0, 207], 208, 26, 1018, 6),
+    ([224, 206, 0, 182], 231, 33, 1020, 12),
+    ([183, 191], 201, 33, 1001, 12),
+  )
+  steps = List.filled_by(fades.size, at => {
+    Step { wait, parts: aim(0, fades[at], [(0, u16(at % 2 * 65_535))]).parts }
+  })
+
+  chase = Chase { steps, beats: List.filled_by(beats, at => first + at * wait) }
+  played = Show { ..moving_light([65_535, 0], [(0, 1)], []), chases: [chase] }
+  for found in recover_until(played, 5000, gap) { expect_same_show(found, played, gap) }
+}

@@ -1,9 +1,10 @@
 // A chase of any pattern that was captured with true times has to come back as it was written, even
-// if the console is quiet between its steps.
+// if the console is quiet between its steps, and whether its channels are faders or pairs.
 
 import random
 import ./console {
-  Frame, Quiet, Rig, between, capture, cue, expect_same_show, go, part, recovered, recoveries, rigs,
+  Frame, Quiet, Rig, between, capture, cue, expect_same_show, go, part, recovered, recoveries_of,
+  rigs,
 }
 import /src/show { Chase, Millis, Show, Step }
 
@@ -56,12 +57,18 @@ fn Written.show(self) -> Show {
 }
 
 // Captures until 2 s after the last beat, or until its step is over if that's later.
-fn Written.frames(self, played: Show) -> List<Frame> {
+fn Written.length(self, played: Show) -> Int {
   last_beat = played.chases.flat_map(chase => chase.beats).max() else panic("a chase is played")
-  capture(played, last_beat + max(2001, @wait(@beats - 1) + 500), Rig { gap: @gap })
+  last_beat + max(2001, @wait(@beats - 1) + 500)
 }
 
-fn Written.recover(self, played: Show) -> List<Show> { recoveries(@frames(played)) }
+fn Written.frames(self, played: Show) -> List<Frame> {
+  capture(played, @length(played), Rig { gap: @gap })
+}
+
+fn Written.recover(self, played: Show) -> List<Show> {
+  recoveries_of(played, @length(played), Rig { gap: @gap })
+}
 
 fn Written.expect_one_chase(self) {
   for found in @recover(@show()) {
@@ -346,7 +353,7 @@ test "any chase is one chase, whatever cue comes after it" (seed: u32) {
       cues: [go(time + 4 * drawn.gap * rng.below(2), drawn.fades[0], targets)],
     }
 
-    var shows = recoveries(capture(played, time + 2000, Rig { gap: drawn.gap }))
+    var shows = recoveries_of(played, time + 2000, Rig { gap: drawn.gap })
     for edit found in shows {
       expect found.chases.size == 1
 

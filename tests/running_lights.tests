@@ -1,8 +1,8 @@
 // A running light that was captured with true times has to come back as it was written, even if
-// the console is quiet between its steps.
+// the console is quiet between its steps, and whether its channels are faders or pairs.
 
 import random
-import ./console { Rig, between, capture, cue, expect_same_show, go, part, recoveries }
+import ./console { Rig, between, cue, expect_same_show, go, part, recoveries_of }
 import /src/show { Chase, Part, Show, Step, Target }
 
 // A running light, and the time between the frames that capture it.
@@ -65,7 +65,7 @@ fn Light.show(self) -> Show {
 // Captures until a second after the last step is over, and any cue too.
 fn Light.recover(self, played: Show, selectors: [Size] = []) -> List<Show> {
   ends = played.cues.map(cue => cue.time + cue.parts[0].rise) + [@time_of(@beats)]
-  recoveries(capture(played, (ends.max() else 0) + 1001, Rig { gap: @gap }), selectors)
+  recoveries_of(played, (ends.max() else 0) + 1001, Rig { gap: @gap }, selectors)
 }
 
 fn Light.expect_alike(self, found: Show, played: Show) { expect_same_show(found, played, @gap) }
@@ -265,7 +265,7 @@ fn Light.beside(self, other: Light) -> Show {
 fn Light.expect_two_chases(self, other: Light) {
   played = @beside(other)
   length = max(@time_of(@beats), other.time_of(other.beats)) + 1000
-  var shows = recoveries(capture(played, length, Rig { gap: @gap }))
+  var shows = recoveries_of(played, length, Rig { gap: @gap })
   for edit found in shows {
     found.chases.sort_by(chase => chase.steps[0].parts[0].targets[0].channel)
     @expect_alike(found, played)
