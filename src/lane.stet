@@ -9,6 +9,10 @@ import ./recording { ChannelKind }
 import ./settings { Settings }
 import ./show { Millis }
 
+// The smallest move of a pair that has to keep its time, in values. For a fader it's as many
+// levels.
+pub const least_trim = 20
+
 // A run of frames with one level, by the times of the first and the last, which a quiet console may
 // not have sent. From `steady_from` to `steady_to` the level is steady, so it has to be replayed
 // exactly. That range is often empty.
@@ -17,9 +21,13 @@ pub data Plateau {
   first: Int,
   last: Int,
   has_inner_frames: Bool,
+  // The height of the smallest straight move between a pair's rests that includes it, if any does.
+  move_height: u16 = 65_535,
   steady_from: Int,
   steady_to: Int,
 }
+
+pub fn Plateau.is_steady(self) -> Bool { @steady_from <= @steady_to }
 
 pub data Lane {
   kind: ChannelKind,
@@ -110,6 +118,13 @@ pub fn Lane.limit(self, fade: Fade) -> u16 {
 // Returns the tolerance in the lane's own values.
 pub fn Lane.leeway(self) -> Int { @tolerance * @level_size }
 
+// Returns how far `fade` may be from a plateau that isn't steady. A trim is held to the same share
+// of its height as the smallest move of a fader that has to keep its time.
+pub fn Lane.leeway_at(self, plateau: Plateau, fade: Fade) -> Int {
+  if not @is_pair() { return @tolerance }
+  @tolerance * (max(fade.height(), plateau.move_height) / least_trim).clamp(1, @level_size)
+}
+
 // Returns a snap for each change of level.
 pub fn Lane.snaps(self) -> List<Fade> { List.filled_by(@plateaus.size - 1, at => @snap_to(at + 1)) }
 
@@ -139,7 +154,7 @@ pub fn Lane.accepts(self, fade: Fade, since: Int, until: Int) -> Bool {
     }
 
     (steady_from, steady_to) = (max(plateau.steady_from, since), min(plateau.steady_to, until))
-    if not stays_near(fade, first, last, plateau.level, @leeway()) { return false }
+    if not stays_near(fade, first, last, plateau.level, @leeway_at(plateau, fade)) { return false }
     if not stays_near(fade, steady_from, steady_to, plateau.level, 0) { return false }
   }
 
@@ -199,7 +214,7 @@ pub fn Lane.try_as_two_snaps(edit self, at: Size) {
   fade = @fades[at]
   next = @plateaus.partition_point(plateau => plateau.first <= fade.start + fade.duration / 2) - 1
   steps = @plateaus.slice(next, next + 2) else return
-  if steps[0].steady_from > steps[0].steady_to { return }
+  if not steps[0].is_steady() { return }
 
   plans = steps.map(step => Plan { start: step.first, duration: 0, to: step.level })
   @fades.insert(at, fade)

@@ -23,6 +23,10 @@ pub const clear_height = 10
 // of one. A round time then has to suit them nearly as well as any other.
 const sharp_speed = 10
 
+// How many milliseconds a pair's frames may be off a straight line. A fader's rounding hides most
+// of the error in their stamps, but a pair shows all of it.
+const pair_slack = 4.0
+
 // A time, and a share of the fade from 0 to 1.
 type Gate { time: F64, progress: F64 }
 
@@ -68,13 +72,13 @@ pub fn fit_between(plateaus: [Plateau], from: u16, to: u16) -> Fade? {
 }
 
 // Returns whether some fade from the first plateau to the last would give exactly their levels, or
-// miss them by less than a millisecond.
-pub fn is_straight(plateaus: [Plateau]) -> Bool {
+// miss them by less than a millisecond, or `pair_slack`.
+pub fn is_straight(lane: Lane, plateaus: [Plateau]) -> Bool {
   if plateaus.size < 3 { return true }
 
   goal = plateaus[plateaus.size - 1]
   gates = gates_between(plateaus, plateaus[0].level, goal.level) else return false
-  gates.room(gates.best_duration(goal)) > -1.0
+  gates.room(gates.best_duration(goal)) > if lane.is_pair() { -pair_slack } else { -1.0 }
 }
 
 // A fade has to start after one time, and no later than another.
@@ -155,7 +159,7 @@ fn find_gates(plateaus: [Plateau], from: u16, tolerance: Int) -> Gates {
   for plateau in plateaus[..plateaus.size - 1] {
     steps = (Int(plateau.level) - Int(from)) * direction
     gates.add(plateau.first, plateau.last, steps - tolerance, steps + tolerance)
-    if plateau.steady_from <= plateau.steady_to {
+    if plateau.is_steady() {
       gates.add(plateau.steady_from, plateau.steady_to, steps, steps)
     }
   }

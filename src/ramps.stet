@@ -17,9 +17,9 @@ const level_count = 256
 // A fade, and the plateau that it leaves. If its two levels are the same, no fade is needed there.
 type Piece { begin: Size, fade: Fade }
 
-// Each of the plateaus `holds` is reached by a snap, however small.
-pub fn fit_ramps(lane: Lane, holds: Set<Int>) -> List<Fade> {
-  var leg_ends = find_legs(lane).map(end => Int(end))
+// Each of the plateaus `holds` is reached by a snap, however small. No fade passes one of `rests`.
+pub fn fit_ramps(lane: Lane, holds: Set<Int>, rests: [Int]) -> List<Fade> {
+  var leg_ends = find_legs(lane).map(end => Int(end)) + rests
   for hold in holds { leg_ends.extend([hold - 1, hold]) }
 
   var pieces = List<Piece>(), begin = 0, furthest = 0
@@ -55,7 +55,7 @@ pub fn fit_ramps(lane: Lane, holds: Set<Int>) -> List<Fade> {
         begin = end
         break
       } else {
-        ends.push(begin + find_cut(lane.plateaus[begin..=end]))
+        ends.push(begin + find_cut(lane, lane.plateaus[begin..=end]))
       }
     }
   }
@@ -68,7 +68,7 @@ fn find_legs(lane: Lane) -> List<Size> {
   var ends = List<Size>(), begin = 0
   for turn in find_turns(lane.plateaus, lane.leeway()) {
     for at in begin + 1..turn {
-      if is_rest(lane.plateaus[begin..=turn], at - begin) { ends.push(at) }
+      if is_rest(lane, lane.plateaus[begin..=turn], at - begin) { ends.push(at) }
     }
 
     ends.push(turn)
@@ -80,7 +80,7 @@ fn find_legs(lane: Lane) -> List<Size> {
 
 // Returns whether one straight fade ends at this inner plateau, and another sets out after a pause.
 // If they have about the same speed, the tolerance would let one line pass through both.
-fn is_rest(plateaus: [Plateau], at: Size) -> Bool {
+fn is_rest(lane: Lane, plateaus: [Plateau], at: Size) -> Bool {
   (first, last) = (max(at - corner_reach, 0), min(at + corner_reach, plateaus.size - 1))
   rest = plateaus[at]
 
@@ -89,9 +89,9 @@ fn is_rest(plateaus: [Plateau], at: Size) -> Bool {
     not first < side < last or 4 * (rest.last - rest.first) > 5 * length(plateaus, side)
   })
     and [first, last].all(far => distance(plateaus[far], rest) >= clear_height)
-    and is_straight(plateaus[first..=at])
-    and is_straight(plateaus[at..=last])
-    and not is_straight(plateaus[first..=last])
+    and is_straight(lane, plateaus[first..=at])
+    and is_straight(lane, plateaus[at..=last])
+    and not is_straight(lane, plateaus[first..=last])
 }
 
 // Returns the plateaus where the channel turns around, and its last. A wobble within the tolerance
@@ -187,7 +187,7 @@ fn end_at_corner(lane: Lane, edit pieces: List<Piece>, end: Size, leg_end: Size)
   if fade.duration == 0 or fade.height() < clear_height { return end }
   if not changes_speed(fade, lane.plateaus[end..=leg_end]) { return end }
 
-  corner = begin + (find_corner(lane.plateaus[begin..=leg_end], end - begin) else return end)
+  corner = begin + (find_corner(lane, lane.plateaus[begin..=leg_end], end - begin) else return end)
   if corner != end {
     pieces[kept] = fit_piece(lane, pieces[..kept], begin, corner) else return end
   }
@@ -204,13 +204,13 @@ fn changes_speed(fade: Fade, onward: [Plateau]) -> Bool {
 
 // Returns the inner plateau near `cut` at which one straight line gives way to another. A curve has
 // none.
-fn find_corner(plateaus: [Plateau], cut: Int) -> Size? {
-  var corner = if is_straight(plateaus[..=cut]) { cut } else { max(cut - corner_reach, 1) }
-  if corner < cut and not is_straight(plateaus[..=corner]) { return none }
-  while corner + 2 < plateaus.size and is_straight(plateaus[..=corner + 1]) { corner += 1 }
+fn find_corner(lane: Lane, plateaus: [Plateau], cut: Int) -> Size? {
+  var corner = if is_straight(lane, plateaus[..=cut]) { cut } else { max(cut - corner_reach, 1) }
+  if corner < cut and not is_straight(lane, plateaus[..=corner]) { return none }
+  while corner + 2 < plateaus.size and is_straight(lane, plateaus[..=corner + 1]) { corner += 1 }
 
   is_clear = distance(plateaus[0], plateaus[corner]) >= clear_height
-    and is_straight(plateaus[corner + 1..].first_items(2 * corner_reach))
+    and is_straight(lane, plateaus[corner + 1..].first_items(2 * corner_reach))
   if is_clear { corner } else { none }
 }
 
@@ -226,7 +226,7 @@ fn join_last_pieces(lane: Lane, edit pieces: List<Piece>, first_of_leg: Size, en
 
 // Returns the inner plateau to cut at. That's the longest hold, if there is one, so that a level
 // that was only held briefly still becomes a target. Otherwise it's the sharpest corner.
-fn find_cut(plateaus: [Plateau]) -> Size {
+fn find_cut(lane: Lane, plateaus: [Plateau]) -> Size {
   require plateaus.size >= 3
 
   // Cutting a long noisy leg near its ends, a little at a time, would take quadratic time.
@@ -234,11 +234,21 @@ fn find_cut(plateaus: [Plateau]) -> Size {
   inner = List.filled_by(plateaus.size - 2 * margin, at => margin + at)
 
   holds = inner.filter(at => is_hold(plateaus, at))
-  cut = holds.max_by(at => length(plateaus, at)) else inner.max_by(at => bend(plateaus, at))
+  cut = holds.max_by(at => length(plateaus, at))
+    else (if margin > 1 and lane.is_pair() { sharp_corner(lane, plateaus) } else { none })
+    else inner.max_by(at => bend(plateaus, at))
   cut else panic("there's an inner plateau")
 }
 
-fn length(plateaus: [Plateau], at: Size) -> Int { plateaus[at + 1].first - plateaus[at].first }
+// A pair's leg may be long without any noise, and have a corner near one end. This returns the
+// sharpest, if it's a level further off the line than a wobble could be.
+fn sharp_corner(lane: Lane, plateaus: [Plateau]) -> Int? {
+  at = try List.filled_by(plateaus.size - 2, at => at + 1).max_by(at => bend(plateaus, at))
+  span = plateaus[plateaus.size - 1].first - plateaus[0].last
+  if bend(plateaus, at) > i128(lane.leeway() + lane.level_size) * span { at } else { none }
+}
+
+pub fn length(plateaus: [Plateau], at: Size) -> Int { plateaus[at + 1].first - plateaus[at].first }
 
 // One step of a fade can have twice as many frames as the next, but no more.
 fn is_hold(plateaus: [Plateau], at: Size) -> Bool {
@@ -247,7 +257,7 @@ fn is_hold(plateaus: [Plateau], at: Size) -> Bool {
   })
 }
 
-// Measures how far a plateau is from a straight line between the outer two.
+// Measures how far a plateau is from a straight line between the outer two, times their span.
 fn bend(plateaus: [Plateau], at: Size) -> i128 {
   (first, plateau, goal) = (plateaus[0], plateaus[at], plateaus[plateaus.size - 1])
   height = i128(goal.level) - i128(first.level)

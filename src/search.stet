@@ -9,6 +9,7 @@ import ./lane { Lane }
 import ./pace { Pace, find_pace }
 import ./ramps { fit_ramps }
 import ./recording { Recording }
+import ./rests { mark_moves }
 import ./settings { Settings }
 import ./show { Millis, Part, Show, Source }
 import ./takeovers { align_takeovers }
@@ -27,10 +28,11 @@ pub fn find_show(recording: Recording, settings: Settings) -> Show {
 
     levels = recording.levels(channel)
     var lane = Lane(kind, recording.times, levels, settings, unsent, role.level_size())
+    rests = if lane.is_pair() { mark_moves(edit lane) } else { [] }
     lane.fades = if lane.kind == :selector {
       lane.snaps()
     } else {
-      fit_ramps(lane, looped_holds(lane, gap))
+      fit_ramps(lane, looped_holds(lane, gap), rests)
     }
 
     lane

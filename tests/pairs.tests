@@ -1,6 +1,10 @@
 // A moving light's pan or tilt is one value on two channels, and has to come back as one.
 
-import ./console { Rig, aim, bytes_of, capture, expect_same_show, pairs_of, recoveries }
+import random
+import ./console {
+  Frame, Rig, aim, between, bytes_of, capture, expect_same_show, pairs_of, recovered, recoveries,
+  rigs,
+}
 import /src/show { Chase, Cue, Interruption, Show, Step }
 
 // Returns a show that opens on these values, with 0 for each fine channel.
@@ -71,4 +75,195 @@ test "a pair's chase goes from full to out, though it turns between frames" {
   chase = Chase { steps, beats: List.filled_by(beats, at => first + at * wait) }
   played = Show { ..moving_light([65_535, 0], [(0, 1)], []), chases: [chase] }
   for found in recover_until(played, 5000, gap) { expect_same_show(found, played, gap) }
+}
+
+// Returns a time in tenths of a second, up to 20 s. It leans to short ones.
+fn any_duration(edit rng: random.Rng, least: Int = 100) -> Int {
+  between(edit rng, least, max(least, [500, 3000, 20_000][rng.below(3)])).round_up(100)
+}
+
+// Returns a level that's from `least` to `most` away from `from`, and no higher than `full`.
+fn any_move(edit rng: random.Rng, from: Int, least: Int, most: Int, full: Int) -> Int {
+  loop {
+    to = [0, full, from + between(edit rng, least, most) * [1, -1][rng.below(2)]][min(
+      rng.below(8),
+      2,
+    )]
+    if 0 <= to <= full and least <= (to - from).abs() <= most { return to }
+  }
+}
+
+// Pan is the pair (0, 3) and tilt is (1, 4). Channel 2 is a dimmer.
+const fixture = [(0, 3), (1, 4)]
+const fulls = [65_535, 65_535, 255]
+
+// Expects the same cues on the same channels, each with its start right to within a frame and its
+// time to within two. A snap has no time at all. A target may be out by `slack` if it's
+// interrupted.
+fn expect_moves(found: Show, played: Show, gap: Int, slack: Int = 0) {
+  expect found.cues.size == played.cues.size and found.chases.is_empty()
+  for at, written in played.cues {
+    (wanted, parts) = (written.parts[0], found.cues[at].parts)
+    expect (found.cues[at].time - written.time).abs() <= gap
+    expect parts.sum(each => each.targets.size) == wanted.targets.size
+    for target in wanted.targets {
+      moves = parts.flat_map(each => each.targets.map(move => (each, move)))
+      (part, move) = moves.first_where(each => each.1.channel == target.channel)
+        else panic("a channel left its cue")
+      is_cut = found.interruptions.any(
+        each => each.interrupted == :cue(at) and each.channels.has(target.channel)
+      )
+      expect (Int(move.level) - Int(target.level)).abs() <= if is_cut { slack } else { 0 }
+      expect (found.cues[at].time + part.delay - written.time).abs() <= gap
+      for duration in [part.rise, part.fall] {
+        expect (duration - wanted.rise).abs() <= if wanted.rise == 0 { 0 } else { 2 * gap }
+      }
+    }
+  }
+}
+
+// Returns any cues between which each channel rests, and when they're over. A pair moves by `least`
+// values or more.
+fn any_cues(edit rng: random.Rng, gap: Int, least: Int) -> (Show, Int) {
+  var values = fulls.map(full => rng.below(full + 1)).list()
+  var played = moving_light(values + [0, 0], fixture, [])
+  var time = 1000 + rng.below(gap), step_before = 0
+  for _ in 0..between(edit rng, 1, 4) {
+    duration = if rng.chance(0.15) { 0 } else { any_duration(edit rng) }
+    var targets = List<(Size, u16)>(), step = 0
+    for channel, full in fulls {
+      if channel > 0 and rng.chance(0.5) { continue }
+
+      most = if channel == 2 { 255 } else { [2 * least, 30 * least, full][rng.below(3)] }
+      to = any_move(
+        edit rng,
+        values[channel],
+        if channel == 2 { 20 } else { least },
+        min(most, full),
+        full,
+      )
+      step = max(step, duration.ceil_div((to - values[channel]).abs()))
+      targets.push((channel, u16(to)))
+      values[channel] = to
+    }
+
+    // The rest is within README.md's limit, which goes by the time to move by one step.
+    time += 3 * gap + max(step_before, step) + 1 + rng.below([1, 300, 2000][rng.below(3)])
+    played.cues.push(aim(time, duration, targets))
+    (time, step_before) = (time + duration, step)
+  }
+
+  (played, time + 1000)
+}
+
+test "any cues come back as written, if their pairs rest between them and move by 20 values" (
+  seed: u32,
+) {
+  var rng = random.new(seed)
+  gap = between(edit rng, 23, 33)
+  (played, last) = any_cues(edit rng, gap, [20, 20 * 256][rng.below(2)])
+  for found in recover_until(played, last, gap) {
+    expect_moves(found, played, gap)
+    expect found.interruptions.is_empty()
+  }
+}
+
+// Returns any two cues within README.md's limits for an interruption, and when they're over. The
+// first moves channels 0 and 1, and the second takes pan over as it starts channel 2. Each of the
+// other two is a pair or a fader.
+fn any_takeover(edit rng: random.Rng, gap: Int) -> (Show, Int) {
+  sizes = [256, [1, 256][rng.below(2)], [1, 256][rng.below(2)]]
+  channels = [(0, 3), (1, 4), (2, 5)].filter(pair => sizes[pair.0] == 256)
+  loop {
+    (start, first) = (1000 + rng.below(gap), any_duration(edit rng, 1000))
+    (cut, second) =
+      (start + rng.below(first), if rng.chance(0.2) { 0 } else { any_duration(edit rng) })
+    from = sizes.map(size => [0, 256 * size - 1, rng.below(256 * size)][min(rng.below(4), 2)])
+    to = List.filled_by(
+      3,
+      at => any_move(edit rng, from[at], 20 * sizes[at], 256 * sizes[at], 256 * sizes[at] - 1),
+    )
+    reached = from[0] + (to[0] - from[0]) * (cut - start) / first
+    onward = any_move(edit rng, reached, 20 * 256 + 1, 65_535, 65_535)
+    ratio = F64((onward - reached) * first) / F64((to[0] - from[0]) * max(second, 1))
+
+    // A snap that first shows where the fade would have arrived looks as if it followed on.
+    is_clear = (reached - from[0]).abs() >= 20 * 256
+      and (to[0] - reached).abs() > 5 * 256
+      and (to[0] > from[0]) == (to[1] > from[1])
+      and if second == 0 { cut.round_up(gap) < start + first } else { not 0.5 < ratio < 2.0 }
+    if not is_clear { continue }
+
+    cues = [
+      aim(start, first, [(0, u16(to[0])), (1, u16(to[1]))]),
+      aim(cut, second, [(0, u16(onward)), (2, u16(to[2]))]),
+    ]
+    return (
+      moving_light(from.list() + [0, 0, 0], channels, cues),
+      max(start + first, cut + second) + 1000,
+    )
+  }
+}
+
+fn expect_takeover(found: Show, played: Show, gap: Int) {
+  expect_moves(found, played, gap, 3 * 256)
+  expect found.cues.all(cue => cue.parts.size == 1 and cue.parts[0].delay == 0)
+  expect found.interruptions
+    == [Interruption { time: found.cues[1].time, interrupted: :cue(0), by: :cue(1), channels: [0] }]
+}
+
+test "any cue that takes over a pair comes back as written, with its interruption" (seed: u32) {
+  var rng = random.new(seed)
+  gap = between(edit rng, 23, 33)
+  (played, last) = any_takeover(edit rng, gap)
+  for found in recover_until(played, last, gap) { expect_takeover(found, played, gap) }
+}
+
+test "a pair's long fade is cut at its corner, though that's near one end" {
+  cues = [aim(1017, 20_000, [(0, 58_667), (2, 255)]), aim(8455, 1800, [(0, 32_551), (3, 255)])]
+  played = moving_light([0, 0, 0, 0], [(0, 1)], cues)
+  for found in recover_until(played, 22_000, 33) { expect_same_show(found, played, 33) }
+}
+
+test "a trim that's soon undone isn't lost, though it's within the tolerance and never steady" {
+  duration = each(0, 100, 300)
+  cues = [aim(1000, duration, [(0, 30_020)]), aim(1100 + duration, duration, [(0, 30_000)])]
+  expect_as_written(moving_light([30_000, 0], [(0, 1)], cues), 3000)
+}
+
+test "a small snap stays a snap, though the rest of its cue fades quickly" {
+  parts = aim(0, 100, [(2, 255)]).parts + aim(0, 0, [(0, 30_100)]).parts
+  expect_as_written(moving_light([30_000, 0, 0], [(0, 1)], [Cue { time: 1005, parts }]), 3000)
+}
+
+test "a pair's flicker within the tolerance makes no cues" {
+  var rng = random.new(1)
+  (pairs, spread) = (pairs_of([(0, 1)]), each(3, 500))
+  frames = List.filled_by(500, at => {
+    Frame { time: at * 23, levels: bytes_of([32_767 + rng.below(spread), 0], pairs) }
+  })
+
+  expect recovered(frames, pairs: pairs).cues.is_empty()
+}
+
+test "a pair's curved fade is a few straight ones" {
+  pairs = pairs_of([(0, 1)])
+  frames = List.filled_by(300, at => {
+    progress = (at - 50).clamp(0, 200)
+    Frame { time: at * 25, levels: bytes_of([65_535 * progress * progress / 40_000, 0], pairs) }
+  })
+
+  expect 2 <= recovered(frames, pairs: pairs).cues.size <= 10
+}
+
+test "a pair's fades, trims and snaps keep their times on any console" {
+  cues = [
+    aim(1000, 3000, [(0, 25_000)]),
+    aim(6000, 1500, [(0, 25_300)]),
+    aim(9000, 0, [(0, 10_000)]),
+    aim(11_000, 500, [(0, 0)]),
+    aim(13_000, 20_000, [(0, 300)]),
+  ]
+  (played, rig) = (moving_light([0, 0], [(0, 1)], cues), each(rigs))
+  expect_moves(recovered(capture(played, 35_000, rig), pairs: played.pairs), played, 2 * rig.gap)
 }
