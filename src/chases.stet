@@ -8,7 +8,7 @@ import ./cues { ChannelFade, build_parts }
 import ./ensembles { Ensemble, find_ensembles }
 import ./fade { Fade }
 import ./interruptions { is_cut }
-import ./lane { Lane, Plan }
+import ./lane { Lane, Plan, level_count }
 import ./line { exact_durations }
 import ./loops { Loop, Slot, find_loops }
 import ./peaks { try_peak_before_snap }
@@ -152,10 +152,12 @@ fn with_shared_times(models: [ChannelFade], gap: Int) -> List<ChannelFade> {
 fn levels_of(fades: [ChannelFade]) -> List<u16> { fades.map(each => each.fade.to) }
 
 // A fade between full and out that moves by a level every frame, or every few, can suit any time in
-// a range two frames wide. Its start is then only known to within a frame either way.
+// a range two frames wide. Its start is then only known to within a frame either way. So it is
+// with a pair's move between any two positions, if that's about as slow in its own values.
 fn is_slow_sweep(model: ChannelFade, lanes: [Lane], gap: Int) -> Bool {
   (lane, fade) = (lanes[model.channel], model.fade)
-  fade.to == lane.limit(fade) and fade.height() > 128 * lane.level_size and fade.level_time() >= gap
+  if lane.is_pair() { return 2 * fade.level_time() >= gap }
+  fade.to == lane.limit(fade) and fade.height() > level_count / 2 and fade.level_time() >= gap
 }
 
 // If a slow sweep's time was rounded to one edge of what its passes allow, this returns the models
@@ -170,9 +172,12 @@ fn less_rounded(
   at = try models.find_where(model => is_slow_sweep(model, lanes, gap))
   (lane, duration) = (lanes[models[at].channel], Int(models[at].fade.duration))
   ranges = shifts
-    .filter_map(
-      shift => exact_durations(try lane.full_sweep(lane.fades[try slots[at].shifted(shift)]))
-    )
+    .filter_map(shift => {
+      fade = lane.fades[try slots[at].shifted(shift)]
+      exact_durations(
+        try if lane.is_pair() { lane.plateaus_of(fade) } else { lane.full_sweep(fade) }
+      )
+    })
     .filter(((shortest, longest)) => shortest - gap <= duration <= longest + gap)
 
   shortest = try ranges.map(range => range.0).max()

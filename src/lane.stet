@@ -9,6 +9,9 @@ import ./recording { ChannelKind }
 import ./settings { Settings }
 import ./show { Millis }
 
+// A fader's leg that goes only one way has no more plateaus than this.
+pub const level_count = 256
+
 // The smallest move of a pair that has to keep its time, in values. For a fader it's as many
 // levels.
 pub const least_trim = 20
@@ -67,8 +70,10 @@ pub fn Lane.new(
     since = if begin > 0 { times[begin - 1] + settings.settle + 1 } else { first }
     until = if end < times.size { times[end] - settings.settle - 1 } else { last }
 
-    // A silence has no frames to go by, but the level held at every moment of it.
-    (steady_from, steady_to) = if last > sent {
+    // A silence has no frames to go by, but the level held at every moment of it. A pair's position
+    // may be within the tolerance of the next, so that counts if another channel broke the silence.
+    has_silence = last > sent or (level_size > 1 and (last_before(unsent, last) else first) > first)
+    (steady_from, steady_to) = if has_silence {
       (max(since, first), min(until, last))
     } else {
       frames_within(times[begin..end], since, until)
@@ -221,16 +226,13 @@ pub fn Lane.try_as_two_snaps(edit self, at: Size) {
   if not @try_plans(at, plans) { @fades.remove(at) }
 }
 
-// Returns the plateaus of a fade between full and out, if the frames show both of its ends.
+// Returns the plateaus of a fader's fade between full and out, if the frames show both ends.
 pub fn Lane.full_sweep(self, fade: Fade) -> [Plateau]? {
   middle = @plateaus.partition_point(plateau => plateau.first <= fade.start + fade.duration / 2)
-
-  // A fade has no more plateaus than there are levels.
-  (reach, limit) = (Int(@full()) + 1, @limit(fade))
-  nearby = @plateaus[max(middle - reach, 0)..].first_items(2 * reach)
-  before = min(middle, reach)
-  begin = try nearby[..before].find_last_where(plateau => plateau.level == @full() - limit)
-  end = try nearby[begin..].find_where(plateau => plateau.level == limit)
+  nearby = @plateaus[max(middle - level_count, 0)..].first_items(2 * level_count)
+  before = min(middle, level_count)
+  begin = try nearby[..before].find_last_where(plateau => plateau.level == 255 - @limit(fade))
+  end = try nearby[begin..].find_where(plateau => plateau.level == @limit(fade))
   nearby[begin..=begin + end]
 }
 
@@ -244,6 +246,13 @@ pub fn Lane.plateaus_of(self, fade: Fade) -> [Plateau]? {
   } else {
     none
   }
+}
+
+// Returns how far a fade's target may be changed, going by the plateau that it ends on.
+pub fn Lane.target_leeway(self, fade: Fade) -> Int {
+  at = @plateaus.partition_point(plateau => plateau.last < fade.end())
+  plateau = @plateaus.get(at) else return @leeway()
+  if plateau.level == fade.to and plateau.is_steady() { 0 } else { @leeway_at(plateau, fade) }
 }
 
 // Returns the time of the first frame at or after `time` that shows a new level.

@@ -4,15 +4,12 @@
 // or a corner, again and again if need be. That always ends, since one change of level is a snap.
 
 import ./fade { Fade }
-import ./lane { Lane, Plateau }
+import ./lane { Lane, Plateau, level_count }
 import ./line { clear_height, fit_between, fit_line, is_straight }
 import ./show { Millis }
 
 // How many plateaus past a corner a cut may fall, if the corner is a gentle one.
 const corner_reach = 10
-
-// A fader's leg that goes only one way has no more plateaus than this.
-const level_count = 256
 
 // A fade, and the plateau that it leaves. If its two levels are the same, no fade is needed there.
 type Piece { begin: Size, fade: Fade }

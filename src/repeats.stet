@@ -45,7 +45,7 @@ pub fn least_hold(gap: Int) -> Int { max(least_step - gap, 5 * gap) }
 // Returns the lane's repeats, in order. They don't overlap.
 pub fn find_repeats(lane: Lane, channel: Size, gap: Int) -> List<Repeat> {
   levels = Set.of(lane.fades.filter(fade => fade.duration == 0).map(fade => Int(fade.to))).keys()
-  has_close_snaps = levels.any(a => levels.any(b => 0 < b - a <= lane.leeway()))
+  has_close_snaps = are_any_close(levels.sorted(), lane.leeway())
   strict = Lane {
     kind: lane.kind,
     tolerance: 0,
@@ -73,6 +73,14 @@ pub fn find_repeats(lane: Lane, channel: Size, gap: Int) -> List<Repeat> {
   }
 
   over_odd_fades(lane, repeats, gap)
+}
+
+fn are_any_close(ordered: [Int], leeway: Int) -> Bool {
+  for at in 1..ordered.size {
+    if ordered[at] - ordered[at - 1] <= leeway { return true }
+  }
+
+  false
 }
 
 fn is_held_snap(fades: [Fade], gap: Int) -> Bool {
@@ -146,7 +154,14 @@ fn is_like(lane: Lane, at: Size, model_at: Size, gap: Int) -> Bool {
 
   // The target of a fade that was cut is an estimate, which may be out by a frame's travel. If only
   // the model was cut, this pass may show that it was heading for full or out.
-  excess = (Int(fade.to) - Int(model.to)).abs() - lane.leeway()
+  difference = (Int(fade.to) - Int(model.to)).abs()
+  excess = difference - lane.leeway()
+
+  // A pair's positions may be far closer than the tolerance, and still have to be kept apart.
+  if lane.is_pair() and excess <= 0 < difference {
+    return [fade, model].any(each => difference <= lane.target_leeway(each))
+  }
+
   excess <= 0
     or (i128(excess) * fade.duration <= i128(fade.height()) * gap
       and (is_cut(lane, at, gap)

@@ -165,6 +165,28 @@ pub fn capture(played: Show, length: Int, rig: Rig = Rig {}) -> List<Frame> {
   frames
 }
 
+// Captures cues from a console that works out `rate` frames a second, between whole milliseconds.
+// `rounding` says how each frame is stamped. Each cue comes `late` ticks after its time, where a
+// millisecond has `rate` ticks.
+pub fn capture_at_rate(
+  played: Show,
+  length: Int,
+  rate: Int,
+  rounding: Round,
+  late: Int = 0,
+) -> List<Frame> {
+  cues = played.cues.map(each => cue(each.time * rate + late, each.parts.map(due => {
+    Part { ..due, delay: due.delay * rate, rise: due.rise * rate, fall: due.fall * rate }
+  })))
+
+  ticks = List.filled_by(length * rate / 1000 + 1, at => at * 1000)
+  levels = play(Show { ..played, cues }, ticks, false)
+  List.filled_by(ticks.size, at => {
+    time = ticks[at].mul_div(1, rate, rounding) else panic("there's a rate")
+    Frame { time, levels: levels[at] }
+  })
+}
+
 // A console that goes quiet while nothing is changing, as those that use sACN or Art-Net do. It
 // sends a change at once, then `repeats` more frames, and then one after each `pause`.
 pub data Quiet { repeats: Int = 2, pause: Int = 1000, sends_last: Bool = true }

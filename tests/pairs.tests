@@ -2,10 +2,11 @@
 
 import random
 import ./console {
-  Frame, Rig, aim, between, bytes_of, capture, expect_same_show, pairs_of, recovered, recoveries,
-  rigs,
+  Frame, Rig, aim, between, bytes_of, capture, capture_at_rate, expect_same_show, pairs_of,
+  recovered, recoveries, usual, rigs,
 }
-import /src/show { Chase, Cue, Interruption, Show, Step }
+import /src/settings { Settings }
+import /src/show { Chase, Cue, Interruption, Millis, Show, Step }
 
 // Returns a show that opens on these values, with 0 for each fine channel.
 fn moving_light(opening: [Int], channels: [(Int, Int)], cues: [Cue]) -> Show {
@@ -205,8 +206,8 @@ fn any_takeover(edit rng: random.Rng, gap: Int) -> (Show, Int) {
   }
 }
 
-fn expect_takeover(found: Show, played: Show, gap: Int) {
-  expect_moves(found, played, gap, 3 * 256)
+fn expect_takeover(found: Show, played: Show, gap: Int, slack: Int = 3 * 256) {
+  expect_moves(found, played, gap, slack)
   expect found.cues.all(cue => cue.parts.size == 1 and cue.parts[0].delay == 0)
   expect found.interruptions
     == [Interruption { time: found.cues[1].time, interrupted: :cue(0), by: :cue(1), channels: [0] }]
@@ -266,4 +267,101 @@ test "a pair's fades, trims and snaps keep their times on any console" {
   ]
   (played, rig) = (moving_light([0, 0], [(0, 1)], cues), each(rigs))
   expect_moves(recovered(capture(played, 35_000, rig), pairs: played.pairs), played, 2 * rig.gap)
+}
+
+test "a cue on a moving light is whole, though its frames are stamped to the millisecond before" {
+  var fades = aim(0, 3000, [(0, 255), (1, 45_000), (4, 10_000)]).parts
+  fades[0].fall = 5000
+  written = Cue { time: 1000, parts: fades + aim(0, 0, [(3, 64)]).parts }
+  played = moving_light([0, 20_000, 0, 0, 50_000, 0], [(1, 5), (4, 2)], [written])
+  expect played.opening == [0, 78, 80, 0, 195, 32]
+
+  frames = capture_at_rate(played, 8000, 44, :floor)
+  expect frames.size == 353
+  for found in recoveries(frames, [3], usual, played.pairs) {
+    expect_same_show(found, played, 22)
+    expect found.cues[0].parts == written.parts and found.interruptions.is_empty()
+  }
+
+  // `recovered` expects every byte of every frame to be replayed.
+  _ = recovered(frames, [3], Settings { ..usual, tolerance: 0 }, played.pairs)
+}
+
+// Captures at `rate` frames a second with any stamps, and recovers that as `recover_until` does.
+fn recover_stamped(edit rng: random.Rng, played: Show, last: Int, rate: Int) -> List<Show> {
+  rounding = [Round.floor, :half_up, :ceiling][rng.below(3)]
+  frames = capture_at_rate(played, last, rate, rounding, rng.below(2) * rng.below(rate))
+  recoveries(frames, pairs: played.pairs)
+}
+
+test "any cues come back as written, though frames are stamped to a whole millisecond" (seed: u32) {
+  var rng = random.new(seed)
+  rate = [30, 44, between(edit rng, 30, 44)][rng.below(3)]
+  gap = 1000.ceil_div(rate)
+  (played, last) = any_cues(edit rng, gap, [20, 20 * 256][rng.below(2)])
+  for found in recover_stamped(edit rng, played, last, rate) {
+    expect_moves(found, played, gap + 1)
+    expect found.interruptions.is_empty()
+  }
+}
+
+test "any takeover comes back as written, though frames are stamped to a whole millisecond" (
+  seed: u32,
+) {
+  var rng = random.new(seed)
+  rate = [30, 44, between(edit rng, 30, 44)][rng.below(3)]
+  gap = 1000.ceil_div(rate)
+  (played, last) = any_takeover(edit rng, gap)
+
+  // A millisecond is too large a share of a few frames for them to show where a fade was heading.
+  slack = if played.cues[1].time - played.cues[0].time < 10 * gap { 65_535 } else { 3 * 256 }
+  for found in recover_stamped(edit rng, played, last, rate) {
+    expect_takeover(found, played, gap + 1, slack)
+  }
+}
+
+// Returns looks for pan and tilt, of which each moves something, and pan only repeats once a loop.
+// The positions are far apart, or as little as `least` values, or some of each.
+fn any_positions(edit rng: random.Rng, least: Int) -> List<List<Int>> {
+  loop {
+    centers = List.filled_by(between(edit rng, 1, 3), _ => least * rng.below(64_000 / least))
+    spread = [3, 50][rng.below(2)]
+    values = List.filled_by(4, _ => centers[rng.below(centers.size)] + least * rng.below(spread))
+    looks =
+      List.filled_by(between(edit rng, 2, 6), _ => List.filled_by(2, _ => values[rng.below(4)]))
+    steps = List.filled_by(looks.size, at => at)
+    each_step_shows = steps.all(at => looks[at] != looks[(at + 1) % looks.size])
+    takes_the_loop =
+      steps[1..].all(shift => steps.any(at => looks[at][0] != looks[(at + shift) % looks.size][0]))
+    if each_step_shows and takes_the_loop { return looks }
+  }
+}
+
+test "any chase of positions is one chase, if each is held until it's steady" (seed: u32) {
+  var rng = random.new(seed)
+  gap = between(edit rng, 23, 33)
+  fade =
+    [0, 2 * gap, between(edit rng, 2 * gap, 3000), 100 * between(edit rng, 1, 30)][rng.below(4)]
+
+  // A fade only keeps its time if it moves by 20 values.
+  looks = any_positions(edit rng, if fade == 0 { 2 } else { 20 })
+  wait = fade + 2 * usual.settle + 2 * gap + rng.below(2) * rng.below(1000)
+  steps = List.filled_by(looks.size, at => {
+    before = looks[(at + looks.size - 1) % looks.size]
+    moved = [0, 1].filter(channel => looks[at][channel] != before[channel])
+    Step {
+      wait,
+      parts: aim(0, fade, moved.map(channel => (Size(channel), u16(looks[at][channel])))).parts,
+    }
+  })
+
+  first = 1000 + rng.below(gap)
+  beats: List<Millis> =
+    List.filled_by(3 * looks.size + rng.below(2) * rng.below(10), at => first + at * wait)
+  opening = looks[looks.size - 1] + [0, 0, 0]
+  played = Show { ..moving_light(opening, fixture, []), chases: [Chase { steps, beats }] }
+  for found in recover_until(played, first + beats.size * wait + 1000, gap) {
+    expect_same_show(found, played, gap)
+    expect found.interruptions.is_empty()
+  }
 }
