@@ -319,7 +319,9 @@ fn Gates.late_durations(self, best: Int, height: Int, earliest: Int) -> List<Mil
   start = @origin + @best_start(best)
   arrival = start + best - best / (2 * height) - 1
   if not start < earliest < arrival { return [] }
-  [(arrival - earliest) * 2 * height / (2 * height - 1)].filter_map(duration => Millis.of(duration))
+  [(arrival - earliest) + (arrival - earliest) / (2 * height - 1)].filter_map(
+    duration => Millis.of(duration)
+  )
 }
 
 fn Gates.nearly_as_good(self, choices: [Int], best: Int) -> List<Millis> {

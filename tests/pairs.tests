@@ -3,7 +3,7 @@
 import random
 import ./console {
   Frame, Rig, aim, between, bytes_of, capture, capture_at_rate, expect_same_show, pairs_of,
-  recovered, recoveries, usual, rigs,
+  recovered, recoveries, rigs, usual, values_in,
 }
 import /src/settings { Settings }
 import /src/show { Chase, Cue, Interruption, Millis, Show, Step }
@@ -337,7 +337,9 @@ fn any_positions(edit rng: random.Rng, least: Int) -> List<List<Int>> {
   }
 }
 
-test "any chase of positions is one chase, if each is held until it's steady" (seed: u32) {
+test "any chase of positions is one chase, if it snaps or each is held until it's steady" (
+  seed: u32,
+) {
   var rng = random.new(seed)
   gap = between(edit rng, 23, 33)
   fade =
@@ -345,7 +347,8 @@ test "any chase of positions is one chase, if each is held until it's steady" (s
 
   // A fade only keeps its time if it moves by 20 values.
   looks = any_positions(edit rng, if fade == 0 { 2 } else { 20 })
-  wait = fade + 2 * usual.settle + 2 * gap + rng.below(2) * rng.below(1000)
+  hold = if fade == 0 and rng.chance(0.5) { 200 } else { 2 * usual.settle + 2 * gap }
+  wait = fade + hold + rng.below(2) * rng.below(1000)
   steps = List.filled_by(looks.size, at => {
     before = looks[(at + looks.size - 1) % looks.size]
     moved = [0, 1].filter(channel => looks[at][channel] != before[channel])
@@ -363,5 +366,29 @@ test "any chase of positions is one chase, if each is held until it's steady" (s
   for found in recover_until(played, first + beats.size * wait + 1000, gap) {
     expect_same_show(found, played, gap)
     expect found.interruptions.is_empty()
+  }
+}
+
+test "a cue that follows on as a pair arrives isn't an interruption" (seed: u32) {
+  var rng = random.new(seed)
+  gap = between(edit rng, 23, 33)
+  var (played, last) = any_takeover(edit rng, gap)
+
+  // The second cue waits for the first, and turns pan back to where it began.
+  played.cues[1].time = played.cues[0].time + played.cues[0].parts[0].rise
+  played.cues[1].parts[0].targets[0].level = u16(values_in(played.opening, played.pairs)[0])
+  for found in recover_until(played, last + played.cues[0].parts[0].rise, gap) {
+    expect found.interruptions.is_empty()
+
+    // No frame need show pan at its target, so that's an estimate.
+    var exact = copy found
+    for edit target in exact.cues[0].parts[0].targets {
+      written = played.cues[0].parts[0].targets[0].level
+      if target.channel == 0 and (Int(target.level) - Int(written)).abs() <= 256 {
+        target.level = written
+      }
+    }
+
+    expect_moves(exact, played, gap)
   }
 }
