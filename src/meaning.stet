@@ -19,17 +19,24 @@ pub spec fn is_frame(show: Show, time: Int, frame: [u8]) -> Bool {
 pub spec fn level_in(frame: [u8], pairs: [ChannelPair], channel: Int) -> u16 {
   require 0 <= channel < frame.size
 
-  if role(pairs, channel) is :coarse(fine) and fine < frame.size {
+  if role(pairs, channel) is :coarse(fine) and 0 <= fine < frame.size {
     256 * u16(frame[channel]) + frame[fine]
   } else {
     frame[channel]
   }
 }
 
+// Returns whether a channel is a pair's coarse byte, its fine byte, or neither.
 pub spec fn role(pairs: [ChannelPair], channel: Int) -> Role {
+  claim match result {
+    :single => every pair in pairs { not uses(pair, channel) }
+    :coarse(fine) => any pair in pairs { pair.coarse == channel and pair.fine == fine }
+    :fine(coarse) => any pair in pairs { pair.coarse == coarse and pair.fine == channel }
+  }
+
   pair = pairs.last() else return :single
-  if channel == pair.coarse and Size.of(pair.fine) is some(fine) { return :coarse(fine) }
-  if channel == pair.fine and Size.of(pair.coarse) is some(coarse) { return :fine(coarse) }
+  if channel == pair.coarse { return :coarse(pair.fine) }
+  if channel == pair.fine { return :fine(pair.coarse) }
   role(pairs[..pairs.size - 1], channel)
 }
 

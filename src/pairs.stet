@@ -4,7 +4,7 @@ import ./meaning
 import ./show { ChannelPair }
 
 // What a channel's byte is. Each half of a pair holds the other half's channel.
-pub type Role = single | coarse(Size) | fine(Size)
+pub type Role = single | coarse(Int) | fine(Int)
 
 // Returns how many of the channel's values make a level, in the tolerance and in other limits.
 pub fn Role.level_size(self) -> Int {
@@ -22,7 +22,11 @@ pub fn find_roles(pairs: [ChannelPair], count: Size) -> List<Role> fails BadPair
   }
 
   var roles = List.filled(count, Role.single)
-  for pair in pairs {
+  for at, pair in pairs {
+    invariant meaning.are_sound(pairs[..at], count)
+    invariant roles.size == count
+      and every channel, role in roles { role == meaning.role(pairs[..at], channel) }
+
     if not 0 <= pair.coarse < count { fail :unknown_channel(pair.coarse) }
     if not 0 <= pair.fine < count { fail :unknown_channel(pair.fine) }
     if roles[pair.coarse] != :single { fail :used_twice(pair.coarse) }
@@ -33,4 +37,13 @@ pub fn find_roles(pairs: [ChannelPair], count: Size) -> List<Role> fails BadPair
   }
 
   roles
+}
+
+// No other pair hides the roles of a pair's two channels.
+pub proof fn each_has_its_roles(pairs: [ChannelPair], count: Size) {
+  require meaning.are_sound(pairs, count)
+  claim every pair in pairs {
+    (meaning.role(pairs, pair.coarse) is :coarse(fine) and fine == pair.fine)
+      and (meaning.role(pairs, pair.fine) is :fine(coarse) and coarse == pair.coarse)
+  }
 }

@@ -3,11 +3,12 @@
 import ./fade { Fade, level_at }
 import ./meaning
 import ./moves { BadShow, Move, Start, moves_by_channel, sorted_by_start }
-import ./pairs { Role, find_roles }
-import ./show { Part, Show }
+import ./pairs { Role, each_has_its_roles, find_roles }
+import ./show { ChannelPair, Chase, Part, Show }
 
 // A show that's ready to give its levels at any time.
-pub type Player { roles: List<Role>, channels: List<Playback> }
+pub type Player { pairs: List<ChannelPair>, channels: List<Playback> }
+  claim meaning.are_sound(@pairs, @channels.size)
 
 type Playback { opening: u16, fades: List<Fade> }
   claim every fade in @fades { Start.of(fade.start) is not none }
@@ -28,13 +29,22 @@ export fn Player.new(show: Show) -> Player fails BadShow {
     play(opening, moves[at])
   })
 
-  Player { roles, channels }
+  Player { pairs: show.pairs, channels }
+}
+
+// Says that these are the roles of all of a show's channels.
+spec fn are_roles(roles: [Role], pairs: [ChannelPair]) -> Bool {
+  meaning.are_sound(pairs, roles.size)
+    and every channel, role in roles { role == meaning.role(pairs, channel) }
 }
 
 fn check_roles(show: Show, roles: [Role]) fails BadShow {
-  for cue in show.cues { check_targets(cue.parts, roles) }
+  proved require are_roles(roles, show.pairs)
+  claim succeeds == meaning.respects_pairs(show)
+
+  for cue in show.cues { check_targets(cue.parts, roles, proof_only(show.pairs)) }
   for chase in show.chases {
-    for step in chase.steps { check_targets(step.parts, roles) }
+    for step in chase.steps { check_targets(step.parts, roles, proof_only(show.pairs)) }
   }
 
   for interruption in show.interruptions {
@@ -44,7 +54,10 @@ fn check_roles(show: Show, roles: [Role]) fails BadShow {
   }
 }
 
-fn check_targets(parts: [Part], roles: [Role]) fails BadShow {
+fn check_targets(parts: [Part], roles: [Role], pairs: ProofOnly<List<ChannelPair>>) fails BadShow {
+  proved require are_roles(roles, pairs)
+  claim succeeds == meaning.suit_pairs(parts, pairs)
+
   for part in parts {
     for target in part.targets {
       match roles.get(target.channel) {
@@ -58,12 +71,14 @@ fn check_targets(parts: [Part], roles: [Role]) fails BadShow {
 
 // Says that the player has the show's channels, and has a fade for each of their moves.
 pub spec fn Player.plays(self, show: Show) -> Bool {
-  @channels.size == show.opening.size and every channel, playback in @channels {
-    moves = meaning.in_time_order(meaning.moves(show, channel))
-    @roles[channel] == meaning.role(show.pairs, channel)
-      and playback.opening == meaning.level_in(show.opening, show.pairs, channel)
-      and follow(playback.fades, playback.opening, moves)
-  }
+  @pairs == show.pairs
+    and meaning.is_playable(show)
+    and @channels.size == show.opening.size
+    and every channel, playback in @channels {
+      moves = meaning.in_time_order(meaning.moves(show, channel))
+      playback.opening == meaning.level_in(show.opening, show.pairs, channel)
+        and follow(playback.fades, playback.opening, moves)
+    }
 }
 
 spec fn follow(fades: [Fade], opening: u16, moves: [Move]) -> Bool {
@@ -143,18 +158,83 @@ export fn Player.frame(self, time: Int) -> List<u8> {
   claim result.size == @channel_count()
   claim every show: Show {
     if @plays(show) { meaning.is_frame(show, time, result) }
+  } by {
+    each_has_its_roles(@pairs, @channels.size)
+    prove every channel in 0..@channels.size {
+      if @plays(show) and meaning.role(show.pairs, channel) == :single {
+        meaning.level(show, channel, time) <= 255
+      }
+    } by {
+      fits_in_a_byte(show, channel, time)
+    }
   }
 
-  List.filled_by(@channels.size, channel => match @roles[channel] {
-    :single => u8(@level(channel, time))
-    :coarse(_) => u8(@level(channel, time) / 256)
-    :fine(coarse) => u8(@level(coarse, time) % 256)
-  })
+  // Only a pair's value has more than this low byte.
+  var frame = List.filled_by(@channels.size, channel => u8(@level(channel, time) % 256))
+  for at, pair in @pairs {
+    invariant frame.size == @channels.size
+    invariant every done in @pairs[..at] {
+      256 * Int(frame[done.coarse]) + frame[done.fine] == @level(done.coarse, time)
+    }
+
+    invariant every channel in 0..frame.size {
+      if meaning.role(@pairs, channel) == :single { frame[channel] == @level(channel, time) % 256 }
+    }
+
+    value = @level(pair.coarse, time)
+    frame[pair.coarse] = u8(value / 256)
+    frame[pair.fine] = u8(value % 256)
+  }
+
+  frame
+}
+
+proof fn fits_in_a_byte(show: Show, channel: Int, time: Int) {
+  claim if meaning.respects_pairs(show)
+      and 0 <= channel < show.opening.size
+      and meaning.role(show.pairs, channel) == :single {
+    meaning.level(show, channel, time) <= 255
+  } by {
+    prove every chase in show.chases {
+      are_bytes(meaning.beat_moves(chase, chase.beats.size, channel))
+    } by {
+      beats_fit_in_a_byte(chase, chase.beats.size, show.pairs, channel)
+    }
+
+    prove are_bytes(meaning.moves(show, channel))
+    stays_a_byte(show.opening[channel], meaning.in_time_order(meaning.moves(show, channel)), time)
+  }
+}
+
+spec fn are_bytes(moves: [Move]) -> Bool {
+  every move in moves { move.level <= 255 }
+}
+
+proof fn beats_fit_in_a_byte(chase: Chase, count: Int, pairs: [ChannelPair], channel: Int) {
+  require meaning.role(pairs, channel) == :single
+  require every step in chase.steps { meaning.suit_pairs(step.parts, pairs) }
+  claim are_bytes(meaning.beat_moves(chase, count, channel))
+}
+
+proof fn stays_a_byte(opening: u8, moves: [Move], time: Int) {
+  require are_bytes(moves)
+  claim meaning.level_after(opening, moves, time) <= 255
 }
 
 // Any show that's accepted is played as it's written, on every channel and at every moment.
 pub proof fn plays_what_is_written(show: Show, time: Int) {
   claim if Player(show) returns player and player.frame(time) returns frame {
     meaning.is_frame(show, time, frame)
+  }
+}
+
+// A pair's two bytes always make up its one value, so it never jumps when the fine byte rolls over.
+pub proof fn never_splits_a_pair(show: Show, time: Int) {
+  claim if Player(show) returns player and player.frame(time) returns frame {
+    every pair in show.pairs {
+      256 * Int(frame[pair.coarse]) + frame[pair.fine] == meaning.level(show, pair.coarse, time)
+    }
+  } by {
+    each_has_its_roles(show.pairs, show.opening.size)
   }
 }

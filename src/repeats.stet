@@ -148,7 +148,7 @@ fn is_on_time(taken: Int, usual: Int, model: Fade, gap: Int) -> Bool {
 }
 
 // Returns whether the fade `at` has about the duration and the target of the fade `model_at`.
-fn is_like(lane: Lane, at: Size, model_at: Size, gap: Int) -> Bool {
+inline fn is_like(lane: Lane, at: Size, model_at: Size, gap: Int) -> Bool {
   (fade, model) = (lane.fades[at], lane.fades[model_at])
   if not is_on_time(fade.duration, model.duration, model, gap) { return false }
 

@@ -90,12 +90,15 @@ fn check_was_on(times: [Millis], levels: [u8], time: Int, slot: u16) -> Bool {
 // Snaps to true slots show only true slots, if they also give the opening look and each frame.
 pub proof fn true_between_frames(show: Show, channel: Size, times: [Millis], levels: [u8]) {
   require channel < show.opening.size, levels.first() == show.opening[channel]
+  require meaning.role(show.pairs, channel) == :single
   require levels.size == times.size, are_in_order(times)
   require are_true_snaps(meaning.moves(show, channel), times, levels)
   require every frame, time in times { meaning.level(show, channel, time) == levels[frame] }
   claim stays_true(show, channel, times, levels)
 
-  (opening, moves) = (show.opening[channel], meaning.in_time_order(meaning.moves(show, channel)))
+  opening = meaning.level_in(show.opening, show.pairs, channel)
+  moves = meaning.in_time_order(meaning.moves(show, channel))
+  prove opening == show.opening[channel]
   prove are_true_snaps(moves, times, levels)
   prove every time: Int {
     was_on(times, levels, time, meaning.level(show, channel, time))
@@ -104,9 +107,14 @@ pub proof fn true_between_frames(show: Show, channel: Size, times: [Millis], lev
       only_snaps_change_it(opening, moves, times[frame], time)
     } else {
       only_snaps_change_it(opening, moves, min(time, -1), time)
-      prove meaning.level_after(opening, moves, min(time, -1)) == opening
+      nothing_moves_before_zero(opening, moves, min(time, -1))
     }
   }
+}
+
+proof fn nothing_moves_before_zero(opening: u16, moves: [Move], time: Int) {
+  require time < 0
+  claim meaning.level_after(opening, moves, time) == opening
 }
 
 proof fn only_snaps_change_it(opening: u16, moves: [Move], since: Int, time: Int) {
