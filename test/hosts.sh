@@ -15,7 +15,10 @@ build recue_test
 dist/recue_test
 
 build long_show_test
-dist/long_show_test
+dist/long_show_test pairs &
+with_pairs=$!
+dist/long_show_test || { kill $with_pairs; exit 1; }
+wait $with_pairs
 
 build cue_sheet
 

@@ -24,9 +24,10 @@ enum class Console { full_rate, quiet };
 
 // Records `source`, recovers it, and compares a replay with a second copy of the source.
 void run(const char *name, const std::vector<recue_ChannelKind> &kinds, int64_t length, const Source &source,
-         const std::function<void(const recue_Show &)> &inspect = [](auto &) {}, Console console = Console::full_rate) {
+         const std::function<void(const recue_Show &)> &inspect = [](auto &) {}, Console console = Console::full_rate,
+         const std::vector<recue_ChannelPair> &pairs = {}) {
   double began = seconds_now();
-  recue::Recording recording(kinds);
+  recue::Recording recording(kinds, pairs);
   Source live = source;
   Levels levels(kinds.size()), before;
   int64_t changed = 0, sent = 0;
@@ -53,6 +54,12 @@ void run(const char *name, const std::vector<recue_ChannelKind> &kinds, int64_t 
   for (int64_t time = 0; time < length; time += frame_gap) {
     live(time, levels);
     Levels replayed = player.frame(time);
+    for (auto [coarse, fine] : pairs) {
+      int error = 256 * (replayed[coarse] - levels[coarse]) + replayed[fine] - levels[fine];
+      EXPECT(std::abs(error) <= 256 * recue::usual_settings.tolerance);
+      replayed[coarse] = levels[coarse];
+      replayed[fine] = levels[fine];
+    }
     for (size_t channel = 0; channel < kinds.size(); channel++) {
       int allowed = kinds[channel] == recue::selector ? 0 : recue::usual_settings.tolerance;
       EXPECT(std::abs(replayed[channel] - levels[channel]) <= allowed);
@@ -61,18 +68,21 @@ void run(const char *name, const std::vector<recue_ChannelKind> &kinds, int64_t 
 }
 
 // A full universe for three hours. Every 30 s there's a cue on about half of the channels, of which
-// 32 are selectors. The first 8 channels run a chase throughout.
-void an_evening(const char *name, Console console) {
+// 32 are selectors. The first 8 channels run a chase throughout, and the pairs come next.
+void an_evening(const char *name, Console console, int64_t pair_count = 0) {
   std::vector<recue_ChannelKind> kinds(480, recue::fader);
   kinds.resize(512, recue::selector);
 
-  auto source = [kinds, random = std::mt19937(1), from = Levels(512), to = Levels(512), cue = int64_t(0)](
-                    int64_t time, Levels &levels) mutable {
+  std::vector<recue_ChannelPair> pairs;
+  for (int64_t at = 0; at < pair_count; at++) pairs.push_back({8 + 2 * at, 9 + 2 * at});
+
+  auto source = [kinds, pairs_end = size_t(8 + 2 * pair_count), random = std::mt19937(1), from = std::vector<int>(512),
+                 to = std::vector<int>(512), cue = int64_t(0)](int64_t time, Levels &levels) mutable {
     if (time / 30'000 > cue) {
       cue++;
       from = to;
       for (size_t channel = 8; channel < 512; channel++) {
-        if (random() % 2) to[channel] = uint8_t(random() % 256);
+        if (random() % 2) to[channel] = int(random() % (channel < pairs_end ? 65'536 : 256));
       }
     }
 
@@ -80,7 +90,9 @@ void an_evening(const char *name, Console console) {
     double risen = std::min(elapsed / 3000, 1.0), fallen = std::min(elapsed / 5000, 1.0);
     for (size_t channel = 8; channel < 512; channel++) {
       double progress = kinds[channel] == recue::selector ? 1 : to[channel] > from[channel] ? risen : fallen;
-      levels[channel] = uint8_t(from[channel] + (to[channel] - from[channel]) * progress + 0.5);
+      int value = int(from[channel] + (to[channel] - from[channel]) * progress + 0.5);
+      if (channel < pairs_end) levels[channel++] = uint8_t(value / 256);
+      levels[channel] = uint8_t(value % 256);
     }
     for (int64_t channel = 0; channel < 8; channel++) levels[channel] = time / 400 % 8 == channel ? 255 : 0;
   };
@@ -92,7 +104,7 @@ void an_evening(const char *name, Console console) {
       int64_t fall = &cue == show.cues.data ? 3000 : 5000;  // Nothing falls in the first cue.
       EXPECT(cue.parts.size == 2 && cue.parts.data[0].rise == 3000 && cue.parts.data[0].fall == fall);
     }
-  }, console);
+  }, console, pairs);
 }
 
 // A full universe for an hour, with 120 early GOs. A cue fades two thirds of the channels in 8 s.
@@ -165,6 +177,12 @@ void a_wide_band(const char *name, Console console) {
   }, console);
 }
 
+Source noise(int spread) {
+  return [spread, random = std::mt19937(2)](int64_t, Levels &levels) mutable {
+    for (auto &level : levels) level = uint8_t(random() % spread);
+  };
+}
+
 // These have no cues behind them, and are the slowest input for their size.
 void effects_and_noise() {
   std::vector<recue_ChannelKind> kinds(16, recue::fader);
@@ -174,17 +192,36 @@ void effects_and_noise() {
     }
   });
 
-  for (int spread : {4, 256}) {
-    run(spread == 4 ? "Flicker" : "Noise", kinds, 10 * minute,
-        [spread, random = std::mt19937(2)](int64_t, Levels &levels) mutable {
-          for (auto &level : levels) level = uint8_t(random() % spread);
-        });
-  }
+  run("Flicker", kinds, 10 * minute, noise(4));
+  run("Noise", kinds, 10 * minute, noise(256));
+}
+
+void effects_and_noise_on_pairs() {
+  std::vector<recue_ChannelKind> kinds(16, recue::fader);
+  std::vector<recue_ChannelPair> pairs;
+  for (int64_t coarse = 0; coarse < 16; coarse += 2) pairs.push_back({coarse, coarse + 1});
+  run("Circles on pairs", kinds, 10 * minute, [](int64_t time, Levels &levels) {
+    for (size_t coarse = 0; coarse < levels.size(); coarse += 2) {
+      int value = int(32'768 + 30'000 * std::sin(time / (500.0 + 37 * coarse)));
+      levels[coarse] = uint8_t(value / 256);
+      levels[coarse + 1] = uint8_t(value % 256);
+    }
+  }, [](auto &) {}, Console::full_rate, pairs);
+  run("Flicker on pairs", kinds, 10 * minute, noise(4), [](auto &) {}, Console::full_rate, pairs);
+  run("Noise on pairs", kinds, 10 * minute, noise(256), [](auto &) {}, Console::full_rate, pairs);
 }
 
 }  // namespace
 
-int main() {
+// With an argument, this runs the recordings that have pairs.
+int main(int argc, char **) {
+  if (argc > 1) {
+    an_evening("An evening with 100 pairs", Console::full_rate, 100);
+    an_evening("An evening with 100 pairs on a quiet console", Console::quiet, 100);
+    effects_and_noise_on_pairs();
+    return 0;
+  }
+
   an_evening("An evening", Console::full_rate);
   an_evening("An evening on a quiet console", Console::quiet);
   an_hour_of_early_gos();
