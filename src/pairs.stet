@@ -23,7 +23,6 @@ pub fn find_roles(pairs: [ChannelPair], count: Size) -> List<Role> fails BadPair
 
   var roles = List.filled(count, Role.single)
   for at, pair in pairs {
-    invariant meaning.are_sound(pairs[..at], count)
     invariant roles.size == count
       and every channel, role in roles { role == meaning.role(pairs[..at], channel) }
 
@@ -37,13 +36,4 @@ pub fn find_roles(pairs: [ChannelPair], count: Size) -> List<Role> fails BadPair
   }
 
   roles
-}
-
-// No other pair hides the roles of a pair's two channels.
-pub proof fn each_has_its_roles(pairs: [ChannelPair], count: Size) {
-  require meaning.are_sound(pairs, count)
-  claim every pair in pairs {
-    (meaning.role(pairs, pair.coarse) is :coarse(fine) and fine == pair.fine)
-      and (meaning.role(pairs, pair.fine) is :fine(coarse) and coarse == pair.coarse)
-  }
 }

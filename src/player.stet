@@ -3,7 +3,7 @@
 import ./fade { Fade, level_at }
 import ./meaning
 import ./moves { BadShow, Move, Start, moves_by_channel, sorted_by_start }
-import ./pairs { Role, each_has_its_roles, find_roles }
+import ./pairs { Role, find_roles }
 import ./show { ChannelPair, Chase, Part, Show }
 
 // A show that's ready to give its levels at any time.
@@ -159,7 +159,6 @@ export fn Player.frame(self, time: Int) -> List<u8> {
   claim every show: Show {
     if @plays(show) { meaning.is_frame(show, time, result) }
   } by {
-    each_has_its_roles(@pairs, @channels.size)
     prove every channel in 0..@channels.size {
       if @plays(show) and meaning.role(show.pairs, channel) == :single {
         meaning.level(show, channel, time) <= 255
@@ -172,7 +171,6 @@ export fn Player.frame(self, time: Int) -> List<u8> {
   // Only a pair's value has more than this low byte.
   var frame = List.filled_by(@channels.size, channel => u8(@level(channel, time) % 256))
   for at, pair in @pairs {
-    invariant frame.size == @channels.size
     invariant every done in @pairs[..at] {
       256 * Int(frame[done.coarse]) + frame[done.fine] == @level(done.coarse, time)
     }
@@ -234,7 +232,5 @@ pub proof fn never_splits_a_pair(show: Show, time: Int) {
     every pair in show.pairs {
       256 * Int(frame[pair.coarse]) + frame[pair.fine] == meaning.level(show, pair.coarse, time)
     }
-  } by {
-    each_has_its_roles(show.pairs, show.opening.size)
   }
 }

@@ -98,7 +98,6 @@ pub proof fn true_between_frames(show: Show, channel: Size, times: [Millis], lev
 
   opening = meaning.level_in(show.opening, show.pairs, channel)
   moves = meaning.in_time_order(meaning.moves(show, channel))
-  prove opening == show.opening[channel]
   prove are_true_snaps(moves, times, levels)
   prove every time: Int {
     was_on(times, levels, time, meaning.level(show, channel, time))
