@@ -1,7 +1,7 @@
 # Notes
 
 ## Open questions
-None.
+- **May a very fast move break up, if its frames are stamped to a whole millisecond?** Above 512 values in a millisecond, as from out to full in 100 ms, there may be no single fade that's within the usual tolerance. The tolerance wins, and the move comes back in pieces, about 1 time in 25 at that speed.
 
 ## Rules that must always hold
 1. Replaying the cues gives every level that I recorded, within the tolerance that I chose.
@@ -17,13 +17,16 @@ None.
 ## Other rules
 - A frame's level is held steady if the channel shows no other level within the caller's `settle` time, before or after it. At the usual settings, that takes a hold of over half a second. The very edges of a hold only have to be within the tolerance.
 - A frame has one byte for each channel, as in DMX. Two channels are only one value if they were marked as a pair, which is steady while neither byte changes.
+- Where these rules go by the time to move by one level, or by steps of one level, a pair goes by one of its values. So does the jump that's a snap, which is 10 values.
+- A pair rests if it shows one value for three frames, and that isn't a step of a slow fade. A straight move between rests is kept if it's 20 values or more, or if both are steady. One of under 20 levels is replayed more closely than the tolerance, in proportion to its height.
+- Two positions that were both steady are different looks of a chase, even if they're within the tolerance of each other.
 - The player refuses a fine channel wherever a show names it, even in an interruption or in a step that no beat plays. It refuses a level that's too high for its channel in such a step too.
 - Frames have the console's own times. They needn't come at a fixed rate. In the limits, "a frame" is then the longest gap, leaving out a quiet console's silences. Rests and beats are judged by the usual time from a change to the next frame.
 - On a quiet console, levels are taken to have lasted until a frame before the next change. That frame is the longest gap seen among a change and its first two repeats, so one lost repeat widens it for the whole recording. Long gaps are lost frames, and not silences, if unchanged levels mostly keep coming at the full rate.
 - Frames only fix a time to a frame or two. A short delay on a gentle fade looks just like a console that rounds differently, and is dropped to keep the cue together.
 - Between two frames, a selector was on either frame's slot. Before the first frame it's on the first one's, and after the last on the last one's.
 - The first frame is the show's opening look, and no cue comes before it. A fade that the recording's start or end cuts off covers just the part that was recorded.
-- A fade's time is rounded to 1, 0.5, 0.1 or 0.05 s if the frames suit that about as well. A step of a chase takes the time that suits the most passes, and a slow one between full and out is only rounded as far as keeps it within a frame of any time that they allow.
+- A fade's time is rounded to 1, 0.5, 0.1 or 0.05 s if the frames suit that about as well. A step of a chase takes the time that suits the most passes, and a slow one between full and out, or a pair's slow trim, is only rounded as far as keeps it within a frame of any time that they allow.
 - A fade takes the time of a steeper one near it if the tolerance allows that, unless its own frames show that time to be more than about a frame out. One that finished isn't shortened to the length of one that was cut.
 - A cue or a step names a channel once at most. Fades that begin together but take other times are further parts of it, and its snaps are a part of their own.
 - A fade counts as interrupted if the next one on its channel begins before it's seen to rest, which takes about two frames more than the two fades take, on average, to move by one level. It doesn't count if both fades are in the same chase, or if it had 3 levels or fewer to go and some channel of its part came to rest or reached full or out at that moment. A tolerance above 2 allows one more than itself.

@@ -2,7 +2,7 @@
 
 import random
 import ./console {
-  Frame, Rig, aim, between, bytes_of, capture, capture_at_rate, expect_same_show, pairs_of,
+  Frame, Rig, aim, between, bytes_of, capture, capture_at_rate, expect_same_show, pairs_of, play,
   recovered, recoveries, rigs, usual, values_in,
 }
 import /src/settings { Settings }
@@ -285,6 +285,27 @@ test "a cue on a moving light is whole, though its frames are stamped to the mil
 
   // `recovered` expects every byte of every frame to be replayed.
   _ = recovered(frames, [3], Settings { ..usual, tolerance: 0 }, played.pairs)
+}
+
+test "a pair's sweep is whole with such stamps, unless no one fade would keep the tolerance" {
+  (start, duration) = (each(1000..1100), each(100, 128))
+  played = moving_light([0, 0], [(0, 1)], [aim(start, duration, [(0, 65_535)])])
+  frames = capture_at_rate(played, 2000, each(30, 44), :floor)
+  found = recovered(frames, pairs: played.pairs)
+  if duration == 128 or found.cues.size == 1 { return expect_moves(found, played, 23) }
+
+  // A millisecond of this one is more than the tolerance.
+  times = frames.map(frame => frame.time)
+  for time in start - 5..=start + 5 {
+    for other in duration - 8..=duration + 8 {
+      replayed = play(Show { ..played, cues: [aim(time, other, [(0, 65_535)])] }, times, false)
+      errors = List.filled_by(times.size, at => {
+        values_in(replayed[at], played.pairs)[0] - values_in(frames[at].levels, played.pairs)[0]
+      })
+
+      expect errors.any(error => error.abs() > 512)
+    }
+  }
 }
 
 // Captures at `rate` frames a second with any stamps, and recovers that as `recover_until` does.
