@@ -10,7 +10,7 @@ c++ -std=c++17 -O2 -Idist/c hosts/cpp/cue_sheet.cpp \
   dist/recue_rt.o dist/recue_try.o dist/c/librecue.a -pthread -o dist/cue_sheet
 dist/cue_sheet 4 < hosts/cpp/sample.txt
 ```
-Each line of the sample is a time in milliseconds and seven levels. The `4` marks channel 4 as a selector, such as a color wheel. This prints:
+Each line of the sample is a time in milliseconds and seven levels. The `4` marks channel 4 as a selector, such as a color wheel. An argument such as `5+6` would mark a [16-bit pair](#moving-lights). This prints:
 ```text
 Opening: 0 0 180 0 0 0 0
 Cue 1 at 1s
@@ -52,13 +52,13 @@ A show is plain data, and [src/show.stet](src/show.stet) describes each field. A
 
 | Setting | Usual | What it means |
 |-|-|-|
-| `tolerance` | 2 | How far a replayed level may be from the recorded one. Raise it if fast fades come back in pieces, as they do when frames are stamped unevenly. |
+| `tolerance` | 2 | How far a replayed level may be from the recorded one. For a pair, a level is 256 of its values. Raise it if fast fades come back in pieces, as they do when frames are stamped unevenly. |
 | `settle` | 250 ms | A level is *steady* if the channel shows no other within this time, before or after. Raise it if a channel that moves only a few levels drops out of its cue. |
 | `max_delay` | 1000 ms | A fade that begins this soon after a cue is a delayed part of it. |
 
 A console on a network usually sends a change at once, repeats it, and then goes quiet until the next. Just push the frames that you get. The limits are [below](#a-console-that-goes-quiet).
 
-Fades are straight, so a curved fade or a sine effect comes back as many short cues. Three hours of 512 channels, with 359 cues and a chase, takes about 5 s and 350 MB to recover. A sine effect on all 512 is far slower, at about 1.5 s for each recorded minute.
+Fades are straight, so a curved fade or a sine effect comes back as many short cues. Three hours of 512 channels, with 359 cues and a chase, takes about 5 s and 350 MB to recover. With 100 pairs among those channels, it takes about 5 s and 420 MB. A sine effect on all 512 is far slower, at about 1.5 s for each recorded minute.
 
 ## Cues
 Channels that faded together come back in one cue. If the console rounds to the nearest level and the frames have their true times, a fade that runs to its end has its start right to within a frame, and its time to within two. A time in tenths of a second is nearly always exact. That holds within these limits:
@@ -141,24 +141,54 @@ All that's said of chases holds however long the console is quiet between change
 
 It takes three silences to show that a console goes quiet. In a capture with fewer, a slow fade may also seem to start early. Even within those limits, about 1 in 2,500 drawn running lights with fades of 10 to 200 s had a time that was a few frames out. Each of those had fades of over 100 s.
 
+## Moving lights
+A moving light's pan or tilt is one value on two channels: 256 times a coarse byte, plus a fine byte. Mark each such *pair* when you begin a recording, coarse channel first. Its channels may be anywhere in the frame, and you push frames of bytes as before.
+```cpp
+// A dimmer, pan on channels 1 and 2, and tilt on 3 and 4.
+std::vector<recue_ChannelKind> kinds(5, recue::fader);
+recue::Recording recording(kinds, {{/*coarse*/ 1, /*fine*/ 2}, {3, 4}});
+```
+That throws `recue::BadPair`, a `recue::Error` that names the channel, if one isn't in the frame, is a selector or is used twice. On the cue sheet the same pairs are `2+3 4+5`, in any order among the selectors, and a target is printed as `2+3@42000`.
+
+The show lists its `pairs`, and its opening look is still bytes. A cue, a step or an interruption names a pair by its coarse channel, with a target from 0 to 65,535. A `Player` fades it as one value, and gives frames of bytes.
+
+All that's said above of a fader holds for a pair, on a quiet console too. **For a pair, a level is 256 of its values**, so the usual tolerance is 512, and 0 is exact. Out is 0, full is 65,535, and it's steady only while neither byte changes. A pair also has these:
+- A straight move of 20 values or more, from rest to rest, is one fade. Its start is right to within a frame, and its time to within two.
+- A cue's move stays whole if frames are stamped to a whole millisecond, though the console worked them out between milliseconds.
+- A chase of positions needn't reach full or out, if each position is held long enough to be steady.
+
+Those have limits of their own:
+
+| Limit | Beyond it | What you can do |
+|-|-|-|
+| A rest lasts over three frames, plus the time that the gentler move takes for one value | A move that's within the tolerance may be dropped, or joined to the next. So may a small curve, such as a tight circle. | Lower `tolerance`. |
+| With stamps to a whole millisecond, a pair moves by 512 values in a millisecond at most. That's from out to full in 128 ms | No one fade may keep the tolerance, and the move is then in pieces. | Raise `tolerance`. |
+| In a chase of positions, each fade moves by 20 values or more. Snaps may be smaller | Its time is less sure, and the pair may leave the chase. | Make those steps snap while you record. |
+| The console fades all 16 bits | If it only moves the coarse byte, each step of a slow fade is a snap from rest to rest, and so a cue. | Don't mark that pair. |
+| `tolerance` is above 0, or else the frames have their true times and each move runs from rest to rest | The replay is exact, but the move may be in many pieces. | Use a `tolerance` of 1 or more. |
+
+Interruptions and chases are still only promised if frames have their true times. Even within all those limits, about 1 in 10,000 drawn lists of trims came back wrong, on a console that was quiet too seldom for that to show.
+
 ## What's proved, checked and tested
-[src/meaning.stet](src/meaning.stet) says what level a show gives each channel at any time. The claims below are stated in its terms, and it shares no code with the player.
+[src/meaning.stet](src/meaning.stet) says what level a show gives each channel at any time, which for a pair is its one value. The claims below are stated in its terms, and it shares no code with the player.
 
 **Proved.**
-- The recording holds exactly the frames that it accepted. It refuses a frame only for its size or its time, and that changes nothing.
-- A `Player` gives exactly those levels, for any show and any time. Each fade is a straight line to the nearest level, from wherever the channel then is. It refuses a show only if a chase has no steps, or something that's played names a channel that isn't there, and it never panics.
+- The recording holds exactly the frames that it accepted. It refuses a frame only for its size or its time, and that changes nothing. It refuses pairs just if one of their channels isn't in the frame, is a selector or is used twice.
+- A `Player` gives exactly those levels, for any show and any time. Each fade is a straight line to the nearest level, from wherever the channel then is. A pair's two bytes always make up its one value, so it doesn't jump when the fine byte rolls over.
+- A `Player` never panics. It refuses a show just if a chase has no steps, something that's played names a channel that isn't there, a pair's channel is missing or used twice, anything names a fine channel, or a one-byte channel is sent above 255.
 - Recovered cues are in order. No part is delayed by more than `max_delay`, and parts that begin together are never in two cues.
 - A recovered chase has at least three whole loops, and its beats are in order.
 - You're told that there are no frames just when there are none.
 
 **Checked on every call.** The cues are checked before they're returned. It's proved that they're returned if all of this is true of them, and only then:
-- Every recorded level is replayed within the tolerance.
-- Every steady level is exact, and so is every level of a selector. At the usual `settle`, that leaves out the first and last quarter second of a hold.
+- Every recorded level is replayed within the tolerance, and so is every value of a pair.
+- Every steady level is exact, in all 16 bits for a pair, and so is every level of a selector. At the usual `settle`, that leaves out the first and last quarter second of a hold.
 - No cue and no chase gives a selector a fade time, or sends it to any slot but the one in the frame on either side of that moment. So it never shows another slot, even between frames.
 - The opening look is the first frame, and no cue or beat comes before it.
+- The show lists the pairs that you marked, and names none of their fine channels.
 - No cue and no step names a channel twice.
 - Each interruption is between two different cues or chases of the show, which both hold all of its channels.
 
 If the check ever failed, you'd get an error and keep your recording.
 
-**Only tested.** The proofs stop at the search for cues. That it always finishes, without a panic and with cues that pass the check, is tested on generated recordings. That the cues are the ones the designer wrote, with the right groups, times, interruptions and chases, is tested on a separately written model console, with two kinds of rounding, with takeovers from whole and exact levels, with late and lost frames, and going quiet between changes. That includes when an interruption happened, and a step's average `wait`. What's said of cues, interruptions and chases above is tested on that model too, on generated ones, and isn't proved. The player is compared with the model on edited shows, in case meaning.stet itself is wrong. The library hasn't been tried on a capture from a real console. The C++ code is tested by test/hosts.sh.
+**Only tested.** The proofs stop at the search for cues. That it always finishes, without a panic and with cues that pass the check, is tested on generated recordings. That the cues are the ones the designer wrote, with the right groups, times, interruptions and chases, is tested on a separately written model console, with two kinds of rounding, with takeovers from whole and exact levels, with late and lost frames, with pairs, with stamps to a whole millisecond, and going quiet between changes. That includes when an interruption happened, and a step's average `wait`. What's said of cues, interruptions, chases and a pair's moves above is tested on that model too, on generated ones, and isn't proved. The player is compared with the model on edited shows, in case meaning.stet itself is wrong. Which channel an error names is only tested. The library hasn't been tried on a capture from a real console. The C++ code is tested by test/hosts.sh.
