@@ -167,7 +167,7 @@ Those have limits of their own:
 | The console fades all 16 bits | If it only moves the coarse byte, each step of a slow fade is a snap from rest to rest, and so a cue. | Don't mark that pair. |
 | `tolerance` is above 0, or else the frames have their true times and each move runs from rest to rest | The replay is exact, but the move may be in many pieces. | Use a `tolerance` of 1 or more. |
 
-Interruptions and chases are still only promised if frames have their true times. Even within all those limits, about 1 in 10,000 drawn lists of trims came back wrong, on a console that was quiet too seldom for that to show.
+Interruptions and chases are still only promised if frames have their true times.
 
 ## What's proved, checked and tested
 [src/meaning.stet](src/meaning.stet) says what level a show gives each channel at any time, which for a pair is its one value. The claims below are stated in its terms, and it shares no code with the player.

@@ -9,7 +9,7 @@ import ./line { clear_height, fit_between, fit_line, is_straight }
 import ./show { Millis }
 
 // How many plateaus past a corner a cut may fall, if the corner is a gentle one.
-const corner_reach = 10
+pub const corner_reach = 10
 
 // A fade, and the plateau that it leaves. If its two levels are the same, no fade is needed there.
 type Piece { begin: Size, fade: Fade }

@@ -5,13 +5,14 @@
 
 import ./lane { Lane, least_trim }
 import ./line { is_straight }
-import ./ramps { length }
+import ./ramps { corner_reach, length }
 
-// Marks the plateaus of each such move, and returns those at which one begins or ends.
-pub fn mark_moves(edit lane: Lane) -> List<Int> {
+// Marks the plateaus of each such move, and returns those at which one begins or ends. `gap` is
+// the usual time between frames.
+pub fn mark_moves(edit lane: Lane, gap: Int) -> List<Int> {
   var ends = List<Int>(), begin = 0
   for end in 1..lane.plateaus.size {
-    if end < lane.plateaus.size - 1 and not is_pause(lane, end) { continue }
+    if end < lane.plateaus.size - 1 and not is_pause(lane, begin, end, gap) { continue }
 
     // A smaller move may be flicker, unless it's between steady values.
     (first, last) = (lane.plateaus[begin], lane.plateaus[end])
@@ -32,20 +33,23 @@ pub fn mark_moves(edit lane: Lane) -> List<Int> {
 }
 
 // Returns whether this inner plateau lasts for three frames, and isn't just a step of a slow fade.
-fn is_pause(lane: Lane, at: Size) -> Bool {
+// The pause before it was at `since`.
+fn is_pause(lane: Lane, since: Size, at: Size, gap: Int) -> Bool {
   if not lane.plateaus[at].has_inner_frames { return false }
 
-  // Such a fade moves by one value at a time, and most of its steps are no longer than the others.
+  // Such a fade moves by one value at a time, and its steps differ by a frame at most.
   (before, plateau, after) = (lane.plateaus[at - 1], lane.plateaus[at], lane.plateaus[at + 1])
   creeps = (Int(after.level) - Int(before.level)).abs() == 2
     and 2 * Int(plateau.level) == Int(before.level) + after.level
   is_longest = [at - 1, at + 1].all(side => {
-    not 0 < side < lane.plateaus.size - 1 or length(lane.plateaus, at) > length(lane.plateaus, side)
+    not 0 < side < lane.plateaus.size - 1
+      or 2 * (length(lane.plateaus, at) - length(lane.plateaus, side)) > 3 * gap
   })
 
   if creeps and not is_longest { return false }
 
-  around = lane.plateaus[max(at - 2, 0)..min(at + 3, lane.plateaus.size)]
+  // Lost frames can make a step look like a pause, but a line still passes through it.
+  around = lane.plateaus[max(at - corner_reach, since)..min(at + 3, lane.plateaus.size)]
   levels = around.map(each => each.level)
   not ((levels.is_sorted() or levels.reversed().is_sorted()) and is_straight(lane, around))
 }

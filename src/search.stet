@@ -28,7 +28,7 @@ pub fn find_show(recording: Recording, settings: Settings) -> Show {
 
     levels = recording.levels(channel)
     var lane = Lane(kind, recording.times, levels, settings, unsent, role.level_size())
-    rests = if lane.is_pair() { mark_moves(edit lane) } else { [] }
+    rests = if lane.is_pair() { mark_moves(edit lane, gap) } else { [] }
     lane.fades = if lane.kind == :selector {
       lane.snaps()
     } else {

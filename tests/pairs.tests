@@ -413,3 +413,20 @@ test "a cue that follows on as a pair arrives isn't an interruption" (seed: u32)
     expect_moves(exact, played, gap)
   }
 }
+
+test "a pair is taken over by a sunset, or during one, though each value lasts for frames" (
+  seed: u32,
+) {
+  var rng = random.new(seed)
+  (gap, slow) = (between(edit rng, 23, 33), 1000 * between(edit rng, 330, 480))
+  (first, second) = if rng.chance(0.5) { (slow, 2000) } else { (2000, slow) }
+  onward = u16(35_200 + [5200, -5200][rng.below(2)])
+  cues = [
+    aim(1000 + rng.below(gap), first, [(0, 36_500), (2, 255)]),
+    aim(1000 + first * 4 / 5 + rng.below(gap), second, [(0, onward), (3, 255)]),
+  ]
+  played = moving_light([30_000, 0, 0, 0], [(0, 1)], cues)
+  for found in recover_until(played, first + second + 1000, gap) {
+    expect_takeover(found, played, gap)
+  }
+}
