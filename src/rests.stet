@@ -48,8 +48,15 @@ fn is_pause(lane: Lane, since: Size, at: Size, gap: Int) -> Bool {
 
   if creeps and not is_longest { return false }
 
-  // Lost frames can make a step look like a pause, but a line still passes through it.
-  around = lane.plateaus[max(at - corner_reach, since)..min(at + 3, lane.plateaus.size)]
+  // Lost frames can make a step look like a pause, but a line still passes through it. That line
+  // only has to get as far as the next longer plateau, which may be the fade's end.
+  var last = at + 1
+  while last < min(at + corner_reach, lane.plateaus.size - 1)
+      and length(lane.plateaus, last) <= length(lane.plateaus, at) {
+    last += 1
+  }
+
+  around = lane.plateaus[max(at - corner_reach, since)..=last]
   levels = around.map(each => each.level)
   not ((levels.is_sorted() or levels.reversed().is_sorted()) and is_straight(lane, around))
 }

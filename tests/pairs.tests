@@ -2,8 +2,8 @@
 
 import random
 import ./console {
-  Frame, Rig, aim, between, bytes_of, capture, capture_at_rate, expect_same_show, pairs_of, play,
-  recovered, recoveries, rigs, usual, values_in,
+  Frame, Quiet, Rig, aim, any_quiet, between, bytes_of, capture, capture_at_rate, expect_same_show,
+  pairs_of, play, recovered, recoveries, rigs, usual, values_in,
 }
 import /src/settings { Settings }
 import /src/show { Chase, Cue, Interruption, Millis, Show, Step }
@@ -157,16 +157,34 @@ fn any_cues(edit rng: random.Rng, gap: Int, least: Int) -> (Show, Int) {
   (played, time + 1000)
 }
 
+// Expects `any_cues` to come back from their frames, at the full rate and from a quiet console.
+fn expect_rested_cues(edit rng: random.Rng, played: Show, frames: [Frame], gap: Int) {
+  var sent = any_quiet(edit rng).sends(frames), heard = copy played
+
+  // It takes three silences to show that a console goes quiet. With fewer, a fader's slow fade may
+  // run on through one, so the dimmer is held still. The pairs have no such excuse.
+  silences = List
+    .filled_by(sent.size - 1, at => sent[at + 1].time - sent[at].time)
+    .count(time => 2 * time > 3 * gap)
+  if silences < 3 {
+    for edit frame in sent { frame.levels[2] = played.opening[2] }
+    for edit each in heard.cues { each.parts[0].targets.retain(target => target.channel != 2) }
+  }
+
+  for (captured, written) in [(frames.list(), played), (sent, heard)] {
+    found = recovered(captured, pairs: played.pairs)
+    expect_moves(found, written, gap)
+    expect found.interruptions.is_empty()
+  }
+}
+
 test "any cues come back as written, if their pairs rest between them and move by 20 values" (
   seed: u32,
 ) {
   var rng = random.new(seed)
   gap = between(edit rng, 23, 33)
   (played, last) = any_cues(edit rng, gap, [20, 20 * 256][rng.below(2)])
-  for found in recover_until(played, last, gap) {
-    expect_moves(found, played, gap)
-    expect found.interruptions.is_empty()
-  }
+  expect_rested_cues(edit rng, played, capture(played, last + 1, Rig { gap }), gap)
 }
 
 // Returns any two cues within README.md's limits for an interruption, and when they're over. The
@@ -308,11 +326,10 @@ test "a pair's sweep is whole with such stamps, unless no one fade would keep th
   }
 }
 
-// Captures at `rate` frames a second with any stamps, and recovers that as `recover_until` does.
-fn recover_stamped(edit rng: random.Rng, played: Show, last: Int, rate: Int) -> List<Show> {
+// Captures at `rate` frames a second with any stamps.
+fn any_stamps(edit rng: random.Rng, played: Show, last: Int, rate: Int) -> List<Frame> {
   rounding = [Round.floor, :half_up, :ceiling][rng.below(3)]
-  frames = capture_at_rate(played, last, rate, rounding, rng.below(2) * rng.below(rate))
-  recoveries(frames, pairs: played.pairs)
+  capture_at_rate(played, last, rate, rounding, rng.below(2) * rng.below(rate))
 }
 
 test "any cues come back as written, though frames are stamped to a whole millisecond" (seed: u32) {
@@ -320,10 +337,8 @@ test "any cues come back as written, though frames are stamped to a whole millis
   rate = [30, 44, between(edit rng, 30, 44)][rng.below(3)]
   gap = 1000.ceil_div(rate)
   (played, last) = any_cues(edit rng, gap, [20, 20 * 256][rng.below(2)])
-  for found in recover_stamped(edit rng, played, last, rate) {
-    expect_moves(found, played, gap + 1)
-    expect found.interruptions.is_empty()
-  }
+  frames = any_stamps(edit rng, played, last, rate)
+  expect_rested_cues(edit rng, played, frames, gap + 1)
 }
 
 test "any takeover comes back as written, though frames are stamped to a whole millisecond" (
@@ -336,7 +351,7 @@ test "any takeover comes back as written, though frames are stamped to a whole m
 
   // A millisecond is too large a share of a few frames for them to show where a fade was heading.
   slack = if played.cues[1].time - played.cues[0].time < 10 * gap { 65_535 } else { 3 * 256 }
-  for found in recover_stamped(edit rng, played, last, rate) {
+  for found in recoveries(any_stamps(edit rng, played, last, rate), pairs: played.pairs) {
     expect_takeover(found, played, gap + 1, slack)
   }
 }
@@ -429,4 +444,30 @@ test "a pair is taken over by a sunset, or during one, though each value lasts f
   for found in recover_until(played, first + second + 1000, gap) {
     expect_takeover(found, played, gap)
   }
+}
+
+test "a very slow move is one fade, though frames are lost" (seed: u32) {
+  var rng = random.new(seed)
+  cues = [aim(1000, 1000 * between(edit rng, 5, 30), [(0, u16(between(edit rng, 100, 300)))])]
+  played = moving_light([0, 0], [(0, 1)], cues)
+  frames = capture(played, 32_000 + rng.below(1000), Rig { loses_one_in: 20 })
+  expect_moves(recovered(frames, pairs: played.pairs), played, 2 * 23)
+}
+
+test "two trims stay apart, though the console is only quiet in the rest between them" {
+  played = each(
+    moving_light(
+      [35_859, 0],
+      [(0, 1)],
+      [aim(1188, 2300, [(0, 35_838)]), aim(3668, 2900, [(0, 35_713)])],
+    ),
+    moving_light(
+      [46_930, 0],
+      [(0, 1)],
+      [aim(2120, 0, [(0, 46_965)]), aim(2219, 700, [(0, 46_992)])],
+    ),
+  )
+  quiet = Quiet { repeats: 3, pause: 9000, sends_last: false }
+  frames = quiet.sends(capture_at_rate(played, 8000, 44, :half_up))
+  expect_moves(recovered(frames, pairs: played.pairs), played, 23)
 }
