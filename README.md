@@ -139,7 +139,7 @@ All that's said of chases holds however long the console is quiet between change
 | The console sends each change at once, and repeats it at least twice at its full rate | The frames may not show its rate. A chase that snaps may come back as cues, as several chases, or with its step times evened out. | Have the console send all the time, or repeat more. Or have your recorder push the latest levels again, at the console's full rate, whenever no frame comes. |
 | No frames are lost as well | A silence can't be told from a loss. A slow fade may seem to start up to half a level early, and a fast one that lost its first frame may come back in pieces. | Have the console send all the time. |
 
-It takes three silences to show that a console goes quiet. In a capture with fewer, a slow fade may also seem to start early. Even within those limits, about 1 in 2,500 drawn running lights with fades of 10 to 200 s had a time that was a few frames out. Each of those had fades of over 100 s.
+It takes three silences to show that a console goes quiet. In a capture with fewer, a slow fade may also seem to start early, and a fader's may run on through a silence. Even within those limits, about 1 in 2,500 drawn running lights with fades of 10 to 200 s had a time that was a few frames out. Each of those had fades of over 100 s.
 
 ## Moving lights
 A moving light's pan or tilt is one value on two channels: 256 times a coarse byte, plus a fine byte. Mark each such *pair* when you begin a recording, coarse channel first. Its channels may be anywhere in the frame, and you push frames of bytes as before.
