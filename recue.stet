@@ -9,6 +9,7 @@ import ./src/search { find_show }
 import ./src/settings { Settings }
 import ./src/show { Show }
 import ./src/slots
+import ./src/tick
 
 // Why there are no cues. `failed_check` means a bug in this library: it found cues that break
 // one of its promises, and won't hand them over.

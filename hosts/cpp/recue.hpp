@@ -57,6 +57,12 @@ inline std::string channel(int64_t number) { return "channel " + std::to_string(
   throw BadPair(bad.unknown_channel, "is paired, but isn't in the frame");
 }
 
+[[noreturn]] inline void refuse_tick(recue_BadTick bad) {
+  if (bad == recue_BadTick_out_of_range) throw Error("the tick is out of range, which is 1,000 to 1,000,000 microseconds");
+  if (bad == recue_BadTick_too_late) throw Error("the tick puts a frame's time out of range");
+  throw Error("the tick is wrong, since it changes the recording's length by more than 2% plus one tick");
+}
+
 struct NoCopies {
   NoCopies() = default;
   NoCopies(const NoCopies &) = delete;
@@ -95,6 +101,21 @@ class Recording : detail::NoCopies {
     }
   }
   void push(int64_t time, const std::vector<uint8_t> &levels) { push(time, levels.data(), levels.size()); }
+
+  // Returns each frame's time in milliseconds, as corrected by the console's tick in microseconds.
+  std::vector<int64_t> corrected_times(int64_t tick) const {
+    struct Times {
+      recue_IntList list;
+      ~Times() { recue_drop_IntList(&list); }
+    };
+
+    throw_if_lost();
+    recue_IntListOrBadTick result;
+    detail::throw_if_stopped(recue_try_corrected_times(nullptr, &handle_, tick, &result));
+    if (result.kind == recue_IntListOrBadTick_failed) detail::refuse_tick(result.failed);
+    Times owner{result.ok};
+    return {owner.list.data, owner.list.data + owner.list.size};
+  }
 
  private:
   friend class Show;

@@ -6,6 +6,10 @@
 namespace {
 
 using Levels = std::vector<uint8_t>;
+using Times = std::vector<int64_t>;
+
+const std::string tick_out_of_range = "the tick is out of range, which is 1,000 to 1,000,000 microseconds";
+const std::string wrong_tick = "the tick is wrong, since it changes the recording's length by more than 2% plus one tick";
 
 // Returns the message that `action` throws, or "" if it returns.
 template <class Action> std::string error_of(Action action) {
@@ -124,6 +128,20 @@ void a_recording_outlives_its_errors() {
   EXPECT(show->opening.data[0] == 7 && show->cues.size == 0);
 }
 
+void times_are_corrected_or_the_tick_is_refused() {
+  recue::Recording recording({recue::fader});
+  EXPECT(recording.corrected_times(25'000).empty());
+
+  for (int64_t stamp : {3, 26, 57, 76, 154, 178}) recording.push(stamp, {0});
+  EXPECT(error_of([&] { recording.corrected_times(999); }) == tick_out_of_range);
+  EXPECT(error_of([&] { recording.corrected_times(65'000); }) == wrong_tick);
+  EXPECT(recording.corrected_times(25'000) == (Times{3, 28, 53, 78, 153, 178}));
+
+  recue::Recording latest({recue::fader});
+  for (int64_t stamp : {recue_max_time - 24, recue_max_time}) latest.push(stamp, {0});
+  EXPECT(error_of([&] { latest.corrected_times(25'000); }) == "the tick puts a frame's time out of range");
+}
+
 }  // namespace
 
 int main() {
@@ -132,4 +150,5 @@ int main() {
   a_pair_written_by_hand_is_played_or_refused();
   a_bad_pair_is_refused_for_its_channel();
   a_recording_outlives_its_errors();
+  times_are_corrected_or_the_tick_is_refused();
 }

@@ -1,0 +1,81 @@
+// Works out when the console made each frame, from its tick and the recorder's stamps.
+//
+// Each gap between stamps is rounded to whole ticks by itself, so it doesn't matter if the
+// recorder's clock drifts. A tick is in microseconds, and every other time is in milliseconds.
+
+import ./recording { Recording, are_in_order }
+import ./show { Millis, max_time }
+
+type Tick = Int where 1000 <= it <= 1_000_000
+
+// Why a tick was refused. It's `wrong` if the corrected recording's length is too far from the
+// stamped one's, and `too_late` if that recording would end after `max_time`.
+pub type BadTick = out_of_range | wrong | too_late
+
+// Returns the nearest whole number to a fraction. A half goes up.
+spec fn nearest(numerator: Int, denominator: Int) -> Int {
+  require denominator > 0
+
+  (2 * numerator + denominator).floor_div(2 * denominator)
+}
+
+// Returns the number of ticks from the first frame to `frame`.
+spec fn ticks_to(stamps: [Millis], tick: Int, frame: Int) -> Int {
+  if tick <= 0 or not 0 < frame < stamps.size { return 0 }
+  ticks_to(stamps, tick, frame - 1) + nearest(1000 * (stamps[frame] - stamps[frame - 1]), tick)
+}
+
+pub spec fn corrected_time(stamps: [Millis], tick: Int, frame: Int) -> Int {
+  first = stamps.first() else return 0
+  first + nearest(tick * ticks_to(stamps, tick, frame), 1000)
+}
+
+// Says that the corrected length is off by more than 2% of the stamped length, plus one tick.
+pub spec fn is_wrong(stamps: [Millis], tick: Int) -> Bool {
+  last = stamps.last() else return false
+  error = (corrected_time(stamps, tick, stamps.size - 1) - last).abs()
+  100 * (1000 * error - tick) > 2 * 1000 * (last - stamps[0])
+}
+
+// Returns the corrected time of each frame so far, if the console sends on a steady `tick`. That's
+// in microseconds, from 1,000 to 1,000,000. Frames under half a tick apart get the same time.
+export fn corrected_times(recording: Recording, tick: Int) -> List<Millis> fails BadTick {
+  spec stamps = recording.times
+  spec is_in_range = 1000 <= tick <= 1_000_000
+  spec end = corrected_time(stamps, tick, stamps.size - 1)
+
+  claim (fails :out_of_range) == not is_in_range
+  claim (fails :wrong) == (is_in_range and is_wrong(stamps, tick))
+  claim succeeds == (is_in_range and not is_wrong(stamps, tick) and end <= 1 << 48)
+  claim if succeeds {
+    result.size == stamps.size
+      and result.is_sorted()
+      and every frame, time in result { time == corrected_time(stamps, tick, frame) }
+  }
+
+  times = correct(recording.times, Tick.of(tick) else fail :out_of_range)
+  last = times.last() else return []
+
+  // Each millisecond of the stamped length allows 2% of itself, which is 20 microseconds.
+  stamped = recording.times[times.size - 1]
+  if 1000 * (last - stamped).abs() > 20 * (stamped - times[0]) + tick { fail :wrong }
+  if last > max_time { fail :too_late }
+  times.map(time => Millis(time))
+}
+
+fn correct(stamps: [Millis], tick: Tick) -> List<Int> {
+  proved require are_in_order(stamps)
+  claim result.size == stamps.size and result.is_sorted()
+  claim every frame, time in result { time == corrected_time(stamps, tick, frame) }
+
+  var times = List<Int>(), ticks = 0
+  for frame, stamp in stamps {
+    if frame > 0 {
+      ticks += (1000 * (stamp - stamps[frame - 1]) + tick / 2) / tick
+    }
+
+    times.push(stamps[0] + (ticks * tick + 500) / 1000)
+  }
+
+  times
+}
