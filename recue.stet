@@ -9,7 +9,7 @@ import ./src/search { find_show }
 import ./src/settings { Settings }
 import ./src/show { Show }
 import ./src/slots
-import ./src/tick
+import ./src/tick { BadTick, corrected }
 
 // Why there are no cues. `failed_check` means a bug in this library: it found cues that break
 // one of its promises, and won't hand them over.
@@ -43,4 +43,11 @@ export fn recover(recording: Recording, settings: Settings) -> Show fails Recove
   if not check.passes(found, recording, settings) { fail :failed_check }
   proof check.selectors_stay_true(found, recording, settings)
   found
+}
+
+// Returns the cues as `recover` does, but in the times that `corrected_times` gives for the
+// console's `tick`, in microseconds.
+export fn recover_with_tick(recording: Recording, settings: Settings, tick: Int) -> Show
+    fails BadTick | RecoveryError {
+  recover(corrected(recording, tick), settings)
 }

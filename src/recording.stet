@@ -120,3 +120,61 @@ pub fn Recording.levels(self, channel: Size) -> List<u16> {
   fine_bytes = @tracks[fine].levels()
   List.filled_by(bytes.size, at => 256 * u16(bytes[at]) + fine_bytes[at])
 }
+
+// This frame and the one before were given one time, but have different levels.
+pub data SharedTime { frame: Size }
+
+// Says that frames only share one of `times` if they have the same levels.
+pub spec fn Recording.can_take(self, times: [Millis]) -> Bool {
+  every track in @tracks { agree(track.pushed(), times) }
+}
+
+spec fn agree(levels: [u8], times: [Millis]) -> Bool {
+  levels.size == times.size and every frame in 1..times.size {
+    if times[frame] == times[frame - 1] { levels[frame] == levels[frame - 1] }
+  }
+}
+
+// Says that this has each of `stamped`'s frames at its one of `times`, and no other frame.
+pub spec fn Recording.has_frames_of(self, stamped: Recording, times: [Millis]) -> Bool {
+  @kinds == stamped.kinds
+    and @pairs == stamped.pairs
+    and times.size == stamped.times.size
+    and (every time in @times { times.has(time) })
+    and every frame, time in times {
+      any at in 0..@times.size {
+        @times[at] == time and every channel, track in @tracks {
+          track.pushed()[at] == stamped.tracks[channel].pushed()[frame]
+        }
+      }
+    }
+}
+
+// Returns a copy with one of `times` for each frame. Equal frames that share a time become one.
+pub fn Recording.retimed(self, times: [Millis]) -> Recording fails SharedTime {
+  require times.size == @times.size, times.is_sorted()
+  claim succeeds == @can_take(times)
+  claim if succeeds { result.has_frames_of(self, times) }
+
+  var distinct = List<Millis>()
+  for time in times {
+    if distinct.last() != time { distinct.push(time) }
+  }
+
+  tracks = @tracks.map(track => without_repeats(track, times))
+  Recording { kinds: @kinds, pairs: @pairs, roles: @roles, times: distinct, tracks }
+}
+
+fn without_repeats(track: Track, times: [Millis]) -> Track fails SharedTime {
+  levels = track.levels()
+  var kept = Track()
+  for frame, level in levels {
+    if frame == 0 or times[frame] != times[frame - 1] {
+      kept.push(level)
+    } else if level != levels[frame - 1] {
+      fail SharedTime { frame }
+    }
+  }
+
+  kept
+}

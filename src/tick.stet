@@ -9,8 +9,9 @@ import ./show { Millis, max_time }
 type Tick = Int where 1000 <= it <= 1_000_000
 
 // Why a tick was refused. It's `wrong` if the corrected recording's length is too far from the
-// stamped one's, and `too_late` if that recording would end after `max_time`.
-pub type BadTick = out_of_range | wrong | too_late
+// stamped one's, and `too_late` if that recording would end after `max_time`. `shared_time` has a
+// frame that differs from the one before but has the same corrected time, so no show replays both.
+pub type BadTick = out_of_range | wrong | too_late | shared_time(Size)
 
 // Returns the nearest whole number to a fraction. A half goes up.
 spec fn nearest(numerator: Int, denominator: Int) -> Int {
@@ -61,6 +62,12 @@ export fn corrected_times(recording: Recording, tick: Int) -> List<Millis> fails
   if 1000 * (last - stamped).abs() > 20 * (stamped - times[0]) + tick { fail :wrong }
   if last > max_time { fail :too_late }
   times.map(time => Millis(time))
+}
+
+// Returns a copy of the recording that's in corrected times.
+pub fn corrected(recording: Recording, tick: Int) -> Recording fails BadTick {
+  times = corrected_times(recording, tick)
+  recording.retimed(times) catch shared { fail :shared_time(shared.frame) }
 }
 
 fn correct(stamps: [Millis], tick: Tick) -> List<Int> {

@@ -208,13 +208,11 @@ pub fn idling(frames: [Frame]) -> List<Frame> {
   Quiet { repeats: 0, sends_last: false }.sends(frames)
 }
 
-// Recovers the cues, and expects the model's replay of them to keep the library's promises.
-pub fn recovered(
+pub fn recording_of(
   frames: [Frame],
   selectors: [Size] = [],
-  chosen: Settings = usual,
   pairs: [ChannelPair] = [],
-) -> Show {
+) -> Recording {
   kinds = List.filled_by(frames[0].levels.size, channel => {
     if selectors.has(channel) { ChannelKind.selector } else { :fader }
   })
@@ -222,7 +220,28 @@ pub fn recovered(
   var recorded = Recording.with_pairs(kinds, pairs)
   for frame in frames { recorded.push(frame.time, frame.levels) }
 
-  found = recover(recorded, chosen)
+  recorded
+}
+
+// Recovers the cues, and expects the model's replay of them to keep the library's promises.
+pub fn recovered(
+  frames: [Frame],
+  selectors: [Size] = [],
+  chosen: Settings = usual,
+  pairs: [ChannelPair] = [],
+) -> Show {
+  found = recover(recording_of(frames, selectors, pairs), chosen)
+  expect_replay(found, frames, selectors, chosen, pairs)
+  found
+}
+
+pub fn expect_replay(
+  found: Show,
+  frames: [Frame],
+  selectors: [Size],
+  chosen: Settings,
+  pairs: [ChannelPair],
+) {
   expect found.pairs == pairs
 
   values = frames.map(frame => values_in(frame.levels, pairs))
@@ -246,8 +265,6 @@ pub fn recovered(
       expect each.rise == 0 and each.fall == 0
     }
   }
-
-  found
 }
 
 // Returns any quiet console that README.md allows.

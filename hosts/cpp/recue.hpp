@@ -28,6 +28,15 @@ struct BadPair : Error {
   const char *reason;
 };
 
+// With the tick that was given, two different frames have one time. `frame` is the later, counted from 0.
+struct SharedTime : Error {
+  explicit SharedTime(int64_t frame)
+      : Error("frame " + std::to_string(frame) + " " + reason), frame(frame) {}
+
+  static constexpr const char *reason = "differs from the frame before, but is less than half a tick after it";
+  int64_t frame;
+};
+
 inline constexpr recue_ChannelKind fader = recue_ChannelKind_fader;
 inline constexpr recue_ChannelKind selector = recue_ChannelKind_selector;
 inline constexpr recue_Settings usual_settings = {/*tolerance*/ 2, /*settle*/ 250, /*max_delay*/ 1000};
@@ -57,10 +66,17 @@ inline std::string channel(int64_t number) { return "channel " + std::to_string(
   throw BadPair(bad.unknown_channel, "is paired, but isn't in the frame");
 }
 
-[[noreturn]] inline void refuse_tick(recue_BadTick bad) {
-  if (bad == recue_BadTick_out_of_range) throw Error("the tick is out of range, which is 1,000 to 1,000,000 microseconds");
-  if (bad == recue_BadTick_too_late) throw Error("the tick puts a frame's time out of range");
+[[noreturn]] inline void refuse(const recue_BadTick &bad) {
+  if (bad.kind == recue_BadTick_shared_time) throw SharedTime(bad.shared_time);
+  if (bad.kind == recue_BadTick_too_late) throw Error("the tick puts a frame's time out of range");
+  if (bad.kind == recue_BadTick_out_of_range) throw Error("the tick isn't from 1,000 to 1,000,000 microseconds");
   throw Error("the tick is wrong, since it changes the recording's length by more than 2% plus one tick");
+}
+
+[[noreturn]] inline void refuse(recue_RecoveryError error) {
+  throw Error(error == recue_RecoveryError_no_frames
+                  ? "the recording has no frames"
+                  : "the cues failed their check against the recording, which is a bug in recue");
 }
 
 struct NoCopies {
@@ -112,7 +128,7 @@ class Recording : detail::NoCopies {
     throw_if_lost();
     recue_IntListOrBadTick result;
     detail::throw_if_stopped(recue_try_corrected_times(nullptr, &handle_, tick, &result));
-    if (result.kind == recue_IntListOrBadTick_failed) detail::refuse_tick(result.failed);
+    if (result.kind == recue_IntListOrBadTick_failed) detail::refuse(result.failed);
     Times owner{result.ok};
     return {owner.list.data, owner.list.data + owner.list.size};
   }
@@ -135,10 +151,18 @@ class Show : detail::NoCopies {
     recording.throw_if_lost();
     recue_ShowOrRecoveryError result;
     detail::throw_if_stopped(recue_try_recover(nullptr, &recording.handle_, &settings, &result));
-    if (result.kind == recue_ShowOrRecoveryError_failed) {
-      throw Error(result.failed == recue_RecoveryError_no_frames
-                      ? "the recording has no frames"
-                      : "the cues failed their check against the recording, which is a bug in recue");
+    if (result.kind == recue_ShowOrRecoveryError_failed) detail::refuse(result.failed);
+    show_ = result.ok;
+  }
+
+  // Recovers the cues in `recording.corrected_times(tick)`. The console's tick is in microseconds.
+  Show(const Recording &recording, const recue_Settings &settings, int64_t tick) {
+    recording.throw_if_lost();
+    recue_ShowOrBadTickOrRecoveryError result;
+    detail::throw_if_stopped(recue_try_recover_with_tick(nullptr, &recording.handle_, &settings, tick, &result));
+    if (result.kind == recue_ShowOrBadTickOrRecoveryError_failed) {
+      if (result.failed.kind == recue_BadTickOrRecoveryError_BadTick) detail::refuse(result.failed.BadTick);
+      detail::refuse(result.failed.RecoveryError);
     }
     show_ = result.ok;
   }

@@ -8,7 +8,7 @@ namespace {
 using Levels = std::vector<uint8_t>;
 using Times = std::vector<int64_t>;
 
-const std::string tick_out_of_range = "the tick is out of range, which is 1,000 to 1,000,000 microseconds";
+const std::string tick_out_of_range = "the tick isn't from 1,000 to 1,000,000 microseconds";
 const std::string wrong_tick = "the tick is wrong, since it changes the recording's length by more than 2% plus one tick";
 
 // Returns the message that `action` throws, or "" if it returns.
@@ -142,6 +142,23 @@ void times_are_corrected_or_the_tick_is_refused() {
   EXPECT(error_of([&] { latest.corrected_times(25'000); }) == "the tick puts a frame's time out of range");
 }
 
+void a_recording_is_recovered_with_a_tick_and_without() {
+  recue::Recording recording({recue::fader});
+  auto refusal = [&](int64_t tick) { return error_of([&] { recue::Show{recording, recue::usual_settings, tick}; }); };
+  EXPECT(refusal(25'000) == "the recording has no frames");
+
+  for (int frame = 0; frame < 80; frame++) recording.push(25 * frame + frame % 7, frame < 40 ? Levels{0} : Levels{80});
+  EXPECT(refusal(0) == tick_out_of_range && refusal(1'000'001) == tick_out_of_range);
+  EXPECT(refusal(33'333) == wrong_tick);
+
+  recue::Show ticked(recording, recue::usual_settings, 25'000), stamped(recording);
+  EXPECT(ticked->cues.size == 1 && ticked->cues.data[0].time == 1000);
+  EXPECT(stamped->cues.size == 1 && stamped->cues.data[0].time == 1005);
+
+  recording.push(1980, {81});
+  EXPECT(refusal(25'000) == "frame 80 differs from the frame before, but is less than half a tick after it");
+}
+
 }  // namespace
 
 int main() {
@@ -151,4 +168,5 @@ int main() {
   a_bad_pair_is_refused_for_its_channel();
   a_recording_outlives_its_errors();
   times_are_corrected_or_the_tick_is_refused();
+  a_recording_is_recovered_with_a_tick_and_without();
 }

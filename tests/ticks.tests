@@ -1,0 +1,142 @@
+// Given the console's tick, frames that were stamped late have to come back as if they weren't.
+
+import random
+import ./console {
+  Frame, Quiet, Rig, aim, any_quiet, between, capture, expect_replay, expect_same_show, go,
+  pairs_of, part, recording_of, show_of, usual,
+}
+import /recue { recover, recover_with_tick }
+import /src/recording { Recording }
+import /src/show { Chase, ChannelPair, Show, Step, max_time }
+import /src/tick { corrected_times }
+
+// Recovers the cues with a tick, and expects them to keep the library's promises for every frame,
+// at its corrected time.
+fn ticked(frames: [Frame], tick: Int, selectors: [Size] = [], pairs: [ChannelPair] = []) -> Show {
+  recording = recording_of(frames, selectors, pairs)
+  found = recover_with_tick(recording, usual, tick)
+  times = corrected_times(recording, tick)
+  corrected = List.filled_by(frames.size, at => Frame { ..frames[at], time: times[at] })
+  expect_replay(found, corrected, selectors, usual, pairs)
+  found
+}
+
+// Captures frames 0 to `last`, which are 25 ms apart, and stamps them up to 9 ms late.
+fn late(played: Show, last: Int) -> List<Frame> {
+  capture(played, 25 * last + 1, Rig { gap: 25 }).map(frame => {
+    Frame { ..frame, time: frame.time + [0, 9, 2, 7, 1, 4, 8][frame.time / 25 % 7] }
+  })
+}
+
+fn running_light(wait: Int, fade: Int = 100) -> Show {
+  steps = List.filled_by(4, at => {
+    targets: List<(Size, u8)> = [(at, 255), ((at + 3) % 4, 0)]
+    Step { wait, parts: [part(0, fade, fade, targets.sorted())] }
+  })
+
+  chase = Chase { steps, beats: List.filled_by(40, at => 1000 + at * wait) }
+  Show { opening: [0, 0, 0, 255], cues: [], chases: [chase] }
+}
+
+fn expect_just(found: Show, played: Show, gap: Int = 25) {
+  expect_same_show(found, played, gap)
+  expect found.opening == played.opening and found.interruptions.is_empty()
+}
+
+test "a running light whose frames are late is one chase with the tick, and then cues without" {
+  played = running_light(250)
+  frames = late(played, 480)
+  expect_just(ticked(frames, 25_000), played)
+
+  recording = recording_of(frames)
+  expect_just(recover_with_tick(recording, usual, 25_000), played)
+  found = recover(recording, usual)
+  expect found.cues.size == 86 and found.chases.is_empty()
+}
+
+test "a running light whose frames are late is one chase on a quiet console" {
+  played = running_light(1000)
+  frames = Quiet { repeats: 3, pause: 900 }.sends(late(played, 1680))
+  expect_just(ticked(frames, 25_000), played)
+}
+
+test "a dimmer, a pair and a selector whose frames are late are one cue" {
+  var cue = aim(1000, 500, [(0, 255), (1, 60_000)])
+  cue.parts.push(part(0, 0, 0, [(3, 64)]))
+  played = Show { opening: [0, 46, 224, 0], cues: [cue], pairs: pairs_of([(1, 2)]) }
+  expect_just(ticked(late(played, 160), 25_000, [3], played.pairs), played)
+}
+
+test "it doesn't matter if the recorder's clock runs fast" {
+  played = show_of([0], [go(500_000, 3000, [(0, 255)])])
+  frames = capture(played, 600_001, Rig { gap: 25 })
+    .map(frame => Frame { ..frame, time: frame.time * 1001 / 1000 })
+  expect_just(ticked(frames, 25_000), played)
+
+  recording = recording_of(frames)
+  expect corrected_times(recording, 25_000).last() == 600_000
+  expect_just(recover(recording, usual), show_of([0], [go(500_500, 3000, [(0, 255)])]))
+}
+
+test "a wrong tick is refused, and the right one still works" {
+  played = running_light(250)
+  recording = recording_of(late(played, 480))
+
+  // The last of these would put every frame at one time.
+  for tick in [33_333, 22_727, 100_000] {
+    expect recover_with_tick(recording, usual, tick) fails :wrong
+  }
+
+  for tick in [999, 1_000_001] {
+    expect recover_with_tick(recording, usual, tick) fails :out_of_range
+  }
+
+  expect_just(recover_with_tick(recording, usual, 25_000), played)
+}
+
+test "a recording with no frames has no cues with a tick either" {
+  expect recover_with_tick(Recording([:fader]), usual, 25_000) fails :no_frames
+}
+
+test "a frame that comes twice in one tick changes nothing" {
+  frames = late(running_light(250), 480)
+  twice = frames.flat_map(frame => [frame, Frame { ..frame, time: frame.time + 1 }].list())
+  expect ticked(twice, 25_000) == ticked(frames, 25_000)
+}
+
+test "different frames in one tick are refused, since a replay would lose one" {
+  var frames = List.filled_by(9, at => Frame { time: 25 * at, levels: [0, 0] })
+  frames.insert(5, Frame { time: 105, levels: each([200, 0], [0, 1]) })
+  recording = recording_of(frames, [1])
+  expect recover_with_tick(recording, usual, 25_000) fails :shared_time(5)
+  expect corrected_times(recording, 25_000)[4..=6] == [100, 100, 125]
+  expect recover(recording, usual) succeeds
+}
+
+test "any frames are replayed with any tick, unless it's wrong or two differ in one" (seed: u32) {
+  var rng = random.new(seed), frames = List<Frame>(), levels: List<u8> = [0, 0, 0, 0]
+  tick = between(edit rng, 1000, [3000, 40_000, 1_000_000][rng.below(3)])
+  var time = [0, rng.below(max_time / 2)][rng.below(2)]
+  for _ in 0..between(edit rng, 1, 60) {
+    is_crowded = rng.below(8) == 0
+    time += 1 + rng.below(if is_crowded { tick } else { 20 * tick }).ceil_div(2000)
+    if rng.below(if is_crowded { 10 } else { 2 }) == 0 { levels[rng.below(4)] = u8(rng.below(256)) }
+    frames.push(Frame { time, levels })
+  }
+
+  recording = recording_of(frames, [1], pairs_of([(3, 0)]))
+  times = corrected_times(recording, tick) catch :wrong {
+    expect recover_with_tick(recording, usual, tick) fails :wrong
+    return
+  }
+
+  clashes = List
+    .filled_by(frames.size - 1, at => at + 1)
+    .filter(at => times[at] == times[at - 1] and frames[at].levels != frames[at - 1].levels)
+  _ = ticked(frames, tick, [1], recording.pairs) catch :shared_time(frame) {
+    expect clashes.has(frame)
+    return
+  }
+
+  expect clashes.is_empty()
+}
