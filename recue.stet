@@ -5,7 +5,7 @@ import ./src/check
 import ./src/cues { are_apart }
 import ./src/form
 import ./src/recording { Recording }
-import ./src/search { find_show }
+import ./src/search { find_show, find_show_from_start }
 import ./src/settings { Settings }
 import ./src/show { Show }
 import ./src/slots
@@ -49,5 +49,10 @@ export fn recover(recording: Recording, settings: Settings) -> Show fails Recove
 // console's `tick`, in microseconds.
 export fn recover_with_tick(recording: Recording, settings: Settings, tick: Int) -> Show
     fails BadTick | RecoveryError {
-  recover(corrected(recording, tick), settings)
+  on_tick = corrected(recording, tick)
+  if on_tick.times.is_empty() { fail :no_frames }
+
+  found = find_show_from_start(on_tick, settings)
+  if not check.passes(found, on_tick, settings) { fail :failed_check }
+  found
 }

@@ -11,7 +11,7 @@ import ./ramps { fit_ramps }
 import ./recording { Recording }
 import ./rests { mark_moves }
 import ./settings { Settings }
-import ./show { Millis, Part, Show, Source }
+import ./show { Chase, Cue, Interruption, Millis, Part, Show, Source }
 import ./takeovers { align_takeovers }
 
 pub fn find_show(recording: Recording, settings: Settings) -> Show {
@@ -19,15 +19,47 @@ pub fn find_show(recording: Recording, settings: Settings) -> Show {
   claim are_apart(result.cues, settings.max_delay)
   claim every chase in result.chases { has_three_loops(chase) }
 
-  Pace { gap, unsent } = find_pace(recording)
+  search(recording, recording.times, settings)
+}
+
+// The search's estimates can depend on where the clock began. This counts from the first frame, so
+// that a later one gives the very same show, just that much later.
+pub fn find_show_from_start(recording: Recording, settings: Settings) -> Show {
+  require not recording.times.is_empty()
+  claim are_apart(result.cues, settings.max_delay)
+  claim every chase in result.chases { has_three_loops(chase) }
+
+  start = recording.times[0]
+  found = search(recording, recording.times.map(time => Millis(time - start)), settings)
+  Show {
+    ..found,
+    cues: found.cues.map(cue => Cue { ..cue, time: start + cue.time }),
+    chases: found.chases.map(chase => Chase {
+      ..chase,
+      beats: chase.beats.map(beat => Millis(start + beat)),
+    }),
+    interruptions: found.interruptions.map(each => Interruption {
+      ..each,
+      time: start + each.time,
+    }),
+  }
+}
+
+// Takes the recording's frames to have come at `frame_times`.
+fn search(recording: Recording, frame_times: [Millis], settings: Settings) -> Show {
+  require not frame_times.is_empty(), frame_times.size == recording.times.size
+  claim are_apart(result.cues, settings.max_delay)
+  claim every chase in result.chases { has_three_loops(chase) }
+
+  Pace { gap, unsent } = find_pace(recording.tracks, frame_times)
   var lanes = List.filled_by(recording.kinds.size, channel => {
     (kind, role) = (recording.kinds[channel], recording.roles[channel])
 
     // A pair is all in its coarse channel's lane, so the other has nothing to show.
-    if role is :fine(_) { return Lane(kind, recording.times[..1], [0], settings) }
+    if role is :fine(_) { return Lane(kind, frame_times[..1], [0], settings) }
 
     levels = recording.levels(channel)
-    var lane = Lane(kind, recording.times, levels, settings, unsent, role.level_size())
+    var lane = Lane(kind, frame_times, levels, settings, unsent, role.level_size())
     rests = if lane.is_pair() { mark_moves(edit lane, gap) } else { [] }
     lane.fades = if lane.kind == :selector {
       lane.snaps()
@@ -39,7 +71,7 @@ pub fn find_show(recording: Recording, settings: Settings) -> Show {
   })
 
   for edit lane in lanes { interruptions.sharpen_corners(edit lane, gap) }
-  times = (recording.times + unsent).sorted()
+  times = (frame_times + unsent).sorted()
   known_starts = align_takeovers(edit lanes, times, gap)
   group_fades(edit lanes, times, known_starts, gap)
   interruptions.extend_cut_fades(edit lanes, gap)

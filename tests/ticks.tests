@@ -3,11 +3,11 @@
 import random
 import ./console {
   Frame, Quiet, Rig, aim, any_quiet, between, capture, expect_replay, expect_same_show, go,
-  pairs_of, part, recording_of, show_of, usual,
+  pairs_of, part, play, recording_of, show_of, usual,
 }
 import /recue { recover, recover_with_tick }
 import /src/recording { Recording }
-import /src/show { Chase, ChannelPair, Show, Step, max_time }
+import /src/show { Chase, ChannelPair, Millis, Show, Step, max_time }
 import /src/tick { corrected_times }
 
 // Recovers the cues with a tick, and expects them to keep the library's promises for every frame,
@@ -139,4 +139,71 @@ test "any frames are replayed with any tick, unless it's wrong or two differ in 
   }
 
   expect clashes.is_empty()
+}
+
+// Returns the show with everything that happens in it `shift` ms sooner.
+fn sooner(take show: Show, shift: Int) -> Show {
+  for edit cue in show.cues { cue.time -= shift }
+  for edit each in show.interruptions { each.time -= shift }
+  for edit chase in show.chases { chase.beats = chase.beats.map(beat => Millis(beat - shift)) }
+
+  show
+}
+
+test "the first frame's lateness only shifts the show, though it cuts into a fade" {
+  played = show_of([0], [go(16, 663, [(0, 255)]), go(679, 206, [(0, 0)])])
+  frames = capture(played, 2500, Rig { gap: 25 })[1..]
+  shift = each(1, 9, 12)
+  shows = [0, shift].map(lateness => {
+    ticked(frames.map(frame => Frame { ..frame, time: frame.time - 25 + lateness }), 25_000)
+  })
+
+  expect sooner(shows[1], shift) == shows[0]
+}
+
+// Returns a stamp that's under half a tick late, for the frame `count` ticks after `begin`.
+fn any_stamp(edit rng: random.Rng, begin: Int, tick: Int, count: Int) -> Int {
+  (soonest, latest) = ((count * tick).ceil_div(1000), (2 * count * tick + tick - 1) / 2000)
+  begin + [soonest, latest, between(edit rng, soonest, latest)][rng.below(3)]
+}
+
+test "any show is the same however late its frames are, if that's under half a tick" (seed: u32) {
+  var rng = random.new(seed), played = running_light(between(edit rng, 100, 250))
+  played.opening.extend([0, 255, 9, 9, 0])
+  played.pairs = pairs_of([(6, 7)])
+  played.cues = List.filled_by(8, at => {
+    targets = [4, 5, 6, 8].filter(_ => rng.chance(0.6)).map(channel => {
+      (Size(channel), u16(rng.below(if channel == 6 { 65_536 } else { 256 })))
+    })
+
+    aim(rng.below(1 + 1500 * at), [0, 40, 500, 3000][rng.below(4)], targets)
+  })
+
+  tick = [25_000, 22_727, between(edit rng, 15_000, 100_000)][rng.below(3)]
+  var frames = List<Frame>()
+  times = List.filled_by(12_000_000 / tick, count => count * tick / 1000)
+  for count, levels in play(played, times, false) {
+    frames.push(Frame { time: times[count], levels })
+  }
+
+  if rng.chance(0.5) { frames = any_quiet(edit rng).sends(frames) }
+
+  // The second recorder's clock may count from 1970.
+  shows = [0, [0, 1_800_000_000_000][rng.below(2)]].map(begin => {
+    stamped = frames.map(frame => {
+      Frame { ..frame, time: any_stamp(edit rng, begin, tick, (1000 * frame.time).ceil_div(tick)) }
+    })
+
+    sooner(ticked(stamped, tick, [8], played.pairs), stamped[0].time)
+  })
+
+  expect shows[0] == shows[1]
+}
+
+test "a recording may end as late as the clock allows" {
+  played = running_light(250, each(0, 100, 250))
+  frames = capture(played, each(10_751, 10_801, 10_876), Rig { gap: 25 })
+  shift = max_time - frames[frames.size - 1].time
+  latest = frames.map(frame => Frame { ..frame, time: frame.time + shift })
+  expect sooner(ticked(latest, 25_000), shift) == ticked(frames, 25_000)
 }
