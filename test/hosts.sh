@@ -76,3 +76,70 @@ for marks in "4 2+8" "2+8 4"; do
   grep -q ' 2+8@7710$' dist/sheet.txt
   grep -q 'cue 2 interrupts cue 1 on: 2+8$' dist/sheet.txt
 done
+
+# A running light whose frames are 25 ms apart, and are stamped up to 9 ms late.
+awk 'BEGIN {
+  split("0 9 2 7 1 4 8", late)
+  for (frame = 0; frame <= 480; frame++) {
+    time = 25 * frame
+    beat = time < 1000 ? 0 : time < 11000 ? int((time - 1000) / 250) : 39
+    elapsed = time - 1000 - 250 * beat
+    moved = elapsed < 0 ? 0 : elapsed < 100 ? int(255 * elapsed / 100 + 0.5) : 255
+    for (channel = 0; channel < 4; channel++) level[channel] = 0
+    level[beat % 4] = moved
+    level[(beat + 3) % 4] = 255 - moved
+    print time + late[frame % 7 + 1], level[0], level[1], level[2], level[3]
+  }
+}' > dist/late.txt
+
+cat > dist/wanted.txt <<END
+Opening: 0 0 0 255
+Chase 1 at 1s, for 40 steps
+  Step of 0.25s
+    fade 0.1s: 1@255 4@0
+  Step of 0.25s
+    fade 0.1s: 1@0 2@255
+  Step of 0.25s
+    fade 0.1s: 2@0 3@255
+  Step of 0.25s
+    fade 0.1s: 3@0 4@255
+END
+
+for tick in 25 25.0 25.000; do
+  dist/cue_sheet tick=$tick < dist/late.txt > dist/sheet.txt
+  diff dist/wanted.txt dist/sheet.txt
+done
+
+# Each decimal counts, and the tick may be anywhere among the marks.
+awk 'BEGIN { for (frame = 0; frame < 2000; frame++) print 23 * frame, 0, 0, (frame < 1000 ? 0 : 64) }' > dist/snap.txt
+snaps_at() {
+  dist/cue_sheet $1 < dist/snap.txt > dist/sheet.txt
+  printf 'Opening: 0 0 0\nCue 1 at %s\n  snap: 3@64\n' "$2" | diff - dist/sheet.txt
+}
+
+snaps_at "tick=22.727 1+2 3" 22.727s
+snaps_at "1+2 tick=22.7 3" 22.7s
+snaps_at "1+2 3 tick=23.05" 23.05s
+snaps_at tick=1 23s
+
+refuses_tick() {
+  status=0
+  dist/cue_sheet $1 < dist/late.txt > dist/sheet.txt 2> dist/error.txt || status=$?
+  test "$status" = 1
+  test ! -s dist/sheet.txt
+  echo "cue_sheet: $2" | diff - dist/error.txt
+}
+
+for tick in '' 0 0.5 0.999 1000.001 25.0001 25. .25 -25 +25 25.-0 2.5.0 25ms 2e1 99999999999999999999; do
+  refuses_tick "tick=$tick" "'$tick' isn't a tick from 1 to 1000 ms, with up to three decimals"
+done
+
+for tick in 33.333 1000; do
+  refuses_tick tick=$tick "the tick is wrong, since it changes the recording's length by more than 2% plus one tick"
+done
+
+refuses_tick "tick=25 tick=25" "the tick is given twice"
+
+# The last frame is stamped 12001, and this one has another level.
+echo 12005 1 0 0 255 >> dist/late.txt
+refuses_tick tick=25 "frame 482 differs from the frame before, but is less than half a tick after it"

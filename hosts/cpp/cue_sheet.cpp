@@ -1,10 +1,11 @@
 // Reads a capture from standard input, and prints its cue sheet.
 //
-//     cue_sheet [SELECTOR | COARSE+FINE]... < capture.txt
+//     cue_sheet [SELECTOR | COARSE+FINE | tick=MILLISECONDS]... < capture.txt
 //
 // Each line is a frame: a time in milliseconds, and then each channel's level from 0 to 255.
 // Channels are numbered from 1 here, as they are on a console. `4` marks channel 4 as a selector,
-// and `5+6` marks channels 5 and 6 as the coarse and fine bytes of a pair.
+// and `5+6` marks channels 5 and 6 as the coarse and fine bytes of a pair. `tick=22.727` says
+// that the console sends a frame every 22.727 ms, and the sheet is then in corrected times.
 #include <charconv>
 #include <iomanip>
 #include <iostream>
@@ -25,6 +26,35 @@ int64_t parse_number(const std::string &word, int64_t low, int64_t high) {
                              std::to_string(high));
   }
   return number;
+}
+
+// Reads milliseconds with up to three decimals, and returns microseconds.
+int64_t parse_tick(const std::string &word) {
+  size_t point = word.find('.');
+  std::string whole = word.substr(0, point), decimals = point == std::string::npos ? "0" : word.substr(point + 1);
+  if (!whole.empty() && !decimals.empty() && decimals.size() <= 3) {
+    std::string digits = whole + decimals + std::string(3 - decimals.size(), '0');
+    int64_t tick = 0;
+    auto [end, error] = std::from_chars(digits.data(), digits.data() + digits.size(), tick);
+    if (error == std::errc() && end == digits.data() + digits.size() && 1000 <= tick && tick <= 1'000'000) return tick;
+  }
+  throw std::runtime_error("'" + word + "' isn't a tick from 1 to 1000 ms, with up to three decimals");
+}
+
+struct Arguments {
+  std::vector<std::string> marks;
+  std::optional<int64_t> tick;
+};
+
+Arguments parse_arguments(const std::vector<std::string> &words) {
+  const std::string prefix = "tick=";
+  Arguments arguments;
+  for (auto &word : words) {
+    if (word.compare(0, prefix.size(), prefix) != 0) arguments.marks.push_back(word);
+    else if (arguments.tick) throw std::runtime_error("the tick is given twice");
+    else arguments.tick = parse_tick(word.substr(prefix.size()));
+  }
+  return arguments;
 }
 
 void begin_recording(std::optional<recue::Recording> &recording, size_t count, const std::vector<std::string> &marks) {
@@ -123,10 +153,10 @@ void print_show(const recue_Show &show) {
 
 int main(int argc, char **argv) {
   std::ios::sync_with_stdio(false);
-  std::vector<std::string> marks(argv + 1, argv + argc);
   std::optional<recue::Recording> recording;
   std::string place;
   try {
+    auto [marks, tick] = parse_arguments({argv + 1, argv + argc});
     size_t line_number = 0;
     for (std::string line; std::getline(std::cin, line);) {
       place = "line " + std::to_string(++line_number) + ": ";
@@ -136,8 +166,12 @@ int main(int argc, char **argv) {
     place.clear();
     if (std::cin.bad()) throw std::runtime_error("can't read the capture");
     if (!recording) throw std::runtime_error("the capture has no frames");
-    print_show(*recue::Show(*recording));
+    print_show(*(tick ? recue::Show(*recording, recue::usual_settings, *tick) : recue::Show(*recording)));
     if (!std::cout.flush()) throw std::runtime_error("can't write the cue sheet");
+  } catch (const recue::SharedTime &shared) {
+    // Frames are numbered from 1 here too.
+    std::cerr << "cue_sheet: " << recue::SharedTime(shared.frame + 1).what() << "\n";
+    return 1;
   } catch (const std::exception &error) {
     std::cerr << "cue_sheet: " << place << error.what() << "\n";
     return 1;
