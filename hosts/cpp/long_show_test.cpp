@@ -22,10 +22,14 @@ double seconds_now() {
 // A quiet console sends a change three times, and otherwise a frame a second.
 enum class Console { full_rate, quiet };
 
+// Late frames are stamped under half a tick late, and are recovered with the tick. The first is on time.
+enum class Stamps { exact, late };
+
 // Records `source`, recovers it, and compares a replay with a second copy of the source.
 void run(const char *name, const std::vector<recue_ChannelKind> &kinds, int64_t length, const Source &source,
          const std::function<void(const recue_Show &)> &inspect = [](auto &) {}, Console console = Console::full_rate,
-         const std::vector<recue_ChannelPair> &pairs = {}) {
+         const std::vector<recue_ChannelPair> &pairs = {}, Stamps stamps = Stamps::exact) {
+  std::mt19937 lateness(4);
   double began = seconds_now();
   recue::Recording recording(kinds, pairs);
   Source live = source;
@@ -37,12 +41,13 @@ void run(const char *name, const std::vector<recue_ChannelKind> &kinds, int64_t 
     before = levels;
     if (console == Console::quiet && time - changed > 2 * frame_gap && time - sent < 1000) continue;
 
-    recording.push(time, levels);
+    recording.push(stamps == Stamps::late && time > 0 ? time + lateness() % (frame_gap / 2 + 1) : time, levels);
     sent = time;
   }
 
   double recorded = seconds_now();
-  recue::Show show(recording);
+  recue::Show show =
+      stamps == Stamps::late ? recue::Show(recording, recue::usual_settings, 1000 * frame_gap) : recue::Show(recording);
   std::printf("%s: recorded in %.1f s, recovered in %.1f s, as %zu cues and %zu chases\n", name, recorded - began,
               seconds_now() - recorded, show->cues.size, show->chases.size);
   std::fflush(stdout);
@@ -69,7 +74,7 @@ void run(const char *name, const std::vector<recue_ChannelKind> &kinds, int64_t 
 
 // A full universe for three hours. Every 30 s there's a cue on about half of the channels, of which
 // 32 are selectors. The first 8 channels run a chase throughout, and the pairs come next.
-void an_evening(const char *name, Console console, int64_t pair_count = 0) {
+void an_evening(const char *name, Console console, int64_t pair_count = 0, Stamps stamps = Stamps::exact) {
   std::vector<recue_ChannelKind> kinds(480, recue::fader);
   kinds.resize(512, recue::selector);
 
@@ -104,7 +109,7 @@ void an_evening(const char *name, Console console, int64_t pair_count = 0) {
       int64_t fall = &cue == show.cues.data ? 3000 : 5000;  // Nothing falls in the first cue.
       EXPECT(cue.parts.size == 2 && cue.parts.data[0].rise == 3000 && cue.parts.data[0].fall == fall);
     }
-  }, console, pairs);
+  }, console, pairs, stamps);
 }
 
 // A full universe for an hour, with 120 early GOs. A cue fades two thirds of the channels in 8 s.
@@ -218,6 +223,7 @@ int main(int argc, char **) {
   if (argc > 1) {
     an_evening("An evening with 100 pairs", Console::full_rate, 100);
     an_evening("An evening with 100 pairs on a quiet console", Console::quiet, 100);
+    an_evening("An evening with 100 pairs and late frames", Console::full_rate, 100, Stamps::late);
     effects_and_noise_on_pairs();
     return 0;
   }
