@@ -49,10 +49,32 @@ export fn recover(recording: Recording, settings: Settings) -> Show fails Recove
 // console's `tick`, in microseconds.
 export fn recover_with_tick(recording: Recording, settings: Settings, tick: Int) -> Show
     fails BadTick | RecoveryError {
+  // Every promise of `recover` holds for the corrected recording, which has all of the frames.
+  claim if succeeds {
+    corrected(recording, tick) returns on_tick
+      and check.keeps_promises(result, on_tick, settings)
+      and slots.shows_true_slots(result, on_tick)
+  }
+
+  claim if succeeds { are_apart(result.cues, settings.max_delay) }
+  claim if succeeds {
+    every chase in result.chases { has_three_loops(chase) }
+  }
+
+  // If the tick is taken, cues are only withheld for the reasons that `recover` has.
+  claim (fails BadTick) == (corrected(recording, tick) fails)
+  claim (fails :no_frames) == (recording.times.is_empty() and 1000 <= tick <= 1_000_000)
+  claim if corrected(recording, tick) returns on_tick
+      and not on_tick.times.is_empty()
+      and find_show_from_start(on_tick, settings) returns found {
+    succeeds == check.keeps_promises(found, on_tick, settings)
+  }
+
   on_tick = corrected(recording, tick)
   if on_tick.times.is_empty() { fail :no_frames }
 
   found = find_show_from_start(on_tick, settings)
   if not check.passes(found, on_tick, settings) { fail :failed_check }
+  proof check.selectors_stay_true(found, on_tick, settings)
   found
 }

@@ -157,7 +157,11 @@ pub fn Recording.retimed(self, times: [Millis]) -> Recording fails SharedTime {
   claim if succeeds { result.has_frames_of(self, times) }
 
   var distinct = List<Millis>()
-  for time in times {
+  for frame, time in times {
+    invariant distinct.size == place(times, frame - 1) + 1 and are_in_order(distinct)
+    invariant every at in 0..frame { distinct.get(place(times, at)) == times[at] }
+    invariant every each in distinct { times.has(each) }
+
     if distinct.last() != time { distinct.push(time) }
   }
 
@@ -165,10 +169,27 @@ pub fn Recording.retimed(self, times: [Millis]) -> Recording fails SharedTime {
   Recording { kinds: @kinds, pairs: @pairs, roles: @roles, times: distinct, tracks }
 }
 
+// Returns the number that a frame has once those that share a time are one.
+spec fn place(times: [Millis], frame: Int) -> Int {
+  if not 0 < frame < times.size { return frame }
+  place(times, frame - 1) + if times[frame] == times[frame - 1] { 0 } else { 1 }
+}
+
 fn without_repeats(track: Track, times: [Millis]) -> Track fails SharedTime {
+  proved require track.pushed().size == times.size
+  claim succeeds == agree(track.pushed(), times)
+  claim if succeeds {
+    result.pushed().size == place(times, times.size - 1) + 1
+      and every frame, level in track.pushed() { result.pushed().get(place(times, frame)) == level }
+  }
+
   levels = track.levels()
   var kept = Track()
   for frame, level in levels {
+    invariant kept.pushed().size == place(times, frame - 1) + 1
+    invariant every at in 0..frame { kept.pushed().get(place(times, at)) == levels[at] }
+    invariant agree(levels[..frame], times[..frame])
+
     if frame == 0 or times[frame] != times[frame - 1] {
       kept.push(level)
     } else if level != levels[frame - 1] {

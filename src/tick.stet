@@ -66,6 +66,11 @@ export fn corrected_times(recording: Recording, tick: Int) -> List<Millis> fails
 
 // Returns a copy of the recording that's in corrected times.
 pub fn corrected(recording: Recording, tick: Int) -> Recording fails BadTick {
+  claim succeeds == (corrected_times(recording, tick) returns times and recording.can_take(times))
+  claim if succeeds {
+    corrected_times(recording, tick) returns times and result.has_frames_of(recording, times)
+  }
+
   times = corrected_times(recording, tick)
   recording.retimed(times) catch shared { fail :shared_time(shared.frame) }
 }
@@ -77,6 +82,10 @@ fn correct(stamps: [Millis], tick: Tick) -> List<Int> {
 
   var times = List<Int>(), ticks = 0
   for frame, stamp in stamps {
+    invariant times.size == frame and ticks == ticks_to(stamps, tick, frame - 1)
+    invariant every at, time in times { time == corrected_time(stamps, tick, at) }
+    invariant times.is_sorted()
+
     if frame > 0 {
       ticks += (1000 * (stamp - stamps[frame - 1]) + tick / 2) / tick
     }
@@ -85,4 +94,35 @@ fn correct(stamps: [Millis], tick: Tick) -> List<Int> {
   }
 
   times
+}
+
+// Says that the console made each frame one of `counts` ticks after `begin`, in microseconds, and
+// that it was stamped less than half a tick later.
+spec fn are_a_little_late(stamps: [Millis], tick: Int, begin: Int, counts: [Int]) -> Bool {
+  counts.size == stamps.size and every frame, stamp in stamps {
+    0 <= 2 * (1000 * stamp - begin - counts[frame] * tick) < tick
+  }
+}
+
+// However late such frames are, their times are the console's own, counted from the first stamp.
+// And its true tick is never taken for a wrong one.
+pub proof fn lateness_is_undone(stamps: [Millis], tick: Int, begin: Int, counts: [Int]) {
+  require 1000 <= tick, are_in_order(stamps), are_a_little_late(stamps, tick, begin, counts)
+  claim every frame, count in counts {
+    error = 1000 * (corrected_time(stamps, tick, frame) - stamps[0]) - (count - counts[0]) * tick
+    -500 < error <= 500
+  }
+
+  claim not is_wrong(stamps, tick)
+
+  prove every frame, count in counts { ticks_to(stamps, tick, frame) == count - counts[0] } by {
+    ticks_are_counted(stamps, tick, begin, counts, frame)
+  }
+}
+
+proof fn ticks_are_counted(stamps: [Millis], tick: Int, begin: Int, counts: [Int], frame: Int) {
+  require 1000 <= tick, are_a_little_late(stamps, tick, begin, counts), 0 <= frame < stamps.size
+  claim ticks_to(stamps, tick, frame) == counts[frame] - counts[0]
+
+  if frame > 0 { ticks_are_counted(stamps, tick, begin, counts, frame - 1) }
 }
