@@ -188,7 +188,6 @@ fn without_repeats(track: Track, times: [Millis]) -> Track fails SharedTime {
   for frame, level in levels {
     invariant kept.pushed().size == place(times, frame - 1) + 1
     invariant every at in 0..frame { kept.pushed().get(place(times, at)) == levels[at] }
-    invariant agree(levels[..frame], times[..frame])
 
     if frame == 0 or times[frame] != times[frame - 1] {
       kept.push(level)

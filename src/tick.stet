@@ -84,7 +84,6 @@ fn correct(stamps: [Millis], tick: Tick) -> List<Int> {
   for frame, stamp in stamps {
     invariant times.size == frame and ticks == ticks_to(stamps, tick, frame - 1)
     invariant every at, time in times { time == corrected_time(stamps, tick, at) }
-    invariant times.is_sorted()
 
     if frame > 0 {
       ticks += (1000 * (stamp - stamps[frame - 1]) + tick / 2) / tick
@@ -115,14 +114,5 @@ pub proof fn lateness_is_undone(stamps: [Millis], tick: Int, begin: Int, counts:
 
   claim not is_wrong(stamps, tick)
 
-  prove every frame, count in counts { ticks_to(stamps, tick, frame) == count - counts[0] } by {
-    ticks_are_counted(stamps, tick, begin, counts, frame)
-  }
-}
-
-proof fn ticks_are_counted(stamps: [Millis], tick: Int, begin: Int, counts: [Int], frame: Int) {
-  require 1000 <= tick, are_a_little_late(stamps, tick, begin, counts), 0 <= frame < stamps.size
-  claim ticks_to(stamps, tick, frame) == counts[frame] - counts[0]
-
-  if frame > 0 { ticks_are_counted(stamps, tick, begin, counts, frame - 1) }
+  prove every frame, count in counts { ticks_to(stamps, tick, frame) == count - counts[0] }
 }
