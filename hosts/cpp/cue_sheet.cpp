@@ -7,6 +7,7 @@
 // and `5+6` marks channels 5 and 6 as the coarse and fine bytes of a pair. `tick=22.727` says
 // that the console sends a frame every 22.727 ms, and the sheet is then in corrected times.
 #include <charconv>
+#include <cstdlib>
 #include <iomanip>
 #include <iostream>
 #include <optional>
@@ -32,11 +33,11 @@ int64_t parse_number(const std::string &word, int64_t low, int64_t high) {
 int64_t parse_tick(const std::string &word) {
   size_t point = word.find('.');
   std::string whole = word.substr(0, point), decimals = point == std::string::npos ? "0" : word.substr(point + 1);
-  if (!whole.empty() && !decimals.empty() && decimals.size() <= 3) {
-    std::string digits = whole + decimals + std::string(3 - decimals.size(), '0');
-    int64_t tick = 0;
-    auto [end, error] = std::from_chars(digits.data(), digits.data() + digits.size(), tick);
-    if (error == std::errc() && end == digits.data() + digits.size() && 1000 <= tick && tick <= 1'000'000) return tick;
+  bool is_digits = (whole + decimals).find_first_not_of("0123456789") == std::string::npos;
+  if (is_digits && !whole.empty() && !decimals.empty() && decimals.size() <= 3) {
+    decimals.resize(3, '0');
+    int64_t tick = std::strtoll((whole + decimals).c_str(), nullptr, 10);  // This saturates.
+    if (1000 <= tick && tick <= 1'000'000) return tick;
   }
   throw std::runtime_error("'" + word + "' isn't a tick from 1 to 1000 ms, with up to three decimals");
 }
