@@ -10,7 +10,7 @@ c++ -std=c++17 -O2 -Idist/c hosts/cpp/cue_sheet.cpp \
   dist/recue_rt.o dist/recue_try.o dist/c/librecue.a -pthread -o dist/cue_sheet
 dist/cue_sheet 4 < hosts/cpp/sample.txt
 ```
-Each line of the sample is a time in milliseconds and seven levels. The `4` marks channel 4 as a selector, such as a color wheel. An argument such as `5+6` would mark a [16-bit pair](#moving-lights). This prints:
+Each line of the sample is a time in milliseconds and seven levels. The `4` marks channel 4 as a selector, such as a color wheel. An argument such as `5+6` would mark a [16-bit pair](#moving-lights), and `tick=25` would give [the console's tick](#the-consoles-tick). This prints:
 ```text
 Opening: 0 0 180 0 0 0 0
 Cue 1 at 1s
@@ -52,13 +52,37 @@ A show is plain data, and [src/show.stet](src/show.stet) describes each field. A
 
 | Setting | Usual | What it means |
 |-|-|-|
-| `tolerance` | 2 | How far a replayed level may be from the recorded one. For a pair, a level is 256 of its values. Raise it if fast fades come back in pieces, as they do when frames are stamped unevenly. |
+| `tolerance` | 2 | How far a replayed level may be from the recorded one. For a pair, a level is 256 of its values. Raise it if fast fades come back in pieces, as they do when frames are stamped unevenly and you can't [give the tick](#the-consoles-tick). |
 | `settle` | 250 ms | A level is *steady* if the channel shows no other within this time, before or after. Raise it if a channel that moves only a few levels drops out of its cue. |
 | `max_delay` | 1000 ms | A fade that begins this soon after a cue is a delayed part of it. |
 
 A console on a network usually sends a change at once, repeats it, and then goes quiet until the next. Just push the frames that you get. The limits are [below](#a-console-that-goes-quiet).
 
 Fades are straight, so a curved fade or a sine effect comes back as many short cues. Three hours of 512 channels, with 359 cues and a chase, takes about 5 s and 350 MB to recover. With 100 pairs among those channels, it takes about 5 s and 420 MB. A sine effect on all 512 is far slower, at about 1.5 s for each recorded minute.
+
+## The console's tick
+If your console sends on a steady tick, but your recorder stamps each frame a little late or its clock drifts, give the tick when you recover. It helps most with chases and fast fades, which otherwise come back in pieces. It works on a console that goes quiet too. Leave it out if the console has no steady rate.
+```cpp
+// 40 frames a second. The tick is in microseconds, from 1,000 to 1,000,000.
+recue::Show show(recording, recue::usual_settings, 25'000);
+
+// Each frame's time in the show, to line the cues up with your own log.
+std::vector<int64_t> times = recording.corrected_times(25'000);
+```
+The recording isn't changed, so you can recover it again with another tick or none. On the cue sheet, give one argument such as `tick=25` or `tick=22.727`, in milliseconds with up to three decimals, anywhere among the others.
+
+The first frame keeps its stamp, and each gap between stamps is taken to be the nearest whole number of ticks. A frame's *corrected time* is the first stamp plus all the ticks so far, to the nearest millisecond. In both, a half goes up. **The show is in corrected times, and every promise and limit on this page goes by them.** If every frame is late by less than half a tick, the show doesn't depend on how late, except that the first frame's lateness shifts all of it.
+
+A tick is refused with a `recue::Error` if it's out of range, or if it's *wrong*: the corrected recording is longer or shorter than the stamped one by more than 2% of the stamped length plus one tick. It has these limits:
+
+| Limit | Beyond it | What you can do |
+|-|-|-|
+| Frames that differ are stamped at least half a tick apart | They have one corrected time, and no replay could give both. Recovery throws `recue::SharedTime`, an `Error` that names the later frame. A frame that only repeats the one before does no harm. | Mend that stamp, or recover with no tick. `corrected_times` still answers, and shows every time that's shared. |
+| Lateness and drift together change each gap by less than half a tick | That gap may be miscounted, which moves every later time. A clock that's 0.1% out does that in a silence of 500 ticks. | Have the console send more often while it's quiet. |
+| The tick is the console's own | One that's within about 2% isn't refused, and stretches the show's times. Nor, usually, is a much shorter one, which corrects little. | Work it out from the console's frame rate. |
+| The tick is a whole number of milliseconds | Corrected times are up to half a millisecond from the true ones, so what's promised of true times may not hold. | Raise `tolerance` if a fast fade comes back in pieces. |
+
+Of 1,000 drawn running lights with fades, whose frames were up to 5 ms late, about 290 came back as one chase with no tick, and all did with their tick of 25 ms. On a tick of 22.727 ms, about 330 did without it and 950 with it, or 990 at a `tolerance` of 4. A tick takes a second copy of the recording, which adds about 100 MB and a tenth of the time to the three hours above.
 
 ## Cues
 Channels that faded together come back in one cue. If the console rounds to the nearest level and the frames have their true times, a fade that runs to its end has its start right to within a frame, and its time to within two. A time in tenths of a second is nearly always exact. That holds within these limits:
@@ -101,7 +125,7 @@ A *running light* takes each channel to full in turn, as it takes out the one be
 |-|-|-|
 | Three whole loops | It stays as cues. | Let it run longer while you record. |
 | Every beat matches its step, within the tolerance | The odd beat is a cue, and splits the chase. In a crossfade, the beat next to it may be a cue too. A channel that skips a beat leaves the chase. | Delete the cue and join the two chases, or raise `tolerance` above the difference. |
-| Frames have their true times | Fast fades come back in pieces, or as cues. A millisecond can be enough. | Stamp each frame with the time that the console sent it, such as its number times the frame period. Failing that, a `tolerance` of 10 mends most chases whose frames are a millisecond or two late. |
+| Frames have their true times | Fast fades come back in pieces, or as cues. A millisecond can be enough. | [Give the tick](#the-consoles-tick), or stamp each frame with the time that the console sent it. Failing that, a `tolerance` of 10 mends most chases whose frames are a millisecond or two late. |
 | Steps snap, or fade for anything from two frames to the whole step | A shorter fade looks like a snap on some passes, so beats drop out. A higher tolerance doesn't help. | On the console, make the steps snap or lengthen their fades while you record, or have it send frames faster. |
 | Steps of 100 ms or more, and a frame every 23 to 33 ms | It often works, but isn't promised. | Slow the chase down while you record. |
 | Any other light that repeats at the same time has a loop that's over five frames longer or shorter. For another running light, it's enough that its beats stay over two frames clear. Either way, the rule below doesn't make them one | The two may come back as one chase. If they begin or end apart, or drift apart, some or all of their beats are cues. | Record them one at a time. |
@@ -178,7 +202,9 @@ Interruptions and chases are still only promised if frames have their true times
 - A `Player` never panics. It refuses a show just if a chase has no steps, something that's played names a channel that isn't there, a pair's channel is missing or used twice, anything names a fine channel, or a one-byte channel is sent above 255.
 - Recovered cues are in order. No part is delayed by more than `max_delay`, and parts that begin together are never in two cues.
 - A recovered chase has at least three whole loops, and its beats are in order.
-- You're told that there are no frames just when there are none.
+- You're told that there are no frames just when there are none, unless your tick is out of range.
+- Corrected times are exactly those [above](#the-consoles-tick). They're refused just if the tick is out of range or wrong, or if one would be later than a frame's time may be. Recovery refuses a tick just for those reasons, or if two different frames have one corrected time. Otherwise the check below covers every frame, at its corrected time.
+- If every frame is late by less than half a tick, the corrected times are the console's own to the nearest millisecond, counted from the first stamp, and the tick isn't called wrong. That the show then only shifts with the first stamp is only tested.
 
 **Checked on every call.** The cues are checked before they're returned. It's proved that they're returned if all of this is true of them, and only then:
 - Every recorded level is replayed within the tolerance, and so is every value of a pair.
@@ -191,4 +217,4 @@ Interruptions and chases are still only promised if frames have their true times
 
 If the check ever failed, you'd get an error and keep your recording.
 
-**Only tested.** The proofs stop at the search for cues. That it always finishes, without a panic and with cues that pass the check, is tested on generated recordings. That the cues are the ones the designer wrote, with the right groups, times, interruptions and chases, is tested on a separately written model console, with two kinds of rounding, with takeovers from whole and exact levels, with late and lost frames, with pairs, with stamps to a whole millisecond, and going quiet between changes. That includes when an interruption happened, and a step's average `wait`. What's said of cues, interruptions, chases and a pair's moves above is tested on that model too, on generated ones, and isn't proved. The player is compared with the model on edited shows, in case meaning.stet itself is wrong. Which channel an error names is only tested. The library hasn't been tried on a capture from a real console. The C++ code is tested by test/hosts.sh.
+**Only tested.** The proofs stop at the search for cues. That it always finishes, without a panic and with cues that pass the check, is tested on generated recordings. That the cues are the ones the designer wrote, with the right groups, times, interruptions and chases, is tested on a separately written model console, with two kinds of rounding, with takeovers from whole and exact levels, with late and lost frames, with pairs, with stamps to a whole millisecond, with a tick, and going quiet between changes. That includes when an interruption happened, and a step's average `wait`. What's said of cues, interruptions, chases and a pair's moves above is tested on that model too, on generated ones, and isn't proved. The player is compared with the model on edited shows, in case meaning.stet itself is wrong. Which channel or frame an error names is only tested, and so is which reason recovery gives for refusing a tick. The library hasn't been tried on a capture from a real console. The C++ code is tested by test/hosts.sh.
