@@ -194,27 +194,34 @@ Those have limits of their own:
 Interruptions and chases are still only promised if frames have their true times.
 
 ## What's proved, checked and tested
-[src/meaning.stet](src/meaning.stet) says what level a show gives each channel at any time, which for a pair is its one value. The claims below are stated in its terms, and it shares no code with the player.
+[src/meaning.stet](src/meaning.stet) says what level a show gives each channel at any time, which for a pair is its one value. The rules below go by it, and it shares no code with the player.
 
 **Proved.**
-- The recording holds exactly the frames that it accepted. It refuses a frame only for its size or its time, and that changes nothing. It refuses pairs just if one of their channels isn't in the frame, is a selector or is used twice.
-- A `Player` gives exactly those levels, for any show and any time. Each fade is a straight line to the nearest level, from wherever the channel then is. A pair's two bytes always make up its one value, so it doesn't jump when the fine byte rolls over.
-- A `Player` never panics. It refuses a show just if a chase has no steps, something that's played names a channel that isn't there, a pair's channel is missing or used twice, anything names a fine channel, or a one-byte channel is sent above 255.
+- The recording holds exactly the frames that it accepted. It refuses a frame only for its size or its time, and that changes nothing. It refuses pairs exactly when one of their channels isn't in the frame, is a selector or is used twice.
+- A `Player` gives exactly the levels that meaning.stet describes, for any show that it accepts and any time. Each fade is a straight line to the nearest level, from wherever the channel then is. A pair's two bytes always make up its one value, so it doesn't jump when the fine byte rolls over.
+- A `Player` never panics. It refuses a show exactly when a chase has no steps, something that's played names a channel that isn't there, a pair's channel is missing or used twice, anything names a fine channel, or a one-byte channel is sent above 255. In C++, a number that's outside its field's range, such as a negative time, is an error too.
 - Recovered cues are in order. No part is delayed by more than `max_delay`, and parts that begin together are never in two cues.
 - A recovered chase has at least three whole loops, and its beats are in order.
-- You're told that there are no frames just when there are none, unless your tick is out of range.
-- Corrected times are exactly those [above](#the-consoles-tick). They're refused just if the tick is out of range or wrong, or if one would be later than a frame's time may be. Recovery refuses a tick just for those reasons, or if two different frames have one corrected time. Otherwise the check below covers every frame, at its corrected time.
-- If every frame is late by less than half a tick, the corrected times are the console's own to the nearest millisecond, counted from the first stamp, and the tick isn't called wrong. That the show then only shifts with the first stamp is only tested.
+- You get the "no frames" error exactly when the recording is empty, unless your tick is out of range.
+- Corrected times are exactly those [above](#the-consoles-tick). They're refused exactly when the tick is out of range, is wrong, or would put a frame after the latest time allowed. Recovery also refuses a tick if two different frames have one corrected time, and for no other reason. A tick that's accepted may still not be your console's.
+- If you give the console's exact tick, and every stamp is late by less than half a tick, that tick isn't called wrong. The corrected times are then the console's own, counted from the first stamp, to the nearest millisecond. It's only tested that the show then just shifts with the first stamp, and that a drifting clock is corrected too.
 
-**Checked on every call.** The cues are checked before they're returned. It's proved that they're returned if all of this is true of them, and only then:
+**Checked on every call.** The cues are checked before they're returned. It's proved that the check covers every frame, at its corrected time if you gave a tick, and that they're returned exactly when all of this is true:
 - Every recorded level is replayed within the tolerance, and so is every value of a pair.
-- Every steady level is exact, in all 16 bits for a pair, and so is every level of a selector. At the usual `settle`, that leaves out the first and last quarter second of a hold.
+- Every steady level is exact, in all 16 bits for a pair, and so is every level of a selector. At the usual `settle`, that leaves out the first and last quarter second of a hold, and so all of a hold of under half a second.
 - No cue and no chase gives a selector a fade time, or sends it to any slot but the one in the frame on either side of that moment. So it never shows another slot, even between frames.
 - The opening look is the first frame, and no cue or beat comes before it.
 - The show lists the pairs that you marked, and names none of their fine channels.
 - No cue and no step names a channel twice.
 - Each interruption is between two different cues or chases of the show, which both hold all of its channels.
 
-If the check ever failed, you'd get an error and keep your recording.
+Faders and pairs are only checked at the times of your frames. What they do in between, as in a quiet console's silence, is only tested. If the check ever failed, you'd get an error and keep your recording.
 
-**Only tested.** The proofs stop at the search for cues. That it always finishes, without a panic and with cues that pass the check, is tested on generated recordings. That the cues are the ones the designer wrote, with the right groups, times, interruptions and chases, is tested on a separately written model console, with two kinds of rounding, with takeovers from whole and exact levels, with late and lost frames, with pairs, with stamps to a whole millisecond, with a tick, and going quiet between changes. That includes when an interruption happened, and a step's average `wait`. What's said of cues, interruptions, chases and a pair's moves above is tested on that model too, on generated ones, and isn't proved. The player is compared with the model on edited shows, in case meaning.stet itself is wrong. Which channel or frame an error names is only tested, and so is which reason recovery gives for refusing a tick. The library hasn't been tried on a capture from a real console. The C++ code is tested by test/hosts.sh.
+**Only tested.** The proofs stop at the search for cues, so none of this is proved:
+- The search always finishes, without a panic and with cues that pass the check. That's tested on generated recordings.
+- The cues are the ones that you wrote, with the right groups, times, interruptions and chases, and each step's average `wait`. That includes all that the sections above say of cues, interruptions, chases and a pair's moves. It's tested on written and generated shows, played by a separately written model console. The model has two kinds of rounding, takeovers from whole and exact levels, late and lost frames, pairs, stamps to a whole millisecond, a tick, and silences between changes. [REVIEWS.md](REVIEWS.md) lists cases that come back wrong.
+- meaning.stet describes what a console does. The player is compared with the model on edited shows.
+- An error names the right channel or frame, and recovery gives the right reason for refusing a tick.
+- The C++ code works. That's tested by test/hosts.sh.
+
+The library hasn't been tried on a capture from a real console.
