@@ -38,3 +38,42 @@ README.md or NOTES.md names each of these gaps. I tried them, and they could hur
 - **A hold of under half a second isn't exact.** A fader at 100 that's held at 102 for 400 ms gives no cue.
 - **A pair whose console repeats its frames comes back as snaps.** If it's worked out every 100 ms and sent every 25 ms, one move from 0 to 60000 in 50 s is 500 cues.
 - **Stopping the recording in a crossfade can invent a snap and an interruption,** at the last frame. That happened in 73 of 14,403 drawn running lights that the recording cut off.
+
+## 2027-01-09, at b323dc1
+A second look at the same code, so the bugs above still stand. Three more, again in which cues come back. I saw no panic and no failed check.
+
+**Tried,** through the C++ wrapper and the cue sheet, against a model console of my own:
+- Running lights that are changed while they run, and cues and chases beside an effect. The bugs are there. A pause, double or half speed, a new speed and back, and half the level were all right.
+- Bounces, builds, wipes, loops of 64 steps, wheels alone and moving lights were right. So were a chase that takes over a cue, and cues and takeovers on up to 200 channels, but for one target in 3,000 of the widest.
+- One setting at a time, frames from 1 to 100 ms apart, and a clock that counts from 1970. Up to 1 cue in 400 got a short delay that it never had. A `tolerance` of 0 breaks up some crossfades.
+- Speed, with up to 2,048 channels, hundreds of chases at once, and three hours of one chase. Nothing took over 3 s.
+- Four threads on one recording and one player, under AddressSanitizer, with numbers out of range and a show edited in place. The cue sheet with CRLF, tabs, a capture twice over, its own output and a full disk. All were right, or refused.
+
+The inputs are written as in the review above.
+
+### Bug 4: A running light that's reversed comes back as three chases, and none is the light
+- **Input:** Frames to 34 s, with no arguments. A running light on channels 1 to 4 has 32 beats, 500 ms apart from 1 s, and snaps. From 17 s it runs the other way for 32 more, on the same beat: 3, 2, 1, 4.
+- **Right answer:** Two chases, each with all four channels, as in `1@255 4@0` (NOTES.md's rule 6, and README.md's "Chases"). Each runs steadily for eight loops, and by itself comes back so. They do together too, if the second begins 200 ms late.
+- **Got:** Channels 2 and 4 as one chase of 64 beats, and channels 1 and 3 as two of 32. Each step has one channel, so no look that was written is there to edit.
+- **How often:** All of 2,000 drawn reversals, on 3 to 8 channels, with snaps or fades. Changing the order to 1, 3, 2, 4 does it too.
+
+### Bug 5: Changing a chase's fade time a little turns half of it, or all of it, into cues
+- **Input:** Frames to 43 s, with no arguments. A running light on channels 1 to 4 has 80 beats, 500 ms apart from 1 s. The first 40 fade in 200 ms, and the rest in 300 ms.
+- **Right answer:** Two chases of 40 beats, and no cues (rule 6). Each half runs steadily for ten loops with every beat matching its step, and by itself is one chase. With 310 ms in place of 300, both come back.
+- **Got:** The first chase, and 40 cues.
+- **All of it:** Frames to 30 s. The beats are 300 ms apart from 1.255 s, and 41 snap and then 46 fade in 100 ms. That gives 87 cues and no chase.
+- **How often:** Of 2,000 drawn changes of 100 ms, with eight loops or more on each side, 1,380 lost one chase and the other 620 lost both.
+
+### Bug 6: An effect on another channel can put a cue's fade and its color wheel in different cues
+- **Input:** Frames to 8 s, with `2`. Channels 1 and 2 open at 0. At 4.38 s, one cue takes 1 to 255 in 2 s, and snaps the selector 2 to 64. Channel 3 is 128 + 100 sin(2πt / 5 s) throughout.
+- **Right answer:** Channels 1 and 2 in one cue, with no delay between them (rule 5, and README.md's "Cues"). README.md says that the sine comes back as many cues, but not that it harms others. Without channel 3, the answer is that one cue at 4.38 s.
+- **Got:** `delay 0.451s, fade 2s: 1@255` in cue 7 at 3.929 s, and `snap: 2@64` in cue 8 at 4.399 s. Each time is within a frame, but they're now on different presses of Go.
+- **How often:** 83 of 10,000 drawn cues like it. It split 38 of 6,000 cues of three faders too.
+
+### Bugs 1 and 2 are wider than their inputs
+- Bug 1 happens at ordinary speeds if three lights run at once. In frames to 60 s, each has four channels and fades for its whole step: 50 beats of 1,130 ms from 1.02 s, 180 of 310 ms from 1.993 s, and 92 of 610 ms from 1.421 s. The first loses nine beats to cues, though it's whole beside either other. Of 3,000 drawn sets of three to six lights, 16 had one that was split or lost beats.
+- Bug 2 needs no chase. Beside a sine, a moving light's circle or a flicker, about 1 drawn cue in 10 began more than a frame out.
+
+### For the owner to decide
+- **A recorder that gets each frame twice can lose a chase, with no warning.** A light that snaps, with 40 beats 410 ms apart, is 40 cues if each frame is repeated 1 ms later. NOTES.md says that beats are judged by the usual time from a change to the next frame, which is then 1 ms. `tick=25` mends it.
+- **A capture that's cut off in its last number gives a cue that was never played.** If the last `255` is cut to `25`, with no newline, the cue sheet prints a snap to 25. No page names this one, but a last line without a newline may fairly be wanted.
