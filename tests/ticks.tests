@@ -104,6 +104,53 @@ test "a frame that comes twice in one tick changes nothing" {
   expect ticked(twice, 25_000) == ticked(frames, 25_000)
 }
 
+// Returns frames of one channel, which has a new level in each.
+fn climbing(stamps: [Int]) -> List<Frame> {
+  List.filled_by(stamps.size, at => Frame { time: stamps[at], levels: [u8(10 * at)] })
+}
+
+fn expect_corrected(frames: [Frame], tick: Int, times: [Int]) {
+  expect corrected_times(recording_of(frames), tick).map(time => Int(time)) == times
+  _ = ticked(frames, tick)
+}
+
+test "different frames on one tick go before the last of them, a tick apart" {
+  expect_corrected(climbing([0, 25, 63, 75, 100]), 25_000, [0, 25, 50, 75, 100])
+  expect_corrected(climbing([0, 25, 110, 111, 112, 125, 150]), 25_000, [
+    0, 25, 50, 75, 100, 125, 150,
+  ])
+}
+
+test "different frames on one tick are spaced evenly, if there's no room for a tick between them" {
+  expect_corrected(climbing([2, 27, 63, 75, 102]), 25_000, [2, 27, 40, 52, 77])
+}
+
+test "different frames on the first frame's tick don't move, and are refused" {
+  recording = recording_of(climbing([0, 10, 25]))
+  expect corrected_times(recording, 25_000) == [0, 0, 25]
+  expect recover_with_tick(recording, usual, 25_000) fails :shared_time(1)
+}
+
+test "frames on one tick that are all alike don't move" {
+  frames = [0, 1, 25, 26].map(time => Frame { time, levels: [if time < 25 { 0 } else { 10 }] })
+  expect_corrected(frames, 25_000, [0, 0, 25, 25])
+}
+
+test "one frame that's over half a tick late doesn't cost an hour's cues" {
+  played = show_of([0], [go(3_590_000, 3000, [(0, 255)])])
+  var frames = capture(played, 3_600_001, Rig { gap: 25 })
+  frames[3_591_000 / 25].time += 13
+  expect_just(ticked(frames, 25_000), played)
+}
+
+test "a running light is one chase, though the recorder stalls for three frames" {
+  played = running_light(250)
+  var frames = capture(played, 12_001, Rig { gap: 25 })
+  for at in 0..3 { frames[5025 / 25 + at].time = 5085 + at }
+
+  expect_just(ticked(frames, 25_000), played)
+}
+
 test "different frames in one tick are refused, since a replay would lose one" {
   var frames = List.filled_by(9, at => Frame { time: 25 * at, levels: [0, 0] })
   frames.insert(5, Frame { time: 105, levels: each([200, 0], [0, 1]) })
