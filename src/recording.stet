@@ -121,6 +121,11 @@ pub fn Recording.levels(self, channel: Size) -> List<u16> {
   List.filled_by(bytes.size, at => 256 * u16(bytes[at]) + fine_bytes[at])
 }
 
+// Says that some channel's byte in this frame isn't the one that it had in the frame before.
+pub spec fn Recording.is_change(self, frame: Int) -> Bool {
+  any track in @tracks { track.changes_at(frame) }
+}
+
 // This frame and the one before were given one time, but have different levels.
 pub data SharedTime { frame: Size }
 

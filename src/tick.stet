@@ -26,15 +26,51 @@ spec fn ticks_to(stamps: [Millis], tick: Int, frame: Int) -> Int {
   ticks_to(stamps, tick, frame - 1) + nearest(1000 * (stamps[frame] - stamps[frame - 1]), tick)
 }
 
-pub spec fn corrected_time(stamps: [Millis], tick: Int, frame: Int) -> Int {
+// Returns the time of the tick that `frame` lands on.
+spec fn tick_time(stamps: [Millis], tick: Int, frame: Int) -> Int {
   first = stamps.first() else return 0
   first + nearest(tick * ticks_to(stamps, tick, frame), 1000)
+}
+
+// Returns the first frame that lands on the same tick as `frame`.
+spec fn first_on_tick(stamps: [Millis], tick: Int, frame: Int) -> Int {
+  claim min(frame, 0) <= result <= frame
+  claim every at in result..frame { ticks_to(stamps, tick, at) == ticks_to(stamps, tick, frame) }
+
+  is_first = frame <= 0 or ticks_to(stamps, tick, frame - 1) != ticks_to(stamps, tick, frame)
+  if is_first { frame } else { first_on_tick(stamps, tick, frame - 1) }
+}
+
+// Returns the last frame that lands on the same tick as `frame`.
+spec fn last_on_tick(stamps: [Millis], tick: Int, frame: Int) -> Int {
+  claim frame <= result <= max(frame, stamps.size - 1)
+  claim every at in frame..=result { ticks_to(stamps, tick, at) == ticks_to(stamps, tick, frame) }
+
+  is_last =
+    frame >= stamps.size - 1 or ticks_to(stamps, tick, frame + 1) != ticks_to(stamps, tick, frame)
+  if is_last { frame } else { last_on_tick(stamps, tick, frame + 1) }
+}
+
+pub spec fn corrected_time(recording: Recording, tick: Int, frame: Int) -> Int {
+  stamps = recording.times
+  (first, last) = (first_on_tick(stamps, tick, frame), last_on_tick(stamps, tick, frame))
+  are_alike = every at in first + 1..=last { not recording.is_change(at) }
+  if first <= 0 or are_alike or stamps.is_empty() { return tick_time(stamps, tick, frame) }
+
+  // They go before the last, a tick apart, unless that would reach the frame before them.
+  (before, own) = (ticks_to(stamps, tick, first - 1), ticks_to(stamps, tick, frame))
+  if own - (last - first) > before {
+    return stamps[0] + nearest(tick * (own - (last - frame)), 1000)
+  }
+
+  count = last - first + 1
+  stamps[0] + nearest(tick * (before * count + (own - before) * (frame - first + 1)), 1000 * count)
 }
 
 // Says that the corrected length is off by more than 2% of the stamped length, plus one tick.
 pub spec fn is_wrong(stamps: [Millis], tick: Int) -> Bool {
   last = stamps.last() else return false
-  error = (corrected_time(stamps, tick, stamps.size - 1) - last).abs()
+  error = (tick_time(stamps, tick, stamps.size - 1) - last).abs()
   100 * (1000 * error - tick) > 2 * 1000 * (last - stamps[0])
 }
 
@@ -43,7 +79,7 @@ pub spec fn is_wrong(stamps: [Millis], tick: Int) -> Bool {
 export fn corrected_times(recording: Recording, tick: Int) -> List<Millis> fails BadTick {
   spec stamps = recording.times
   spec is_in_range = 1000 <= tick <= 1_000_000
-  spec end = corrected_time(stamps, tick, stamps.size - 1)
+  spec end = tick_time(stamps, tick, stamps.size - 1)
 
   claim (fails :out_of_range) == not is_in_range
   claim (fails :wrong) == (is_in_range and is_wrong(stamps, tick))
@@ -51,7 +87,7 @@ export fn corrected_times(recording: Recording, tick: Int) -> List<Millis> fails
   claim if succeeds {
     result.size == stamps.size
       and result.is_sorted()
-      and every frame, time in result { time == corrected_time(stamps, tick, frame) }
+      and every frame, time in result { time == corrected_time(recording, tick, frame) }
   }
 
   times = correct(recording.times, Tick.of(tick) else fail :out_of_range)
@@ -78,12 +114,12 @@ pub fn corrected(recording: Recording, tick: Int) -> Recording fails BadTick {
 fn correct(stamps: [Millis], tick: Tick) -> List<Int> {
   proved require are_in_order(stamps)
   claim result.size == stamps.size and result.is_sorted()
-  claim every frame, time in result { time == corrected_time(stamps, tick, frame) }
+  claim every frame, time in result { time == tick_time(stamps, tick, frame) }
 
   var times = List<Int>(), ticks = 0
   for frame, stamp in stamps {
     invariant times.size == frame and ticks == ticks_to(stamps, tick, frame - 1)
-    invariant every at, time in times { time == corrected_time(stamps, tick, at) }
+    invariant every at, time in times { time == tick_time(stamps, tick, at) }
 
     if frame > 0 {
       ticks += (1000 * (stamp - stamps[frame - 1]) + tick / 2) / tick
@@ -96,23 +132,29 @@ fn correct(stamps: [Millis], tick: Tick) -> List<Int> {
 }
 
 // Says that the console made each frame one of `counts` ticks after `begin`, in microseconds, and
-// that it was stamped less than half a tick later.
-spec fn are_a_little_late(stamps: [Millis], tick: Int, begin: Int, counts: [Int]) -> Bool {
-  counts.size == stamps.size and every frame, stamp in stamps {
+// that it was stamped less than half a tick later. A console has just one look on each tick.
+spec fn are_a_little_late(recording: Recording, tick: Int, begin: Int, counts: [Int]) -> Bool {
+  counts.size == recording.times.size and every frame, stamp in recording.times {
     0 <= 2 * (1000 * stamp - begin - counts[frame] * tick) < tick
+      and not (frame > 0 and counts[frame] == counts[frame - 1] and recording.is_change(frame))
   }
 }
 
 // However late such frames are, their times are the console's own, counted from the first stamp.
 // And its true tick is never taken for a wrong one.
-pub proof fn lateness_is_undone(stamps: [Millis], tick: Int, begin: Int, counts: [Int]) {
-  require 1000 <= tick, are_in_order(stamps), are_a_little_late(stamps, tick, begin, counts)
+pub proof fn lateness_is_undone(recording: Recording, tick: Int, begin: Int, counts: [Int]) {
+  require 1000 <= tick, are_a_little_late(recording, tick, begin, counts)
+
+  spec stamps = recording.times
   claim every frame, count in counts {
-    error = 1000 * (corrected_time(stamps, tick, frame) - stamps[0]) - (count - counts[0]) * tick
+    error = 1000 * (corrected_time(recording, tick, frame) - stamps[0]) - (count - counts[0]) * tick
     -500 < error <= 500
   }
 
   claim not is_wrong(stamps, tick)
 
   prove every frame, count in counts { ticks_to(stamps, tick, frame) == count - counts[0] }
+  prove every frame in 0..counts.size {
+    corrected_time(recording, tick, frame) == tick_time(stamps, tick, frame)
+  }
 }

@@ -13,6 +13,11 @@ spec fn unpacked(runs: [Run]) -> [u8] {
 // Every level that has been pushed, in order.
 pub spec fn Track.pushed(self) -> [u8] { unpacked(@runs) }
 
+// Says that the level in this frame isn't the one in the frame before. The first frame counts.
+pub spec fn Track.changes_at(self, frame: Int) -> Bool {
+  0 <= frame < @pushed().size and @pushed().get(frame - 1) != @pushed()[frame]
+}
+
 pub fn Track.new() -> Track {
   claim result.pushed() == []
 

@@ -151,6 +151,36 @@ test "a running light is one chase, though the recorder stalls for three frames"
   expect_just(ticked(frames, 25_000), played)
 }
 
+test "any stalls of the recorder are undone, or at worst miscounted by a tick each" (seed: u32) {
+  var rng = random.new(seed)
+  gap = between(edit rng, 23, 33)
+
+  // Every frame differs from the one before, or else they come in runs that are alike.
+  hold = [1, between(edit rng, 2, 5)][rng.below(2)]
+  var frames = List.filled_by(2000, at => Frame { time: at * gap, levels: [u8(at / hold % 256)] })
+
+  // The frames that were held up come a millisecond apart, and before the next is due.
+  var miscounts = 0
+  for first in 100..frames.size by 400 {
+    count = between(edit rng, 1, 8)
+    lateness = between(edit rng, count - 1, gap - 1)
+    for behind in 0..count {
+      frames[first + count - 1 - behind].time = (first + count - 1) * gap + lateness - behind
+    }
+
+    if 2 * lateness >= gap { miscounts += 1 }
+  }
+
+  _ = ticked(frames, 1000 * gap)
+  times = corrected_times(recording_of(frames), 1000 * gap)
+  for at in 1..frames.size {
+    if frames[at].levels == frames[at - 1].levels { continue }
+
+    expect times[at - 1] < times[at]
+    if hold == 1 { expect (times[at] - at * gap).abs() <= miscounts * gap }
+  }
+}
+
 test "different frames in one tick are refused, since a replay would lose one" {
   var frames = List.filled_by(9, at => Frame { time: 25 * at, levels: [0, 0] })
   frames.insert(5, Frame { time: 105, levels: each([200, 0], [0, 1]) })
