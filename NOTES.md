@@ -1,7 +1,7 @@
 # Notes
 
 ## Open questions
-- **What should happen if two different frames are less than half a tick apart?** Their gap is no ticks, so they have one corrected time, and a replay can't give both. Rules 1 and 4 win: recovery with that tick is refused, and the error names the later frame. One frame that's over half a tick late during a fade is enough. The other choice is to move one of them to a time that the ticket doesn't give.
+None.
 
 ## Rules that must always hold
 1. Replaying the cues gives every level that I recorded, within the tolerance that I chose.
@@ -14,6 +14,7 @@
 8. A pair of channels that I marked fades as one value, so no replay jumps when its fine byte rolls over. All of these rules hold for it, with 256 of its values to a level.
 9. A pair's move of 20 values or more, from rest to rest, is one fade with the start and time that I gave it. Only a very fast one may break up, if its frames are stamped to a whole millisecond, since the tolerance comes first.
 10. If I give the console's tick, all of these rules go by the corrected times. If every frame is late by less than half a tick, the show doesn't depend on how late, except that the first frame's lateness shifts all of it.
+11. Frames that were moved apart are all replayed within the tolerance, at the corrected times that I'm given.
 
 ## Other rules
 - A frame's level is held steady if the channel shows no other level within the caller's `settle` time, before or after it. At the usual settings, that takes a hold of over half a second. The very edges of a hold only have to be within the tolerance.
@@ -24,7 +25,7 @@
 - The player refuses a fine channel wherever a show names it, even in an interruption or in a step that no beat plays. It refuses a level that's too high for its channel in such a step too.
 - Frames have the console's own times. They needn't come at a fixed rate. In the limits, "a frame" is then the longest gap, leaving out a quiet console's silences. Rests and beats are judged by the usual time from a change to the next frame.
 - A tick is wrong by the length from the first corrected time to the last, in whole milliseconds. One that's out of range or wrong is refused as that, whatever else is amiss, and its corrected times are refused too.
-- A frame that repeats the one before, less than half a tick later, has the same corrected time and changes nothing in the show. Corrected times are given for frames that differ on one tick too, so that I can find them.
+- Frames on one tick that are all alike have one corrected time, and are one frame in the show. If any of them differs, on any channel, they're all moved apart, the repeats too. Corrected times are given even if different frames still share one, so that I can find them.
 - A tick is refused if it would put a corrected time after the latest that a frame may have. A recording with no frames has no corrected times, and that's no error.
 - The cue sheet's tick has digits on both sides of any point, and no sign.
 - On a quiet console, levels are taken to have lasted until a frame before the next change. That frame is the longest gap seen among a change and its first two repeats, so one lost repeat widens it for the whole recording. Long gaps are lost frames, and not silences, if unchanged levels mostly keep coming at the full rate.

@@ -71,14 +71,18 @@ std::vector<int64_t> times = recording.corrected_times(25'000);
 ```
 The recording isn't changed, so you can recover it again with another tick or none. On the cue sheet, give one argument such as `tick=25` or `tick=22.727`, in milliseconds with up to three decimals, anywhere among the others.
 
-The first frame keeps its stamp, and each gap between stamps is taken to be the nearest whole number of ticks. A frame's *corrected time* is the first stamp plus all the ticks so far, to the nearest millisecond. In both, a half goes up. **The show is in corrected times, and every promise and limit on this page goes by them.** If every frame is late by less than half a tick, the show doesn't depend on how late, except that the first frame's lateness shifts all of it.
+The first frame keeps its stamp, and each gap between stamps is taken to be the nearest whole number of ticks. A frame's *corrected time* is the first stamp plus all the ticks so far.
+
+Frames that were held up may land on one tick. If they aren't all alike, the last keeps that time, and the others go before it, a tick apart. If that would reach or pass the frame before them, they're spaced evenly between that frame and their last instead. Frames on the first frame's tick don't move.
+
+Only then is each time rounded to the nearest millisecond. A half goes up, as half a tick does. **The show is in corrected times, and every promise and limit on this page goes by them.** If every frame is late by less than half a tick, the show doesn't depend on how late, except that the first frame's lateness shifts all of it.
 
 A tick is refused with a `recue::Error` if it's out of range, or if it's *wrong*: the corrected recording is longer or shorter than the stamped one by more than 2% of the stamped length plus one tick. It has these limits:
 
 | Limit | Beyond it | What you can do |
 |-|-|-|
-| Frames that differ are stamped at least half a tick apart | They have one corrected time, and no replay could give both. Recovery throws `recue::SharedTime`, an `Error` that names the later frame. A frame that only repeats the one before does no harm. | Mend that stamp, or recover with no tick. `corrected_times` still answers, and shows every time that's shared. |
-| Lateness and drift together change each gap by less than half a tick | That gap may be miscounted, which moves every later time. A clock that's 0.1% out does that in a silence of 500 ticks. | Have the console send more often while it's quiet. |
+| Frames that differ don't land on the first frame's tick, or crowd so that they're moved less than a millisecond apart | They may have one corrected time, and no replay could give both. Recovery throws `recue::SharedTime`, an `Error` that names the later frame. A frame that only repeats the one before does no harm. | Mend that stamp, or recover with no tick. `corrected_times` still answers, and shows every time that's shared. |
+| Lateness and drift together change each gap by less than half a tick | That gap may be miscounted, which moves every later time. So a stall, or one late frame, can still be miscounted by a tick. A clock that's 0.1% out does that in a silence of 500 ticks. | Mend those stamps, or have the console send more often while it's quiet. |
 | The tick is the console's own | One that's within about 2% isn't refused, and stretches the show's times. Nor, usually, is a much shorter one, which corrects little. | Work it out from the console's frame rate. |
 | The tick is a whole number of milliseconds | Corrected times are up to half a millisecond from the true ones, so what's promised of true times may not hold. | Raise `tolerance` if a fast fade comes back in pieces. |
 
@@ -204,7 +208,7 @@ Interruptions and chases are still only promised if frames have their true times
 - A recovered chase has at least three whole loops, and its beats are in order.
 - You get the "no frames" error exactly when the recording is empty, unless your tick is out of range.
 - Corrected times are exactly those [above](#the-consoles-tick). They're refused exactly when the tick is out of range, is wrong, or would put a frame after the latest time allowed. Recovery also refuses a tick if two different frames have one corrected time, and for no other reason. A tick that's accepted may still not be your console's.
-- If you give the console's exact tick, and every stamp is late by less than half a tick, that tick isn't called wrong. The corrected times are then the console's own, counted from the first stamp, to the nearest millisecond. It's only tested that the show then just shifts with the first stamp, and that a drifting clock is corrected too.
+- If you give the console's exact tick, it has one look on each tick, and every stamp is late by less than half a tick, that tick isn't called wrong. The corrected times are then the console's own, counted from the first stamp, to the nearest millisecond. It's only tested that the show then just shifts with the first stamp, and that a drifting clock is corrected too.
 
 **Checked on every call.** The cues are checked before they're returned. It's proved that the check covers every frame, at its corrected time if you gave a tick, and that they're returned exactly when all of this is true:
 - Every recorded level is replayed within the tolerance, and so is every value of a pair.

@@ -5,7 +5,6 @@
 // isn't so of frames that were lost, which may hide the start of a fade.
 
 import ./show { Millis }
-import ./track { Track }
 
 // A quiet console has to repeat each change this often. Any later gap may be a silence.
 const least_repeats = 2
@@ -25,17 +24,15 @@ pub data Pace {
 // times. The gap `ends_look` if the frame has other levels, or is the last.
 type Gap { end: Int, length: Int, repeats: Int, ends_look: Bool }
 
-pub fn find_pace(tracks: [Track], times: [Millis]) -> Pace {
-  gaps = gaps_in(tracks, times)
+// `changes` says which frames differ from the one before.
+pub fn find_pace(changes: [Bool], times: [Millis]) -> Pace {
+  gaps = gaps_in(changes, times)
   after_changes = gaps.filter(gap => gap.repeats == 0).map(gap => gap.length).sorted()
   usual = after_changes.get(after_changes.size / 2) else 0
   Pace { gap: usual, unsent: unsent_frames(gaps) }
 }
 
-fn gaps_in(tracks: [Track], times: [Millis]) -> List<Gap> {
-  var changes = List.filled(times.size, false)
-  for track in tracks { track.mark_changes(edit changes) }
-
+fn gaps_in(changes: [Bool], times: [Millis]) -> List<Gap> {
   // The opening look may have been up for any length of time, so it counts as the most repeated.
   var gaps = List<Gap>(), repeats = Int(times.size)
   for frame in 1..times.size {

@@ -126,6 +126,16 @@ pub spec fn Recording.is_change(self, frame: Int) -> Bool {
   any track in @tracks { track.changes_at(frame) }
 }
 
+pub fn Recording.changes(self) -> List<Bool> {
+  claim result.size == @times.size
+  claim every frame, is_marked in result { is_marked == @is_change(frame) }
+
+  var frames = List.filled(@times.size, false)
+  for track in @tracks { track.mark_changes(edit frames) }
+
+  frames
+}
+
 // This frame and the one before were given one time, but have different levels.
 pub data SharedTime { frame: Size }
 

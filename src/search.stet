@@ -51,7 +51,7 @@ fn search(recording: Recording, frame_times: [Millis], settings: Settings) -> Sh
   claim are_apart(result.cues, settings.max_delay)
   claim every chase in result.chases { has_three_loops(chase) }
 
-  Pace { gap, unsent } = find_pace(recording.tracks, frame_times)
+  Pace { gap, unsent } = find_pace(recording.changes(), frame_times)
   var lanes = List.filled_by(recording.kinds.size, channel => {
     (kind, role) = (recording.kinds[channel], recording.roles[channel])
 

@@ -20,7 +20,7 @@ test "half a tick goes up, and so does half a millisecond" {
   expect corrected_times(stamped([0, 22, 45]), 22_499) == [0, 22, 45]
 }
 
-test "frames that are less than half a tick apart have one time" {
+test "frames that are alike, and less than half a tick apart, have one time" {
   expect corrected_times(stamped([0, 25, 37, 50]), 25_000) == [0, 25, 25, 50]
 }
 

@@ -2,6 +2,8 @@
 // runs of equal levels.
 
 pub type Track { runs: List<Run> }
+  claim every run in @runs { run.frames > 0 }
+  claim every at in 1..@runs.size { @runs[at - 1].level != @runs[at].level }
 
 type Run { level: u8, frames: Size }
 
@@ -51,9 +53,30 @@ pub fn Track.first_level(self) -> u8? {
 
 // Marks the first frame of each run of one level.
 pub fn Track.mark_changes(self, edit frames: [Bool]) {
+  proved require frames.size == @pushed().size
+  claim every frame, is_marked in frames {
+    is_marked == ((old frames)[frame] or @changes_at(frame))
+  }
+
   var frame = 0
-  for run in @runs {
+  for at, run in @runs {
+    invariant frame == unpacked(@runs[..at]).size
+    invariant every each, is_marked in frames {
+      is_marked == ((old frames)[each] or (each < frame and @changes_at(each)))
+    }
+
+    proof begins_with(@runs, at)
+    proof begins_with(@runs, at + 1)
     frames[frame] = true
     frame += run.frames
   }
+}
+
+// The first `count` runs hold the first of the levels.
+proof fn begins_with(runs: [Run], count: Int) {
+  require 0 <= count <= runs.size
+  claim unpacked(runs[..count]).size <= unpacked(runs).size
+  claim every frame, level in unpacked(runs[..count]) { unpacked(runs)[frame] == level }
+
+  if count < runs.size { begins_with(runs[..runs.size - 1], count) }
 }

@@ -142,4 +142,9 @@ refuses_tick "tick=25 tick=25" "the tick is given twice"
 
 # The last frame is stamped 12001, and this one has another level.
 echo 12005 1 0 0 255 >> dist/late.txt
-refuses_tick tick=25 "frame 482 differs from the frame before, but is less than half a tick after it"
+dist/cue_sheet tick=25 < dist/late.txt > dist/sheet.txt
+grep -q '^Chase 1 at 1s, for 40 steps$' dist/sheet.txt
+
+# Frames on the first frame's tick can't be moved apart.
+printf '0 0\n10 10\n25 20\n' > dist/late.txt
+refuses_tick tick=25 "frame 2 differs from the frame before, but is less than half a tick after it"

@@ -181,16 +181,22 @@ test "any stalls of the recorder are undone, or at worst miscounted by a tick ea
   }
 }
 
-test "different frames in one tick are refused, since a replay would lose one" {
+test "a frame that differs on any channel is moved apart, along with the others on its tick" {
   var frames = List.filled_by(9, at => Frame { time: 25 * at, levels: [0, 0] })
-  frames.insert(5, Frame { time: 105, levels: each([200, 0], [0, 1]) })
-  recording = recording_of(frames, [1])
-  expect recover_with_tick(recording, usual, 25_000) fails :shared_time(5)
-  expect corrected_times(recording, 25_000)[4..=6] == [100, 100, 125]
+  frames.insert(5, Frame { time: 101, levels: [0, 0] })
+  frames.insert(6, Frame { time: 105, levels: each([200, 0], [0, 1]) })
+  expect corrected_times(recording_of(frames, [1]), 25_000)[3..=7] == [75, 83, 92, 100, 125]
+  _ = ticked(frames, 25_000, [1])
+}
+
+test "different frames that still share a time are refused, since a replay would lose one" {
+  recording = recording_of(climbing([0, 3, 4, 5, 6, 300]))
+  expect corrected_times(recording, 3000) == [0, 1, 2, 2, 3, 297]
+  expect recover_with_tick(recording, usual, 3000) fails :shared_time(3)
   expect recover(recording, usual) succeeds
 }
 
-test "any frames are replayed with any tick, unless it's wrong or two differ in one" (seed: u32) {
+test "any frames are replayed with any tick, unless it's wrong or two times clash" (seed: u32) {
   var rng = random.new(seed), frames = List<Frame>(), levels: List<u8> = [0, 0, 0, 0]
   tick = between(edit rng, 1000, [3000, 40_000, 1_000_000][rng.below(3)])
   var time = [0, rng.below(max_time / 2)][rng.below(2)]

@@ -156,7 +156,15 @@ void a_recording_is_recovered_with_a_tick_and_without() {
   EXPECT(stamped->cues.size == 1 && stamped->cues.data[0].time == 1005);
 
   recording.push(1980, {81});
-  EXPECT(refusal(25'000) == "frame 80 differs from the frame before, but is less than half a tick after it");
+  Times times = recording.corrected_times(25'000);
+  EXPECT(times[79] == 1963 && times[80] == 1975 && refusal(25'000) == "");
+}
+
+void different_frames_on_the_first_tick_are_refused() {
+  recue::Recording recording({recue::fader});
+  for (uint8_t stamp : {0, 10, 25}) recording.push(stamp, {stamp});
+  EXPECT(error_of([&] { recue::Show{recording, recue::usual_settings, 25'000}; }) ==
+         "frame 1 differs from the frame before, but is less than half a tick after it");
 }
 
 }  // namespace
@@ -169,4 +177,5 @@ int main() {
   a_recording_outlives_its_errors();
   times_are_corrected_or_the_tick_is_refused();
   a_recording_is_recovered_with_a_tick_and_without();
+  different_frames_on_the_first_tick_are_refused();
 }
