@@ -6,7 +6,7 @@ import ./console { Rig, between, cue, expect_same_show, go, part, recoveries_of 
 import /src/show { Chase, Part, Show, Step, Target }
 
 // A running light, and the time between the frames that capture it.
-data Light { channels: Size, step: Int, fade: Int, gap: Int, beats: Int, first: Int = 1000 }
+pub data Light { channels: Size, step: Int, fade: Int, gap: Int, beats: Int, first: Int = 1000 }
 
 fn ten_loops(channels: Size, step: Int, fade: Int, gap: Int) -> Light {
   Light { channels, step, fade, gap, beats: 10 * channels }
@@ -15,7 +15,7 @@ fn ten_loops(channels: Size, step: Int, fade: Int, gap: Int) -> Light {
 // Returns any running light that README.md says will come back whole. It leans to few loops and
 // short times, which leave the least to go on, and to steps that meet the frames at the same place
 // on every pass.
-fn any_light(edit rng: random.Rng) -> Light {
+pub fn any_light(edit rng: random.Rng) -> Light {
   (channels, gap) = (between(edit rng, 2, [3, 8][rng.below(2)]), between(edit rng, 23, 33))
   step = between(edit rng, 100, [140, 200, 400, 1000, 10_000][rng.below(5)])
     .round_up([1, 1, 50, gap][rng.below(4)])
@@ -39,7 +39,7 @@ fn any_light(edit rng: random.Rng) -> Light {
   }
 }
 
-fn Light.time_of(self, beat: Int) -> Int { @first + beat * @step }
+pub fn Light.time_of(self, beat: Int) -> Int { @first + beat * @step }
 
 // Returns the channel that a beat brings up, and the one that it takes out.
 fn Light.channels_of(self, beat: Int) -> (Size, Size) {
@@ -57,7 +57,7 @@ fn Light.chase(self, begin: Int, end: Int) -> Chase {
   Chase { steps, beats: List.filled_by(end - begin, at => @time_of(begin + at)) }
 }
 
-fn Light.show(self) -> Show {
+pub fn Light.show(self) -> Show {
   opening = List.filled_by(@channels, channel => u8(if channel == @channels - 1 { 255 } else { 0 }))
   Show { opening, cues: [], chases: [@chase(0, @beats)] }
 }
@@ -287,14 +287,14 @@ test "two running lights that run at once are two chases, though their loops nea
 }
 
 // Returns a running light with a step time that a designer might choose, and four loops or more.
-fn any_plain_light(edit rng: random.Rng, gap: Int) -> Light {
+pub fn any_plain_light(edit rng: random.Rng, gap: Int) -> Light {
   (channels, step) = (between(edit rng, 2, 5), 50 * between(edit rng, 2, 12))
   fade = [0, between(edit rng, 2 * gap, step), step][rng.below(3)]
   beats = between(edit rng, 4 * channels, 8 * channels)
   Light { channels, step, fade, gap, beats, first: 1000 + rng.below(gap) }
 }
 
-fn Light.loop_time(self) -> Int { @channels * @step }
+pub fn Light.loop_time(self) -> Int { @channels * @step }
 
 // Returns whether one's loop fits into the other's, and their beats meet or are evenly spaced, as
 // far as the frames can tell.
