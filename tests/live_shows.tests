@@ -1,7 +1,11 @@
 // A chase mustn't move or break up a cue or another chase that's on other channels.
 
-import ./console { Rig, aim, capture, cue, expect_same_show, pairs_of, part, recoveries }
-import ./running_lights { Light }
+import random
+import ./console {
+  Rig, aim, between, capture, cue, expect_same_show, go, pairs_of, part, recovered, recoveries,
+  show_of, widened,
+}
+import ./running_lights { Light, any_plain_light }
 import /src/show { Part, Show }
 
 // Returns a show in which all of these run at once, each on channels of its own.
@@ -71,4 +75,86 @@ test "three running lights that crossfade at once are three chases" {
   })
 
   expect_as_played(together(lights), 60_000)
+}
+
+// Expects each of the shows to come back exactly as it does with none of the others beside it. The
+// first channel of the first show is a selector, if it `has_wheel`.
+fn expect_no_influence(shows: [Show], length: Int, gap: Int, has_wheel: Bool = false) {
+  selectors: List<Size> = if has_wheel { [0] } else { [] }
+  alone = List.filled_by(shows.size, at => {
+    wheels = if at == 0 { selectors[..] } else { selectors[..0] }
+    recovered(capture(shows[at], length, Rig { gap }), wheels, pairs: shows[at].pairs)
+  })
+
+  played = together(shows)
+  var found = recovered(capture(played, length, Rig { gap }), selectors, pairs: played.pairs)
+  found.chases.sort_by(chase => chase.steps[0].parts[0].targets[0].channel)
+  expect found.cues == together(alone).cues
+  expect found.chases == together(alone).chases
+  expect found.interruptions == alone[0].interruptions
+}
+
+// Returns a running light of faders or pairs, which runs for `length` ms or three loops.
+fn running_for(edit rng: random.Rng, light: Light, length: Int) -> Show {
+  show = Light { ..light, beats: max(length / light.step, 3 * light.channels) }.show()
+  widened(show, List.filled_by(if rng.chance(0.2) { light.channels } else { 0 }, at => Size(at)))
+}
+
+// Returns a cue with a color wheel, two faders and a pair, and perhaps another that takes over.
+fn any_cues(edit rng: random.Rng) -> Show {
+  (time, rise, fall) = (
+    between(edit rng, 1000, 5000),
+    100 * between(edit rng, 1, 300),
+    100 * between(edit rng, 1, 300),
+  )
+  var first =
+    cue(time, [part(0, rise, fall, [(1, u8(between(edit rng, 20, 255))), (2, u8(rng.below(236)))])])
+  if rng.chance(0.5) { first.parts.push(part(0, 0, 0, [(0, 64)])) }
+  if rng.chance(0.5) {
+    first.parts.extend(aim(0, rise, [(4, u16(between(edit rng, 20, 600)))]).parts)
+  }
+
+  var show = Show { ..show_of([0, 0, 255, 0, 0, 0], [first]), pairs: pairs_of([(4, 5)]) }
+  if rng.chance(0.5) {
+    duration = [0, 100 * between(edit rng, 1, 50)][rng.below(2)]
+    show.cues.push(go(time + rng.below(rise), duration, [
+      (1, 0),
+      (3, u8(between(edit rng, 20, 255))),
+    ]))
+  }
+
+  show
+}
+
+test "any cues are the very same beside any running light as by themselves" (seed: u32) {
+  var rng = random.new(seed)
+  light = any_plain_light(edit rng, between(edit rng, 23, 33))
+  shows = [any_cues(edit rng), running_for(edit rng, light, between(edit rng, 5000, 40_000))]
+  expect_no_influence(shows, 43_000, light.gap, has_wheel: true)
+}
+
+// Returns whether one's loop fits into the other's so nearly that they may be one chase.
+fn keep_in_step(a: Light, b: Light) -> Bool {
+  (long, short) = (max(a.loop_time(), b.loop_time()), min(a.loop_time(), b.loop_time()))
+  min(long % short, short - long % short) <= 5 * a.gap
+}
+
+test "any running lights that don't keep in step are the very same together as apart" (seed: u32) {
+  var rng = random.new(seed), lights = List<Light>()
+  (gap, count) = (between(edit rng, 23, 33), between(edit rng, 2, 4))
+  while lights.size < count {
+    // The first is slow, the second is fast, and any others are in between.
+    (least, most) = [(3000, 30_000), (200, 600), (300, 5000)][min(lights.size, 2)]
+    (channels, step) = (between(edit rng, 2, 4), between(edit rng, least, most))
+    fade = [0, between(edit rng, 2 * gap, step), step, step][rng.below(4)]
+    light = Light { channels, step, fade, gap, beats: 0, first: between(edit rng, 1000, 3000) }
+    if lights.any(other => keep_in_step(light, other)) {
+      lights.clear()
+    } else {
+      lights.push(light)
+    }
+  }
+
+  length = 3 * (lights.map(light => light.loop_time()).max() else 0)
+  expect_no_influence(lights.map(light => running_for(edit rng, light, length)), length + 4000, gap)
 }
