@@ -15,6 +15,7 @@ None.
 9. A pair's move of 20 values or more, from rest to rest, is one fade with the start and time that I gave it. Only a very fast one may break up, if its frames are stamped to a whole millisecond, since the tolerance comes first.
 10. If I give the console's tick, all of these rules go by the corrected times. If every frame is late by less than half a tick, the show doesn't depend on how late, except that the first frame's lateness shifts all of it.
 11. Frames that were moved apart are all replayed within the tolerance, at the corrected times that I'm given.
+12. A chase doesn't move or break up a cue or another chase on other channels, within the limits in README.md.
 
 ## Other rules
 - A frame's level is held steady if the channel shows no other level within the caller's `settle` time, before or after it. At the usual settings, that takes a hold of over half a second. The very edges of a hold only have to be within the tolerance.
@@ -33,6 +34,7 @@ None.
 - Between two frames, a selector was on either frame's slot. Before the first frame it's on the first one's, and after the last on the last one's.
 - The first frame is the show's opening look, and no cue comes before it. A fade that the recording's start or end cuts off covers just the part that was recorded.
 - A fade's time is rounded to 1, 0.5, 0.1 or 0.05 s if the frames suit that about as well. A step of a chase takes the time that suits the most passes, and a slow one between full and out, or a pair's slow trim, is only rounded as far as keeps it within a frame of any time that they allow.
+- A cue never takes its start or its time from a chase, nor a chase from a cue or another chase. So a cue that's played on a beat may come back up to a frame from it, and a cue of only snaps is at the frame that shows it. Beats that come back as cues are like any other cue.
 - A fade takes the time of a steeper one near it if the tolerance allows that, unless its own frames show that time to be more than about a frame out. One that finished isn't shortened to the length of one that was cut.
 - A cue or a step names a channel once at most. Fades that begin together but take other times are further parts of it, and its snaps are a part of their own.
 - A fade counts as interrupted if the next one on its channel begins before it's seen to rest, which takes about two frames more than the two fades take, on average, to move by one level. It doesn't count if both fades are in the same chase, or if it had 3 levels or fewer to go and some channel of its part came to rest or reached full or out at that moment. A tolerance above 2 allows one more than itself.

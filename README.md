@@ -89,13 +89,14 @@ A tick is refused with a `recue::Error` if it's out of range, or if it's *wrong*
 Of 1,000 drawn running lights with fades, whose frames were up to 5 ms late, about 290 came back as one chase with no tick, and all did with their tick of 25 ms. On a tick of 22.727 ms, about 330 did without it and 950 with it, or 990 at a `tolerance` of 4. A tick takes a second copy of the recording, which adds about 100 MB and a tenth of the time to the three hours above.
 
 ## Cues
-Channels that faded together come back in one cue. If the console rounds to the nearest level and the frames have their true times, a fade that runs to its end has its start right to within a frame, and its time to within two. A time in tenths of a second is nearly always exact. That holds within these limits:
+Channels that faded together come back in one cue. If the console rounds to the nearest level and the frames have their true times, a fade that runs to its end has its start right to within a frame, and its time to within two. A time in tenths of a second is nearly always exact. That holds while [chases](#chases) run on other channels, and so does what's said below of interruptions and of a pair's moves. It has these limits:
 
 | Limit | Beyond it | What you can do |
 |-|-|-|
 | A delay is longer than two frames, plus the time that the cue's gentlest fade takes to move by one level | The delay looks like a console's rounding, and may be dropped. | Use a `tolerance` of 0, if your frames have their true times. |
 | Each channel moves by 20 levels or more | Its time is less sure. If the console rounds down, a slow move of a few levels often gets a start of its own, or leaves its cue. | Raise `settle` above the time that it takes to move by one level, which mends most. |
 | Between two fades, a channel rests for over three frames plus the time that the gentler one takes to move by one level | It's like a takeover, below. The level between them may be a little out, and if they go the same way at about the same speed, they may come back as one fade. | Leave a longer pause while you record. |
+| No effect, such as a sine or a flicker, is running on another channel | The effect comes back as cues, and the frames can't tell those from yours. It may move a cue beside it, or split it. | Stop the effect while you record, or leave its channels out of the frames that you push. |
 
 Rarely, fades that began together come back as two parts of their cue, with slightly different times.
 
@@ -123,7 +124,7 @@ The frames can't settle everything, even within those limits:
 Of drawn pairs of cues whose first took a second or more, about 3 in 10,000 came back wrong, nearly all for those two reasons. If the later fade takes over half a second a level, it's about 6 in 10,000, and the channel may then be a part of its own.
 
 ## Chases
-A *running light* takes each channel to full in turn, as it takes out the one before. At the usual settings, one that you ran steadily comes back as one chase, with the channels and levels that you wrote. Each beat, step time and fade time is right to within a frame, wherever the frames fall. That holds within these limits:
+A *running light* takes each channel to full in turn, as it takes out the one before. At the usual settings, one that you ran steadily comes back as one chase, with the channels and levels that you wrote. Each beat, step time and fade time is right to within a frame, wherever the frames fall. That's so for slow steps too, such as 30 s, and for several lights at once. It holds within these limits:
 
 | Limit | Beyond it | What you can do |
 |-|-|-|

@@ -12,7 +12,7 @@ import ./lane { Lane, Plan, level_count }
 import ./line { exact_durations }
 import ./loops { Loop, Slot, find_loops }
 import ./peaks { try_peak_before_snap }
-import ./repeats { Repeat, find_repeats, min_loops }
+import ./repeats { Repeat, min_loops }
 import ./show { Chase, Millis, Step, max_time }
 import ./teams { find_teams }
 
@@ -31,12 +31,9 @@ pub spec fn has_three_loops(chase: Chase) -> Bool {
     and every at in 1..chase.beats.size { chase.beats[at - 1] < chase.beats[at] }
 }
 
-// Returns the chases, in order. `gap` is the usual time between frames.
-pub fn find_chases(edit lanes: [Lane], gap: Int) -> List<Chase> {
+// Returns the chases that these repeats make, in order. `gap` is the usual time between frames.
+pub fn find_chases(edit lanes: [Lane], found: [Repeat], gap: Int) -> List<Chase> {
   claim every chase in result { has_three_loops(chase) }
-
-  var found = List<Repeat>()
-  for channel, lane in lanes { found.append(find_repeats(lane, channel, gap)) }
 
   for repeat in found {
     edit lane = lanes[repeat.channel]

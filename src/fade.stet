@@ -3,9 +3,16 @@
 import ./meaning
 import ./show { Millis }
 
-pub data Fade { start: Int, duration: Millis, from: u16, to: u16 }
+// What the search takes to have played a fade. That's the cue list, or else one of the chases.
+pub type Playback = u32
+
+pub const cue_list: Playback = 0
+
+pub data Fade { start: Int, duration: Millis, from: u16, to: u16, playback: Playback = cue_list }
 
 pub fn Fade.end(self) -> Int { @start + @duration }
+
+pub fn Fade.middle(self) -> Int { @start + @duration / 2 }
 
 pub fn Fade.is_rising(self) -> Bool { @to > @from }
 

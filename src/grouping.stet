@@ -2,13 +2,15 @@
 //
 // Each channel was fitted alone, so the fades of one cue have slightly different times. The
 // steepest fade has the truest, so fades are taken from steepest to gentlest, with snaps last. Each
-// adopts the times of an earlier one if its frames suit them, and its channel still replays.
+// adopts the times of an earlier one on its playback if its frames suit them, and its channel still
+// replays.
 
 import sorted { SortedSet }
-import ./fade { Fade }
+import ./fade { Fade, Playback, cue_list }
 import ./interruptions { is_taken_over }
 import ./lane { Lane, Plan }
 import ./line { clear_height, rules_out }
+import ./playbacks { playback_count }
 import ./show { Millis }
 
 type Timing { start: Int, duration: Int }
@@ -16,10 +18,11 @@ type Timing { start: Int, duration: Int }
 // The frames only say that a snap came at some time from `earliest` to `latest`.
 pub data SnapTime { earliest: Int, latest: Int }
 
+// What has been grouped so far on one playback.
 type Groups {
   gap: Int,
-  snap_times: List<SnapTime>,
-  starts: SortedSet<Int> = SortedSet(),
+  snap_times: List<SnapTime> = [],
+  starts: SortedSet<Int>,
   // The timings so far, by middle and duration. A fade of one or two levels shows little of its
   // ends, but its middle is still sharp.
   timings: SortedSet<(Int, Int)> = SortedSet(),
@@ -29,19 +32,26 @@ type Groups {
   members: Map<Int, List<(Size, Size)>> = Map(),
 }
 
-// `known_starts` are times when some cue is known to have begun, and `gap` is the usual time
-// between frames.
-pub fn group_fades(edit lanes: [Lane], times: [Millis], known_starts: [Int], gap: Int) {
-  var groups = Groups { gap, snap_times: find_snap_times(lanes, times) }
-  for start in known_starts { _ = groups.starts.add(start) }
+// `known_starts` has the times when each playback is known to have begun a cue, and `gap` is the
+// usual time between frames. This leaves alone the playbacks before `first`.
+pub fn group_fades(
+  edit lanes: [Lane],
+  times: [Millis],
+  known_starts: [SortedSet<Int>],
+  gap: Int,
+  first: Playback = cue_list,
+) {
+  var by_playback = known_starts.map(starts => Groups { gap, starts })
+  note_snaps(edit by_playback, lanes, times)
 
   // Any two steps lie on a line, so they're only believed to be a fade if another began with them.
   var doubtful = List<(Size, Size)>()
   for (channel, at) in ordered(
     lanes,
-    fade => fade.duration > 0,
+    fade => fade.duration > 0 and fade.playback >= first,
     fade => fade.duration * 255 / max(fade.height(), 1),
   ) {
+    edit groups = by_playback[lanes[channel].fades[at].playback]
     groups.retime(edit lanes[channel], at)
     fade = lanes[channel].fades[at]
     if fade.height() == 2 and not groups.starts.has(fade.start) {
@@ -57,11 +67,20 @@ pub fn group_fades(edit lanes: [Lane], times: [Millis], known_starts: [Int], gap
   // A split renumbers the fades after it.
   for (channel, at) in reverse doubtful.sorted() { lanes[channel].try_as_two_snaps(at) }
 
-  groups.snap_times = find_snap_times(lanes, times)
-  for (channel, at) in ordered(lanes, fade => fade.duration == 0, fade => -fade.height()) {
+  note_snaps(edit by_playback, lanes, times)
+  for (channel, at) in ordered(
+    lanes,
+    fade => fade.duration == 0 and fade.playback >= first,
+    fade => -fade.height(),
+  ) {
+    edit groups = by_playback[lanes[channel].fades[at].playback]
     groups.retime(edit lanes[channel], at)
     groups.add(lanes[channel].fades[at])
   }
+}
+
+fn note_snaps(edit by_playback: [Groups], lanes: [Lane], times: [Millis]) {
+  for playback, snaps in find_snap_times(lanes, times) { by_playback[playback].snap_times = snaps }
 }
 
 // Returns the channel and the number of each fade that's wanted, in order of `rank`.
@@ -127,7 +146,7 @@ fn Groups.is_far_out(self, lane: Lane, fade: Fade, duration: Int) -> Bool {
 
 // A timing that a finished fade had first is its cue's, even if a cut fade takes it too.
 fn Groups.note_cut(edit self, fade: Fade) {
-  if not @timings.has((middle(fade), fade.duration)) {
+  if not @timings.has((fade.middle(), fade.duration)) {
     @cut_timings.add(Timing { start: fade.start, duration: fade.duration })
   }
 }
@@ -142,30 +161,25 @@ fn Groups.cuts_short(self, lane: Lane, at: Size, timing: Timing) -> Bool {
     and not is_taken_over(lane, at, @gap)
 }
 
-// Returns the times when anything snapped, in order.
-pub fn find_snap_times(lanes: [Lane], times: [Millis]) -> List<SnapTime> {
-  var starts = Set<Int>()
+// Returns the times when anything on each playback snapped, in order.
+pub fn find_snap_times(lanes: [Lane], times: [Millis]) -> List<List<SnapTime>> {
+  var starts = List.filled(playback_count(lanes), Set<Int>())
   for lane in lanes {
     for fade in lane.fades {
-      if fade.duration == 0 { starts.add(fade.start) }
+      if fade.duration == 0 { starts[fade.playback].add(fade.start) }
     }
   }
 
-  var found = List<SnapTime>()
-  for frame in 1..times.size {
-    if starts.has(times[frame]) {
-      found.push(SnapTime { earliest: times[frame - 1] + 1, latest: times[frame] })
-    }
-  }
-
-  found
+  starts.map(each => each.keys().sorted().filter_map(start => {
+    frame = times.partition_point(time => time < start)
+    if times.get(frame) != start { return none }
+    SnapTime { earliest: (try times.get(frame - 1)) + 1, latest: start }
+  }))
 }
-
-fn middle(fade: Fade) -> Int { fade.start + fade.duration / 2 }
 
 fn Groups.add(edit self, fade: Fade) {
   _ = @starts.add(fade.start)
-  _ = @timings.add((middle(fade), fade.duration))
+  _ = @timings.add((fade.middle(), fade.duration))
 }
 
 // Returns the timings that `fade` might really have had, best first.
@@ -195,7 +209,7 @@ fn Groups.shared_timings(self, fade: Fade, doubt: Int, tolerance: u8) -> List<Ti
   reach = if fade.height() <= 1 { Int.max_value() } else { doubt + tolerance * fade.level_time() }
 
   near =
-    @timings.iter().at_least((middle(fade) - doubt, 0)).less_than((middle(fade) + doubt + 1, 0))
+    @timings.iter().at_least((fade.middle() - doubt, 0)).less_than((fade.middle() + doubt + 1, 0))
   var found = List<Timing>()
   for (center, duration) in near {
     start = center - duration / 2

@@ -2,7 +2,7 @@
 //
 // In each of these functions, `gap` is the usual time between frames.
 
-import ./fade { Fade }
+import ./fade { Fade, Playback }
 import ./lane { Lane, Plan }
 import ./line { Starts, exact_starts, round_times }
 import ./peaks { try_peak }
@@ -110,15 +110,16 @@ fn nearby(middle: Int, reach: Int) -> List<Int> {
 // A fade that ran to its end. It may not have rested there, if that was full or out.
 type Finished { channel: Size, fade: Fade, rests: Bool }
 
-// Returns the fades that ran to their end, by their start.
-fn find_finished(lanes: [Lane], gap: Int) -> Map<Int, List<Finished>> {
-  var finished = Map<Int, List<Finished>>()
+// Returns the fades that ran to their end, by their playback and their start.
+fn find_finished(lanes: [Lane], gap: Int) -> Map<(Playback, Int), List<Finished>> {
+  var finished = Map<(Playback, Int), List<Finished>>()
   for channel, lane in lanes {
     for at, fade in lane.fades {
       if fade.duration == 0 or is_taken_over(lane, at, gap) { continue }
 
       rests = not is_cut(lane, at, gap)
-      finished.get_or_insert(fade.start, []).push(Finished { channel, fade, rests })
+      finished.get_or_insert((fade.playback, fade.start), [])
+        .push(Finished { channel, fade, rests })
     }
   }
 
@@ -133,13 +134,14 @@ pub fn extend_cut_fades(edit lanes: [Lane], gap: Int) {
     for at in 0..lanes[channel].fades.size {
       if not is_cut(lanes[channel], at, gap) { continue }
 
-      siblings = finished.get(lanes[channel].fades[at].start) else continue
+      fade = lanes[channel].fades[at]
+      siblings = finished.get((fade.playback, fade.start)) else continue
       plans = longer_plans(lanes, channel, at, siblings, gap)
       if plans.is_empty() or try_any(edit lanes[channel], at, plans) { continue }
 
       (before, start) = try_moving_a_cue(edit lanes, channel, at, plans[0], gap) else continue
-      for each in finished.swap_remove(before) else [] {
-        finished.get_or_insert(start, [])
+      for each in finished.swap_remove((before.playback, before.start)) else [] {
+        finished.get_or_insert((before.playback, start), [])
           .push(Finished { ..each, fade: Fade { ..each.fade, start } })
       }
     }
@@ -216,19 +218,19 @@ fn longer_times(fade: Fade, next: Fade, finished: [Finished], gap: Int) -> List<
 
 // A cue's start is only known to within a frame, so `plan` may leave the channel at the wrong level
 // for the next fade. This gives the plan to the fade `at` by moving one of their two cues, and
-// returns that cue's start before and after. If no move suits all of its channels, it changes
-// nothing.
+// returns that cue's fade as it was, and its new start. If no move suits all of its channels, it
+// changes nothing.
 fn try_moving_a_cue(
   edit lanes: [Lane],
   channel: Size,
   at: Size,
   plan: Plan,
   gap: Int,
-) -> (Int, Int)? {
-  next = lanes[channel].fades[at + 1]
-  for before in [next.start, plan.start] {
-    for start in possible_starts(before, gap) {
-      plans = if before == next.start {
+) -> (Fade, Int)? {
+  (fade, next) = (lanes[channel].fades[at], lanes[channel].fades[at + 1])
+  for before in [next, fade] {
+    for start in possible_starts(before.start, gap) {
+      plans = if before == next {
         [plan, moved(next, start)]
       } else {
         [Plan { ..plan, start }, moved(next, next.start)]
@@ -239,7 +241,7 @@ fn try_moving_a_cue(
 
       _ = lanes[channel].try_plans(at, plans)
       for edit lane in lanes {
-        index = lane.fade_starting(before) else continue
+        index = lane.fade_played_with(before) else continue
         _ = lane.try_plans(index, [moved(lane.fades[index], start)])
       }
 
@@ -250,9 +252,9 @@ fn try_moving_a_cue(
   none
 }
 
-fn others_can_move(lanes: [Lane], channel: Size, before: Int, start: Int) -> Bool {
+fn others_can_move(lanes: [Lane], channel: Size, before: Fade, start: Int) -> Bool {
   for other, lane in lanes {
-    index = lane.fade_starting(before) else continue
+    index = lane.fade_played_with(before) else continue
     if other != channel and not lane.allows(index, [moved(lane.fades[index], start)]) {
       return false
     }
@@ -289,7 +291,7 @@ pub fn list(lanes: [Lane], sources: [List<Source?>], gap: Int) -> List<Interrupt
       // followed on.
       next = lane.fades[at + 1]
       follows_on = had_ended(lane, at, gap)
-        and finished.get(fade.start) is some(siblings)
+        and finished.get((fade.playback, fade.start)) is some(siblings)
         and siblings.any(sibling => sibling.fade.duration == fade.duration)
       if follows_on { continue }
 

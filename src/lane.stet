@@ -205,7 +205,8 @@ fn Lane.replan(self, at: Size, plans: [Plan]) -> List<Fade>? {
     from = running.level(plan.start)
     if index >= at + plans.size and from == present.from { return replacements }
 
-    running = Fade { start: plan.start, duration: try Millis.of(plan.duration), from, to: plan.to }
+    duration = try Millis.of(plan.duration)
+    running = Fade { ..present, start: plan.start, duration, from, to: plan.to }
     since = plan.start
     replacements.push(running)
   }
@@ -270,6 +271,12 @@ pub fn Lane.frames_around_change(self, time: Int) -> (Int, Int)? {
 pub fn Lane.fade_starting(self, time: Int) -> Size? {
   at = @fades.partition_point(fade => fade.start < time)
   if @fades.get(at)?.start == time { at } else { none }
+}
+
+// Returns the number of the fade that starts with `other`, on its playback.
+pub fn Lane.fade_played_with(self, other: Fade) -> Size? {
+  at = try @fade_starting(other.start)
+  if @fades[at].playback == other.playback { at } else { none }
 }
 
 // Returns whether the channel is still, and at `level`, so that sending it there would do nothing.

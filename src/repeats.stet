@@ -1,6 +1,6 @@
 // Finds where one channel does the same thing again and again, at a steady rate.
 
-import ./fade { Fade }
+import ./fade { Fade, Playback, cue_list }
 import ./interruptions { is_cut }
 import ./lane { Lane }
 
@@ -42,8 +42,21 @@ pub fn beat_slack(gap: Int) -> Int { 4 * gap }
 // one of a fade lasts as long as a step.
 pub fn least_hold(gap: Int) -> Int { max(least_step - gap, 5 * gap) }
 
+// Returns the repeats that begin on the playback `least`, or a later one.
+pub fn find_all_repeats(lanes: [Lane], gap: Int, least: Playback = cue_list) -> List<Repeat> {
+  var found = List<Repeat>()
+  for channel, lane in lanes { found.append(find_repeats(lane, channel, gap, least)) }
+
+  found
+}
+
 // Returns the lane's repeats, in order. They don't overlap.
-pub fn find_repeats(lane: Lane, channel: Size, gap: Int) -> List<Repeat> {
+pub fn find_repeats(
+  lane: Lane,
+  channel: Size,
+  gap: Int,
+  least: Playback = cue_list,
+) -> List<Repeat> {
   levels = Set.of(lane.fades.filter(fade => fade.duration == 0).map(fade => Int(fade.to))).keys()
   has_close_snaps = are_any_close(levels.sorted(), lane.leeway())
   strict = Lane {
@@ -56,6 +69,11 @@ pub fn find_repeats(lane: Lane, channel: Size, gap: Int) -> List<Repeat> {
 
   var repeats = List<Repeat>(), first = 0
   while first < lane.fades.size {
+    if lane.fades[first].playback < least {
+      first += 1
+      continue
+    }
+
     var best = next_repeat(lane, channel, first, gap)
 
     // A snap's level is exact, so two looks may differ by less than the tolerance. A cue that
@@ -106,7 +124,13 @@ fn next_repeat(lane: Lane, channel: Size, first: Size, gap: Int) -> Repeat {
 // The repeat is empty if none begins at `first`.
 fn longest_repeat(lane: Lane, channel: Size, first: Size, gap: Int) -> Repeat {
   var best = Repeat { channel, first, end: first, per_loop: 0 }
+  model = lane.fades[first]
+  slack = beat_slack(gap) + model.level_time()
   for per_loop in 2..=min(max_fades_per_loop, (lane.fades.size - first + 1) / min_loops) {
+    // Most sizes are ruled out far more quickly by how this one fade comes around.
+    (second, third) = (lane.fades[first + per_loop], lane.fades[first + 2 * per_loop])
+    if (third.start - 2 * second.start + model.start).abs() > slack { continue }
+
     found = Repeat { channel, first, end: repeat_end(lane, first, per_loop, gap), per_loop }
     if not found.has_enough_loops() or found.end <= best.end { continue }
     if not has_shorter_loop(lane, found, gap) { best = found }

@@ -1,14 +1,18 @@
 // Looks for the cues behind a recording.
 
+import sorted { SortedSet }
 import ./chases { find_chases, has_three_loops }
 import ./cues { ChannelFade, are_apart, build_cues }
+import ./fade { cue_list }
 import ./grouping { group_fades }
 import ./holds { looped_holds }
 import ./interruptions
 import ./lane { Lane }
 import ./pace { Pace, find_pace }
+import ./playbacks { guess_playbacks, playback_count, start_again }
 import ./ramps { fit_ramps }
 import ./recording { Recording }
+import ./repeats { find_all_repeats }
 import ./rests { mark_moves }
 import ./settings { Settings }
 import ./show { Chase, Cue, Interruption, Millis, Part, Show, Source }
@@ -72,25 +76,14 @@ fn search(recording: Recording, frame_times: [Millis], settings: Settings) -> Sh
 
   for edit lane in lanes { interruptions.sharpen_corners(edit lane, gap) }
   times = (frame_times + unsent).sorted()
+  find_playbacks(edit lanes, times, gap)
   known_starts = align_takeovers(edit lanes, times, gap)
   group_fades(edit lanes, times, known_starts, gap)
   interruptions.extend_cut_fades(edit lanes, gap)
-  found_chases = find_chases(edit lanes, gap)
+  found_chases = find_chases(edit lanes, find_all_repeats(lanes, gap), gap)
 
   // Each fade comes from a chase, or else from a cue.
-  var sources = lanes.map(lane => List<Source?>.filled(lane.fades.size, none))
-  for number, chase in found_chases {
-    for at, beat in chase.beats {
-      mark_source(
-        edit sources,
-        lanes,
-        beat,
-        chase.steps[at % chase.steps.size].parts,
-        :chase(number),
-      )
-    }
-  }
-
+  var sources = chase_sources(lanes, found_chases)
   found_cues = build_cues(unmarked_fades(lanes, sources), settings.max_delay)
   for number, cue in found_cues {
     mark_source(edit sources, lanes, cue.time, cue.parts, :cue(number))
@@ -103,6 +96,33 @@ fn search(recording: Recording, frame_times: [Millis], settings: Settings) -> Sh
     interruptions: interruptions.list(lanes, sources, gap),
     pairs: recording.pairs,
   }
+}
+
+// Puts each chase's fades on a playback of their own. The chases come from a quick trial, which is
+// then undone. It leaves out the cue list, and doesn't look for takeovers.
+fn find_playbacks(edit lanes: [Lane], times: [Millis], gap: Int) {
+  guess_playbacks(edit lanes, gap)
+  fitted = lanes.map(lane => lane.fades)
+
+  no_starts = List.filled(playback_count(lanes), SortedSet<Int>())
+  group_fades(edit lanes, times, no_starts, gap, cue_list + 1)
+  trial = find_chases(edit lanes, find_all_repeats(lanes, gap, cue_list + 1), gap)
+
+  sources = chase_sources(lanes, trial)
+  for channel, fades in take fitted { start_again(edit lanes[channel], fades, sources[channel]) }
+}
+
+// Returns the chase, if any, that plays each of each lane's fades.
+fn chase_sources(lanes: [Lane], chases: [Chase]) -> List<List<Source?>> {
+  var sources = lanes.map(lane => List<Source?>.filled(lane.fades.size, none))
+  for number, chase in chases {
+    for at, beat in chase.beats {
+      parts = chase.steps[at % chase.steps.size].parts
+      mark_source(edit sources, lanes, beat, parts, :chase(number))
+    }
+  }
+
+  sources
 }
 
 fn mark_source(

@@ -11,6 +11,7 @@ import ./fade { Fade }
 import ./grouping { SnapTime, find_snap_times }
 import ./interruptions { crossing_time, is_taken_over, possible_starts, tidied, try_corner }
 import ./lane { Lane, Plan }
+import ./playbacks { playback_count }
 import ./show { Millis }
 
 // Any two steps lie on a line, so it takes more to show when a fade began.
@@ -19,9 +20,10 @@ const least_guide_height = 3
 // A fade that began from rest. Its duration is only its cue's if it finishes.
 type Guide { fade: Fade, finishes: Bool }
 
-// Moves each takeover to its cue's start, if the lane still replays, and returns those starts.
-pub fn align_takeovers(edit lanes: [Lane], times: [Millis], gap: Int) -> List<Int> {
-  var guides = List<Guide>(), takeovers = List<(Size, Size)>()
+// Moves each takeover to its cue's start, if the lane still replays, and returns those starts for
+// each playback.
+pub fn align_takeovers(edit lanes: [Lane], times: [Millis], gap: Int) -> List<SortedSet<Int>> {
+  var guides = List.filled(playback_count(lanes), List<Guide>()), takeovers = List<(Size, Size)>()
   for channel, lane in lanes {
     for at, fade in lane.fades {
       if fade.duration == 0 { continue }
@@ -29,22 +31,23 @@ pub fn align_takeovers(edit lanes: [Lane], times: [Millis], gap: Int) -> List<In
       if is_taken_over(lane, at - 1, gap) {
         takeovers.push((channel, at))
       } else if fade.height() >= least_guide_height {
-        guides.push(Guide { fade, finishes: not is_taken_over(lane, at, gap) })
+        guides[fade.playback].push(Guide { fade, finishes: not is_taken_over(lane, at, gap) })
       }
     }
   }
 
-  guides.sort_by_int(guide => guide.fade.start)
+  for edit each in guides { each.sort_by_int(guide => guide.fade.start) }
 
   snaps = find_snap_times(lanes, times)
-  var known = SortedSet<Int>()
+  var known = guides.map(_ => SortedSet<Int>())
   for (channel, at) in takeovers {
-    if align(edit lanes[channel], at, guides, snaps, known, gap) is some(start) {
-      _ = known.add(start)
+    on = lanes[channel].fades[at].playback
+    if align(edit lanes[channel], at, guides[on], snaps[on], known[on], gap) is some(start) {
+      _ = known[on].add(start)
     }
   }
 
-  known.iter().map(start => Int(start))
+  known
 }
 
 // Starts the fade `at` with a guide, and returns that start. If they end together too, it takes the
