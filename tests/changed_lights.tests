@@ -1,6 +1,7 @@
 // A running light whose order or fade time is changed has to come back as a chase for each side.
 
-import ./console { Rig, capture, part, recoveries }
+import random
+import ./console { Rig, between, capture, part, recoveries, recoveries_of }
 import /src/show { Chase, Millis, Show, Step }
 
 // A stretch in which a running light takes its channels to full in this order.
@@ -103,4 +104,63 @@ test "a running light that snaps and then fades is a chase for each" {
   before = Side { order: [0, 1, 2, 3], fade: 0, beats: 41 }
   after = Side { ..before, fade: 100, beats: 46 }
   Changing { sides: [before, after], step: 300, first: 1255 }.expect_recovered(30_000)
+}
+
+// Returns another order for a light that would have gone on with `order`. It doesn't begin with the
+// channel that's already up, and isn't the same one from another place.
+fn any_other_order(edit rng: random.Rng, order: [Size]) -> List<Size> {
+  lit = order[order.size - 1]
+  loop {
+    var other = order.list()
+    match rng.below(3) {
+      0 => other[..order.size - 1].reverse()
+      1 => other.swap(rng.below(order.size), rng.below(order.size))
+      else => rng.shuffle(edit other)
+    }
+
+    place = order.find(other[0]) else panic("they have the same channels")
+    if other[0] != lit and other != order[place..] + order[..place] { return other }
+  }
+}
+
+// Returns any running light that's changed up to three times, within README.md's limits. It leans
+// to short steps and small changes, which one channel by itself can hardly show.
+fn any_changing(edit rng: random.Rng) -> Changing {
+  (channels, gap) = (between(edit rng, 2, [4, 8][rng.below(2)]), between(edit rng, 23, 33))
+  step = between(edit rng, 100, [160, 400, 1500][rng.below(3)]).round_up([1, 50, gap][rng.below(3)])
+  fades = [0, 2 * gap, between(edit rng, 2 * gap, step), step]
+
+  var order = List.filled_by(channels, at => Size(at)), fade = fades[rng.below(fades.size)]
+  var sides = List<Side>()
+  for _ in 0..between(edit rng, 2, 4) {
+    beats = 8 * channels + rng.below(2) * rng.below(3 * channels)
+    sides.push(Side { order, fade, beats })
+    order = order[beats % channels..] + order[..beats % channels]
+
+    change = between(edit rng, 100, [100, 160, 600][rng.below(3)])
+    times = [0, fade - change, fade + change].filter(time => {
+      (time - fade).abs() >= 100 and (time == 0 or 2 * gap <= time <= step)
+    })
+
+    is_retimed = not times.is_empty() and (channels == 2 or rng.chance(0.5))
+    if is_retimed { fade = times[rng.below(times.size)] }
+    if channels > 2 and (not is_retimed or rng.chance(0.3)) {
+      order = any_other_order(edit rng, order)
+    } else if not is_retimed {
+      break
+    }
+  }
+
+  Changing { sides, step, first: 1000 + rng.below(gap), gap }
+}
+
+test "any running light has the looks and times that were written, however it's changed" (
+  seed: u32,
+) {
+  var rng = random.new(seed)
+  light = any_changing(edit rng)
+  length = 3000 + light.step * light.sides.sum(side => side.beats)
+  for found in recoveries_of(light.show(), length, Rig { gap: light.gap }) {
+    light.expect_sides(found)
+  }
 }
