@@ -15,7 +15,8 @@ None.
 9. A pair's move of 20 values or more, from rest to rest, is one fade with the start and time that I gave it. Only a very fast one may break up, if its frames are stamped to a whole millisecond, since the tolerance comes first.
 10. If I give the console's tick, all of these rules go by the corrected times. If every frame is late by less than half a tick, the show doesn't depend on how late, except that the first frame's lateness shifts all of it.
 11. Frames that were moved apart are all replayed within the tolerance, at the corrected times that I'm given.
-12. A chase doesn't move or break up a cue or another chase on other channels, within the limits in README.md.
+12. A running light whose order or fade time I change, within the limits in README.md, comes back with the looks that I wrote.
+13. A chase doesn't move or break up a cue or another chase on other channels, within the limits in README.md.
 
 ## Other rules
 - A frame's level is held steady if the channel shows no other level within the caller's `settle` time, before or after it. At the usual settings, that takes a hold of over half a second. The very edges of a hold only have to be within the tolerance.
@@ -53,3 +54,5 @@ None.
 - README.md's rule doesn't join lights that wouldn't have three whole loops together, or that go around at different rates and have a beat that meets the other's on only some loops.
 - Channels that keep in step, and begin and end within about a loop of each other, are one chase with uneven steps even if that rule doesn't join them. But a running light isn't joined like that to another, or to channels that go around at another rate. Nor is a running light or a faster channel joined like that if it would make a step of under 200 ms.
 - A chase is split where its speed changes, if each side has three loops and their loop times differ by more than a frame and more than 2%. The change also has to put some beat over four frames from where the average speed would.
+- A running light is split on all of its channels where its order or its fade time changes, if some channel shows six loops on each side. A fade time has to change by more than two frames, and by more than 100 ms less a frame. Channels that go around with the light on its beats, from its beginning to its end, are split with it.
+- That doesn't split a light that's only held up, or a written chase that goes forward and back and has three whole loops of that. So a light that's reversed at exactly the same count, for six sides or more, may be one long chase.

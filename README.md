@@ -141,6 +141,10 @@ If a cue ends a running light during a fade, that beat may come back as a cue, a
 
 If you change its speed, you get a chase for each speed, though about a loop at the change may be in the wrong one, or be cues. That holds if each speed runs for eight loops, and a loop changes by six frames or more. A smaller change is usually found too. If it isn't, you may get one chase at the average speed, cues for one of the speeds, or channels in separate chases.
 
+If you reverse it, or give it another order or fade time, you get a chase for each side of the change. Each has all of the light's channels, and the looks and times that you wrote. Again, about a loop at the change may be in the wrong chase, or be cues. That holds if each side runs for eight loops, and a fade time changes by 100 ms or more. With less, one side or both may be cues. If one fade time keeps the tolerance throughout, you may get one chase. About 1 in 50,000 drawn changes came back wrong.
+
+Beats that come back as cues are like any others, so a cue of yours that comes just after one may be a delayed part of it.
+
 ### Which channels are one chase
 The frames can't tell one chase from two that keep in step, so there's one rule. Take channels that go around in step, as they do if one's loop is the other's or fits into it a whole number of times, and that begin and end within about a loop of each other. **They're one chase if they share a beat on every loop, or if all of their beats together are evenly spaced,** to within about a frame. That's so even if some of them would make a running light by themselves. If one runs a little longer, its extra beats are cues.
 
@@ -158,7 +162,7 @@ So a band of lamps, a color chase or any other pattern comes back as one chase t
 | The steps are all of one length | Only the rule above is promised. A band with uneven steps shares no beats, so it comes back as several running lights. |
 | The stage was on the last look beforehand | Some of the first beat may be a cue. If it changes none of the first step's channels, the chase may begin with its second step. If it changes nothing, or only nudges one of them, it may not count toward the three loops. |
 
-A step may snap or fade, whatever the others do. Even within those limits, about 1 in 40,000 drawn chases whose steps had fade times of their own came back wrong. If a step's rising and falling times differ, it's about 1 in 500, nearly all with a fade of exactly two frames, which may show in only one. A cue that comes just before a chase, nearly on its beat, spoils about 1 in 2,000. What's said above of a change of speed is only promised for a running light, and about 1 other chase in 100 is then split by channel.
+A step may snap or fade, whatever the others do. Even within those limits, about 1 in 40,000 drawn chases whose steps had fade times of their own came back wrong. If a step's rising and falling times differ, it's about 1 in 500, nearly all with a fade of exactly two frames, which may show in only one. A cue that comes just before a chase, nearly on its beat, spoils about 1 in 2,000. What's said above of a change of speed, order or fade time is only promised for a running light. About 1 other chase in 100 is split by channel when its speed changes.
 
 ### A console that goes quiet
 All that's said of chases holds however long the console is quiet between changes. "A frame" is then the time between frames at its full rate. That has these limits:

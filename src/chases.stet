@@ -4,6 +4,7 @@
 // wherever the channels still replay. Beats that then match their steps exactly can be written as a
 // chase without changing any level.
 
+import ./changes { teams_between_changes }
 import ./cues { ChannelFade, build_parts }
 import ./ensembles { Ensemble, find_ensembles }
 import ./fade { Fade }
@@ -14,7 +15,6 @@ import ./loops { Loop, Slot, find_loops }
 import ./peaks { try_peak_before_snap }
 import ./repeats { Repeat, min_loops }
 import ./show { Chase, Millis, Step, max_time }
-import ./teams { find_teams }
 
 // The most shapes that are tried for a step. In noise, every pass may have its own.
 const max_shapes = 8
@@ -43,7 +43,7 @@ pub fn find_chases(edit lanes: [Lane], found: [Repeat], gap: Int) -> List<Chase>
   }
 
   var patterns = List<Pattern>()
-  for ensemble in find_ensembles(find_teams(lanes, found, gap), lanes, gap) {
+  for ensemble in find_ensembles(teams_between_changes(found, lanes, gap), lanes, gap) {
     together = settle_loops(edit lanes, ensemble, gap)
 
     // Two lights may each have three loops, but not three together.

@@ -128,8 +128,10 @@ fn keep_a_beat(a: Run, b: Run, lanes: [Lane], gap: Int) -> Bool {
   per_loop = slower.repeat.per_loop
   stride = fades.size.ceil_div(sampled_passes * per_loop) * per_loop
   for slot in 0..min(per_loop, fades.size - per_loop) {
-    // A few passes of a long run may have been fitted badly.
-    var spare = (fades.size - slot).ceil_div(stride) / 5
+    // A few passes of a long run may have been fitted badly. And channels of one running light only
+    // meet for as long as it keeps its order.
+    passes = (fades.size - slot).ceil_div(stride)
+    var spare = if turns == 1.0 { passes - 2 } else { passes / 5 }
     for at in slot..fades.size by stride {
       next = others.partition_point(other => other.start < fades[at].start)
       near = others[max(next - 1, 0)..].first_items(2)

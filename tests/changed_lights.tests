@@ -1,7 +1,9 @@
 // A running light whose order or fade time is changed has to come back as a chase for each side.
 
 import random
-import ./console { Rig, between, capture, part, recoveries, recoveries_of }
+import ./console { Rig, between, capture, expect_same_show, part, recoveries, recoveries_of }
+import ./live_shows { together }
+import ./running_lights { Light }
 import /src/show { Chase, Millis, Show, Step }
 
 // A stretch in which a running light takes its channels to full in this order.
@@ -57,7 +59,6 @@ fn Changing.expect_sides(self, found: Show) {
   written = @chases()
   expect found.chases.size == written.size and found.interruptions.is_empty()
 
-  var cues = 0
   for at, chase in found.chases {
     wanted = written[at]
     expect chase.steps.size == @channels()
@@ -66,7 +67,6 @@ fn Changing.expect_sides(self, found: Show) {
     early = wanted.beats.size - late - chase.beats.size
     expect late.abs() <= if at > 0 { @channels() } else { 0 }
     expect early.abs() <= if at < written.size - 1 { @channels() } else { 0 }
-    cues += late + early
 
     for number, beat in chase.beats {
       expect (beat - wanted.beats[0] - (late + number) * @step).abs() <= @gap
@@ -82,7 +82,10 @@ fn Changing.expect_sides(self, found: Show) {
     }
   }
 
-  expect found.cues.size <= cues <= @channels() * (written.size - 1)
+  reach = @channels() * @step + @gap
+  near =
+    written[1..].map(side => found.cues.count(cue => (cue.time - side.beats[0]).abs() <= reach))
+  expect near.sum() == found.cues.size and near.all(count => count <= @channels())
 }
 
 fn Changing.expect_recovered(self, last: Int) {
@@ -163,4 +166,42 @@ test "any running light has the looks and times that were written, however it's 
   for found in recoveries_of(light.show(), length, Rig { gap: light.gap }) {
     light.expect_sides(found)
   }
+}
+
+test "a running light stays whole, though another on its beats is reversed" {
+  before = Side { order: [0, 1, 2, 3], fade: 0, beats: 32 }
+  light = Changing { sides: [before, Side { ..before, order: [2, 1, 0, 3] }], step: 500 }
+  other = Light { channels: each(2, 3, 8), step: 500, fade: 0, gap: 25, beats: 64 }
+  played = together([light.show(), other.show()])
+
+  var shows = recoveries(capture(played, 34_001, Rig { gap: 25 }))
+  for edit found in shows {
+    at = found.chases.find_where(chase => chase.beats.size == 64) else panic("the other is split")
+    expect found.chases.remove(at) == played.chases[1]
+    light.expect_sides(found)
+  }
+}
+
+test "a chase that's written to go forward and back for many loops is one chase" {
+  forward = Side { order: [0, 1, 2, 3], fade: each(0, 100), beats: each(16, 24, 32) }
+  sides = [forward, Side { ..forward, order: [2, 1, 0, 3] }].repeat(3)
+  var played = Changing { sides, step: 200 }.show()
+  played.chases[0].steps.truncate(2 * forward.beats)
+  for found in recoveries(capture(played, 41_000, Rig { gap: 25 })) {
+    expect_same_show(found, played, 25)
+  }
+}
+
+test "a running light that's held up once for a few frames is still one chase" {
+  var played = Light { channels: 4, step: 200, fade: 0, gap: 25, beats: 80 }.show()
+  for edit beat in played.chases[0].beats[40..] { beat += 75 }
+  for found in recoveries(capture(played, 19_000, Rig { gap: 25 })) {
+    expect_same_show(found, played, 25)
+  }
+}
+
+test "a running light is a chase for each order, though some channels move alike at each change" {
+  orders: List<List<Size>> = [[0, 1, 2, 3], [2, 0, 3, 1], [2, 3, 0, 1]]
+  sides = orders.map(order => Side { order, fade: 130, beats: 32 })
+  Changing { sides, step: 150, first: 1040 }.expect_recovered(17_000)
 }

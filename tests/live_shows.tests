@@ -9,7 +9,7 @@ import ./running_lights { Light, any_plain_light }
 import /src/show { Part, Show }
 
 // Returns a show in which all of these run at once, each on channels of its own.
-fn together(shows: [Show]) -> Show {
+pub fn together(shows: [Show]) -> Show {
   var all = Show { opening: [], cues: [] }
   for shown in shows {
     var show = copy shown
