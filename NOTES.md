@@ -54,5 +54,5 @@ None.
 - README.md's rule doesn't join lights that wouldn't have three whole loops together, or that go around at different rates and have a beat that meets the other's on only some loops.
 - Channels that keep in step, and begin and end within about a loop of each other, are one chase with uneven steps even if that rule doesn't join them. But a running light isn't joined like that to another, or to channels that go around at another rate. Nor is a running light or a faster channel joined like that if it would make a step of under 200 ms.
 - A chase is split where its speed changes, if each side has three loops and their loop times differ by more than a frame and more than 2%. The change also has to put some beat over four frames from where the average speed would.
-- A running light is split on all of its channels where its order or its fade time changes, if some channel shows six loops on each side. A fade time has to change by more than two frames, and by more than 100 ms less a frame. Channels that go around with the light on its beats, from its beginning to its end, are split with it.
+- A running light is split on all of its channels where its order or its fade time changes, if some channel shows six loops on each side. A fade time has to change by more than two frames, and by more than 50 ms. Channels that go around with the light on its beats, from its beginning to its end, are split with it.
 - That doesn't split a light that's only held up, or a written chase that goes forward and back and has three whole loops of that. So a light that's reversed at exactly the same count, for six sides or more, may be one long chase.

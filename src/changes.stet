@@ -8,7 +8,7 @@
 
 import ./fade { Fade }
 import ./lane { Lane, least_trim }
-import ./repeats { Repeat, beat_slack, find_repeats, min_loops }
+import ./repeats { Repeat, beat_slack, find_repeats }
 import ./teams { Team, find_teams }
 
 // The smallest change of a fade time that has to be found, in milliseconds.
@@ -57,18 +57,23 @@ fn add_cuts(edit cuts: [List<Int>], teams: [Team], lanes: [Lane], gap: Int) -> S
   // Several channels may show one change, and the first to do so has its time.
   var channels = Set<Size>()
   for change in changes.sorted_by(each => each.time) {
-    reach = min_loops * change.period
-    if cuts[change.usual.channel].any(time => (change.time - time).abs() < reach) { continue }
-
+    time = change.known_time(cuts[change.usual.channel]) else change.time
     for team in change.teams(falls, lanes, gap) {
       for repeat in teams[team].members {
-        cuts[repeat.channel].push(change.time)
+        if change.known_time(cuts[repeat.channel]) is not none { continue }
+
+        cuts[repeat.channel].push(time)
         channels.add(repeat.channel)
       }
     }
   }
 
   channels
+}
+
+// Returns the one of a channel's `cuts` that was made for this same change, if any was.
+fn Change.known_time(self, cuts: [Int]) -> Int? {
+  cuts.first_where(time => (time - @time).abs() < (side_passes - 1) * @period)
 }
 
 fn place_in(repeat: Repeat, at: Size, team: Size, lanes: [Lane]) -> Place {
@@ -113,14 +118,14 @@ fn changes_in(repeat: Repeat, team: Size, falls: [Place], lanes: [Lane], gap: In
     }
 
     // If the whole light was held up, or this channel skipped a beat, it still follows the same
-    // one.
+    // one. That's judged two passes away, where no other channel is disturbed.
+    usual = place_in(repeat, at - 4, team, lanes)
     has_moved = (came - due).abs() > gap
-      and fall_with(before[side_passes - 2].start, period, falls, lanes, gap) is some(was)
-      and fall_with(after[1].start, period, falls, lanes, gap) is some(now)
+      and fall_with(usual.start, period, falls, lanes, gap) is some(was)
+      and fall_with(after[2].start, period, falls, lanes, gap) is some(now)
       and was.channel != now.channel
     if (has_moved or have_other_times(before, after, gap))
-        and not comes_around(repeat, fades, at, period, gap) {
-      usual = place_in(repeat, at - 2, team, lanes)
+        and not comes_around(repeat, at, period, falls, lanes, gap) {
       found.push(Change { time: min(due, came) - 3 * gap / 2, period, usual })
     }
   }
@@ -129,15 +134,26 @@ fn changes_in(repeat: Repeat, team: Size, falls: [Place], lanes: [Lane], gap: In
 }
 
 // Returns whether what follows the rise `at` may just be a step of the repeat's own, longer loop.
-fn comes_around(repeat: Repeat, fades: [Fade], at: Size, period: Int, gap: Int) -> Bool {
+fn comes_around(
+  repeat: Repeat,
+  at: Size,
+  period: Int,
+  falls: [Place],
+  lanes: [Lane],
+  gap: Int,
+) -> Bool {
   if repeat.per_loop == 2 { return false }
   if at + 2 * side_passes >= repeat.end { return true }
 
+  // In another loop, the channel would break off alike, after following the same one until then.
+  fades = lanes[repeat.channel].fades
+  followed = fall_with(fades[at - 4].start, period, falls, lanes, gap)?.channel
   [at - repeat.per_loop, at + repeat.per_loop].any(other => {
-    if other < repeat.first or other + 2 >= repeat.end { return false }
+    if other - 4 < repeat.first or other + 2 >= repeat.end { return false }
 
     (rise, next) = (fades[other], fades[other + 2])
-    (next.start - rise.start - period).abs() > gap or (next.duration - rise.duration).abs() > gap
+    ((next.start - rise.start - period).abs() > gap or (next.duration - rise.duration).abs() > gap)
+      and fall_with(fades[other - 4].start, period, falls, lanes, gap)?.channel == followed
   })
 }
 
@@ -159,7 +175,7 @@ fn period_of(rises: [Fade]) -> Int {
 
 // Returns whether all of one side's fades are clearly slower than all of the other's.
 fn have_other_times(before: [Fade], after: [Fade], gap: Int) -> Bool {
-  margin = max(least_change - gap, 2 * gap)
+  margin = max(least_change / 2, 2 * gap)
   [1, -1].any(sign => before.all(was => after.all(now => {
     sign * (now.duration - was.duration) > margin and min(was.height(), now.height()) >= least_trim
   })))
@@ -169,7 +185,7 @@ fn have_other_times(before: [Fade], after: [Fade], gap: Int) -> Bool {
 fn fall_with(time: Int, period: Int, falls: [Place], lanes: [Lane], gap: Int) -> Place? {
   later = falls[falls.partition_point(fall => fall.start < time - gap)..]
   near = later[..later.partition_point(fall => fall.start <= time + gap)].filter(fall => {
-    [fall.at - 2, fall.at + 2].any(at => {
+    [fall.at - 2, fall.at + 2].all(at => {
       lanes[fall.channel].fades.get(at) is some(other)
         and ((other.start - fall.start).abs() - period).abs() <= beat_slack(gap)
     })

@@ -166,6 +166,68 @@ void a_running_light() {
   });
 }
 
+// A live hour on a full universe. Each of 100 running lights has its own speed, and is reversed or given
+// another fade time after every 9 to 15 loops. The other channels have a slow cue every minute.
+void a_live_hour() {
+  static constexpr int64_t lights = 100, count = 4, length = 60 * minute;
+  struct Light {
+    int64_t step, beat = -1, up = count - 1, down = 0, direction = 1, fade = 0, next_change = 40, sides = 1;
+  };
+
+  std::vector<Light> all;
+  for (int64_t at = 0; at < lights; at++) all.push_back({300 + 41 * at + at * at % 7});
+
+  int64_t sides = 0;
+  auto cue_time = [](int64_t cue) { return cue * minute + 5877 + 617 * cue * cue % 20'000; };
+  auto source = [all, &sides, cue_time, random = std::mt19937(5)](int64_t time, Levels &levels) mutable {
+    levels.assign(levels.size(), 0);
+    sides = 0;
+    for (int64_t at = 0; at < lights; at++) {
+      Light &light = all[at];
+      if (time >= (light.beat + 2) * light.step && time < length - 2 * light.step) {
+        if (++light.beat == light.next_change && time < length - 40 * light.step) {
+          if (random() % 2) light.direction *= -1;
+          else light.fade = 200 - light.fade;
+          light.next_change += 36 + random() % 25;
+          light.sides++;
+        }
+        light.down = light.up;
+        light.up = (light.up + count + light.direction) % count;
+      }
+
+      int64_t elapsed = time - (light.beat + 1) * light.step;
+      int64_t moved = elapsed >= light.fade ? 255 : (255 * elapsed + light.fade / 2) / light.fade;
+      levels[count * at + light.down] = uint8_t(255 - moved);
+      levels[count * at + light.up] = uint8_t(moved);
+      sides += light.sides;
+    }
+
+    double progress = std::clamp((time - cue_time(time / minute)) / 30'000.0, 0.0, 1.0);
+    for (size_t channel = count * lights; channel < levels.size(); channel++) {
+      levels[channel] = uint8_t((time / minute % 2 ? 1 - progress : progress) * (channel - 380) + 0.5);
+    }
+  };
+
+  std::vector<recue_ChannelKind> kinds(512, recue::fader);
+  run("A live hour", kinds, length, source, [&](const recue_Show &show) {
+    EXPECT(int64_t(show.chases.size) == sides && show.interruptions.size == 0);
+    for (auto &chase : recue::items(show.chases)) {
+      EXPECT(chase.steps.size == count);
+      for (auto &step : recue::items(chase.steps)) EXPECT(step.parts.size == 1 && step.parts.data[0].targets.size == 2);
+    }
+
+    // A few beats at the changes are cues too.
+    int64_t slow = 0;
+    for (auto &cue : recue::items(show.cues)) {
+      auto &part = cue.parts.data[0];
+      if (part.targets.data[0].channel < count * lights) continue;
+
+      EXPECT(std::abs(cue.time - cue_time(slow++)) <= frame_gap && part.rise == 30'000 && part.targets.size == 112);
+    }
+    EXPECT(slow == 60 && show.cues.size < 60 + size_t(sides) / 100);
+  });
+}
+
 // A band that's half as wide as a full universe, for an hour. Its 256 pairs of channels share no beat.
 void a_wide_band(const char *name, Console console) {
   static constexpr int64_t step = 200, count = 512;
@@ -232,6 +294,7 @@ int main(int argc, char **) {
   an_evening("An evening on a quiet console", Console::quiet);
   an_hour_of_early_gos();
   a_running_light();
+  a_live_hour();
   a_wide_band("A wide band", Console::full_rate);
   a_wide_band("A wide band on a quiet console", Console::quiet);
   effects_and_noise();
