@@ -129,7 +129,14 @@ fn longest_repeat(lane: Lane, channel: Size, first: Size, gap: Int) -> Repeat {
   for per_loop in 2..=min(max_fades_per_loop, (lane.fades.size - first + 1) / min_loops) {
     // Most sizes are ruled out far more quickly by how this one fade comes around.
     (second, third) = (lane.fades[first + per_loop], lane.fades[first + 2 * per_loop])
+    if not is_near(lane, second, model, gap) { continue }
     if (third.start - 2 * second.start + model.start).abs() > slack { continue }
+
+    // A multiple of the best size needn't be followed all the way, if it stops at the same fade.
+    if best.end == lane.fades.size { break }
+    if best.end >= first + per_loop and not keeps_loop(lane, first, per_loop, best.end, gap) {
+      continue
+    }
 
     found = Repeat { channel, first, end: repeat_end(lane, first, per_loop, gap), per_loop }
     if not found.has_enough_loops() or found.end <= best.end { continue }
@@ -141,16 +148,19 @@ fn longest_repeat(lane: Lane, channel: Size, first: Size, gap: Int) -> Repeat {
 
 // Returns where the fades from `first` on stop keeping to a loop of `per_loop`.
 fn repeat_end(lane: Lane, first: Size, per_loop: Size, gap: Int) -> Size {
-  period = lane.fades[first + per_loop].start - lane.fades[first].start
   for at in first + per_loop..lane.fades.size {
-    model = first + (at - first) % per_loop
-    taken = lane.fades[at].start - lane.fades[at - per_loop].start
-    if not is_on_time(taken, period, lane.fades[model], gap) or not is_like(lane, at, model, gap) {
-      return at
-    }
+    if not keeps_loop(lane, first, per_loop, at, gap) { return at }
   }
 
   lane.fades.size
+}
+
+// Returns whether the fade `at` keeps to the loop of `per_loop` that begins at `first`.
+inline fn keeps_loop(lane: Lane, first: Size, per_loop: Size, at: Size, gap: Int) -> Bool {
+  period = lane.fades[first + per_loop].start - lane.fades[first].start
+  model = first + (at - first) % per_loop
+  taken = lane.fades[at].start - lane.fades[at - per_loop].start
+  is_on_time(taken, period, lane.fades[model], gap) and is_like(lane, at, model, gap)
 }
 
 // Likeness is loose, so a few loops can pass for one long one if there's an odd fade in the first.
@@ -171,25 +181,29 @@ fn is_on_time(taken: Int, usual: Int, model: Fade, gap: Int) -> Bool {
   (taken - usual).abs() <= beat_slack(gap) + model.level_time()
 }
 
+// Returns whether a fade's target is within the tolerance of the model's, plus a frame's travel.
+inline fn is_near(lane: Lane, fade: Fade, model: Fade, gap: Int) -> Bool {
+  excess = (Int(fade.to) - Int(model.to)).abs() - lane.leeway()
+  excess <= 0 or (fade.duration > 0 and i128(excess) * fade.duration <= i128(fade.height()) * gap)
+}
+
 // Returns whether the fade `at` has about the duration and the target of the fade `model_at`.
 inline fn is_like(lane: Lane, at: Size, model_at: Size, gap: Int) -> Bool {
   (fade, model) = (lane.fades[at], lane.fades[model_at])
+  if not is_near(lane, fade, model, gap) { return false }
   if not is_on_time(fade.duration, model.duration, model, gap) { return false }
 
   // The target of a fade that was cut is an estimate, which may be out by a frame's travel. If only
   // the model was cut, this pass may show that it was heading for full or out.
   difference = (Int(fade.to) - Int(model.to)).abs()
-  excess = difference - lane.leeway()
-
-  // A pair's positions may be far closer than the tolerance, and still have to be kept apart.
-  if lane.is_pair() and excess <= 0 < difference {
-    return [fade, model].any(each => difference <= lane.target_leeway(each))
+  if difference > lane.leeway() {
+    return is_cut(lane, at, gap) or (fade.to == lane.limit(fade) and is_cut(lane, model_at, gap))
   }
 
-  excess <= 0
-    or (i128(excess) * fade.duration <= i128(fade.height()) * gap
-      and (is_cut(lane, at, gap)
-        or (fade.duration > 0 and fade.to == lane.limit(fade) and is_cut(lane, model_at, gap))))
+  // A pair's positions may be far closer than the tolerance, and still have to be kept apart.
+  difference == 0
+    or not lane.is_pair()
+    or [fade, model].any(each => difference <= lane.target_leeway(each))
 }
 
 // Carries each repeat on past any odd fade, which comes on time but does something else. Otherwise
