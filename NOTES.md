@@ -1,7 +1,7 @@
 # Notes
 
 ## Open questions
-None.
+- **Is a light that's reversed at exactly the same counts, six times or more, one chase or several?** Its frames are those of one written chase that goes forward and back for three loops. Rule 6 wins over rule 12, so it stays one long chase with the looks that were written, as it was before. Any other counts give a chase for each side.
 
 ## Rules that must always hold
 1. Replaying the cues gives every level that I recorded, within the tolerance that I chose.
@@ -35,7 +35,7 @@ None.
 - Between two frames, a selector was on either frame's slot. Before the first frame it's on the first one's, and after the last on the last one's.
 - The first frame is the show's opening look, and no cue comes before it. A fade that the recording's start or end cuts off covers just the part that was recorded.
 - A fade's time is rounded to 1, 0.5, 0.1 or 0.05 s if the frames suit that about as well. A step of a chase takes the time that suits the most passes, and a slow one between full and out, or a pair's slow trim, is only rounded as far as keeps it within a frame of any time that they allow.
-- A cue never takes its start or its time from a chase, nor a chase from a cue or another chase. So a cue that's played on a beat may come back up to a frame from it, and a cue of only snaps is at the frame that shows it. Beats that come back as cues are like any other cue.
+- A cue doesn't take its start or its time from a chase, nor a chase from a cue or another chase. So a cue that's played on a beat may come back up to a frame from it, and a cue of only snaps is at the frame that shows it. Beats that come back as cues are like any other cue.
 - A fade takes the time of a steeper one near it if the tolerance allows that, unless its own frames show that time to be more than about a frame out. One that finished isn't shortened to the length of one that was cut.
 - A cue or a step names a channel once at most. Fades that begin together but take other times are further parts of it, and its snaps are a part of their own.
 - A fade counts as interrupted if the next one on its channel begins before it's seen to rest, which takes about two frames more than the two fades take, on average, to move by one level. It doesn't count if both fades are in the same chase, or if it had 3 levels or fewer to go and some channel of its part came to rest or reached full or out at that moment. A tolerance above 2 allows one more than itself.
@@ -54,5 +54,5 @@ None.
 - README.md's rule doesn't join lights that wouldn't have three whole loops together, or that go around at different rates and have a beat that meets the other's on only some loops.
 - Channels that keep in step, and begin and end within about a loop of each other, are one chase with uneven steps even if that rule doesn't join them. But a running light isn't joined like that to another, or to channels that go around at another rate. Nor is a running light or a faster channel joined like that if it would make a step of under 200 ms.
 - A chase is split where its speed changes, if each side has three loops and their loop times differ by more than a frame and more than 2%. The change also has to put some beat over four frames from where the average speed would.
-- A running light is split on all of its channels where its order or its fade time changes, if some channel shows six loops on each side. A fade time has to change by more than two frames, and by more than 50 ms. Channels that go around with the light on its beats, from its beginning to its end, are split with it.
-- That doesn't split a light that's only held up, or a written chase that goes forward and back and has three whole loops of that. So a light that's reversed at exactly the same count, for six sides or more, may be one long chase.
+- A running light is split on all of its channels where its order or its fade time changes, if some channel shows six loops on each side. A fade time has to change by more than two frames, and by more than 50 ms. Other channels that have its loop and share its beats may be split with it, even another running light's.
+- A light that's only held up for a few frames isn't split.

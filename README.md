@@ -141,7 +141,7 @@ If a cue ends a running light during a fade, that beat may come back as a cue, a
 
 If you change its speed, you get a chase for each speed, though about a loop at the change may be in the wrong one, or be cues. That holds if each speed runs for eight loops, and a loop changes by six frames or more. A smaller change is usually found too. If it isn't, you may get one chase at the average speed, cues for one of the speeds, or channels in separate chases.
 
-If you reverse it, or give it another order or fade time, you get a chase for each side of the change. Each has all of the light's channels, and the looks and times that you wrote. Again, about a loop at the change may be in the wrong chase, or be cues. That holds if each side runs for eight loops, and a fade time changes by 100 ms or more. With less, one side or both may be cues. If one fade time keeps the tolerance throughout, you may get one chase. About 1 in 50,000 drawn changes came back wrong.
+If you reverse it, or give it another order or fade time, you get a chase for each side of the change. Each has all of the light's channels, and the looks and times that you wrote. Again, about a loop at the change may be in the wrong chase, or be cues. That holds if each side runs for eight loops, and a fade time changes by 100 ms or more. With less, one side or both may be cues. If one fade time keeps the tolerance throughout, you may get one chase. If the same changes come around at exactly the same counts for three loops, that's one long chase. Of 80,000 drawn lights with changes, one came back wrong.
 
 Beats that come back as cues are like any others, so a cue of yours that comes just after one may be a delayed part of it.
 
@@ -228,7 +228,7 @@ Faders and pairs are only checked at the times of your frames. What they do in b
 
 **Only tested.** The proofs stop at the search for cues, so none of this is proved:
 - The search always finishes, without a panic and with cues that pass the check. That's tested on generated recordings.
-- The cues are the ones that you wrote, with the right groups, times, interruptions and chases, and each step's average `wait`. That includes all that the sections above say of cues, interruptions, chases and a pair's moves. It's tested on written and generated shows, played by a separately written model console. The model has two kinds of rounding, takeovers from whole and exact levels, late and lost frames, pairs, stamps to a whole millisecond, a tick, and silences between changes. [REVIEWS.md](REVIEWS.md) lists cases that come back wrong.
+- The cues are the ones that you wrote, with the right groups, times, interruptions and chases, and each step's average `wait`. That includes all that the sections above say of cues, interruptions, chases and a pair's moves. It also includes that a chase has no effect on what's beside it, which is tested by recovering each alone and together. It's all tested on written and generated shows, played by a separately written model console. The model has two kinds of rounding, takeovers from whole and exact levels, late and lost frames, pairs, stamps to a whole millisecond, a tick, and silences between changes. [REVIEWS.md](REVIEWS.md) lists cases that still come back wrong.
 - meaning.stet describes what a console does. The player is compared with the model on edited shows.
 - An error names the right channel or frame, and recovery gives the right reason for refusing a tick.
 - The C++ code works. That's tested by test/hosts.sh.

@@ -1,5 +1,7 @@
 # Reviews
 
+Bugs 1, 2, 4 and 5 have since been fixed, and one late frame no longer gets a recording refused. Their inputs are now tests. Bug 6, and bug 2 beside an effect, are now a limit in README.md. The other findings stand.
+
 ## 2027-01-09, at 741d044
 Three bugs, all in which cues come back. I saw no panic, no failed check and no lost frame.
 
