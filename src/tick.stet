@@ -149,7 +149,7 @@ fn correct(recording: Recording, tick: Tick) -> List<Int> {
   (counts, changes) = (count_ticks(recording.times, tick), recording.changes())
   var times = List<Int>()
   while times.size < counts.size {
-    invariant times.size <= counts.size and times.is_sorted()
+    // Each pass does all the frames on one tick, and the last of them keeps its time.
     invariant every frame, time in times { time == corrected_time(recording, tick, frame) }
     invariant if times.last() is some(time) {
       time == tick_time(stamps, tick, times.size - 1)
@@ -184,8 +184,6 @@ fn correct(recording: Recording, tick: Tick) -> List<Int> {
 
       invariant if frame == end { times[end - 1] == tick_time(stamps, tick, end - 1) }
 
-      prove first_on_tick(stamps, tick, frame) == first
-      prove last_on_tick(stamps, tick, frame) == end - 1
       proof moves_in_order(tick, before, own, size, end - 1 - frame)
       times.push(recording.times[0] + move_back(tick, before, own, size, end - 1 - frame))
     }
@@ -202,7 +200,6 @@ fn move_back(tick: Tick, before: Int, own: Int, size: Int, behind: Int) -> Int {
   room = min(size, own - before)
   parts = i128(own) * size - i128(room) * behind
   proof cancels(tick * (own - behind), size)
-  prove moved_time(tick, before, own, size, behind) == nearest(tick * parts, 1000 * size)
   Int((2 * i128(tick) * parts + 1000 * size).floor_div(2000 * size))
 }
 

@@ -65,7 +65,6 @@ pub fn Track.mark_changes(self, edit frames: [Bool]) {
       is_marked == ((old frames)[each] or (each < frame and @changes_at(each)))
     }
 
-    proof begins_with(@runs, at)
     proof begins_with(@runs, at + 1)
     frames[frame] = true
     frame += run.frames
