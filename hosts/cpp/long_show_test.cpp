@@ -280,13 +280,14 @@ void effects_and_noise_on_pairs() {
 
 }  // namespace
 
-// With an argument, this runs the recordings that have pairs.
+// With an argument, this runs the recordings that have pairs, and the live hour.
 int main(int argc, char **) {
   if (argc > 1) {
     an_evening("An evening with 100 pairs", Console::full_rate, 100);
     an_evening("An evening with 100 pairs on a quiet console", Console::quiet, 100);
     an_evening("An evening with 100 pairs and late frames", Console::full_rate, 100, Stamps::late);
     effects_and_noise_on_pairs();
+    a_live_hour();
     return 0;
   }
 
@@ -294,7 +295,6 @@ int main(int argc, char **) {
   an_evening("An evening on a quiet console", Console::quiet);
   an_hour_of_early_gos();
   a_running_light();
-  a_live_hour();
   a_wide_band("A wide band", Console::full_rate);
   a_wide_band("A wide band on a quiet console", Console::quiet);
   effects_and_noise();
